@@ -1,0 +1,61 @@
+// Moves a zero point no faster than a drift limit.
+//
+// Real drift is far less than a count in each sample, so it's measured in parts of a count. A
+// part's size depends on the limit, so that the limit is always a whole number of parts per sample.
+
+import ./units { Reading, max_reading }
+
+// Makes parts so small that next to nothing is lost by rounding an average of them.
+const resolution = 1 << 16
+
+// This keeps a sum of two numbers of parts within an Int.
+const max_limit_term = 1 << 45
+
+const max_parts = max_limit_term * resolution
+
+pub type Parts = Int where -max_parts <= it <= max_parts
+
+// A baseline may move by `counts` in every `per_samples` samples. With 0 counts it never drifts.
+pub data DriftLimit {
+  counts: Int where 0 <= it <= max_limit_term,
+  per_samples: Int where 1 <= it <= max_limit_term,
+}
+
+pub fn parts_per_count(limit: DriftLimit) -> Parts { limit.per_samples * resolution }
+
+pub fn parts_per_sample(limit: DriftLimit) -> Parts { limit.counts * resolution }
+
+// `pending` is drift that hasn't yet added up to a whole count, in either direction. Rounding to
+// the nearest count instead would let noise flip the baseline back and forth on every sample.
+pub data Zero { baseline: Reading, pending: Parts = 0 }
+
+// Returns as much of the way to a reading as the limit allows in one sample.
+pub fn Zero.step_toward(self, reading: Reading, limit: DriftLimit) -> Parts {
+  claim result.abs() <= parts_per_sample(limit)
+
+  gap = i128(reading - @baseline) * parts_per_count(limit) - @pending
+  most = parts_per_sample(limit)
+  if gap > most { most } else if gap < -most { -most } else { Int(gap) }
+}
+
+pub fn Zero.moved(self, step: Parts, limit: DriftLimit) -> Zero {
+  claim result.pending.abs() < parts_per_count(limit)
+  claim parts_spent(self, result, limit) <= step.abs()
+  claim if step == 0 and @pending.abs() < parts_per_count(limit) { result == self }
+
+  total = @pending + step
+  baseline = @baseline + total / parts_per_count(limit)
+
+  // Borrowed drift could carry a baseline past any possible reading, so it stops at the last one.
+  Zero {
+    baseline: baseline.clamp(-max_reading, max_reading),
+    pending: total % parts_per_count(limit),
+  }
+}
+
+// How much of the limit a move uses up. Over several moves, the pending parts cancel out.
+pub spec fn parts_spent(before: Zero, after: Zero, limit: DriftLimit) -> Int {
+  (after.baseline - before.baseline).abs() * parts_per_count(limit)
+    + after.pending.abs()
+    - before.pending.abs()
+}

@@ -1,0 +1,10 @@
+// The units that the package measures in. A count is one unit of a raw reading, and a sample is one
+// reading from every channel.
+
+// This is as large as a reading can be, if the difference of any two is to fit in an Int.
+pub const max_reading = (1 << 62) - 1
+
+pub type Reading = Int where -max_reading <= it <= max_reading
+
+// A length of time, as a number of samples.
+pub type Samples = Int where it >= 1
