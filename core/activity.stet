@@ -1,0 +1,55 @@
+// Decides whether a channel is resting, active or stuck.
+
+import ./settings { Sensor, Timing }
+
+// A stuck channel is one that has been active for longer than the stuck timeout.
+pub type Activity = resting | active | stuck
+
+// What one reading suggests. A marginal one is between the release level and the threshold.
+pub type Level = absent | marginal | present
+
+// `deviation` is a reading minus the baseline.
+pub fn level_of(deviation: Int, sensor: Sensor) -> Level {
+  signal = match sensor.direction {
+    :up => i128(deviation)
+    :down => -i128(deviation)
+    :either => i128(deviation).abs()
+  }
+
+  if signal >= sensor.threshold { return :present }
+  if signal > sensor.release { :marginal } else { :absent }
+}
+
+pub data Detector {
+  activity: Activity = :resting,
+  // How many samples in a row have been reported as active.
+  active_for: Int where it >= 0 = 0,
+  // How many readings in a row have contradicted the activity.
+  contradicted_for: Int where it >= 0 = 0,
+}
+
+table contradicts(activity: Activity, level: Level) -> Bool {
+  :resting          | :present => true
+  :active or :stuck | :absent  => true
+  _                 | _        => false
+}
+
+pub fn Detector.after(self, level: Level, timing: Timing) -> Detector {
+  is_contradicted = contradicts(@activity, level)
+  if is_contradicted and @contradicted_for >= timing.debounce - 1 {
+    return if @activity == :resting {
+      Detector { activity: :active, active_for: 1 }
+    } else {
+      Detector {}
+    }
+  }
+
+  contradicted_for = if is_contradicted { @contradicted_for + 1 } else { 0 }
+  match @activity {
+    :resting => Detector { contradicted_for }
+    :active if @active_for < timing.stuck_timeout => {
+      Detector { activity: :active, active_for: @active_for + 1, contradicted_for }
+    }
+    :active | :stuck => Detector { activity: :stuck, contradicted_for }
+  }
+}

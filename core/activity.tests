@@ -1,0 +1,49 @@
+import ./drift { DriftLimit }
+import ./settings { Direction }
+
+fn levels(deviations: [Int], direction: Direction) -> List<Level> {
+  deviations.map(deviation => level_of(deviation, Sensor { direction, threshold: 10, release: 4 }))
+}
+
+test "a level depends on how far a reading is in the sensor's direction" {
+  expected: List<Level> = [:absent, :marginal, :marginal, :present]
+  expect levels([4, 5, 9, 10], each(:up, :either)) == expected
+  expect levels([-4, -5, -9, -10], each(:down, :either)) == expected
+  expect levels([-9], :up) == [:absent] and levels([9], :down) == [:absent]
+}
+
+// Each character is a level: # is present, ~ is marginal and . is absent. The result has the first
+// letter of the activity after each.
+fn detect(signal: Str, debounce: Int, stuck_timeout: Int) -> Text {
+  timing = Timing { drift_limit: DriftLimit { counts: 0, per_samples: 1 }, stuck_timeout, debounce }
+  var detector = Detector {}, letters = ""
+  for mark in signal.bytes {
+    level: Level = match mark {
+      '#' => :present
+      '~' => :marginal
+      else => :absent
+    }
+
+    detector = detector.after(level, timing)
+    letters.add(detector.activity.name[..1])
+  }
+
+  letters
+}
+
+test "a marginal reading leaves the activity as it was" {
+  expect detect(".~#~~.~", 1, 99) == "rraaarr"
+}
+
+test "a change takes enough readings in a row" {
+  expect detect("##~##.###..~...", 3, 99) == "rrrrrrrraaaaaar"
+}
+
+test "a channel is stuck after the timeout, until its signal goes" {
+  expect detect("##~#~#.#", 1, 3) == "aaasssra"
+}
+
+test "the timeout starts again after a rest, but not after a dip" {
+  expect detect("###.####", 1, 3) == "aaaraaas"
+  expect detect("###.#..", 2, 3) == "raaassr"
+}

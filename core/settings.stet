@@ -1,0 +1,26 @@
+// What a caller says about their sensors. What depends on the hardware has no default, since a
+// wrong guess would erase real signals.
+
+import ./drift { DriftLimit }
+import ./units { Samples }
+
+// Which way a reading moves when something is present.
+pub type Direction = up | down | either
+
+// Describes one channel. Its distances are in counts.
+pub data Sensor {
+  direction: Direction,
+  // A resting channel becomes active when its readings are at least this far from the baseline.
+  threshold: Int,
+  // It rests again when they're no further than this.
+  release: Int,
+} where 0 <= release < threshold
+
+// What all of a tracker's channels share.
+pub data Timing {
+  drift_limit: DriftLimit,
+  // How long a channel can be active before it counts as stuck.
+  stuck_timeout: Samples,
+  // How many readings in a row it takes to become active, or to rest again.
+  debounce: Samples = 1,
+}
