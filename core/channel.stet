@@ -1,0 +1,36 @@
+// What one reading does to one channel.
+
+import ./activity { Detector, level_of }
+import ./drift { DriftLimit, Parts, Zero }
+import ./report { Reason }
+import ./settings { Sensor, Timing }
+import ./units { Reading }
+
+pub data Channel { zero: Zero, detector: Detector = Detector {} }
+
+// A channel after a reading, and the reason if it was re-zeroed.
+pub data Outcome { channel: Channel, reason: Reason? = none }
+
+pub fn rezeroed(baseline: Reading, reason: Reason) -> Outcome {
+  Outcome { channel: Channel { zero: Zero { baseline } }, reason }
+}
+
+// The drift that a reading shows, or none if the channel isn't at rest. The first reading past the
+// threshold already counts as none, so that nothing is erased while it's being debounced.
+pub fn Channel.own_drift(self, reading: Reading, sensor: Sensor, limit: DriftLimit) -> Parts? {
+  level = level_of(reading - @zero.baseline, sensor)
+  is_at_rest = @detector.activity == :resting and level is :absent | :marginal
+  if is_at_rest { @zero.step_toward(reading, limit) } else { none }
+}
+
+pub fn Channel.after(
+  self,
+  reading: Reading,
+  drift: Parts,
+  sensor: Sensor,
+  timing: Timing,
+) -> Outcome {
+  level = level_of(reading - @zero.baseline, sensor)
+  zero = @zero.moved(drift, timing.drift_limit)
+  Outcome { channel: Channel { zero, detector: @detector.after(level, timing) } }
+}

@@ -1,0 +1,22 @@
+// What a tracker tells its caller. Channels are numbered from 0, in the order of their sensors.
+
+import ./activity { Activity }
+import ./units { Reading }
+
+// One channel's state, once a sample has been taken into account.
+pub data Measurement { raw: Reading, baseline: Reading, corrected: Int, activity: Activity }
+
+pub data Change { channel: Size, from: Activity, to: Activity }
+
+// Why a baseline was replaced.
+pub type Reason = first_reading
+
+// `from` is none if the channel had no baseline yet.
+pub data Rezeroing { channel: Size, from: Reading?, to: Reading, reason: Reason }
+
+// What came of one sample. Each list is in the order of the channels.
+pub data Report {
+  measurements: List<Measurement>,
+  changes: List<Change>,
+  rezeroings: List<Rezeroing>,
+}

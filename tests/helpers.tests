@@ -1,0 +1,28 @@
+import baseline { DriftLimit, Report, Sensor, Timing, Tracker }
+
+pub const pad = Sensor { direction: :up, threshold: 50, release: 20 }
+
+pub const timing = Timing {
+  drift_limit: DriftLimit { counts: 1, per_samples: 2 },
+  stuck_timeout: 1000,
+}
+
+// A tracker with one such sensor for each of its first readings.
+pub fn started(readings: [Int], sensor: Sensor = pad, with_timing: Timing = timing) -> Tracker {
+  var tracker = Tracker.new(List.filled(readings.size, sensor), with_timing)
+  _ = tracker.update(readings)
+  tracker
+}
+
+// Repeats a sample, and returns the last measurements with all of the changes and re-zeroings.
+pub fn hold(edit tracker: Tracker, readings: [Int], samples: Int) -> Report {
+  var whole = Report { measurements: [], changes: [], rezeroings: [] }
+  for _ in 0..samples {
+    report = tracker.update(readings)
+    whole.measurements = report.measurements
+    whole.changes += report.changes
+    whole.rezeroings += report.rezeroings
+  }
+
+  whole
+}
