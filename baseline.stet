@@ -9,6 +9,7 @@ pub module
 must only panic explicitly
 
 import ./core/activity
+import ./core/borrowing { mean_drift }
 import ./core/channel { Channel, Outcome, rezeroed }
 import ./core/drift
 import ./core/report
@@ -18,6 +19,7 @@ import ./core/units { max_reading }
 pub type Reading = units.Reading
 pub type Samples = units.Samples
 pub type Direction = settings.Direction
+pub type Neighbors = settings.Neighbors
 pub type Sensor = settings.Sensor
 pub type DriftLimit = drift.DriftLimit
 pub type Timing = settings.Timing
@@ -28,6 +30,12 @@ pub type Change = report.Change
 pub type Reason = report.Reason
 pub type Rezeroing = report.Rezeroing
 pub type Report = report.Report
+
+pub data NoSuchChannel { channel: Int }
+
+NoSuchChannel is Shown {
+  fn text(self) -> Text { "there's no channel {@channel}" }
+}
 
 pub type BadSample = wrong_size(expected: Size, given: Size) | out_of_range(channel: Size)
 
@@ -47,9 +55,28 @@ pub type Tracker {
   pub readonly timing: Timing,
   channels: List<Channel?>,
 } where channels.size == sensors.size
+  claim neighbors_exist(@sensors)
 
-// Makes a tracker with one channel for each sensor. Each starts from its first reading.
-pub fn Tracker.new(sensors: [Sensor], timing: Timing) -> Tracker {
+spec fn neighbors_exist(sensors: [Sensor]) -> Bool {
+  every sensor in sensors {
+    if sensor.neighbors is :only(listed) {
+      every channel in listed { 0 <= channel < sensors.size }
+    }
+  }
+}
+
+// Makes a tracker with one channel for each sensor. Each starts from its first reading. Fails if
+// a sensor lists a neighbor that doesn't exist.
+pub fn Tracker.new(sensors: [Sensor], timing: Timing) -> Tracker fails NoSuchChannel {
+  claim succeeds == neighbors_exist(sensors)
+
+  for sensor in sensors {
+    :only(listed) = sensor.neighbors else continue
+    for channel in listed {
+      if not (0 <= channel < sensors.size) { fail NoSuchChannel { channel } }
+    }
+  }
+
   Tracker { sensors, timing, channels: List.filled(sensors.size, none) }
 }
 
@@ -94,9 +121,17 @@ fn Tracker.outcomes(self, sample: [Reading]) -> List<Outcome> {
     (try @channels[at]).own_drift(sample[at], @sensors[at], @timing.drift_limit)
   })
 
+  // This is worked out once, so that a sample's cost doesn't grow with the square of its size.
+  overall = mean_drift(drifts)
+
   List.filled_by(sample.size, at => {
     channel = @channels[at] else return rezeroed(sample[at], :first_reading)
-    channel.after(sample[at], drifts[at] else 0, @sensors[at], @timing)
+    step = drifts[at] else match @sensors[at].neighbors {
+      :everyone => overall
+      :only(listed) => mean_drift(listed.map(neighbor => drifts[neighbor]))
+    }
+
+    channel.after(sample[at], step, @sensors[at], @timing)
   })
 }
 

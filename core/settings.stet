@@ -7,6 +7,10 @@ import ./units { Samples }
 // Which way a reading moves when something is present.
 pub type Direction = up | down | either
 
+// The channels that drift as this one does, by their positions from 0. With `:only([])`, it borrows
+// from none. A channel that's listed twice has twice the weight.
+pub type Neighbors = everyone | only(List<Int>)
+
 // Describes one channel. Its distances are in counts.
 pub data Sensor {
   direction: Direction,
@@ -14,6 +18,7 @@ pub data Sensor {
   threshold: Int,
   // It rests again when they're no further than this.
   release: Int,
+  neighbors: Neighbors = :everyone,
 } where 0 <= release < threshold
 
 // What all of a tracker's channels share.
