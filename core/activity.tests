@@ -2,7 +2,12 @@ import ./drift { DriftLimit }
 import ./settings { Direction }
 
 fn levels(deviations: [Int], direction: Direction) -> List<Level> {
-  deviations.map(deviation => level_of(deviation, Sensor { direction, threshold: 10, release: 4 }))
+  deviations.map(deviation => level_of(deviation, Sensor {
+    direction,
+    threshold: 10,
+    release: 4,
+    noise: 0,
+  }))
 }
 
 test "a level depends on how far a reading is in the sensor's direction" {
@@ -15,7 +20,13 @@ test "a level depends on how far a reading is in the sensor's direction" {
 // Each character is a level: # is present, ~ is marginal and . is absent. The result has the first
 // letter of the activity after each.
 fn detect(signal: Str, debounce: Int, stuck_timeout: Int) -> Text {
-  timing = Timing { drift_limit: DriftLimit { counts: 0, per_samples: 1 }, stuck_timeout, debounce }
+  timing = Timing {
+    drift_limit: DriftLimit { counts: 0, per_samples: 1 },
+    stuck_timeout,
+    settle: 1,
+    debounce,
+  }
+
   var detector = Detector {}, letters = ""
   for mark in signal.bytes {
     level: Level = match mark {

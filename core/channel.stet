@@ -1,12 +1,14 @@
 // What one reading does to one channel.
 
-import ./activity { Detector, level_of }
+import ./activity { Activity, Detector, Level, level_of }
 import ./drift { DriftLimit, Parts, Zero }
+import ./recovery { SteadyRun }
 import ./report { Reason }
 import ./settings { Sensor, Timing }
 import ./units { Reading }
 
-pub data Channel { zero: Zero, detector: Detector = Detector {} }
+// It has a run only while its baseline is in doubt.
+pub data Channel { zero: Zero, detector: Detector = Detector {}, run: SteadyRun? = none }
 
 // A channel after a reading, and the reason if it was re-zeroed.
 pub data Outcome { channel: Channel, reason: Reason? = none }
@@ -31,6 +33,19 @@ pub fn Channel.after(
   timing: Timing,
 ) -> Outcome {
   level = level_of(reading - @zero.baseline, sensor)
-  zero = @zero.moved(drift, timing.drift_limit)
-  Outcome { channel: Channel { zero, detector: @detector.after(level, timing) } }
+  next = Channel {
+    zero: @zero.moved(drift, timing.drift_limit),
+    detector: @detector.after(level, timing),
+  }
+
+  reason = reason_to_doubt(@detector.activity, level) else return Outcome { channel: next }
+  run = @run?.after(reading, sensor.noise) else SteadyRun(reading)
+  if run.length >= timing.settle { return rezeroed(run.middle(), reason) }
+  Outcome { channel: Channel { ..next, run } }
+}
+
+// Why a reading suggests that the baseline is wrong, if it does.
+table reason_to_doubt(activity: Activity, level: Level) -> Reason? {
+  :stuck | :marginal or :present => :stuck
+  _      | _                     => none
 }

@@ -9,7 +9,11 @@ pub data Measurement { raw: Reading, baseline: Reading, corrected: Int, activity
 pub data Change { channel: Size, from: Activity, to: Activity }
 
 // Why a baseline was replaced.
-pub type Reason = first_reading
+pub type Reason =
+  // The channel had no baseline yet.
+  | first_reading
+  // It was stuck, and its readings held steady.
+  | stuck
 
 // `from` is none if the channel had no baseline yet.
 pub data Rezeroing { channel: Size, from: Reading?, to: Reading, reason: Reason }

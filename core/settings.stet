@@ -18,6 +18,8 @@ pub data Sensor {
   threshold: Int,
   // It rests again when they're no further than this.
   release: Int,
+  // The most that readings differ, from lowest to highest, while the sensor is holding steady.
+  noise: Int where it >= 0,
   neighbors: Neighbors = :everyone,
 } where 0 <= release < threshold
 
@@ -26,6 +28,8 @@ pub data Timing {
   drift_limit: DriftLimit,
   // How long a channel can be active before it counts as stuck.
   stuck_timeout: Samples,
+  // How long readings have to hold steady before they can replace a baseline that looks wrong.
+  settle: Samples,
   // How many readings in a row it takes to become active, or to rest again.
   debounce: Samples = 1,
 }

@@ -1,10 +1,11 @@
 import baseline { DriftLimit, Report, Sensor, Timing, Tracker }
 
-pub const pad = Sensor { direction: :up, threshold: 50, release: 20 }
+pub const pad = Sensor { direction: :up, threshold: 50, release: 20, noise: 6 }
 
 pub const timing = Timing {
   drift_limit: DriftLimit { counts: 1, per_samples: 2 },
   stuck_timeout: 1000,
+  settle: 5,
 }
 
 // A tracker with one such sensor for each of its first readings.
