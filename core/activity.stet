@@ -5,8 +5,9 @@ import ./settings { Sensor, Timing }
 // A stuck channel is one that has been active for longer than the stuck timeout.
 pub type Activity = resting | active | stuck
 
-// What one reading suggests. A marginal one is between the release level and the threshold.
-pub type Level = absent | marginal | present
+// What one reading suggests. A marginal one is between the release level and the threshold. One on
+// the wrong side is at least as far away as the threshold, but against the sensor's direction.
+pub type Level = wrong_side | absent | marginal | present
 
 // `deviation` is a reading minus the baseline.
 pub fn level_of(deviation: Int, sensor: Sensor) -> Level {
@@ -17,6 +18,7 @@ pub fn level_of(deviation: Int, sensor: Sensor) -> Level {
   }
 
   if signal >= sensor.threshold { return :present }
+  if signal <= -sensor.threshold { return :wrong_side }
   if signal > sensor.release { :marginal } else { :absent }
 }
 
@@ -29,9 +31,9 @@ pub data Detector {
 }
 
 table contradicts(activity: Activity, level: Level) -> Bool {
-  :resting          | :present => true
-  :active or :stuck | :absent  => true
-  _                 | _        => false
+  :resting          | :present               => true
+  :active or :stuck | :absent or :wrong_side => true
+  _                 | _                      => false
 }
 
 pub fn Detector.after(self, level: Level, timing: Timing) -> Detector {

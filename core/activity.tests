@@ -15,6 +15,7 @@ test "a level depends on how far a reading is in the sensor's direction" {
   expect levels([4, 5, 9, 10], each(:up, :either)) == expected
   expect levels([-4, -5, -9, -10], each(:down, :either)) == expected
   expect levels([-9], :up) == [:absent] and levels([9], :down) == [:absent]
+  expect levels([-10], :up) == [:wrong_side] and levels([10], :down) == [:wrong_side]
 }
 
 // Each character is a level: # is present, ~ is marginal and . is absent. The result has the first

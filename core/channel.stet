@@ -39,13 +39,22 @@ pub fn Channel.after(
   }
 
   reason = reason_to_doubt(@detector.activity, level) else return Outcome { channel: next }
-  run = @run?.after(reading, sensor.noise) else SteadyRun(reading)
+  run = @run.map(last => last.after(reading, tolerance(last, reason, sensor, timing), timing))
+    else SteadyRun(reading)
   if run.length >= timing.settle { return rezeroed(run.middle(), reason) }
   Outcome { channel: Channel { ..next, run } }
 }
 
 // Why a reading suggests that the baseline is wrong, if it does.
 table reason_to_doubt(activity: Activity, level: Level) -> Reason? {
-  :stuck | :marginal or :present => :stuck
-  _      | _                     => none
+  :stuck   | :marginal or :present => :stuck
+  :resting | :wrong_side           => :wrong_side
+  _        | _                     => none
+}
+
+// How steady readings have to be. A stuck channel's may be real activity for as long as they move.
+// Those on the wrong side can't be, and leave the channel deaf, so after the timeout any will do.
+fn tolerance(run: SteadyRun, reason: Reason, sensor: Sensor, timing: Timing) -> Int? {
+  is_overdue = reason == :wrong_side and run.doubted_for >= timing.stuck_timeout
+  if is_overdue { none } else { sensor.noise }
 }

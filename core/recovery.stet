@@ -1,20 +1,27 @@
 // Chooses a new baseline for a channel whose old one looks wrong.
 
+import ./settings { Timing }
 import ./units { Reading, Samples }
 
-// The latest readings in a row that all lie close together.
-pub data SteadyRun { low: Reading, high: Reading, length: Samples }
+// The latest readings in a row that all lie close together. `doubted_for` also counts the runs that
+// came before this one. Each count stops at the length of time that it's compared with.
+pub data SteadyRun { low: Reading, high: Reading, length: Samples, doubted_for: Samples }
 
-pub fn SteadyRun.new(reading: Reading) -> SteadyRun {
-  SteadyRun { low: reading, high: reading, length: 1 }
+pub fn SteadyRun.new(reading: Reading, doubted_for: Samples = 1) -> SteadyRun {
+  SteadyRun { low: reading, high: reading, length: 1, doubted_for }
 }
 
 // A reading that would spread the run wider than `tolerance` starts a new one.
-pub fn SteadyRun.after(self, reading: Reading, tolerance: Int) -> SteadyRun {
+pub fn SteadyRun.after(self, reading: Reading, tolerance: Int?, timing: Timing) -> SteadyRun {
+  doubted_for = count_up(@doubted_for, timing.stuck_timeout)
   low = min(@low, reading)
   high = max(@high, reading)
-  if high - low > tolerance { return SteadyRun(reading) }
-  SteadyRun { low, high, length: @length + 1 }
+  if tolerance is some(widest) and high - low > widest { return SteadyRun(reading, doubted_for) }
+  SteadyRun { low, high, length: count_up(@length, timing.settle), doubted_for }
 }
 
 pub fn SteadyRun.middle(self) -> Reading { @low + (@high - @low) / 2 }
+
+fn count_up(count: Samples, most: Samples) -> Samples {
+  if count < most { count + 1 } else { most }
+}

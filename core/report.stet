@@ -14,6 +14,9 @@ pub type Reason =
   | first_reading
   // It was stuck, and its readings held steady.
   | stuck
+  // Its readings stayed on the side of the baseline that no activity explains, so something must
+  // have been present when it was zeroed.
+  | wrong_side
 
 // `from` is none if the channel had no baseline yet.
 pub data Rezeroing { channel: Size, from: Reading?, to: Reading, reason: Reason }

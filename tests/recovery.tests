@@ -34,3 +34,42 @@ test "a sensor that moves either way recovers from a wrong start by the timeout"
   expect hold(edit tracker, [100], 1006).rezeroings
     == [Rezeroing { channel: 0, from: 400, to: 100, reason: :stuck }]
 }
+
+test "a start with something present is mended soon after it leaves" {
+  sign = each(1, -1)
+  var tracker =
+    started([400 * sign], Sensor { ..pad, direction: if sign > 0 { :up } else { :down } })
+  expect hold(edit tracker, [100 * sign], 4).rezeroings.is_empty()
+  report = tracker.update([100 * sign])
+  expect report.rezeroings
+    == [Rezeroing { channel: 0, from: 400 * sign, to: 100 * sign, reason: :wrong_side }]
+  expect report.changes.is_empty()
+  expect tracker.update([400 * sign]).measurements[0].activity == :active
+}
+
+test "a load that was zeroed as stuck doesn't leave an error when it goes" {
+  var tracker = started([100])
+  _ = hold(edit tracker, [400], 1006)
+  expect hold(edit tracker, [100], 5).rezeroings
+    == [Rezeroing { channel: 0, from: 400, to: 100, reason: :wrong_side }]
+}
+
+test "a wrong start is mended after the timeout even if the readings never hold steady" {
+  var tracker = started([400])
+  for sample in 0..1003 {
+    expect tracker.update([90 + sample % 2 * 20]).rezeroings.is_empty()
+  }
+
+  expect tracker.update([110]).rezeroings
+    == [Rezeroing { channel: 0, from: 400, to: 100, reason: :wrong_side }]
+}
+
+test "short dropouts move neither a channel's baseline nor its neighbor's" {
+  var tracker = started([100, 100])
+  for _ in 0..100 {
+    _ = hold(edit tracker, [0, 400], 4)
+    _ = hold(edit tracker, [100, 400], 4)
+  }
+
+  expect tracker.baseline(0) == 100 and tracker.baseline(1) == 100
+}
