@@ -30,6 +30,7 @@ pub type Change = report.Change
 pub type Reason = report.Reason
 pub type Rezeroing = report.Rezeroing
 pub type Report = report.Report
+pub type Tare = report.Tare
 
 pub data NoSuchChannel { channel: Int }
 
@@ -102,6 +103,19 @@ pub fn Tracker.update(edit self, readings: [Int]) -> Report fails BadSample {
 
   @channels = outcomes.map(outcome => some(outcome.channel))
   reported
+}
+
+// Gives a channel a baseline and puts it at rest, as when a scale is tared. Before the first
+// sample, it restores a saved baseline, so that a load that's already there isn't taken for zero.
+pub fn Tracker.rezero(edit self, channel: Int, baseline: Reading) -> Tare fails NoSuchChannel {
+  before = @activity(channel) else fail NoSuchChannel { channel }
+  tare = Tare {
+    rezeroing: Rezeroing { channel, from: @baseline(channel), to: baseline, reason: :requested },
+    change: if before == :resting { none } else { Change { channel, from: before, to: :resting } },
+  }
+
+  @channels[channel] = Channel(baseline)
+  tare
 }
 
 fn checked_sample(readings: [Int], channel_count: Size) -> List<Reading> fails BadSample {

@@ -10,11 +10,13 @@ import ./units { Reading }
 // It has a run only while its baseline is in doubt.
 pub data Channel { zero: Zero, detector: Detector = Detector {}, run: SteadyRun? = none }
 
+pub fn Channel.new(baseline: Reading) -> Channel { Channel { zero: Zero { baseline } } }
+
 // A channel after a reading, and the reason if it was re-zeroed.
 pub data Outcome { channel: Channel, reason: Reason? = none }
 
 pub fn rezeroed(baseline: Reading, reason: Reason) -> Outcome {
-  Outcome { channel: Channel { zero: Zero { baseline } }, reason }
+  Outcome { channel: Channel(baseline), reason }
 }
 
 // The drift that a reading shows, or none if the channel isn't at rest. The first reading past the

@@ -17,6 +17,8 @@ pub type Reason =
   // Its readings stayed on the side of the baseline that no activity explains, so something must
   // have been present when it was zeroed.
   | wrong_side
+  // The caller asked for it.
+  | requested
 
 // `from` is none if the channel had no baseline yet.
 pub data Rezeroing { channel: Size, from: Reading?, to: Reading, reason: Reason }
@@ -27,3 +29,6 @@ pub data Report {
   changes: List<Change>,
   rezeroings: List<Rezeroing>,
 }
+
+// What came of a requested re-zeroing. It has a change if the channel wasn't already resting.
+pub data Tare { rezeroing: Rezeroing, change: Change? }
