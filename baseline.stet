@@ -93,6 +93,43 @@ fn activity_of(channel: Channel?) -> Activity { channel?.detector.activity else 
 
 // Takes one sample, which is a reading for each channel.
 pub fn Tracker.update(edit self, readings: [Int]) -> Report fails BadSample {
+  claim succeeds
+    == (readings.size == @sensors.size and every raw in readings { raw.abs() < 1 << 62 })
+  claim if fails { identical(self, old self) }
+  claim @sensors == old @sensors and @timing == old @timing
+
+  // Every channel is corrected exactly, by the baseline that the tracker now holds.
+  claim if succeeds {
+    result.measurements.size == readings.size and every channel, measured in result.measurements {
+      measured.raw == readings[channel]
+        and measured.corrected == measured.raw - measured.baseline
+        and @baseline(channel) == measured.baseline
+        and @activity(channel) == measured.activity
+    }
+  }
+
+  // A change is listed if and only if it happened.
+  claim if succeeds {
+    every change: Change {
+      result.changes.has(change)
+        == (change.from != change.to
+          and (old self).activity(change.channel) == change.from
+          and @activity(change.channel) == change.to)
+    }
+  }
+
+  // The log gives the true baselines.
+  claim if succeeds {
+    every entry in result.rezeroings {
+      (old self).baseline(entry.channel) == entry.from and @baseline(entry.channel) == entry.to
+    }
+  }
+
+  // An active channel is never re-zeroed.
+  claim if succeeds {
+    every entry in result.rezeroings { (old self).activity(entry.channel) != :active }
+  }
+
   sample = checked_sample(readings, @sensors.size)
   outcomes = @outcomes(sample)
   reported = Report {
@@ -108,6 +145,25 @@ pub fn Tracker.update(edit self, readings: [Int]) -> Report fails BadSample {
 // Gives a channel a baseline and puts it at rest, as when a scale is tared. Before the first
 // sample, it restores a saved baseline, so that a load that's already there isn't taken for zero.
 pub fn Tracker.rezero(edit self, channel: Int, baseline: Reading) -> Tare fails NoSuchChannel {
+  claim succeeds == (0 <= channel < @sensors.size)
+  claim if fails { identical(self, old self) }
+  claim if succeeds {
+    @baseline(channel) == baseline and @activity(channel) == :resting
+  }
+
+  claim if succeeds {
+    result.rezeroing
+      == Rezeroing { channel, from: (old self).baseline(channel), to: baseline, reason: :requested }
+  }
+
+  claim if succeeds {
+    (result.change?.from else :resting) == (old self).activity(channel)
+  }
+
+  claim every other in 0..@channels.size {
+    other == channel or @channels[other] == (old @channels)[other]
+  }
+
   before = @activity(channel) else fail NoSuchChannel { channel }
   tare = Tare {
     rezeroing: Rezeroing { channel, from: @baseline(channel), to: baseline, reason: :requested },
@@ -156,26 +212,51 @@ fn measure(raw: Reading, channel: Channel) -> Measurement {
 
 fn list_changes(before: [Channel?], outcomes: [Outcome]) -> List<Change> {
   require before.size == outcomes.size
+  claim every change in result {
+    change.channel < before.size
+      and change == change_of(change.channel, before[change.channel], outcomes[change.channel])
+  }
+
+  claim every channel, outcome in outcomes {
+    if change_of(channel, before[channel], outcome) is some(change) { result.has(change) }
+  }
 
   var changes = List<Change>()
   for channel, outcome in outcomes {
-    from = activity_of(before[channel])
-    to = outcome.channel.detector.activity
-    if from != to { changes.push(Change { channel, from, to }) }
+    changes.push(change_of(channel, before[channel], outcome) else continue)
   }
 
   changes
 }
 
+fn change_of(channel: Size, before: Channel?, outcome: Outcome) -> Change? {
+  from = activity_of(before)
+  to = outcome.channel.detector.activity
+  if from == to { none } else { Change { channel, from, to } }
+}
+
 fn list_rezeroings(before: [Channel?], outcomes: [Outcome]) -> List<Rezeroing> {
   require before.size == outcomes.size
+  claim every entry in result {
+    entry.channel < before.size
+      and entry == rezeroing_of(entry.channel, before[entry.channel], outcomes[entry.channel])
+  }
+
+  claim every channel, outcome in outcomes {
+    if outcome.reason is not none {
+      any entry in result { entry.channel == channel }
+    }
+  }
 
   var rezeroings = List<Rezeroing>()
   for channel, outcome in outcomes {
-    reason = outcome.reason else continue
-    from = before[channel]?.zero.baseline
-    rezeroings.push(Rezeroing { channel, from, to: outcome.channel.zero.baseline, reason })
+    rezeroings.push(rezeroing_of(channel, before[channel], outcome) else continue)
   }
 
   rezeroings
+}
+
+fn rezeroing_of(channel: Size, before: Channel?, outcome: Outcome) -> Rezeroing? {
+  reason = try outcome.reason
+  Rezeroing { channel, from: before?.zero.baseline, to: outcome.channel.zero.baseline, reason }
 }
