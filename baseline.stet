@@ -8,10 +8,12 @@ pub module
 // A panic would cost the caller every baseline that it had learned.
 must only panic explicitly
 
+part proved
+
 import ./core/activity
-import ./core/borrowing { mean_drift }
+import ./core/borrowing { fill_from_neighbors, neighbors_exist }
 import ./core/channel { Channel, Outcome, rezeroed }
-import ./core/drift
+import ./core/drift { parts_per_count, parts_per_sample, parts_spent }
 import ./core/report
 import ./core/settings
 import ./core/units { max_reading }
@@ -57,14 +59,9 @@ pub type Tracker {
   channels: List<Channel?>,
 } where channels.size == sensors.size
   claim neighbors_exist(@sensors)
+  claim every channel in @channels { pending_of(channel) < parts_per_count(@timing.drift_limit) }
 
-spec fn neighbors_exist(sensors: [Sensor]) -> Bool {
-  every sensor in sensors {
-    if sensor.neighbors is :only(listed) {
-      every channel in listed { 0 <= channel < sensors.size }
-    }
-  }
-}
+spec fn pending_of(channel: Channel?) -> Int { (channel?.zero.pending else 0).abs() }
 
 // Makes a tracker with one channel for each sensor. Each starts from its first reading. Fails if
 // a sensor lists a neighbor that doesn't exist.
@@ -122,6 +119,17 @@ pub fn Tracker.update(edit self, readings: [Int]) -> Report fails BadSample {
   claim if succeeds {
     every entry in result.rezeroings {
       (old self).baseline(entry.channel) == entry.from and @baseline(entry.channel) == entry.to
+    }
+  }
+
+  // A channel that isn't in the log kept to the drift limit.
+  claim if succeeds {
+    every channel in 0..@channels.size {
+      (any entry in result.rezeroings { entry.channel == channel })
+        or ((old @channels)[channel] is some(before)
+          and @channels[channel] is some(after)
+          and parts_spent(before.zero, after.zero, @timing.drift_limit)
+            <= parts_per_sample(@timing.drift_limit))
     }
   }
 
@@ -187,21 +195,14 @@ fn checked_sample(readings: [Int], channel_count: Size) -> List<Reading> fails B
 fn Tracker.outcomes(self, sample: [Reading]) -> List<Outcome> {
   require sample.size == @sensors.size
 
-  drifts = List.filled_by(sample.size, at => {
+  shown = List.filled_by(sample.size, at => {
     (try @channels[at]).own_drift(sample[at], @sensors[at], @timing.drift_limit)
   })
 
-  // This is worked out once, so that a sample's cost doesn't grow with the square of its size.
-  overall = mean_drift(drifts)
-
+  drifts = fill_from_neighbors(shown, @sensors)
   List.filled_by(sample.size, at => {
     channel = @channels[at] else return rezeroed(sample[at], :first_reading)
-    step = drifts[at] else match @sensors[at].neighbors {
-      :everyone => overall
-      :only(listed) => mean_drift(listed.map(neighbor => drifts[neighbor]))
-    }
-
-    channel.after(sample[at], step, @sensors[at], @timing)
+    channel.after(sample[at], drifts[at], @sensors[at], @timing)
   })
 }
 
