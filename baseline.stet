@@ -13,7 +13,7 @@ part proved
 import ./core/activity
 import ./core/borrowing { fill_from_neighbors, neighbors_exist }
 import ./core/channel { Channel, Outcome, rezeroed }
-import ./core/drift { parts_per_count, parts_per_sample, parts_spent }
+import ./core/drift { Parts, parts_per_count, parts_per_sample, parts_spent }
 import ./core/report
 import ./core/settings
 import ./core/units { max_reading }
@@ -67,6 +67,7 @@ spec fn pending_of(channel: Channel?) -> Int { (channel?.zero.pending else 0).ab
 // a sensor lists a neighbor that doesn't exist.
 pub fn Tracker.new(sensors: [Sensor], timing: Timing) -> Tracker fails NoSuchChannel {
   claim succeeds == neighbors_exist(sensors)
+  claim if succeeds { result.sensors == sensors and result.timing == timing }
 
   for sensor in sensors {
     :only(listed) = sensor.neighbors else continue
@@ -133,9 +134,11 @@ pub fn Tracker.update(edit self, readings: [Int]) -> Report fails BadSample {
     }
   }
 
-  // An active channel is never re-zeroed.
+  // An active channel is never re-zeroed, and only a stuck one is re-zeroed for being stuck.
   claim if succeeds {
-    every entry in result.rezeroings { (old self).activity(entry.channel) != :active }
+    every entry in result.rezeroings {
+      (old self).activity(entry.channel) == if entry.reason == :stuck { :stuck } else { :resting }
+    }
   }
 
   sample = checked_sample(readings, @sensors.size)
@@ -154,6 +157,7 @@ pub fn Tracker.update(edit self, readings: [Int]) -> Report fails BadSample {
 // sample, it restores a saved baseline, so that a load that's already there isn't taken for zero.
 pub fn Tracker.rezero(edit self, channel: Int, baseline: Reading) -> Tare fails NoSuchChannel {
   claim succeeds == (0 <= channel < @sensors.size)
+  claim @sensors == old @sensors and @timing == old @timing
   claim if fails { identical(self, old self) }
   claim if succeeds {
     @baseline(channel) == baseline and @activity(channel) == :resting
@@ -195,14 +199,18 @@ fn checked_sample(readings: [Int], channel_count: Size) -> List<Reading> fails B
 fn Tracker.outcomes(self, sample: [Reading]) -> List<Outcome> {
   require sample.size == @sensors.size
 
-  shown = List.filled_by(sample.size, at => {
-    (try @channels[at]).own_drift(sample[at], @sensors[at], @timing.drift_limit)
-  })
-
-  drifts = fill_from_neighbors(shown, @sensors)
+  drifts = fill_from_neighbors(@shown_drifts(sample), @sensors)
   List.filled_by(sample.size, at => {
     channel = @channels[at] else return rezeroed(sample[at], :first_reading)
     channel.after(sample[at], drifts[at], @sensors[at], @timing)
+  })
+}
+
+fn Tracker.shown_drifts(self, sample: [Reading]) -> List<Parts?> {
+  require sample.size == @sensors.size
+
+  List.filled_by(sample.size, at => {
+    (try @channels[at]).own_drift(sample[at], @sensors[at], @timing.drift_limit)
   })
 }
 
