@@ -16,7 +16,6 @@ fn keeps_to_drift_limit(
   limit = tracker.timing.drift_limit
   spec var traveled = 0
   for done, readings in samples {
-    invariant tracker.timing.drift_limit == limit and tracker.baseline(channel) is not none
     invariant traveled * parts_per_count(limit) + pending_of(tracker.channels[channel])
       < done * parts_per_sample(limit) + parts_per_count(limit)
 
@@ -37,6 +36,7 @@ fn ignores_own_readings(tracker: Tracker, channel: Size, samples: [(List<Int>, I
 
   var first = copy tracker, second = copy tracker
   for (readings, replacement) in samples {
+    // The other channels agree too, so the readings can't come back by way of a neighbor.
     invariant are_in_step(first, second, channel)
 
     update_both(edit first, edit second, channel, readings, replacement)
@@ -88,7 +88,6 @@ fn waits_for_timeout(edit tracker: Tracker, channel: Size, samples: [List<Int>])
   claim tracker.activity(channel) != :stuck
 
   for done, readings in samples {
-    invariant tracker.timing == old tracker.timing and channel < tracker.channels.size
     invariant if tracker.channels[channel] is some(state) and state.detector.activity != :resting {
       state.detector.activity == :active and state.detector.active_for <= done
     }

@@ -38,8 +38,6 @@ fn mean_drift(drifts: [Parts?]) -> Parts {
   spec var highest = 0
   for drift in drifts {
     invariant lowest <= 0 <= highest and count * lowest <= total <= count * highest
-    invariant lowest == 0 or any each in drifts { covers(each, lowest) }
-    invariant highest == 0 or any each in drifts { covers(each, highest) }
 
     known = drift else continue
     spec lowest = min(lowest, known)
