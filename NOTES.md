@@ -18,3 +18,15 @@
 5. An active channel drifts only as its resting neighbors do, and is frozen if none is resting.
 6. A wrong start doesn't last: a sensor that's left alone ends up resting, and reading zero.
 7. A call that's refused changes nothing.
+
+## Other rules
+- A reading is judged against the baseline from before its sample, and corrected by the one after.
+- A channel is reported as active for at most `stuck_timeout` samples in a row. Only the readings
+  after the first report of stuck count toward settling.
+- A settled channel's new baseline is halfway between its lowest and highest steady readings, rounded
+  down. Every re-zeroing leaves the channel resting.
+- A channel borrows the average drift of its resting neighbors. It also borrows, and doesn't lend,
+  while it's stuck, being debounced or on the wrong side. A neighbor's re-zeroing is never borrowed.
+- A channel on the wrong side is reported as resting, and its corrected value shows the error.
+- With a drift limit of 0, an error below the threshold stays, despite rule 6.
+- A tracker may have no channels, and then its reports are empty.
