@@ -31,7 +31,10 @@ pub data Zero { baseline: Reading, pending: Parts = 0 }
 
 // Returns as much of the way to a reading as the limit allows in one sample.
 pub fn Zero.step_toward(self, reading: Reading, limit: DriftLimit) -> Parts {
-  claim result.abs() <= parts_per_sample(limit)
+  spec whole_way = (reading - @baseline) * parts_per_count(limit) - @pending
+
+  claim result.abs() == min(whole_way.abs(), parts_per_sample(limit))
+  claim result == 0 or (result > 0) == (whole_way > 0)
 
   gap = i128(reading - @baseline) * parts_per_count(limit) - @pending
   most = parts_per_sample(limit)
