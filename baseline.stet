@@ -8,7 +8,7 @@ pub module
 // A panic would cost the caller every baseline that it had learned.
 must only panic explicitly
 
-part proved
+part terms, proved
 
 import ./core/activity
 import ./core/borrowing { fill_from_neighbors, neighbors_exist }
@@ -68,6 +68,11 @@ spec fn pending_of(channel: Channel?) -> Int { (channel?.zero.pending else 0).ab
 pub fn Tracker.new(sensors: [Sensor], timing: Timing) -> Tracker fails NoSuchChannel {
   claim succeeds == neighbors_exist(sensors)
   claim if succeeds { result.sensors == sensors and result.timing == timing }
+  claim if succeeds {
+    every channel in 0..sensors.size {
+      result.baseline(channel) is none and result.activity(channel) == :resting
+    }
+  }
 
   for sensor in sensors {
     :only(listed) = sensor.neighbors else continue
@@ -123,6 +128,27 @@ pub fn Tracker.update(edit self, readings: [Int]) -> Report fails BadSample {
     }
   }
 
+  // It gives the true reasons too.
+  claim if succeeds {
+    every entry in result.rezeroings {
+      entry.channel < readings.size
+        and (old self).has_cause(entry.channel, readings[entry.channel], entry.reason)
+    }
+  }
+
+  // Both lists are in the order of the channels, and neither has a channel twice.
+  claim if succeeds {
+    every at, change in result.changes {
+      every earlier in 0..at { result.changes[earlier].channel < change.channel }
+    }
+  }
+
+  claim if succeeds {
+    every at, entry in result.rezeroings {
+      every earlier in 0..at { result.rezeroings[earlier].channel < entry.channel }
+    }
+  }
+
   // A channel that isn't in the log kept to the drift limit.
   claim if succeeds {
     every channel in 0..@channels.size {
@@ -170,6 +196,10 @@ pub fn Tracker.rezero(edit self, channel: Int, baseline: Reading) -> Tare fails 
 
   claim if succeeds {
     (result.change?.from else :resting) == (old self).activity(channel)
+  }
+
+  claim if succeeds and result.change is some(change) {
+    change.channel == channel and change.from != :resting and change.to == :resting
   }
 
   claim every other in 0..@channels.size {
@@ -230,6 +260,10 @@ fn list_changes(before: [Channel?], outcomes: [Outcome]) -> List<Change> {
     if change_of(channel, before[channel], outcome) is some(change) { result.has(change) }
   }
 
+  claim every at, change in result {
+    every earlier in 0..at { result[earlier].channel < change.channel }
+  }
+
   var changes = List<Change>()
   for channel, outcome in outcomes {
     changes.push(change_of(channel, before[channel], outcome) else continue)
@@ -255,6 +289,10 @@ fn list_rezeroings(before: [Channel?], outcomes: [Outcome]) -> List<Rezeroing> {
     if outcome.reason is not none {
       any entry in result { entry.channel == channel }
     }
+  }
+
+  claim every at, entry in result {
+    every earlier in 0..at { result[earlier].channel < entry.channel }
   }
 
   var rezeroings = List<Rezeroing>()
