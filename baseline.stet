@@ -59,9 +59,9 @@ pub type Tracker {
   channels: List<Channel?>,
 } where channels.size == sensors.size
   claim neighbors_exist(@sensors)
-  claim every channel in @channels { pending_of(channel) < parts_per_count(@timing.drift_limit) }
-
-spec fn pending_of(channel: Channel?) -> Int { (channel?.zero.pending else 0).abs() }
+  claim every channel in @channels {
+    if channel is some(state) { state.zero.is_valid(@timing.drift_limit) }
+  }
 
 // Makes a tracker with one channel for each sensor. Each starts from its first reading. Fails if
 // a sensor lists a neighbor that doesn't exist.
@@ -228,12 +228,27 @@ fn checked_sample(readings: [Int], channel_count: Size) -> List<Reading> fails B
 
 fn Tracker.outcomes(self, sample: [Reading]) -> List<Outcome> {
   require sample.size == @sensors.size
+  claim result.size == sample.size
+  claim every at, outcome in result {
+    outcome
+      == if @channels[at] is some(channel) {
+        channel.after(sample[at], @drifts(sample)[at], @sensors[at], @timing)
+      } else {
+        rezeroed(sample[at], :first_reading)
+      }
+  }
 
-  drifts = fill_from_neighbors(@shown_drifts(sample), @sensors)
+  drifts = @drifts(sample)
   List.filled_by(sample.size, at => {
     channel = @channels[at] else return rezeroed(sample[at], :first_reading)
     channel.after(sample[at], drifts[at], @sensors[at], @timing)
   })
+}
+
+fn Tracker.drifts(self, sample: [Reading]) -> List<Parts> {
+  require sample.size == @sensors.size
+
+  fill_from_neighbors(@shown_drifts(sample), @sensors)
 }
 
 fn Tracker.shown_drifts(self, sample: [Reading]) -> List<Parts?> {

@@ -28,3 +28,5 @@ spec fn Tracker.has_cause(self, channel: Int, raw: Int, reason: Reason) -> Bool 
     :requested => false
   }
 }
+
+spec fn pending_of(channel: Channel?) -> Int { (channel?.zero.pending else 0).abs() }

@@ -34,6 +34,8 @@ pub fn Channel.after(
   sensor: Sensor,
   timing: Timing,
 ) -> Outcome {
+  proved require @zero.is_valid(timing.drift_limit)
+
   level = level_of(reading - @zero.baseline, sensor)
   next = Channel {
     zero: @zero.moved(drift, timing.drift_limit),

@@ -42,18 +42,27 @@ pub fn Zero.step_toward(self, reading: Reading, limit: DriftLimit) -> Parts {
 }
 
 pub fn Zero.moved(self, step: Parts, limit: DriftLimit) -> Zero {
-  claim result.pending.abs() < parts_per_count(limit)
+  spec furthest = max_reading * parts_per_count(limit)
+
+  proved require @is_valid(limit)
+  claim result.is_valid(limit)
+  claim result.position(limit) == (@position(limit) + step).clamp(-furthest, furthest)
   claim parts_spent(self, result, limit) <= step.abs()
-  claim if step == 0 and @pending.abs() < parts_per_count(limit) { result == self }
+  claim if step == 0 { result == self }
 
   total = @pending + step
   baseline = @baseline + total / parts_per_count(limit)
+  pending = total % parts_per_count(limit)
+  prove baseline * parts_per_count(limit) + pending == @position(limit) + step
 
   // Borrowed drift could carry a baseline past any possible reading, so it stops at the last one.
-  Zero {
-    baseline: baseline.clamp(-max_reading, max_reading),
-    pending: total % parts_per_count(limit),
-  }
+  if baseline + pending.sign() > max_reading { return Zero { baseline: max_reading } }
+  if baseline + pending.sign() < -max_reading { return Zero { baseline: -max_reading } }
+  Zero { baseline, pending }
+}
+
+pub spec fn Zero.is_valid(self, limit: DriftLimit) -> Bool {
+  @pending.abs() < parts_per_count(limit) and (@baseline + @pending.sign()).abs() <= max_reading
 }
 
 // How much of the limit a move uses up. Over several moves, the pending parts cancel out.
@@ -61,4 +70,9 @@ pub spec fn parts_spent(before: Zero, after: Zero, limit: DriftLimit) -> Int {
   (after.baseline - before.baseline).abs() * parts_per_count(limit)
     + after.pending.abs()
     - before.pending.abs()
+}
+
+// Where a zero point is, in parts.
+pub spec fn Zero.position(self, limit: DriftLimit) -> Int {
+  @baseline * parts_per_count(limit) + @pending
 }

@@ -39,3 +39,11 @@ test "a baseline stays within the range of readings" {
   expect Zero { baseline: max_reading }.moved(parts_per_sample(limit), limit).baseline
     == max_reading
 }
+
+test "a step past the last reading doesn't move the zero point backward" {
+  sign = each(1, -1)
+  limit = DriftLimit { counts: 2, per_samples: 3 }
+  step = sign * parts_per_sample(limit)
+  at_end = Zero { baseline: sign * max_reading }.moved(step, limit)
+  expect at_end.moved(step, limit) == at_end
+}
