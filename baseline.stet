@@ -8,12 +8,12 @@ pub module
 // A panic would cost the caller every baseline that it had learned.
 must only panic explicitly
 
-part terms, proved
+part terms, proved, proofs/steps, proofs/moves
 
 import ./core/activity
 import ./core/borrowing { fill_from_neighbors, neighbors_exist }
 import ./core/channel { Channel, Outcome, rezeroed }
-import ./core/drift { Parts, parts_per_count, parts_per_sample, parts_spent }
+import ./core/drift { Parts, Zero, parts_per_count, parts_per_sample, parts_spent }
 import ./core/report
 import ./core/settings
 import ./core/units { max_reading }
@@ -217,6 +217,11 @@ pub fn Tracker.rezero(edit self, channel: Int, baseline: Reading) -> Tare fails 
 }
 
 fn checked_sample(readings: [Int], channel_count: Size) -> List<Reading> fails BadSample {
+  claim if succeeds {
+    result.size == readings.size == channel_count
+      and every at, raw in readings { result[at] == raw }
+  }
+
   if readings.size != channel_count { fail :wrong_size(channel_count, readings.size) }
   var sample = List<Reading>()
   for channel, reading in readings {
@@ -253,6 +258,15 @@ fn Tracker.drifts(self, sample: [Reading]) -> List<Parts> {
 
 fn Tracker.shown_drifts(self, sample: [Reading]) -> List<Parts?> {
   require sample.size == @sensors.size
+  claim result.size == sample.size
+  claim every at, shown in result {
+    shown
+      == if @channels[at] is some(channel) and @is_at_rest(at, sample[at]) {
+        channel.zero.step_toward(sample[at], @timing.drift_limit)
+      } else {
+        none
+      }
+  }
 
   List.filled_by(sample.size, at => {
     (try @channels[at]).own_drift(sample[at], @sensors[at], @timing.drift_limit)

@@ -30,3 +30,33 @@ spec fn Tracker.has_cause(self, channel: Int, raw: Int, reason: Reason) -> Bool 
 }
 
 spec fn pending_of(channel: Channel?) -> Int { (channel?.zero.pending else 0).abs() }
+
+// Where a channel's zero point is, in parts of a count. Its baseline is less than a count from
+// that.
+spec fn Tracker.position(self, channel: Int) -> Int {
+  state = (@channels.get(channel) else none) else return 0
+  state.zero.position(@timing.drift_limit)
+}
+
+// Whether a reading finds a channel resting, and is less than a threshold away on either side.
+spec fn Tracker.is_at_rest(self, channel: Int, raw: Int) -> Bool {
+  @baseline(channel) is some(baseline)
+    and @activity(channel) == :resting
+    and (raw - baseline).abs() < @sensors[channel].threshold
+}
+
+// Whether a sample finds `other` at rest, and it's one of the channel's neighbors.
+spec fn Tracker.lends(self, other: Int, channel: Int, readings: [Int]) -> Bool {
+  @sensors.get(channel) is some(sensor)
+    and readings.get(other) is some(raw)
+    and borrowing.is_neighbor(sensor, other)
+    and @is_at_rest(other, raw)
+}
+
+spec fn is_logged(reported: Report, channel: Int) -> Bool {
+  any entry in reported.rezeroings { entry.channel == channel }
+}
+
+spec fn is_between(value: Int, from: Int, to: Int) -> Bool {
+  from <= value <= to or to <= value <= from
+}

@@ -19,6 +19,19 @@ pub fn fill_from_neighbors(shown: [Parts?], sensors: [Sensor]) -> List<Parts> {
     }
   }
 
+  // It's no less than the least that a resting neighbor shows, and no more than the most.
+  claim every at, drift in result {
+    if shown[at] is none
+        and any other, lent in shown { is_neighbor(sensors[at], other) and lent is not none } {
+      (any other, lent in shown {
+        is_neighbor(sensors[at], other) and lent is some(least) and least <= drift
+      })
+        and any other, lent in shown {
+          is_neighbor(sensors[at], other) and lent is some(most) and drift <= most
+        }
+    }
+  }
+
   // This is worked out once, so that a sample's cost doesn't grow with the square of its size.
   overall = mean_drift(shown)
 
@@ -32,16 +45,26 @@ pub fn fill_from_neighbors(shown: [Parts?], sensors: [Sensor]) -> List<Parts> {
 // drift slowly tick over on different samples, so on any one sample most of them show no drift.
 fn mean_drift(drifts: [Parts?]) -> Parts {
   claim result == 0 or any drift in drifts { covers(drift, result) }
+  claim if any drift in drifts { drift is not none } {
+    (any drift in drifts { drift is some(least) and least <= result })
+      and any drift in drifts { drift is some(most) and result <= most }
+  }
 
   var total = i128(0), count = 0
   spec var lowest = 0
   spec var highest = 0
-  for drift in drifts {
-    invariant lowest <= 0 <= highest and count * lowest <= total <= count * highest
+  for at, drift in drifts {
+    invariant count * lowest <= total <= count * highest
+    invariant if count == 0 {
+      every seen in drifts[..at] { seen is none }
+    } else {
+      (any seen in drifts { seen is some(least) and least == lowest })
+        and any seen in drifts { seen is some(most) and most == highest }
+    }
 
     known = drift else continue
-    spec lowest = min(lowest, known)
-    spec highest = max(highest, known)
+    spec lowest = if count == 0 { known } else { min(lowest, known) }
+    spec highest = if count == 0 { known } else { max(highest, known) }
     total += known
     count += 1
   }

@@ -1,0 +1,133 @@
+// How one call of `update` moves a baseline. Each function is only here for its proof.
+
+part of baseline
+
+// A channel that's at rest goes toward its reading as far as the limit allows, and doesn't pass it.
+fn follows_its_reading(edit tracker: Tracker, channel: Size, readings: [Int]) -> Report {
+  spec most = parts_per_sample((old tracker).timing.drift_limit)
+  spec count = parts_per_count((old tracker).timing.drift_limit)
+  spec from = (old tracker).position(channel)
+
+  proved require channel < readings.size and tracker.is_at_rest(channel, readings[channel])
+  claim if succeeds {
+    tracker.activity(channel) == :resting
+      and not is_logged(result, channel)
+      and tracker.position(channel) == (readings[channel] * count).clamp(from - most, from + most)
+  }
+
+  claim if succeeds {
+    (old tracker).baseline(channel) is some(before)
+      and tracker.baseline(channel) is some(after)
+      and is_between(after, before, readings[channel])
+  }
+
+  tracker.update(readings)
+}
+
+// Any other channel that isn't in the log moves only as its resting neighbors do.
+fn follows_its_neighbors(edit tracker: Tracker, channel: Size, readings: [Int]) -> Report {
+  spec before = old tracker
+
+  proved require channel < readings.size and not tracker.is_at_rest(channel, readings[channel])
+
+  // It goes the way that one of them went, and no further, so with none it stays where it is.
+  claim if succeeds and not is_logged(result, channel) {
+    move_of(before, tracker, channel) == 0 or any other in 0..readings.size {
+      before.lends(other, channel, readings)
+        and is_between(move_of(before, tracker, channel), 0, move_of(before, tracker, other))
+    }
+  }
+
+  // Nor does it fall short of them all, unless it has reached the end of the range of readings.
+  claim if succeeds
+      and not is_logged(result, channel)
+      and (tracker.baseline(channel) else 0).abs() < (1 << 62) - 1
+      and any other in 0..readings.size { before.lends(other, channel, readings) } {
+    (any other in 0..readings.size {
+      before.lends(other, channel, readings)
+        and move_of(before, tracker, other) <= move_of(before, tracker, channel)
+    })
+      and any other in 0..readings.size {
+        before.lends(other, channel, readings)
+          and move_of(before, tracker, other) >= move_of(before, tracker, channel)
+      }
+  }
+
+  // The baseline that's reported goes the same way, if it moves at all.
+  claim if succeeds and not is_logged(result, channel) {
+    before.baseline(channel) is some(from)
+      and tracker.baseline(channel) is some(to)
+      and (to == from or (to - from).sign() == move_of(before, tracker, channel).sign())
+  }
+
+  traced = traced_update(edit tracker, readings)
+  spec shown = before.shown_drifts(traced.sample)
+  spec drift = traced.drifts[channel]
+  prove every other, lent in shown {
+    if lent is some(own) { move_of(before, tracker, other) == own }
+  } by {
+    if before.channels[other] is some(state) {
+      moves_by_own_drift(
+        state,
+        traced.sample[other],
+        traced.drifts[other],
+        before.sensors[other],
+        before.timing,
+      )
+    }
+  }
+
+  prove every other, lent in shown {
+    before.lends(other, channel, readings)
+      == (borrowing.is_neighbor(before.sensors[channel], other) and lent is not none)
+  }
+
+  proof {
+    if before.channels[channel] is some(state) {
+      moves_by_step(state.zero, drift, before.timing.drift_limit)
+      prove if not is_logged(traced.reported, channel) {
+        tracker.channels[channel]?.zero == state.zero.moved(drift, before.timing.drift_limit)
+      }
+    }
+  }
+
+  prove if not is_logged(traced.reported, channel) {
+    is_between(move_of(before, tracker, channel), 0, drift)
+  }
+
+  prove if not is_logged(traced.reported, channel)
+      and (tracker.baseline(channel) else 0).abs() < max_reading {
+    move_of(before, tracker, channel) == drift
+  }
+
+  traced.reported
+}
+
+proof fn moves_by_own_drift(
+  state: Channel,
+  reading: Reading,
+  drift: Parts,
+  sensor: Sensor,
+  timing: Timing,
+) {
+  spec limit = timing.drift_limit
+
+  require state.zero.is_valid(limit) and state.own_drift(reading, sensor, limit) == drift
+
+  claim state.after(reading, drift, sensor, timing).channel.zero.position(limit)
+    == state.zero.position(limit) + drift
+}
+
+proof fn moves_by_step(zero: Zero, step: Parts, limit: DriftLimit) {
+  require zero.is_valid(limit)
+
+  spec next = zero.moved(step, limit)
+  spec move = next.position(limit) - zero.position(limit)
+  claim is_between(move, 0, step)
+  claim move == step or next.baseline.abs() == max_reading
+  claim next.baseline == zero.baseline or (next.baseline - zero.baseline).sign() == move.sign()
+}
+
+spec fn move_of(before: Tracker, after: Tracker, channel: Int) -> Int {
+  after.position(channel) - before.position(channel)
+}
