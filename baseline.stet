@@ -8,9 +8,9 @@ pub module
 // A panic would cost the caller every baseline that it had learned.
 must only panic explicitly
 
-part terms, proved, proofs/steps, proofs/moves
+part terms, proved, proofs/steps, proofs/moves, proofs/activity
 
-import ./core/activity
+import ./core/activity { Detector }
 import ./core/borrowing { fill_from_neighbors, neighbors_exist }
 import ./core/channel { Channel, Outcome, rezeroed }
 import ./core/drift { Parts, Zero, parts_per_count, parts_per_sample, parts_spent }

@@ -53,6 +53,10 @@ spec fn Tracker.lends(self, other: Int, channel: Int, readings: [Int]) -> Bool {
     and @is_at_rest(other, raw)
 }
 
+spec fn Tracker.has_lender(self, channel: Int, readings: [Int]) -> Bool {
+  any other in 0..readings.size { @lends(other, channel, readings) }
+}
+
 spec fn is_logged(reported: Report, channel: Int) -> Bool {
   any entry in reported.rezeroings { entry.channel == channel }
 }

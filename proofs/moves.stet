@@ -42,7 +42,7 @@ fn follows_its_neighbors(edit tracker: Tracker, channel: Size, readings: [Int]) 
   claim if succeeds
       and not is_logged(result, channel)
       and (tracker.baseline(channel) else 0).abs() < (1 << 62) - 1
-      and any other in 0..readings.size { before.lends(other, channel, readings) } {
+      and before.has_lender(channel, readings) {
     (any other in 0..readings.size {
       before.lends(other, channel, readings)
         and move_of(before, tracker, other) <= move_of(before, tracker, channel)
