@@ -29,48 +29,69 @@ fn keeps_to_drift_limit(
 }
 
 // Give two copies of a tracker the same samples, but replace one channel's readings in the second.
-// For as long as both report that channel as active, they agree on its baseline.
-fn ignores_own_readings(tracker: Tracker, channel: Size, samples: [(List<Int>, Int)]) -> Bool {
+// For as long as both hold that channel, they agree on its baseline.
+fn ignores_own_readings(
+  tracker: Tracker,
+  channel: Size,
+  samples: [(List<Int>, Int)],
+) -> ProofOnly<Bool> {
   require tracker.baseline(channel) is not none
   claim if succeeds { result }
 
   var first = copy tracker, second = copy tracker
+  spec var were_held = true
   for (readings, replacement) in samples {
     // The other channels agree too, so the readings can't come back by way of a neighbor.
-    invariant are_in_step(first, second, channel)
+    invariant if were_held { are_in_step(first, second, channel) }
 
-    update_both(edit first, edit second, channel, readings, replacement)
-    if first.activity(channel) != :active or second.activity(channel) != :active { return true }
-    if first.baseline(channel) != second.baseline(channel) { return false }
+    are_held = update_both(edit first, edit second, channel, readings, replacement)
+    spec were_held = were_held and are_held
   }
 
-  true
+  proof_only(if were_held { first.baseline(channel) == second.baseline(channel) })
 }
 
+// Whether a sample left a channel active, or else neither found it at rest nor re-zeroed it. That
+// covers one that's stuck or on the wrong side, and a touch or a release that's being debounced.
+spec fn is_held(before: Tracker, after: Tracker, channel: Int, raw: Int, reported: Report) -> Bool {
+  after.activity(channel) == :active
+    or not (before.is_at_rest(channel, raw) or is_logged(reported, channel))
+}
+
+// Returns whether both trackers held the channel.
 fn update_both(
   edit first: Tracker,
   edit second: Tracker,
   channel: Size,
   readings: [Int],
   replacement: Int,
-) {
-  proved require are_in_step(first, second, channel)
-  claim if succeeds and first.activity(channel) == :active and second.activity(channel) == :active {
+) -> ProofOnly<Bool> {
+  proved require channel < first.sensors.size
+  claim first.sensors == (old first).sensors
+  claim if succeeds and result and are_in_step(old first, old second, channel) {
     are_in_step(first, second, channel)
   }
 
-  sample = checked_sample(readings, first.sensors.size)
+  spec first_before = first
+  spec second_before = second
+  traced = traced_update(edit first, readings)
   var replaced = copy readings
   replaced[channel] = replacement
-  other_sample = checked_sample(replaced, second.sensors.size)
+  other = traced_update(edit second, replaced)
+
+  spec are_held = is_held(first_before, first, channel, readings[channel], traced.reported)
+    and is_held(second_before, second, channel, replacement, other.reported)
 
   // Unless the channel is at rest, its reading makes no difference to any drift.
-  shown = first.shown_drifts(sample)
-  other_shown = second.shown_drifts(other_sample)
-  prove if shown[channel] is none and other_shown[channel] is none { shown == other_shown }
+  prove if are_held and are_in_step(first_before, second_before, channel) {
+    traced.drifts == other.drifts
+  } by {
+    prove not first_before.is_at_rest(channel, readings[channel])
+    prove not second_before.is_at_rest(channel, replacement)
+    prove first_before.shown_drifts(traced.sample) == second_before.shown_drifts(other.sample)
+  }
 
-  _ = first.update(readings)
-  _ = second.update(replaced)
+  proof_only(are_held)
 }
 
 // Whether two trackers differ only in one channel, and agree even on that one's zero point.
