@@ -1,5 +1,7 @@
 import baseline { DriftLimit, Report, Sensor, Timing, Tracker }
 
+pub const max_reading = (1 << 62) - 1
+
 pub const pad = Sensor { direction: :up, threshold: 50, release: 20, noise: 6 }
 
 pub const timing = Timing {

@@ -1,11 +1,12 @@
 // Compares the tracker with a slow model, which keeps whole histories in place of counters.
 
 import baseline {
-  Activity, Change, DriftLimit, Direction, Measurement, Reason, Report, Rezeroing, Sensor, Timing,
+  Activity, Change, DriftLimit, Measurement, Reason, Report, Rezeroing, Sensor, Tare, Timing,
   Tracker,
 }
 import random
-import ./helpers { hold }
+import ./drawn { large_samples, large_tracker, random_samples, random_tracker }
+import ./helpers { hold, max_reading }
 
 data ModelChannel {
   baseline: Int,
@@ -26,18 +27,20 @@ fn ModelChannel.signal(self, reading: Int, sensor: Sensor) -> Int {
   }
 }
 
-fn ModelChannel.shown_drift(self, reading: Int, sensor: Sensor, limit: DriftLimit) -> Int? {
+fn ModelChannel.shown_drift(self, reading: Int, sensor: Sensor, limit: DriftLimit) -> i128? {
   if @activity != :resting or (reading - @baseline).abs() >= sensor.threshold { return none }
-  wanted = (reading - @baseline) * limit.per_samples * 65_536 - @pending
-  wanted.clamp(-limit.counts * 65_536, limit.counts * 65_536)
+  wanted = i128(reading - @baseline) * limit.per_samples * 65_536 - @pending
+  limited(wanted, limit.counts * 65_536)
 }
 
-fn ModelChannel.drift_by(edit self, drift: Int, limit: DriftLimit) {
-  @pending += drift
-  while @pending.abs() >= limit.per_samples * 65_536 {
-    @baseline += @pending.sign()
-    @pending -= @pending.sign() * limit.per_samples * 65_536
-  }
+fn limited(value: i128, most: i128) -> i128 { max(-most, min(value, most)) }
+
+// The baseline trails the exact zero point, and moves only to get within a count of it.
+fn ModelChannel.drift_by(edit self, drift: i128, limit: DriftLimit) {
+  count = i128(limit.per_samples) * 65_536
+  exact = limited(count * @baseline + @pending + drift, count * max_reading)
+  @baseline += Int((exact - count * @baseline) / count)
+  @pending = Int(exact - count * @baseline)
 }
 
 // Returns a new baseline, if the readings now call for one.
@@ -81,7 +84,7 @@ fn ModelChannel.detect(edit self, reading: Int, sensor: Sensor, timing: Timing) 
 }
 
 fn update_model(
-  edit model: List<ModelChannel>,
+  edit model: List<ModelChannel?>,
   readings: [Int],
   sensors: [Sensor],
   timing: Timing,
@@ -89,7 +92,7 @@ fn update_model(
   var report = Report { measurements: [], changes: [], rezeroings: [] }
   shown = List.filled_by(
     model.size,
-    at => model[at].shown_drift(readings[at], sensors[at], timing.drift_limit),
+    at => (try model[at]).shown_drift(readings[at], sensors[at], timing.drift_limit),
   )
   for channel, raw in readings {
     lent = match sensors[channel].neighbors {
@@ -97,7 +100,13 @@ fn update_model(
       :only(listed) => listed.filter_map(neighbor => shown[neighbor])
     }
 
-    edit state = model[channel]
+    edit state = model[channel] else {
+      model[channel] = ModelChannel { baseline: raw }
+      report.rezeroings.push(Rezeroing { channel, from: none, to: raw, reason: :first_reading })
+      report.measurements.push(Measurement { raw, baseline: raw, corrected: 0, activity: :resting })
+      continue
+    }
+
     (old_baseline, old_activity) = (state.baseline, state.activity)
     if state.doubt(raw, sensors[channel], timing) is some((to, reason)) {
       report.rezeroings.push(Rezeroing { channel, from: old_baseline, to, reason })
@@ -117,56 +126,45 @@ fn update_model(
   report
 }
 
-// Every number is small, so that readings often land exactly on a threshold or a timeout.
-fn random_tracker(edit rng: random.Rng, least_drift: Int) -> Tracker {
-  size = 1 + rng.below(4)
-  sensors = List.filled_by(size, _ => {
-    release = rng.below(5)
-    listed = List.filled_by(rng.below(4), _ => rng.below(size))
-    Sensor {
-      direction: Direction.all[rng.below(3)],
-      threshold: release + 1 + rng.below(8),
-      release,
-      noise: rng.below(4),
-      neighbors: if rng.chance(0.5) { :everyone } else { :only(listed) },
-    }
-  })
-
-  Tracker.new(sensors, Timing {
-    drift_limit: DriftLimit { counts: least_drift + rng.below(4), per_samples: 1 + rng.below(5) },
-    stuck_timeout: 1 + rng.below(12),
-    settle: 1 + rng.below(5),
-    debounce: 1 + rng.below(3),
-  })
+fn rezero_model(edit model: List<ModelChannel?>, channel: Size, baseline: Int) -> Tare {
+  before = replace(edit model[channel], ModelChannel { baseline })
+  from = before?.activity else :resting
+  Tare {
+    rezeroing: Rezeroing { channel, from: before?.baseline, to: baseline, reason: :requested },
+    change: if from == :resting { none } else { Change { channel, from, to: :resting } },
+  }
 }
 
-// Noisy readings around levels that jump now and then.
-fn random_samples(edit rng: random.Rng, size: Size) -> List<List<Int>> {
-  var levels = List.filled(size, 0)
-  List.filled_by(300, _ => {
-    for edit level in levels {
-      if rng.chance(0.08) { level = rng.below(31) - 15 }
+// Takes a new tracker. Some of its baselines are restored before the first sample, and now and then
+// a channel is tared.
+fn expect_to_match(take tracker: Tracker, samples: [List<Int>], edit rng: random.Rng) {
+  var model: List<ModelChannel?> = List.filled(tracker.sensors.size, none)
+  for done, readings in samples {
+    for channel, raw in readings {
+      if not rng.chance(if done == 0 { 0.4 } else { 0.01 }) { continue }
+      baseline = if rng.chance(0.5) { raw } else { samples[rng.below(samples.size)][channel] }
+      expect tracker.rezero(channel, baseline) == rezero_model(edit model, channel, baseline)
     }
 
-    levels.map(level => level + rng.below(3))
-  })
+    expect tracker.update(readings)
+      == update_model(edit model, readings, tracker.sensors, tracker.timing)
+  }
 }
 
 test "every report matches the model's" (seed: Int) {
   var rng = random.new(seed)
-  var tracker = random_tracker(edit rng, 0)
+  tracker = random_tracker(edit rng, 0)
   samples = random_samples(edit rng, tracker.sensors.size)
-  _ = tracker.update(samples[0])
-  var model = samples[0].map(baseline => ModelChannel { baseline })
-  for readings in samples[1..] {
-    expect tracker.update(readings)
-      == update_model(edit model, readings, tracker.sensors, tracker.timing)
-    if rng.chance(0.02) {
-      channel = rng.below(model.size)
-      expect tracker.rezero(channel, readings[channel]).rezeroing.from == model[channel].baseline
-      model[channel] = ModelChannel { baseline: readings[channel] }
-    }
-  }
+  expect_to_match(tracker, samples, edit rng)
+}
+
+// With the largest unit, a channel's readings span the whole range.
+test "reports match the model's for large readings and settings too" (seed: Int) {
+  var rng = random.new(seed)
+  unit = if rng.chance(0.25) { 1 << 59 } else { 1 << rng.below(59) }
+  tracker = large_tracker(edit rng, unit)
+  samples = large_samples(edit rng, tracker.sensors.size, unit)
+  expect_to_match(tracker, samples, edit rng)
 }
 
 // A limit of 0 would rightly leave an error that's below the threshold, so this allows some drift.

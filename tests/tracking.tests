@@ -1,7 +1,5 @@
 import baseline { Change, Measurement, Rezeroing, Sensor, Timing, Tracker }
-import ./helpers { hold, pad, started, timing }
-
-const max_reading = (1 << 62) - 1
+import ./helpers { hold, max_reading, pad, started, timing }
 
 test "the first readings become the baselines, and that's logged" {
   var tracker = Tracker.new([pad, pad], timing)

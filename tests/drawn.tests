@@ -1,0 +1,90 @@
+// Draws settings and readings for the random tests.
+
+import baseline { Direction, DriftLimit, Neighbors, Sensor, Timing, Tracker }
+import random
+import ./helpers { max_reading }
+
+// Every number is small, so that readings often land exactly on a threshold or a timeout.
+pub fn random_tracker(edit rng: random.Rng, least_drift: Int) -> Tracker {
+  size = 1 + rng.below(4)
+  sensors = List.filled_by(size, _ => {
+    release = rng.below(5)
+    Sensor {
+      direction: Direction.all[rng.below(3)],
+      threshold: release + 1 + rng.below(8),
+      release,
+      noise: rng.below(4),
+      neighbors: random_neighbors(edit rng, size),
+    }
+  })
+
+  Tracker.new(sensors, Timing {
+    drift_limit: DriftLimit { counts: least_drift + rng.below(4), per_samples: 1 + rng.below(5) },
+    stuck_timeout: 1 + rng.below(12),
+    settle: 1 + rng.below(5),
+    debounce: 1 + rng.below(3),
+  })
+}
+
+pub fn random_neighbors(edit rng: random.Rng, size: Size) -> Neighbors {
+  if rng.chance(0.5) {
+    :everyone
+  } else {
+    :only(List.filled_by(rng.below(4), _ => rng.below(size)))
+  }
+}
+
+// Noisy readings around levels that jump now and then.
+pub fn random_samples(edit rng: random.Rng, size: Size) -> List<List<Int>> {
+  var levels = List.filled(size, 0)
+  List.filled_by(300, _ => {
+    for edit level in levels {
+      if rng.chance(0.08) { level = rng.below(31) - 15 }
+    }
+
+    levels.map(level => level + rng.below(3))
+  })
+}
+
+// Its distances are a few times `unit`, and now and then a setting is the largest that's allowed.
+// It may have enough channels for their drifts to add up to more than an Int holds.
+pub fn large_tracker(edit rng: random.Rng, unit: Int) -> Tracker {
+  size = rng.between(1, 12)
+  sensors = List.filled_by(size, _ => {
+    threshold = or_largest(rng.between(1, 12) * unit, edit rng)
+    Sensor {
+      direction: Direction.all[rng.below(3)],
+      threshold,
+      release: min(rng.below(5) * unit, threshold - 1),
+      noise: or_largest(rng.below(4) * unit, edit rng),
+      neighbors: random_neighbors(edit rng, size),
+    }
+  })
+
+  Tracker.new(sensors, Timing {
+    drift_limit: DriftLimit {
+      counts: min(rng.below(4 * unit), 1 << 45),
+      per_samples: [1, 3, rng.between(1, 1 << 45), 1 << 45][rng.below(4)],
+    },
+    stuck_timeout: or_largest(rng.between(1, 40), edit rng),
+    settle: or_largest(rng.between(1, 12), edit rng),
+    debounce: or_largest(rng.between(1, 8), edit rng),
+  })
+}
+
+fn or_largest(usual: Int, edit rng: random.Rng) -> Int {
+  if rng.chance(0.1) { Int.max_value() } else { usual }
+}
+
+// Random samples, in steps of about `unit`. A channel's lie around 0, or one end of the range of
+// readings, or anywhere in between.
+pub fn large_samples(edit rng: random.Rng, size: Size, unit: Int) -> List<List<Int>> {
+  origins = List.filled_by(size, _ => {
+    [0, -max_reading, max_reading, rng.between(-max_reading, max_reading)][rng.below(4)]
+  })
+
+  random_samples(edit rng, size).map(small => List.filled_by(size, at => {
+    reading = i128(small[at]) * unit + origins[at] + rng.between(-1, 1)
+    Int(max(min(reading, max_reading), -max_reading))
+  }))
+}
