@@ -22,7 +22,8 @@
 ## Other rules
 - A reading is judged against the baseline from before its sample, and corrected by the one after.
 - A channel is reported as active for at most `stuck_timeout` samples in a row. Only the readings
-  after the first report of stuck count toward settling.
+  after the first report of stuck count toward settling. Those at or below the release level count
+  too, while a release is being debounced, but the channel is only re-zeroed at one that's above it.
 - A settled channel's new baseline is halfway between its lowest and highest steady readings, rounded
   down. Every re-zeroing leaves the channel resting.
 - A channel borrows the average drift of its resting neighbors. It also borrows, and doesn't lend,

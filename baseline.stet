@@ -244,6 +244,10 @@ fn Tracker.outcomes(self, sample: [Reading]) -> List<Outcome> {
   }
 
   drifts = @drifts(sample)
+  prove every channel in @channels {
+    if channel is some(state) { state.zero.is_valid(@timing.drift_limit) }
+  }
+
   List.filled_by(sample.size, at => {
     channel = @channels[at] else return rezeroed(sample[at], :first_reading)
     channel.after(sample[at], drifts[at], @sensors[at], @timing)

@@ -127,5 +127,9 @@ fn freezes_when_alone(edit tracker: Tracker, channel: Size, readings: [Int]) {
       }
   }
 
-  _ = tracker.update(readings)
+  spec before = tracker
+  traced = traced_update(edit tracker, readings)
+  prove every other, lent in before.shown_drifts(traced.sample) {
+    if lent is not none { tracker.activity(other) == :resting }
+  }
 }

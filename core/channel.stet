@@ -42,18 +42,23 @@ pub fn Channel.after(
     detector: @detector.after(level, timing),
   }
 
-  reason = reason_to_doubt(@detector.activity, level) else return Outcome { channel: next }
+  reason = reason_to_doubt(@detector.activity, next.detector.activity, level)
+    else return Outcome { channel: next }
   run = @run.map(last => last.after(reading, tolerance(last, reason, sensor, timing), timing))
     else SteadyRun(reading)
-  if run.length >= timing.settle { return rezeroed(run.middle(), reason) }
+
+  // A load that's being released is no cause to replace the baseline, however steady its readings.
+  is_releasing = next.detector.contradicted_for > 0
+  if run.length >= timing.settle and not is_releasing { return rezeroed(run.middle(), reason) }
   Outcome { channel: Channel { ..next, run } }
 }
 
-// Why a reading suggests that the baseline is wrong, if it does.
-table reason_to_doubt(activity: Activity, level: Level) -> Reason? {
-  :stuck   | :marginal or :present => :stuck
-  :resting | :wrong_side           => :wrong_side
-  _        | _                     => none
+// Why the baseline is in doubt, if it is. Every reading that leaves a channel stuck counts, or else
+// noise around the release level could keep it from ever resting or settling.
+table reason_to_doubt(before: Activity, after: Activity, level: Level) -> Reason? {
+  :stuck   | :stuck | _           => :stuck
+  :resting | _      | :wrong_side => :wrong_side
+  _        | _      | _           => none
 }
 
 // How steady readings have to be. A stuck channel's may be real activity for as long as they move.

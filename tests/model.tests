@@ -47,7 +47,11 @@ fn ModelChannel.drift_by(edit self, drift: i128, limit: DriftLimit) {
 fn ModelChannel.doubt(edit self, reading: Int, sensor: Sensor, timing: Timing) -> (Int, Reason)? {
   signal = @signal(reading, sensor)
   is_wrong_side = @activity == :resting and signal <= -sensor.threshold
-  if not is_wrong_side and not (@activity == :stuck and signal > sensor.release) {
+  is_released = (@signals + [signal]).last_items(timing.debounce)
+      .count(each => each <= sensor.release)
+    == timing.debounce
+  is_stuck = @activity == :stuck and not is_released
+  if not is_wrong_side and not is_stuck {
     @runs.clear()
     return none
   }
@@ -58,7 +62,7 @@ fn ModelChannel.doubt(edit self, reading: Int, sensor: Sensor, timing: Timing) -
   if fits { @runs[@runs.size - 1].push(reading) } else { @runs.push([reading]) }
 
   steady = @runs[@runs.size - 1].sorted()
-  if steady.size < timing.settle { return none }
+  if steady.size < timing.settle or (is_stuck and signal <= sensor.release) { return none }
   (
     (steady[0] + steady[steady.size - 1]).floor_div(2),
     if is_wrong_side { :wrong_side } else { :stuck },

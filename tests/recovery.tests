@@ -1,5 +1,5 @@
-import baseline { Change, Measurement, Rezeroing, Sensor }
-import ./helpers { hold, pad, started }
+import baseline { Change, Measurement, Rezeroing, Sensor, Timing }
+import ./helpers { hold, pad, started, timing }
 
 test "a stuck channel is re-zeroed to the middle of its steady readings" {
   var tracker = started([100])
@@ -27,6 +27,33 @@ test "a stuck channel that's released keeps its baseline" {
   _ = hold(edit tracker, [400], 1005)
   expect hold(edit tracker, [100], 20).rezeroings.is_empty()
   expect tracker.activity(0) == :resting and tracker.baseline(0) == 100
+}
+
+test "a stuck channel settles even if its noise straddles the release level" {
+  var tracker = started([100], pad, Timing { ..timing, debounce: 2 })
+  _ = hold(edit tracker, [400], 1002)
+  for reading in [123, 119, 123, 119] {
+    expect tracker.update([reading]).measurements[0].activity == :stuck
+  }
+
+  expect tracker.update([123]).rezeroings
+    == [Rezeroing { channel: 0, from: 100, to: 121, reason: :stuck }]
+}
+
+test "a release isn't re-zeroed, even if it takes longer to debounce than to settle" {
+  var tracker = started([100], pad, Timing { ..timing, debounce: 10 })
+  _ = hold(edit tracker, [400], 1010)
+  released = hold(edit tracker, [each(120, 50)], 10)
+  expect released.changes == [Change { channel: 0, from: :stuck, to: :resting }]
+  expect released.rezeroings.is_empty() and tracker.baseline(0) == 100
+}
+
+test "the readings that release a stuck channel don't count as settling on the wrong side" {
+  var tracker = started([100], pad, Timing { ..timing, debounce: 3 })
+  _ = hold(edit tracker, [400], 1003)
+  expect hold(edit tracker, [0], 3 + 4).rezeroings.is_empty()
+  expect tracker.update([0]).rezeroings
+    == [Rezeroing { channel: 0, from: 100, to: 0, reason: :wrong_side }]
 }
 
 test "a sensor that moves either way recovers from a wrong start by the timeout" {
