@@ -8,7 +8,7 @@ pub module
 // A panic would cost the caller every baseline that it had learned.
 must only panic explicitly
 
-part terms, proved, proofs/steps, proofs/moves, proofs/activity, proofs/settling
+part terms, proved, proofs/steps, proofs/moves, proofs/activity, proofs/settling, proofs/recovery
 
 import ./core/activity { Detector }
 import ./core/borrowing { fill_from_neighbors, neighbors_exist }

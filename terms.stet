@@ -64,3 +64,7 @@ spec fn is_logged(reported: Report, channel: Int) -> Bool {
 spec fn is_between(value: Int, from: Int, to: Int) -> Bool {
   from <= value <= to or to <= value <= from
 }
+
+spec fn distance_outside(value: Int, low: Int, high: Int) -> Int {
+  max(max(low - value, value - high), 0)
+}
