@@ -8,7 +8,14 @@ pub module
 // A panic would cost the caller every baseline that it had learned.
 must only panic explicitly
 
-part terms, proved, proofs/steps, proofs/moves, proofs/activity, proofs/settling, proofs/recovery
+part terms
+part proved
+part proofs/steps
+part proofs/moves
+part proofs/activity
+part proofs/settling
+part proofs/recovery
+part proofs/drifting
 
 import ./core/activity { Detector }
 import ./core/borrowing { fill_from_neighbors, neighbors_exist }

@@ -7,15 +7,16 @@ fn follows_its_reading(edit tracker: Tracker, channel: Size, readings: [Int]) ->
   spec most = parts_per_sample((old tracker).timing.drift_limit)
   spec count = parts_per_count((old tracker).timing.drift_limit)
   spec from = (old tracker).position(channel)
+  spec is_at_rest = readings.get(channel) is some(raw) and (old tracker).is_at_rest(channel, raw)
 
-  proved require channel < readings.size and tracker.is_at_rest(channel, readings[channel])
-  claim if succeeds {
+  claim tracker.sensors == (old tracker).sensors and tracker.timing == (old tracker).timing
+  claim if succeeds and is_at_rest {
     tracker.activity(channel) == :resting
       and not is_logged(result, channel)
       and tracker.position(channel) == (readings[channel] * count).clamp(from - most, from + most)
   }
 
-  claim if succeeds {
+  claim if succeeds and is_at_rest {
     (old tracker).baseline(channel) is some(before)
       and tracker.baseline(channel) is some(after)
       and is_between(after, before, readings[channel])
