@@ -6,6 +6,12 @@
 - **What happens at the stuck timeout?** The channel is reported as stuck, and is re-zeroed once its
   readings hold steady. A real load that lies still for that long looks the same, and is zeroed too.
   Readings that keep moving may be real activity, so they leave the channel stuck.
+  So a wrong start that looks like a load lasts for as long as there's more noise than `noise` says.
+  Should a second, longer timeout force a re-zeroing? Today none does, since it could erase activity.
+- **Should readings that keep crossing the threshold be re-zeroed?** They look like tapping, or a
+  touch that bounces, so they aren't. But if an error is within the noise of the threshold, noise that
+  repeats exactly can hold it there, against drift or a neighbor's opposite noise. That's an
+  exception to rule 6, and tests/left_alone.tests has examples.
 - **How does a whole-number baseline keep to a limit such as 1 count in 100 samples?** Over any run
   of samples, its moves add up to no more than the limit allows for that run, rounded up to a count.
 
@@ -16,7 +22,9 @@
 3. Outside a logged re-zeroing, a baseline moves no faster than the drift limit.
 4. I'm told of every change of activity and every re-zeroing, and of none that didn't happen.
 5. An active channel drifts only as its resting neighbors do, and is frozen if none is resting.
-6. A wrong start doesn't last: a sensor that's left alone ends up resting, and reading zero.
+6. A wrong start doesn't last: a sensor that's left alone ends up resting, and reading zero to
+   within its noise. That needs a drift limit above its drift, and readings that spread no wider than
+   `noise`, and less than `threshold - release`. README.md has the details, and how long it takes.
 7. A call that's refused changes nothing.
 
 ## Other rules
@@ -29,5 +37,6 @@
 - A channel borrows the average drift of its resting neighbors. It also borrows, and doesn't lend,
   while it's stuck, being debounced or on the wrong side. A neighbor's re-zeroing is never borrowed.
 - A channel on the wrong side is reported as resting, and its corrected value shows the error.
-- With a drift limit of 0, an error below the threshold stays, despite rule 6.
+- With a drift limit of 0, an error below the threshold stays.
+- Borrowed drift stops at the largest or smallest possible reading.
 - A tracker may have no channels, and then its reports are empty.

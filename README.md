@@ -61,23 +61,77 @@ Distances are in counts of the raw reading. Times are in samples, so call `updat
 | `:wrong_side` | Its readings held steady at least a threshold away, against its direction, as when a finger that was there at the start is lifted. After a stuck timeout there, they needn't be steady. An `:either` sensor has no wrong side, and recovers as `:stuck`. |
 | `:requested` | You called `rezero`. |
 
+## Recovering from a wrong start
+A sensor that's left alone ends up resting, and reading zero to within its noise, if its settings
+suit it. Its *spread* is how far apart its readings get in `settle + debounce` samples, by noise and
+drift together.
+- The drift limit has to be above 0, and above the sensor's drift.
+- The spread has to be at most `noise`. Otherwise an error that looks like a load, as any large one
+  does on an `:either` sensor, can leave the channel stuck until you call `rezero`.
+- The spread, plus the noise of the neighbors that it borrows from, has to be less than
+  `threshold - release`. Otherwise noise can look like tapping.
+
+With no drift and no neighbors, it takes at most this many samples, where `drift_time(n)` is how
+long the limit takes to allow n counts, rounded up:
+
+    stuck_timeout + 2 × (settle + debounce) + drift_time(threshold)
+      + max(settle, debounce) × drift_time(spread + 1)
+
+With drift or neighbors, there's one known exception. If an error is so near the threshold that
+readings fall on both sides of it, noise that repeats exactly can hold it there.
+
 ## What's proved
-These hold for all settings and readings. The claims are in baseline.stet and proved.stet.
+These hold for all settings and readings, unless they give conditions. The claims are in
+baseline.stet, proved.stet and proofs/, and their terms are in terms.stet.
+
+A channel is *at rest* in a sample if it was resting, and its reading is less than a threshold from
+its baseline. Its *zero point* is its baseline, plus any drift that hasn't yet made a whole count.
+
+**Reports**
 - A corrected value is exactly the raw reading minus the reported baseline.
-- For as long as a channel is active, its baseline is the same whatever its own readings are, and
-  `update` doesn't re-zero it. It isn't stuck until a whole timeout after it last rested.
-- Over any run of samples in which a channel isn't in the log, all of its baseline's moves, up and
-  down, add up to no more than the drift limit allows, rounded up to a whole count.
-- An active channel's baseline doesn't move while none of its neighbors is resting.
-- `update` reports a change of activity if and only if it happened, and each log entry has the true
-  old and new baselines.
+- `update` and `rezero` report a change of activity if and only if it happened. `update` lists
+  changes and log entries in the order of the channels, with at most one of each for a channel.
+- A log entry has the true old and new baselines, and a reason that fits the channel's state and its
+  latest reading. That the earlier readings held steady for long enough is only tested.
 - Every sample of the right size and range is accepted, and a refused call changes nothing.
 - No arithmetic overflows, and no index is out of range.
 
+**Activity**
+- Between re-zeroings, a channel becomes active, gets stuck and rests again exactly when its
+  threshold, release level, debounce and timeout say.
+- A load that reaches the threshold for `debounce` samples, and then stays above the release level,
+  is reported as active and isn't re-zeroed for a whole timeout. If no neighbor is at rest, the
+  baseline doesn't move, from the load's first reading on.
+- While a channel is active, stuck, on the wrong side or being debounced, its baseline is the same
+  whatever its own readings are, until it's re-zeroed. `update` never re-zeroes an active one.
+
+**Drift**
+- Over any run of samples in which a channel isn't in the log, all of its baseline's moves, up and
+  down, add up to no more than the drift limit allows, rounded up to a whole count.
+- At rest, a zero point moves toward the reading as far as the limit allows, and neither it nor the
+  baseline passes the reading.
+- Otherwise, unless it's re-zeroed, it moves the way that a neighbor at rest did and no further, and
+  with no such neighbor it stays. Its move lies between the least and the greatest of theirs, except
+  at the ends of the range of readings. That it's their average is only tested.
+
+**Recovery**
+- A sensor with no drift and no neighbors, whose settings suit it, recovers from any state in the
+  time above, and stays recovered, whatever pattern its noise has.
+- Whatever its neighbors do, a channel whose readings stay within `noise` of each other for
+  2 × (`settle` + `debounce`) samples can't spend them all stuck, or on the wrong side, and not be
+  re-zeroed.
+- Whatever its neighbors do, a resting channel keeps up with any drift within the limit, gains on an
+  error with what's left of the limit, and stays resting. This needs its error, its noise and one
+  sample's drift to add up to at most `threshold - 1`.
+
 ## What's only tested
-Examples and a slow model check exactly when a channel becomes active, rests or is re-zeroed, which
-baseline it then gets, that a resting baseline follows its readings, and that borrowed drift is the
-neighbors' average. Random runs check that a sensor that's left alone ends up resting at zero.
+- Examples and a slow model check the exact sample at which a channel is re-zeroed, which baseline it
+  then gets, and that borrowed drift is the neighbors' average. The model is compared with every
+  report from the first sample on, with restored baselines and tares, and with readings and settings
+  up to the ends of their ranges.
+- Random runs check the whole of a recovery, and its time, for noisy sensors that drift or have
+  neighbors. Time spent with readings on both sides of the threshold isn't counted, and is only
+  bounded loosely, for random noise. Examples show each condition and the exception.
 
 The ranges of the settings, and of the baseline given to `rezero`, are checked at run time where
 you pass them, and a value outside its range panics there.
