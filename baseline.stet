@@ -251,6 +251,9 @@ fn Tracker.outcomes(self, sample: [Reading]) -> List<Outcome> {
   }
 
   drifts = @drifts(sample)
+
+  // `Channel.after` needs this, and the closure's proof doesn't always find it in the type's
+  // claims.
   prove every channel in @channels {
     if channel is some(state) { state.zero.is_valid(@timing.drift_limit) }
   }

@@ -86,8 +86,6 @@ fn update_both(
   prove if are_held and are_in_step(first_before, second_before, channel) {
     traced.drifts == other.drifts
   } by {
-    prove not first_before.is_at_rest(channel, readings[channel])
-    prove not second_before.is_at_rest(channel, replacement)
     prove first_before.shown_drifts(traced.sample) == second_before.shown_drifts(other.sample)
   }
 

@@ -1,5 +1,5 @@
-// The terms that claims are written in. They call none of the code that they judge, so that one
-// slip can't change both.
+// The terms that claims are written in. They read a tracker's state and use its units, but call
+// none of the code that makes its decisions, so that one slip can't change both.
 
 part of baseline
 

@@ -35,7 +35,6 @@ fn changes_on_time(edit tracker: Tracker, channel: Size, calls: [Call]) -> Proof
   spec timing = tracker.timing
   spec var expected = newly(:resting)
   for call in calls {
-    invariant tracker.sensors == (old tracker).sensors and tracker.timing == timing
     invariant agrees(tracker.channels[channel]?.detector else Detector {}, expected, timing)
 
     match call {
@@ -81,7 +80,6 @@ fn keeps_a_load(edit tracker: Tracker, channel: Size, samples: [List<Int>]) -> P
   spec var was_logged = false
   spec var had_lender = false
   for done, readings in samples {
-    invariant tracker.sensors == start.sensors and tracker.timing == start.timing
     invariant if is_loaded {
       not was_logged
         and tracker.channels[channel] is some(state)

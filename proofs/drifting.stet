@@ -21,7 +21,6 @@ fn keeps_up_with_drift(
     <= (tracker.sensors[channel].threshold - 1) * parts_per_count(tracker.timing.drift_limit)
   claim if succeeds { result }
 
-  spec start = tracker
   spec limit = tracker.timing.drift_limit
   spec first_lag = tracker.lag(channel, band.start, band.width)
   spec gain = parts_per_sample(limit) - band.speed
@@ -29,7 +28,6 @@ fn keeps_up_with_drift(
   spec var stayed_in_band = true
   spec var was_logged = false
   for done, (readings, drift) in samples {
-    invariant tracker.sensors == start.sensors and tracker.timing == start.timing
     invariant tracker.baseline(channel) is not none
     invariant if stayed_in_band {
       tracker.activity(channel) == :resting
@@ -43,7 +41,6 @@ fn keeps_up_with_drift(
       and drift.abs() <= band.speed
       and low <= raw * parts_per_count(limit) <= low + band.width
     prove if stayed_in_band { tracker.is_at_rest(channel, raw) } by {
-      prove done * gain >= 0
       prove (raw * parts_per_count(limit) - tracker.position(channel)).abs()
         <= (tracker.sensors[channel].threshold - 1) * parts_per_count(limit)
     }

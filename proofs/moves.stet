@@ -86,19 +86,7 @@ fn follows_its_neighbors(edit tracker: Tracker, channel: Size, readings: [Int]) 
   proof {
     if before.channels[channel] is some(state) {
       moves_by_step(state.zero, drift, before.timing.drift_limit)
-      prove if not is_logged(traced.reported, channel) {
-        tracker.channels[channel]?.zero == state.zero.moved(drift, before.timing.drift_limit)
-      }
     }
-  }
-
-  prove if not is_logged(traced.reported, channel) {
-    is_between(move_of(before, tracker, channel), 0, drift)
-  }
-
-  prove if not is_logged(traced.reported, channel)
-      and (tracker.baseline(channel) else 0).abs() < max_reading {
-    move_of(before, tracker, channel) == drift
   }
 
   traced.reported

@@ -23,7 +23,6 @@ fn recovers(edit tracker: Tracker, channel: Size, band: Band, samples: [List<Int
   spec sensor = tracker.sensors[channel]
   spec timing = tracker.timing
   spec allowed = recovery_time(band, sensor, timing)
-  proof recovery_takes_time(band, sensor, timing)
   proof {
     if tracker.channels[channel] is some(state) {
       time_left_is_bounded(state, band, sensor, timing)
@@ -31,7 +30,6 @@ fn recovers(edit tracker: Tracker, channel: Size, band: Band, samples: [List<Int
   }
 
   for done, readings in samples {
-    invariant tracker.sensors == (old tracker).sensors and tracker.timing == timing
     invariant if tracker.channels[channel] is some(state) {
       time_left(state, band, sensor, timing) <= max(allowed - done, 0)
     } else {
@@ -172,19 +170,8 @@ fn update_alone(edit tracker: Tracker, channel: Size, band: Band, readings: [Int
     if before.channels[channel] is some(state) {
       prove traced.drifts[channel] == (state.own_drift(reading, sensor, timing.drift_limit) else 0)
       counts_down(state, reading, band, sensor, timing)
-    } else {
-      starts_recovered(reading, band, sensor, timing)
     }
   }
-}
-
-proof fn starts_recovered(reading: Reading, band: Band, sensor: Sensor, timing: Timing) {
-  require can_recover(band, sensor, timing) and band.low <= reading <= band.high
-  claim time_left(Channel(reading), band, sensor, timing) == 0
-}
-
-proof fn recovery_takes_time(band: Band, sensor: Sensor, timing: Timing) {
-  claim recovery_time(band, sensor, timing) > 0
 }
 
 proof fn counts_down(state: Channel, reading: Reading, band: Band, sensor: Sensor, timing: Timing) {
@@ -196,12 +183,9 @@ proof fn counts_down(state: Channel, reading: Reading, band: Band, sensor: Senso
   claim time_left(next, band, sensor, timing) <= max(time_left(state, band, sensor, timing) - 1, 0)
 
   times_are_bounded(state.zero, band, sensor, timing)
+  times_are_bounded(next.zero, band, sensor, timing)
   if shown is not none {
     following_saves_time(state.zero, reading, band, sensor, timing)
-    times_are_bounded(next.zero, band, sensor, timing)
-  } else {
-    starts_recovered(next.zero.baseline.clamp(band.low, band.high), band, sensor, timing)
-    times_are_bounded(next.zero, band, sensor, timing)
   }
 }
 
@@ -231,8 +215,6 @@ proof fn times_are_bounded(zero: Zero, band: Band, sensor: Sensor, timing: Timin
     crossing >= max(timing.settle, timing.debounce)
   }
 
-  fewer_parts_are_sooner(parts_to_cross(zero, band, sensor, limit), band.high - band.low + 1, limit)
-  outside_by_counts(zero, band.low, band.high, sensor.threshold, limit)
   outside_by_counts(
     zero,
     band.high - sensor.threshold + 1,

@@ -23,11 +23,9 @@ fn settles_in_time(
   proved require stays_in(band, channel, samples)
   claim if succeeds { result }
 
-  spec sensor = tracker.sensors[channel]
   spec timing = tracker.timing
   spec var stayed_in_doubt = true
   for done, readings in samples {
-    invariant tracker.sensors == (old tracker).sensors and tracker.timing == timing
     invariant if stayed_in_doubt {
       if tracker.channels[channel] is some(state) {
         done + time_to_settle(state, band, timing) <= 2 * longest_run(timing)
@@ -42,36 +40,9 @@ fn settles_in_time(
       or before.has_cause(channel, readings[channel], :wrong_side)
     spec stayed_in_doubt =
       stayed_in_doubt and is_in_doubt and not is_logged(traced.reported, channel)
-    proof {
-      if before.channels[channel] is some(state) {
-        gets_closer_to_settling(
-          state,
-          traced.sample[channel],
-          traced.drifts[channel],
-          band,
-          sensor,
-          timing,
-        )
-      }
-    }
   }
 
   proof_only(if stayed_in_doubt { samples.size < 2 * (timing.settle + timing.debounce) })
-}
-
-proof fn gets_closer_to_settling(
-  state: Channel,
-  reading: Reading,
-  drift: Parts,
-  band: Band,
-  sensor: Sensor,
-  timing: Timing,
-) {
-  require state.zero.is_valid(timing.drift_limit)
-  require band.low <= reading <= band.high and band.high - band.low <= sensor.noise
-
-  spec next = state.after(reading, drift, sensor, timing).channel
-  claim next.run is none or time_to_settle(next, band, timing) < time_to_settle(state, band, timing)
 }
 
 // A run that began before the sensor was left alone may break just as it's about to end.
