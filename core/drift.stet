@@ -56,8 +56,10 @@ pub fn Zero.moved(self, step: Parts, limit: DriftLimit) -> Zero {
   prove baseline * parts_per_count(limit) + pending == @position(limit) + step
 
   // Borrowed drift could carry a baseline past any possible reading, so it stops at the last one.
-  if baseline + pending.sign() > max_reading { return Zero { baseline: max_reading } }
-  if baseline + pending.sign() < -max_reading { return Zero { baseline: -max_reading } }
+  if baseline.abs() >= max_reading and (baseline + pending.sign()).abs() > max_reading {
+    return Zero { baseline: baseline.clamp(-max_reading, max_reading) }
+  }
+
   Zero { baseline, pending }
 }
 
