@@ -45,6 +45,39 @@ test "a channel borrows only from the neighbors that it lists" {
     == [30, 0, -10, 30, -10]
 }
 
+// Three pads in a row, which each borrow from those beside them, and start at 0.
+fn started_row() -> Tracker {
+  lists: List<List<Int>> = [[1], [0, 2], [1]]
+  var tracker = Tracker.new(
+    lists.map(listed => Sensor { ..pad, neighbors: :only(listed) }),
+    Timing { ..timing, stuck_timeout: 100_000 },
+  )
+  _ = tracker.update([0; 3])
+  tracker
+}
+
+test "drift isn't borrowed again from a neighbor that's catching up with it" {
+  var tracker = started_row()
+  for sample in 0..20_000 {
+    drift = sample / 20
+    touch = if sample % 400 < 300 { 200 } else { 0 }
+    _ = tracker.update([drift + touch, drift + 300, drift])
+  }
+
+  expect tracker.update([999, 1299, 999]).measurements[1].corrected == 300
+}
+
+test "taps beside a load don't wear it away" {
+  crosstalk = each(-10, 10)
+  var tracker = started_row()
+  for _ in 0..50 {
+    _ = hold(edit tracker, [300, 200, crosstalk], 30)
+    _ = hold(edit tracker, [300, 0, 0], 30)
+  }
+
+  expect tracker.update([300, 0, 0]).measurements[0].corrected == 300
+}
+
 test "a neighbor has to exist" {
   missing = each(-1, 2)
   expect Tracker.new(
