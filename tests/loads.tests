@@ -1,0 +1,82 @@
+// Checks that borrowing leaves a load its true weight, whoever lists whom. The answers come from
+// how the readings were made, and not from a model of the tracker.
+
+import baseline { DriftLimit, Sensor, Timing, Tracker }
+import random
+import ./drawn { random_neighbors }
+import ./helpers { hold, started }
+
+const load = 100_000
+const busy_samples = 300
+
+// No error that can build up in these tests is enough to change an activity or cause a re-zeroing.
+const scale = Sensor { direction: :up, threshold: 10_000, release: 5000, noise: 0 }
+
+// Every baseline starts at 0.
+fn random_scales(edit rng: random.Rng) -> Tracker {
+  size = rng.between(2, 7)
+  sensors =
+    List.filled_by(size, _ => Sensor { ..scale, neighbors: random_neighbors(edit rng, size) })
+  var tracker = Tracker.new(sensors, Timing {
+    drift_limit: DriftLimit { counts: rng.between(1, 4), per_samples: rng.between(1, 5) },
+    stuck_timeout: 10_000,
+    settle: 5,
+    debounce: rng.between(1, 3),
+  })
+
+  _ = tracker.update(List.filled(size, 0))
+  tracker
+}
+
+fn neighbors_of(tracker: Tracker, channel: Int) -> List<Int> {
+  match tracker.sensors[channel].neighbors {
+    :everyone => List.filled_by(tracker.sensors.size, at => at)
+    :only(listed) => listed
+  }
+}
+
+fn move_some_loads(edit loads: List<Int>, edit rng: random.Rng) {
+  for edit weight in loads {
+    if rng.chance(0.1) { weight = load - weight }
+  }
+}
+
+// Each scale has a twin that's never loaded, and that skips the samples in which drift can't be
+// seen.
+test "where all drift alike, a baseline moves as it would with no load" (seed: Int) {
+  var rng = random.new(seed)
+  var tracker = random_scales(edit rng)
+  var twins = tracker.sensors.map(_ => started([0], scale, tracker.timing))
+  var loads = tracker.sensors.map(_ => 0), drift = 0
+  for _ in 0..busy_samples {
+    drift += rng.between(-1, 1)
+    move_some_loads(edit loads, edit rng)
+    at_rest = List.filled_by(loads.size, at => loads[at] == 0 and tracker.activity(at) == :resting)
+    for at, measured in tracker.update(loads.map(weight => weight + drift)).measurements {
+      if at_rest[at] or neighbors_of(tracker, at).any(other => at_rest[other]) {
+        _ = twins[at].update([drift])
+      }
+
+      expect measured.baseline == twins[at].baseline(0)
+    }
+  }
+}
+
+test "whatever its neighbors went through, a load has its weight once they're left alone" (
+  seed: Int,
+) {
+  var rng = random.new(seed)
+  var tracker = random_scales(edit rng)
+  var loads = tracker.sensors.map(_ => 0)
+  for _ in 0..busy_samples {
+    move_some_loads(edit loads, edit rng)
+    loads[0] = load
+    _ = tracker.update(loads.map(weight => weight + rng.between(-20, 20)))
+  }
+
+  drift = rng.between(-20, 20)
+  quiet = List.filled_by(loads.size, at => if at == 0 { load + drift } else { drift })
+  weight = hold(edit tracker, quiet, 2 * busy_samples).measurements[0].corrected
+  has_neighbor = neighbors_of(tracker, 0).any(other => other != 0)
+  expect (weight - if has_neighbor { load } else { load + drift }).abs() <= 1
+}
