@@ -22,6 +22,8 @@
 3. Outside a logged re-zeroing, a baseline moves no faster than the drift limit.
 4. I'm told of every change of activity and every re-zeroing, and of none that didn't happen.
 5. An active channel drifts only as its resting neighbors do, and is frozen if none is resting.
+   Drift is never counted twice, and a disturbance that has passed leaves no error in a load, as long
+   as no channel was re-zeroed meanwhile.
 6. A wrong start doesn't last: a sensor that's left alone ends up resting, and reading zero to
    within its noise. That needs a drift limit above its drift, and readings that spread no wider than
    `noise`, and less than `threshold - release`. README.md has the details, and how long it takes.
@@ -36,6 +38,8 @@
   down. Every re-zeroing leaves the channel resting.
 - A channel borrows the average drift of its resting neighbors. It also borrows, and doesn't lend,
   while it's stuck, being debounced or on the wrong side. A neighbor's re-zeroing is never borrowed.
+- What's borrowed is the drift of a neighbor's readings, and not the moves of its baseline. A neighbor
+  that isn't at rest is taken to drift as the borrower does, and that's put right once it rests.
 - A channel on the wrong side is reported as resting, and its corrected value shows the error.
 - With a drift limit of 0, an error below the threshold stays.
 - Borrowed drift stops at the largest or smallest possible reading.

@@ -110,9 +110,13 @@ its baseline. Its *zero point* is its baseline, plus any drift that hasn't yet m
   down, add up to no more than the drift limit allows, rounded up to a whole count.
 - At rest, a zero point moves toward the reading as far as the limit allows, and neither it nor the
   baseline passes the reading.
-- Otherwise, unless it's re-zeroed, it moves the way that a neighbor at rest did and no further, and
-  with no such neighbor it stays. Its move lies between the least and the greatest of theirs, except
-  at the ends of the range of readings. That it's their average is only tested.
+- Otherwise, unless it's re-zeroed, it stays where it is if no neighbor is at rest.
+- If noiseless sensors all drift alike, a loaded channel moves exactly as it would with no load,
+  whenever a neighbor is at rest. That's for any lists of neighbors and any coming and going of loads,
+  from the first sample until any channel is next re-zeroed.
+- If all channels borrow from `:everyone`, a borrowed move goes the way that a neighbor at rest did,
+  and no further. It lies between the least and the greatest of theirs, except at the ends of the
+  range of readings. That it's their average is only tested.
 
 **Recovery**
 - A sensor with no drift and no neighbors, whose settings suit it, recovers from any state in the
@@ -129,6 +133,8 @@ its baseline. Its *zero point* is its baseline, plus any drift that hasn't yet m
   then gets, and that borrowed drift is the neighbors' average. The model is compared with every
   report from the first sample on, with restored baselines and tares, and with readings and settings
   up to the ends of their ranges.
+- Random runs check that a load has its true weight again, to within a count, once its neighbors
+  are left alone after any noise and loads that didn't re-zero them.
 - Random runs check the whole of a recovery, and its time, for noisy sensors that drift or have
   neighbors. Time spent with readings on both sides of the threshold isn't counted, and is only
   bounded loosely, for random noise. Examples show each condition and the exception.

@@ -12,15 +12,17 @@ part terms
 part proved
 part proofs/steps
 part proofs/moves
+part proofs/borrowing
 part proofs/activity
 part proofs/settling
 part proofs/recovery
 part proofs/drifting
 
 import ./core/activity { Detector }
-import ./core/borrowing { fill_from_neighbors, neighbors_exist }
+import ./core/borrowing { Pools, neighbors_exist }
 import ./core/channel { Channel, Outcome, rezeroed }
 import ./core/drift { Parts, Zero, parts_per_count, parts_per_sample, parts_spent }
+import ./core/pool { Offer, Pool, Shadow }
 import ./core/report
 import ./core/settings
 import ./core/units { max_reading }
@@ -64,8 +66,9 @@ pub type Tracker {
   pub readonly sensors: List<Sensor>,
   pub readonly timing: Timing,
   channels: List<Channel?>,
+  pools: Pools,
 } where channels.size == sensors.size
-  claim neighbors_exist(@sensors)
+  claim neighbors_exist(@sensors) and @pools.suit(@sensors)
   claim every channel in @channels {
     if channel is some(state) { state.zero.is_valid(@timing.drift_limit) }
   }
@@ -88,7 +91,7 @@ pub fn Tracker.new(sensors: [Sensor], timing: Timing) -> Tracker fails NoSuchCha
     }
   }
 
-  Tracker { sensors, timing, channels: List.filled(sensors.size, none) }
+  Tracker { sensors, timing, channels: List.filled(sensors.size, none), pools: Pools(sensors) }
 }
 
 // Returns none if the channel has no baseline yet, or if there's no such channel.
@@ -175,7 +178,9 @@ pub fn Tracker.update(edit self, readings: [Int]) -> Report fails BadSample {
   }
 
   sample = checked_sample(readings, @sensors.size)
-  outcomes = @outcomes(sample)
+  offers = @offers(sample)
+  @pools = @pools.after(offers, @timing.drift_limit)
+  outcomes = @outcomes(sample, @pools.drifts(offers))
   reported = Report {
     measurements: List.filled_by(sample.size, at => measure(sample[at], outcomes[at].channel)),
     changes: list_changes(@channels, outcomes),
@@ -238,19 +243,38 @@ fn checked_sample(readings: [Int], channel_count: Size) -> List<Reading> fails B
   sample
 }
 
-fn Tracker.outcomes(self, sample: [Reading]) -> List<Outcome> {
+fn Tracker.offers(self, sample: [Reading]) -> List<Offer> {
+  spec limit = @timing.drift_limit
+
   require sample.size == @sensors.size
+  claim result.size == sample.size
+  claim every at, offer in result {
+    offer.zero == @position(at)
+      and offer.is_fresh == (@channels[at]?.is_fresh else true)
+      and (offer.rest is not none) == @is_at_rest(at, sample[at])
+      and if offer.rest is some(rest) {
+        rest.reading == sample[at] * parts_per_count(limit)
+          and rest.drift == @channels[at]?.zero.step_toward(sample[at], limit)
+      }
+  }
+
+  List.filled_by(sample.size, at => {
+    channel = @channels[at] else return Offer { zero: 0, is_fresh: true, rest: none }
+    channel.offer(sample[at], @sensors[at], @timing.drift_limit)
+  })
+}
+
+fn Tracker.outcomes(self, sample: [Reading], drifts: [Parts]) -> List<Outcome> {
+  require sample.size == drifts.size == @sensors.size
   claim result.size == sample.size
   claim every at, outcome in result {
     outcome
       == if @channels[at] is some(channel) {
-        channel.after(sample[at], @drifts(sample)[at], @sensors[at], @timing)
+        channel.after(sample[at], drifts[at], @sensors[at], @timing)
       } else {
         rezeroed(sample[at], :first_reading)
       }
   }
-
-  drifts = @drifts(sample)
 
   // `Channel.after` needs this, and the closure's proof doesn't always find it in the type's
   // claims.
@@ -261,29 +285,6 @@ fn Tracker.outcomes(self, sample: [Reading]) -> List<Outcome> {
   List.filled_by(sample.size, at => {
     channel = @channels[at] else return rezeroed(sample[at], :first_reading)
     channel.after(sample[at], drifts[at], @sensors[at], @timing)
-  })
-}
-
-fn Tracker.drifts(self, sample: [Reading]) -> List<Parts> {
-  require sample.size == @sensors.size
-
-  fill_from_neighbors(@shown_drifts(sample), @sensors)
-}
-
-fn Tracker.shown_drifts(self, sample: [Reading]) -> List<Parts?> {
-  require sample.size == @sensors.size
-  claim result.size == sample.size
-  claim every at, shown in result {
-    shown
-      == if @channels[at] is some(channel) and @is_at_rest(at, sample[at]) {
-        channel.zero.step_toward(sample[at], @timing.drift_limit)
-      } else {
-        none
-      }
-  }
-
-  List.filled_by(sample.size, at => {
-    (try @channels[at]).own_drift(sample[at], @sensors[at], @timing.drift_limit)
   })
 }
 

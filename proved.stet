@@ -84,9 +84,9 @@ fn update_both(
 
   // Unless the channel is at rest, its reading makes no difference to any drift.
   prove if are_held and are_in_step(first_before, second_before, channel) {
-    traced.drifts == other.drifts
+    first.pools == second.pools
   } by {
-    prove first_before.shown_drifts(traced.sample) == second_before.shown_drifts(other.sample)
+    prove first_before.offers(traced.sample) == second_before.offers(other.sample)
   }
 
   proof_only(are_held)
@@ -96,8 +96,10 @@ fn update_both(
 spec fn are_in_step(first: Tracker, second: Tracker, channel: Size) -> Bool {
   first.sensors == second.sensors
     and first.timing == second.timing
+    and first.pools == second.pools
     and channel < first.sensors.size
     and first.channels[channel]?.zero == second.channels[channel]?.zero
+    and first.is_fresh(channel) == second.is_fresh(channel)
     and every at, state in first.channels { at == channel or state == second.channels[at] }
 }
 
@@ -127,7 +129,7 @@ fn freezes_when_alone(edit tracker: Tracker, channel: Size, readings: [Int]) {
 
   spec before = tracker
   traced = traced_update(edit tracker, readings)
-  prove every other, lent in before.shown_drifts(traced.sample) {
-    if lent is not none { tracker.activity(other) == :resting }
+  prove every other, offer in before.offers(traced.sample) {
+    if offer.rest is not none { tracker.activity(other) == :resting }
   }
 }

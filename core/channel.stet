@@ -1,16 +1,25 @@
 // What one reading does to one channel.
 
 import ./activity { Activity, Detector, Level, level_of }
-import ./drift { DriftLimit, Parts, Zero }
+import ./drift { DriftLimit, Parts, Zero, in_parts }
+import ./pool { Offer, Rest }
 import ./recovery { SteadyRun }
 import ./report { Reason }
 import ./settings { Sensor, Timing }
 import ./units { Reading }
 
-// It has a run only while its baseline is in doubt.
-pub data Channel { zero: Zero, detector: Detector = Detector {}, run: SteadyRun? = none }
+pub data Channel {
+  zero: Zero,
+  detector: Detector = Detector {},
+  // It has a run only while its baseline is in doubt.
+  run: SteadyRun? = none,
+  // Whether it has had no sample since it was re-zeroed.
+  is_fresh: Bool = false,
+}
 
-pub fn Channel.new(baseline: Reading) -> Channel { Channel { zero: Zero { baseline } } }
+pub fn Channel.new(baseline: Reading) -> Channel {
+  Channel { zero: Zero { baseline }, is_fresh: true }
+}
 
 // A channel after a reading, and the reason if it was re-zeroed.
 pub data Outcome { channel: Channel, reason: Reason? = none }
@@ -25,6 +34,15 @@ pub fn Channel.own_drift(self, reading: Reading, sensor: Sensor, limit: DriftLim
   level = level_of(reading - @zero.baseline, sensor)
   is_at_rest = @detector.activity == :resting and level is :absent | :marginal
   if is_at_rest { @zero.step_toward(reading, limit) } else { none }
+}
+
+pub fn Channel.offer(self, reading: Reading, sensor: Sensor, limit: DriftLimit) -> Offer {
+  Offer {
+    zero: in_parts(@zero.baseline, limit) + @zero.pending,
+    is_fresh: @is_fresh,
+    rest: @own_drift(reading, sensor, limit)
+      .map(drift => Rest { reading: in_parts(reading, limit), drift }),
+  }
 }
 
 pub fn Channel.after(

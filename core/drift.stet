@@ -15,6 +15,11 @@ const max_parts = max_limit_term * resolution
 
 pub type Parts = Int where -max_parts <= it <= max_parts
 
+const max_position = i128(max_reading + 1) * max_parts
+
+// A reading or a zero point, in parts.
+pub type Position = i128 where -max_position <= it <= max_position
+
 // A baseline may move by `counts` in every `per_samples` samples. With 0 counts it never drifts.
 pub data DriftLimit {
   counts: Int where 0 <= it <= max_limit_term,
@@ -24,6 +29,16 @@ pub data DriftLimit {
 pub fn parts_per_count(limit: DriftLimit) -> Parts { limit.per_samples * resolution }
 
 pub fn parts_per_sample(limit: DriftLimit) -> Parts { limit.counts * resolution }
+
+pub fn in_parts(reading: Reading, limit: DriftLimit) -> Position {
+  i128(reading) * parts_per_count(limit)
+}
+
+// Returns as much of a gap as the limit allows in one sample.
+pub fn limited(gap: i128, limit: DriftLimit) -> Parts {
+  most = parts_per_sample(limit)
+  if gap > most { most } else if gap < -most { -most } else { Int(gap) }
+}
 
 // `pending` is drift that hasn't yet added up to a whole count, in either direction. Rounding to
 // the nearest count instead would let noise flip the baseline back and forth on every sample.
@@ -36,9 +51,7 @@ pub fn Zero.step_toward(self, reading: Reading, limit: DriftLimit) -> Parts {
   claim result.abs() == min(whole_way.abs(), parts_per_sample(limit))
   claim result == 0 or (result > 0) == (whole_way > 0)
 
-  gap = i128(reading - @baseline) * parts_per_count(limit) - @pending
-  most = parts_per_sample(limit)
-  if gap > most { most } else if gap < -most { -most } else { Int(gap) }
+  limited(i128(reading - @baseline) * parts_per_count(limit) - @pending, limit)
 }
 
 pub fn Zero.moved(self, step: Parts, limit: DriftLimit) -> Zero {

@@ -22,14 +22,17 @@ fn follows_its_reading(edit tracker: Tracker, channel: Size, readings: [Int]) ->
       and is_between(after, before, readings[channel])
   }
 
-  tracker.update(readings)
+  traced_update(edit tracker, readings).reported
 }
 
-// Any other channel that isn't in the log moves only as its resting neighbors do.
+// Where all borrow from everyone, any other channel that isn't in the log moves only as the resting
+// ones do. `keeps_true_shadows` shows that such a tracker always meets the second requirement.
 fn follows_its_neighbors(edit tracker: Tracker, channel: Size, readings: [Int]) -> Report {
   spec before = old tracker
 
-  proved require channel < readings.size and not tracker.is_at_rest(channel, readings[channel])
+  proved require channel < readings.size == tracker.sensors.size
+    and not tracker.is_at_rest(channel, readings[channel])
+  proved require tracker.has_true_shadows()
 
   // It goes the way that one of them went, and no further, so with none it stays where it is.
   claim if succeeds and not is_logged(result, channel) {
@@ -61,8 +64,8 @@ fn follows_its_neighbors(edit tracker: Tracker, channel: Size, readings: [Int]) 
       and (to == from or (to - from).sign() == move_of(before, tracker, channel).sign())
   }
 
-  traced = traced_update(edit tracker, readings)
-  spec shown = before.shown_drifts(traced.sample)
+  traced = update_pool(edit tracker, channel, readings)
+  spec shown = before.offers(traced.sample).map(offer => offer.rest?.drift)
   spec drift = traced.drifts[channel]
   prove every other, lent in shown {
     if lent is some(own) { move_of(before, tracker, other) == own }
@@ -83,6 +86,15 @@ fn follows_its_neighbors(edit tracker: Tracker, channel: Size, readings: [Int]) 
       == (borrowing.is_neighbor(before.sensors[channel], other) and lent is not none)
   }
 
+  prove every other, shadow in before.pool_of(channel).shadows {
+    shadow.channel == other
+      and shown[other] == before.step(
+        before.shadow_zero(channel, shadow),
+        shadow.channel,
+        readings[shadow.channel],
+      )
+  }
+
   proof {
     if before.channels[channel] is some(state) {
       moves_by_step(state.zero, drift, before.timing.drift_limit)
@@ -90,6 +102,37 @@ fn follows_its_neighbors(edit tracker: Tracker, channel: Size, readings: [Int]) 
   }
 
   traced.reported
+}
+
+// Whether all borrow from everyone, and each shadow is at its channel's real zero point.
+spec fn Tracker.has_true_shadows(self) -> Bool {
+  every at, shadow in @pools.overall.shadows {
+    @sensors[at].neighbors == :everyone and (@is_fresh(at) or shadow.zero == @position(at))
+  }
+}
+
+fn keeps_true_shadows(sensors: [Sensor], timing: Timing, calls: [Call]) -> Tracker {
+  proved require every sensor in sensors { sensor.neighbors == :everyone }
+  claim if succeeds { result.has_true_shadows() }
+
+  var tracker = Tracker.new(sensors, timing)
+  for call in calls {
+    invariant tracker.has_true_shadows()
+
+    match call {
+      :sample(readings) => update_true_shadows(edit tracker, readings)
+      :tare(channel, baseline) => _ = tracker.rezero(channel, baseline)
+    }
+  }
+
+  tracker
+}
+
+fn update_true_shadows(edit tracker: Tracker, readings: [Int]) {
+  proved require tracker.has_true_shadows()
+  claim if succeeds { tracker.has_true_shadows() }
+
+  _ = traced_update(edit tracker, readings)
 }
 
 proof fn moves_by_own_drift(

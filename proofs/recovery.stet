@@ -164,7 +164,7 @@ fn update_alone(edit tracker: Tracker, channel: Size, band: Band, readings: [Int
 
   spec sensor = before.sensors[channel]
   spec timing = before.timing
-  traced = traced_update(edit tracker, readings)
+  traced = update_pool(edit tracker, channel, readings)
   spec reading = traced.sample[channel]
   proof {
     if before.channels[channel] is some(state) {

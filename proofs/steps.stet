@@ -10,26 +10,33 @@ fn traced_update(edit tracker: Tracker, readings: [Int]) -> Trace {
   spec before = old tracker
 
   claim tracker.sensors == before.sensors and tracker.timing == before.timing
+  claim if succeeds { is_trace_of(result, before, tracker, readings) }
   claim if succeeds {
-    result.sample.size == readings.size == before.sensors.size
-      and result.drifts.size == readings.size
-      and every at, raw in readings { result.sample[at] == raw }
-  }
-
-  claim if succeeds { result.drifts == before.drifts(result.sample) }
-  claim if succeeds {
-    every at, reading in result.sample {
-      if before.channels[at] is some(state) {
-        outcome = state.after(reading, result.drifts[at], before.sensors[at], before.timing)
-        tracker.channels[at] == outcome.channel
-          and is_logged(result.reported, at) == (outcome.reason is not none)
-      } else {
-        tracker.channels[at] == Channel(reading) and is_logged(result.reported, at)
-      }
-    }
+    tracker.pools == before.pools.after(before.offers(result.sample), before.timing.drift_limit)
   }
 
   sample = checked_sample(readings, tracker.sensors.size)
-  drifts = tracker.drifts(sample)
-  Trace { reported: tracker.update(readings), sample, drifts }
+  offers = tracker.offers(sample)
+  reported = tracker.update(readings)
+  Trace { reported, sample, drifts: tracker.pools.drifts(offers) }
+}
+
+spec fn is_trace_of(traced: Trace, before: Tracker, after: Tracker, readings: [Int]) -> Bool {
+  traced.sample.size
+      == traced.drifts.size
+      == readings.size
+      == before.sensors.size
+      == after.sensors.size
+    and (every at, raw in readings { traced.sample[at] == raw })
+    and every at, reading in traced.sample {
+      if before.channels[at] is some(state) {
+        outcome = state.after(reading, traced.drifts[at], before.sensors[at], before.timing)
+        own = state.own_drift(reading, before.sensors[at], before.timing.drift_limit)
+        after.channels[at] == outcome.channel
+          and traced.drifts[at] == (own else after.pool_of(at).drift)
+          and is_logged(traced.reported, at) == (outcome.reason is not none)
+      } else {
+        after.channels[at] == Channel(reading) and is_logged(traced.reported, at)
+      }
+    }
 }

@@ -87,25 +87,70 @@ fn ModelChannel.detect(edit self, reading: Int, sensor: Sensor, timing: Timing) 
   }
 }
 
-fn update_model(
-  edit model: List<ModelChannel?>,
-  readings: [Int],
-  sensors: [Sensor],
-  timing: Timing,
-) -> Report {
+// The exact zero points that a borrower keeps for its neighbors. Those that borrow from everyone
+// share the pool that has no owner.
+data ModelPool { owner: Int?, members: List<Int>, zeros: List<i128> }
+
+data Model { channels: List<ModelChannel?>, pools: List<ModelPool> }
+
+fn Model.new(sensors: [Sensor]) -> Model {
+  zeros = sensors.map(_ => i128(0))
+  var pools: List<ModelPool> = [
+    ModelPool { owner: none, members: List.filled_by(sensors.size, at => at), zeros },
+  ]
+  for owner, sensor in sensors {
+    if sensor.neighbors is :only(members) { pools.push(ModelPool { owner, members, zeros }) }
+  }
+
+  Model { channels: List.filled(sensors.size, none), pools }
+}
+
+fn ModelPool.follow(edit self, readings: [Int], shown: [i128?], limit: DriftLimit) -> i128 {
+  count = i128(limit.per_samples) * 65_536
+  steps = List.filled_by(
+    readings.size,
+    at => shown[at].map(_ => limited(count * readings[at] - @zeros[at], limit.counts * 65_536)),
+  )
+  lent = @members.filter_map(member => steps[member])
+  own = if @owner is some(owner) { shown[owner] } else { none }
+  drift = own else (lent.sum() / max(lent.size, 1))
+  for at, step in steps {
+    @zeros[at] = limited(@zeros[at] + (step else drift), count * max_reading)
+  }
+
+  drift
+}
+
+fn Model.restart_pools(edit self, rezeroed: Int, limit: DriftLimit) {
+  for edit pool in @pools {
+    for at, channel in @channels {
+      state = channel else continue
+      if at == rezeroed or pool.owner == rezeroed {
+        pool.zeros[at] = i128(state.baseline) * limit.per_samples * 65_536 + state.pending
+      }
+    }
+  }
+}
+
+fn update_model(edit model: Model, readings: [Int], sensors: [Sensor], timing: Timing) -> Report {
   var report = Report { measurements: [], changes: [], rezeroings: [] }
   shown = List.filled_by(
-    model.size,
-    at => (try model[at]).shown_drift(readings[at], sensors[at], timing.drift_limit),
+    readings.size,
+    at => (try model.channels[at]).shown_drift(readings[at], sensors[at], timing.drift_limit),
   )
-  for channel, raw in readings {
-    lent = match sensors[channel].neighbors {
-      :everyone => shown.filter_map(drift => drift)
-      :only(listed) => listed.filter_map(neighbor => shown[neighbor])
+  var borrowed = readings.map(_ => i128(0))
+  for edit pool in model.pools {
+    drift = pool.follow(readings, shown, timing.drift_limit)
+    if pool.owner is some(owner) {
+      borrowed[owner] = drift
+    } else {
+      borrowed = readings.map(_ => drift)
     }
+  }
 
-    edit state = model[channel] else {
-      model[channel] = ModelChannel { baseline: raw }
+  for channel, raw in readings {
+    edit state = model.channels[channel] else {
+      model.channels[channel] = ModelChannel { baseline: raw }
       report.rezeroings.push(Rezeroing { channel, from: none, to: raw, reason: :first_reading })
       report.measurements.push(Measurement { raw, baseline: raw, corrected: 0, activity: :resting })
       continue
@@ -117,7 +162,7 @@ fn update_model(
       state = ModelChannel { baseline: to }
     } else {
       state.detect(raw, sensors[channel], timing)
-      state.drift_by(shown[channel] else (lent.sum() / max(lent.size, 1)), timing.drift_limit)
+      state.drift_by(shown[channel] else borrowed[channel], timing.drift_limit)
     }
 
     (baseline, activity) = (state.baseline, state.activity)
@@ -127,11 +172,13 @@ fn update_model(
     }
   }
 
+  for entry in report.rezeroings { model.restart_pools(entry.channel, timing.drift_limit) }
   report
 }
 
-fn rezero_model(edit model: List<ModelChannel?>, channel: Size, baseline: Int) -> Tare {
-  before = replace(edit model[channel], ModelChannel { baseline })
+fn rezero_model(edit model: Model, channel: Size, baseline: Int, limit: DriftLimit) -> Tare {
+  before = replace(edit model.channels[channel], ModelChannel { baseline })
+  model.restart_pools(channel, limit)
   from = before?.activity else :resting
   Tare {
     rezeroing: Rezeroing { channel, from: before?.baseline, to: baseline, reason: :requested },
@@ -142,12 +189,13 @@ fn rezero_model(edit model: List<ModelChannel?>, channel: Size, baseline: Int) -
 // Takes a new tracker. Some of its baselines are restored before the first sample, and now and then
 // a channel is tared.
 fn expect_to_match(take tracker: Tracker, samples: [List<Int>], edit rng: random.Rng) {
-  var model: List<ModelChannel?> = List.filled(tracker.sensors.size, none)
+  var model = Model(tracker.sensors)
   for done, readings in samples {
     for channel, raw in readings {
       if not rng.chance(if done == 0 { 0.4 } else { 0.01 }) { continue }
       baseline = if rng.chance(0.5) { raw } else { samples[rng.below(samples.size)][channel] }
-      expect tracker.rezero(channel, baseline) == rezero_model(edit model, channel, baseline)
+      expect tracker.rezero(channel, baseline)
+        == rezero_model(edit model, channel, baseline, tracker.timing.drift_limit)
     }
 
     expect tracker.update(readings)

@@ -1,0 +1,124 @@
+// Follows the drift of a group of channels, for a channel that borrows from them.
+//
+// It wouldn't do to borrow the moves of their own zero points. One that has just come to rest is
+// still correcting whatever it missed or borrowed while it was active, and passing that on would
+// add an error with every touch. So a pool keeps a shadow of each zero point, which follows that
+// channel's readings while it's at rest, and otherwise moves with the borrower.
+
+import ./drift { DriftLimit, Parts, Position, in_parts, limited }
+import ./units { max_reading }
+
+// What borrowing may know of a channel in one sample. It has no `rest` unless it's at rest, and
+// it's fresh if it has just been re-zeroed.
+pub data Offer { zero: Position, is_fresh: Bool, rest: Rest? }
+pub data Rest { reading: Position, drift: Parts }
+
+pub data Shadow { channel: Size, zero: Position }
+
+// A shadow starts again from the real zero point, when its channel or its borrower is re-zeroed.
+pub fn Shadow.start(self, offer: Offer, borrower: Offer?) -> Position {
+  if offer.is_fresh or (borrower?.is_fresh else false) { offer.zero } else { @zero }
+}
+
+// Its step toward its channel's reading, if that channel is at rest.
+pub fn Shadow.step(self, offer: Offer, borrower: Offer?, limit: DriftLimit) -> Parts? {
+  limited((try offer.rest).reading - @start(offer, borrower), limit)
+}
+
+pub fn Shadow.after(
+  self,
+  offer: Offer,
+  borrower: Offer?,
+  drift: Parts,
+  limit: DriftLimit,
+) -> Shadow {
+  moved = @start(offer, borrower) + (@step(offer, borrower, limit) else drift)
+  furthest = in_parts(max_reading, limit)
+  Shadow { channel: @channel, zero: max(-furthest, min(moved, furthest)) }
+}
+
+// `drift` is the borrower's drift in the latest sample.
+pub data Pool { shadows: List<Shadow>, drift: Parts = 0 }
+
+// Every channel is re-zeroed before it's first at rest, and that starts its shadows.
+pub fn Pool.new(channels: [Int]) -> Pool {
+  proved require every channel in channels { Size.of(channel) is not none }
+  claim result.has_channels(channels)
+
+  Pool { shadows: channels.map(channel => Shadow { channel, zero: 0 }) }
+}
+
+// `borrower` is none for the pool of all the channels, which has no one borrower.
+pub fn Pool.after(self, offers: [Offer], borrower: Offer?, limit: DriftLimit) -> Pool {
+  proved require every shadow in @shadows { shadow.channel < offers.size }
+  claim @leads_to(result, offers, borrower, limit)
+
+  drift = borrower?.rest?.drift
+    else mean_drift(@shadows.map(shadow => shadow.step(offers[shadow.channel], borrower, limit)))
+  Pool {
+    shadows: @shadows.map(shadow => shadow.after(offers[shadow.channel], borrower, drift, limit)),
+    drift,
+  }
+}
+
+// The average of the drifts that are known, rounded toward 0. A median wouldn't do: sensors that
+// drift slowly tick over on different samples, so on any one sample most of them show no drift.
+fn mean_drift(drifts: [Parts?]) -> Parts {
+  claim result == 0 or any drift in drifts { drift is not none }
+  claim if any drift in drifts { drift is not none } {
+    (any drift in drifts { drift is some(least) and least <= result })
+      and any drift in drifts { drift is some(most) and result <= most }
+  }
+
+  var total = i128(0), count = 0
+  spec var lowest = 0
+  spec var highest = 0
+  for at, drift in drifts {
+    invariant count * lowest <= total <= count * highest
+    invariant if count == 0 {
+      every seen in drifts[..at] { seen is none }
+    } else {
+      (any seen in drifts { seen is some(least) and least == lowest })
+        and any seen in drifts { seen is some(most) and most == highest }
+    }
+
+    known = drift else continue
+    spec lowest = if count == 0 { known } else { min(lowest, known) }
+    spec highest = if count == 0 { known } else { max(highest, known) }
+    total += known
+    count += 1
+  }
+
+  if count == 0 { 0 } else { Int(total / count) }
+}
+
+pub spec fn Pool.has_channels(self, channels: [Int]) -> Bool {
+  @shadows.size == channels.size and every at, shadow in @shadows { shadow.channel == channels[at] }
+}
+
+// Whether `next` has each shadow's move, for a drift that's the borrower's own if it's at rest.
+// Otherwise the drift lies between the least and the greatest of the steps, and with none it's 0.
+pub spec fn Pool.leads_to(
+  self,
+  next: Pool,
+  offers: [Offer],
+  borrower: Offer?,
+  limit: DriftLimit,
+) -> Bool {
+  next.shadows.size == @shadows.size
+    and (every at, shadow in @shadows {
+      next.shadows[at] == shadow.after(offers[shadow.channel], borrower, next.drift, limit)
+    })
+    and if borrower?.rest is some(rest) {
+      next.drift == rest.drift
+    } else if any shadow in @shadows { offers[shadow.channel].rest is not none } {
+      (any shadow in @shadows {
+        shadow.step(offers[shadow.channel], borrower, limit) is some(least) and least <= next.drift
+      })
+        and any shadow in @shadows {
+          shadow.step(offers[shadow.channel], borrower, limit) is some(most) and next.drift <= most
+        }
+    } else {
+      next.drift == 0
+    }
+}
