@@ -26,6 +26,24 @@ test "slow drift is borrowed even if neighbors tick over on different samples" {
   expect tracker.baseline(0) == 100
 }
 
+test "no drift is lost when it doesn't divide evenly among the neighbors" {
+  neighbors = each(3, 7)
+  var tracker = started(List.filled(1 + neighbors, 0), pad, Timing {
+    ..timing,
+    drift_limit: DriftLimit { counts: 1, per_samples: 1 },
+  })
+
+  for sample in 0..=800 {
+    _ = tracker.update(List.filled_by(1 + neighbors, at => if at == 0 {
+      500
+    } else {
+      (sample + at) / 8
+    }))
+  }
+
+  expect tracker.baseline(0) == 100
+}
+
 test "only resting neighbors count toward the average" {
   var tracker = started([0, 0, 0, 0])
   expect hold(edit tracker, [500, 900, 30, 10], 100).measurements.map(each => each.baseline)
