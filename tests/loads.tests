@@ -78,5 +78,5 @@ test "whatever its neighbors went through, a load has its weight once they're le
   quiet = List.filled_by(loads.size, at => if at == 0 { load + drift } else { drift })
   weight = hold(edit tracker, quiet, 2 * busy_samples).measurements[0].corrected
   has_neighbor = neighbors_of(tracker, 0).any(other => other != 0)
-  expect (weight - if has_neighbor { load } else { load + drift }).abs() <= 1
+  expect weight == if has_neighbor { load } else { load + drift }
 }
