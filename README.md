@@ -133,8 +133,8 @@ its baseline. Its *zero point* is its baseline, plus any drift that hasn't yet m
   then gets, and that borrowed drift is the neighbors' average. The model is compared with every
   report from the first sample on, with restored baselines and tares, and with readings and settings
   up to the ends of their ranges.
-- Random runs check that a load has its true weight again, to within a count, once its neighbors
-  are left alone after any noise and loads that didn't re-zero them.
+- Random runs check that a load has its true weight again, exactly, once its neighbors are left
+  alone after any noise and loads that didn't re-zero them.
 - Random runs check the whole of a recovery, and its time, for noisy sensors that drift or have
   neighbors. Time spent with readings on both sides of the threshold isn't counted, and is only
   bounded loosely, for random noise. Examples show each condition and the exception.

@@ -5,7 +5,7 @@
 
 import ./units { Reading, max_reading }
 
-// Makes parts so small that next to nothing is lost by rounding an average of them.
+// Makes parts so small that rounding an average of them makes next to no difference.
 const resolution = 1 << 16
 
 // This keeps a sum of two numbers of parts within an Int.

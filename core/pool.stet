@@ -37,8 +37,9 @@ pub fn Shadow.after(
   Shadow { channel: @channel, zero: max(-furthest, min(moved, furthest)) }
 }
 
-// `drift` is the borrower's drift in the latest sample.
-pub data Pool { shadows: List<Shadow>, drift: Parts = 0 }
+// `drift` is the borrower's drift in the latest sample. `remainder` is what rounding has left out
+// of the averages so far, and goes into the next one.
+pub data Pool { shadows: List<Shadow>, drift: Parts = 0, remainder: Size = 0 }
 
 // Every channel is re-zeroed before it's first at rest, and that starts its shadows.
 pub fn Pool.new(channels: [Int]) -> Pool {
@@ -53,26 +54,34 @@ pub fn Pool.after(self, offers: [Offer], borrower: Offer?, limit: DriftLimit) ->
   proved require every shadow in @shadows { shadow.channel < offers.size }
   claim @leads_to(result, offers, borrower, limit)
 
-  drift = borrower?.rest?.drift
-    else mean_drift(@shadows.map(shadow => shadow.step(offers[shadow.channel], borrower, limit)))
+  (drift, remainder) = if borrower?.rest is some(rest) {
+    (rest.drift, @remainder)
+  } else {
+    mean_drift(
+      @shadows.map(shadow => shadow.step(offers[shadow.channel], borrower, limit)),
+      @remainder,
+    )
+  }
+
   Pool {
     shadows: @shadows.map(shadow => shadow.after(offers[shadow.channel], borrower, drift, limit)),
     drift,
+    remainder,
   }
 }
 
-// The average of the drifts that are known, rounded toward 0. A median wouldn't do: sensors that
-// drift slowly tick over on different samples, so on any one sample most of them show no drift.
-fn mean_drift(drifts: [Parts?]) -> Parts {
-  claim result == 0 or any drift in drifts { drift is not none }
+// The average of the drifts that are known, and the new remainder. A median wouldn't do: sensors
+// that drift slowly tick over on different samples, so on any one sample most of them show no
+// drift.
+fn mean_drift(drifts: [Parts?], remainder: Size) -> (Parts, Size) {
+  claim result.0 == 0 or any drift in drifts { drift is not none }
   claim if any drift in drifts { drift is not none } {
-    (any drift in drifts { drift is some(least) and least <= result })
-      and any drift in drifts { drift is some(most) and result <= most }
+    (any drift in drifts { drift is some(least) and least <= result.0 })
+      and any drift in drifts { drift is some(most) and result.0 <= most }
   }
 
-  var total = i128(0), count = 0
+  var total = i128(0), count = 0, highest: Parts = 0
   spec var lowest = 0
-  spec var highest = 0
   for at, drift in drifts {
     invariant count * lowest <= total <= count * highest
     invariant if count == 0 {
@@ -84,12 +93,17 @@ fn mean_drift(drifts: [Parts?]) -> Parts {
 
     known = drift else continue
     spec lowest = if count == 0 { known } else { min(lowest, known) }
-    spec highest = if count == 0 { known } else { max(highest, known) }
+    highest = if count == 0 { known } else { max(highest, known) }
     total += known
     count += 1
   }
 
-  if count == 0 { 0 } else { Int(total / count) }
+  if count == 0 { return (0, remainder) }
+
+  // A remainder that was left by many mustn't take the average of a few past the drift limit.
+  due = total + remainder
+  mean = Int(min(due.floor_div(count), highest))
+  (mean, Int(due - i128(mean) * count))
 }
 
 pub spec fn Pool.has_channels(self, channels: [Int]) -> Bool {

@@ -89,7 +89,7 @@ fn ModelChannel.detect(edit self, reading: Int, sensor: Sensor, timing: Timing) 
 
 // The exact zero points that a borrower keeps for its neighbors. Those that borrow from everyone
 // share the pool that has no owner.
-data ModelPool { owner: Int?, members: List<Int>, zeros: List<i128> }
+data ModelPool { owner: Int?, members: List<Int>, zeros: List<i128>, owed: i128 = 0 }
 
 data Model { channels: List<ModelChannel?>, pools: List<ModelPool> }
 
@@ -105,6 +105,14 @@ fn Model.new(sensors: [Sensor]) -> Model {
   Model { channels: List.filled(sensors.size, none), pools }
 }
 
+fn ModelPool.average(edit self, lent: [i128]) -> i128 {
+  greatest = lent.max() else return 0
+  @owed += lent.sum()
+  average = min(@owed.floor_div(lent.size), greatest)
+  @owed -= average * lent.size
+  average
+}
+
 fn ModelPool.follow(edit self, readings: [Int], shown: [i128?], limit: DriftLimit) -> i128 {
   count = i128(limit.per_samples) * 65_536
   steps = List.filled_by(
@@ -113,7 +121,7 @@ fn ModelPool.follow(edit self, readings: [Int], shown: [i128?], limit: DriftLimi
   )
   lent = @members.filter_map(member => steps[member])
   own = if @owner is some(owner) { shown[owner] } else { none }
-  drift = own else (lent.sum() / max(lent.size, 1))
+  drift = own else @average(lent)
   for at, step in steps {
     @zeros[at] = limited(@zeros[at] + (step else drift), count * max_reading)
   }
