@@ -91,6 +91,17 @@ test "a wrong start is mended after the timeout even if the readings never hold 
     == [Rezeroing { channel: 0, from: 400, to: 100, reason: :wrong_side }]
 }
 
+test "a glitch among unsteady readings doesn't become part of the new baseline" {
+  sign = each(1, -1)
+  var tracker = started([0], Sensor { ..pad, direction: if sign > 0 { :up } else { :down } })
+  for sample in 0..1100 {
+    reading = if sample == 1001 { -8_000_000 } else { -300 + sample % 2 * 8 }
+    expect tracker.update([sign * reading]).changes.is_empty()
+  }
+
+  expect tracker.update([sign * -296]).measurements[0].corrected.abs() <= 4
+}
+
 test "short dropouts move neither a channel's baseline nor its neighbor's" {
   var tracker = started([100, 100])
   for _ in 0..100 {
