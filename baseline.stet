@@ -146,6 +146,14 @@ pub fn Tracker.update(edit self, readings: [Int]) -> Report fails BadSample {
     }
   }
 
+  // A re-zeroing never makes up a load.
+  claim if succeeds {
+    every entry in result.rezeroings {
+      @sensors.get(entry.channel) is some(sensor)
+        and @signal(entry.channel, readings[entry.channel]) <= max(sensor.noise, sensor.release)
+    }
+  }
+
   // Both lists are in the order of the channels, and neither has a channel twice.
   claim if succeeds {
     every at, change in result.changes {
