@@ -36,6 +36,8 @@
   too, while a release is being debounced, but the channel is only re-zeroed at one that's above it.
 - A settled channel's new baseline is halfway between its lowest and highest steady readings, rounded
   down. Every re-zeroing leaves the channel resting.
+- If readings on the wrong side never held steady, the baseline stops short of halfway where one of
+  them would otherwise show a load of more than both `noise` and `release`.
 - A channel borrows the average drift of its resting neighbors. It also borrows, and doesn't lend,
   while it's stuck, being debounced or on the wrong side. A neighbor's re-zeroing is never borrowed.
 - What's borrowed is the drift of a neighbor's readings, and not the moves of its baseline. A neighbor

@@ -93,6 +93,8 @@ its baseline. Its *zero point* is its baseline, plus any drift that hasn't yet m
   changes and log entries in the order of the channels, with at most one of each for a channel.
 - A log entry has the true old and new baselines, and a reason that fits the channel's state and its
   latest reading. That the earlier readings held steady for long enough is only tested.
+- A re-zeroing by `update` never makes up a load: its sample shows no more of one than `noise` or
+  `release`, whichever is larger.
 - Every sample of the right size and range is accepted, and a refused call changes nothing.
 - No arithmetic overflows, and no index is out of range.
 

@@ -1,11 +1,12 @@
 // Chooses a new baseline for a channel whose old one looks wrong.
 
-import ./settings { Timing }
+import ./settings { Sensor, Timing }
 import ./units { Reading, Samples }
 
 // The latest readings in a row that all lie close together. `doubted_for` also counts the runs that
 // came before this one. Each count stops at the length of time that it's compared with.
 pub data SteadyRun { low: Reading, high: Reading, length: Samples, doubted_for: Samples }
+  where low <= high
 
 pub fn SteadyRun.new(reading: Reading, doubted_for: Samples = 1) -> SteadyRun {
   SteadyRun { low: reading, high: reading, length: 1, doubted_for }
@@ -20,7 +21,14 @@ pub fn SteadyRun.after(self, reading: Reading, tolerance: Int?, timing: Timing) 
   SteadyRun { low, high, length: count_up(@length, timing.settle), doubted_for }
 }
 
-pub fn SteadyRun.middle(self) -> Reading { @low + (@high - @low) / 2 }
+// The middle of the run. One that didn't have to be steady may hold a glitch, so the new baseline
+// stays close enough to its nearest reading that none of its readings looks like a load.
+pub fn SteadyRun.new_baseline(self, old_baseline: Reading, sensor: Sensor) -> Reading {
+  middle = @low + (@high - @low) / 2
+  nearest = old_baseline.clamp(@low, @high)
+  margin = max(sensor.noise, sensor.release)
+  nearest + (middle - nearest).clamp(-margin, margin)
+}
 
 fn count_up(count: Samples, most: Samples) -> Samples {
   if count < most { count + 1 } else { most }

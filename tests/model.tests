@@ -63,10 +63,14 @@ fn ModelChannel.doubt(edit self, reading: Int, sensor: Sensor, timing: Timing) -
 
   steady = @runs[@runs.size - 1].sorted()
   if steady.size < timing.settle or (is_stuck and signal <= sensor.release) { return none }
-  (
-    (steady[0] + steady[steady.size - 1]).floor_div(2),
-    if is_wrong_side { :wrong_side } else { :stuck },
-  )
+  (lowest, highest) = (steady[0], steady[steady.size - 1])
+  middle = (lowest + highest).floor_div(2)
+  if is_stuck { return (middle, :stuck) }
+
+  most = max(sensor.noise, sensor.release)
+  if sensor.direction == :up and highest - middle > most { return (highest - most, :wrong_side) }
+  if sensor.direction == :down and middle - lowest > most { return (lowest + most, :wrong_side) }
+  (middle, :wrong_side)
 }
 
 fn ModelChannel.detect(edit self, reading: Int, sensor: Sensor, timing: Timing) {
