@@ -68,7 +68,7 @@ pub fn Channel.after(
   // A load that's being released is no cause to replace the baseline, however steady its readings.
   is_releasing = next.detector.contradicted_for > 0
   if run.length >= timing.settle and not is_releasing {
-    return rezeroed(run.new_baseline(@zero.baseline, sensor), reason)
+    return rezeroed(run.new_baseline(sensor), reason)
   }
 
   Outcome { channel: Channel { ..next, run } }

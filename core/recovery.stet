@@ -22,12 +22,15 @@ pub fn SteadyRun.after(self, reading: Reading, tolerance: Int?, timing: Timing) 
 }
 
 // The middle of the run. One that didn't have to be steady may hold a glitch, so the new baseline
-// stays close enough to its nearest reading that none of its readings looks like a load.
-pub fn SteadyRun.new_baseline(self, old_baseline: Reading, sensor: Sensor) -> Reading {
+// stops short of where any of its readings would look like a load.
+pub fn SteadyRun.new_baseline(self, sensor: Sensor) -> Reading {
   middle = @low + (@high - @low) / 2
-  nearest = old_baseline.clamp(@low, @high)
   margin = max(sensor.noise, sensor.release)
-  nearest + (middle - nearest).clamp(-margin, margin)
+  match sensor.direction {
+    :up => @high - min(@high - middle, margin)
+    :down => @low + min(middle - @low, margin)
+    :either => middle
+  }
 }
 
 fn count_up(count: Samples, most: Samples) -> Samples {

@@ -215,11 +215,17 @@ fn expect_to_match(take tracker: Tracker, samples: [List<Int>], edit rng: random
   }
 }
 
-test "every report matches the model's" (seed: Int) {
+fn expect_small_run_to_match(seed: Int) {
   var rng = random.new(seed)
   tracker = random_tracker(edit rng, 0)
   samples = random_samples(edit rng, tracker.sensors.size)
   expect_to_match(tracker, samples, edit rng)
+}
+
+test "every report matches the model's" (seed: Int) { expect_small_run_to_match(seed) }
+
+test "reports match in a rare run, where a baseline drifts in among unsteady readings" {
+  expect_small_run_to_match(982_042_524_797_821_824)
 }
 
 // With the largest unit, a channel's readings span the whole range.

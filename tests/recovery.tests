@@ -1,4 +1,4 @@
-import baseline { Change, Measurement, Rezeroing, Sensor, Timing }
+import baseline { Change, DriftLimit, Measurement, Rezeroing, Sensor, Timing }
 import ./helpers { hold, pad, started, timing }
 
 test "a stuck channel is re-zeroed to the middle of its steady readings" {
@@ -100,6 +100,22 @@ test "a glitch among unsteady readings doesn't become part of the new baseline" 
   }
 
   expect tracker.update([sign * -296]).measurements[0].corrected.abs() <= 4
+}
+
+test "nor does it if borrowed drift has carried the old baseline in among those readings" {
+  fast = Timing {
+    ..timing,
+    drift_limit: DriftLimit { counts: 40, per_samples: 1 },
+    stuck_timeout: 1,
+  }
+
+  var tracker = started([0, 0], pad, fast)
+  for readings in [[-60, 0], [-900, -40], [-900, -80], [-900, -120]] {
+    _ = tracker.update(readings)
+  }
+
+  expect tracker.update([-900, -120]).rezeroings
+    == [Rezeroing { channel: 0, from: -120, to: -80, reason: :wrong_side }]
 }
 
 test "short dropouts move neither a channel's baseline nor its neighbor's" {
