@@ -1,6 +1,12 @@
 # Notes
 
 ## Open questions
+- **Should a neighbor's signal that's below its threshold be borrowed?** Today it's taken for drift,
+  by that neighbor and by those who borrow from it. With a threshold of 50 and a release of 20, a load
+  of 40 next door erases one of 55 for good, and nothing is logged. If the neighbor is re-zeroed before
+  its signal goes, the error stays, and adds up each time. tests/borrowing.tests has examples.
+  A neighbor could instead stop lending above its release level. That would lessen the harm, but would
+  withhold real drift whenever that neighbor's baseline had fallen so far behind.
 - **What is time?** The spec passes in only readings, so time is counted in samples, and the caller
   is expected to sample at a steady rate.
 - **What happens at the stuck timeout?** The channel is reported as stuck, and is re-zeroed once its
@@ -8,10 +14,11 @@
   Readings that keep moving may be real activity, so they leave the channel stuck.
   So a wrong start that looks like a load lasts for as long as there's more noise than `noise` says.
   Should a second, longer timeout force a re-zeroing? Today none does, since it could erase activity.
-- **Should readings that keep crossing the threshold be re-zeroed?** They look like tapping, or a
-  touch that bounces, so they aren't. But if an error is within the noise of the threshold, noise that
-  repeats exactly can hold it there, against drift or a neighbor's opposite noise. That's an
-  exception to rule 6, and tests/left_alone.tests has examples.
+- **Should readings that keep crossing the threshold be re-zeroed?** Today they aren't. If an error is
+  within the noise of the threshold, noise that repeats, such as mains hum, can hold it there, against
+  drift or a neighbor's opposite hum. That's an exception to rule 6, and tests/left_alone.tests has
+  examples. On the side of a load, re-zeroing could erase a touch that bounces. On the wrong side it
+  couldn't, but `:wrong_side` would no longer mean that the readings were a threshold away.
 - **How does a whole-number baseline keep to a limit such as 1 count in 100 samples?** Over any run
   of samples, its moves add up to no more than the limit allows for that run, rounded up to a count.
 
@@ -22,8 +29,8 @@
 3. Outside a logged re-zeroing, a baseline moves no faster than the drift limit.
 4. I'm told of every change of activity and every re-zeroing, and of none that didn't happen.
 5. An active channel drifts only as its resting neighbors do, and is frozen if none is resting.
-   Drift is never counted twice, and a disturbance that has passed leaves no error in a load, as long
-   as no channel was re-zeroed meanwhile.
+   Drift is never counted twice, and a disturbance that has passed leaves no error in a load that
+   stayed active. Both need there to have been no re-zeroing meanwhile.
 6. A wrong start doesn't last: a sensor that's left alone ends up resting, and reading zero to
    within its noise. That needs a drift limit above its drift, and readings that spread no wider than
    `noise`, and less than `threshold - release`. README.md has the details, and how long it takes.

@@ -44,7 +44,7 @@ Distances are in counts of the raw reading. Times are in samples, so call `updat
 | `threshold` | A channel becomes active at this distance from its baseline. |
 | `release` | It rests again at this distance or less. It has to be from 0 to `threshold - 1`. |
 | `noise` | How far apart the lowest and highest readings of a steady sensor can be. |
-| `neighbors` | Whose drift it borrows: `:everyone` (the default), `:only([1, 3])`, or nobody's with `:only([])`. Choose channels that drift by the same number of counts. |
+| `neighbors` | Whose drift it borrows: `:everyone` (the default), `:only([1, 3])`, or nobody's with `:only([])`. Choose channels that drift by the same number of counts. A neighbor's signal that stays below its threshold is borrowed as drift too, and can erase a light load. |
 
 | `Timing`, for all channels | |
 |-|-|
@@ -78,7 +78,8 @@ long the limit takes to allow n counts, rounded up:
       + max(settle, debounce) × drift_time(spread + 1)
 
 With drift or neighbors, there's one known exception. If an error is so near the threshold that
-readings fall on both sides of it, noise that repeats exactly can hold it there.
+readings fall on both sides of it, noise that repeats, such as mains hum, can hold it there. A little
+random noise on top may not free it.
 
 ## What's proved
 These hold for all settings and readings, unless they give conditions. The claims are in

@@ -168,6 +168,17 @@ test "a neighbor's opposite noise can hold an error across the threshold" {
   expect least_error([pad, pad], timing, sample => [-53 + sample % 2 * 6, 3 - sample % 2 * 6]) == 47
 }
 
+test "so can its opposite hum, on either side, even with random noise on top" {
+  sign = each(1, -1)
+  var rng = random.new(1)
+  samples = List.filled_by(5000, sample => {
+    hum = sample % 2 * 5
+    [sign * (53 - hum - rng.below(2)), sign * (hum - 2 - rng.below(2))]
+  })
+
+  expect least_error([pad, pad], Timing { ..timing, debounce: 2 }, sample => samples[sample]) == 47
+}
+
 test "drift at just the pace that's followed can hold an error across the threshold" {
   sensor = Sensor { ..pad, noise: 9 }
   pace = each(3, 5)
