@@ -104,7 +104,8 @@ its baseline. Its *zero point* is its baseline, plus any drift that hasn't yet m
   threshold, release level, debounce and timeout say.
 - A load that reaches the threshold for `debounce` samples, and then stays above the release level,
   is reported as active and isn't re-zeroed for a whole timeout. If no neighbor is at rest, the
-  baseline doesn't move, from the load's first reading on.
+  baseline doesn't move, from the load's first reading on. If one is, the load is measured from a
+  baseline that borrows its drift, and so can fall to the release level without having changed.
 - While a channel is active, stuck, on the wrong side or being debounced, its baseline is the same
   whatever its own readings are, until it's re-zeroed. `update` never re-zeroes an active one.
 
@@ -115,15 +116,16 @@ its baseline. Its *zero point* is its baseline, plus any drift that hasn't yet m
   baseline passes the reading.
 - Otherwise, unless it's re-zeroed, it stays where it is if no neighbor is at rest.
 - If noiseless sensors all drift alike, a loaded channel moves exactly as it would with no load,
-  whenever a neighbor is at rest. That's for any lists of neighbors and any coming and going of loads,
-  from the first sample until any channel is next re-zeroed.
+  whenever a neighbor is at rest. That's for any lists of neighbors and any loads that reach the
+  threshold, from the first sample until any channel is next re-zeroed.
 - If all channels borrow from `:everyone`, a borrowed move goes the way that a neighbor at rest did,
   and no further. It lies between the least and the greatest of theirs, except at the ends of the
   range of readings. That it's their average is only tested.
 
 **Recovery**
 - A sensor with no drift and no neighbors, whose settings suit it, recovers from any state in the
-  time above, and stays recovered, whatever pattern its noise has.
+  time above, and stays recovered, whatever pattern its noise has. Its spread here is that of all
+  its readings.
 - Whatever its neighbors do, a channel whose readings stay within `noise` of each other for
   2 × (`settle` + `debounce`) samples can't spend them all stuck, or on the wrong side, and not be
   re-zeroed.
@@ -143,4 +145,5 @@ its baseline. Its *zero point* is its baseline, plus any drift that hasn't yet m
   bounded loosely, for random noise. Examples show each condition and the exception.
 
 The ranges of the settings, and of the baseline given to `rezero`, are checked at run time where
-you pass them, and a value outside its range panics there.
+you pass them, and a value outside its range panics there. Times have to be at least 1, `noise` and
+the drift limit's `counts` at least 0, and both terms of the limit at most 2^45.

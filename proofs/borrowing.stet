@@ -184,6 +184,13 @@ fn update_pool(edit tracker: Tracker, channel: Size, readings: [Int]) -> Trace {
     }
   }
 
+  // The baseline that's reported goes the way of the zero point, if it moves at all.
+  claim if succeeds and not is_logged(result.reported, channel) {
+    before.baseline(channel) is some(from)
+      and tracker.baseline(channel) is some(to)
+      and (to == from or (to - from).sign() == move_of(before, tracker, channel).sign())
+  }
+
   proof shadows_are_neighbors(tracker, channel)
   traced = traced_update(edit tracker, readings)
   spec offers = before.offers(traced.sample)
@@ -197,6 +204,12 @@ fn update_pool(edit tracker: Tracker, channel: Size, readings: [Int]) -> Trace {
 
   prove before.has_lender(channel, readings)
     == any shadow in before.pool_of(channel).shadows { offers[shadow.channel].rest is not none }
+  proof {
+    if before.channels[channel] is some(state) {
+      moves_by_step(state.zero, traced.drifts[channel], before.timing.drift_limit)
+    }
+  }
+
   traced
 }
 

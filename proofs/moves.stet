@@ -57,13 +57,6 @@ fn follows_its_neighbors(edit tracker: Tracker, channel: Size, readings: [Int]) 
       }
   }
 
-  // The baseline that's reported goes the same way, if it moves at all.
-  claim if succeeds and not is_logged(result, channel) {
-    before.baseline(channel) is some(from)
-      and tracker.baseline(channel) is some(to)
-      and (to == from or (to - from).sign() == move_of(before, tracker, channel).sign())
-  }
-
   traced = update_pool(edit tracker, channel, readings)
   spec shown = before.offers(traced.sample).map(offer => offer.rest?.drift)
   spec drift = traced.drifts[channel]
