@@ -95,6 +95,8 @@ fn update_alike(
   }
 
   reported = update_pool(edit tracker, channel, readings).reported
+
+  // Every shadow lags by the same amount, so it makes no difference which of them are at rest.
   prove if is_alike {
     every shadow in before.pool_of(channel).shadows {
       if before.step(before.shadow_zero(channel, shadow), shadow.channel, readings[shadow.channel])

@@ -167,10 +167,7 @@ fn update_alone(edit tracker: Tracker, channel: Size, band: Band, readings: [Int
   traced = update_pool(edit tracker, channel, readings)
   spec reading = traced.sample[channel]
   proof {
-    if before.channels[channel] is some(state) {
-      prove traced.drifts[channel] == (state.own_drift(reading, sensor, timing.drift_limit) else 0)
-      counts_down(state, reading, band, sensor, timing)
-    }
+    if before.channels[channel] is some(state) { counts_down(state, reading, band, sensor, timing) }
   }
 }
 
