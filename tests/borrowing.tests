@@ -96,23 +96,6 @@ test "taps beside a load don't wear it away" {
   expect tracker.update([300, 0, 0]).measurements[0].corrected == 300
 }
 
-// This test and the next show an open question in NOTES.md.
-test "a neighbor's small load is borrowed as drift, and can erase a light one" {
-  var tracker = started([0, 0])
-  _ = hold(edit tracker, [55, 40], 150)
-  expect hold(edit tracker, [55, 0], 150).measurements[0].corrected == 0
-}
-
-test "it isn't given back if that neighbor is re-zeroed before it goes" {
-  var tracker = started([0, 0])
-  for weight in [260, 220, 180] {
-    _ = hold(edit tracker, [300, 40], 100)
-    _ = hold(edit tracker, [300, 500], 10)
-    _ = tracker.rezero(1, 500)
-    expect hold(edit tracker, [300, 0], 100).measurements[0].corrected == weight
-  }
-}
-
 test "a neighbor has to exist" {
   missing = each(-1, 2)
   expect Tracker.new(

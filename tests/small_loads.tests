@@ -1,0 +1,118 @@
+// To those who borrow from it, a neighbor with a small load is like an active one. Each test runs
+// with `:everyone`, and again with every channel listing all the others.
+
+import baseline { Direction, DriftLimit, Rezeroing, Sensor, Timing, Tracker }
+import ./helpers { hold, pad }
+
+const slow = Timing {
+  drift_limit: DriftLimit { counts: 1, per_samples: 5 },
+  stuck_timeout: 100_000,
+  settle: 20,
+}
+
+// Every baseline starts at 0. A pad's margin is 20.
+fn scales(size: Size, sensor: Sensor = pad, timing: Timing = slow) -> Tracker {
+  are_listed = each(false, true)
+  channels = List.filled_by(size, at => at)
+  sensors = channels.map(at => Sensor {
+    ..sensor,
+    neighbors: if are_listed { :only(channels.filter(other => other != at)) } else { :everyone },
+  })
+
+  var tracker = Tracker.new(sensors, timing)
+  _ = tracker.update(List.filled(size, 0))
+  tracker
+}
+
+// Repeats a sample, and returns what channel 0 then reads.
+fn weigh(edit tracker: Tracker, readings: [Int], samples: Int) -> Int {
+  hold(edit tracker, readings, samples).measurements[0].corrected
+}
+
+// Repeats a sample, in which channel 0 has to be active and read true every time. Returns the log.
+fn hold_true(edit tracker: Tracker, readings: [Int], samples: Int) -> List<Rezeroing> {
+  var log = List<Rezeroing>()
+  for _ in 0..samples {
+    report = tracker.update(readings)
+    expect report.measurements[0].corrected == readings[0]
+    expect report.measurements[0].activity == :active
+    log += report.rezeroings
+  }
+
+  log
+}
+
+// Adds a count to every reading in each 10 samples. Returns the log.
+fn warm_up(edit tracker: Tracker, readings: [Int], samples: Int) -> List<Rezeroing> {
+  var log = List<Rezeroing>()
+  for sample in 1..=samples {
+    log += tracker.update(readings.map(raw => raw + sample / 10)).rezeroings
+  }
+
+  log
+}
+
+test "small loads next door don't wear a load away" {
+  var tracker = scales(2)
+  for _ in 0..6 {
+    var log = List<Rezeroing>()
+    for items in [40, 80, 0] {
+      log += hold_true(edit tracker, [500, items], 300)
+      expect tracker.baseline(1) == items and tracker.activity(1) == :resting
+    }
+
+    expect log == [Rezeroing { channel: 1, from: 80, to: 0, reason: :wrong_side }]
+  }
+}
+
+test "a small load next door doesn't erase a light one" {
+  var tracker = scales(2)
+  _ = hold_true(edit tracker, [55, 40], 300)
+  _ = hold_true(edit tracker, [55, 0], 300)
+}
+
+test "a small load leaves no error if its scale is re-zeroed before it goes" {
+  var tracker = scales(2)
+  for _ in 0..3 {
+    _ = hold_true(edit tracker, [300, 40], 300)
+    _ = hold_true(edit tracker, [300, 500], 10)
+    _ = tracker.rezero(1, 500)
+    _ = hold_true(edit tracker, [300, 0], 100)
+  }
+}
+
+test "a signal just beyond the margin is held back" {
+  var tracker = scales(2)
+  expect weigh(edit tracker, [500, 21], 300) == 500
+}
+
+test "a signal at the margin is lent, and given back when it goes" {
+  var tracker = scales(2)
+  expect weigh(edit tracker, [500, 20], 300) == 480
+  expect weigh(edit tracker, [500, 0], 300) == 500
+}
+
+test "a small load is held back in each of a sensor's directions" {
+  (direction, item) = each((Direction.down, -40), (Direction.either, -40), (Direction.either, 40))
+  var tracker = scales(2, Sensor { ..pad, direction })
+  expect weigh(edit tracker, [-500, item], 300) == -500
+}
+
+test "a long dip is lent, and its end looks like a small load" {
+  var tracker = scales(2)
+  expect weigh(edit tracker, [500, -40], 300) == 540
+  expect weigh(edit tracker, [500, 0], 300) == 540
+}
+
+test "a third channel still lends while one is held back" {
+  var tracker = scales(3)
+  _ = warm_up(edit tracker, [500, 40, 0], 1000)
+  expect weigh(edit tracker, [600, 140, 100], 100) == 500
+}
+
+test "drift that was missed is put right once the small load goes" {
+  var tracker = scales(2)
+  _ = warm_up(edit tracker, [500, 40], 100)
+  expect weigh(edit tracker, [510, 50], 200) == 510 and tracker.baseline(0) == 0
+  expect weigh(edit tracker, [510, 10], 300) == 500
+}
