@@ -13,6 +13,7 @@ part proved
 part proofs/steps
 part proofs/moves
 part proofs/borrowing
+part proofs/small_loads
 part proofs/activity
 part proofs/settling
 part proofs/recovery

@@ -45,6 +45,13 @@ spec fn Tracker.is_at_rest(self, channel: Int, raw: Int) -> Bool {
     and (raw - baseline).abs() < @sensors[channel].threshold
 }
 
+// The most that an empty sensor is taken to show, in counts.
+spec fn Tracker.margin(self, channel: Int) -> Int {
+  sensor = @sensors.get(channel) else return 0
+  limit = @timing.drift_limit
+  max(sensor.release, sensor.noise + limit.counts.ceil_div(limit.per_samples))
+}
+
 // Whether a sample finds `other` at rest, and it's one of the channel's neighbors.
 spec fn Tracker.lends(self, other: Int, channel: Int, readings: [Int]) -> Bool {
   @sensors.get(channel) is some(sensor)

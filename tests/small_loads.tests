@@ -1,7 +1,9 @@
-// To those who borrow from it, a neighbor with a small load is like an active one. Each test runs
-// with `:everyone`, and again with every channel listing all the others.
+// To those who borrow from it, a neighbor with a small load is like an active one. Each example
+// runs with `:everyone`, and again with every channel listing all the others.
 
 import baseline { Direction, DriftLimit, Rezeroing, Sensor, Timing, Tracker }
+import random
+import ./drawn { random_tracker }
 import ./helpers { hold, pad }
 
 const slow = Timing {
@@ -115,4 +117,53 @@ test "drift that was missed is put right once the small load goes" {
   _ = warm_up(edit tracker, [500, 40], 100)
   expect weigh(edit tracker, [510, 50], 200) == 510 and tracker.baseline(0) == 0
   expect weigh(edit tracker, [510, 10], 300) == 500
+}
+
+fn margin_of(sensor: Sensor, limit: DriftLimit) -> Int {
+  max(sensor.release, sensor.noise + limit.counts.ceil_div(limit.per_samples))
+}
+
+// A load that's beyond a sensor's margin, on either side of its threshold.
+fn random_load(sensor: Sensor, limit: DriftLimit, edit rng: random.Rng) -> Int {
+  size = margin_of(sensor, limit) + rng.between(1, sensor.threshold)
+  match sensor.direction {
+    :up => size
+    :down => -size
+    :either => if rng.chance(0.5) { size } else { -size }
+  }
+}
+
+// Whether a reading of 0 would find a channel at rest.
+fn rests_when_empty(tracker: Tracker, channel: Int) -> Bool {
+  tracker.activity(channel) == :resting
+    and tracker.baseline(channel) is some(baseline)
+    and baseline.abs() < tracker.sensors[channel].threshold
+}
+
+test "loads that come and go next door never move a loaded channel's baseline" (seed: Int) {
+  var rng = random.new(seed)
+  drawn = random_tracker(edit rng, 1)
+  sensors = copy drawn.sensors
+
+  // Channel 0's load keeps moving, so it never settles, and outlasts any number of timeouts.
+  timing = Timing { ..drawn.timing, settle: drawn.timing.settle + 1 }
+  sign = if sensors[0].direction == :down { -1 } else { 1 }
+  var tracker = Tracker.new(sensors, timing)
+  var readings = sensors.map(_ => 0), leaves_at = sensors.map(_ => 0)
+  var has_lent = sensors.map(_ => false)
+  _ = tracker.update(readings)
+  for sample in 0..600 {
+    readings[0] = sign * (100 + sample % 2 * 100)
+    for at in 1..sensors.size {
+      if has_lent[at] and rng.chance(0.3) {
+        readings[at] = random_load(sensors[at], timing.drift_limit, edit rng)
+        leaves_at[at] = sample + rng.between(1, timing.stuck_timeout)
+      }
+
+      if sample == leaves_at[at] { readings[at] = 0 }
+      has_lent[at] = readings[at] == 0 and rests_when_empty(tracker, at)
+    }
+
+    expect tracker.update(readings).measurements[0].baseline == 0
+  }
 }
