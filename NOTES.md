@@ -1,12 +1,6 @@
 # Notes
 
 ## Open questions
-- **Should a neighbor's signal that's below its threshold be borrowed?** Today it's taken for drift,
-  by that neighbor and by those who borrow from it. With a threshold of 50 and a release of 20, a load
-  of 40 next door erases one of 55 for good, and nothing is logged. If the neighbor is re-zeroed before
-  its signal goes, the error stays, and adds up each time. tests/borrowing.tests has examples.
-  A neighbor could instead stop lending above its release level. That would lessen the harm, but would
-  withhold real drift whenever that neighbor's baseline had fallen so far behind.
 - **What is time?** The spec passes in only readings, so time is counted in samples, and the caller
   is expected to sample at a steady rate.
 - **What happens at the stuck timeout?** The channel is reported as stuck, and is re-zeroed once its
@@ -28,13 +22,19 @@
    the stuck timeout.
 3. Outside a logged re-zeroing, a baseline moves no faster than the drift limit.
 4. I'm told of every change of activity and every re-zeroing, and of none that didn't happen.
-5. An active channel drifts only as its resting neighbors do, and is frozen if none is resting.
-   Drift is never counted twice, and a disturbance that has passed leaves no error in a load that
-   stayed active. Both need there to have been no re-zeroing meanwhile.
+5. An active channel drifts only as the neighbors that lend do, and is frozen if none lends. A
+   neighbor lends while it's at rest and isn't held back. Drift is never counted twice, and a
+   disturbance that has passed leaves no error in a load that stayed active. Both need there to have
+   been no re-zeroing meanwhile, and the second needs the neighbor not to be held back once it's empty.
 6. A wrong start doesn't last: a sensor that's left alone ends up resting, and reading zero to
    within its noise. That needs a drift limit above its drift, and readings that spread no wider than
    `noise`, and less than `threshold - release`. README.md has the details, and how long it takes.
 7. A call that's refused changes nothing.
+8. With no drift or noise, a load beyond the margin that arrives at once on an empty, lending
+   neighbor, and leaves at once within the timeout, never changes what my load reads, however often
+   it comes.
+9. A neighbor that has always been empty, with drift within the limit and noise within `noise`, is
+   never held back.
 
 ## Other rules
 - A reading is judged against the baseline from before its sample, and corrected by the one after.
@@ -45,10 +45,10 @@
   down. Every re-zeroing leaves the channel resting.
 - If readings on the wrong side never held steady, the baseline stops short of halfway where one of
   them would otherwise show a load of more than both `noise` and `release`.
-- A channel borrows the average drift of its resting neighbors. It also borrows, and doesn't lend,
+- A channel borrows the average drift of the neighbors that lend. It also borrows, and doesn't lend,
   while it's stuck, being debounced or on the wrong side. A neighbor's re-zeroing is never borrowed.
 - What's borrowed is the drift of a neighbor's readings, and not the moves of its baseline. A neighbor
-  that isn't at rest is taken to drift as the borrower does, and that's put right once it rests.
+  that doesn't lend is taken to drift as the borrower does, and that's put right once it lends again.
 - A channel on the wrong side is reported as resting, and its corrected value shows the error.
 - With a drift limit of 0, an error below the threshold stays.
 - Borrowed drift stops at the largest or smallest possible reading.

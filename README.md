@@ -44,7 +44,7 @@ Distances are in counts of the raw reading. Times are in samples, so call `updat
 | `threshold` | A channel becomes active at this distance from its baseline. |
 | `release` | It rests again at this distance or less. It has to be from 0 to `threshold - 1`. |
 | `noise` | How far apart the lowest and highest readings of a steady sensor can be. |
-| `neighbors` | Whose drift it borrows: `:everyone` (the default), `:only([1, 3])`, or nobody's with `:only([])`. Choose channels that drift by the same number of counts. A neighbor's signal that stays below its threshold is borrowed as drift too, and can erase a light load. |
+| `neighbors` | Whose drift it borrows: `:everyone` (the default), `:only([1, 3])`, or nobody's with `:only([])`. Choose channels that drift by the same number of counts. |
 
 | `Timing`, for all channels | |
 |-|-|
@@ -60,6 +60,27 @@ Distances are in counts of the raw reading. Times are in samples, so call `updat
 | `:stuck` | It was active past the timeout, and its readings then held steady. While they keep moving, it's reported as stuck and isn't re-zeroed. |
 | `:wrong_side` | Its readings held steady at least a threshold away, against its direction, as when a finger that was there at the start is lifted. After a stuck timeout there, they needn't be steady. An `:either` sensor has no wrong side, and recovers as `:stuck`. |
 | `:requested` | You called `rezero`. |
+
+## Small loads next door
+A load below the threshold leaves its channel resting, and that channel's own baseline follows it.
+But to those who borrow from it, a neighbor with a small load is like an active one.
+- A neighbor's *empty level* is its zero point as its borrowers have followed it. It follows the
+  neighbor's readings, within the drift limit, while the neighbor lends, and otherwise moves with the
+  borrowers. It starts afresh from the neighbor's own zero point when the neighbor is re-zeroed, and
+  when a borrower that lists its neighbors is.
+- Its *margin* is the larger of its `release`, and its `noise` plus one sample's drift limit, rounded
+  up.
+- A neighbor at rest is *held back* in any sample where its reading is more than its margin from its
+  empty level, in whole counts rounded down, in the direction of a load. For an `:either` sensor
+  that's both directions. Otherwise it *lends*.
+- One that's held back doesn't count in the average, and if nobody lends, the borrower is frozen.
+  Drift that was missed meanwhile is put right once it lends again.
+
+Readings can't always tell a load from drift, so there are limits:
+- A signal that builds up slowly, or in steps within the margin, is still lent.
+- Once a disturbance has been lent, its sudden end can look like a small load, and then its error
+  stays. An example is a long dip against the sensor's direction.
+- Real drift can be held back too, if it outruns the limit or went unseen while nobody lent.
 
 ## Recovering from a wrong start
 A sensor that's left alone ends up resting, and reading zero to within its noise, if its settings

@@ -11,12 +11,7 @@ pub type Level = wrong_side | absent | marginal | present
 
 // `deviation` is a reading minus the baseline.
 pub fn level_of(deviation: Int, sensor: Sensor) -> Level {
-  signal = match sensor.direction {
-    :up => i128(deviation)
-    :down => -i128(deviation)
-    :either => i128(deviation).abs()
-  }
-
+  signal = sensor.direction.signal(deviation)
   if signal >= sensor.threshold { return :present }
   if signal <= -sensor.threshold { return :wrong_side }
   if signal > sensor.release { :marginal } else { :absent }

@@ -1,7 +1,7 @@
 // What one reading does to one channel.
 
 import ./activity { Activity, Detector, Level, level_of }
-import ./drift { DriftLimit, Parts, Zero, in_parts }
+import ./drift { DriftLimit, Parts, Zero, in_parts, parts_per_count }
 import ./pool { Offer, Rest }
 import ./recovery { SteadyRun }
 import ./report { Reason }
@@ -40,9 +40,18 @@ pub fn Channel.offer(self, reading: Reading, sensor: Sensor, limit: DriftLimit) 
   Offer {
     zero: in_parts(@zero.baseline, limit) + @zero.pending,
     is_fresh: @is_fresh,
-    rest: @own_drift(reading, sensor, limit)
-      .map(drift => Rest { reading: in_parts(reading, limit), drift }),
+    rest: @own_drift(reading, sensor, limit).map(drift => Rest {
+      reading: in_parts(reading, limit),
+      drift,
+      direction: sensor.direction,
+      least_load: (margin(sensor, limit) + 1) * parts_per_count(limit),
+    }),
   }
+}
+
+// The most that an empty sensor is taken to show, in whole counts.
+fn margin(sensor: Sensor, limit: DriftLimit) -> i128 {
+  max(i128(sensor.noise) + limit.counts.ceil_div(limit.per_samples), sensor.release)
 }
 
 pub fn Channel.after(

@@ -3,15 +3,24 @@
 // It wouldn't do to borrow the moves of their own zero points. One that has just come to rest is
 // still correcting whatever it missed or borrowed while it was active, and passing that on would
 // add an error with every touch. So a pool keeps a shadow of each zero point, which follows that
-// channel's readings while it's at rest, and otherwise moves with the borrower.
+// channel's readings while it lends, and otherwise moves with the borrower. README.md calls that
+// the channel's empty level. A small load still shows against it once the real zero point has
+// caught up.
 
 import ./drift { DriftLimit, Parts, Position, in_parts, limited }
+import ./settings { Direction }
 import ./units { max_reading }
 
 // What borrowing may know of a channel in one sample. It has no `rest` unless it's at rest, and
 // it's fresh if it has just been re-zeroed.
 pub data Offer { zero: Position, is_fresh: Bool, rest: Rest? }
-pub data Rest { reading: Position, drift: Parts }
+
+// `least_load` is the shortest distance that's beyond the sensor's margin, in parts.
+pub data Rest { reading: Position, drift: Parts, direction: Direction, least_load: i128 }
+
+fn Rest.is_held_back(self, empty_level: Position) -> Bool {
+  @direction.signal(@reading - empty_level) >= @least_load
+}
 
 pub data Shadow { channel: Size, zero: Position }
 
@@ -20,9 +29,11 @@ pub fn Shadow.start(self, offer: Offer, borrower: Offer?) -> Position {
   if offer.is_fresh or (borrower?.is_fresh else false) { offer.zero } else { @zero }
 }
 
-// Its step toward its channel's reading, if that channel is at rest.
+// Its step toward its channel's reading, if that channel lends.
 pub fn Shadow.step(self, offer: Offer, borrower: Offer?, limit: DriftLimit) -> Parts? {
-  limited((try offer.rest).reading - @start(offer, borrower), limit)
+  rest = try offer.rest
+  start = @start(offer, borrower)
+  if rest.is_held_back(start) { none } else { limited(rest.reading - start, limit) }
 }
 
 pub fn Shadow.after(
@@ -125,7 +136,9 @@ pub spec fn Pool.leads_to(
     })
     and if borrower?.rest is some(rest) {
       next.drift == rest.drift
-    } else if any shadow in @shadows { offers[shadow.channel].rest is not none } {
+    } else if any shadow in @shadows {
+      shadow.step(offers[shadow.channel], borrower, limit) is not none
+    } {
       (any shadow in @shadows {
         shadow.step(offers[shadow.channel], borrower, limit) is some(least) and least <= next.drift
       })

@@ -7,6 +7,17 @@ import ./units { Samples }
 // Which way a reading moves when something is present.
 pub type Direction = up | down | either
 
+// How far a deviation goes in the direction of a load.
+pub fn Direction.signal(self, deviation: i128) -> i128 {
+  proved require deviation > i128.min_value()
+
+  match self {
+    :up => deviation
+    :down => -deviation
+    :either => deviation.abs()
+  }
+}
+
 // The channels that drift as this one does, by their positions from 0. With `:only([])`, it borrows
 // from none. A channel that's listed twice has twice the weight.
 pub type Neighbors = everyone | only(List<Int>)

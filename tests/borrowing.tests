@@ -46,8 +46,8 @@ test "no drift is lost when it doesn't divide evenly among the neighbors" {
 
 test "only resting neighbors count toward the average" {
   var tracker = started([0, 0, 0, 0])
-  expect hold(edit tracker, [500, 900, 30, 10], 100).measurements.map(each => each.baseline)
-    == [20, 20, 30, 10]
+  expect hold(edit tracker, [500, 900, 20, 10], 100).measurements.map(each => each.baseline)
+    == [15, 15, 20, 10]
 }
 
 test "with no neighbor at rest, baselines are frozen" {
@@ -59,8 +59,8 @@ test "a channel borrows only from the neighbors that it lists" {
   lists: List<List<Int>> = [[3], [], [2, 4], [], []]
   var tracker = Tracker.new(lists.map(listed => Sensor { ..pad, neighbors: :only(listed) }), timing)
   _ = tracker.update([0; 5])
-  expect hold(edit tracker, [500, 500, 500, 30, -10], 100).measurements.map(each => each.baseline)
-    == [30, 0, -10, 30, -10]
+  expect hold(edit tracker, [500, 500, 500, 20, -10], 100).measurements.map(each => each.baseline)
+    == [20, 0, -10, 20, -10]
 }
 
 // Three pads in a row, which each borrow from those beside them, and start at 0.

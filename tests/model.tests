@@ -117,12 +117,29 @@ fn ModelPool.average(edit self, lent: [i128]) -> i128 {
   average
 }
 
-fn ModelPool.follow(edit self, readings: [Int], shown: [i128?], limit: DriftLimit) -> i128 {
+// `gap` is a reading minus the empty level, in parts.
+fn is_beyond_margin(gap: i128, sensor: Sensor, limit: DriftLimit) -> Bool {
+  distance = gap.abs() / (i128(limit.per_samples) * 65_536)
+  is_toward_load = sensor.direction == :either or (sensor.direction == :up) == (gap > 0)
+  is_toward_load
+    and distance > sensor.release
+    and distance - sensor.noise > limit.counts.ceil_div(limit.per_samples)
+}
+
+fn ModelPool.follow(
+  edit self,
+  readings: [Int],
+  shown: [i128?],
+  sensors: [Sensor],
+  limit: DriftLimit,
+) -> i128 {
   count = i128(limit.per_samples) * 65_536
-  steps = List.filled_by(
-    readings.size,
-    at => shown[at].map(_ => limited(count * readings[at] - @zeros[at], limit.counts * 65_536)),
-  )
+  steps = List.filled_by(readings.size, at => {
+    gap = count * readings[at] - @zeros[at]
+    lends = shown[at] is not none and not is_beyond_margin(gap, sensors[at], limit)
+    if lends { some(limited(gap, limit.counts * 65_536)) } else { none }
+  })
+
   lent = @members.filter_map(member => steps[member])
   own = if @owner is some(owner) { shown[owner] } else { none }
   drift = own else @average(lent)
@@ -152,7 +169,7 @@ fn update_model(edit model: Model, readings: [Int], sensors: [Sensor], timing: T
   )
   var borrowed = readings.map(_ => i128(0))
   for edit pool in model.pools {
-    drift = pool.follow(readings, shown, timing.drift_limit)
+    drift = pool.follow(readings, shown, sensors, timing.drift_limit)
     if pool.owner is some(owner) {
       borrowed[owner] = drift
     } else {
