@@ -1,6 +1,11 @@
 # Notes
 
 ## Open questions
+- **Should the timeout begin again for a neighbor that's still held back from its new empty level?**
+  Today it doesn't, since that neighbor still hasn't lent. Its empty level starts afresh in each sample,
+  until its own zero point is within the margin of its reading, and the rest of the way is lent. So up
+  to a margin of a small load can be lent if it comes just as a long activity ends.
+  tests/small_loads.tests has an example.
 - **What is time?** The spec passes in only readings, so time is counted in samples, and the caller
   is expected to sample at a steady rate.
 - **What happens at the stuck timeout?** The channel is reported as stuck, and is re-zeroed once its
@@ -49,6 +54,7 @@
   while it's stuck, being debounced or on the wrong side. A neighbor's re-zeroing is never borrowed.
 - What's borrowed is the drift of a neighbor's readings, and not the moves of its baseline. A neighbor
   that doesn't lend is taken to drift as the borrower does, and that's put right once it lends again.
+- A re-zeroing that starts an empty level afresh also starts its timeout afresh.
 - A channel on the wrong side is reported as resting, and its corrected value shows the error.
 - With a drift limit of 0, an error below the threshold stays.
 - Borrowed drift stops at the largest or smallest possible reading.

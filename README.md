@@ -49,7 +49,7 @@ Distances are in counts of the raw reading. Times are in samples, so call `updat
 | `Timing`, for all channels | |
 |-|-|
 | `drift_limit` | How fast a baseline may move. Set it a little above your fastest real drift, since a signal that builds up more slowly than this, or stays below the threshold, is taken for drift. |
-| `stuck_timeout` | How long a channel can be active. Set it above your longest real activity. |
+| `stuck_timeout` | How long a channel can be active, or be held back for a small load. Set it above your longest real activity. |
 | `settle` | How long readings must hold steady to become a new baseline. Set it above your longest glitch. |
 | `debounce` | How many readings in a row it takes to become active, or to rest again. The default is 1. |
 
@@ -75,6 +75,9 @@ But to those who borrow from it, a neighbor with a small load is like an active 
   that's both directions. Otherwise it *lends*.
 - One that's held back doesn't count in the average, and if nobody lends, the borrower is frozen.
   Drift that was missed meanwhile is put right once it lends again.
+- If it's held back after a whole `stuck_timeout` of samples in a row in which it couldn't lend, its
+  empty level starts afresh from its own zero point, and that sample is judged from there. The gap is
+  never lent, and nothing is logged.
 
 Readings can't always tell a load from drift, so there are limits:
 - A signal that builds up slowly, or in steps within the margin, is still lent.

@@ -188,7 +188,7 @@ pub fn Tracker.update(edit self, readings: [Int]) -> Report fails BadSample {
 
   sample = checked_sample(readings, @sensors.size)
   offers = @offers(sample)
-  @pools = @pools.after(offers, @timing.drift_limit)
+  @pools = @pools.after(offers, @timing)
   outcomes = @outcomes(sample, @pools.drifts(offers))
   reported = Report {
     measurements: List.filled_by(sample.size, at => measure(sample[at], outcomes[at].channel)),

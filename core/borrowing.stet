@@ -1,8 +1,8 @@
 // Works out the drift of a channel that can't see its own, from that of its resting neighbors.
 
-import ./drift { DriftLimit, Parts }
+import ./drift { Parts }
 import ./pool { Offer, Pool }
-import ./settings { Sensor }
+import ./settings { Sensor, Timing }
 
 // A channel that lists its neighbors has a pool of its own. Those that borrow from everyone share
 // one, so that a sample's cost doesn't grow with the square of its size.
@@ -22,21 +22,21 @@ pub fn Pools.new(sensors: [Sensor]) -> Pools {
   }
 }
 
-pub fn Pools.after(self, offers: [Offer], limit: DriftLimit) -> Pools {
+pub fn Pools.after(self, offers: [Offer], timing: Timing) -> Pools {
   proved require @fit(offers.size)
-  claim @overall.leads_to(result.overall, offers, none, limit)
+  claim @overall.leads_to(result.overall, offers, none, timing)
   claim result.listed.size == @listed.size
   claim every at, pool in @listed {
     if pool is some(own) {
-      result.listed[at] is some(next) and own.leads_to(next, offers, offers[at], limit)
+      result.listed[at] is some(next) and own.leads_to(next, offers, offers[at], timing)
     } else {
       result.listed[at] is none
     }
   }
 
   Pools {
-    overall: @overall.after(offers, none, limit),
-    listed: List.filled_by(offers.size, at => (try @listed[at]).after(offers, offers[at], limit)),
+    overall: @overall.after(offers, none, timing),
+    listed: List.filled_by(offers.size, at => (try @listed[at]).after(offers, offers[at], timing)),
   }
 }
 

@@ -7,9 +7,9 @@
 // the channel's empty level. A small load still shows against it once the real zero point has
 // caught up.
 
-import ./drift { DriftLimit, Parts, Position, in_parts, limited }
-import ./settings { Direction }
-import ./units { max_reading }
+import ./drift { Parts, Position, in_parts, limited }
+import ./settings { Direction, Timing }
+import ./units { Elapsed, count_up, max_reading }
 
 // What borrowing may know of a channel in one sample. It has no `rest` unless it's at rest, and
 // it's fresh if it has just been re-zeroed.
@@ -22,30 +22,37 @@ fn Rest.is_held_back(self, empty_level: Position) -> Bool {
   @direction.signal(@reading - empty_level) >= @least_load
 }
 
-pub data Shadow { channel: Size, zero: Position }
+// `idle_for` is how many samples in a row its channel couldn't lend in, up to the stuck timeout.
+pub data Shadow { channel: Size, zero: Position, idle_for: Elapsed = 0 }
 
-// A shadow starts again from the real zero point, when its channel or its borrower is re-zeroed.
-pub fn Shadow.start(self, offer: Offer, borrower: Offer?) -> Position {
-  if offer.is_fresh or (borrower?.is_fresh else false) { offer.zero } else { @zero }
+// A shadow starts again from the real zero point, when its channel or its borrower is re-zeroed. So
+// does one that's held back after a whole timeout, or a load that stayed would stop it for good.
+pub fn Shadow.start(self, offer: Offer, borrower: Offer?, timing: Timing) -> Shadow {
+  if offer.is_fresh or (borrower?.is_fresh else false) {
+    return Shadow { channel: @channel, zero: offer.zero }
+  }
+
+  is_overdue =
+    @idle_for >= timing.stuck_timeout and offer.rest is some(rest) and rest.is_held_back(@zero)
+  if is_overdue { Shadow { ..self, zero: offer.zero } } else { self }
 }
 
 // Its step toward its channel's reading, if that channel lends.
-pub fn Shadow.step(self, offer: Offer, borrower: Offer?, limit: DriftLimit) -> Parts? {
+pub fn Shadow.step(self, offer: Offer, borrower: Offer?, timing: Timing) -> Parts? {
   rest = try offer.rest
-  start = @start(offer, borrower)
-  if rest.is_held_back(start) { none } else { limited(rest.reading - start, limit) }
+  zero = @start(offer, borrower, timing).zero
+  if rest.is_held_back(zero) { none } else { limited(rest.reading - zero, timing.drift_limit) }
 }
 
-pub fn Shadow.after(
-  self,
-  offer: Offer,
-  borrower: Offer?,
-  drift: Parts,
-  limit: DriftLimit,
-) -> Shadow {
-  moved = @start(offer, borrower) + (@step(offer, borrower, limit) else drift)
-  furthest = in_parts(max_reading, limit)
-  Shadow { channel: @channel, zero: max(-furthest, min(moved, furthest)) }
+pub fn Shadow.after(self, offer: Offer, borrower: Offer?, drift: Parts, timing: Timing) -> Shadow {
+  start = @start(offer, borrower, timing)
+  step = @step(offer, borrower, timing)
+  furthest = in_parts(max_reading, timing.drift_limit)
+  Shadow {
+    channel: @channel,
+    zero: max(-furthest, min(start.zero + (step else drift), furthest)),
+    idle_for: if step is none { count_up(start.idle_for, timing.stuck_timeout) } else { 0 },
+  }
 }
 
 // `drift` is the borrower's drift in the latest sample. `remainder` is what rounding has left out
@@ -61,21 +68,21 @@ pub fn Pool.new(channels: [Int]) -> Pool {
 }
 
 // `borrower` is none for the pool of all the channels, which has no one borrower.
-pub fn Pool.after(self, offers: [Offer], borrower: Offer?, limit: DriftLimit) -> Pool {
+pub fn Pool.after(self, offers: [Offer], borrower: Offer?, timing: Timing) -> Pool {
   proved require every shadow in @shadows { shadow.channel < offers.size }
-  claim @leads_to(result, offers, borrower, limit)
+  claim @leads_to(result, offers, borrower, timing)
 
   (drift, remainder) = if borrower?.rest is some(rest) {
     (rest.drift, @remainder)
   } else {
     mean_drift(
-      @shadows.map(shadow => shadow.step(offers[shadow.channel], borrower, limit)),
+      @shadows.map(shadow => shadow.step(offers[shadow.channel], borrower, timing)),
       @remainder,
     )
   }
 
   Pool {
-    shadows: @shadows.map(shadow => shadow.after(offers[shadow.channel], borrower, drift, limit)),
+    shadows: @shadows.map(shadow => shadow.after(offers[shadow.channel], borrower, drift, timing)),
     drift,
     remainder,
   }
@@ -128,22 +135,22 @@ pub spec fn Pool.leads_to(
   next: Pool,
   offers: [Offer],
   borrower: Offer?,
-  limit: DriftLimit,
+  timing: Timing,
 ) -> Bool {
   next.shadows.size == @shadows.size
     and (every at, shadow in @shadows {
-      next.shadows[at] == shadow.after(offers[shadow.channel], borrower, next.drift, limit)
+      next.shadows[at] == shadow.after(offers[shadow.channel], borrower, next.drift, timing)
     })
     and if borrower?.rest is some(rest) {
       next.drift == rest.drift
     } else if any shadow in @shadows {
-      shadow.step(offers[shadow.channel], borrower, limit) is not none
+      shadow.step(offers[shadow.channel], borrower, timing) is not none
     } {
       (any shadow in @shadows {
-        shadow.step(offers[shadow.channel], borrower, limit) is some(least) and least <= next.drift
+        shadow.step(offers[shadow.channel], borrower, timing) is some(least) and least <= next.drift
       })
         and any shadow in @shadows {
-          shadow.step(offers[shadow.channel], borrower, limit) is some(most) and next.drift <= most
+          shadow.step(offers[shadow.channel], borrower, timing) is some(most) and next.drift <= most
         }
     } else {
       next.drift == 0

@@ -1,7 +1,7 @@
 // Chooses a new baseline for a channel whose old one looks wrong.
 
 import ./settings { Sensor, Timing }
-import ./units { Reading, Samples }
+import ./units { Reading, Samples, count_up }
 
 // The latest readings in a row that all lie close together. `doubted_for` also counts the runs that
 // came before this one. Each count stops at the length of time that it's compared with.
@@ -31,8 +31,4 @@ pub fn SteadyRun.new_baseline(self, sensor: Sensor) -> Reading {
     :down => @low + min(middle - @low, margin)
     :either => middle
   }
-}
-
-fn count_up(count: Samples, most: Samples) -> Samples {
-  if count < most { count + 1 } else { most }
 }

@@ -37,7 +37,8 @@ pub data Sensor {
 // What all of a tracker's channels share.
 pub data Timing {
   drift_limit: DriftLimit,
-  // How long a channel can be active before it counts as stuck.
+  // How long a channel can be active before it counts as stuck, and how long a neighbor with a
+  // small load is held back.
   stuck_timeout: Samples,
   // How long readings have to hold steady before they can replace a baseline that looks wrong.
   settle: Samples,

@@ -8,3 +8,11 @@ pub type Reading = Int where -max_reading <= it <= max_reading
 
 // A length of time, as a number of samples.
 pub type Samples = Int where it >= 1
+
+// How many samples have gone by, which may be none yet.
+pub type Elapsed = Int where it >= 0
+
+// Counts one more sample, but stops at the length of time that the count is compared with.
+pub fn count_up(count: Elapsed, most: Samples) -> Samples {
+  if count < most { count + 1 } else { most }
+}

@@ -197,10 +197,9 @@ fn update_pool(edit tracker: Tracker, channel: Size, readings: [Int]) -> Trace {
   traced = traced_update(edit tracker, readings)
   spec offers = before.offers(traced.sample)
   spec borrower: Offer? = if before.pools.listed[channel] is none { none } else { offers[channel] }
-  prove before.pool_of(channel)
-    .leads_to(tracker.pool_of(channel), offers, borrower, before.timing.drift_limit)
+  prove before.pool_of(channel).leads_to(tracker.pool_of(channel), offers, borrower, before.timing)
   prove every shadow in before.pool_of(channel).shadows {
-    shadow.step(offers[shadow.channel], borrower, before.timing.drift_limit)
+    shadow.step(offers[shadow.channel], borrower, before.timing)
       == before.step(before.shadow_zero(channel, shadow), shadow.channel, readings[shadow.channel])
   }
 

@@ -12,7 +12,7 @@ fn traced_update(edit tracker: Tracker, readings: [Int]) -> Trace {
   claim tracker.sensors == before.sensors and tracker.timing == before.timing
   claim if succeeds { is_trace_of(result, before, tracker, readings) }
   claim if succeeds {
-    tracker.pools == before.pools.after(before.offers(result.sample), before.timing.drift_limit)
+    tracker.pools == before.pools.after(before.offers(result.sample), before.timing)
   }
 
   sample = checked_sample(readings, tracker.sensors.size)

@@ -93,17 +93,27 @@ fn ModelChannel.detect(edit self, reading: Int, sensor: Sensor, timing: Timing) 
 
 // The exact zero points that a borrower keeps for its neighbors. Those that borrow from everyone
 // share the pool that has no owner.
-data ModelPool { owner: Int?, members: List<Int>, zeros: List<i128>, owed: i128 = 0 }
+data ModelPool {
+  owner: Int?,
+  members: List<Int>,
+  zeros: List<i128>,
+  // Whether each channel lent, in every sample since a re-zeroing started its zero point here.
+  has_lent: List<List<Bool>>,
+  owed: i128 = 0,
+}
 
 data Model { channels: List<ModelChannel?>, pools: List<ModelPool> }
 
 fn Model.new(sensors: [Sensor]) -> Model {
   zeros = sensors.map(_ => i128(0))
+  has_lent = sensors.map(_ => List<Bool>())
   var pools: List<ModelPool> = [
-    ModelPool { owner: none, members: List.filled_by(sensors.size, at => at), zeros },
+    ModelPool { owner: none, members: List.filled_by(sensors.size, at => at), zeros, has_lent },
   ]
   for owner, sensor in sensors {
-    if sensor.neighbors is :only(members) { pools.push(ModelPool { owner, members, zeros }) }
+    if sensor.neighbors is :only(members) {
+      pools.push(ModelPool { owner, members, zeros, has_lent })
+    }
   }
 
   Model { channels: List.filled(sensors.size, none), pools }
@@ -130,15 +140,29 @@ fn ModelPool.follow(
   edit self,
   readings: [Int],
   shown: [i128?],
+  channels: [ModelChannel?],
   sensors: [Sensor],
-  limit: DriftLimit,
+  timing: Timing,
 ) -> i128 {
+  limit = timing.drift_limit
   count = i128(limit.per_samples) * 65_536
-  steps = List.filled_by(readings.size, at => {
-    gap = count * readings[at] - @zeros[at]
-    lends = shown[at] is not none and not is_beyond_margin(gap, sensors[at], limit)
-    if lends { some(limited(gap, limit.counts * 65_536)) } else { none }
-  })
+  var steps = List<i128?>()
+  for at, sensor in sensors {
+    reading = count * readings[at]
+    latest = @has_lent[at].last_items(min(timing.stuck_timeout, @has_lent[at].size))
+    if latest.size == timing.stuck_timeout
+        and not latest.has(true)
+        and shown[at] is not none
+        and is_beyond_margin(reading - @zeros[at], sensor, limit)
+        and channels[at] is some(state) {
+      @zeros[at] = count * state.baseline + state.pending
+    }
+
+    gap = reading - @zeros[at]
+    lends = shown[at] is not none and not is_beyond_margin(gap, sensor, limit)
+    @has_lent[at].push(lends)
+    steps.push(if lends { some(limited(gap, limit.counts * 65_536)) } else { none })
+  }
 
   lent = @members.filter_map(member => steps[member])
   own = if @owner is some(owner) { shown[owner] } else { none }
@@ -156,6 +180,7 @@ fn Model.restart_pools(edit self, rezeroed: Int, limit: DriftLimit) {
       state = channel else continue
       if at == rezeroed or pool.owner == rezeroed {
         pool.zeros[at] = i128(state.baseline) * limit.per_samples * 65_536 + state.pending
+        pool.has_lent[at].clear()
       }
     }
   }
@@ -169,7 +194,7 @@ fn update_model(edit model: Model, readings: [Int], sensors: [Sensor], timing: T
   )
   var borrowed = readings.map(_ => i128(0))
   for edit pool in model.pools {
-    drift = pool.follow(readings, shown, sensors, timing.drift_limit)
+    drift = pool.follow(readings, shown, model.channels, sensors, timing)
     if pool.owner is some(owner) {
       borrowed[owner] = drift
     } else {

@@ -119,6 +119,55 @@ test "drift that was missed is put right once the small load goes" {
   expect weigh(edit tracker, [510, 10], 300) == 500
 }
 
+test "a small load that stays for a whole timeout becomes the empty level, and is never lent" {
+  (wait, weight) = each((1100, 500), (300, 530))
+  var tracker = scales(2, pad, Timing { ..slow, stuck_timeout: 1000 })
+  var log = hold(edit tracker, [0, 40], wait).rezeroings
+  log += hold_true(edit tracker, [500, 40], 100)
+  log += warm_up(edit tracker, [500, 40], 300)
+  last = hold(edit tracker, [530, 70], 100)
+  expect last.measurements[0].corrected == weight
+  expect log.is_empty() and last.rezeroings.is_empty()
+}
+
+// With this drift limit, a pad's margin is still 20.
+const brief = Timing {
+  drift_limit: DriftLimit { counts: 1, per_samples: 1 },
+  stuck_timeout: 100,
+  settle: 20,
+}
+
+test "a neighbor lends again in the first sample after the timeout" {
+  var tracker = scales(2, pad, brief)
+  (wait, weight) = each((99, 501), (100, 500))
+  _ = hold(edit tracker, [0, 40], wait)
+  expect weigh(edit tracker, [501, 41], 1) == weight
+}
+
+test "time that a neighbor spends active counts toward the timeout" {
+  var tracker = scales(2, pad, brief)
+  _ = hold(edit tracker, [0, 40], 50)
+  _ = hold(edit tracker, [0, 500], 49)
+  expect weigh(edit tracker, [500, 40], 2) == 500
+  expect weigh(edit tracker, [501, 41], 1) == 500
+}
+
+// This shows an open question in NOTES.md.
+test "after the timeout, what a neighbor's own zero point hasn't caught up with can be lent" {
+  var tracker = scales(2, pad, brief)
+  _ = hold(edit tracker, [0, 500], 99)
+  _ = tracker.update([0, 0])
+  expect weigh(edit tracker, [500, 40], 20) == 500
+  expect weigh(edit tracker, [500, 40], 50) == 480
+}
+
+test "a re-zeroing starts the timeout afresh" {
+  var tracker = scales(2, pad, brief)
+  _ = hold(edit tracker, [0, 500], 100)
+  _ = tracker.rezero(1, 500)
+  _ = hold_true(edit tracker, [500, 540], 100)
+}
+
 fn margin_of(sensor: Sensor, limit: DriftLimit) -> Int {
   max(sensor.release, sensor.noise + limit.counts.ceil_div(limit.per_samples))
 }
