@@ -127,8 +127,8 @@ its baseline. Its *zero point* is its baseline, plus any drift that hasn't yet m
 - Between re-zeroings, a channel becomes active, gets stuck and rests again exactly when its
   threshold, release level, debounce and timeout say.
 - A load that reaches the threshold for `debounce` samples, and then stays above the release level,
-  is reported as active and isn't re-zeroed for a whole timeout. If no neighbor is at rest, the
-  baseline doesn't move, from the load's first reading on. If one is, the load is measured from a
+  is reported as active and isn't re-zeroed for a whole timeout. If no neighbor lends, the
+  baseline doesn't move, from the load's first reading on. If one does, the load is measured from a
   baseline that borrows its drift, and so can fall to the release level without having changed.
 - While a channel is active, stuck, on the wrong side or being debounced, its baseline is the same
   whatever its own readings are, until it's re-zeroed. `update` never re-zeroes an active one.
@@ -138,13 +138,24 @@ its baseline. Its *zero point* is its baseline, plus any drift that hasn't yet m
   down, add up to no more than the drift limit allows, rounded up to a whole count.
 - At rest, a zero point moves toward the reading as far as the limit allows, and neither it nor the
   baseline passes the reading.
-- Otherwise, unless it's re-zeroed, it stays where it is if no neighbor is at rest.
+- Otherwise, unless it's re-zeroed, it stays where it is if no neighbor lends.
+
+**Borrowing**
+- In each sample, a neighbor lends, is held back and has its empty level moved or started afresh
+  just as "Small loads next door" says.
+- A borrowed move lies between the least and the greatest of the steps that the lenders' empty levels
+  take, except at the ends of the range of readings. That it's their average is only tested.
+- With no drift or noise, loads beyond the margin never move the baseline of an empty or loaded
+  channel next door, however often they come. Each has to go within a timeout of when its sensor was
+  last empty and at rest. That's from the first sample on, for as long as the channel isn't at rest
+  with a load of its own, and each re-zeroing only gives another channel its true baseline back.
 - If noiseless sensors all drift alike, a loaded channel moves exactly as it would with no load,
-  whenever a neighbor is at rest. That's for any lists of neighbors and any loads that reach the
-  threshold, from the first sample until any channel is next re-zeroed.
-- If all channels borrow from `:everyone`, a borrowed move goes the way that a neighbor at rest did,
-  and no further. It lies between the least and the greatest of theirs, except at the ends of the
-  range of readings. That it's their average is only tested.
+  whenever a neighbor lends. That's for any lists of neighbors and any loads that aren't lent, from
+  the first sample until any channel is next re-zeroed, or a timeout starts an empty level afresh.
+  With `:everyone`, it also ends if the channel is at rest but is held back, and nobody lends.
+- If all channels borrow from `:everyone`, and none has been held back before, a borrowed move goes
+  the way that a lender's own zero point did, and no further. It lies between the least and the
+  greatest of theirs, except at the ends of the range of readings.
 
 **Recovery**
 - A sensor with no drift and no neighbors, whose settings suit it, recovers from any state in the
@@ -163,7 +174,9 @@ its baseline. Its *zero point* is its baseline, plus any drift that hasn't yet m
   report from the first sample on, with restored baselines and tares, and with readings and settings
   up to the ends of their ranges.
 - Random runs check that a load has its true weight again, exactly, once its neighbors are left
-  alone after any noise and loads that didn't re-zero them.
+  alone after any noise within the margin, and any loads that didn't re-zero them.
+- Random runs check that loads which come and go next door don't move a loaded channel's baseline,
+  whatever re-zeroings they cause.
 - Random runs check the whole of a recovery, and its time, for noisy sensors that drift or have
   neighbors. Time spent with readings on both sides of the threshold isn't counted, and is only
   bounded loosely, for random noise. Examples show each condition and the exception.

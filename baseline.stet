@@ -253,24 +253,27 @@ fn checked_sample(readings: [Int], channel_count: Size) -> List<Reading> fails B
 }
 
 fn Tracker.offers(self, sample: [Reading]) -> List<Offer> {
-  spec limit = @timing.drift_limit
-
   require sample.size == @sensors.size
   claim result.size == sample.size
-  claim every at, offer in result {
-    offer.zero == @position(at)
-      and offer.is_fresh == (@channels[at]?.is_fresh else true)
-      and (offer.rest is not none) == @is_at_rest(at, sample[at])
-      and if offer.rest is some(rest) {
-        rest.reading == sample[at] * parts_per_count(limit)
-          and rest.drift == @channels[at]?.zero.step_toward(sample[at], limit)
-      }
-  }
+  claim every at, offer in result { @is_offer(offer, at, sample[at]) }
 
   List.filled_by(sample.size, at => {
     channel = @channels[at] else return Offer { zero: 0, is_fresh: true, rest: none }
     channel.offer(sample[at], @sensors[at], @timing.drift_limit)
   })
+}
+
+spec fn Tracker.is_offer(self, offer: Offer, channel: Int, raw: Int) -> Bool {
+  count = parts_per_count(@timing.drift_limit)
+  offer.zero == @position(channel)
+    and offer.is_fresh == @is_fresh(channel)
+    and (offer.rest is not none) == @is_at_rest(channel, raw)
+    and if offer.rest is some(rest) {
+      rest.reading == raw * count
+        and rest.drift == @step(@position(channel), channel, raw)
+        and rest.direction == @sensors[channel].direction
+        and rest.least_load == (@margin(channel) + 1) * count
+    }
 }
 
 fn Tracker.outcomes(self, sample: [Reading], drifts: [Parts]) -> List<Outcome> {

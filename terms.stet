@@ -52,16 +52,85 @@ spec fn Tracker.margin(self, channel: Int) -> Int {
   max(sensor.release, sensor.noise + limit.counts.ceil_div(limit.per_samples))
 }
 
-// Whether a sample finds `other` at rest, and it's one of the channel's neighbors.
-spec fn Tracker.lends(self, other: Int, channel: Int, readings: [Int]) -> Bool {
+// Whether a reading is more than the margin from a level, in whole counts, toward a load.
+spec fn Tracker.is_beyond_margin(self, level: Int, channel: Int, raw: Int) -> Bool {
+  count = parts_per_count(@timing.drift_limit)
   @sensors.get(channel) is some(sensor)
-    and readings.get(other) is some(raw)
-    and borrowing.is_neighbor(sensor, other)
-    and @is_at_rest(other, raw)
+    and signal_of(raw * count - level, sensor) >= (@margin(channel) + 1) * count
+}
+
+spec fn Tracker.limit(self, gap: Int) -> Int {
+  gap.clamp(-parts_per_sample(@timing.drift_limit), parts_per_sample(@timing.drift_limit))
+}
+
+// The step from a zero point toward a channel's reading, if that channel is at rest.
+spec fn Tracker.step(self, zero: Int, channel: Int, raw: Int) -> Int? {
+  if @is_at_rest(channel, raw) {
+    @limit(raw * parts_per_count(@timing.drift_limit) - zero)
+  } else {
+    none
+  }
+}
+
+// It has a shadow for each of the channel's neighbors.
+spec fn Tracker.pool_of(self, channel: Int) -> Pool {
+  (@pools.listed.get(channel) else none) else @pools.overall
+}
+
+spec fn Tracker.is_fresh(self, channel: Int) -> Bool {
+  (@channels.get(channel) else none)?.is_fresh else true
+}
+
+spec fn Tracker.is_just_zeroed(self) -> Bool {
+  every at in 0..@sensors.size {
+    @baseline(at) is some(baseline) and @channels[at] == Channel(baseline)
+  }
+}
+
+// Whether a re-zeroing has just started one of a channel's shadows afresh.
+spec fn Tracker.is_restarted(self, channel: Int, shadow: Shadow) -> Bool {
+  has_own_pool = (@pools.listed.get(channel) else none) is not none
+  @is_fresh(shadow.channel) or (has_own_pool and @is_fresh(channel))
+}
+
+// A neighbor's empty level, between samples.
+spec fn Tracker.shadow_zero(self, channel: Int, shadow: Shadow) -> Int {
+  if @is_restarted(channel, shadow) { @position(shadow.channel) } else { shadow.zero }
+}
+
+spec fn Tracker.idle_for(self, channel: Int, shadow: Shadow) -> Int {
+  if @is_restarted(channel, shadow) { 0 } else { shadow.idle_for }
+}
+
+// Whether a neighbor's reading is held back after a whole timeout in which it couldn't lend.
+spec fn Tracker.is_overdue(self, channel: Int, shadow: Shadow, raw: Int) -> Bool {
+  @idle_for(channel, shadow) >= @timing.stuck_timeout
+    and @is_at_rest(shadow.channel, raw)
+    and @is_beyond_margin(@shadow_zero(channel, shadow), shadow.channel, raw)
+}
+
+// The empty level that a neighbor's reading is judged from.
+spec fn Tracker.empty_level(self, channel: Int, shadow: Shadow, raw: Int) -> Int {
+  if @is_overdue(channel, shadow, raw) {
+    @position(shadow.channel)
+  } else {
+    @shadow_zero(channel, shadow)
+  }
+}
+
+// What a neighbor lends in a sample. It's none unless that neighbor is at rest and isn't held back.
+spec fn Tracker.lent(self, channel: Int, shadow: Shadow, readings: [Int]) -> Int? {
+  raw = try readings.get(shadow.channel)
+  level = @empty_level(channel, shadow, raw)
+  if @is_beyond_margin(level, shadow.channel, raw) {
+    none
+  } else {
+    @step(level, shadow.channel, raw)
+  }
 }
 
 spec fn Tracker.has_lender(self, channel: Int, readings: [Int]) -> Bool {
-  any other in 0..readings.size { @lends(other, channel, readings) }
+  any shadow in @pool_of(channel).shadows { @lent(channel, shadow, readings) is not none }
 }
 
 spec fn is_logged(reported: Report, channel: Int) -> Bool {

@@ -67,7 +67,7 @@ spec fn agrees(detector: Detector, expected: Expected, timing: Timing) -> Bool {
 
 // Put a load on a resting channel, so that its readings are at the threshold for `debounce`
 // samples, and above the release level after that. Until the timeout, it's reported as active and
-// is never re-zeroed. Its baseline doesn't move at all unless a neighbor is at rest.
+// is never re-zeroed. Its baseline doesn't move at all unless a neighbor lends.
 fn keeps_a_load(edit tracker: Tracker, channel: Size, samples: [List<Int>]) -> ProofOnly<Bool> {
   require tracker.activity(channel) == :resting and tracker.baseline(channel) is not none
   require samples.size <= tracker.timing.stuck_timeout
@@ -88,7 +88,7 @@ fn keeps_a_load(edit tracker: Tracker, channel: Size, samples: [List<Int>]) -> P
     }
 
     spec before = tracker
-    traced = traced_update(edit tracker, readings)
+    traced = update_pool(edit tracker, channel, readings)
     spec least = if done < debounce { sensor.threshold } else { sensor.release + 1 }
     spec is_loaded = is_loaded and before.signal(channel, readings[channel]) >= least
     spec was_logged = was_logged or is_logged(traced.reported, channel)

@@ -4,18 +4,15 @@ part of baseline
 
 // Take a tracker whose channels have all just been zeroed, as they have after its first sample.
 // Each later sample comes with how far they've drifted since, and any of them may be loaded at any
-// time. Until the next re-zeroing, a channel moves exactly as it would with no load, except that
-// it's frozen while neither it nor a neighbor is at rest.
+// time. Until the next re-zeroing or fresh empty level, a channel moves exactly as it would with no
+// load, except that it's frozen while it isn't at rest and no neighbor lends.
 fn borrows_the_true_drift(
   edit tracker: Tracker,
   channel: Size,
   samples: [(List<Int>, Int)],
 ) -> ProofOnly<Bool> {
   require channel < tracker.sensors.size
-  proved require every at in 0..tracker.sensors.size {
-    tracker.baseline(at) is some(baseline) and tracker.channels[at] == Channel(baseline)
-  }
-
+  proved require tracker.is_just_zeroed()
   claim if succeeds { result }
 
   start = copy tracker
@@ -41,7 +38,8 @@ spec fn Tracker.unloaded(self, channel: Int, drift: Int) -> Int {
   @position(channel) + drift * parts_per_count(@timing.drift_limit)
 }
 
-// Whether the channel and its neighbors show that drift, if they're at rest.
+// Whether the channel shows that drift if it's at rest, and so do the neighbors that lend. No empty
+// level may start afresh, or be left behind because even the channel's own drift is held back.
 spec fn drift_alike(
   start: Tracker,
   now: Tracker,
@@ -50,12 +48,19 @@ spec fn drift_alike(
   drift: Int,
 ) -> Bool {
   count = parts_per_count(now.timing.drift_limit)
-  every at, raw in readings {
-    start.unloaded(at, drift).abs() <= max_reading * count
-      and if now.lends(at, channel, readings) or (at == channel and now.is_at_rest(at, raw)) {
-        raw * count == start.unloaded(at, drift)
-      }
-  }
+  own = readings.get(channel) else return false
+  (every at in 0..readings.size { start.unloaded(at, drift).abs() <= max_reading * count })
+    and (if now.is_at_rest(channel, own) {
+      own * count == start.unloaded(channel, drift)
+        and (now.sensors[channel].neighbors is :only(_) or now.has_lender(channel, readings))
+    })
+    and every shadow in now.pool_of(channel).shadows {
+      readings.get(shadow.channel) is some(raw)
+        and not now.is_overdue(channel, shadow, raw)
+        and if now.lent(channel, shadow, readings) is not none {
+          raw * count == start.unloaded(shadow.channel, drift)
+        }
+    }
 }
 
 spec fn true_move(start: Tracker, now: Tracker, channel: Int, readings: [Int], drift: Int) -> Int {
@@ -96,20 +101,16 @@ fn update_alike(
 
   reported = update_pool(edit tracker, channel, readings).reported
 
-  // Every shadow lags by the same amount, so it makes no difference which of them are at rest.
+  // Every shadow lags by the same amount, so it makes no difference which of them lend.
   prove if is_alike {
     every shadow in before.pool_of(channel).shadows {
-      if before.step(before.shadow_zero(channel, shadow), shadow.channel, readings[shadow.channel])
-          is some(step) {
-        step == expected
-      }
+      if before.lent(channel, shadow, readings) is some(step) { step == expected }
     }
   }
 
   prove if is_alike { tracker.pool_of(channel).drift == expected }
   prove if is_alike {
-    before.moved(before.position(channel), channel, readings[channel], expected)
-      == before.position(channel) + expected
+    before.moved(before.position(channel), expected) == before.position(channel) + expected
   }
 
   prove if is_alike {
@@ -142,25 +143,16 @@ fn update_pool(edit tracker: Tracker, channel: Size, readings: [Int]) -> Trace {
   }
 
   claim if succeeds and not is_logged(result.reported, channel) {
-    tracker.position(channel) == before.moved(
-      before.position(channel),
-      channel,
-      readings[channel],
-      tracker.pool_of(channel).drift,
-    )
+    own = before.step(before.position(channel), channel, readings[channel])
+    tracker.position(channel)
+      == before.moved(before.position(channel), own else tracker.pool_of(channel).drift)
   }
 
   claim if succeeds {
     next = tracker.pool_of(channel)
     next.shadows.size == before.pool_of(channel).shadows.size
       and every at, shadow in before.pool_of(channel).shadows {
-        next.shadows[at].channel == shadow.channel
-          and next.shadows[at].zero == before.moved(
-            before.shadow_zero(channel, shadow),
-            shadow.channel,
-            readings[shadow.channel],
-            next.drift,
-          )
+        before.shadow_leads_to(channel, shadow, next.shadows[at], readings, next.drift)
       }
   }
 
@@ -172,14 +164,10 @@ fn update_pool(edit tracker: Tracker, channel: Size, readings: [Int]) -> Trace {
       drift == own
     } else if before.has_lender(channel, readings) {
       (any shadow in shadows {
-        before.step(before.shadow_zero(channel, shadow), shadow.channel, readings[shadow.channel])
-            is some(least)
-          and least <= drift
+        before.lent(channel, shadow, readings) is some(least) and least <= drift
       })
         and any shadow in shadows {
-          before.step(before.shadow_zero(channel, shadow), shadow.channel, readings[shadow.channel])
-              is some(most)
-            and drift <= most
+          before.lent(channel, shadow, readings) is some(most) and drift <= most
         }
     } else {
       drift == 0
@@ -200,11 +188,26 @@ fn update_pool(edit tracker: Tracker, channel: Size, readings: [Int]) -> Trace {
   prove before.pool_of(channel).leads_to(tracker.pool_of(channel), offers, borrower, before.timing)
   prove every shadow in before.pool_of(channel).shadows {
     shadow.step(offers[shadow.channel], borrower, before.timing)
-      == before.step(before.shadow_zero(channel, shadow), shadow.channel, readings[shadow.channel])
+      == before.lent(channel, shadow, readings)
+  } by {
+    shadow_keeps_the_rule(before, channel, shadow, readings, offers[shadow.channel], borrower, 0)
   }
 
-  prove before.has_lender(channel, readings)
-    == any shadow in before.pool_of(channel).shadows { offers[shadow.channel].rest is not none }
+  spec next = tracker.pool_of(channel)
+  prove every at, shadow in before.pool_of(channel).shadows {
+    before.shadow_leads_to(channel, shadow, next.shadows[at], readings, next.drift)
+  } by {
+    shadow_keeps_the_rule(
+      before,
+      channel,
+      shadow,
+      readings,
+      offers[shadow.channel],
+      borrower,
+      next.drift,
+    )
+  }
+
   proof {
     if before.channels[channel] is some(state) {
       moves_by_step(state.zero, traced.drifts[channel], before.timing.drift_limit)
@@ -212,6 +215,43 @@ fn update_pool(edit tracker: Tracker, channel: Size, readings: [Int]) -> Trace {
   }
 
   traced
+}
+
+// An empty level follows its neighbor's reading if that neighbor lends, and otherwise moves with
+// the borrower, for one more sample toward the timeout.
+spec fn Tracker.shadow_leads_to(
+  self,
+  channel: Int,
+  shadow: Shadow,
+  next: Shadow,
+  readings: [Int],
+  drift: Int,
+) -> Bool {
+  raw = readings.get(shadow.channel) else return false
+  lent = @lent(channel, shadow, readings)
+  next.channel == shadow.channel
+    and next.zero == @moved(@empty_level(channel, shadow, raw), lent else drift)
+    and next.idle_for
+      == if lent is none { min(@idle_for(channel, shadow) + 1, @timing.stuck_timeout) } else { 0 }
+}
+
+proof fn shadow_keeps_the_rule(
+  tracker: Tracker,
+  channel: Size,
+  shadow: Shadow,
+  readings: [Int],
+  offer: Offer,
+  borrower: Offer?,
+  drift: Parts,
+) {
+  require shadow.channel < readings.size == tracker.sensors.size
+  require tracker.is_offer(offer, shadow.channel, readings[shadow.channel])
+  require tracker.is_restarted(channel, shadow)
+    == (offer.is_fresh or (borrower?.is_fresh else false))
+
+  spec next = shadow.after(offer, borrower, drift, tracker.timing)
+  claim shadow.step(offer, borrower, tracker.timing) == tracker.lent(channel, shadow, readings)
+  claim tracker.shadow_leads_to(channel, shadow, next, readings, drift)
 }
 
 proof fn is_in_range(zero: Zero, limit: DriftLimit) {
@@ -233,38 +273,7 @@ proof fn shadows_are_neighbors(tracker: Tracker, channel: Size) {
   }
 }
 
-spec fn Tracker.pool_of(self, channel: Int) -> Pool {
-  (@pools.listed.get(channel) else none) else @pools.overall
-}
-
-spec fn Tracker.is_fresh(self, channel: Int) -> Bool {
-  (@channels.get(channel) else none)?.is_fresh else true
-}
-
-// Where one of a channel's shadows begins the next sample.
-spec fn Tracker.shadow_zero(self, channel: Int, shadow: Shadow) -> Int {
-  has_own_pool = (@pools.listed.get(channel) else none) is not none
-  if @is_fresh(shadow.channel) or (has_own_pool and @is_fresh(channel)) {
-    @position(shadow.channel)
-  } else {
-    shadow.zero
-  }
-}
-
-spec fn Tracker.limit(self, gap: Int) -> Int {
-  gap.clamp(-parts_per_sample(@timing.drift_limit), parts_per_sample(@timing.drift_limit))
-}
-
-// The step from a zero point toward a channel's reading, if that channel is at rest.
-spec fn Tracker.step(self, zero: Int, channel: Int, raw: Int) -> Int? {
-  if @is_at_rest(channel, raw) {
-    @limit(raw * parts_per_count(@timing.drift_limit) - zero)
-  } else {
-    none
-  }
-}
-
-spec fn Tracker.moved(self, zero: Int, channel: Int, raw: Int, borrowed: Int) -> Int {
+spec fn Tracker.moved(self, zero: Int, step: Int) -> Int {
   furthest = max_reading * parts_per_count(@timing.drift_limit)
-  (zero + (@step(zero, channel, raw) else borrowed)).clamp(-furthest, furthest)
+  (zero + step).clamp(-furthest, furthest)
 }

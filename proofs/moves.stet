@@ -25,8 +25,9 @@ fn follows_its_reading(edit tracker: Tracker, channel: Size, readings: [Int]) ->
   traced_update(edit tracker, readings).reported
 }
 
-// Where all borrow from everyone, any other channel that isn't in the log moves only as the resting
-// ones do. `keeps_true_shadows` shows that such a tracker always meets the second requirement.
+// Where all borrow from everyone, any other channel that isn't in the log moves only as those that
+// lend do. `keeps_true_shadows` shows that such a tracker meets the second requirement until one of
+// its channels is held back.
 fn follows_its_neighbors(edit tracker: Tracker, channel: Size, readings: [Int]) -> Report {
   spec before = old tracker
 
@@ -37,7 +38,7 @@ fn follows_its_neighbors(edit tracker: Tracker, channel: Size, readings: [Int]) 
   // It goes the way that one of them went, and no further, so with none it stays where it is.
   claim if succeeds and not is_logged(result, channel) {
     move_of(before, tracker, channel) == 0 or any other in 0..readings.size {
-      before.lends(other, channel, readings)
+      before.lends(other, readings)
         and is_between(move_of(before, tracker, channel), 0, move_of(before, tracker, other))
     }
   }
@@ -48,11 +49,11 @@ fn follows_its_neighbors(edit tracker: Tracker, channel: Size, readings: [Int]) 
       and (tracker.baseline(channel) else 0).abs() < (1 << 62) - 1
       and before.has_lender(channel, readings) {
     (any other in 0..readings.size {
-      before.lends(other, channel, readings)
+      before.lends(other, readings)
         and move_of(before, tracker, other) <= move_of(before, tracker, channel)
     })
       and any other in 0..readings.size {
-        before.lends(other, channel, readings)
+        before.lends(other, readings)
           and move_of(before, tracker, other) >= move_of(before, tracker, channel)
       }
   }
@@ -74,18 +75,10 @@ fn follows_its_neighbors(edit tracker: Tracker, channel: Size, readings: [Int]) 
     }
   }
 
-  prove every other, lent in shown {
-    before.lends(other, channel, readings)
-      == (borrowing.is_neighbor(before.sensors[channel], other) and lent is not none)
-  }
-
   prove every other, shadow in before.pool_of(channel).shadows {
     shadow.channel == other
-      and shown[other] == before.step(
-        before.shadow_zero(channel, shadow),
-        shadow.channel,
-        readings[shadow.channel],
-      )
+      and before.lent(channel, shadow, readings)
+        == if before.lends(other, readings) { shown[other] } else { none }
   }
 
   proof {
@@ -104,28 +97,63 @@ spec fn Tracker.has_true_shadows(self) -> Bool {
   }
 }
 
-fn keeps_true_shadows(sensors: [Sensor], timing: Timing, calls: [Call]) -> Tracker {
+// Whether a channel lends, where its empty level is its real zero point.
+spec fn Tracker.lends(self, channel: Int, readings: [Int]) -> Bool {
+  readings.get(channel) is some(raw)
+    and @is_at_rest(channel, raw)
+    and not @is_beyond_margin(@position(channel), channel, raw)
+}
+
+spec fn Tracker.holds_none_back(self, readings: [Int]) -> Bool {
+  every at, raw in readings {
+    if @is_at_rest(at, raw) { @lends(at, readings) }
+  }
+}
+
+fn keeps_true_shadows(sensors: [Sensor], timing: Timing, calls: [Call]) -> ProofOnly<Bool> {
   proved require every sensor in sensors { sensor.neighbors == :everyone }
-  claim if succeeds { result.has_true_shadows() }
+  claim if succeeds { result }
 
   var tracker = Tracker.new(sensors, timing)
+  spec var held_none_back = true
   for call in calls {
-    invariant tracker.has_true_shadows()
+    invariant if held_none_back { tracker.has_true_shadows() }
 
     match call {
-      :sample(readings) => update_true_shadows(edit tracker, readings)
+      :sample(readings) => {
+        spec held_none_back = held_none_back and tracker.holds_none_back(readings)
+        update_true_shadows(edit tracker, readings)
+      }
       :tare(channel, baseline) => _ = tracker.rezero(channel, baseline)
     }
   }
 
-  tracker
+  proof_only(if held_none_back { tracker.has_true_shadows() })
 }
 
 fn update_true_shadows(edit tracker: Tracker, readings: [Int]) {
-  proved require tracker.has_true_shadows()
-  claim if succeeds { tracker.has_true_shadows() }
+  claim if succeeds
+      and (old tracker).has_true_shadows()
+      and (old tracker).holds_none_back(readings) {
+    tracker.has_true_shadows()
+  }
 
-  _ = traced_update(edit tracker, readings)
+  spec before = tracker
+  traced = traced_update(edit tracker, readings)
+  spec offers = before.offers(traced.sample)
+  spec next = tracker.pools.overall
+  prove every at, shadow in before.pools.overall.shadows {
+    if before.has_true_shadows() and before.holds_none_back(readings) and not tracker.is_fresh(at) {
+      next.shadows[at].zero == tracker.position(at)
+    }
+  } by {
+    shadow_keeps_the_rule(before, at, shadow, readings, offers[at], none, next.drift)
+    prove before.shadow_leads_to(at, shadow, next.shadows[at], readings, next.drift)
+    prove before.empty_level(at, shadow, readings[at]) == before.position(at)
+    prove before.lent(at, shadow, readings) == before.step(before.position(at), at, readings[at])
+    prove traced.drifts[at] == (before.lent(at, shadow, readings) else next.drift)
+    prove tracker.position(at) == before.moved(before.position(at), traced.drifts[at])
+  }
 }
 
 proof fn moves_by_own_drift(

@@ -164,7 +164,12 @@ fn update_alone(edit tracker: Tracker, channel: Size, band: Band, readings: [Int
 
   spec sensor = before.sensors[channel]
   spec timing = before.timing
+  proof shadows_are_neighbors(tracker, channel)
   traced = update_pool(edit tracker, channel, readings)
+  prove if not before.is_at_rest(channel, readings[channel]) { traced.drifts[channel] == 0 } by {
+    prove not before.has_lender(channel, readings)
+  }
+
   spec reading = traced.sample[channel]
   proof {
     if before.channels[channel] is some(state) { counts_down(state, reading, band, sensor, timing) }

@@ -12,37 +12,45 @@ fn ignores_loads_next_door(
   samples: [List<Int>],
 ) -> ProofOnly<Bool> {
   require channel < tracker.sensors.size
-  proved require every at in 0..tracker.sensors.size {
-    tracker.baseline(at) is some(baseline) and tracker.channels[at] == Channel(baseline)
-  }
-
+  proved require tracker.is_just_zeroed()
   claim if succeeds { result }
 
   start = copy tracker
-  spec channels = range_list(0, tracker.sensors.size)
-
-  // How many samples it has been since each channel was empty and at rest.
-  spec var used_for = channels.map(_ => 0)
+  spec var usage = Usage { samples: [] }
   spec var were_plain = true
   for readings in samples {
-    invariant used_for.size == tracker.sensors.size
-    invariant if were_plain { tracker.baseline(channel) == start.baseline(channel) }
+    invariant if were_plain { is_unmoved(start, tracker, channel, usage) }
 
     spec before = tracker
-    reported = tracker.update(readings)
+    reported = update_next_door(edit tracker, start, channel, readings, proof_only(usage))
     spec were_plain = were_plain
-      and are_plain_loads(start, before, channel, readings, used_for)
+      and are_plain_loads(start, before, channel, readings, usage)
       and only_restores_neighbors(start, channel, reported)
-    spec used_for = channels.map(at => {
-      if start.baseline(at) == readings[at] and before.is_at_rest(at, readings[at]) {
-        0
-      } else {
-        used_for[at] + 1
-      }
-    })
+    spec usage = usage.after(start, before, readings)
   }
 
   proof_only(if were_plain { tracker.baseline(channel) == start.baseline(channel) })
+}
+
+// How many samples it has been since each channel was empty and at rest.
+spec data Usage { samples: [Int] }
+
+spec fn Usage.at(self, channel: Int) -> Int { @samples.get(channel) else 0 }
+
+spec fn Usage.after(self, start: Tracker, now: Tracker, readings: [Int]) -> Usage {
+  claim result.samples.size == readings.size
+  claim every channel, raw in readings {
+    result.at(channel) == if is_unused(start, now, channel, raw) { 0 } else { @at(channel) + 1 }
+  }
+
+  raw = readings.last() else return Usage { samples: [] }
+  channel = readings.size - 1
+  used_for = if is_unused(start, now, channel, raw) { 0 } else { @at(channel) + 1 }
+  Usage { samples: @after(start, now, readings[..channel]).samples + [used_for] }
+}
+
+spec fn is_unused(start: Tracker, now: Tracker, channel: Int, raw: Int) -> Bool {
+  start.baseline(channel) == raw and now.is_at_rest(channel, raw)
 }
 
 // Whether the channel is empty if it's at rest, and each neighbor at rest is empty too, or has a
@@ -52,13 +60,13 @@ spec fn are_plain_loads(
   now: Tracker,
   channel: Int,
   readings: [Int],
-  used_for: [Int],
+  usage: Usage,
 ) -> Bool {
   every at, raw in readings {
     if now.is_at_rest(at, raw) and start.baseline(at) != raw {
       at != channel
         and if borrowing.is_neighbor(now.sensors[channel], at) {
-          start.signal(at, raw) > now.margin(at) and used_for[at] < now.timing.stuck_timeout
+          start.signal(at, raw) > now.margin(at) and usage.at(at) < now.timing.stuck_timeout
         }
     }
   }
@@ -69,4 +77,96 @@ spec fn only_restores_neighbors(start: Tracker, channel: Int, reported: Report) 
   every entry in reported.rezeroings {
     entry.channel != channel and start.baseline(entry.channel) == entry.to
   }
+}
+
+// The rest is the proof.
+fn update_next_door(
+  edit tracker: Tracker,
+  start: Tracker,
+  channel: Size,
+  readings: [Int],
+  usage: ProofOnly<Usage>,
+) -> Report {
+  spec before = old tracker
+  spec is_plain = is_unmoved(start, before, channel, usage)
+    and are_plain_loads(start, before, channel, readings, usage)
+
+  require channel < tracker.sensors.size
+  proved require start.sensors == tracker.sensors and start.timing == tracker.timing
+  proved require start.is_just_zeroed()
+  claim tracker.sensors == before.sensors and tracker.timing == before.timing
+  claim if succeeds and is_plain and only_restores_neighbors(start, channel, result) {
+    is_unmoved(start, tracker, channel, usage.after(start, before, readings))
+  }
+
+  proof shadows_are_neighbors(tracker, channel)
+  reported = update_pool(edit tracker, channel, readings).reported
+  spec shadows = before.pool_of(channel).shadows
+  spec next = tracker.pool_of(channel)
+  spec is_kept = is_plain and only_restores_neighbors(start, channel, reported)
+  spec next_usage = usage.after(start, before, readings)
+
+  // An empty neighbor lends no move, and a loaded one doesn't lend.
+  prove every shadow in shadows {
+    if is_plain {
+      raw = readings[shadow.channel]
+      is_empty = is_unused(start, before, shadow.channel, raw)
+      before.empty_level(channel, shadow, raw) == start.position(shadow.channel)
+        and before.lent(channel, shadow, readings) == if is_empty { some(0) } else { none }
+    }
+  } by {
+    judges_in_counts(start, before, shadow.channel, readings[shadow.channel])
+  }
+
+  proof judges_in_counts(start, before, channel, readings[channel])
+  prove if is_plain { next.drift == 0 }
+  prove if is_kept {
+    not is_logged(reported, channel) and tracker.position(channel) == start.position(channel)
+  }
+
+  prove if is_kept { tracker.baseline(channel) == start.baseline(channel) }
+  prove every at, shadow in shadows {
+    if is_kept {
+      next.shadows[at].channel == shadow.channel
+        and tracker.shadow_zero(channel, next.shadows[at]) == start.position(shadow.channel)
+        and tracker.idle_for(channel, next.shadows[at]) <= next_usage.at(shadow.channel)
+    }
+  } by {
+    judges_in_counts(start, before, shadow.channel, readings[shadow.channel])
+    prove next.shadows[at].zero == start.position(shadow.channel)
+    prove next.shadows[at].idle_for <= next_usage.at(shadow.channel)
+    prove if tracker.is_fresh(shadow.channel) {
+      tracker.baseline(shadow.channel) == start.baseline(shadow.channel)
+    }
+
+    prove if tracker.is_fresh(shadow.channel) {
+      tracker.position(shadow.channel) == start.position(shadow.channel)
+    }
+  }
+
+  reported
+}
+
+proof fn judges_in_counts(start: Tracker, now: Tracker, channel: Size, raw: Int) {
+  require start.sensors == now.sensors and start.timing == now.timing
+  require channel < start.sensors.size and start.is_just_zeroed()
+
+  spec level = start.position(channel)
+  claim now.moved(level, 0) == level
+  claim now.is_beyond_margin(level, channel, raw)
+    == (start.signal(channel, raw) > now.margin(channel))
+  claim if start.baseline(channel) == raw {
+    raw * parts_per_count(now.timing.drift_limit) == level
+      and not now.is_beyond_margin(level, channel, raw)
+  }
+}
+
+// Whether the channel and its neighbors' empty levels are all where they began.
+spec fn is_unmoved(start: Tracker, now: Tracker, channel: Int, usage: Usage) -> Bool {
+  now.baseline(channel) == start.baseline(channel)
+    and now.position(channel) == start.position(channel)
+    and every shadow in now.pool_of(channel).shadows {
+      now.shadow_zero(channel, shadow) == start.position(shadow.channel)
+        and now.idle_for(channel, shadow) <= usage.at(shadow.channel)
+    }
 }
