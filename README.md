@@ -149,6 +149,8 @@ its baseline. Its *zero point* is its baseline, plus any drift that hasn't yet m
   channel next door, however often they come. Each has to go within a timeout of when its sensor was
   last empty and at rest. That's from the first sample on, for as long as the channel isn't at rest
   with a load of its own, and each re-zeroing only gives another channel its true baseline back.
+- A neighbor that has been at rest since it was zeroed, with drift within the limit and noise within
+  `noise`, is never held back. It lends just what its own zero point moves.
 - If noiseless sensors all drift alike, a loaded channel moves exactly as it would with no load,
   whenever a neighbor lends. That's for any lists of neighbors and any loads that aren't lent, from
   the first sample until any channel is next re-zeroed, or a timeout starts an empty level afresh.

@@ -18,6 +18,7 @@ part proofs/activity
 part proofs/settling
 part proofs/recovery
 part proofs/drifting
+part proofs/empty
 
 import ./core/activity { Detector }
 import ./core/borrowing { Pools, neighbors_exist }

@@ -3,7 +3,7 @@
 
 import baseline { Direction, DriftLimit, Rezeroing, Sensor, Timing, Tracker }
 import random
-import ./drawn { random_tracker }
+import ./drawn { random_neighbors, random_tracker }
 import ./helpers { hold, pad }
 
 const slow = Timing {
@@ -214,5 +214,35 @@ test "loads that come and go next door never move a loaded channel's baseline" (
     }
 
     expect tracker.update(readings).measurements[0].baseline == 0
+  }
+}
+
+// A twin whose neighbors allow any noise never holds them back.
+test "neighbors that have always been empty are never held back" (seed: Int) {
+  var rng = random.new(seed)
+  limit = DriftLimit { counts: rng.between(1, 7), per_samples: rng.between(1, 5) }
+  timing = Timing { ..slow, drift_limit: limit }
+  size = rng.between(2, 4)
+  sensors = List.filled_by(size, _ => Sensor {
+    direction: Direction.all[rng.below(3)],
+    threshold: 50,
+    release: 0,
+    noise: rng.below(4),
+    neighbors: random_neighbors(edit rng, size),
+  })
+
+  var tracker = Tracker.new(sensors, timing)
+  var twin = Tracker.new(sensors.map(sensor => Sensor { ..sensor, noise: 1000 }), timing)
+  var steps = 0, heading = 1
+  for sample in 0..300 {
+    if rng.chance(0.05) { heading = rng.between(-1, 1) }
+    steps += heading
+    drift = (steps * limit.counts).floor_div(limit.per_samples)
+    var readings = sensors.map(sensor => drift + rng.between(0, sensor.noise))
+    if sample > 0 {
+      readings[0] += if sensors[0].direction == :down { -5000 } else { 5000 }
+    }
+
+    expect tracker.update(readings) == twin.update(readings)
   }
 }

@@ -1,0 +1,126 @@
+// That the margin costs an empty neighbor nothing. This is only here for its proof.
+
+part of baseline
+
+// Take a neighbor that has just been zeroed inside a band, which is no wider than `noise` in whole
+// counts, and drifts within the limit. Each sample comes with how far the band has moved. For as
+// long as that neighbor is at rest in the band, it lends in every sample, just what its own zero
+// point moves, whatever the other channels do. `at` is its place among the channel's neighbors.
+fn lends_while_empty(
+  edit tracker: Tracker,
+  channel: Size,
+  at: Size,
+  band: MovingBand,
+  samples: [(List<Int>, Parts)],
+) -> ProofOnly<Bool> {
+  require channel < tracker.sensors.size
+  require band.speed <= parts_per_sample(tracker.timing.drift_limit)
+  proved require at < tracker.pool_of(channel).shadows.size
+  proved require tracker.starts_in(band, tracker.neighbor(channel, at))
+  claim if succeeds { result }
+
+  spec limit = tracker.timing.drift_limit
+  spec other = tracker.neighbor(channel, at)
+  spec var low: Int = Int(band.start)
+  spec var stayed_empty = true
+  spec var lent_all = true
+  for (readings, drift) in samples {
+    invariant at < tracker.pool_of(channel).shadows.size and tracker.neighbor(channel, at) == other
+    invariant if stayed_empty {
+      lent_all
+        and tracker.lag(other, low, band.width) == 0
+        and tracker.shadow_zero(channel, tracker.pool_of(channel).shadows[at])
+          == tracker.position(other)
+    }
+
+    spec before = tracker
+    spec shadow = before.pool_of(channel).shadows[at]
+    spec low += drift
+    spec raw = readings.get(other) else 0
+    spec stayed_empty = stayed_empty
+      and drift.abs() <= band.speed
+      and low <= raw * parts_per_count(limit) <= low + band.width
+      and before.is_at_rest(other, raw)
+    proof margin_covers_noise(before, other)
+    prove if stayed_empty {
+      not before.is_beyond_margin(before.position(other), other, raw)
+    }
+
+    update_lender(edit tracker, channel, at, readings)
+    spec lent_all =
+      lent_all and before.lent(channel, shadow, readings) == move_of(before, tracker, other)
+  }
+
+  proof_only(if stayed_empty { lent_all })
+}
+
+spec fn Tracker.neighbor(self, channel: Int, at: Int) -> Int {
+  @pool_of(channel).shadows.get(at)?.channel else 0
+}
+
+spec fn Tracker.starts_in(self, band: MovingBand, channel: Int) -> Bool {
+  @sensors.get(channel) is some(sensor)
+    and band.width < (sensor.noise + 1) * parts_per_count(@timing.drift_limit)
+    and @is_fresh(channel)
+    and @lag(channel, band.start, band.width) == 0
+}
+
+// The rest is the proof.
+fn update_lender(edit tracker: Tracker, channel: Size, at: Size, readings: [Int]) {
+  spec before = old tracker
+  spec other = before.neighbor(channel, at)
+
+  require channel < tracker.sensors.size
+  proved require at < tracker.pool_of(channel).shadows.size
+  claim tracker.sensors == before.sensors and tracker.timing == before.timing
+  claim if succeeds {
+    other < readings.size
+      and at < tracker.pool_of(channel).shadows.size
+      and tracker.neighbor(channel, at) == other
+  }
+
+  claim if succeeds
+      and before.lends(other, readings)
+      and before.shadow_zero(channel, before.pool_of(channel).shadows[at])
+        == before.position(other) {
+    move = move_of(before, tracker, other)
+    before.step(before.position(other), other, readings[other]) == move
+      and before.lent(channel, before.pool_of(channel).shadows[at], readings) == move
+      and tracker.shadow_zero(channel, tracker.pool_of(channel).shadows[at])
+        == tracker.position(other)
+  }
+
+  proof shadows_are_neighbors(tracker, channel)
+  traced = update_pool(edit tracker, channel, readings)
+  spec shadow = before.pool_of(channel).shadows[at]
+  spec next = tracker.pool_of(channel)
+  prove before.shadow_leads_to(channel, shadow, next.shadows[at], readings, next.drift)
+  prove if before.lends(other, readings) {
+    before.step(before.position(other), other, readings[other]) == move_of(before, tracker, other)
+  } by {
+    if before.channels[other] is some(state) {
+      moves_by_own_drift(
+        state,
+        traced.sample[other],
+        traced.drifts[other],
+        before.sensors[other],
+        before.timing,
+      )
+    }
+  }
+
+  proof {
+    if tracker.channels[other] is some(state) {
+      is_in_range(state.zero, tracker.timing.drift_limit)
+    }
+  }
+}
+
+proof fn margin_covers_noise(tracker: Tracker, channel: Int) {
+  spec limit = tracker.timing.drift_limit
+
+  require 0 <= channel < tracker.sensors.size
+
+  claim (tracker.margin(channel) + 1) * parts_per_count(limit)
+    >= (tracker.sensors[channel].noise + 1) * parts_per_count(limit) + parts_per_sample(limit)
+}
