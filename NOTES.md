@@ -1,6 +1,10 @@
 # Notes
 
 ## Open questions
+- **Should a borrower's own re-zeroing leave a held-back neighbor's empty level alone?** Today, if the
+  borrower lists its neighbors, it starts their empty levels afresh. So if I tare my scale while an item
+  of 40 lies next door, my load reads 40 too much once that item goes. With `:everyone` it reads true.
+  That's an exception to rule 8, and tests/small_loads.tests has an example.
 - **Should the timeout begin again for a neighbor that's still held back from its new empty level?**
   Today it doesn't, since that neighbor still hasn't lent. Its empty level starts afresh in each sample,
   until its own zero point is within the margin of its reading, and the rest of the way is lent. So up
@@ -30,14 +34,15 @@
 5. An active channel drifts only as the neighbors that lend do, and is frozen if none lends. A
    neighbor lends while it's at rest and isn't held back. Drift is never counted twice, and a
    disturbance that has passed leaves no error in a load that stayed active. Both need there to have
-   been no re-zeroing meanwhile, and the second needs the neighbor not to be held back once it's empty.
+   been no re-zeroing meanwhile. The second also needs the neighbor not to be held back once it's
+   empty, and no timeout to have started its empty level afresh.
 6. A wrong start doesn't last: a sensor that's left alone ends up resting, and reading zero to
    within its noise. That needs a drift limit above its drift, and readings that spread no wider than
    `noise`, and less than `threshold - release`. README.md has the details, and how long it takes.
 7. A call that's refused changes nothing.
 8. With no drift or noise, a load beyond the margin that arrives at once on an empty, lending
    neighbor, and leaves at once within the timeout, never changes what my load reads, however often
-   it comes.
+   it comes. That needs no re-zeroing to start its empty level afresh while its zero point is off.
 9. A neighbor that has always been empty, with drift within the limit and noise within `noise`, is
    never held back.
 

@@ -84,6 +84,8 @@ Readings can't always tell a load from drift, so there are limits:
 - Once a disturbance has been lent, its sudden end can look like a small load, and then its error
   stays. An example is a long dip against the sensor's direction.
 - Real drift can be held back too, if it outruns the limit or went unseen while nobody lent.
+- If an empty level starts afresh while a small load is there, by a re-zeroing or the timeout, that
+  load's going is lent as a dip, and the error stays.
 
 ## Recovering from a wrong start
 A sensor that's left alone ends up resting, and reading zero to within its noise, if its settings

@@ -168,6 +168,28 @@ test "a re-zeroing starts the timeout afresh" {
   _ = hold_true(edit tracker, [500, 540], 100)
 }
 
+test "a small load that outlasts the timeout looks like a dip when it goes" {
+  var tracker = scales(2, pad, brief)
+  _ = hold(edit tracker, [0, 40], 101)
+  expect weigh(edit tracker, [500, 0], 50) == 540
+}
+
+test "so does one that's on a neighbor when it's re-zeroed" {
+  var tracker = scales(2)
+  _ = hold_true(edit tracker, [500, 40], 300)
+  _ = tracker.rezero(1, 40)
+  expect weigh(edit tracker, [500, 0], 300) == 540
+}
+
+// This shows an open question in NOTES.md.
+test "so does one that's there when a borrower is tared, if that borrower lists its neighbors" {
+  var tracker = scales(2)
+  _ = hold(edit tracker, [0, 40], 300)
+  _ = tracker.rezero(0, 0)
+  expect weigh(edit tracker, [500, 0], 300)
+    == if tracker.sensors[0].neighbors == :everyone { 500 } else { 540 }
+}
+
 fn margin_of(sensor: Sensor, limit: DriftLimit) -> Int {
   max(sensor.release, sensor.noise + limit.counts.ceil_div(limit.per_samples))
 }
