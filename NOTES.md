@@ -10,26 +10,13 @@
   until its own zero point is within the margin of its reading, and the rest of the way is lent. So up
   to a margin of a small load can be lent if it comes just as a long activity ends.
   tests/small_loads.tests has an example.
-- **What is time?** The spec passes in only readings, so time is counted in samples, and the caller
-  is expected to sample at a steady rate.
-- **What happens at the stuck timeout?** The channel is reported as stuck, and is re-zeroed once its
-  readings hold steady. A real load that lies still for that long looks the same, and is zeroed too.
-  Readings that keep moving may be real activity, so they leave the channel stuck.
-  So a wrong start that looks like a load lasts for as long as there's more noise than `noise` says.
-  Should a second, longer timeout force a re-zeroing? Today none does, since it could erase activity.
-- **Should readings that keep crossing the threshold be re-zeroed?** Today they aren't. If an error is
-  within the noise of the threshold, noise that repeats, such as mains hum, can hold it there, against
-  drift or a neighbor's opposite hum. That's an exception to rule 6, and tests/left_alone.tests has
-  examples. On the side of a load, re-zeroing could erase a touch that bounces. On the wrong side it
-  couldn't, but `:wrong_side` would no longer mean that the readings were a threshold away.
-- **How does a whole-number baseline keep to a limit such as 1 count in 100 samples?** Over any run
-  of samples, its moves add up to no more than the limit allows for that run, rounded up to a count.
 
 ## Rules that must always hold
 1. A corrected value is exactly the raw reading minus the baseline that's reported with it.
 2. What I'm measuring isn't erased: an active channel's own readings never move its baseline before
    the stuck timeout.
-3. Outside a logged re-zeroing, a baseline moves no faster than the drift limit.
+3. Outside a logged re-zeroing, a baseline moves no faster than the drift limit. Over any run of
+   samples, its moves add up to no more than the limit allows for that run, rounded up to a count.
 4. I'm told of every change of activity and every re-zeroing, and of none that didn't happen.
 5. An active channel drifts only as the neighbors that lend do, and is frozen if none lends. A
    neighbor lends while it's at rest and isn't held back. Drift is never counted twice, and a
@@ -39,6 +26,7 @@
 6. A wrong start doesn't last: a sensor that's left alone ends up resting, and reading zero to
    within its noise. That needs a drift limit above its drift, and readings that spread no wider than
    `noise`, and less than `threshold - release`. README.md has the details, and how long it takes.
+   The exception is an error that noise which repeats, such as mains hum, holds across the threshold.
 7. A call that's refused changes nothing.
 8. With no drift or noise, a load beyond the margin that arrives at once on an empty, lending
    neighbor, and leaves at once within the timeout, never changes what my load reads, however often
@@ -47,6 +35,11 @@
    never held back.
 
 ## Other rules
+- Time is counted in samples, and the caller is expected to sample at a steady rate.
+- At the stuck timeout a channel is reported as stuck, and it's re-zeroed once its readings hold
+  steady, even if they're a real load. Readings that keep moving leave it stuck until it's tared. No
+  second timeout forces a re-zeroing.
+- Readings that keep crossing the threshold aren't re-zeroed, on either side.
 - A reading is judged against the baseline from before its sample, and corrected by the one after.
 - A channel is reported as active for at most `stuck_timeout` samples in a row. Only the readings
   after the first report of stuck count toward settling. Those at or below the release level count
