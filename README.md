@@ -154,9 +154,10 @@ its baseline. Its *zero point* is its baseline, plus any drift that hasn't yet m
 - A neighbor that has been at rest since it was zeroed, with drift within the limit and noise within
   `noise`, is never held back. It lends just what its own zero point moves.
 - If noiseless sensors all drift alike, a loaded channel moves exactly as it would with no load,
-  whenever a neighbor lends. That's for any lists of neighbors and any loads that aren't lent, from
-  the first sample until any channel is next re-zeroed, or a timeout starts an empty level afresh.
-  With `:everyone`, it also ends if the channel is at rest but is held back, and nobody lends.
+  whenever a neighbor lends. That's for any lists of neighbors, and any loads that reach the
+  threshold or are held back next door. It holds from the first sample until any channel is next
+  re-zeroed, or a timeout starts an empty level afresh. With `:everyone`, it also ends if the channel
+  is at rest but is held back, and nobody lends.
 - If all channels borrow from `:everyone`, and none has been held back before, a borrowed move goes
   the way that a lender's own zero point did, and no further. It lies between the least and the
   greatest of theirs, except at the ends of the range of readings.

@@ -129,7 +129,20 @@ fn freezes_when_alone(edit tracker: Tracker, channel: Size, readings: [Int]) {
 
   spec before = tracker
   traced = traced_update(edit tracker, readings)
-  prove every other, offer in before.offers(traced.sample) {
+  spec offers = before.offers(traced.sample)
+  prove every other, offer in offers {
     if offer.rest is not none { tracker.activity(other) == :resting }
+  }
+
+  // These steps keep the search short.
+  prove if tracker.activity(channel) == :active
+      and tracker.baseline(channel) != before.baseline(channel) {
+    any shadow in before.pool_of(channel).shadows { offers[shadow.channel].rest is not none }
+  } by {
+    prove offers[channel].rest is none and tracker.pool_of(channel).drift != 0
+  }
+
+  proof {
+    if channel < before.sensors.size { shadows_are_neighbors(before, channel) }
   }
 }

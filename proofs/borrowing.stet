@@ -92,7 +92,6 @@ fn update_alike(
     move_of(before, tracker, channel) == expected and shadows_keep_pace(start, tracker, channel)
   }
 
-  proof shadows_are_neighbors(tracker, channel)
   proof {
     if tracker.channels[channel] is some(state) {
       is_in_range(state.zero, tracker.timing.drift_limit)
@@ -196,16 +195,6 @@ fn update_pool(edit tracker: Tracker, channel: Size, readings: [Int]) -> Trace {
   spec next = tracker.pool_of(channel)
   prove every at, shadow in before.pool_of(channel).shadows {
     before.shadow_leads_to(channel, shadow, next.shadows[at], readings, next.drift)
-  } by {
-    shadow_keeps_the_rule(
-      before,
-      channel,
-      shadow,
-      readings,
-      offers[shadow.channel],
-      borrower,
-      next.drift,
-    )
   }
 
   proof {

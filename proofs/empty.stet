@@ -90,7 +90,6 @@ fn update_lender(edit tracker: Tracker, channel: Size, at: Size, readings: [Int]
         == tracker.position(other)
   }
 
-  proof shadows_are_neighbors(tracker, channel)
   traced = update_pool(edit tracker, channel, readings)
   spec shadow = before.pool_of(channel).shadows[at]
   spec next = tracker.pool_of(channel)
@@ -106,12 +105,6 @@ fn update_lender(edit tracker: Tracker, channel: Size, at: Size, readings: [Int]
         before.sensors[other],
         before.timing,
       )
-    }
-  }
-
-  proof {
-    if tracker.channels[other] is some(state) {
-      is_in_range(state.zero, tracker.timing.drift_limit)
     }
   }
 }

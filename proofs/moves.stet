@@ -117,6 +117,7 @@ fn keeps_true_shadows(sensors: [Sensor], timing: Timing, calls: [Call]) -> Proof
   var tracker = Tracker.new(sensors, timing)
   spec var held_none_back = true
   for call in calls {
+    // A channel that's held back follows its own readings, and leaves its shadow behind.
     invariant if held_none_back { tracker.has_true_shadows() }
 
     match call {
@@ -150,9 +151,6 @@ fn update_true_shadows(edit tracker: Tracker, readings: [Int]) {
     shadow_keeps_the_rule(before, at, shadow, readings, offers[at], none, next.drift)
     prove before.shadow_leads_to(at, shadow, next.shadows[at], readings, next.drift)
     prove before.empty_level(at, shadow, readings[at]) == before.position(at)
-    prove before.lent(at, shadow, readings) == before.step(before.position(at), at, readings[at])
-    prove traced.drifts[at] == (before.lent(at, shadow, readings) else next.drift)
-    prove tracker.position(at) == before.moved(before.position(at), traced.drifts[at])
   }
 }
 

@@ -118,8 +118,6 @@ fn update_next_door(
     judges_in_counts(start, before, shadow.channel, readings[shadow.channel])
   }
 
-  proof judges_in_counts(start, before, channel, readings[channel])
-  prove if is_plain { next.drift == 0 }
   prove if is_kept {
     not is_logged(reported, channel) and tracker.position(channel) == start.position(channel)
   }
