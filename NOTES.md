@@ -32,7 +32,7 @@
    neighbor, and leaves at once within the timeout, never changes what my load reads, however often
    it comes. That needs no re-zeroing to start its empty level afresh while its zero point is off.
 9. A neighbor that has always been empty, with drift within the limit and noise within `noise`, is
-   never held back.
+   never held back. A wrong baseline that's given to `rezero` can look like a small load, though.
 
 ## Other rules
 - Time is counted in samples, and the caller is expected to sample at a steady rate.
