@@ -152,7 +152,6 @@ test "time that a neighbor spends active counts toward the timeout" {
   expect weigh(edit tracker, [501, 41], 1) == 500
 }
 
-// This shows an open question in NOTES.md.
 test "after the timeout, what a neighbor's own zero point hasn't caught up with can be lent" {
   var tracker = scales(2, pad, brief)
   _ = hold(edit tracker, [0, 500], 99)
