@@ -67,7 +67,7 @@ But to those who borrow from it, a neighbor with a small load is like an active 
 - A neighbor's *empty level* is its zero point as its borrowers have followed it. It follows the
   neighbor's readings, within the drift limit, while the neighbor lends, and otherwise moves with the
   borrowers. It starts afresh from the neighbor's own zero point when the neighbor is re-zeroed, and
-  when a borrower that lists its neighbors is.
+  when a borrower that lists its neighbors is, unless the neighbor was at rest in the latest sample.
 - Its *margin* is the larger of its `release`, and its `noise` plus one sample's drift limit, rounded
   up.
 - A neighbor at rest is *held back* in any sample where its reading is more than its margin from its
@@ -86,6 +86,7 @@ Readings can't always tell a load from drift, so there are limits:
 - Real drift can be held back too, if it outruns the limit or went unseen while nobody lent.
 - If an empty level starts afresh while a small load is there, by a re-zeroing or the timeout, that
   load's going is lent as a dip, and the error stays.
+- Drift that a borrower missed is still lent later, even if it has been tared away meanwhile.
 
 ## Recovering from a wrong start
 A sensor that's left alone ends up resting, and reading zero to within its noise, if its settings

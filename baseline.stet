@@ -259,7 +259,8 @@ fn Tracker.offers(self, sample: [Reading]) -> List<Offer> {
   claim every at, offer in result { @is_offer(offer, at, sample[at]) }
 
   List.filled_by(sample.size, at => {
-    channel = @channels[at] else return Offer { zero: 0, is_fresh: true, rest: none }
+    channel = @channels[at]
+      else return Offer { zero: 0, is_fresh: true, was_at_rest: false, rest: none }
     channel.offer(sample[at], @sensors[at], @timing.drift_limit)
   })
 }
@@ -268,6 +269,7 @@ spec fn Tracker.is_offer(self, offer: Offer, channel: Int, raw: Int) -> Bool {
   count = parts_per_count(@timing.drift_limit)
   offer.zero == @position(channel)
     and offer.is_fresh == @is_fresh(channel)
+    and offer.was_at_rest == @was_at_rest(channel)
     and (offer.rest is not none) == @is_at_rest(channel, raw)
     and if offer.rest is some(rest) {
       rest.reading == raw * count

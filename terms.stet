@@ -81,6 +81,11 @@ spec fn Tracker.is_fresh(self, channel: Int) -> Bool {
   (@channels.get(channel) else none)?.is_fresh else true
 }
 
+// Whether the latest sample found a channel at rest, and it hasn't been re-zeroed since.
+spec fn Tracker.was_at_rest(self, channel: Int) -> Bool {
+  (@channels.get(channel) else none)?.was_at_rest else false
+}
+
 spec fn Tracker.is_just_zeroed(self) -> Bool {
   every at in 0..@sensors.size {
     @baseline(at) is some(baseline) and @channels[at] == Channel(baseline)
@@ -90,7 +95,8 @@ spec fn Tracker.is_just_zeroed(self) -> Bool {
 // Whether a re-zeroing has just started one of a channel's shadows afresh.
 spec fn Tracker.is_restarted(self, channel: Int, shadow: Shadow) -> Bool {
   has_own_pool = (@pools.listed.get(channel) else none) is not none
-  @is_fresh(shadow.channel) or (has_own_pool and @is_fresh(channel))
+  @is_fresh(shadow.channel)
+    or (has_own_pool and @is_fresh(channel) and not @was_at_rest(shadow.channel))
 }
 
 // A neighbor's empty level, between samples.

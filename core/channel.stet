@@ -15,6 +15,8 @@ pub data Channel {
   run: SteadyRun? = none,
   // Whether it has had no sample since it was re-zeroed.
   is_fresh: Bool = false,
+  // Whether its latest sample found it at rest.
+  was_at_rest: Bool = false,
 }
 
 pub fn Channel.new(baseline: Reading) -> Channel {
@@ -28,18 +30,23 @@ pub fn rezeroed(baseline: Reading, reason: Reason) -> Outcome {
   Outcome { channel: Channel(baseline), reason }
 }
 
-// The drift that a reading shows, or none if the channel isn't at rest. The first reading past the
-// threshold already counts as none, so that nothing is erased while it's being debounced.
+// The first reading past the threshold already ends a rest, so that nothing is erased while it's
+// being debounced.
+fn Channel.is_at_rest(self, level: Level) -> Bool {
+  @detector.activity == :resting and level is :absent | :marginal
+}
+
+// The drift that a reading shows, or none if the channel isn't at rest.
 pub fn Channel.own_drift(self, reading: Reading, sensor: Sensor, limit: DriftLimit) -> Parts? {
   level = level_of(reading - @zero.baseline, sensor)
-  is_at_rest = @detector.activity == :resting and level is :absent | :marginal
-  if is_at_rest { @zero.step_toward(reading, limit) } else { none }
+  if @is_at_rest(level) { @zero.step_toward(reading, limit) } else { none }
 }
 
 pub fn Channel.offer(self, reading: Reading, sensor: Sensor, limit: DriftLimit) -> Offer {
   Offer {
     zero: in_parts(@zero.baseline, limit) + @zero.pending,
     is_fresh: @is_fresh,
+    was_at_rest: @was_at_rest,
     rest: @own_drift(reading, sensor, limit).map(drift => Rest {
       reading: in_parts(reading, limit),
       drift,
@@ -67,6 +74,7 @@ pub fn Channel.after(
   next = Channel {
     zero: @zero.moved(drift, timing.drift_limit),
     detector: @detector.after(level, timing),
+    was_at_rest: @is_at_rest(level),
   }
 
   reason = reason_to_doubt(@detector.activity, next.detector.activity, level)

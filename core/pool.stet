@@ -12,8 +12,8 @@ import ./settings { Direction, Timing }
 import ./units { Elapsed, count_up, max_reading }
 
 // What borrowing may know of a channel in one sample. It has no `rest` unless it's at rest, and
-// it's fresh if it has just been re-zeroed.
-pub data Offer { zero: Position, is_fresh: Bool, rest: Rest? }
+// it's fresh if it has just been re-zeroed. `was_at_rest` is about the sample before.
+pub data Offer { zero: Position, is_fresh: Bool, was_at_rest: Bool, rest: Rest? }
 
 // `least_load` is the shortest distance that's beyond the sensor's margin, in parts.
 pub data Rest { reading: Position, drift: Parts, direction: Direction, least_load: i128 }
@@ -25,10 +25,11 @@ fn Rest.is_held_back(self, empty_level: Position) -> Bool {
 // `idle_for` is how many samples in a row its channel couldn't lend in, up to the stuck timeout.
 pub data Shadow { channel: Size, zero: Position, idle_for: Elapsed = 0 }
 
-// A shadow starts again from the real zero point, when its channel or its borrower is re-zeroed. So
+// A shadow starts again from the real zero point when its channel is re-zeroed. It does when its
+// borrower is too, unless the channel was at rest, and so may have been following a small load. So
 // does one that's held back after a whole timeout, or a load that stayed would stop it for good.
 pub fn Shadow.start(self, offer: Offer, borrower: Offer?, timing: Timing) -> Shadow {
-  if offer.is_fresh or (borrower?.is_fresh else false) {
+  if offer.is_fresh or ((borrower?.is_fresh else false) and not offer.was_at_rest) {
     return Shadow { channel: @channel, zero: offer.zero }
   }
 

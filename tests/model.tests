@@ -102,7 +102,12 @@ data ModelPool {
   owed: i128 = 0,
 }
 
-data Model { channels: List<ModelChannel?>, pools: List<ModelPool> }
+data Model {
+  channels: List<ModelChannel?>,
+  pools: List<ModelPool>,
+  // Whether each channel was at rest in the latest sample.
+  at_rest: List<Bool>,
+}
 
 fn Model.new(sensors: [Sensor]) -> Model {
   zeros = sensors.map(_ => i128(0))
@@ -116,7 +121,7 @@ fn Model.new(sensors: [Sensor]) -> Model {
     }
   }
 
-  Model { channels: List.filled(sensors.size, none), pools }
+  Model { channels: List.filled(sensors.size, none), pools, at_rest: sensors.map(_ => false) }
 }
 
 fn ModelPool.average(edit self, lent: [i128]) -> i128 {
@@ -178,7 +183,7 @@ fn Model.restart_pools(edit self, rezeroed: Int, limit: DriftLimit) {
   for edit pool in @pools {
     for at, channel in @channels {
       state = channel else continue
-      if at == rezeroed or pool.owner == rezeroed {
+      if at == rezeroed or (pool.owner == rezeroed and not @at_rest[at]) {
         pool.zeros[at] = i128(state.baseline) * limit.per_samples * 65_536 + state.pending
         pool.has_lent[at].clear()
       }
@@ -192,6 +197,7 @@ fn update_model(edit model: Model, readings: [Int], sensors: [Sensor], timing: T
     readings.size,
     at => (try model.channels[at]).shown_drift(readings[at], sensors[at], timing.drift_limit),
   )
+  model.at_rest = shown.map(drift => drift is not none)
   var borrowed = readings.map(_ => i128(0))
   for edit pool in model.pools {
     drift = pool.follow(readings, shown, model.channels, sensors, timing)

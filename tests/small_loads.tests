@@ -180,13 +180,45 @@ test "so does one that's on a neighbor when it's re-zeroed" {
   expect weigh(edit tracker, [500, 0], 300) == 540
 }
 
-// This shows an open question in NOTES.md.
-test "so does one that's there when a borrower is tared, if that borrower lists its neighbors" {
+test "my own tare leaves alone a neighbor that was at rest, whether it was held back or lent" {
   var tracker = scales(2)
   _ = hold(edit tracker, [0, 40], 300)
+  _ = hold(edit tracker, [0, 0], each(0, 1))
+  _ = tracker.rezero(0, 0)
+  _ = hold_true(edit tracker, [500, 0], 300)
+}
+
+test "so does a re-zeroing that I didn't ask for" {
+  var tracker = scales(2)
+  _ = hold(edit tracker, [0, 40], 300)
+  expect hold(edit tracker, [-100, 40], 20).rezeroings
+    == [Rezeroing { channel: 0, from: 0, to: -100, reason: :wrong_side }]
+  expect weigh(edit tracker, [400, 0], 300) == 500
+}
+
+test "my own tare leaves a held-back neighbor's timeout running" {
+  var tracker = scales(2, pad, brief)
+  (wait, weight) = each((49, 501), (50, 500))
+  _ = hold(edit tracker, [0, 40], 50)
+  _ = tracker.rezero(0, 0)
+  _ = hold(edit tracker, [0, 40], wait)
+  expect weigh(edit tracker, [501, 41], 1) == weight
+}
+
+test "my own tare starts afresh a listed neighbor that wasn't at rest" {
+  var tracker = scales(2)
+  _ = hold(edit tracker, [0, 40], 300)
+  _ = tracker.update([0, 500])
   _ = tracker.rezero(0, 0)
   expect weigh(edit tracker, [500, 0], 300)
     == if tracker.sensors[0].neighbors == :everyone { 500 } else { 540 }
+}
+
+test "drift that I missed and then tared away is still lent when a held-back neighbor empties" {
+  var tracker = scales(2)
+  _ = warm_up(edit tracker, [500, 40], 100)
+  _ = tracker.rezero(0, 510)
+  expect weigh(edit tracker, [1010, 10], 300) == 490
 }
 
 fn margin_of(sensor: Sensor, limit: DriftLimit) -> Int {
