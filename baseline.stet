@@ -24,6 +24,7 @@ import ./core/activity { Detector }
 import ./core/borrowing { Pools, neighbors_exist }
 import ./core/channel { Channel, Outcome, rezeroed }
 import ./core/drift { Parts, Zero, parts_per_count, parts_per_sample, parts_spent }
+import ./core/mark { Mark }
 import ./core/pool { Offer, Pool, Shadow }
 import ./core/report
 import ./core/settings
@@ -68,8 +69,9 @@ pub type Tracker {
   pub readonly sensors: List<Sensor>,
   pub readonly timing: Timing,
   channels: List<Channel?>,
+  marks: List<Mark>,
   pools: Pools,
-} where channels.size == sensors.size
+} where channels.size == sensors.size and marks.size == sensors.size
   claim neighbors_exist(@sensors) and @pools.suit(@sensors)
   claim every channel in @channels {
     if channel is some(state) { state.zero.is_valid(@timing.drift_limit) }
@@ -82,7 +84,9 @@ pub fn Tracker.new(sensors: [Sensor], timing: Timing) -> Tracker fails NoSuchCha
   claim if succeeds { result.sensors == sensors and result.timing == timing }
   claim if succeeds {
     every channel in 0..sensors.size {
-      result.baseline(channel) is none and result.activity(channel) == :resting
+      result.baseline(channel) is none
+        and result.activity(channel) == :resting
+        and result.is_marked(channel) == false
     }
   }
 
@@ -93,7 +97,13 @@ pub fn Tracker.new(sensors: [Sensor], timing: Timing) -> Tracker fails NoSuchCha
     }
   }
 
-  Tracker { sensors, timing, channels: List.filled(sensors.size, none), pools: Pools(sensors) }
+  Tracker {
+    sensors,
+    timing,
+    channels: List.filled(sensors.size, none),
+    marks: List.filled(sensors.size, :unmarked),
+    pools: Pools(sensors),
+  }
 }
 
 // Returns none if the channel has no baseline yet, or if there's no such channel.
@@ -105,6 +115,9 @@ pub fn Tracker.baseline(self, channel: Int) -> Reading? {
 pub fn Tracker.activity(self, channel: Int) -> Activity? { activity_of(try @channels.get(channel)) }
 
 fn activity_of(channel: Channel?) -> Activity { channel?.detector.activity else :resting }
+
+// Whether a channel will be in use in the next sample. Returns none if there's no such channel.
+pub fn Tracker.is_marked(self, channel: Int) -> Bool? { (try @marks.get(channel)).is_set() }
 
 // Takes one sample, which is a reading for each channel.
 pub fn Tracker.update(edit self, readings: [Int]) -> Report fails BadSample {
@@ -192,12 +205,17 @@ pub fn Tracker.update(edit self, readings: [Int]) -> Report fails BadSample {
   @pools = @pools.after(offers, @timing)
   outcomes = @outcomes(sample, @pools.drifts(offers))
   reported = Report {
-    measurements: List.filled_by(sample.size, at => measure(sample[at], outcomes[at].channel)),
+    measurements: List.filled_by(
+      sample.size,
+      at => measure(sample[at], outcomes[at].channel, @marks[at]),
+    ),
     changes: list_changes(@channels, outcomes),
     rezeroings: list_rezeroings(@channels, outcomes),
+    ran_out: list_ran_out(@marks),
   }
 
   @channels = outcomes.map(outcome => some(outcome.channel))
+  for edit mark in @marks { mark = mark.after() }
   reported
 }
 
@@ -236,6 +254,20 @@ pub fn Tracker.rezero(edit self, channel: Int, baseline: Reading) -> Tare fails 
 
   @channels[channel] = Channel(baseline)
   tare
+}
+
+// Says that a channel is in use from the next sample on, for that many samples, or with no number
+// until it's freed. It replaces any earlier mark.
+pub fn Tracker.mark(edit self, channel: Int, samples: Samples? = none) fails NoSuchChannel {
+  @set_mark(channel, if samples is some(count) { :lasting(count) } else { :until_freed })
+}
+
+// Ends a channel's mark, if it has one. The ordinary rules apply from the next sample.
+pub fn Tracker.free(edit self, channel: Int) fails NoSuchChannel { @set_mark(channel, :unmarked) }
+
+fn Tracker.set_mark(edit self, channel: Int, mark: Mark) fails NoSuchChannel {
+  if not (0 <= channel < @marks.size) { fail NoSuchChannel { channel } }
+  @marks[channel] = mark
 }
 
 fn checked_sample(readings: [Int], channel_count: Size) -> List<Reading> fails BadSample {
@@ -303,9 +335,15 @@ fn Tracker.outcomes(self, sample: [Reading], drifts: [Parts]) -> List<Outcome> {
   })
 }
 
-fn measure(raw: Reading, channel: Channel) -> Measurement {
+fn measure(raw: Reading, channel: Channel, mark: Mark) -> Measurement {
   baseline = channel.zero.baseline
-  Measurement { raw, baseline, corrected: raw - baseline, activity: channel.detector.activity }
+  Measurement {
+    raw,
+    baseline,
+    corrected: raw - baseline,
+    activity: channel.detector.activity,
+    is_in_use: mark.is_set(),
+  }
 }
 
 fn list_changes(before: [Channel?], outcomes: [Outcome]) -> List<Change> {
@@ -365,4 +403,13 @@ fn list_rezeroings(before: [Channel?], outcomes: [Outcome]) -> List<Rezeroing> {
 fn rezeroing_of(channel: Size, before: Channel?, outcome: Outcome) -> Rezeroing? {
   reason = try outcome.reason
   Rezeroing { channel, from: before?.zero.baseline, to: outcome.channel.zero.baseline, reason }
+}
+
+fn list_ran_out(marks: [Mark]) -> List<Size> {
+  var channels = List<Size>()
+  for channel, mark in marks {
+    if mark.runs_out() { channels.push(channel) }
+  }
+
+  channels
 }

@@ -4,7 +4,14 @@ import ./activity { Activity }
 import ./units { Reading }
 
 // One channel's state, once a sample has been taken into account.
-pub data Measurement { raw: Reading, baseline: Reading, corrected: Int, activity: Activity }
+pub data Measurement {
+  raw: Reading,
+  baseline: Reading,
+  corrected: Int,
+  activity: Activity,
+  // Whether a mark covered this sample.
+  is_in_use: Bool = false,
+}
 
 pub data Change { channel: Size, from: Activity, to: Activity }
 
@@ -28,6 +35,8 @@ pub data Report {
   measurements: List<Measurement>,
   changes: List<Change>,
   rezeroings: List<Rezeroing>,
+  // The channels whose marks counted this sample as their last.
+  ran_out: List<Size> = [],
 }
 
 // What came of a requested re-zeroing. It has a change if the channel wasn't already resting.

@@ -17,7 +17,7 @@ pub fn started(readings: [Int], sensor: Sensor = pad, with_timing: Timing = timi
   tracker
 }
 
-// Repeats a sample, and returns the last measurements with all of the changes and re-zeroings.
+// Repeats a sample, and returns the last measurements with all that the reports listed.
 pub fn hold(edit tracker: Tracker, readings: [Int], samples: Int) -> Report {
   var whole = Report { measurements: [], changes: [], rezeroings: [] }
   for _ in 0..samples {
@@ -25,6 +25,7 @@ pub fn hold(edit tracker: Tracker, readings: [Int], samples: Int) -> Report {
     whole.measurements = report.measurements
     whole.changes += report.changes
     whole.rezeroings += report.rezeroings
+    whole.ran_out += report.ran_out
   }
 
   whole
