@@ -291,9 +291,10 @@ fn Tracker.offers(self, sample: [Reading]) -> List<Offer> {
   claim every at, offer in result { @is_offer(offer, at, sample[at]) }
 
   List.filled_by(sample.size, at => {
+    is_in_use = @marks[at].is_set()
     channel = @channels[at]
-      else return Offer { zero: 0, is_fresh: true, was_at_rest: false, rest: none }
-    channel.offer(sample[at], @sensors[at], @timing.drift_limit)
+      else return Offer { zero: 0, is_fresh: true, was_at_rest: false, is_in_use, rest: none }
+    channel.offer(sample[at], is_in_use, @sensors[at], @timing.drift_limit)
   })
 }
 
@@ -302,6 +303,7 @@ spec fn Tracker.is_offer(self, offer: Offer, channel: Int, raw: Int) -> Bool {
   offer.zero == @position(channel)
     and offer.is_fresh == @is_fresh(channel)
     and offer.was_at_rest == @was_at_rest(channel)
+    and offer.is_in_use == @is_in_use(channel)
     and (offer.rest is not none) == @is_at_rest(channel, raw)
     and if offer.rest is some(rest) {
       rest.reading == raw * count
@@ -317,7 +319,7 @@ fn Tracker.outcomes(self, sample: [Reading], drifts: [Parts]) -> List<Outcome> {
   claim every at, outcome in result {
     outcome
       == if @channels[at] is some(channel) {
-        channel.after(sample[at], drifts[at], @sensors[at], @timing)
+        channel.after(sample[at], @is_in_use(at), drifts[at], @sensors[at], @timing)
       } else {
         rezeroed(sample[at], :first_reading)
       }
@@ -331,7 +333,7 @@ fn Tracker.outcomes(self, sample: [Reading], drifts: [Parts]) -> List<Outcome> {
 
   List.filled_by(sample.size, at => {
     channel = @channels[at] else return rezeroed(sample[at], :first_reading)
-    channel.after(sample[at], drifts[at], @sensors[at], @timing)
+    channel.after(sample[at], @marks[at].is_set(), drifts[at], @sensors[at], @timing)
   })
 }
 

@@ -18,9 +18,15 @@ spec fn signal_of(deviation: Int, sensor: Sensor) -> Int {
   }
 }
 
+// Whether a mark covers a channel's next sample.
+spec fn Tracker.is_in_use(self, channel: Int) -> Bool {
+  @marks.get(channel) is some(mark) and mark != :unmarked
+}
+
 // Whether a reading could be cause for `update` to re-zero a channel, for this reason.
 spec fn Tracker.has_cause(self, channel: Int, raw: Int, reason: Reason) -> Bool {
   sensor = @sensors.get(channel) else return false
+  if @is_in_use(channel) and reason != :first_reading { return false }
   match reason {
     :first_reading => @baseline(channel) is none
     :stuck => @activity(channel) == :stuck and @signal(channel, raw) > sensor.release
@@ -38,10 +44,12 @@ spec fn Tracker.position(self, channel: Int) -> Int {
   state.zero.position(@timing.drift_limit)
 }
 
-// Whether a reading finds a channel resting, and is less than a threshold away on either side.
+// Whether a reading finds a channel resting and not in use, and is less than a threshold away on
+// either side.
 spec fn Tracker.is_at_rest(self, channel: Int, raw: Int) -> Bool {
   @baseline(channel) is some(baseline)
     and @activity(channel) == :resting
+    and not @is_in_use(channel)
     and (raw - baseline).abs() < @sensors[channel].threshold
 }
 

@@ -19,7 +19,7 @@ pub fn level_of(deviation: Int, sensor: Sensor) -> Level {
 
 pub data Detector {
   activity: Activity = :resting,
-  // How many samples in a row have been reported as active.
+  // How many samples in a row have been reported as active, and weren't in use.
   active_for: Int where it >= 0 = 0,
   // How many readings in a row have contradicted the activity.
   contradicted_for: Int where it >= 0 = 0,
@@ -31,11 +31,12 @@ table contradicts(activity: Activity, level: Level) -> Bool {
   _                 | _                      => false
 }
 
-pub fn Detector.after(self, level: Level, timing: Timing) -> Detector {
+// A sample in use doesn't count toward the timeout, and starts it afresh.
+pub fn Detector.after(self, level: Level, is_in_use: Bool, timing: Timing) -> Detector {
   is_contradicted = contradicts(@activity, level)
   if is_contradicted and @contradicted_for >= timing.debounce - 1 {
     return if @activity == :resting {
-      Detector { activity: :active, active_for: 1 }
+      Detector { activity: :active, active_for: if is_in_use { 0 } else { 1 } }
     } else {
       Detector {}
     }
@@ -44,6 +45,7 @@ pub fn Detector.after(self, level: Level, timing: Timing) -> Detector {
   contradicted_for = if is_contradicted { @contradicted_for + 1 } else { 0 }
   match @activity {
     :resting => Detector { contradicted_for }
+    :active | :stuck if is_in_use => Detector { activity: :active, contradicted_for }
     :active if @active_for < timing.stuck_timeout => {
       Detector { activity: :active, active_for: @active_for + 1, contradicted_for }
     }

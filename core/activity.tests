@@ -36,7 +36,7 @@ fn detect(signal: Str, debounce: Int, stuck_timeout: Int) -> Text {
       else => :absent
     }
 
-    detector = detector.after(level, timing)
+    detector = detector.after(level, is_in_use: false, timing)
     letters.add(detector.activity.name[..1])
   }
 

@@ -32,22 +32,35 @@ pub fn rezeroed(baseline: Reading, reason: Reason) -> Outcome {
 
 // The first reading past the threshold already ends a rest, so that nothing is erased while it's
 // being debounced.
-fn Channel.is_at_rest(self, level: Level) -> Bool {
-  @detector.activity == :resting and level is :absent | :marginal
+fn Channel.is_at_rest(self, level: Level, is_in_use: Bool) -> Bool {
+  not is_in_use and @detector.activity == :resting and level is :absent | :marginal
 }
 
 // The drift that a reading shows, or none if the channel isn't at rest.
-pub fn Channel.own_drift(self, reading: Reading, sensor: Sensor, limit: DriftLimit) -> Parts? {
+pub fn Channel.own_drift(
+  self,
+  reading: Reading,
+  is_in_use: Bool,
+  sensor: Sensor,
+  limit: DriftLimit,
+) -> Parts? {
   level = level_of(reading - @zero.baseline, sensor)
-  if @is_at_rest(level) { @zero.step_toward(reading, limit) } else { none }
+  if @is_at_rest(level, is_in_use) { @zero.step_toward(reading, limit) } else { none }
 }
 
-pub fn Channel.offer(self, reading: Reading, sensor: Sensor, limit: DriftLimit) -> Offer {
+pub fn Channel.offer(
+  self,
+  reading: Reading,
+  is_in_use: Bool,
+  sensor: Sensor,
+  limit: DriftLimit,
+) -> Offer {
   Offer {
     zero: in_parts(@zero.baseline, limit) + @zero.pending,
     is_fresh: @is_fresh,
     was_at_rest: @was_at_rest,
-    rest: @own_drift(reading, sensor, limit).map(drift => Rest {
+    is_in_use,
+    rest: @own_drift(reading, is_in_use, sensor, limit).map(drift => Rest {
       reading: in_parts(reading, limit),
       drift,
       direction: sensor.direction,
@@ -64,6 +77,7 @@ fn margin(sensor: Sensor, limit: DriftLimit) -> i128 {
 pub fn Channel.after(
   self,
   reading: Reading,
+  is_in_use: Bool,
   drift: Parts,
   sensor: Sensor,
   timing: Timing,
@@ -73,9 +87,12 @@ pub fn Channel.after(
   level = level_of(reading - @zero.baseline, sensor)
   next = Channel {
     zero: @zero.moved(drift, timing.drift_limit),
-    detector: @detector.after(level, timing),
-    was_at_rest: @is_at_rest(level),
+    detector: @detector.after(level, is_in_use, timing),
+    was_at_rest: @is_at_rest(level, is_in_use),
   }
+
+  // The baseline of a channel in use is never in doubt, so any run ends here.
+  if is_in_use { return Outcome { channel: next } }
 
   reason = reason_to_doubt(@detector.activity, next.detector.activity, level)
     else return Outcome { channel: next }

@@ -13,7 +13,7 @@ import ./units { Elapsed, count_up, max_reading }
 
 // What borrowing may know of a channel in one sample. It has no `rest` unless it's at rest, and
 // it's fresh if it has just been re-zeroed. `was_at_rest` is about the sample before.
-pub data Offer { zero: Position, is_fresh: Bool, was_at_rest: Bool, rest: Rest? }
+pub data Offer { zero: Position, is_fresh: Bool, was_at_rest: Bool, is_in_use: Bool, rest: Rest? }
 
 // `least_load` is the shortest distance that's beyond the sensor's margin, in parts.
 pub data Rest { reading: Position, drift: Parts, direction: Direction, least_load: i128 }
@@ -23,6 +23,7 @@ fn Rest.is_held_back(self, empty_level: Position) -> Bool {
 }
 
 // `idle_for` is how many samples in a row its channel couldn't lend in, up to the stuck timeout.
+// A sample in use starts that count afresh.
 pub data Shadow { channel: Size, zero: Position, idle_for: Elapsed = 0 }
 
 // A shadow starts again from the real zero point when its channel is re-zeroed. It does when its
@@ -49,10 +50,11 @@ pub fn Shadow.after(self, offer: Offer, borrower: Offer?, drift: Parts, timing: 
   start = @start(offer, borrower, timing)
   step = @step(offer, borrower, timing)
   furthest = in_parts(max_reading, timing.drift_limit)
+  is_idle = step is none and not offer.is_in_use
   Shadow {
     channel: @channel,
     zero: max(-furthest, min(start.zero + (step else drift), furthest)),
-    idle_for: if step is none { count_up(start.idle_for, timing.stuck_timeout) } else { 0 },
+    idle_for: if is_idle { count_up(start.idle_for, timing.stuck_timeout) } else { 0 },
   }
 }
 

@@ -101,6 +101,7 @@ fn update_lender(edit tracker: Tracker, channel: Size, at: Size, readings: [Int]
       moves_by_own_drift(
         state,
         traced.sample[other],
+        before.is_in_use(other),
         traced.drifts[other],
         before.sensors[other],
         before.timing,

@@ -68,6 +68,7 @@ fn follows_its_neighbors(edit tracker: Tracker, channel: Size, readings: [Int]) 
       moves_by_own_drift(
         state,
         traced.sample[other],
+        before.is_in_use(other),
         traced.drifts[other],
         before.sensors[other],
         before.timing,
@@ -157,15 +158,16 @@ fn update_true_shadows(edit tracker: Tracker, readings: [Int]) {
 proof fn moves_by_own_drift(
   state: Channel,
   reading: Reading,
+  is_in_use: Bool,
   drift: Parts,
   sensor: Sensor,
   timing: Timing,
 ) {
   spec limit = timing.drift_limit
 
-  require state.zero.is_valid(limit) and state.own_drift(reading, sensor, limit) == drift
+  require state.zero.is_valid(limit) and state.own_drift(reading, is_in_use, sensor, limit) == drift
 
-  claim state.after(reading, drift, sensor, timing).channel.zero.position(limit)
+  claim state.after(reading, is_in_use, drift, sensor, timing).channel.zero.position(limit)
     == state.zero.position(limit) + drift
 }
 

@@ -180,8 +180,8 @@ proof fn counts_down(state: Channel, reading: Reading, band: Band, sensor: Senso
   require state.zero.is_valid(timing.drift_limit)
   require can_recover(band, sensor, timing) and band.low <= reading <= band.high
 
-  spec shown = state.own_drift(reading, sensor, timing.drift_limit)
-  spec next = state.after(reading, shown else 0, sensor, timing).channel
+  spec shown = state.own_drift(reading, false, sensor, timing.drift_limit)
+  spec next = state.after(reading, false, shown else 0, sensor, timing).channel
   claim time_left(next, band, sensor, timing) <= max(time_left(state, band, sensor, timing) - 1, 0)
 
   times_are_bounded(state.zero, band, sensor, timing)

@@ -30,8 +30,10 @@ spec fn is_trace_of(traced: Trace, before: Tracker, after: Tracker, readings: [I
     and (every at, raw in readings { traced.sample[at] == raw })
     and every at, reading in traced.sample {
       if before.channels[at] is some(state) {
-        outcome = state.after(reading, traced.drifts[at], before.sensors[at], before.timing)
-        own = state.own_drift(reading, before.sensors[at], before.timing.drift_limit)
+        is_in_use = before.is_in_use(at)
+        outcome =
+          state.after(reading, is_in_use, traced.drifts[at], before.sensors[at], before.timing)
+        own = state.own_drift(reading, is_in_use, before.sensors[at], before.timing.drift_limit)
         after.channels[at] == outcome.channel
           and traced.drifts[at] == (own else after.pool_of(at).drift)
           and is_logged(traced.reported, at) == (outcome.reason is not none)

@@ -72,7 +72,7 @@ pub fn large_tracker(edit rng: random.Rng, unit: Int) -> Tracker {
   })
 }
 
-fn or_largest(usual: Int, edit rng: random.Rng) -> Int {
+pub fn or_largest(usual: Int, edit rng: random.Rng) -> Int {
   if rng.chance(0.1) { Int.max_value() } else { usual }
 }
 

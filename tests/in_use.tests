@@ -1,7 +1,7 @@
 // The caller can say that a channel is in use. Each example runs with `:everyone`, and again with
 // each channel listing the other.
 
-import baseline { DriftLimit, NoSuchChannel, Report, Sensor, Timing, Tracker }
+import baseline { Change, DriftLimit, NoSuchChannel, Report, Rezeroing, Sensor, Timing, Tracker }
 import ./helpers { hold, max_reading, pad }
 
 const usual = Timing {
@@ -29,6 +29,21 @@ fn scales(timing: Timing = usual) -> Tracker {
 }
 
 fn in_use(report: Report) -> List<Bool> { report.measurements.map(each => each.is_in_use) }
+
+// Repeats a sample, and returns what channel 0 reads each time.
+fn readouts(edit tracker: Tracker, readings: [Int], samples: Int) -> List<Int> {
+  List.filled_by(samples, _ => tracker.update(readings).measurements[0].corrected)
+}
+
+// Repeats a sample, which must report nothing until the last time. Returns that last report.
+fn wait_for(edit tracker: Tracker, readings: [Int], samples: Int) -> Report {
+  quiet = hold(edit tracker, readings, samples - 1)
+  expect quiet.changes.is_empty() and quiet.rezeroings.is_empty() and quiet.ran_out.is_empty()
+  tracker.update(readings)
+}
+
+const gets_stuck = Change { channel: 0, from: :active, to: :stuck }
+const loses_its_stock = Rezeroing { channel: 0, from: 0, to: 500, reason: :stuck }
 
 test "a mark with no number lasts until it's freed, and never runs out" {
   var tracker = scales()
@@ -80,4 +95,144 @@ test "only a channel that exists can be marked or freed" {
   expect tracker.free(channel) fails NoSuchChannel { .. }
   expect tracker.is_marked(channel) is none
   expect in_use(tracker.update([0, 0])) == [false, true]
+}
+
+test "a slow fill is weighed only if its channel is marked" {
+  is_marked = each(true, false)
+  var tracker = scales()
+  if is_marked { tracker.mark(0) }
+  for t in 1..=5020 {
+    report = tracker.update(if t <= 5000 { [t / 10 + t / 100, t / 100] } else { [550, 50] })
+    expect report.rezeroings.is_empty()
+    expect report.changes
+      == if is_marked and t == 500 {
+        [Change { channel: 0, from: :resting, to: :active }]
+      } else {
+        []
+      }
+
+    if t == 5020 {
+      expect report.measurements[0].corrected == if is_marked { 500 } else { 0 }
+    }
+  }
+
+  expect tracker.baseline(0) == if is_marked { 50 } else { 550 }
+}
+
+test "stock that lies still is kept, and gets a whole timeout once it's freed" {
+  var tracker = scales()
+  tracker.mark(0)
+  for _ in 0..1000 {
+    report = tracker.update([500, 0])
+    expect report.measurements[0].corrected == 500 and report.measurements[0].activity == :active
+    expect report.ran_out.is_empty()
+  }
+
+  tracker.free(0)
+  stuck = wait_for(edit tracker, [500, 0], 101)
+  expect stuck.changes == [gets_stuck] and stuck.ran_out.is_empty()
+  zeroed = wait_for(edit tracker, [500, 0], 20)
+  expect zeroed.rezeroings == [loses_its_stock] and zeroed.ran_out.is_empty()
+}
+
+test "what's dispensed isn't erased, and settling starts afresh when the mark ends" {
+  var tracker = scales()
+  _ = tracker.rezero(0, 800)
+  for sample in 1..=319 {
+    if sample == 20 { tracker.mark(0) }
+    measured = tracker.update([300, 0]).measurements[0]
+    expect measured.corrected == -500 and measured.activity == :resting
+  }
+
+  tracker.free(0)
+  expect wait_for(edit tracker, [300, 0], 20).rezeroings
+    == [Rezeroing { channel: 0, from: 800, to: 300, reason: :wrong_side }]
+}
+
+test "a slow fill next door isn't borrowed, and is held back once it's freed" {
+  var tracker = scales()
+  for channel in 0..2 { tracker.mark(channel) }
+  for t in 1..=400 {
+    expect tracker.update([500, t / 10]).measurements.map(each => each.corrected) == [500, t / 10]
+  }
+
+  tracker.free(1)
+  expect readouts(edit tracker, [500, 40], 100).all(weight => weight == 500)
+  expect readouts(edit tracker, [500, 0], 300).all(weight => weight == 500)
+}
+
+test "drift that was missed while both were in use is put right once one is freed" {
+  var tracker = scales()
+  for channel in 0..2 { tracker.mark(channel) }
+  for t in 1..=100 {
+    expect tracker.update([500 + t / 10, t / 10]).measurements[0].corrected == 500 + t / 10
+  }
+
+  tracker.free(1)
+  expect readouts(edit tracker, [510, 10], 100).last() == 500
+}
+
+// Returns a tracker after sample 110, whose channel 0 got stuck in sample 101.
+fn stuck_scales() -> Tracker {
+  var tracker = scales()
+  _ = tracker.update([500, 0])
+  expect wait_for(edit tracker, [500, 0], 100).changes == [gets_stuck]
+  _ = hold(edit tracker, [500, 0], 9)
+  tracker
+}
+
+test "a mark saves a stuck channel" {
+  var tracker = stuck_scales()
+  tracker.mark(0, 50)
+  expect tracker.activity(0) == :stuck
+  expect tracker.update([500, 0]).changes == [Change { channel: 0, from: :stuck, to: :active }]
+  expect wait_for(edit tracker, [500, 0], 49).ran_out == [0]
+  expect wait_for(edit tracker, [500, 0], 101).changes == [gets_stuck]
+  expect wait_for(edit tracker, [500, 0], 20).rezeroings == [loses_its_stock]
+}
+
+test "a mark that covers no sample changes nothing, and nor does freeing an unmarked channel" {
+  var tracker = stuck_scales()
+  if each(true, false) { tracker.mark(0, 50) }
+  tracker.free(0)
+  expect wait_for(edit tracker, [500, 0], 11).rezeroings == [loses_its_stock]
+}
+
+test "a new mark replaces the old one, and a tare leaves it as it was" {
+  var tracker = scales()
+  tracker.mark(0, 10)
+  for sample in 1..=7 {
+    if sample == 5 { tracker.mark(0, 3) }
+    if sample == 6 { _ = tracker.rezero(0, -30) }
+    expect tracker.update([0]) fails :wrong_size(2, 1)
+    report = tracker.update([0, 0])
+    expect in_use(report) == [true, false]
+    expect report.ran_out == if sample == 7 { [0] } else { [] }
+    expect tracker.is_marked(0) == (sample < 7)
+    expect report.measurements[0].corrected == if sample >= 6 { 30 } else { 0 }
+  }
+
+  for sample in 8..=157 {
+    report = tracker.update([0, 0])
+    expect in_use(report) == [false, false] and report.ran_out.is_empty()
+    expect (report.measurements[0].corrected == 0) == (sample == 157)
+  }
+}
+
+test "a channel that's marked before its first reading still takes it" {
+  var tracker = new_scales()
+  tracker.mark(0, 3)
+  first = tracker.update([700, 0])
+  expect in_use(first) == [true, false]
+    and first.rezeroings == [
+      Rezeroing { channel: 0, from: none, to: 700, reason: :first_reading },
+      Rezeroing { channel: 1, from: none, to: 0, reason: :first_reading },
+    ]
+
+  for sample in 2..=153 {
+    measured = tracker.update([730, 0]).measurements[0]
+    expect measured.is_in_use == (sample <= 3)
+    if sample <= 3 { expect measured.corrected == 30 }
+    expect (measured.corrected == 0) == (sample == 153)
+  }
 }

@@ -5,7 +5,7 @@ import baseline {
   Tracker,
 }
 import random
-import ./drawn { large_samples, large_tracker, random_samples, random_tracker }
+import ./drawn { large_samples, large_tracker, or_largest, random_samples, random_tracker }
 import ./helpers { hold, max_reading }
 
 data ModelChannel {
@@ -15,6 +15,8 @@ data ModelChannel {
   activity: Activity = :resting,
   // Every signal since the channel last came to rest or left it.
   signals: List<Int> = [],
+  // Whether it was in use in each sample, from the one in which it did so.
+  uses: List<Bool> = [],
   // The readings in a row that have put the baseline in doubt, split into steady runs.
   runs: List<List<Int>> = [],
 }
@@ -73,7 +75,7 @@ fn ModelChannel.doubt(edit self, reading: Int, sensor: Sensor, timing: Timing) -
   (middle, :wrong_side)
 }
 
-fn ModelChannel.detect(edit self, reading: Int, sensor: Sensor, timing: Timing) {
+fn ModelChannel.detect(edit self, reading: Int, is_in_use: Bool, sensor: Sensor, timing: Timing) {
   @signals.push(@signal(reading, sensor))
   latest = @signals.last_items(timing.debounce)
   was_resting = @activity == :resting
@@ -86,8 +88,13 @@ fn ModelChannel.detect(edit self, reading: Int, sensor: Sensor, timing: Timing) 
   if against == timing.debounce {
     @activity = if was_resting { :active } else { :resting }
     @signals.clear()
-  } else if not was_resting and @signals.size >= timing.stuck_timeout {
-    @activity = :stuck
+    @uses.clear()
+  }
+
+  @uses.push(is_in_use)
+  if @activity != :resting {
+    timed = @uses.size - 1 - (@uses.find_last_where(was_in_use => was_in_use) else -1)
+    @activity = if timed > timing.stuck_timeout { :stuck } else { :active }
   }
 }
 
@@ -97,7 +104,8 @@ data ModelPool {
   owner: Int?,
   members: List<Int>,
   zeros: List<i128>,
-  // Whether each channel lent, in every sample since a re-zeroing started its zero point here.
+  // Whether each channel lent, in every sample since it was in use, or a re-zeroing started its
+  // zero point here.
   has_lent: List<List<Bool>>,
   owed: i128 = 0,
 }
@@ -107,6 +115,16 @@ data Model {
   pools: List<ModelPool>,
   // Whether each channel was at rest in the latest sample.
   at_rest: List<Bool>,
+  marks: List<ModelMark?>,
+  samples_taken: Int = 0,
+}
+
+// `last` is the number of the last sample that it covers. One that has run out is kept.
+data ModelMark { last: i128? }
+
+// Whether a channel's mark covers the next sample.
+fn Model.is_marked(self, channel: Int) -> Bool {
+  @marks[channel] is some(mark) and (mark.last.map(last => last > @samples_taken) else true)
 }
 
 fn Model.new(sensors: [Sensor]) -> Model {
@@ -121,7 +139,12 @@ fn Model.new(sensors: [Sensor]) -> Model {
     }
   }
 
-  Model { channels: List.filled(sensors.size, none), pools, at_rest: sensors.map(_ => false) }
+  Model {
+    channels: List.filled(sensors.size, none),
+    pools,
+    at_rest: sensors.map(_ => false),
+    marks: List.filled(sensors.size, none),
+  }
 }
 
 fn ModelPool.average(edit self, lent: [i128]) -> i128 {
@@ -145,6 +168,7 @@ fn ModelPool.follow(
   edit self,
   readings: [Int],
   shown: [i128?],
+  in_use: [Bool],
   channels: [ModelChannel?],
   sensors: [Sensor],
   timing: Timing,
@@ -165,7 +189,7 @@ fn ModelPool.follow(
 
     gap = reading - @zeros[at]
     lends = shown[at] is not none and not is_beyond_margin(gap, sensor, limit)
-    @has_lent[at].push(lends)
+    if in_use[at] { @has_lent[at].clear() } else { @has_lent[at].push(lends) }
     steps.push(if lends { some(limited(gap, limit.counts * 65_536)) } else { none })
   }
 
@@ -193,14 +217,17 @@ fn Model.restart_pools(edit self, rezeroed: Int, limit: DriftLimit) {
 
 fn update_model(edit model: Model, readings: [Int], sensors: [Sensor], timing: Timing) -> Report {
   var report = Report { measurements: [], changes: [], rezeroings: [] }
-  shown = List.filled_by(
-    readings.size,
-    at => (try model.channels[at]).shown_drift(readings[at], sensors[at], timing.drift_limit),
-  )
+  in_use = List.filled_by(readings.size, at => model.is_marked(at))
+  model.samples_taken += 1
+  shown = List.filled_by(readings.size, at => {
+    if in_use[at] { return none }
+    (try model.channels[at]).shown_drift(readings[at], sensors[at], timing.drift_limit)
+  })
+
   model.at_rest = shown.map(drift => drift is not none)
   var borrowed = readings.map(_ => i128(0))
   for edit pool in model.pools {
-    drift = pool.follow(readings, shown, model.channels, sensors, timing)
+    drift = pool.follow(readings, shown, in_use, model.channels, sensors, timing)
     if pool.owner is some(owner) {
       borrowed[owner] = drift
     } else {
@@ -209,24 +236,41 @@ fn update_model(edit model: Model, readings: [Int], sensors: [Sensor], timing: T
   }
 
   for channel, raw in readings {
+    is_in_use = in_use[channel]
+    if model.marks[channel]?.last == i128(model.samples_taken) { report.ran_out.push(channel) }
     edit state = model.channels[channel] else {
       model.channels[channel] = ModelChannel { baseline: raw }
       report.rezeroings.push(Rezeroing { channel, from: none, to: raw, reason: :first_reading })
-      report.measurements.push(Measurement { raw, baseline: raw, corrected: 0, activity: :resting })
+      report.measurements.push(Measurement {
+        raw,
+        baseline: raw,
+        corrected: 0,
+        activity: :resting,
+        is_in_use,
+      })
+
       continue
     }
 
     (old_baseline, old_activity) = (state.baseline, state.activity)
-    if state.doubt(raw, sensors[channel], timing) is some((to, reason)) {
+    if is_in_use { state.runs.clear() }
+    if not is_in_use and state.doubt(raw, sensors[channel], timing) is some((to, reason)) {
       report.rezeroings.push(Rezeroing { channel, from: old_baseline, to, reason })
       state = ModelChannel { baseline: to }
     } else {
-      state.detect(raw, sensors[channel], timing)
+      state.detect(raw, is_in_use, sensors[channel], timing)
       state.drift_by(shown[channel] else borrowed[channel], timing.drift_limit)
     }
 
     (baseline, activity) = (state.baseline, state.activity)
-    report.measurements.push(Measurement { raw, baseline, corrected: raw - baseline, activity })
+    report.measurements.push(Measurement {
+      raw,
+      baseline,
+      corrected: raw - baseline,
+      activity,
+      is_in_use,
+    })
+
     if activity != old_activity {
       report.changes.push(Change { channel, from: old_activity, to: activity })
     }
@@ -246,11 +290,38 @@ fn rezero_model(edit model: Model, channel: Size, baseline: Int, limit: DriftLim
   }
 }
 
+// Marks or frees a channel in both.
+fn change_mark(edit tracker: Tracker, edit model: Model, channel: Size, edit rng: random.Rng) {
+  if rng.chance(0.4) {
+    tracker.free(channel)
+    model.marks[channel] = none
+    return
+  }
+
+  samples: Int? = if rng.chance(0.2) { none } else { or_largest(rng.between(1, 12), edit rng) }
+  tracker.mark(channel, samples)
+  model.marks[channel] = ModelMark { last: samples.map(count => i128(count) + model.samples_taken) }
+}
+
 // Takes a new tracker. Some of its baselines are restored before the first sample, and now and then
-// a channel is tared.
-fn expect_to_match(take tracker: Tracker, samples: [List<Int>], edit rng: random.Rng) {
+// a channel is tared. `marking` is the chance of each call that marks or frees one.
+fn expect_to_match(
+  take tracker: Tracker,
+  samples: [List<Int>],
+  marking: F64,
+  edit rng: random.Rng,
+) {
   var model = Model(tracker.sensors)
   for done, readings in samples {
+    for channel in 0..readings.size {
+      // A run with no marks draws nothing here, so that the rare run's seed still finds it.
+      while marking > 0.0 and rng.chance(marking) {
+        change_mark(edit tracker, edit model, channel, edit rng)
+      }
+
+      expect tracker.is_marked(channel) == model.is_marked(channel)
+    }
+
     for channel, raw in readings {
       if not rng.chance(if done == 0 { 0.4 } else { 0.01 }) { continue }
       baseline = if rng.chance(0.5) { raw } else { samples[rng.below(samples.size)][channel] }
@@ -263,14 +334,18 @@ fn expect_to_match(take tracker: Tracker, samples: [List<Int>], edit rng: random
   }
 }
 
-fn expect_small_run_to_match(seed: Int) {
+fn expect_small_run_to_match(seed: Int, marking: F64 = 0.0) {
   var rng = random.new(seed)
   tracker = random_tracker(edit rng, 0)
   samples = random_samples(edit rng, tracker.sensors.size)
-  expect_to_match(tracker, samples, edit rng)
+  expect_to_match(tracker, samples, marking, edit rng)
 }
 
 test "every report matches the model's" (seed: Int) { expect_small_run_to_match(seed) }
+
+test "every report matches the model's while marks come and go" (seed: Int) {
+  expect_small_run_to_match(seed, each(0.03, 0.3))
+}
 
 test "reports match in a rare run, where a baseline drifts in among unsteady readings" {
   expect_small_run_to_match(982_042_524_797_821_824)
@@ -282,7 +357,7 @@ test "reports match the model's for large readings and settings too" (seed: Int)
   unit = if rng.chance(0.25) { 1 << 59 } else { 1 << rng.below(59) }
   tracker = large_tracker(edit rng, unit)
   samples = large_samples(edit rng, tracker.sensors.size, unit)
-  expect_to_match(tracker, samples, edit rng)
+  expect_to_match(tracker, samples, each(0.0, 0.05), edit rng)
 }
 
 // A limit of 0 would rightly leave an error that's below the threshold, so this allows some drift.
