@@ -4,7 +4,8 @@
 - **Is it right that rule 9 leaves out a neighbor that has been in use?** If an empty channel drifts
   past its margin while it's marked and nobody lends, it's held back once the mark ends. Its readings
   are just those of a slow fill next door, which has to be held back. So I take a mark as your word
-  that the channel wasn't empty. That drift then stays in a load next door.
+  that the channel wasn't empty. After the timeout, up to a margin of that drift is lent, and the rest
+  stays in a load next door. tests/in_use.tests has an example.
 
 ## Rules that must always hold
 1. A corrected value is exactly the raw reading minus the baseline that's reported with it.

@@ -2,6 +2,8 @@
 // each channel listing the other.
 
 import baseline { Change, DriftLimit, NoSuchChannel, Report, Rezeroing, Sensor, Timing, Tracker }
+import random
+import ./drawn { random_samples, random_tracker }
 import ./helpers { hold, max_reading, pad }
 
 const usual = Timing {
@@ -234,5 +236,83 @@ test "a channel that's marked before its first reading still takes it" {
     expect measured.is_in_use == (sample <= 3)
     if sample <= 3 { expect measured.corrected == 30 }
     expect (measured.corrected == 0) == (sample == 153)
+  }
+}
+
+test "a debounce carries on when a mark begins or ends" {
+  var tracker = scales(Timing { ..usual, debounce: 4 })
+  _ = hold(edit tracker, [500, 0], 2)
+  tracker.mark(0, 3)
+  expect wait_for(edit tracker, [500, 0], 2).changes
+    == [Change { channel: 0, from: :resting, to: :active }]
+  expect tracker.update([0, 0]).ran_out == [0]
+  expect wait_for(edit tracker, [0, 0], 3).changes
+    == [Change { channel: 0, from: :active, to: :resting }]
+}
+
+test "a stuck channel's release carries on in its first sample in use" {
+  var tracker = scales(Timing { ..usual, debounce: 2 })
+  _ = hold(edit tracker, [500, 0], 105)
+  released_for = each(0, 1)
+  _ = hold(edit tracker, [0, 0], released_for)
+  tracker.mark(0)
+  expect tracker.update([0, 0]).changes
+    == [Change { channel: 0, from: :stuck, to: if released_for == 1 { :resting } else { :active } }]
+  _ = tracker.update([0, 0])
+  expect tracker.activity(0) == :resting
+}
+
+test "the timeout on the wrong side starts afresh when a mark ends" {
+  var tracker = scales()
+  for sample in 1..=200 {
+    if sample == 100 { tracker.mark(0, 1) }
+    expect tracker.update([-500 - sample % 2 * 100, 0]).rezeroings.is_empty()
+  }
+
+  expect wait_for(edit tracker, [-500, 0], 19).rezeroings.map(each => each.reason) == [:wrong_side]
+}
+
+test "the timeout for being held back starts afresh when a mark ends" {
+  var tracker = scales(Timing { ..usual, drift_limit: DriftLimit { counts: 1, per_samples: 1 } })
+  (wait, weight) = each((99, 501), (100, 500))
+  _ = hold(edit tracker, [0, 40], 90)
+  tracker.mark(1, 1)
+  _ = hold(edit tracker, [0, 40], 1 + wait)
+  expect readouts(edit tracker, [501, 41], 1) == [weight]
+}
+
+// This shows the open question in NOTES.md.
+test "an empty neighbor that drifts past its margin while it's marked is then held back" {
+  var tracker = scales()
+  for channel in 0..2 { tracker.mark(channel) }
+  for t in 1..=400 { _ = tracker.update([500 + t / 10, t / 10]) }
+  tracker.free(1)
+  expect readouts(edit tracker, [540, 40], 1000).last() == 520
+}
+
+// The twin's channels read anything at all while they're in use.
+test "readings in use move no baseline, and cause no re-zeroing" (seed: Int) {
+  var rng = random.new(seed)
+  var tracker = random_tracker(edit rng, 0)
+  samples = random_samples(edit rng, tracker.sensors.size)
+  marked_from = tracker.sensors.map(_ => rng.between(1, 2 * samples.size))
+  var twin = copy tracker
+  for done, readings in samples {
+    var replaced = copy readings
+    for channel, first in marked_from {
+      if done == first {
+        tracker.mark(channel)
+        twin.mark(channel)
+      }
+
+      if done >= first { replaced[channel] = rng.between(-30, 30) }
+    }
+
+    report = tracker.update(readings)
+    expect report.rezeroings == twin.update(replaced).rezeroings
+    expect report.rezeroings.all(entry => done < marked_from[entry.channel])
+    for channel, measured in report.measurements {
+      expect measured.baseline == twin.baseline(channel)
+    }
   }
 }
