@@ -117,7 +117,11 @@ pub fn Tracker.activity(self, channel: Int) -> Activity? { activity_of(try @chan
 fn activity_of(channel: Channel?) -> Activity { channel?.detector.activity else :resting }
 
 // Whether a channel will be in use in the next sample. Returns none if there's no such channel.
-pub fn Tracker.is_marked(self, channel: Int) -> Bool? { (try @marks.get(channel)).is_set() }
+pub fn Tracker.is_marked(self, channel: Int) -> Bool? {
+  claim result == if 0 <= channel < @sensors.size { some(@is_in_use(channel)) } else { none }
+
+  (try @marks.get(channel)).is_set()
+}
 
 // Takes one sample, which is a reading for each channel.
 pub fn Tracker.update(edit self, readings: [Int]) -> Report fails BadSample {
@@ -200,6 +204,35 @@ pub fn Tracker.update(edit self, readings: [Int]) -> Report fails BadSample {
     }
   }
 
+  // Each measurement says whether a mark covered it, and one that's in use is never stuck.
+  claim if succeeds {
+    every channel, measured in result.measurements {
+      measured.is_in_use == (old self).is_in_use(channel)
+        and not (measured.is_in_use and measured.activity == :stuck)
+    }
+  }
+
+  // A sample uses up one of each counted mark.
+  claim if succeeds {
+    every channel in 0..@sensors.size {
+      @marked_for(channel)
+        == if (old self).marked_for(channel) is some(left) { some(max(left - 1, 0)) } else { none }
+    }
+  }
+
+  // The marks that it used up are listed in the order of the channels, once each.
+  claim if succeeds {
+    every channel: Size {
+      result.ran_out.has(channel) == ((old self).marked_for(channel) == 1)
+    }
+  }
+
+  claim if succeeds {
+    every at, channel in result.ran_out {
+      every earlier in 0..at { result.ran_out[earlier] < channel }
+    }
+  }
+
   sample = checked_sample(readings, @sensors.size)
   offers = @offers(sample)
   @pools = @pools.after(offers, @timing)
@@ -215,7 +248,7 @@ pub fn Tracker.update(edit self, readings: [Int]) -> Report fails BadSample {
   }
 
   @channels = outcomes.map(outcome => some(outcome.channel))
-  for edit mark in @marks { mark = mark.after() }
+  @marks = @marks.map(mark => mark.after())
   reported
 }
 
@@ -223,7 +256,7 @@ pub fn Tracker.update(edit self, readings: [Int]) -> Report fails BadSample {
 // sample, it restores a saved baseline, so that a load that's already there isn't taken for zero.
 pub fn Tracker.rezero(edit self, channel: Int, baseline: Reading) -> Tare fails NoSuchChannel {
   claim succeeds == (0 <= channel < @sensors.size)
-  claim @sensors == old @sensors and @timing == old @timing
+  claim @sensors == old @sensors and @timing == old @timing and @marks == old @marks
   claim if fails { identical(self, old self) }
   claim if succeeds {
     @baseline(channel) == baseline and @activity(channel) == :resting
@@ -259,11 +292,21 @@ pub fn Tracker.rezero(edit self, channel: Int, baseline: Reading) -> Tare fails 
 // Says that a channel is in use from the next sample on, for that many samples, or with no number
 // until it's freed. It replaces any earlier mark.
 pub fn Tracker.mark(edit self, channel: Int, samples: Samples? = none) fails NoSuchChannel {
+  claim succeeds == (0 <= channel < @sensors.size)
+  claim if succeeds { @marked_for(channel) == samples } else { identical(self, old self) }
+  claim differ_in_mark(old self, self, channel)
+
   @set_mark(channel, if samples is some(count) { :lasting(count) } else { :until_freed })
 }
 
 // Ends a channel's mark, if it has one. The ordinary rules apply from the next sample.
-pub fn Tracker.free(edit self, channel: Int) fails NoSuchChannel { @set_mark(channel, :unmarked) }
+pub fn Tracker.free(edit self, channel: Int) fails NoSuchChannel {
+  claim succeeds == (0 <= channel < @sensors.size)
+  claim if succeeds { not @is_in_use(channel) } else { identical(self, old self) }
+  claim differ_in_mark(old self, self, channel)
+
+  @set_mark(channel, :unmarked)
+}
 
 fn Tracker.set_mark(edit self, channel: Int, mark: Mark) fails NoSuchChannel {
   if not (0 <= channel < @marks.size) { fail NoSuchChannel { channel } }
@@ -408,6 +451,15 @@ fn rezeroing_of(channel: Size, before: Channel?, outcome: Outcome) -> Rezeroing?
 }
 
 fn list_ran_out(marks: [Mark]) -> List<Size> {
+  claim every channel in result { channel < marks.size and marks[channel].runs_out() }
+  claim every channel, mark in marks {
+    if mark.runs_out() { result.has(channel) }
+  }
+
+  claim every at, channel in result {
+    every earlier in 0..at { result[earlier] < channel }
+  }
+
   var channels = List<Size>()
   for channel, mark in marks {
     if mark.runs_out() { channels.push(channel) }

@@ -18,9 +18,29 @@ spec fn signal_of(deviation: Int, sensor: Sensor) -> Int {
   }
 }
 
+// How many more samples a channel's mark covers. It's none for one that lasts until it's freed.
+spec fn Tracker.marked_for(self, channel: Int) -> Int? {
+  match @marks.get(channel) else :unmarked {
+    :unmarked => 0
+    :until_freed => none
+    :lasting(left) => left
+  }
+}
+
 // Whether a mark covers a channel's next sample.
-spec fn Tracker.is_in_use(self, channel: Int) -> Bool {
-  @marks.get(channel) is some(mark) and mark != :unmarked
+spec fn Tracker.is_in_use(self, channel: Int) -> Bool { @marked_for(channel) != 0 }
+
+// Whether two trackers are the same, apart from one channel's mark.
+spec fn differ_in_mark(before: Tracker, after: Tracker, channel: Int) -> Bool {
+  differ_in_marks(before, after)
+    and every other, mark in before.marks { other == channel or after.marks[other] == mark }
+}
+
+spec fn differ_in_marks(before: Tracker, after: Tracker) -> Bool {
+  after.sensors == before.sensors
+    and after.timing == before.timing
+    and after.channels == before.channels
+    and after.pools == before.pools
 }
 
 // Whether a reading could be cause for `update` to re-zero a channel, for this reason.

@@ -2,10 +2,8 @@
 
 part of baseline
 
-type Call = sample(List<Int>) | tare(channel: Int, baseline: Reading)
-
-// What a channel's activity should be, how many samples it has had it, and how many of the latest
-// readings in a row have been against it.
+// What a channel's activity should be, how many samples it has had it since it was last in use, and
+// how many of the latest readings in a row have been against it.
 spec data Expected { activity: Activity, lasted: Int, against: Int }
 
 spec fn newly(activity: Activity) -> Expected { Expected { activity, lasted: 1, against: 0 } }
@@ -25,8 +23,18 @@ spec fn Expected.after(self, signal: Int, sensor: Sensor, timing: Timing) -> Exp
   Expected { activity: @activity, lasted: @lasted + 1, against }
 }
 
-// From a channel's first sample on, its activity is exactly what its readings call for, except
-// that each re-zeroing puts it at rest.
+// In use, only the readings count. It isn't stuck, and none of its timeout has gone by.
+spec fn Expected.after_use(self, signal: Int, sensor: Sensor, timing: Timing) -> Expected {
+  next = @after(signal, sensor, timing)
+  Expected {
+    ..next,
+    activity: if next.activity == :stuck { :active } else { next.activity },
+    lasted: 0,
+  }
+}
+
+// From a channel's first sample on, its activity is exactly what its readings and marks call for,
+// except that each re-zeroing puts it at rest.
 fn changes_on_time(edit tracker: Tracker, channel: Size, calls: [Call]) -> ProofOnly<Bool> {
   require channel < tracker.sensors.size and tracker.baseline(channel) is none
   claim if succeeds { result }
@@ -43,6 +51,8 @@ fn changes_on_time(edit tracker: Tracker, channel: Size, calls: [Call]) -> Proof
         reported = traced_update(edit tracker, readings).reported
         spec expected = if is_logged(reported, channel) {
           newly(:resting)
+        } else if before.is_in_use(channel) {
+          expected.after_use(before.signal(channel, readings[channel]), sensor, timing)
         } else {
           expected.after(before.signal(channel, readings[channel]), sensor, timing)
         }
@@ -51,6 +61,7 @@ fn changes_on_time(edit tracker: Tracker, channel: Size, calls: [Call]) -> Proof
         _ = tracker.rezero(tared, baseline)
         spec expected = if tared == channel { newly(:resting) } else { expected }
       }
+      :marking(marking) => marking.apply(edit tracker)
     }
   }
 

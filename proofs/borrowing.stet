@@ -138,7 +138,10 @@ fn update_pool(edit tracker: Tracker, channel: Size, readings: [Int]) -> Trace {
   claim tracker.sensors == before.sensors and tracker.timing == before.timing
   claim if succeeds { is_trace_of(result, before, tracker, readings) }
   claim if succeeds {
-    every at in 0..readings.size { tracker.is_fresh(at) == is_logged(result.reported, at) }
+    every at in 0..readings.size {
+      tracker.is_fresh(at) == is_logged(result.reported, at)
+        and tracker.was_at_rest(at) == before.is_at_rest(at, readings[at])
+    }
   }
 
   claim if succeeds and not is_logged(result.reported, channel) {
@@ -207,7 +210,7 @@ fn update_pool(edit tracker: Tracker, channel: Size, readings: [Int]) -> Trace {
 }
 
 // An empty level follows its neighbor's reading if that neighbor lends, and otherwise moves with
-// the borrower, for one more sample toward the timeout.
+// the borrower, for one more sample toward the timeout. A sample in use starts that afresh.
 spec fn Tracker.shadow_leads_to(
   self,
   channel: Int,
@@ -218,10 +221,11 @@ spec fn Tracker.shadow_leads_to(
 ) -> Bool {
   raw = readings.get(shadow.channel) else return false
   lent = @lent(channel, shadow, readings)
+  is_idle = lent is none and not @is_in_use(shadow.channel)
   next.channel == shadow.channel
     and next.zero == @moved(@empty_level(channel, shadow, raw), lent else drift)
     and next.idle_for
-      == if lent is none { min(@idle_for(channel, shadow) + 1, @timing.stuck_timeout) } else { 0 }
+      == if is_idle { min(@idle_for(channel, shadow) + 1, @timing.stuck_timeout) } else { 0 }
 }
 
 proof fn shadow_keeps_the_rule(
@@ -236,7 +240,7 @@ proof fn shadow_keeps_the_rule(
   require shadow.channel < readings.size == tracker.sensors.size
   require tracker.is_offer(offer, shadow.channel, readings[shadow.channel])
   require tracker.is_restarted(channel, shadow)
-    == (offer.is_fresh or (borrower?.is_fresh else false))
+    == (offer.is_fresh or ((borrower?.is_fresh else false) and not offer.was_at_rest))
 
   spec next = shadow.after(offer, borrower, drift, tracker.timing)
   claim shadow.step(offer, borrower, tracker.timing) == tracker.lent(channel, shadow, readings)

@@ -7,8 +7,8 @@ part of baseline
 data MovingBand { start: i128, width: i128 where it >= 0, speed: Int where it >= 0 }
 
 // Each sample comes with how far the band has moved. If a resting channel starts near enough to the
-// band, it stays resting and isn't re-zeroed, whatever its neighbors do. It gains on the band by
-// all that the drift leaves of the limit, and then stays inside.
+// band, and isn't in use, it stays resting and isn't re-zeroed, whatever its neighbors do. It gains
+// on the band by all that the drift leaves of the limit, and then stays inside.
 fn keeps_up_with_drift(
   edit tracker: Tracker,
   channel: Size,
@@ -38,6 +38,7 @@ fn keeps_up_with_drift(
     spec low += drift
     spec raw = readings.get(channel) else 0
     spec stayed_in_band = stayed_in_band
+      and not tracker.is_in_use(channel)
       and drift.abs() <= band.speed
       and low <= raw * parts_per_count(limit) <= low + band.width
     prove if stayed_in_band { tracker.is_at_rest(channel, raw) } by {

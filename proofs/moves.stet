@@ -22,6 +22,14 @@ fn follows_its_reading(edit tracker: Tracker, channel: Size, readings: [Int]) ->
       and is_between(after, before, readings[channel])
   }
 
+  proof {
+    if is_at_rest
+        and tracker.channels[channel] is some(state)
+        and Reading.of(readings[channel]) is some(reading) {
+      stops_at_reading(state.zero, reading, tracker.timing.drift_limit)
+    }
+  }
+
   traced_update(edit tracker, readings).reported
 }
 
@@ -127,6 +135,7 @@ fn keeps_true_shadows(sensors: [Sensor], timing: Timing, calls: [Call]) -> Proof
         update_true_shadows(edit tracker, readings)
       }
       :tare(channel, baseline) => _ = tracker.rezero(channel, baseline)
+      :marking(marking) => marking.apply(edit tracker)
     }
   }
 
@@ -169,6 +178,13 @@ proof fn moves_by_own_drift(
 
   claim state.after(reading, is_in_use, drift, sensor, timing).channel.zero.position(limit)
     == state.zero.position(limit) + drift
+}
+
+proof fn stops_at_reading(zero: Zero, reading: Reading, limit: DriftLimit) {
+  require zero.is_valid(limit)
+
+  spec next = zero.moved(zero.step_toward(reading, limit), limit)
+  claim is_between(next.baseline, zero.baseline, reading)
 }
 
 proof fn moves_by_step(zero: Zero, step: Parts, limit: DriftLimit) {

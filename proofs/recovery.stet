@@ -2,9 +2,10 @@
 
 part of baseline
 
-// Take a channel in any state, with no neighbor but itself. If its readings stay in a band that's
-// within its `noise`, and narrower than the gap from its release level to its threshold, then
-// after `recovery_time` samples or any more, it's resting and its baseline is in that band.
+// Take an unmarked channel in any state, with no neighbor but itself. If its readings stay in a
+// band that's within its `noise`, and narrower than the gap from its release level to its
+// threshold, then after `recovery_time` samples or any more, it's resting and its baseline is in
+// that band.
 fn recovers(edit tracker: Tracker, channel: Size, band: Band, samples: [List<Int>]) {
   require channel < tracker.sensors.size
   proved require can_recover(band, tracker.sensors[channel], tracker.timing)
@@ -12,6 +13,7 @@ fn recovers(edit tracker: Tracker, channel: Size, band: Band, samples: [List<Int
     other == channel or not borrowing.is_neighbor(tracker.sensors[channel], other)
   }
 
+  proved require not tracker.is_in_use(channel)
   proved require stays_in(band, channel, samples)
   proved require samples.size >= recovery_time(band, tracker.sensors[channel], tracker.timing)
   claim if succeeds {
@@ -30,6 +32,7 @@ fn recovers(edit tracker: Tracker, channel: Size, band: Band, samples: [List<Int
   }
 
   for done, readings in samples {
+    invariant not tracker.is_in_use(channel)
     invariant if tracker.channels[channel] is some(state) {
       time_left(state, band, sensor, timing) <= max(allowed - done, 0)
     } else {
@@ -150,8 +153,10 @@ fn update_alone(edit tracker: Tracker, channel: Size, band: Band, readings: [Int
     other == channel or not borrowing.is_neighbor(tracker.sensors[channel], other)
   }
 
+  proved require not tracker.is_in_use(channel)
   proved require readings.get(channel) is some(raw) and band.low <= raw <= band.high
   claim tracker.sensors == before.sensors and tracker.timing == before.timing
+  claim if succeeds { not tracker.is_in_use(channel) }
   claim if succeeds {
     tracker.channels[channel] is some(next)
       and time_left(next, band, before.sensors[channel], before.timing)

@@ -3,6 +3,17 @@
 
 part of baseline
 
+type Call = sample(List<Int>) | tare(channel: Int, baseline: Reading) | marking(Marking)
+
+type Marking = mark(channel: Int, samples: Samples?) | free(channel: Int)
+
+fn Marking.apply(self, edit tracker: Tracker) {
+  match self {
+    :mark(channel, samples) => tracker.mark(channel, samples)
+    :free(channel) => tracker.free(channel)
+  }
+}
+
 // What `update` reported, and what it gave to each channel.
 data Trace { reported: Report, sample: List<Reading>, drifts: List<Parts> }
 
@@ -13,6 +24,7 @@ fn traced_update(edit tracker: Tracker, readings: [Int]) -> Trace {
   claim if succeeds { is_trace_of(result, before, tracker, readings) }
   claim if succeeds {
     tracker.pools == before.pools.after(before.offers(result.sample), before.timing)
+      and tracker.marks == before.marks.map(mark => mark.after())
   }
 
   sample = checked_sample(readings, tracker.sensors.size)
