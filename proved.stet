@@ -5,21 +5,18 @@ part of baseline
 
 // Until a channel appears in the log, all of its baseline's moves, up and down, add up to no more
 // than the drift limit allows for that many samples, rounded up to a whole count.
-fn keeps_to_drift_limit(
-  edit tracker: Tracker,
-  channel: Size,
-  samples: [List<Int>],
-) -> ProofOnly<Bool> {
+fn keeps_to_drift_limit(edit tracker: Tracker, channel: Size, samples: [Step]) -> ProofOnly<Bool> {
   require tracker.baseline(channel) is not none
   claim if succeeds { result }
 
   limit = tracker.timing.drift_limit
   spec var traveled = 0
-  for done, readings in samples {
+  for done, Step { markings, readings } in samples {
     invariant traveled * parts_per_count(limit) + pending_of(tracker.channels[channel])
       < done * parts_per_sample(limit) + parts_per_count(limit)
 
     spec before = tracker.baseline(channel) else 0
+    apply_all(edit tracker, markings)
     reported = tracker.update(readings)
     if reported.rezeroings.any(entry => entry.channel == channel) { return proof_only(true) }
     spec traveled += (reported.measurements[channel].baseline - before).abs()
@@ -33,17 +30,18 @@ fn keeps_to_drift_limit(
 fn ignores_own_readings(
   tracker: Tracker,
   channel: Size,
-  samples: [(List<Int>, Int)],
+  samples: [(Step, Int)],
 ) -> ProofOnly<Bool> {
   require tracker.baseline(channel) is not none
   claim if succeeds { result }
 
   var first = copy tracker, second = copy tracker
   spec var were_held = true
-  for (readings, replacement) in samples {
+  for (Step { markings, readings }, replacement) in samples {
     // The other channels agree too, so the readings can't come back by way of a neighbor.
     invariant if were_held { are_in_step(first, second, channel) }
 
+    apply_to_both(edit first, edit second, markings)
     are_held = update_both(edit first, edit second, channel, readings, replacement)
     spec were_held = were_held and are_held
   }
@@ -56,6 +54,16 @@ fn ignores_own_readings(
 spec fn is_held(before: Tracker, after: Tracker, channel: Int, raw: Int, reported: Report) -> Bool {
   after.activity(channel) == :active
     or not (before.is_at_rest(channel, raw) or is_logged(reported, channel))
+}
+
+fn apply_to_both(edit first: Tracker, edit second: Tracker, markings: [Marking]) {
+  claim differ_in_marks(old first, first) and differ_in_marks(old second, second)
+  claim if succeeds and (old first).marks == (old second).marks { first.marks == second.marks }
+
+  for marking in markings {
+    marking.apply(edit first)
+    marking.apply(edit second)
+  }
 }
 
 // Returns whether both trackers held the channel.
@@ -106,15 +114,16 @@ spec fn are_in_step(first: Tracker, second: Tracker, channel: Size) -> Bool {
 }
 
 // A resting channel can't be stuck until a whole timeout has gone by.
-fn waits_for_timeout(edit tracker: Tracker, channel: Size, samples: [List<Int>]) {
+fn waits_for_timeout(edit tracker: Tracker, channel: Size, samples: [Step]) {
   require tracker.activity(channel) == :resting and samples.size <= tracker.timing.stuck_timeout
   claim tracker.activity(channel) != :stuck
 
-  for done, readings in samples {
+  for done, Step { markings, readings } in samples {
     invariant if tracker.channels[channel] is some(state) and state.detector.activity != :resting {
       state.detector.activity == :active and state.detector.active_for <= done
     }
 
+    apply_all(edit tracker, markings)
     _ = tracker.update(readings)
   }
 }

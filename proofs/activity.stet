@@ -79,7 +79,7 @@ spec fn agrees(detector: Detector, expected: Expected, timing: Timing) -> Bool {
 // Put a load on a resting channel, so that its readings are at the threshold for `debounce`
 // samples, and above the release level after that. Until the timeout, it's reported as active and
 // is never re-zeroed. Its baseline doesn't move at all unless a neighbor lends.
-fn keeps_a_load(edit tracker: Tracker, channel: Size, samples: [List<Int>]) -> ProofOnly<Bool> {
+fn keeps_a_load(edit tracker: Tracker, channel: Size, samples: [Step]) -> ProofOnly<Bool> {
   require tracker.activity(channel) == :resting and tracker.baseline(channel) is not none
   require samples.size <= tracker.timing.stuck_timeout
   claim if succeeds { result }
@@ -90,7 +90,7 @@ fn keeps_a_load(edit tracker: Tracker, channel: Size, samples: [List<Int>]) -> P
   spec var is_loaded = true
   spec var was_logged = false
   spec var had_lender = false
-  for done, readings in samples {
+  for done, Step { markings, readings } in samples {
     invariant if is_loaded {
       not was_logged
         and tracker.channels[channel] is some(state)
@@ -98,6 +98,7 @@ fn keeps_a_load(edit tracker: Tracker, channel: Size, samples: [List<Int>]) -> P
         and (had_lender or state.zero == start.channels[channel]?.zero)
     }
 
+    apply_all(edit tracker, markings)
     spec before = tracker
     traced = update_pool(edit tracker, channel, readings)
     spec least = if done < debounce { sensor.threshold } else { sensor.release + 1 }

@@ -3,13 +3,13 @@
 part of baseline
 
 // Take a tracker whose channels have all just been zeroed, as they have after its first sample.
-// Each later sample comes with how far they've drifted since, and any of them may be loaded at any
-// time. Until the next re-zeroing or fresh empty level, a channel moves exactly as it would with no
-// load, except that it's frozen while it isn't at rest and no neighbor lends.
+// Each later sample comes with how far they've drifted since, and any of them may be loaded or
+// marked at any time. Until the next re-zeroing or fresh empty level, a channel moves exactly as it
+// would with no load, except that it's frozen while it isn't at rest and no neighbor lends.
 fn borrows_the_true_drift(
   edit tracker: Tracker,
   channel: Size,
-  samples: [(List<Int>, Int)],
+  samples: [(Step, Int)],
 ) -> ProofOnly<Bool> {
   require channel < tracker.sensors.size
   proved require tracker.is_just_zeroed()
@@ -18,9 +18,10 @@ fn borrows_the_true_drift(
   start = copy tracker
   spec var drifted_alike = true
   spec var was_exact = true
-  for (readings, drift) in samples {
+  for (Step { markings, readings }, drift) in samples {
     invariant if drifted_alike { was_exact and shadows_keep_pace(start, tracker, channel) }
 
+    apply_all(edit tracker, markings)
     spec before = tracker
     reported = update_alike(edit tracker, start, channel, readings, drift)
     spec drifted_alike = drifted_alike

@@ -13,7 +13,7 @@ fn keeps_up_with_drift(
   edit tracker: Tracker,
   channel: Size,
   band: MovingBand,
-  samples: [(List<Int>, Parts)],
+  samples: [(Step, Parts)],
 ) -> ProofOnly<Bool> {
   require tracker.activity(channel) == :resting and tracker.baseline(channel) is not none
   require band.speed <= parts_per_sample(tracker.timing.drift_limit)
@@ -27,7 +27,7 @@ fn keeps_up_with_drift(
   spec var low: Int = Int(band.start)
   spec var stayed_in_band = true
   spec var was_logged = false
-  for done, (readings, drift) in samples {
+  for done, (Step { markings, readings }, drift) in samples {
     invariant tracker.baseline(channel) is not none
     invariant if stayed_in_band {
       tracker.activity(channel) == :resting
@@ -35,6 +35,7 @@ fn keeps_up_with_drift(
         and tracker.lag(channel, low, band.width) <= max(first_lag - done * gain, 0)
     }
 
+    apply_all(edit tracker, markings)
     spec low += drift
     spec raw = readings.get(channel) else 0
     spec stayed_in_band = stayed_in_band

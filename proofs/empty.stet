@@ -11,7 +11,7 @@ fn lends_while_empty(
   channel: Size,
   at: Size,
   band: MovingBand,
-  samples: [(List<Int>, Parts)],
+  samples: [(Step, Parts)],
 ) -> ProofOnly<Bool> {
   require channel < tracker.sensors.size
   require band.speed <= parts_per_sample(tracker.timing.drift_limit)
@@ -24,7 +24,7 @@ fn lends_while_empty(
   spec var low: Int = Int(band.start)
   spec var stayed_empty = true
   spec var lent_all = true
-  for (readings, drift) in samples {
+  for (Step { markings, readings }, drift) in samples {
     invariant at < tracker.pool_of(channel).shadows.size and tracker.neighbor(channel, at) == other
     invariant if stayed_empty {
       lent_all
@@ -33,6 +33,7 @@ fn lends_while_empty(
           == tracker.position(other)
     }
 
+    apply_all(edit tracker, markings)
     spec before = tracker
     spec shadow = before.pool_of(channel).shadows[at]
     spec low += drift

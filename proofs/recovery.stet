@@ -6,7 +6,7 @@ part of baseline
 // band that's within its `noise`, and narrower than the gap from its release level to its
 // threshold, then after `recovery_time` samples or any more, it's resting and its baseline is in
 // that band.
-fn recovers(edit tracker: Tracker, channel: Size, band: Band, samples: [List<Int>]) {
+fn recovers(edit tracker: Tracker, channel: Size, band: Band, samples: [Step]) {
   require channel < tracker.sensors.size
   proved require can_recover(band, tracker.sensors[channel], tracker.timing)
   proved require every other in 0..tracker.sensors.size {
@@ -14,6 +14,7 @@ fn recovers(edit tracker: Tracker, channel: Size, band: Band, samples: [List<Int
   }
 
   proved require not tracker.is_in_use(channel)
+  proved require every step in samples { leave_alone(step.markings, channel) }
   proved require stays_in(band, channel, samples)
   proved require samples.size >= recovery_time(band, tracker.sensors[channel], tracker.timing)
   claim if succeeds {
@@ -31,7 +32,7 @@ fn recovers(edit tracker: Tracker, channel: Size, band: Band, samples: [List<Int
     }
   }
 
-  for done, readings in samples {
+  for done, Step { markings, readings } in samples {
     invariant not tracker.is_in_use(channel)
     invariant if tracker.channels[channel] is some(state) {
       time_left(state, band, sensor, timing) <= max(allowed - done, 0)
@@ -39,6 +40,7 @@ fn recovers(edit tracker: Tracker, channel: Size, band: Band, samples: [List<Int
       done == 0
     }
 
+    apply_all(edit tracker, markings)
     update_alone(edit tracker, channel, band, readings)
   }
 

@@ -5,9 +5,9 @@ part of baseline
 // The range that the readings of a sensor stay in, while it's left alone.
 data Band { low: Reading, high: Reading } where low <= high
 
-spec fn stays_in(band: Band, channel: Int, samples: [List<Int>]) -> Bool {
-  every readings in samples {
-    readings.get(channel) is some(raw) and band.low <= raw <= band.high
+spec fn stays_in(band: Band, channel: Int, samples: [Step]) -> Bool {
+  every step in samples {
+    step.readings.get(channel) is some(raw) and band.low <= raw <= band.high
   }
 }
 
@@ -17,7 +17,7 @@ fn settles_in_time(
   edit tracker: Tracker,
   channel: Size,
   band: Band,
-  samples: [List<Int>],
+  samples: [Step],
 ) -> ProofOnly<Bool> {
   require channel < tracker.sensors.size and band.high - band.low <= tracker.sensors[channel].noise
   proved require stays_in(band, channel, samples)
@@ -25,7 +25,7 @@ fn settles_in_time(
 
   spec timing = tracker.timing
   spec var stayed_in_doubt = true
-  for done, readings in samples {
+  for done, Step { markings, readings } in samples {
     invariant if stayed_in_doubt {
       if tracker.channels[channel] is some(state) {
         done + time_to_settle(state, band, timing) <= 2 * longest_run(timing)
@@ -34,6 +34,7 @@ fn settles_in_time(
       }
     }
 
+    apply_all(edit tracker, markings)
     spec before = tracker
     traced = traced_update(edit tracker, readings)
     spec is_in_doubt = before.activity(channel) == tracker.activity(channel) == :stuck

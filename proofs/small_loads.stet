@@ -9,7 +9,7 @@ part of baseline
 fn ignores_loads_next_door(
   edit tracker: Tracker,
   channel: Size,
-  samples: [List<Int>],
+  samples: [Step],
 ) -> ProofOnly<Bool> {
   require channel < tracker.sensors.size
   proved require tracker.is_just_zeroed()
@@ -18,9 +18,10 @@ fn ignores_loads_next_door(
   start = copy tracker
   spec var usage = Usage { samples: [] }
   spec var were_plain = true
-  for readings in samples {
+  for Step { markings, readings } in samples {
     invariant if were_plain { is_unmoved(start, tracker, channel, usage) }
 
+    apply_all(edit tracker, markings)
     spec before = tracker
     reported = update_next_door(edit tracker, start, channel, readings, proof_only(usage))
     spec were_plain = were_plain
