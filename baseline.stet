@@ -19,6 +19,7 @@ part proofs/settling
 part proofs/recovery
 part proofs/drifting
 part proofs/empty
+part proofs/in_use
 
 import ./core/activity { Detector }
 import ./core/borrowing { Pools, neighbors_exist }

@@ -76,8 +76,17 @@ fn update_both(
 ) -> ProofOnly<Bool> {
   proved require channel < first.sensors.size
   claim first.sensors == (old first).sensors
+  claim if succeeds { first.baseline(channel) is not none }
   claim if succeeds and result and are_in_step(old first, old second, channel) {
     are_in_step(first, second, channel)
+  }
+
+  // A channel in use is always held, once it has a baseline.
+  claim if succeeds
+      and (old first).is_in_use(channel)
+      and (old first).baseline(channel) is not none
+      and are_in_step(old first, old second, channel) {
+    result
   }
 
   spec first_before = first
