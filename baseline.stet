@@ -280,6 +280,9 @@ pub fn Tracker.rezero(edit self, channel: Int, baseline: Reading) -> Tare fails 
     other == channel or @channels[other] == (old @channels)[other]
   }
 
+  // It moves no empty level itself, and leaves the next sample to start them afresh.
+  claim @pools == old @pools and if succeeds { @is_fresh(channel) }
+
   before = @activity(channel) else fail NoSuchChannel { channel }
   tare = Tare {
     rezeroing: Rezeroing { channel, from: @baseline(channel), to: baseline, reason: :requested },

@@ -5,7 +5,8 @@ part of baseline
 
 // Take a tracker whose channels have all just been zeroed, and that has no drift or noise. Loads
 // beyond the margin may come and go on any of a channel's neighbors, any number of times, if each
-// goes within the timeout. The channel's baseline never moves, so its own load reads true.
+// goes within the timeout. One that's in use may read anything, for any time. The channel's
+// baseline never moves, so its own load reads true.
 fn ignores_loads_next_door(
   edit tracker: Tracker,
   channel: Size,
@@ -33,7 +34,7 @@ fn ignores_loads_next_door(
   proof_only(if were_plain { tracker.baseline(channel) == start.baseline(channel) })
 }
 
-// How many samples it has been since each channel was empty and at rest.
+// How many samples it has been since each channel was empty and at rest, or was in use.
 spec data Usage { samples: [Int] }
 
 spec fn Usage.at(self, channel: Int) -> Int { @samples.get(channel) else 0 }
@@ -41,13 +42,18 @@ spec fn Usage.at(self, channel: Int) -> Int { @samples.get(channel) else 0 }
 spec fn Usage.after(self, start: Tracker, now: Tracker, readings: [Int]) -> Usage {
   claim result.samples.size == readings.size
   claim every channel, raw in readings {
-    result.at(channel) == if is_unused(start, now, channel, raw) { 0 } else { @at(channel) + 1 }
+    result.at(channel)
+      == if restarts_timeout(start, now, channel, raw) { 0 } else { @at(channel) + 1 }
   }
 
   raw = readings.last() else return Usage { samples: [] }
   channel = readings.size - 1
-  used_for = if is_unused(start, now, channel, raw) { 0 } else { @at(channel) + 1 }
+  used_for = if restarts_timeout(start, now, channel, raw) { 0 } else { @at(channel) + 1 }
   Usage { samples: @after(start, now, readings[..channel]).samples + [used_for] }
+}
+
+spec fn restarts_timeout(start: Tracker, now: Tracker, channel: Int, raw: Int) -> Bool {
+  is_unused(start, now, channel, raw) or now.is_in_use(channel)
 }
 
 spec fn is_unused(start: Tracker, now: Tracker, channel: Int, raw: Int) -> Bool {
