@@ -1,7 +1,8 @@
 # baseline
 Keeps the zero points of drifting sensors, such as scales, touch pads and occupancy sensors, up to
 date. It follows each channel's baseline while that channel is at rest, borrows the drift of resting
-neighbors while it's active, and re-zeroes one that's stuck or that started wrong.
+neighbors while it's active or you say that it's in use, and re-zeroes one that's stuck or that
+started wrong.
 
 Add it to a Stet project with `stet add PATH/TO/THIS/FOLDER sensors/baseline`, and then:
 
@@ -31,9 +32,11 @@ demo/main.stet is a longer example, with a wrong start and a stuck scale.
 | Call | What it does |
 |-|-|
 | `Tracker.new(sensors, timing)` | Makes a channel for each sensor, numbered from 0. Fails if a listed neighbor doesn't exist. |
-| `update(readings)` | Takes one sample: a reading for each channel, within ±(2^62 − 1) so that differences fit in an Int. Returns its `measurements`, `changes` of activity and `rezeroings`. The tracker keeps no history, so save the log entries that you want. |
+| `update(readings)` | Takes one sample: a reading for each channel, within ±(2^62 − 1) so that differences fit in an Int. Returns its `measurements`, `changes` of activity, `rezeroings` and the channels whose marks `ran_out`. The tracker keeps no history, so save the log entries that you want. |
 | `rezero(channel, baseline)` | Tares a channel, or restores a saved baseline before the first sample. Returns the log entry, and any change of activity. |
-| `baseline(channel)`, `activity(channel)` | Return a channel's current state. |
+| `mark(channel)`, `mark(channel, samples)` | Says that a channel is in use, until it's freed or for that many samples. It replaces any earlier mark. |
+| `free(channel)` | Ends a channel's mark, if it has one. |
+| `baseline(channel)`, `activity(channel)`, `is_marked(channel)` | Return a channel's current state, or none if there's no such channel. |
 
 ## Settings
 Distances are in counts of the raw reading. Times are in samples, so call `update` at a steady rate.
@@ -48,8 +51,8 @@ Distances are in counts of the raw reading. Times are in samples, so call `updat
 
 | `Timing`, for all channels | |
 |-|-|
-| `drift_limit` | How fast a baseline may move. Set it a little above your fastest real drift, since a signal that builds up more slowly than this, or stays below the threshold, is taken for drift. |
-| `stuck_timeout` | How long a channel can be active, or be held back for a small load. Set it above your longest real activity. |
+| `drift_limit` | How fast a baseline may move. Set it a little above your fastest real drift, since a signal that builds up more slowly than this, or stays below the threshold, is taken for drift unless its channel is marked. |
+| `stuck_timeout` | How long a channel can be active, or be held back for a small load. Set it above your longest real activity that isn't marked. |
 | `settle` | How long readings must hold steady to become a new baseline. Set it above your longest glitch. |
 | `debounce` | How many readings in a row it takes to become active, or to rest again. The default is 1. |
 
@@ -60,6 +63,48 @@ Distances are in counts of the raw reading. Times are in samples, so call `updat
 | `:stuck` | It was active past the timeout, and its readings then held steady. While they keep moving, it's reported as stuck and isn't re-zeroed. |
 | `:wrong_side` | Its readings held steady at least a threshold away, against its direction, as when a finger that was there at the start is lifted. After a stuck timeout there, they needn't be steady. An `:either` sensor has no wrong side, and recovers as `:stuck`. |
 | `:requested` | You called `rezero`. |
+
+## Saying that a channel is in use
+Readings can't show a slow fill, stock that lies still, or what's dispensed from a tared hopper. So
+mark the channel while you're measuring. With no mark, this hopper would read 0:
+
+```stet
+import sensors/baseline { DriftLimit, Sensor, Timing, Tracker }
+
+fn main() {
+  hopper = Sensor { direction: :up, threshold: 50, release: 20, noise: 6 }
+  drift_limit = DriftLimit { counts: 1, per_samples: 5 }
+  timing = Timing { drift_limit, stuck_timeout: 100, settle: 20 }
+  var tracker = Tracker.new([hopper, hopper], timing)
+  _ = tracker.update([0, 0])
+
+  tracker.mark(0)
+  for sample in 1..=5000 {
+    drift = sample / 100
+    filled = sample / 10
+    _ = tracker.update([drift + filled, drift])
+  }
+
+  for _ in 0..20 { _ = tracker.update([550, 50]) }
+  Console.print("{tracker.update([550, 50]).measurements[0].corrected}")  // 500
+  tracker.free(0)
+}
+```
+
+**A wrong zero point lasts as long as the mark.** Nothing corrects it unless you call `rezero`, so
+free the channel when you're done, or give the mark a number of samples.
+
+- `mark` and `free` take effect from the next sample, and fail if there's no such channel. A refused
+  sample uses up none of a mark, and a tare leaves it as it was.
+- Each measurement has `is_in_use`. A report's `ran_out` lists the marks whose last counted sample
+  this was, in the order of the channels.
+- A channel in use is never at rest, even if it's reported as resting. Like an active one, it borrows
+  drift, is frozen if nobody lends, and lends nothing.
+- It becomes active and rests again as usual, but is never stuck. One that was stuck is judged as an
+  active one. `update` doesn't re-zero it, except to take its first reading.
+- When the mark ends, the channel keeps its baseline and activity, and its timeouts and settling
+  start afresh. So a load that's still on gets a whole timeout, and one below the threshold is
+  followed as drift.
 
 ## Small loads next door
 A load below the threshold leaves its channel resting, and that channel's own baseline follows it.
@@ -75,12 +120,13 @@ But to those who borrow from it, a neighbor with a small load is like an active 
   that's both directions. Otherwise it *lends*.
 - One that's held back doesn't count in the average, and if nobody lends, the borrower is frozen.
   Drift that was missed meanwhile is put right once it lends again.
-- If it's held back after a whole `stuck_timeout` of samples in a row in which it couldn't lend, its
-  empty level starts afresh from its own zero point, and that sample is judged from there. The gap is
-  never lent, and nothing is logged.
+- If it's held back after a whole `stuck_timeout` of samples in a row in which it couldn't lend and
+  wasn't in use, its empty level starts afresh from its own zero point, and that sample is judged from
+  there. The gap is never lent, and nothing is logged.
 
 Readings can't always tell a load from drift, so there are limits:
-- A signal that builds up slowly, or in steps within the margin, is still lent.
+- A signal that builds up slowly, or in steps within the margin, is still lent, unless its channel
+  is in use.
 - Once a disturbance has been lent, its sudden end can look like a small load, and then its error
   stays. An example is a long dip against the sensor's direction.
 - Real drift can be held back too, if it outruns the limit or went unseen while nobody lent.
@@ -89,9 +135,9 @@ Readings can't always tell a load from drift, so there are limits:
 - Drift that a borrower missed is still lent later, even if it has been tared away meanwhile.
 
 ## Recovering from a wrong start
-A sensor that's left alone ends up resting, and reading zero to within its noise, if its settings
-suit it. Its *spread* is how far apart its readings get in `settle + debounce` samples, by noise and
-drift together.
+A sensor that's left alone and isn't marked ends up resting, and reading zero to within its noise, if
+its settings suit it. Its *spread* is how far apart its readings get in `settle + debounce` samples,
+by noise and drift together.
 - The drift limit has to be above 0, and above the sensor's drift.
 - The spread has to be at most `noise`. Otherwise an error that looks like a load, as any large one
   does on an `:either` sensor, can leave the channel stuck until you call `rezero`.
@@ -109,11 +155,12 @@ readings fall on both sides of it, noise that repeats, such as mains hum, can ho
 random noise on top may not free it.
 
 ## What's proved
-These hold for all settings and readings, unless they give conditions. The claims are in
+These hold for all settings, readings and marks, unless they give conditions. The claims are in
 baseline.stet, proved.stet and proofs/, and their terms are in terms.stet.
 
-A channel is *at rest* in a sample if it was resting, and its reading is less than a threshold from
-its baseline. Its *zero point* is its baseline, plus any drift that hasn't yet made a whole count.
+A channel is *at rest* in a sample if it was resting, isn't in use, and its reading is less than a
+threshold from its baseline. Its *zero point* is its baseline, plus any drift that hasn't yet made a
+whole count.
 
 **Reports**
 - A corrected value is exactly the raw reading minus the reported baseline.
@@ -128,13 +175,24 @@ its baseline. Its *zero point* is its baseline, plus any drift that hasn't yet m
 
 **Activity**
 - Between re-zeroings, a channel becomes active, gets stuck and rests again exactly when its
-  threshold, release level, debounce and timeout say.
+  threshold, release level, debounce, timeout and marks say.
 - A load that reaches the threshold for `debounce` samples, and then stays above the release level,
   is reported as active and isn't re-zeroed for a whole timeout. If no neighbor lends, the
   baseline doesn't move, from the load's first reading on. If one does, the load is measured from a
   baseline that borrows its drift, and so can fall to the release level without having changed.
 - While a channel is active, stuck, on the wrong side or being debounced, its baseline is the same
   whatever its own readings are, until it's re-zeroed. `update` never re-zeroes an active one.
+
+**Marks**
+- `mark` and `free` accept just the channels that exist, and change nothing but that channel's mark.
+- A mark for n samples covers exactly n, unless it's freed or replaced, and only the last of them
+  lists it as run out. One with no number stays until then, and is never listed. Each measurement
+  says whether its channel was in use.
+- While a channel that has a baseline is in use, every baseline is the same whatever that channel
+  reads. It's never stuck, and `update` never re-zeroes it.
+- After a sample in use, a channel isn't stuck for a whole timeout, and `update` doesn't re-zero it
+  until it has had `settle` more readings. That the timeout on the wrong side starts afresh is only
+  tested.
 
 **Drift**
 - Over any run of samples in which a channel isn't in the log, all of its baseline's moves, up and
@@ -150,20 +208,21 @@ its baseline. Its *zero point* is its baseline, plus any drift that hasn't yet m
   take, except at the ends of the range of readings. That it's their average is only tested.
 - With no drift or noise, loads beyond the margin never move the baseline of an empty or loaded
   channel next door, however often they come. Each has to go within a timeout of when its sensor was
-  last empty and at rest. That's from the first sample on, for as long as the channel isn't at rest
-  with a load of its own, and each re-zeroing only gives another channel its true baseline back.
+  last empty and at rest, or in use. While it's in use, it may read anything. That's from the first
+  sample on, for as long as the channel isn't at rest with a load of its own, and each re-zeroing
+  only gives another channel its true baseline back.
 - A neighbor that has been at rest since it was zeroed, with drift within the limit and noise within
   `noise`, is never held back. It lends just what its own zero point moves.
 - If noiseless sensors all drift alike, a loaded channel moves exactly as it would with no load,
   whenever a neighbor lends. That's for any lists of neighbors, and any loads that reach the
-  threshold or are held back next door. It holds from the first sample until any channel is next
-  re-zeroed, or a timeout starts an empty level afresh. With `:everyone`, it also ends if the channel
-  is at rest but is held back, and nobody lends.
+  threshold, are on a channel in use or are held back next door. It holds from the first sample until
+  any channel is next re-zeroed, or a timeout starts an empty level afresh. With `:everyone`, it also
+  ends if the channel is at rest but is held back, and nobody lends.
 - If all channels borrow from `:everyone`, and none has been held back before, a borrowed move goes
   the way that a lender's own zero point did, and no further. It lies between the least and the
   greatest of theirs, except at the ends of the range of readings.
 
-**Recovery**
+**Recovery**, for a channel that isn't in use
 - A sensor with no drift and no neighbors, whose settings suit it, recovers from any state in the
   time above, and stays recovered, whatever pattern its noise has. Its spread here is that of all
   its readings.
@@ -177,8 +236,8 @@ its baseline. Its *zero point* is its baseline, plus any drift that hasn't yet m
 ## What's only tested
 - Examples and a slow model check the exact sample at which a channel is re-zeroed, which baseline it
   then gets, and that borrowed drift is the neighbors' average. The model is compared with every
-  report from the first sample on, with restored baselines and tares, and with readings and settings
-  up to the ends of their ranges.
+  report from the first sample on, with restored baselines, tares and marks, and with readings and
+  settings up to the ends of their ranges.
 - Random runs check that a load has its true weight again, exactly, once its neighbors are left
   alone after any noise within the margin, and any loads that didn't re-zero them.
 - Random runs check that loads which come and go next door don't move a loaded channel's baseline,
@@ -187,6 +246,6 @@ its baseline. Its *zero point* is its baseline, plus any drift that hasn't yet m
   neighbors. Time spent with readings on both sides of the threshold isn't counted, and is only
   bounded loosely, for random noise. Examples show each condition and the exception.
 
-The ranges of the settings, and of the baseline given to `rezero`, are checked at run time where
-you pass them, and a value outside its range panics there. Times have to be at least 1, `noise` and
-the drift limit's `counts` at least 0, and both terms of the limit at most 2^45.
+The ranges of the settings, of a mark's length and of the baseline given to `rezero` are checked at
+run time where you pass them, and a value outside its range panics there. Times have to be at least
+1, `noise` and the drift limit's `counts` at least 0, and both terms of the limit at most 2^45.
