@@ -161,8 +161,4 @@ fn freezes_when_alone(edit tracker: Tracker, channel: Size, readings: [Int]) {
   } by {
     prove offers[channel].rest is none and tracker.pool_of(channel).drift != 0
   }
-
-  proof {
-    if channel < before.sensors.size { shadows_are_neighbors(before, channel) }
-  }
 }

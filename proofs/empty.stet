@@ -92,9 +92,6 @@ fn update_lender(edit tracker: Tracker, channel: Size, at: Size, readings: [Int]
   }
 
   traced = update_pool(edit tracker, channel, readings)
-  spec shadow = before.pool_of(channel).shadows[at]
-  spec next = tracker.pool_of(channel)
-  prove before.shadow_leads_to(channel, shadow, next.shadows[at], readings, next.drift)
   prove if before.lends(other, readings) {
     before.step(before.position(other), other, readings[other]) == move_of(before, tracker, other)
   } by {

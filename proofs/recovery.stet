@@ -33,7 +33,6 @@ fn recovers(edit tracker: Tracker, channel: Size, band: Band, samples: [Step]) {
   }
 
   for done, Step { markings, readings } in samples {
-    invariant not tracker.is_in_use(channel)
     invariant if tracker.channels[channel] is some(state) {
       time_left(state, band, sensor, timing) <= max(allowed - done, 0)
     } else {

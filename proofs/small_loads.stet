@@ -125,11 +125,6 @@ fn update_next_door(
     judges_in_counts(start, before, shadow.channel, readings[shadow.channel])
   }
 
-  prove if is_kept {
-    not is_logged(reported, channel) and tracker.position(channel) == start.position(channel)
-  }
-
-  prove if is_kept { tracker.baseline(channel) == start.baseline(channel) }
   prove every at, shadow in shadows {
     if is_kept {
       next.shadows[at].channel == shadow.channel
@@ -138,14 +133,8 @@ fn update_next_door(
     }
   } by {
     judges_in_counts(start, before, shadow.channel, readings[shadow.channel])
-    prove next.shadows[at].zero == start.position(shadow.channel)
-    prove next.shadows[at].idle_for <= next_usage.at(shadow.channel)
     prove if tracker.is_fresh(shadow.channel) {
       tracker.baseline(shadow.channel) == start.baseline(shadow.channel)
-    }
-
-    prove if tracker.is_fresh(shadow.channel) {
-      tracker.position(shadow.channel) == start.position(shadow.channel)
     }
   }
 
