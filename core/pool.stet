@@ -26,9 +26,9 @@ fn Rest.is_held_back(self, empty_level: Position) -> Bool {
 // A sample in use starts that count afresh.
 pub data Shadow { channel: Size, zero: Position, idle_for: Elapsed = 0 }
 
-// A shadow starts again from the real zero point when its channel is re-zeroed. It does when its
-// borrower is too, unless the channel was at rest, and so may have been following a small load. So
-// does one that's held back after a whole timeout, or a load that stayed would stop it for good.
+// A shadow starts again from the real zero point when its channel is re-zeroed, and when its
+// borrower is, unless the channel was at rest and so may have been following a small load. It also
+// does if it's held back after a whole timeout, or a load that stayed would stop it for good.
 pub fn Shadow.start(self, offer: Offer, borrower: Offer?, timing: Timing) -> Shadow {
   if offer.is_fresh or ((borrower?.is_fresh else false) and not offer.was_at_rest) {
     return Shadow { channel: @channel, zero: offer.zero }

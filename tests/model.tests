@@ -15,7 +15,7 @@ data ModelChannel {
   activity: Activity = :resting,
   // Every signal since the channel last came to rest or left it.
   signals: List<Int> = [],
-  // Whether it was in use in each sample, from the one in which it did so.
+  // Whether it was in use in each sample, from the one in which it last came to rest or left it.
   uses: List<Bool> = [],
   // The readings in a row that have put the baseline in doubt, split into steady runs.
   runs: List<List<Int>> = [],
