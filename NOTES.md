@@ -1,11 +1,9 @@
 # Notes
 
 ## Open questions
-- **Is it right that rule 9 leaves out a neighbor that has been in use?** If an empty channel drifts
-  past its margin while it's marked and nobody lends, it's held back once the mark ends. Its readings
-  are just those of a slow fill next door, which has to be held back. So I take a mark as your word
-  that the channel wasn't empty. After the timeout, up to a margin of that drift is lent, and the rest
-  stays in a load next door. tests/in_use.tests has an example.
+- **Should a drift ratio on a sensor that borrows from `:everyone` be refused?** I read "as it always
+  is with `:everyone`" to mean that it has no effect there. So if you give a ratio and forget the
+  list, nothing tells you. Refusing it would add a check to every program that sets `neighbors`.
 
 ## Rules that must always hold
 1. A corrected value is exactly the raw reading minus the baseline that's reported with it.
@@ -14,11 +12,11 @@
 3. Outside a logged re-zeroing, a baseline moves no faster than the drift limit. Over any run of
    samples, its moves add up to no more than the limit allows for that run, rounded up to a count.
 4. I'm told of every change of activity and every re-zeroing, and of none that didn't happen.
-5. A channel that's active or in use drifts only as the neighbors that lend do, and is frozen if none
-   lends. A neighbor lends while it's at rest and isn't held back. Drift is never counted twice, and a
-   disturbance that has passed leaves no error in a load that stayed active. Both need there to have
-   been no re-zeroing meanwhile. The second also needs the neighbor not to be held back once it's
-   empty, and no timeout to have started its empty level afresh.
+5. A channel that's active or in use drifts only as the neighbors that lend do, at its drift ratio,
+   and is frozen if none lends. A neighbor lends while it's at rest and isn't held back. Drift is never
+   counted twice, and a disturbance that has passed leaves no error in a load that stayed active. Both
+   need there to have been no re-zeroing meanwhile. The second also needs the neighbor not to be held
+   back once it's empty, and no timeout to have started its empty level afresh.
 6. A wrong start doesn't last: a sensor that's left alone ends up resting, and reading zero to
    within its noise. That needs a drift limit above its drift, and readings that spread no wider than
    `noise`, and less than `threshold - release`. README.md has the details, and how long it takes.
@@ -30,11 +28,15 @@
    it comes. That needs no re-zeroing to start its empty level afresh while its zero point is off.
 9. A neighbor that has always been empty, with drift within the limit and noise within `noise`, is
    never held back. A wrong baseline that's given to `rezero` can look like a small load, though. One
-   that has been in use doesn't count as always empty.
+   that has been in use doesn't count as always empty: if it drifts past its margin while it's marked
+   and nobody lends, it's held back once the mark ends, as a slow fill would be.
 10. While a channel that has a baseline is in use, its readings move no baseline, its own or
     another's, and only I can re-zero it. It's never at rest, and never stuck.
 11. A mark for n samples covers exactly n, unless I free or replace it, and I'm told once when it runs
     out. A mark that covers no sample changes nothing. Rules 1, 3 and 4 hold, marked or not.
+12. If a noiseless sensor drifts at just its ratio to neighbors that lend throughout, its load has its
+    true weight, to within a count, once the readings have been still for long enough.
+13. A ratio of n for n gives just the same answers as no ratio.
 
 ## Other rules
 - Time is counted in samples, and the caller is expected to sample at a steady rate.
@@ -55,10 +57,18 @@
   down. Every re-zeroing leaves the channel resting.
 - If readings on the wrong side never held steady, the baseline stops short of halfway where one of
   them would otherwise show a load of more than both `noise` and `release`.
-- A channel borrows the average drift of the neighbors that lend. It also borrows, and doesn't lend,
-  while it's stuck, being debounced or on the wrong side. A neighbor's re-zeroing is never borrowed.
+- A channel with a ratio of n for d borrows n/d of the average drift of the neighbors that lend. It
+  also borrows, and doesn't lend, while it's stuck, being debounced or on the wrong side. A neighbor's
+  re-zeroing is never borrowed.
 - What's borrowed is the drift of a neighbor's readings, and not the moves of its baseline. A neighbor
-  that doesn't lend is taken to drift as the borrower does, and that's put right once it lends again.
+  that doesn't lend is taken to drift d/n as far as the borrower, and that's put right once it lends
+  again. Its empty level and margin stay in its own counts.
+- Rule 3 outranks a ratio. What the limit doesn't let a borrower take at once is owed to it, and is
+  taken in later samples in which a neighbor lends. The borrower's re-zeroing cancels it. Drift that's
+  owed already counts in how far a neighbor that doesn't lend is taken to have drifted.
+- At rest, a borrower with a ratio stays owed only as much as both its lenders' drift and its own
+  reading bear out. One that drifts less than its neighbors can get ahead of their empty levels there,
+  and then waits for them, so that it doesn't take the same drift again.
 - A borrower's re-zeroing, for any reason, leaves alone the empty level and timeout of each listed
   neighbor that was at rest in the latest sample, whether it lent or was held back. It starts the
   others afresh, including one that was in use.
