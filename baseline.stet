@@ -27,6 +27,7 @@ import ./core/channel { Channel, Outcome, rezeroed }
 import ./core/drift { Parts, Zero, parts_per_count, parts_per_sample, parts_spent }
 import ./core/mark { Mark }
 import ./core/pool { Offer, Pool, Shadow }
+import ./core/ratio
 import ./core/report
 import ./core/settings
 import ./core/units { max_reading }
@@ -35,6 +36,7 @@ pub type Reading = units.Reading
 pub type Samples = units.Samples
 pub type Direction = settings.Direction
 pub type Neighbors = settings.Neighbors
+pub type DriftRatio = ratio.DriftRatio
 pub type Sensor = settings.Sensor
 pub type DriftLimit = drift.DriftLimit
 pub type Timing = settings.Timing

@@ -2,6 +2,7 @@
 
 import ./drift { Parts }
 import ./pool { Offer, Pool }
+import ./ratio { ledger_for }
 import ./settings { Sensor, Timing }
 
 // A channel that lists its neighbors has a pool of its own. Those that borrow from everyone share
@@ -15,7 +16,7 @@ pub fn Pools.new(sensors: [Sensor]) -> Pools {
   Pools {
     overall: Pool(List.filled_by(sensors.size, channel => channel)),
     listed: sensors.map(sensor => if sensor.neighbors is :only(listed) {
-      some(Pool(listed))
+      some(Pool(listed, ledger_for(sensor.drift_ratio)))
     } else {
       none
     }),

@@ -8,6 +8,7 @@
 // caught up.
 
 import ./drift { Parts, Position, in_parts, limited }
+import ./ratio { Assumed, Ledger }
 import ./settings { Direction, Timing }
 import ./units { Elapsed, count_up, max_reading }
 
@@ -46,28 +47,35 @@ pub fn Shadow.step(self, offer: Offer, borrower: Offer?, timing: Timing) -> Part
   if rest.is_held_back(zero) { none } else { limited(rest.reading - zero, timing.drift_limit) }
 }
 
-pub fn Shadow.after(self, offer: Offer, borrower: Offer?, drift: Parts, timing: Timing) -> Shadow {
+pub fn Shadow.after(
+  self,
+  offer: Offer,
+  borrower: Offer?,
+  assumed: Assumed,
+  timing: Timing,
+) -> Shadow {
   start = @start(offer, borrower, timing)
   step = @step(offer, borrower, timing)
   furthest = in_parts(max_reading, timing.drift_limit)
   is_idle = step is none and not offer.is_in_use
   Shadow {
     channel: @channel,
-    zero: max(-furthest, min(start.zero + (step else drift), furthest)),
+    zero: max(-furthest, min(start.zero + (step else assumed), furthest)),
     idle_for: if is_idle { count_up(start.idle_for, timing.stuck_timeout) } else { 0 },
   }
 }
 
 // `drift` is the borrower's drift in the latest sample. `remainder` is what rounding has left out
-// of the averages so far, and goes into the next one.
-pub data Pool { shadows: List<Shadow>, drift: Parts = 0, remainder: Size = 0 }
+// of the averages so far, and goes into the next one. It has a ledger if the borrower has a drift
+// ratio.
+pub data Pool { shadows: List<Shadow>, drift: Parts = 0, remainder: Size = 0, ledger: Ledger? }
 
 // Every channel is re-zeroed before it's first at rest, and that starts its shadows.
-pub fn Pool.new(channels: [Int]) -> Pool {
+pub fn Pool.new(channels: [Int], ledger: Ledger? = none) -> Pool {
   proved require every channel in channels { Size.of(channel) is not none }
   claim result.has_channels(channels)
 
-  Pool { shadows: channels.map(channel => Shadow { channel, zero: 0 }) }
+  Pool { shadows: channels.map(channel => Shadow { channel, zero: 0 }), ledger }
 }
 
 // `borrower` is none for the pool of all the channels, which has no one borrower.
@@ -75,7 +83,7 @@ pub fn Pool.after(self, offers: [Offer], borrower: Offer?, timing: Timing) -> Po
   proved require every shadow in @shadows { shadow.channel < offers.size }
   claim @leads_to(result, offers, borrower, timing)
 
-  (drift, remainder) = if borrower?.rest is some(rest) {
+  (mean, remainder) = if borrower?.rest is some(rest) and @ledger is none {
     (rest.drift, @remainder)
   } else {
     mean_drift(
@@ -84,11 +92,36 @@ pub fn Pool.after(self, offers: [Offer], borrower: Offer?, timing: Timing) -> Po
     )
   }
 
+  ledger = @next_ledger(mean, offers, borrower, timing)
+  assumed = ledger?.assumed else mean
   Pool {
-    shadows: @shadows.map(shadow => shadow.after(offers[shadow.channel], borrower, drift, timing)),
-    drift,
+    shadows: @shadows.map(
+      shadow => shadow.after(offers[shadow.channel], borrower, assumed, timing)
+    ),
+    drift: ledger?.drift else mean,
     remainder,
+    ledger,
   }
+}
+
+// `mean` is the lenders' average step.
+fn Pool.next_ledger(
+  self,
+  mean: Parts,
+  offers: [Offer],
+  borrower: Offer?,
+  timing: Timing,
+) -> Ledger? {
+  proved require every shadow in @shadows { shadow.channel < offers.size }
+
+  last = try @ledger
+  own = try borrower
+
+  // A re-zeroing has already made up whatever was owed.
+  ledger = if own.is_fresh { Ledger { ..last, owed: 0 } } else { last }
+  if own.rest is some(rest) { return ledger.after_resting(rest.drift) }
+  has_lender = @shadows.any(shadow => shadow.step(offers[shadow.channel], own, timing) is not none)
+  ledger.after_borrowing(if has_lender { mean } else { none }, timing.drift_limit)
 }
 
 // The average of the drifts that are known, and the new remainder. A median wouldn't do: sensors

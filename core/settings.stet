@@ -2,6 +2,7 @@
 // wrong guess would erase real signals.
 
 import ./drift { DriftLimit }
+import ./ratio { DriftRatio }
 import ./units { Samples }
 
 // Which way a reading moves when something is present.
@@ -32,6 +33,9 @@ pub data Sensor {
   // The most that readings differ, from lowest to highest, while the sensor is holding steady.
   noise: Int where it >= 0,
   neighbors: Neighbors = :everyone,
+  // How far it drifts, compared with the neighbors that it lists. It has no effect with
+  // `:everyone`.
+  drift_ratio: DriftRatio = DriftRatio { counts: 1, per_counts: 1 },
 } where 0 <= release < threshold
 
 // What all of a tracker's channels share.

@@ -1,6 +1,6 @@
 // Draws settings and readings for the random tests.
 
-import baseline { Direction, DriftLimit, Neighbors, Sensor, Timing, Tracker }
+import baseline { Direction, DriftLimit, DriftRatio, Neighbors, Sensor, Timing, Tracker }
 import random
 import ./helpers { max_reading }
 
@@ -32,6 +32,20 @@ pub fn random_neighbors(edit rng: random.Rng, size: Size) -> Neighbors {
   } else {
     :only(List.filled_by(rng.below(4), _ => rng.below(size)))
   }
+}
+
+// A new tracker like this one, in which most sensors have a ratio.
+pub fn with_ratios(tracker: Tracker, edit rng: random.Rng) -> Tracker {
+  sensors = tracker.sensors.map(sensor => Sensor { ..sensor, drift_ratio: random_ratio(edit rng) })
+  Tracker.new(sensors, tracker.timing)
+}
+
+pub fn random_ratio(edit rng: random.Rng) -> DriftRatio {
+  DriftRatio { counts: random_term(edit rng), per_counts: random_term(edit rng) }
+}
+
+fn random_term(edit rng: random.Rng) -> Int {
+  if rng.chance(0.2) { rng.between(997, 1000) } else { rng.between(1, 5) }
 }
 
 // Noisy readings around levels that jump now and then.

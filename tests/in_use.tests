@@ -281,7 +281,7 @@ test "the timeout for being held back starts afresh when a mark ends" {
   expect readouts(edit tracker, [501, 41], 1) == [weight]
 }
 
-// This shows the open question in NOTES.md.
+// This is why rule 9 in NOTES.md leaves out a neighbor that has been in use.
 test "an empty neighbor that drifts past its margin while it's marked is then held back" {
   var tracker = scales()
   for channel in 0..2 { tracker.mark(channel) }

@@ -1,11 +1,13 @@
 // Compares the tracker with a slow model, which keeps whole histories in place of counters.
 
 import baseline {
-  Activity, Change, DriftLimit, Measurement, Reason, Report, Rezeroing, Sensor, Tare, Timing,
-  Tracker,
+  Activity, Change, DriftLimit, DriftRatio, Measurement, Reason, Report, Rezeroing, Sensor, Tare,
+  Timing, Tracker,
 }
 import random
-import ./drawn { large_samples, large_tracker, or_largest, random_samples, random_tracker }
+import ./drawn {
+  large_samples, large_tracker, or_largest, random_samples, random_tracker, with_ratios,
+}
 import ./helpers { hold, max_reading }
 
 data ModelChannel {
@@ -108,6 +110,11 @@ data ModelPool {
   // zero point here.
   has_lent: List<List<Bool>>,
   owed: i128 = 0,
+  // The owner's drift so far, and what it would be with no limit, both times its ratio's d.
+  taken: i128 = 0,
+  earned: i128 = 0,
+  // How far a neighbor that never lent would be taken to have drifted, times the ratio's n.
+  assumed: i128 = 0,
 }
 
 data Model {
@@ -155,6 +162,28 @@ fn ModelPool.average(edit self, lent: [i128]) -> i128 {
   average
 }
 
+// Returns the owner's drift, and how far a neighbor that doesn't lend is taken to drift.
+fn ModelPool.at_ratio(
+  edit self,
+  own: i128?,
+  lent: [i128],
+  ratio: DriftRatio,
+  limit: DriftLimit,
+) -> (i128, i128) {
+  (n, d) = (ratio.counts, ratio.per_counts)
+  average = @average(lent)
+  earned_before = @earned
+  @earned += n * average
+  borrowed = if lent.is_empty() { i128(0) } else { (@earned - @taken) / d }
+  drift = own else limited(borrowed, limit.counts * 65_536)
+  @taken += d * drift
+  if own is not none { @earned = @taken }
+
+  assumed_before = @assumed.floor_div(n)
+  @assumed += @earned - earned_before
+  (drift, @assumed.floor_div(n) - assumed_before)
+}
+
 // `gap` is a reading minus the empty level, in parts.
 fn is_beyond_margin(gap: i128, sensor: Sensor, limit: DriftLimit) -> Bool {
   distance = gap.abs() / (i128(limit.per_samples) * 65_536)
@@ -195,9 +224,16 @@ fn ModelPool.follow(
 
   lent = @members.filter_map(member => steps[member])
   own = if @owner is some(owner) { shown[owner] } else { none }
-  drift = own else @average(lent)
+  (drift, assumed) = if @owner is some(owner)
+      and sensors[owner].drift_ratio.counts != sensors[owner].drift_ratio.per_counts {
+    @at_ratio(own, lent, sensors[owner].drift_ratio, limit)
+  } else {
+    alike = own else @average(lent)
+    (alike, alike)
+  }
+
   for at, step in steps {
-    @zeros[at] = limited(@zeros[at] + (step else drift), count * max_reading)
+    @zeros[at] = limited(@zeros[at] + (step else assumed), count * max_reading)
   }
 
   drift
@@ -205,6 +241,7 @@ fn ModelPool.follow(
 
 fn Model.restart_pools(edit self, rezeroed: Int, limit: DriftLimit) {
   for edit pool in @pools {
+    if pool.owner == rezeroed { pool.earned = pool.taken }
     for at, channel in @channels {
       state = channel else continue
       if at == rezeroed or (pool.owner == rezeroed and not @at_rest[at]) {
@@ -347,6 +384,13 @@ test "every report matches the model's while marks come and go" (seed: Int) {
   expect_small_run_to_match(seed, each(0.03, 0.3))
 }
 
+test "every report matches the model's when sensors have ratios" (seed: Int) {
+  var rng = random.new(seed)
+  tracker = with_ratios(random_tracker(edit rng, 0), edit rng)
+  samples = random_samples(edit rng, tracker.sensors.size)
+  expect_to_match(tracker, samples, each(0.0, 0.05), edit rng)
+}
+
 test "reports match in a rare run, where a baseline drifts in among unsteady readings" {
   expect_small_run_to_match(982_042_524_797_821_824)
 }
@@ -355,7 +399,8 @@ test "reports match in a rare run, where a baseline drifts in among unsteady rea
 test "reports match the model's for large readings and settings too" (seed: Int) {
   var rng = random.new(seed)
   unit = if rng.chance(0.25) { 1 << 59 } else { 1 << rng.below(59) }
-  tracker = large_tracker(edit rng, unit)
+  drawn = large_tracker(edit rng, unit)
+  tracker = if each(false, true) { with_ratios(drawn, edit rng) } else { drawn }
   samples = large_samples(edit rng, tracker.sensors.size, unit)
   expect_to_match(tracker, samples, each(0.0, 0.05), edit rng)
 }

@@ -1,0 +1,201 @@
+// A sensor that lists its neighbors can drift at a ratio to them.
+
+import baseline { DriftLimit, DriftRatio, Sensor, Timing, Tracker }
+import random
+import ./drawn { random_samples, random_tracker }
+import ./helpers { hold, pad }
+
+const fast = Timing {
+  drift_limit: DriftLimit { counts: 10, per_samples: 1 },
+  stuck_timeout: 100_000,
+  settle: 20,
+}
+
+const slow = Timing { ..fast, drift_limit: DriftLimit { counts: 1, per_samples: 5 } }
+
+const alone = Sensor { ..pad, neighbors: :only([]) }
+
+fn borrower(listed: [Int], counts: Int, per_counts: Int) -> Sensor {
+  Sensor { ..pad, neighbors: :only(listed), drift_ratio: DriftRatio { counts, per_counts } }
+}
+
+fn zeroed(sensors: [Sensor], timing: Timing = fast) -> Tracker {
+  var tracker = Tracker.new(sensors, timing)
+  _ = tracker.update(sensors.map(_ => 0))
+  tracker
+}
+
+// Channel 0 borrows from channel 1 at this ratio.
+fn pair(counts: Int, per_counts: Int, timing: Timing = fast) -> Tracker {
+  zeroed([borrower([1], counts, per_counts), alone], timing)
+}
+
+// Repeats a sample, which must log nothing, and returns the last corrected values.
+fn weights(edit tracker: Tracker, readings: [Int], samples: Int = 1) -> List<Int> {
+  report = hold(edit tracker, readings, samples)
+  expect report.rezeroings.is_empty()
+  report.measurements.map(each => each.corrected)
+}
+
+fn weigh(edit tracker: Tracker, readings: [Int], samples: Int = 1) -> Int {
+  weights(edit tracker, readings, samples)[0]
+}
+
+test "a sensor that drifts twice as far as its neighbor keeps its load's weight" {
+  var tracker = pair(2, 1)
+  for t in 1..=10_000 {
+    expect weigh(edit tracker, [500 + 2 * (t / 100), t / 100]) == 500
+  }
+
+  expect tracker.baseline(0) == 200
+}
+
+test "it borrows count for count with no ratio, with 3 for 3, and from everyone" {
+  sensor = each(Sensor { ..pad, neighbors: :only([1]) }, borrower([1], 3, 3), Sensor {
+    ..borrower([1], 2, 1),
+    neighbors: :everyone,
+  })
+
+  var tracker = zeroed([sensor, alone])
+  for t in 1..=10_000 {
+    expect weigh(edit tracker, [500 + 2 * (t / 100), t / 100]) == 500 + t / 100
+  }
+}
+
+test "fractions of a count add up, in either direction" {
+  sign = each(1, -1)
+  var tracker = pair(2, 3), weight = 0
+  for t in 1..=3000 {
+    k = t / 10
+    weight = weigh(edit tracker, [500 + sign * (2 * k / 3), sign * k])
+  }
+
+  expect weight == 500 and tracker.baseline(0) == sign * 200
+}
+
+test "a slow fill borrows at its ratio" {
+  var tracker = pair(2, 1)
+  tracker.mark(0)
+  for t in 1..=5000 {
+    expect weigh(edit tracker, [t / 10 + 2 * (t / 100), t / 100]) == t / 10
+  }
+
+  expect tracker.baseline(0) == 100
+}
+
+test "the ratio is to the lenders' average" {
+  var tracker = zeroed([borrower([1, 2], 3, 2), alone, alone])
+  for t in 1..=1000 {
+    k = t / 100
+    expect weigh(edit tracker, [500 + 3 * k, k, 3 * k]) == 500
+  }
+
+  expect tracker.baseline(0) == 30
+}
+
+test "a neighbor that isn't lending is taken to drift at the inverse ratio" {
+  var tracker = zeroed([borrower([1], 2, 1), borrower([0], 1, 2)])
+  for t in 1..=1000 {
+    expect weights(edit tracker, [2 * (t / 100), 500 + t / 100]) == [0, 500]
+  }
+
+  for _ in 0..100 { expect weigh(edit tracker, [520, 10]) == 500 }
+}
+
+test "the fractions that it's taken to drift add up too" {
+  sign = each(1, -1)
+  var tracker = pair(1000, 1, slow)
+  for t in 1..=10_000 { _ = weigh(edit tracker, [sign * (t / 5), 500]) }
+  expect weigh(edit tracker, [sign * 2000, 500], 5) == 0
+  for _ in 0..100 {
+    expect weigh(edit tracker, [500 + sign * 2000, sign * 2]) == 500
+  }
+}
+
+test "missed drift is put right at the ratio" {
+  var tracker = pair(1, 2), weight = 0
+  for channel in 0..2 { tracker.mark(channel) }
+  for t in 1..=100 { weight = weigh(edit tracker, [500 + t / 20, t / 10]) }
+  expect weight == 505
+
+  tracker.free(1)
+  expect weigh(edit tracker, [505, 10], 100) == 500
+}
+
+test "a neighbor's margin stays in its own counts" {
+  var tracker = pair(1, 4)
+  for _ in 0..100 { expect weigh(edit tracker, [500, 40]) == 500 }
+  for _ in 0..300 { expect weigh(edit tracker, [500, 0]) == 500 }
+
+  var magnified = pair(4, 1)
+  expect weigh(edit magnified, [500, 20], 100) == 420
+}
+
+test "a sensor with a ratio lends its own drift unchanged" {
+  var tracker = zeroed([borrower([1], 2, 1), Sensor { ..pad, neighbors: :only([0]) }])
+  for t in 1..=1000 {
+    expect weights(edit tracker, [2 * (t / 100), 500 + t / 100]) == [0, 500 - t / 100]
+  }
+}
+
+test "a borrower keeps to the drift limit, and takes the rest later" {
+  sign = each(1, -1)
+  var tracker = pair(3, 1)
+  for t in 1..=150 {
+    drift = sign * 10 * min(t, 40)
+    _ = weigh(edit tracker, [5000 + 3 * drift, drift])
+    expect tracker.baseline(0) == sign * 10 * min(t, 120)
+  }
+}
+
+test "a neighbor that drifts at the limit doesn't outrun it, if the others bring the average down" {
+  var tracker = zeroed([borrower([1, 2], 2, 1), alone, alone])
+  for t in 1..=100 { expect weigh(edit tracker, [500 + 10 * t, 10 * t, 0]) == 500 }
+}
+
+// Its neighbor has drifted by 10, and it has only taken 10 of the 40 that go with that.
+fn owed_thirty() -> Tracker {
+  var tracker = pair(4, 1)
+  expect weigh(edit tracker, [540, 10]) == 530
+  tracker
+}
+
+test "drift that's owed waits while nobody lends" {
+  var tracker = owed_thirty()
+  expect weigh(edit tracker, [540, 500], 100) == 530
+  expect weigh(edit tracker, [540, 10], 100) == 500
+}
+
+test "a tare cancels drift that's owed" {
+  var tracker = owed_thirty()
+  _ = tracker.rezero(0, 40)
+  expect weigh(edit tracker, [540, 10], 100) == 500
+}
+
+test "drift that was owed isn't taken again once it has been followed at rest" {
+  var tracker = pair(2, 1)
+  expect weigh(edit tracker, [520, 10]) == 510
+  neighbor = each(10, 500)
+  _ = weigh(edit tracker, [20, 500])
+  expect weigh(edit tracker, [20, neighbor], 100) == 0
+  expect weigh(edit tracker, [520, 10], 100) == 500
+}
+
+test "a ratio of n for n changes no report" (seed: Int) {
+  var rng = random.new(seed)
+  drawn = random_tracker(edit rng, 0)
+  term = rng.between(2, 1000)
+  var twins = [1, term].map(
+    counts => Tracker.new(
+      drawn.sensors.map(sensor => Sensor {
+        ..sensor,
+        drift_ratio: DriftRatio { counts, per_counts: counts },
+      }),
+      drawn.timing,
+    )
+  )
+
+  for readings in random_samples(edit rng, drawn.sensors.size) {
+    expect twins[0].update(readings) == twins[1].update(readings)
+  }
+}
