@@ -8,7 +8,7 @@
 // caught up.
 
 import ./drift { Parts, Position, in_parts, limited }
-import ./ratio { Assumed, Ledger }
+import ./ratio { Amount, Assumed, Ledger, Progress, capped, mean_gap }
 import ./settings { Direction, Timing }
 import ./units { Elapsed, count_up, max_reading }
 
@@ -45,6 +45,12 @@ pub fn Shadow.step(self, offer: Offer, borrower: Offer?, timing: Timing) -> Part
   rest = try offer.rest
   zero = @start(offer, borrower, timing).zero
   if rest.is_held_back(zero) { none } else { limited(rest.reading - zero, timing.drift_limit) }
+}
+
+// How far that step leaves it short of the reading.
+fn Shadow.gap(self, offer: Offer, borrower: Offer?, timing: Timing) -> Amount? {
+  step = try @step(offer, borrower, timing)
+  capped((try offer.rest).reading - @start(offer, borrower, timing).zero - step)
 }
 
 pub fn Shadow.after(
@@ -119,7 +125,14 @@ fn Pool.next_ledger(
 
   // A re-zeroing has already made up whatever was owed.
   ledger = if own.is_fresh { Ledger { ..last, owed: 0 } } else { last }
-  if own.rest is some(rest) { return ledger.after_resting(rest.drift) }
+  if own.rest is some(rest) {
+    gaps = @shadows.map(shadow => shadow.gap(offers[shadow.channel], own, timing))
+    return ledger.after_resting(
+      Progress { step: rest.drift, gap: capped(rest.reading - own.zero - rest.drift) },
+      Progress { step: mean, gap: mean_gap(gaps) },
+    )
+  }
+
   has_lender = @shadows.any(shadow => shadow.step(offers[shadow.channel], own, timing) is not none)
   ledger.after_borrowing(if has_lender { mean } else { none }, timing.drift_limit)
 }

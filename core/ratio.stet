@@ -16,9 +16,9 @@ pub data DriftRatio { counts: Term, per_counts: Term }
 // This keeps a ledger's sums within an i128. It's more than 2^40 samples' drift at any settings.
 const max_amount = i128(1) << 114
 
-type Amount = i128 where -max_amount <= it <= max_amount
+pub type Amount = i128 where -max_amount <= it <= max_amount
 
-fn capped(amount: i128) -> Amount { amount.clamp(-max_amount, max_amount) }
+pub fn capped(amount: i128) -> Amount { amount.clamp(-max_amount, max_amount) }
 
 // How far a neighbor that doesn't lend is taken to drift in one sample, in parts. At a small ratio,
 // that can be beyond the drift limit.
@@ -46,20 +46,52 @@ pub fn ledger_for(ratio: DriftRatio) -> Ledger? {
 // lend.
 pub fn Ledger.after_borrowing(self, lent: Parts?, limit: DriftLimit) -> Ledger {
   step = lent else return Ledger { ..self, drift: 0, assumed: 0 }
-  due = @owed + i128(step) * @ratio.counts
-  drift = limited(due / @ratio.per_counts, limit)
+  due = @due(step)
+  most = limited(due / @ratio.per_counts, limit)
+
+  // One that drifts less than its lenders can get ahead of them at rest. It waits for them to catch
+  // up, and doesn't go back to meet them.
+  is_ahead = @ratio.counts < @ratio.per_counts and most.sign() * step.sign() < 0
+  drift: Parts = if is_ahead { 0 } else { most }
   Ledger { ..self, owed: capped(due - i128(drift) * @ratio.per_counts), drift, assumed: step }
 }
 
-// For a sample in which the borrower is at rest, and follows its own reading by `drift`. That
-// makes up what it was owed, which the empty levels have already moved by.
-pub fn Ledger.after_resting(self, drift: Parts) -> Ledger {
-  unseen = i128(drift) * @ratio.per_counts - @owed + @remainder
+// A zero point's step toward its reading, and how far it's then still short of it.
+pub data Progress { step: Parts, gap: Amount }
+
+// For a sample in which the borrower is at rest. `lent` is its lenders' average progress.
+//
+// It and they catch up at the same limit but have different ways to go, and a load may arrive
+// before they're done. So it stays owed, or ahead, by as much as the drift so far and the gaps that
+// are left both bear out. With no gaps, that's nothing.
+pub fn Ledger.after_resting(self, own: Progress, lent: Progress) -> Ledger {
+  taken = i128(own.step) * @ratio.per_counts
+  by_drift = capped(@due(lent.step) - taken)
+  by_gaps = own.gap * @ratio.per_counts - lent.gap * @ratio.counts
+  owed = by_drift.clamp(min(by_gaps, 0), max(by_gaps, 0))
+
+  // The empty levels have already moved by what it was owed.
+  shares = taken + owed - @owed + @remainder
   Ledger {
     ..self,
-    owed: 0,
-    remainder: Int(unseen.floor_mod(@ratio.counts)),
-    drift,
-    assumed: unseen.floor_div(@ratio.counts),
+    owed,
+    remainder: Int(shares.floor_mod(@ratio.counts)),
+    drift: own.step,
+    assumed: shares.floor_div(@ratio.counts),
   }
+}
+
+fn Ledger.due(self, lent: Parts) -> i128 { @owed + i128(lent) * @ratio.counts }
+
+// The average of some gaps, rounded down, or 0 if there are none. Their sum might not fit an i128.
+pub fn mean_gap(gaps: [Amount?]) -> Amount {
+  var mean: Amount = 0, remainder = i128(0), count = 0
+  for gap in gaps {
+    excess = (gap else continue) - mean + remainder
+    count += 1
+    mean += excess.floor_div(count)
+    remainder = excess.floor_mod(count)
+  }
+
+  mean
 }

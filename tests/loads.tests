@@ -1,7 +1,7 @@
 // Checks that borrowing leaves a load its true weight, whoever lists whom. The answers come from
 // how the readings were made, and not from a model of the tracker.
 
-import baseline { DriftLimit, Sensor, Timing, Tracker }
+import baseline { DriftLimit, DriftRatio, Sensor, Timing, Tracker }
 import random
 import ./drawn { random_neighbors }
 import ./helpers { hold, started }
@@ -79,4 +79,57 @@ test "whatever its neighbors went through, a load has its weight once they're le
   weight = hold(edit tracker, quiet, 2 * busy_samples).measurements[0].corrected
   has_neighbor = neighbors_of(tracker, 0).any(other => other != 0)
   expect weight == if has_neighbor { load } else { load + drift }
+}
+
+// Channel 0 lists all the others, at a ratio of up to 5 to 1 either way.
+fn scales_at_ratio(edit rng: random.Rng) -> Tracker {
+  drawn = random_scales(edit rng)
+  var sensors = copy drawn.sensors
+  sensors[0] = Sensor {
+    ..scale,
+    neighbors: :only(List.filled_by(sensors.size - 1, at => at + 1)),
+    drift_ratio: DriftRatio { counts: rng.between(1, 5), per_counts: rng.between(1, 5) },
+  }
+
+  var tracker = Tracker.new(sensors, drawn.timing)
+  _ = tracker.update(sensors.map(_ => 0))
+  tracker
+}
+
+// The load comes and goes, and drift often outruns the limit. Neighbors may each drift their own
+// way, except at n for n, whose answers are as they were before there were ratios.
+test "a sensor that drifts at its ratio has its load's weight once readings are still" (seed: Int) {
+  var rng = random.new(seed)
+  var tracker = scales_at_ratio(edit rng)
+  DriftRatio { counts, per_counts } = tracker.sensors[0].drift_ratio
+  are_alike = counts == per_counts or rng.chance(0.5)
+  var drifts = List.filled(tracker.sensors.size - 1, 0), weight = 0, own = 0
+  for _ in 0..rng.between(1, 100) {
+    shared = rng.between(-3, 3)
+    for edit drift in drifts {
+      drift += if are_alike { shared } else { rng.between(-3, 3) }
+    }
+
+    if rng.chance(0.1) { weight = load - weight }
+    own = (drifts.sum() * counts).floor_div(drifts.size * per_counts)
+    _ = tracker.update([own + weight] + drifts)
+  }
+
+  last = hold(edit tracker, [own + load] + drifts, 3000).measurements[0]
+  is_whole = are_alike and per_counts == 1
+  expect (last.corrected - load).abs() <= if is_whole { 0 } else { 1 }
+}
+
+test "at any ratio, a disturbance that has passed leaves no error in a load" (seed: Int) {
+  var rng = random.new(seed)
+  var tracker = scales_at_ratio(edit rng)
+  var loads = tracker.sensors.map(_ => 0)
+  for _ in 0..busy_samples {
+    move_some_loads(edit loads, edit rng)
+    loads[0] = load
+    _ = tracker.update(loads.map(weight => weight + rng.between(-20, 20)))
+  }
+
+  quiet = List.filled_by(loads.size, at => if at == 0 { load } else { 0 })
+  expect hold(edit tracker, quiet, 3000).measurements[0].corrected == load
 }

@@ -10,6 +10,8 @@ import ./drawn {
 }
 import ./helpers { hold, max_reading }
 
+const widest_gap = i128(1) << 114
+
 data ModelChannel {
   baseline: Int,
   // Drift that's still short of a count, which is 65,536 times the limit's number of samples.
@@ -162,11 +164,15 @@ fn ModelPool.average(edit self, lent: [i128]) -> i128 {
   average
 }
 
-// Returns the owner's drift, and how far a neighbor that doesn't lend is taken to drift.
+// The gaps are how far the owner's zero point, and each lender's, are from their readings after
+// their steps. Returns the owner's drift, and how far a neighbor that doesn't lend is taken to
+// drift.
 fn ModelPool.at_ratio(
   edit self,
   own: i128?,
+  own_gap: i128,
   lent: [i128],
+  gaps: [i128],
   ratio: DriftRatio,
   limit: DriftLimit,
 ) -> (i128, i128) {
@@ -175,9 +181,15 @@ fn ModelPool.at_ratio(
   earned_before = @earned
   @earned += n * average
   borrowed = if lent.is_empty() { i128(0) } else { (@earned - @taken) / d }
-  drift = own else limited(borrowed, limit.counts * 65_536)
+  would_go_back = (borrowed < 0 and average > 0) or (average < 0 and borrowed > 0)
+  drift =
+    own else limited(borrowed, if n < d and would_go_back { 0 } else { limit.counts * 65_536 })
   @taken += d * drift
-  if own is not none { @earned = @taken }
+  if own is not none {
+    gap = gaps.sum(each => limited(each, widest_gap)).floor_div(max(gaps.size, 1))
+    lead = d * limited(own_gap, widest_gap) - n * gap
+    @earned = [@taken, @earned, @taken + lead].sorted()[1]
+  }
 
   assumed_before = @assumed.floor_div(n)
   @assumed += @earned - earned_before
@@ -226,7 +238,16 @@ fn ModelPool.follow(
   own = if @owner is some(owner) { shown[owner] } else { none }
   (drift, assumed) = if @owner is some(owner)
       and sensors[owner].drift_ratio.counts != sensors[owner].drift_ratio.per_counts {
-    @at_ratio(own, lent, sensors[owner].drift_ratio, limit)
+    zero = channels[owner].map(state => count * state.baseline + state.pending) else 0
+    gaps = @members.filter_map(at => count * readings[at] - @zeros[at] - (try steps[at]))
+    @at_ratio(
+      own,
+      count * readings[owner] - zero - (own else 0),
+      lent,
+      gaps,
+      sensors[owner].drift_ratio,
+      limit,
+    )
   } else {
     alike = own else @average(lent)
     (alike, alike)

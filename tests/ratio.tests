@@ -181,6 +181,36 @@ test "drift that was owed isn't taken again once it has been followed at rest" {
   expect weigh(edit tracker, [520, 10], 100) == 500
 }
 
+test "a load that arrives while its baseline is still catching up gets the rest" {
+  sign = each(1, -1)
+  var tracker = pair(10, 1, slow)
+  expect weigh(edit tracker, [sign * 20, sign * 2], 25) == sign * 15
+  expect weigh(edit tracker, [500 + sign * 20, sign * 2], 100) == 500
+}
+
+test "one that arrives once it has caught up doesn't borrow that drift again, even for a while" {
+  sign = each(1, -1)
+  var tracker = pair(1, 4, slow)
+  expect weights(edit tracker, [sign * 5, sign * 20], 25) == [0, sign * 15]
+  for _ in 0..100 {
+    expect weigh(edit tracker, [500 + sign * 5, sign * 20]) == 500
+  }
+}
+
+test "a neighbor's drift that I didn't share at rest isn't owed to my next load" {
+  (counts, per_counts) = each((4, 1), (1, 4))
+  var tracker = pair(counts, per_counts, slow)
+  _ = weigh(edit tracker, [0, 20], 100)
+  for _ in 0..100 { expect weigh(edit tracker, [500, 20]) == 500 }
+}
+
+test "the start of my own load isn't owed to it" {
+  (counts, per_counts) = each((4, 1), (1, 4))
+  var tracker = pair(counts, per_counts, slow)
+  expect weigh(edit tracker, [45, 0], 5) == 44
+  for _ in 0..300 { expect weigh(edit tracker, [500, 0]) == 499 }
+}
+
 test "a ratio of n for n changes no report" (seed: Int) {
   var rng = random.new(seed)
   drawn = random_tracker(edit rng, 0)
