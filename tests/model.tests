@@ -430,6 +430,7 @@ test "reports match the model's for large readings and settings too" (seed: Int)
 test "whatever came before, sensors that are left alone end up resting at zero" (seed: Int) {
   var rng = random.new(seed)
   var tracker = random_tracker(edit rng, 1)
+  if each(false, true) { tracker = with_ratios(tracker, edit rng) }
   for readings in random_samples(edit rng, tracker.sensors.size) { _ = tracker.update(readings) }
 
   quiet = tracker.sensors.map(_ => rng.below(61) - 30)

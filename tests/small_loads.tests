@@ -3,7 +3,7 @@
 
 import baseline { Direction, DriftLimit, Rezeroing, Sensor, Timing, Tracker }
 import random
-import ./drawn { random_neighbors, random_tracker }
+import ./drawn { random_neighbors, random_ratio, random_tracker, with_ratios }
 import ./helpers { hold, pad }
 
 const slow = Timing {
@@ -245,7 +245,7 @@ fn rests_when_empty(tracker: Tracker, channel: Int) -> Bool {
 test "loads that come and go next door never move a loaded channel's baseline" (seed: Int) {
   var rng = random.new(seed)
   drawn = random_tracker(edit rng, 1)
-  sensors = copy drawn.sensors
+  sensors = if each(false, true) { with_ratios(drawn, edit rng).sensors } else { drawn.sensors }
 
   // Channel 0's load keeps moving, so it never settles, and outlasts any number of timeouts.
   timing = Timing { ..drawn.timing, settle: drawn.timing.settle + 1 }
@@ -276,12 +276,14 @@ test "neighbors that have always been empty are never held back" (seed: Int) {
   limit = DriftLimit { counts: rng.between(1, 7), per_samples: rng.between(1, 5) }
   timing = Timing { ..slow, drift_limit: limit }
   size = rng.between(2, 4)
+  have_ratios = each(false, true)
   sensors = List.filled_by(size, _ => Sensor {
     direction: Direction.all[rng.below(3)],
     threshold: 50,
     release: 0,
     noise: rng.below(4),
     neighbors: random_neighbors(edit rng, size),
+    drift_ratio: if have_ratios { random_ratio(edit rng) } else { pad.drift_ratio },
   })
 
   var tracker = Tracker.new(sensors, timing)
