@@ -73,15 +73,23 @@ pub fn Shadow.after(
 
 // `drift` is the borrower's drift in the latest sample. `remainder` is what rounding has left out
 // of the averages so far, and goes into the next one. It has a ledger if the borrower has a drift
-// ratio.
-pub data Pool { shadows: List<Shadow>, drift: Parts = 0, remainder: Size = 0, ledger: Ledger? }
+// ratio. That's behind a pointer, since larger pools would slow down the channels that have none.
+pub data Pool {
+  shadows: List<Shadow>,
+  drift: Parts = 0,
+  remainder: Size = 0,
+  ledger: Frozen<Ledger>?,
+}
 
 // Every channel is re-zeroed before it's first at rest, and that starts its shadows.
 pub fn Pool.new(channels: [Int], ledger: Ledger? = none) -> Pool {
   proved require every channel in channels { Size.of(channel) is not none }
   claim result.has_channels(channels)
 
-  Pool { shadows: channels.map(channel => Shadow { channel, zero: 0 }), ledger }
+  Pool {
+    shadows: channels.map(channel => Shadow { channel, zero: 0 }),
+    ledger: ledger.map(first => Frozen.of(first)),
+  }
 }
 
 // `borrower` is none for the pool of all the channels, which has no one borrower.
@@ -98,7 +106,12 @@ pub fn Pool.after(self, offers: [Offer], borrower: Offer?, timing: Timing) -> Po
     )
   }
 
-  ledger = @next_ledger(mean, offers, borrower, timing)
+  ledger = if @ledger is some(last) and borrower is some(own) {
+    some(Frozen.of(@next_ledger(last, mean, offers, own, timing)))
+  } else {
+    none
+  }
+
   assumed = ledger?.assumed else mean
   Pool {
     shadows: @shadows.map(
@@ -113,15 +126,13 @@ pub fn Pool.after(self, offers: [Offer], borrower: Offer?, timing: Timing) -> Po
 // `mean` is the lenders' average step.
 fn Pool.next_ledger(
   self,
+  last: Ledger,
   mean: Parts,
   offers: [Offer],
-  borrower: Offer?,
+  own: Offer,
   timing: Timing,
-) -> Ledger? {
+) -> Ledger {
   proved require every shadow in @shadows { shadow.channel < offers.size }
-
-  last = try @ledger
-  own = try borrower
 
   // A re-zeroing has already made up whatever was owed.
   ledger = if own.is_fresh { Ledger { ..last, owed: 0 } } else { last }
