@@ -27,7 +27,7 @@ import ./core/channel { Channel, Outcome, rezeroed }
 import ./core/drift { Parts, Zero, parts_per_count, parts_per_sample, parts_spent }
 import ./core/mark { Mark }
 import ./core/pool { Offer, Pool, Shadow }
-import ./core/ratio
+import ./core/ratio { Assumed, Ledger, Progress, max_amount }
 import ./core/report
 import ./core/settings
 import ./core/units { max_reading }

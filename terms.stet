@@ -105,6 +105,11 @@ spec fn Tracker.pool_of(self, channel: Int) -> Pool {
   (@pools.listed.get(channel) else none) else @pools.overall
 }
 
+// It's none for a channel that borrows count for count.
+spec fn Tracker.ratio(self, channel: Int) -> DriftRatio? {
+  borrowing.uneven_ratio(try @sensors.get(channel))
+}
+
 spec fn Tracker.is_fresh(self, channel: Int) -> Bool {
   (@channels.get(channel) else none)?.is_fresh else true
 }
@@ -165,6 +170,28 @@ spec fn Tracker.lent(self, channel: Int, shadow: Shadow, readings: [Int]) -> Int
 
 spec fn Tracker.has_lender(self, channel: Int, readings: [Int]) -> Bool {
   any shadow in @pool_of(channel).shadows { @lent(channel, shadow, readings) is not none }
+}
+
+// What a channel is owed, between samples, in its ledger's shares.
+spec fn Tracker.owed(self, channel: Int) -> Int {
+  if @is_fresh(channel) { 0 } else { @pool_of(channel).ledger?.owed else 0 }
+}
+
+// Whether a zero point's step toward a channel's reading makes just this progress.
+spec fn Tracker.makes(self, progress: Progress, zero: Int, channel: Int, raw: Int) -> Bool {
+  gap = raw * parts_per_count(@timing.drift_limit) - zero - progress.step
+  @step(zero, channel, raw) == progress.step and progress.gap == gap.clamp(-max_amount, max_amount)
+}
+
+// Whether all of a channel's lenders make this progress. If none lends, it has to be none.
+spec fn Tracker.lends_alike(self, lent: Progress, channel: Int, readings: [Int]) -> Bool {
+  (@has_lender(channel, readings) or lent == Progress { step: 0, gap: 0 })
+    and every shadow in @pool_of(channel).shadows {
+      if @lent(channel, shadow, readings) is not none
+          and readings.get(shadow.channel) is some(raw) {
+        @makes(lent, @empty_level(channel, shadow, raw), shadow.channel, raw)
+      }
+    }
 }
 
 spec fn is_logged(reported: Report, channel: Int) -> Bool {

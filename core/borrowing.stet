@@ -2,7 +2,7 @@
 
 import ./drift { Parts }
 import ./pool { Offer, Pool }
-import ./ratio { ledger_for }
+import ./ratio { DriftRatio, ledger_for }
 import ./settings { Sensor, Timing }
 
 // A channel that lists its neighbors has a pool of its own. Those that borrow from everyone share
@@ -61,16 +61,25 @@ spec fn Pools.fit(self, channel_count: Int) -> Bool {
     }
 }
 
-// Whether each channel's pool holds just its neighbors.
+// Whether each channel's pool holds just its neighbors, and has its ratio unless that's 1 for 1.
 pub spec fn Pools.suit(self, sensors: [Sensor]) -> Bool {
   @listed.size == @overall.shadows.size == sensors.size
+    and @overall.ledger is none
     and (every at, shadow in @overall.shadows { shadow.channel == at })
     and every at, pool in @listed {
       match sensors[at].neighbors {
         :everyone => pool is none
-        :only(listed) => pool is some(own) and own.has_channels(listed)
+        :only(listed) => pool is some(own)
+          and own.has_channels(listed)
+          and own.ledger?.ratio == uneven_ratio(sensors[at])
       }
     }
+}
+
+// It's none for a sensor that borrows count for count.
+pub spec fn uneven_ratio(sensor: Sensor) -> DriftRatio? {
+  ratio = sensor.drift_ratio
+  if sensor.neighbors is :only(_) and ratio.counts != ratio.per_counts { ratio } else { none }
 }
 
 pub spec fn neighbors_exist(sensors: [Sensor]) -> Bool {

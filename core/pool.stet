@@ -23,6 +23,10 @@ fn Rest.is_held_back(self, empty_level: Position) -> Bool {
   @direction.signal(@reading - empty_level) >= @least_load
 }
 
+pub fn Rest.progress(self, zero: Position) -> Progress {
+  Progress { step: @drift, gap: capped(@reading - zero - @drift) }
+}
+
 // `idle_for` is how many samples in a row its channel couldn't lend in, up to the stuck timeout.
 // A sample in use starts that count afresh.
 pub data Shadow { channel: Size, zero: Position, idle_for: Elapsed = 0 }
@@ -48,7 +52,7 @@ pub fn Shadow.step(self, offer: Offer, borrower: Offer?, timing: Timing) -> Part
 }
 
 // How far that step leaves it short of the reading.
-fn Shadow.gap(self, offer: Offer, borrower: Offer?, timing: Timing) -> Amount? {
+pub fn Shadow.gap(self, offer: Offer, borrower: Offer?, timing: Timing) -> Amount? {
   step = try @step(offer, borrower, timing)
   capped((try offer.rest).reading - @start(offer, borrower, timing).zero - step)
 }
@@ -84,7 +88,7 @@ pub data Pool {
 // Every channel is re-zeroed before it's first at rest, and that starts its shadows.
 pub fn Pool.new(channels: [Int], ledger: Ledger? = none) -> Pool {
   proved require every channel in channels { Size.of(channel) is not none }
-  claim result.has_channels(channels)
+  claim result.has_channels(channels) and result.ledger?.ratio == ledger?.ratio
 
   Pool {
     shadows: channels.map(channel => Shadow { channel, zero: 0 }),
@@ -134,14 +138,13 @@ fn Pool.next_ledger(
 ) -> Ledger {
   proved require every shadow in @shadows { shadow.channel < offers.size }
 
-  // A re-zeroing has already made up whatever was owed.
-  ledger = if own.is_fresh { Ledger { ..last, owed: 0 } } else { last }
+  ledger = last.start(own.is_fresh)
   if own.rest is some(rest) {
     gaps = @shadows.map(shadow => shadow.gap(offers[shadow.channel], own, timing))
-    return ledger.after_resting(
-      Progress { step: rest.drift, gap: capped(rest.reading - own.zero - rest.drift) },
-      Progress { step: mean, gap: mean_gap(gaps) },
-    )
+    return ledger.after_resting(rest.progress(own.zero), Progress {
+      step: mean,
+      gap: mean_gap(gaps),
+    })
   }
 
   has_lender = @shadows.any(shadow => shadow.step(offers[shadow.channel], own, timing) is not none)
@@ -188,8 +191,12 @@ pub spec fn Pool.has_channels(self, channels: [Int]) -> Bool {
   @shadows.size == channels.size and every at, shadow in @shadows { shadow.channel == channels[at] }
 }
 
-// Whether `next` has each shadow's move, for a drift that's the borrower's own if it's at rest.
-// Otherwise the drift lies between the least and the greatest of the steps, and with none it's 0.
+// How far a neighbor that didn't lend was taken to drift in the latest sample.
+pub spec fn Pool.assumed(self) -> Assumed { @ledger?.assumed else @drift }
+
+// Whether `next` has each shadow's move, and a drift that's the borrower's own if it's at rest.
+// Otherwise the neighbors are taken to drift between the least and the greatest of the steps, and
+// with none, nothing moves.
 pub spec fn Pool.leads_to(
   self,
   next: Pool,
@@ -199,20 +206,77 @@ pub spec fn Pool.leads_to(
 ) -> Bool {
   next.shadows.size == @shadows.size
     and (every at, shadow in @shadows {
-      next.shadows[at] == shadow.after(offers[shadow.channel], borrower, next.drift, timing)
+      next.shadows[at] == shadow.after(offers[shadow.channel], borrower, next.assumed(), timing)
     })
+    and @ledger_leads_to(next, offers, borrower, timing)
     and if borrower?.rest is some(rest) {
       next.drift == rest.drift
     } else if any shadow in @shadows {
       shadow.step(offers[shadow.channel], borrower, timing) is not none
     } {
       (any shadow in @shadows {
-        shadow.step(offers[shadow.channel], borrower, timing) is some(least) and least <= next.drift
+        shadow.step(offers[shadow.channel], borrower, timing) is some(least)
+          and least <= next.assumed()
       })
         and any shadow in @shadows {
-          shadow.step(offers[shadow.channel], borrower, timing) is some(most) and next.drift <= most
+          shadow.step(offers[shadow.channel], borrower, timing) is some(most)
+            and next.assumed() <= most
         }
     } else {
-      next.drift == 0
+      next.drift == 0 and next.assumed() == 0
     }
+}
+
+// Whether a ledger is kept by its rules, if there is one. At rest, this only says what's owed where
+// the lenders are all alike.
+spec fn Pool.ledger_leads_to(
+  self,
+  next: Pool,
+  offers: [Offer],
+  borrower: Offer?,
+  timing: Timing,
+) -> Bool {
+  last = @ledger else return next.ledger is none
+  own = borrower else return next.ledger is none
+  ledger = next.ledger else return false
+  next.drift == ledger.drift and @keeps(last.start(own.is_fresh), ledger, offers, own, timing)
+}
+
+spec fn Pool.keeps(
+  self,
+  start: Ledger,
+  ledger: Ledger,
+  offers: [Offer],
+  own: Offer,
+  timing: Timing,
+) -> Bool {
+  has_lender = any shadow in @shadows {
+    shadow.step(offers[shadow.channel], own, timing) is not none
+  }
+
+  rest = own.rest else return start.borrows(
+    ledger,
+    if has_lender { ledger.assumed } else { none },
+    timing.drift_limit,
+  )
+  start.rests(ledger, rest.drift) and every lent: Progress {
+    if (has_lender or lent == Progress { step: 0, gap: 0 })
+        and @lends_alike(lent, offers, own, timing) {
+      ledger.owed == start.owed_at_rest(rest.progress(own.zero), lent)
+    }
+  }
+}
+
+pub spec fn Pool.lends_alike(
+  self,
+  lent: Progress,
+  offers: [Offer],
+  own: Offer,
+  timing: Timing,
+) -> Bool {
+  every shadow in @shadows {
+    if shadow.step(offers[shadow.channel], own, timing) is some(step) {
+      step == lent.step and shadow.gap(offers[shadow.channel], own, timing) == lent.gap
+    }
+  }
 }

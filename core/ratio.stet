@@ -4,7 +4,7 @@
 // back. A borrower that drifts further than they do can't always keep up within that same limit, so
 // a ledger keeps what it's still owed.
 
-import ./drift { DriftLimit, Parts, limited }
+import ./drift { DriftLimit, Parts, limited, parts_per_sample }
 
 const max_term = 1000
 
@@ -14,7 +14,7 @@ type Term = Int where 1 <= it <= max_term
 pub data DriftRatio { counts: Term, per_counts: Term }
 
 // This keeps a ledger's sums within an i128. It's more than 2^40 samples' drift at any settings.
-const max_amount = i128(1) << 114
+pub const max_amount = i128(1) << 114
 
 pub type Amount = i128 where -max_amount <= it <= max_amount
 
@@ -31,11 +31,11 @@ pub data Ledger {
   // What the borrower has yet to take of its neighbors' drift.
   owed: Amount = 0,
   // What rounding has left out of `assumed` so far.
-  remainder: Int where 0 <= it < max_term = 0,
+  remainder: Size = 0,
   // How far the borrower drifted in the latest sample, and how far its neighbors are taken to have.
   drift: Parts = 0,
   assumed: Assumed = 0,
-}
+} where remainder < ratio.counts
 
 // A sensor that drifts count for count needs no ledger.
 pub fn ledger_for(ratio: DriftRatio) -> Ledger? {
@@ -45,6 +45,8 @@ pub fn ledger_for(ratio: DriftRatio) -> Ledger? {
 // For a sample in which the borrower isn't at rest. `lent` is its lenders' average step, if any
 // lend.
 pub fn Ledger.after_borrowing(self, lent: Parts?, limit: DriftLimit) -> Ledger {
+  claim @borrows(result, lent, limit)
+
   step = lent else return Ledger { ..self, drift: 0, assumed: 0 }
   due = @due(step)
   most = limited(due / @ratio.per_counts, limit)
@@ -65,6 +67,8 @@ pub data Progress { step: Parts, gap: Amount }
 // before they're done. So it stays owed, or ahead, by as much as the drift so far and the gaps that
 // are left both bear out. With no gaps, that's nothing.
 pub fn Ledger.after_resting(self, own: Progress, lent: Progress) -> Ledger {
+  claim @rests(result, own.step) and result.owed == @owed_at_rest(own, lent)
+
   taken = i128(own.step) * @ratio.per_counts
   by_drift = capped(@due(lent.step) - taken)
   by_gaps = own.gap * @ratio.per_counts - lent.gap * @ratio.counts
@@ -81,12 +85,34 @@ pub fn Ledger.after_resting(self, own: Progress, lent: Progress) -> Ledger {
   }
 }
 
+// A re-zeroing makes up whatever was owed.
+pub fn Ledger.start(self, is_fresh: Bool) -> Ledger {
+  if is_fresh { Ledger { ..self, owed: 0 } } else { self }
+}
+
 fn Ledger.due(self, lent: Parts) -> i128 { @owed + i128(lent) * @ratio.counts }
 
 // The average of some gaps, rounded down, or 0 if there are none. Their sum might not fit an i128.
 pub fn mean_gap(gaps: [Amount?]) -> Amount {
+  claim if every gap in gaps { gap is none } { result == 0 }
+  claim every shared in gaps {
+    if shared is not none and every gap in gaps { gap is none or gap == shared } {
+      result == shared
+    }
+  }
+
   var mean: Amount = 0, remainder = i128(0), count = 0
-  for gap in gaps {
+  for at, gap in gaps {
+    invariant 0 <= count <= at and 0 <= remainder < max(count, 1)
+    invariant mean < max_amount or remainder == 0
+    invariant (count == 0) == every seen in gaps[..at] { seen is none }
+    invariant if count == 0 { mean == 0 }
+    invariant every shared in gaps {
+      if count > 0 and every other in gaps { other is none or other == shared } {
+        mean == shared and remainder == 0
+      }
+    }
+
     excess = (gap else continue) - mean + remainder
     count += 1
     mean += excess.floor_div(count)
@@ -94,4 +120,34 @@ pub fn mean_gap(gaps: [Amount?]) -> Amount {
   }
 
   mean
+}
+
+// Whether the borrower takes what it's due at its ratio, in whole parts and within the limit, and
+// is owed the rest. It may only wait if it's ahead of its lenders, and with none it's frozen.
+pub spec fn Ledger.borrows(self, next: Ledger, lent: Int?, limit: DriftLimit) -> Bool {
+  step = lent else return next == Ledger { ..self, drift: 0, assumed: 0 }
+  DriftRatio { counts, per_counts } = @ratio
+  due = @owed + step * counts
+  most = (due / per_counts).clamp(-parts_per_sample(limit), parts_per_sample(limit))
+  is_ahead = counts < per_counts and (due < 0 < step or step < 0 < due)
+  next.ratio == @ratio
+    and next.assumed == step
+    and next.drift == (if is_ahead { 0 } else { most })
+    and next.owed == (due - next.drift * per_counts).clamp(-max_amount, max_amount)
+}
+
+// Whether the borrower takes its own step, and its neighbors are taken to drift at the inverse
+// ratio to that step and any change in what it's owed, with no fraction lost.
+pub spec fn Ledger.rests(self, next: Ledger, step: Int) -> Bool {
+  next.ratio == @ratio
+    and next.drift == step
+    and next.assumed * @ratio.counts + next.remainder - @remainder
+      == step * @ratio.per_counts + next.owed - @owed
+}
+
+pub spec fn Ledger.owed_at_rest(self, own: Progress, lent: Progress) -> Int {
+  DriftRatio { counts, per_counts } = @ratio
+  by_drift = (@owed + lent.step * counts - own.step * per_counts).clamp(-max_amount, max_amount)
+  by_gaps = own.gap * per_counts - lent.gap * counts
+  max(min(by_drift, by_gaps), 0) + min(max(by_drift, by_gaps), 0)
 }

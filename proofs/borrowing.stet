@@ -4,15 +4,16 @@ part of baseline
 
 // Take a tracker whose channels have all just been zeroed, as they have after its first sample.
 // Each later sample comes with how far they've drifted since, and any of them may be loaded or
-// marked at any time. Until the next re-zeroing or fresh empty level, a channel moves exactly as it
-// would with no load, except that it's frozen while it isn't at rest and no neighbor lends.
+// marked at any time. Until the next re-zeroing or fresh empty level, a channel with no ratio moves
+// exactly as it would with no load, except that it's frozen while it isn't at rest and no neighbor
+// lends.
 fn borrows_the_true_drift(
   edit tracker: Tracker,
   channel: Size,
   samples: [(Step, Int)],
 ) -> ProofOnly<Bool> {
   require channel < tracker.sensors.size
-  proved require tracker.is_just_zeroed()
+  proved require tracker.is_just_zeroed() and tracker.ratio(channel) is none
   claim if succeeds { result }
 
   start = copy tracker
@@ -88,6 +89,7 @@ fn update_alike(
   spec expected = true_move(start, before, channel, readings, drift)
 
   require channel < tracker.sensors.size
+  proved require tracker.ratio(channel) is none
   claim tracker.sensors == before.sensors
   claim if succeeds and is_alike and result.rezeroings.is_empty() {
     move_of(before, tracker, channel) == expected and shadows_keep_pace(start, tracker, channel)
@@ -155,26 +157,35 @@ fn update_pool(edit tracker: Tracker, channel: Size, readings: [Int]) -> Trace {
     next = tracker.pool_of(channel)
     next.shadows.size == before.pool_of(channel).shadows.size
       and every at, shadow in before.pool_of(channel).shadows {
-        before.shadow_leads_to(channel, shadow, next.shadows[at], readings, next.drift)
+        before.shadow_leads_to(channel, shadow, next.shadows[at], readings, next.assumed())
       }
   }
 
   claim if succeeds {
     drift = tracker.pool_of(channel).drift
+    assumed = tracker.pool_of(channel).assumed()
     shadows = before.pool_of(channel).shadows
     if before.sensors[channel].neighbors is :only(_)
         and before.step(before.position(channel), channel, readings[channel]) is some(own) {
       drift == own
     } else if before.has_lender(channel, readings) {
       (any shadow in shadows {
-        before.lent(channel, shadow, readings) is some(least) and least <= drift
+        before.lent(channel, shadow, readings) is some(least) and least <= assumed
       })
         and any shadow in shadows {
-          before.lent(channel, shadow, readings) is some(most) and drift <= most
+          before.lent(channel, shadow, readings) is some(most) and assumed <= most
         }
     } else {
-      drift == 0
+      drift == 0 and assumed == 0
     }
+  }
+
+  claim if succeeds {
+    before.ledger_leads_to(channel, tracker.pool_of(channel), readings)
+  }
+
+  claim if before.ratio(channel) is none {
+    tracker.pool_of(channel).assumed() == tracker.pool_of(channel).drift
   }
 
   // The baseline that's reported goes the way of the zero point, if it moves at all.
@@ -198,7 +209,7 @@ fn update_pool(edit tracker: Tracker, channel: Size, readings: [Int]) -> Trace {
 
   spec next = tracker.pool_of(channel)
   prove every at, shadow in before.pool_of(channel).shadows {
-    before.shadow_leads_to(channel, shadow, next.shadows[at], readings, next.drift)
+    before.shadow_leads_to(channel, shadow, next.shadows[at], readings, next.assumed())
   }
 
   proof {
@@ -229,6 +240,28 @@ spec fn Tracker.shadow_leads_to(
       == if is_idle { min(@idle_for(channel, shadow) + 1, @timing.stuck_timeout) } else { 0 }
 }
 
+// A channel with a ratio borrows by its ledger's rules, and keeps it up to date at rest.
+spec fn Tracker.ledger_leads_to(self, channel: Int, next: Pool, readings: [Int]) -> Bool {
+  last = @pool_of(channel).ledger else return next.ledger is none
+  ledger = next.ledger else return false
+  raw = readings.get(channel) else return false
+  start = last.start(@is_fresh(channel))
+  next.drift == ledger.drift
+    and if @step(@position(channel), channel, raw) is some(step) {
+      start.rests(ledger, step) and every own: Progress {
+        every lent: Progress {
+          if @makes(own, @position(channel), channel, raw)
+              and @lends_alike(lent, channel, readings) {
+            ledger.owed == start.owed_at_rest(own, lent)
+          }
+        }
+      }
+    } else {
+      lent: Int? = if @has_lender(channel, readings) { ledger.assumed } else { none }
+      start.borrows(ledger, lent, @timing.drift_limit)
+    }
+}
+
 proof fn shadow_keeps_the_rule(
   tracker: Tracker,
   channel: Size,
@@ -236,7 +269,7 @@ proof fn shadow_keeps_the_rule(
   readings: [Int],
   offer: Offer,
   borrower: Offer?,
-  drift: Parts,
+  drift: Assumed,
 ) {
   require shadow.channel < readings.size == tracker.sensors.size
   require tracker.is_offer(offer, shadow.channel, readings[shadow.channel])

@@ -125,6 +125,18 @@ fn update_next_door(
     judges_in_counts(start, before, shadow.channel, readings[shadow.channel])
   }
 
+  // So nothing comes to be owed, at any ratio.
+  prove if is_plain {
+    next.drift == 0 and next.assumed() == 0 and tracker.owed(channel) == 0
+  } by {
+    spec still = Progress { step: 0, gap: 0 }
+    judges_in_counts(start, before, channel, readings[channel])
+    prove before.lends_alike(still, channel, readings)
+    prove if before.is_at_rest(channel, readings[channel]) {
+      before.makes(still, before.position(channel), channel, readings[channel])
+    }
+  }
+
   prove every at, shadow in shadows {
     if is_kept {
       next.shadows[at].channel == shadow.channel
@@ -159,6 +171,7 @@ proof fn judges_in_counts(start: Tracker, now: Tracker, channel: Size, raw: Int)
 spec fn is_unmoved(start: Tracker, now: Tracker, channel: Int, usage: Usage) -> Bool {
   now.baseline(channel) == start.baseline(channel)
     and now.position(channel) == start.position(channel)
+    and now.owed(channel) == 0
     and every shadow in now.pool_of(channel).shadows {
       now.shadow_zero(channel, shadow) == start.position(shadow.channel)
         and now.idle_for(channel, shadow) <= usage.at(shadow.channel)
