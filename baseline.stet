@@ -20,6 +20,7 @@ part proofs/recovery
 part proofs/drifting
 part proofs/empty
 part proofs/in_use
+part proofs/ratio
 
 import ./core/activity { Detector }
 import ./core/borrowing { Pools, neighbors_exist }

@@ -1,0 +1,516 @@
+// That a sensor with a drift ratio weighs true. Each function is only here for its proof.
+
+part of baseline
+
+// A noiseless sensor's drift beside its neighbors', in counts. Theirs stays within `furthest` of
+// where it began, and its own is at its ratio to that, rounded to a whole count. It's rounded down
+// if `rounding` is 0, up if that's `per_counts - 1`, and somewhere between for the others.
+data Course { ratio: DriftRatio, furthest: Int where 0 <= it <= 1 << 40, rounding: Size }
+  where rounding < ratio.per_counts
+
+data Drifted { own: Int, neighbors: Int }
+
+spec fn Course.allows(self, drifted: Drifted) -> Bool {
+  exact = drifted.neighbors * @ratio.counts + @rounding
+  drifted.neighbors.abs() <= @furthest
+    and 0 <= exact - drifted.own * @ratio.per_counts < @ratio.per_counts
+}
+
+// Take a tracker whose channels have all just been zeroed. Each later sample comes with how far
+// they've drifted since, which may outrun the limit. A channel with a ratio may be loaded or marked
+// at any time, but isn't re-zeroed, and its neighbors lend throughout. Once it has been loaded for
+// long enough with the drift still at `last`, its baseline is within a count of the true one.
+fn weighs_true_at_ratio(
+  edit tracker: Tracker,
+  channel: Size,
+  course: Course,
+  samples: [(Step, Drifted)],
+  last: Drifted,
+) -> ProofOnly<Bool> {
+  proved require tracker.can_take(course, channel) and course.allows(last)
+  claim if succeeds { result }
+
+  start = copy tracker
+  spec limit = tracker.timing.drift_limit
+  spec var kept_to_ratio = true
+  spec var still_for = 0
+  for (Step { markings, readings }, drifted) in samples {
+    invariant still_for >= 0
+    invariant if kept_to_ratio {
+      is_on_course(start, tracker, channel, course)
+        and course.has_closed(
+          standing(start, tracker, channel),
+          last,
+          still_for * parts_per_sample(limit),
+          limit,
+        )
+    }
+
+    apply_all(edit tracker, markings)
+    spec before = tracker
+    reported = update_at_ratio(edit tracker, start, channel, course, readings, drifted)
+    spec kept_to_ratio = kept_to_ratio
+      and not is_logged(reported, channel)
+      and course.allows(drifted)
+      and shows_drift(start, before, channel, readings, drifted)
+    spec is_still = drifted == last and not before.is_at_rest(channel, readings[channel])
+    proof {
+      if kept_to_ratio {
+        closes_in(
+          course,
+          standing(start, before, channel),
+          standing(start, tracker, channel),
+          last,
+          still_for * parts_per_sample(limit),
+          limit,
+        )
+      }
+    }
+
+    spec still_for = if is_still { still_for + 1 } else { 0 }
+  }
+
+  spec is_due = kept_to_ratio and course.is_long_enough(still_for * parts_per_sample(limit), limit)
+  proof {
+    if is_due and tracker.channels[channel] is some(state) {
+      ends_true(
+        course,
+        standing(start, tracker, channel),
+        last,
+        still_for * parts_per_sample(limit),
+        start.baseline(channel) else 0,
+        state.zero,
+        limit,
+      )
+    }
+  }
+
+  proof_only(
+    if is_due {
+      start.baseline(channel) is some(from)
+        and tracker.baseline(channel) is some(to)
+        and (to - from - last.own).abs() <= 1
+    }
+  )
+}
+
+// No such drift can take a baseline to the end of the range of readings.
+spec fn Tracker.can_take(self, course: Course, channel: Int) -> Bool {
+  @ratio(channel) == course.ratio
+    and @pool_of(channel).shadows.size > 0
+    and @is_just_zeroed()
+    and every at in 0..@sensors.size { (@baseline(at) else 0).abs() <= 1 << 61 }
+}
+
+// Whether every neighbor lends and shows its drift, and the channel shows its own if it's at rest.
+spec fn shows_drift(
+  start: Tracker,
+  now: Tracker,
+  channel: Int,
+  readings: [Int],
+  drifted: Drifted,
+) -> Bool {
+  count = parts_per_count(now.timing.drift_limit)
+  own = readings.get(channel) else return false
+  (if now.is_at_rest(channel, own) { own * count == start.unloaded(channel, drifted.own) })
+    and every shadow in now.pool_of(channel).shadows {
+      now.lent(channel, shadow, readings) is not none
+        and readings.get(shadow.channel) is some(raw)
+        and raw * count == start.unloaded(shadow.channel, drifted.neighbors)
+    }
+}
+
+// `allowed` is how far the limit lets a zero point go in the time, in parts. The neighbors' empty
+// levels may have to cross the whole course, and then the channel may have to cross its own.
+spec fn Course.is_long_enough(self, allowed: Int, limit: DriftLimit) -> Bool {
+  @left_to_take(allowed, limit) <= 0
+}
+
+spec fn Course.left_to_take(self, allowed: Int, limit: DriftLimit) -> Int {
+  spare = max(allowed - 2 * @reach(limit) - parts_per_sample(limit), 0)
+  2 * @own_reach(limit) - spare * @ratio.per_counts
+}
+
+// How far the neighbors may drift, in parts.
+spec fn Course.reach(self, limit: DriftLimit) -> Int { @furthest * parts_per_count(limit) }
+
+// How far the channel may, with a count for rounding, in its ledger's shares.
+spec fn Course.own_reach(self, limit: DriftLimit) -> Int {
+  @reach(limit) * @ratio.counts + parts_per_count(limit) * @ratio.per_counts
+}
+
+// The rest is the proof. This has how far the empty levels and the channel have moved, in parts.
+spec data Standing { level: Int, moved: Int, owed: Int }
+
+spec fn standing(start: Tracker, now: Tracker, channel: Int) -> Standing {
+  Standing {
+    level: if now.pool_of(channel).shadows.first() is some(shadow) {
+      level_move(start, now, channel, shadow)
+    } else {
+      0
+    },
+    moved: move_of(start, now, channel),
+    owed: now.owed(channel),
+  }
+}
+
+spec fn level_move(start: Tracker, now: Tracker, channel: Int, shadow: Shadow) -> Int {
+  now.shadow_zero(channel, shadow) - start.position(shadow.channel)
+}
+
+spec fn is_on_course(start: Tracker, now: Tracker, channel: Int, course: Course) -> Bool {
+  course.holds(standing(start, now, channel), now.timing.drift_limit)
+    and now.pool_of(channel).shadows.size > 0
+    and every shadow in now.pool_of(channel).shadows {
+      level_move(start, now, channel, shadow) == standing(start, now, channel).level
+        and now.idle_for(channel, shadow) == 0
+    }
+}
+
+// Whether what the channel has taken and is owed adds up to its neighbors' drift, at its ratio, but
+// for the rounding of its own readings.
+spec fn Course.holds(self, now: Standing, limit: DriftLimit) -> Bool {
+  DriftRatio { counts, per_counts } = @ratio
+  count = parts_per_count(limit)
+  error = now.level * counts - now.moved * per_counts - now.owed
+  now.level.abs() <= @reach(limit)
+    and (now.moved * per_counts).abs() <= @own_reach(limit)
+    and 0 <= error + @rounding * count <= (per_counts - 1) * count
+}
+
+spec fn Course.has_closed(
+  self,
+  now: Standing,
+  last: Drifted,
+  allowed: Int,
+  limit: DriftLimit,
+) -> Bool {
+  (last.neighbors * parts_per_count(limit) - now.level).abs() <= max(2 * @reach(limit) - allowed, 0)
+    and now.owed.abs() <= max(@left_to_take(allowed, limit), @ratio.per_counts - 1)
+}
+
+spec fn step_to(drift: Int, from: Int, limit: DriftLimit) -> Int {
+  (drift * parts_per_count(limit) - from).clamp(-parts_per_sample(limit), parts_per_sample(limit))
+}
+
+// What a sample in which the channel borrows does to close the gaps.
+spec fn Course.closes(
+  self,
+  now: Standing,
+  next: Standing,
+  drifted: Drifted,
+  limit: DriftLimit,
+) -> Bool {
+  next.level == now.level + step_to(drifted.neighbors, now.level, limit)
+    and if next.level == now.level {
+      next.owed.abs()
+        <= max(now.owed.abs() - parts_per_sample(limit) * @ratio.per_counts, @ratio.per_counts - 1)
+    }
+}
+
+fn update_at_ratio(
+  edit tracker: Tracker,
+  start: Tracker,
+  channel: Size,
+  course: Course,
+  readings: [Int],
+  drifted: Drifted,
+) -> Report {
+  spec before = old tracker
+  spec limit = before.timing.drift_limit
+  spec keeps_to_ratio = is_on_course(start, before, channel, course)
+    and course.allows(drifted)
+    and shows_drift(start, before, channel, readings, drifted)
+
+  proved require start.sensors == tracker.sensors and start.timing == tracker.timing
+  proved require start.can_take(course, channel)
+  claim tracker.sensors == before.sensors and tracker.timing == before.timing
+  claim if succeeds {
+    channel < readings.size and tracker.baseline(channel) is not none
+  }
+
+  claim if succeeds and keeps_to_ratio and not is_logged(result, channel) {
+    is_on_course(start, tracker, channel, course)
+      and (before.is_at_rest(channel, readings[channel])
+        or course.closes(
+          standing(start, before, channel),
+          standing(start, tracker, channel),
+          drifted,
+          limit,
+        ))
+  }
+
+  proof shadows_are_neighbors(tracker, channel)
+  prove before.pool_of(channel).ledger?.ratio == course.ratio
+  reported = update_pool(edit tracker, channel, readings).reported
+  spec now = standing(start, before, channel)
+  spec next = tracker.pool_of(channel)
+  spec step = step_to(drifted.neighbors, now.level, limit)
+  spec is_kept = keeps_to_ratio and not is_logged(reported, channel)
+  prove every shadow in before.pool_of(channel).shadows {
+    if is_kept {
+      before.empty_level(channel, shadow, readings[shadow.channel])
+          == start.position(shadow.channel) + now.level
+        and before.lent(channel, shadow, readings) == step
+    }
+  }
+
+  prove if is_kept { (now.level + step).abs() <= course.reach(limit) } by {
+    fits(course, drifted, limit)
+  }
+
+  prove every shadow in before.pool_of(channel).shadows {
+    if is_kept { before.is_at_rest(shadow.channel, readings[shadow.channel]) }
+  }
+
+  prove if is_kept { not tracker.is_fresh(channel) }
+  prove every other, raw in readings {
+    if before.is_at_rest(other, raw) { not tracker.is_fresh(other) }
+  }
+
+  prove every shadow in before.pool_of(channel).shadows {
+    if is_kept {
+      start.moved(start.position(shadow.channel), now.level + step)
+        == start.position(shadow.channel) + (now.level + step)
+    }
+  } by {
+    has_room(start, channel, course, shadow.channel, now.level + step)
+  }
+
+  prove every at, shadow in before.pool_of(channel).shadows {
+    before.shadow_leads_to(channel, shadow, next.shadows[at], readings, next.assumed())
+  }
+
+  prove every at, shadow in before.pool_of(channel).shadows {
+    if is_kept {
+      level_move(start, tracker, channel, next.shadows[at]) == now.level + step
+        and tracker.idle_for(channel, next.shadows[at]) == 0
+    }
+  } by {
+    if is_kept {
+      has_room(start, channel, course, shadow.channel, now.level + step)
+      prove before.is_at_rest(shadow.channel, readings[shadow.channel])
+      level_follows(
+        start,
+        before,
+        tracker,
+        channel,
+        shadow,
+        next.shadows[at],
+        readings,
+        now.level,
+        step,
+      )
+    }
+  }
+
+  spec after = Standing {
+    level: now.level + step,
+    moved: now.moved + next.drift,
+    owed: tracker.owed(channel),
+  }
+
+  prove if is_kept { before.has_lender(channel, readings) } by {
+    prove before.lent(channel, before.pool_of(channel).shadows[0], readings) == step
+  }
+
+  prove if is_kept {
+    course.holds(after, limit)
+      and (before.is_at_rest(channel, readings[channel])
+        or course.closes(now, after, drifted, limit))
+  } by {
+    if before.pool_of(channel).ledger is some(last) and next.ledger is some(ledger) {
+      spec first = last.start(before.is_fresh(channel))
+      if before.is_at_rest(channel, readings[channel]) {
+        spec own = progress_to(drifted.own, now.moved, limit)
+        spec lent = progress_to(drifted.neighbors, now.level, limit)
+        prove before.makes(own, before.position(channel), channel, readings[channel])
+        prove before.lends_alike(lent, channel, readings)
+        prove before.ledger_leads_to(channel, next, readings)
+        prove ledger.owed == first.owed_at_rest(own, lent)
+        rests_on_course(course, now, after, first, drifted, limit)
+      } else {
+        prove ledger.assumed == step
+        borrows_on_course(course, now, after, first, ledger, drifted, limit)
+      }
+    }
+  }
+
+  prove if is_kept { standing(start, tracker, channel) == after } by {
+    has_room(start, channel, course, channel, after.moved)
+    prove level_move(start, tracker, channel, next.shadows[0]) == after.level
+  }
+
+  reported
+}
+
+proof fn level_follows(
+  start: Tracker,
+  before: Tracker,
+  after: Tracker,
+  channel: Size,
+  shadow: Shadow,
+  next: Shadow,
+  readings: [Int],
+  level: Int,
+  step: Int,
+) {
+  spec other = shadow.channel
+
+  require start.timing == before.timing and other < readings.size
+  require not after.is_fresh(other) and not after.is_fresh(channel)
+  require before.shadow_leads_to(channel, shadow, next, readings, after.pool_of(channel).assumed())
+  require before.empty_level(channel, shadow, readings[other]) == start.position(other) + level
+  require before.lent(channel, shadow, readings) == step
+  require start.moved(start.position(other), level + step) == start.position(other) + (level + step)
+
+  claim level_move(start, after, channel, next) == level + step
+    and after.idle_for(channel, next) == 0
+}
+
+spec fn progress_to(drift: Int, from: Int, limit: DriftLimit) -> Progress {
+  step = step_to(drift, from, limit)
+  Progress {
+    step,
+    gap: (drift * parts_per_count(limit) - from - step).clamp(-max_amount, max_amount),
+  }
+}
+
+// Nothing on the course is large enough to be capped.
+proof fn fits(course: Course, drifted: Drifted, limit: DriftLimit) {
+  spec count = parts_per_count(limit)
+
+  require course.allows(drifted)
+
+  claim (drifted.neighbors * count).abs() <= course.reach(limit) <= course.own_reach(limit)
+  claim (drifted.own * count * course.ratio.per_counts).abs() <= course.own_reach(limit)
+  claim 2 * course.own_reach(limit) <= max_amount
+  claim 0
+    <= (drifted.neighbors * count) * course.ratio.counts
+      - (drifted.own * count) * course.ratio.per_counts
+      + course.rounding * count
+    <= (course.ratio.per_counts - 1) * count
+}
+
+proof fn has_room(start: Tracker, channel: Size, course: Course, other: Size, move: Int) {
+  spec limit = start.timing.drift_limit
+
+  require start.can_take(course, channel) and other < start.sensors.size
+
+  claim if move.abs() <= course.reach(limit)
+      or (move * course.ratio.per_counts).abs() <= course.own_reach(limit) {
+    start.moved(start.position(other), move) == start.position(other) + move
+  }
+}
+
+proof fn borrows_on_course(
+  course: Course,
+  now: Standing,
+  next: Standing,
+  first: Ledger,
+  ledger: Ledger,
+  drifted: Drifted,
+  limit: DriftLimit,
+) {
+  spec step = step_to(drifted.neighbors, now.level, limit)
+
+  require course.holds(now, limit) and course.allows(drifted)
+  require first.ratio == course.ratio
+    and first.owed == now.owed
+    and first.borrows(ledger, step, limit)
+  require next
+    == Standing { level: now.level + step, moved: now.moved + ledger.drift, owed: ledger.owed }
+
+  claim course.holds(next, limit) and course.closes(now, next, drifted, limit)
+
+  fits(course, drifted, limit)
+  spec due = now.owed + step * course.ratio.counts
+  prove next.level.abs() <= course.reach(limit)
+  prove (next.level * course.ratio.counts).abs() <= course.reach(limit) * course.ratio.counts
+  prove (now.moved * course.ratio.per_counts + due).abs() <= course.own_reach(limit)
+  prove is_between(ledger.drift * course.ratio.per_counts, 0, due)
+  prove ledger.owed == due - ledger.drift * course.ratio.per_counts
+}
+
+proof fn rests_on_course(
+  course: Course,
+  now: Standing,
+  next: Standing,
+  first: Ledger,
+  drifted: Drifted,
+  limit: DriftLimit,
+) {
+  spec own = progress_to(drifted.own, now.moved, limit)
+  spec lent = progress_to(drifted.neighbors, now.level, limit)
+
+  require course.holds(now, limit) and course.allows(drifted)
+  require first.ratio == course.ratio and first.owed == now.owed
+  require next == Standing {
+    level: now.level + lent.step,
+    moved: now.moved + own.step,
+    owed: first.owed_at_rest(own, lent),
+  }
+
+  claim course.holds(next, limit)
+
+  fits(course, drifted, limit)
+  DriftRatio { counts, per_counts } = course.ratio
+  spec count = parts_per_count(limit)
+  prove next.level.abs() <= course.reach(limit)
+  prove (next.level * counts).abs() <= course.reach(limit) * counts
+  prove is_between(
+    next.moved * per_counts,
+    now.moved * per_counts,
+    drifted.own * count * per_counts,
+  )
+  prove lent.gap == drifted.neighbors * count - next.level
+  prove now.moved.abs() <= course.own_reach(limit)
+    and (drifted.own * count).abs() <= course.own_reach(limit)
+  prove own.gap == drifted.own * count - next.moved
+  spec by_drift = now.owed + lent.step * counts - own.step * per_counts
+  prove by_drift.abs() <= max_amount
+  prove is_between(next.owed, by_drift, own.gap * per_counts - lent.gap * counts)
+}
+
+proof fn closes_in(
+  course: Course,
+  now: Standing,
+  next: Standing,
+  last: Drifted,
+  allowed: Int,
+  limit: DriftLimit,
+) {
+  require course.allows(last) and course.holds(next, limit)
+  claim course.has_closed(next, last, 0, limit)
+  claim if course.has_closed(now, last, allowed, limit) and course.closes(now, next, last, limit) {
+    course.has_closed(next, last, allowed + parts_per_sample(limit), limit)
+  }
+
+  fits(course, last, limit)
+  prove (next.level * course.ratio.counts).abs() <= course.reach(limit) * course.ratio.counts
+  prove next.owed.abs() <= 2 * course.own_reach(limit)
+}
+
+proof fn ends_true(
+  course: Course,
+  now: Standing,
+  last: Drifted,
+  allowed: Int,
+  from: Int,
+  zero: Zero,
+  limit: DriftLimit,
+) {
+  spec count = parts_per_count(limit)
+
+  require course.allows(last) and course.holds(now, limit) and zero.is_valid(limit)
+  require course.has_closed(now, last, allowed, limit) and course.is_long_enough(allowed, limit)
+  require now.moved == zero.position(limit) - from * count
+
+  claim (zero.baseline - from - last.own).abs() <= 1
+
+  fits(course, last, limit)
+  prove now.level == last.neighbors * count and now.owed.abs() < course.ratio.per_counts
+  prove ((now.moved - last.own * count) * course.ratio.per_counts).abs()
+    < count * course.ratio.per_counts
+  prove (now.moved - last.own * count).abs() < count
+}
