@@ -21,6 +21,7 @@ part proofs/drifting
 part proofs/empty
 part proofs/in_use
 part proofs/ratio
+part proofs/even_ratio
 
 import ./core/activity { Detector }
 import ./core/borrowing { Pools, neighbors_exist }
