@@ -1,13 +1,13 @@
 // Checks that sensors recover in company, with noise and drift, which the proofs only cover in
 // parts. The last tests show why each condition of that rule is needed.
 
-import baseline { Direction, DriftLimit, Sensor, Timing, Tracker }
+import baseline { Direction, DriftLimit, DriftRatio, Sensor, Timing, Tracker }
 import random
 import ./drawn { random_neighbors, random_samples }
 import ./helpers { pad, timing }
 
 // Readings lie in a band that's `width` counts wide, and drifts at `quarters` / 4 of the limit.
-data Conditions { width: Int, quarters: Int, timing: Timing }
+data Conditions { width: Int, quarters: Int, timing: Timing, have_ratios: Bool = false }
 
 fn Conditions.drift_after(self, samples: Int) -> Int {
   limit = @timing.drift_limit
@@ -47,13 +47,21 @@ fn used_tracker(conditions: Conditions, edit rng: random.Rng) -> Tracker {
   sensors = List.filled_by(size, _ => {
     release = rng.below(5)
     neighbors = random_neighbors(edit rng, size)
-    borrowed_noise = if size == 1 or neighbors == :only([]) { 0 } else { conditions.width }
+    drift_ratio = if conditions.have_ratios and neighbors is :only(_) {
+      DriftRatio { counts: rng.between(1, 5), per_counts: rng.between(1, 5) }
+    } else {
+      pad.drift_ratio
+    }
+
+    lent_noise = if size == 1 or neighbors == :only([]) { 0 } else { conditions.width }
+    borrowed_noise = (lent_noise * drift_ratio.counts).ceil_div(drift_ratio.per_counts)
     Sensor {
       direction: Direction.all[rng.below(3)],
       threshold: release + spread + borrowed_noise + rng.between(1, 3),
       release,
       noise: spread + rng.below(3),
       neighbors,
+      drift_ratio,
     }
   })
 
@@ -83,9 +91,7 @@ type Noise = random | alternating
 
 // Noise that repeats can hold a band across a threshold for good, as the last tests show. So those
 // samples don't count toward the time allowed, and only random noise has to get past them.
-test "noisy sensors that drift together recover in time" (seed: Int, noise: Noise) {
-  var rng = random.new(seed)
-  conditions = random_conditions(edit rng)
+fn expect_to_recover(conditions: Conditions, noise: Noise, edit rng: random.Rng) {
   width = conditions.width
   var tracker = used_tracker(conditions, edit rng)
   sensors = copy tracker.sensors
@@ -124,6 +130,19 @@ test "noisy sensors that drift together recover in time" (seed: Int, noise: Nois
   }
 
   if noise == :random { expect time_left.all(left => left <= 0) }
+}
+
+test "noisy sensors that drift together recover in time" (seed: Int, noise: Noise) {
+  var rng = random.new(seed)
+  conditions = random_conditions(edit rng)
+  expect_to_recover(conditions, noise, edit rng)
+}
+
+// Sensors that list each other can't all drift at ratios that are drawn at random, so none drifts.
+test "so do those that borrow each other's noise at a ratio" (seed: Int, noise: Noise) {
+  var rng = random.new(seed)
+  conditions = Conditions { ..random_conditions(edit rng), quarters: 0, have_ratios: true }
+  expect_to_recover(conditions, noise, edit rng)
 }
 
 // Starts every channel at 0, and returns the least error that channel 0 shows after that.
