@@ -78,5 +78,6 @@
   reading, and the rest of the way is lent.
 - A channel on the wrong side is reported as resting, and its corrected value shows the error.
 - With a drift limit of 0, an error below the threshold stays.
-- Borrowed drift stops at the largest or smallest possible reading.
+- Borrowed drift stops at the largest or smallest possible reading. What's owed, and the gaps that bear
+  it out, are counted up to a cap that's more than 2^40 counts at any settings.
 - A tracker may have no channels, and then its reports are empty.

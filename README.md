@@ -47,7 +47,8 @@ Distances are in counts of the raw reading. Times are in samples, so call `updat
 | `threshold` | A channel becomes active at this distance from its baseline. |
 | `release` | It rests again at this distance or less. It has to be from 0 to `threshold - 1`. |
 | `noise` | How far apart the lowest and highest readings of a steady sensor can be. |
-| `neighbors` | Whose drift it borrows: `:everyone` (the default), `:only([1, 3])`, or nobody's with `:only([])`. Choose channels that drift by the same number of counts. |
+| `neighbors` | Whose drift it borrows: `:everyone` (the default), `:only([1, 3])`, or nobody's with `:only([])`. Choose channels that drift by the same number of counts, or give a ratio. |
+| `drift_ratio` | It drifts by `counts` for every `per_counts` that the neighbors on its list do. The default is 1 for 1. **It needs a list:** with `:everyone`, it's always 1 for 1. |
 
 | `Timing`, for all channels | |
 |-|-|
@@ -63,6 +64,55 @@ Distances are in counts of the raw reading. Times are in samples, so call `updat
 | `:stuck` | It was active past the timeout, and its readings then held steady. While they keep moving, it's reported as stuck and isn't re-zeroed. |
 | `:wrong_side` | Its readings held steady at least a threshold away, against its direction, as when a finger that was there at the start is lifted. After a stuck timeout there, they needn't be steady. An `:either` sensor has no wrong side, and recovers as `:stuck`. |
 | `:requested` | You called `rezero`. |
+
+## A sensor that drifts more or less than its neighbors
+This scale drifts twice as far as the one that it borrows from. With no ratio, it would read 600:
+
+```stet
+import sensors/baseline { DriftLimit, DriftRatio, Sensor, Timing, Tracker }
+
+fn main() {
+  spare = Sensor { direction: :up, threshold: 50, release: 20, noise: 6, neighbors: :only([]) }
+  drift_ratio = DriftRatio { counts: 2, per_counts: 1 }
+  scale = Sensor { ..spare, neighbors: :only([1]), drift_ratio }
+  drift_limit = DriftLimit { counts: 10, per_samples: 1 }
+  timing = Timing { drift_limit, stuck_timeout: 100_000, settle: 20 }
+  var tracker = Tracker.new([scale, spare], timing)
+  _ = tracker.update([0, 0])
+
+  for sample in 1..=10_000 {
+    drift = sample / 100
+    _ = tracker.update([500 + 2 * drift, drift])
+  }
+
+  Console.print("{tracker.update([700, 100]).measurements[0].corrected}")  // 500
+}
+```
+
+**To measure the ratio:**
+1. Empty the sensor and its neighbors, and note each one's raw reading, averaged over enough samples
+   to hide the noise.
+2. Let them drift as far as they do in use, as from a cold start until they're warm, and note them
+   again. The drift should be many times the noise.
+3. `counts` is the sensor's change, and `per_counts` is the average of its neighbors' changes. Drop
+   the signs, and scale both to whole numbers from 1 to 1,000. So 2,460 for 1,640 is 3 for 2.
+
+List only neighbors that drift the same way as the sensor, and about as far as each other, since the
+ratio is applied to whichever of them lend. If two sensors list each other, give each its own ratio,
+such as 2 for 1 and 1 for 2.
+
+With a ratio of n for d:
+- Whenever it borrows, it takes n/d of its lenders' average drift, including drift that it missed.
+  Fractions of a count add up.
+- At rest it follows its own readings, and it lends its drift in its own counts.
+- It still keeps to the drift limit, so set that for the sensor that drifts fastest. What the limit
+  doesn't allow at once is *owed*, and is taken in later samples in which a neighbor lends. Its own
+  re-zeroing cancels that, and so does catching up with its readings at rest.
+- Its neighbors' empty levels and margins stay in their own counts. One that isn't lending is taken
+  to drift d/n as far as the borrower, counting what that's owed.
+- Errors are scaled too. A neighbor's noise, or a signal within its margin, is borrowed at n/d. A
+  small load that the borrower follows at rest moves the empty level of a neighbor that isn't lending
+  by d/n of it.
 
 ## Saying that a channel is in use
 Readings can't show a slow fill, stock that lies still, or what's dispensed from a tared hopper. So
@@ -94,6 +144,11 @@ fn main() {
 **A wrong zero point lasts as long as the mark.** Nothing corrects it unless you call `rezero`, so
 free the channel when you're done, or give the mark a number of samples.
 
+**Leave one neighbor unmarked,** so that there's always one to lend. A neighbor that has been in use
+doesn't count as always empty. If it drifts past its margin while it's marked and nobody lends, it
+looks just like a slow fill, and is held back once it's freed. After the timeout, up to a margin of
+that drift is lent, and the rest stays in a load next door.
+
 - `mark` and `free` take effect from the next sample, and fail if there's no such channel. A refused
   sample uses up none of a mark, and a tare leaves it as it was.
 - Each measurement has `is_in_use`. A report's `ran_out` lists the marks whose last counted sample
@@ -111,8 +166,9 @@ A load below the threshold leaves its channel resting, and that channel's own ba
 But to those who borrow from it, a neighbor with a small load is like an active one.
 - A neighbor's *empty level* is its zero point as its borrowers have followed it. It follows the
   neighbor's readings, within the drift limit, while the neighbor lends, and otherwise moves with the
-  borrowers. It starts afresh from the neighbor's own zero point when the neighbor is re-zeroed, and
-  when a borrower that lists its neighbors is, unless the neighbor was at rest in the latest sample.
+  borrowers, in its own counts. It starts afresh from the neighbor's own zero point when the neighbor
+  is re-zeroed, and when a borrower that lists its neighbors is, unless the neighbor was at rest in
+  the latest sample.
 - Its *margin* is the larger of its `release`, and its `noise` plus one sample's drift limit, rounded
   up.
 - A neighbor at rest is *held back* in any sample where its reading is more than its margin from its
@@ -141,8 +197,8 @@ by noise and drift together.
 - The drift limit has to be above 0, and above the sensor's drift.
 - The spread has to be at most `noise`. Otherwise an error that looks like a load, as any large one
   does on an `:either` sensor, can leave the channel stuck until you call `rezero`.
-- The spread, plus the noise of the neighbors that it borrows from, has to be less than
-  `threshold - release`. Otherwise noise can look like tapping.
+- The spread, plus the noise of the neighbors that it borrows from times its ratio, has to be less
+  than `threshold - release`. Otherwise noise can look like tapping.
 
 With no drift and no neighbors, it takes at most this many samples, where `drift_time(n)` is how
 long the limit takes to allow n counts, rounded up:
@@ -204,8 +260,9 @@ whole count.
 **Borrowing**
 - In each sample, a neighbor lends, is held back and has its empty level moved or started afresh
   just as "Small loads next door" says.
-- A borrowed move lies between the least and the greatest of the steps that the lenders' empty levels
-  take, except at the ends of the range of readings. That it's their average is only tested.
+- With no ratio, a borrowed move lies between the least and the greatest of the steps that the
+  lenders' empty levels take, except at the ends of the range of readings. That it's their average is
+  only tested.
 - With no drift or noise, loads beyond the margin never move the baseline of an empty or loaded
   channel next door, however often they come. Each has to go within a timeout of when its sensor was
   last empty and at rest, or in use. While it's in use, it may read anything. That's from the first
@@ -213,14 +270,28 @@ whole count.
   only gives another channel its true baseline back.
 - A neighbor that has been at rest since it was zeroed, with drift within the limit and noise within
   `noise`, is never held back. It lends just what its own zero point moves.
-- If noiseless sensors all drift alike, a loaded channel moves exactly as it would with no load,
-  whenever a neighbor lends. That's for any lists of neighbors, and any loads that reach the
+- If noiseless sensors all drift alike, a loaded channel with no ratio moves exactly as it would with
+  no load, whenever a neighbor lends. That's for any lists of neighbors, and any loads that reach the
   threshold, are on a channel in use or are held back next door. It holds from the first sample until
   any channel is next re-zeroed, or a timeout starts an empty level afresh. With `:everyone`, it also
   ends if the channel is at rest but is held back, and nobody lends.
 - If all channels borrow from `:everyone`, and none has been held back before, a borrowed move goes
   the way that a lender's own zero point did, and no further. It lies between the least and the
   greatest of theirs, except at the ends of the range of readings.
+
+**Ratios**
+- A ratio of n for n, or any ratio with `:everyone`, gives just the same reports as no ratio.
+- In each sample that it borrows in, a channel is due n/d of a drift that lies between its lenders'
+  least and greatest steps, and whatever it was owed. It takes as much of that as the limit allows,
+  and is owed the rest. At a ratio below 1, it waits rather than move against its lenders. That's
+  except at the ends of the range of readings, or where more than 2^40 counts are owed.
+- If a noiseless sensor drifts at its ratio to neighbors that drift alike and lend throughout, its
+  load has its true weight, to within a count, once the readings have been still for long enough.
+  Drift may outrun the limit, loads and marks may come and go, and its readings may be rounded in any
+  one way. That's from the first sample until the sensor is next re-zeroed, for a load that keeps it
+  from being at rest. If the neighbors stay within x counts of where they began, "long enough" is at
+  most 1 + `drift_time`(2x + 2x × n/d + 2) samples. The proof needs x to be at most 2^40, and the
+  first baselines to be within ±2^61.
 
 **Recovery**, for a channel that isn't in use
 - A sensor with no drift and no neighbors, whose settings suit it, recovers from any state in the
@@ -236,16 +307,19 @@ whole count.
 ## What's only tested
 - Examples and a slow model check the exact sample at which a channel is re-zeroed, which baseline it
   then gets, and that borrowed drift is the neighbors' average. The model is compared with every
-  report from the first sample on, with restored baselines, tares and marks, and with readings and
-  settings up to the ends of their ranges.
+  report from the first sample on, with restored baselines, tares, marks and ratios, and with
+  readings and settings up to the ends of their ranges.
 - Random runs check that a load has its true weight again, exactly, once its neighbors are left
   alone after any noise within the margin, and any loads that didn't re-zero them.
+- Random runs check a load's weight at a ratio to the average of neighbors that drift differently.
 - Random runs check that loads which come and go next door don't move a loaded channel's baseline,
   whatever re-zeroings they cause.
 - Random runs check the whole of a recovery, and its time, for noisy sensors that drift or have
-  neighbors. Time spent with readings on both sides of the threshold isn't counted, and is only
-  bounded loosely, for random noise. Examples show each condition and the exception.
+  neighbors. Those with ratios don't drift. Time spent with readings on both sides of the threshold
+  isn't counted, and is only bounded loosely, for random noise. Examples show each condition and the
+  exception.
 
 The ranges of the settings, of a mark's length and of the baseline given to `rezero` are checked at
 run time where you pass them, and a value outside its range panics there. Times have to be at least
-1, `noise` and the drift limit's `counts` at least 0, and both terms of the limit at most 2^45.
+1, `noise` and the drift limit's `counts` at least 0, both terms of the limit at most 2^45, and both
+terms of a ratio from 1 to 1,000.
