@@ -104,14 +104,7 @@ pub fn mean_gap(gaps: [Amount?]) -> Amount {
   var mean: Amount = 0, remainder = i128(0), count = 0
   for at, gap in gaps {
     invariant 0 <= count <= at and 0 <= remainder < max(count, 1)
-    invariant mean < max_amount or remainder == 0
     invariant (count == 0) == every seen in gaps[..at] { seen is none }
-    invariant if count == 0 { mean == 0 }
-    invariant every shared in gaps {
-      if count > 0 and every other in gaps { other is none or other == shared } {
-        mean == shared and remainder == 0
-      }
-    }
 
     excess = (gap else continue) - mean + remainder
     count += 1

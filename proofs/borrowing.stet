@@ -212,6 +212,14 @@ fn update_pool(edit tracker: Tracker, channel: Size, readings: [Int]) -> Trace {
     before.shadow_leads_to(channel, shadow, next.shadows[at], readings, next.assumed())
   }
 
+  // This keeps the search for the ledger's claim short.
+  prove every lent: Progress {
+    if before.lends_alike(lent, channel, readings) {
+      before.pool_of(channel).lends_alike(lent, offers, offers[channel], before.timing)
+        or borrower is none
+    }
+  }
+
   proof {
     if before.channels[channel] is some(state) {
       moves_by_step(state.zero, traced.drifts[channel], before.timing.drift_limit)

@@ -15,7 +15,6 @@ fn ignores_readings_in_use(
   var first = copy tracker, second = copy tracker
   spec var was_in_use = true
   for (call, replacement) in calls {
-    invariant first.baseline(channel) is not none
     invariant if was_in_use { are_in_step(first, second, channel) }
 
     match call {

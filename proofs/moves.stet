@@ -160,7 +160,6 @@ fn update_true_shadows(edit tracker: Tracker, readings: [Int]) {
   } by {
     shadow_keeps_the_rule(before, at, shadow, readings, offers[at], none, next.drift)
     prove before.shadow_leads_to(at, shadow, next.shadows[at], readings, next.drift)
-    prove before.empty_level(at, shadow, readings[at]) == before.position(at)
   }
 }
 

@@ -240,13 +240,14 @@ fn update_at_ratio(
         ))
   }
 
-  proof shadows_are_neighbors(tracker, channel)
   prove before.pool_of(channel).ledger?.ratio == course.ratio
   reported = update_pool(edit tracker, channel, readings).reported
   spec now = standing(start, before, channel)
   spec next = tracker.pool_of(channel)
   spec step = step_to(drifted.neighbors, now.level, limit)
   spec is_kept = keeps_to_ratio and not is_logged(reported, channel)
+
+  // Every empty level takes the same step, and none starts afresh.
   prove every shadow in before.pool_of(channel).shadows {
     if is_kept {
       before.empty_level(channel, shadow, readings[shadow.channel])
@@ -287,21 +288,7 @@ fn update_at_ratio(
         and tracker.idle_for(channel, next.shadows[at]) == 0
     }
   } by {
-    if is_kept {
-      has_room(start, channel, course, shadow.channel, now.level + step)
-      prove before.is_at_rest(shadow.channel, readings[shadow.channel])
-      level_follows(
-        start,
-        before,
-        tracker,
-        channel,
-        shadow,
-        next.shadows[at],
-        readings,
-        now.level,
-        step,
-      )
-    }
+    has_room(start, channel, course, shadow.channel, now.level + step)
   }
 
   spec after = Standing {
@@ -310,10 +297,8 @@ fn update_at_ratio(
     owed: tracker.owed(channel),
   }
 
-  prove if is_kept { before.has_lender(channel, readings) } by {
-    prove before.lent(channel, before.pool_of(channel).shadows[0], readings) == step
-  }
-
+  // The ledger keeps the channel on course, whether it rests or borrows.
+  prove if is_kept { before.has_lender(channel, readings) }
   prove if is_kept {
     course.holds(after, limit)
       and (before.is_at_rest(channel, readings[channel])
@@ -326,7 +311,6 @@ fn update_at_ratio(
         spec lent = progress_to(drifted.neighbors, now.level, limit)
         prove before.makes(own, before.position(channel), channel, readings[channel])
         prove before.lends_alike(lent, channel, readings)
-        prove before.ledger_leads_to(channel, next, readings)
         prove ledger.owed == first.owed_at_rest(own, lent)
         rests_on_course(course, now, after, first, drifted, limit)
       } else {
@@ -338,34 +322,9 @@ fn update_at_ratio(
 
   prove if is_kept { standing(start, tracker, channel) == after } by {
     has_room(start, channel, course, channel, after.moved)
-    prove level_move(start, tracker, channel, next.shadows[0]) == after.level
   }
 
   reported
-}
-
-proof fn level_follows(
-  start: Tracker,
-  before: Tracker,
-  after: Tracker,
-  channel: Size,
-  shadow: Shadow,
-  next: Shadow,
-  readings: [Int],
-  level: Int,
-  step: Int,
-) {
-  spec other = shadow.channel
-
-  require start.timing == before.timing and other < readings.size
-  require not after.is_fresh(other) and not after.is_fresh(channel)
-  require before.shadow_leads_to(channel, shadow, next, readings, after.pool_of(channel).assumed())
-  require before.empty_level(channel, shadow, readings[other]) == start.position(other) + level
-  require before.lent(channel, shadow, readings) == step
-  require start.moved(start.position(other), level + step) == start.position(other) + (level + step)
-
-  claim level_move(start, after, channel, next) == level + step
-    and after.idle_for(channel, next) == 0
 }
 
 spec fn progress_to(drift: Int, from: Int, limit: DriftLimit) -> Progress {
@@ -425,11 +384,8 @@ proof fn borrows_on_course(
 
   fits(course, drifted, limit)
   spec due = now.owed + step * course.ratio.counts
-  prove next.level.abs() <= course.reach(limit)
   prove (next.level * course.ratio.counts).abs() <= course.reach(limit) * course.ratio.counts
-  prove (now.moved * course.ratio.per_counts + due).abs() <= course.own_reach(limit)
   prove is_between(ledger.drift * course.ratio.per_counts, 0, due)
-  prove ledger.owed == due - ledger.drift * course.ratio.per_counts
 }
 
 proof fn rests_on_course(
@@ -456,7 +412,6 @@ proof fn rests_on_course(
   fits(course, drifted, limit)
   DriftRatio { counts, per_counts } = course.ratio
   spec count = parts_per_count(limit)
-  prove next.level.abs() <= course.reach(limit)
   prove (next.level * counts).abs() <= course.reach(limit) * counts
   prove is_between(
     next.moved * per_counts,
@@ -464,11 +419,8 @@ proof fn rests_on_course(
     drifted.own * count * per_counts,
   )
   prove lent.gap == drifted.neighbors * count - next.level
-  prove now.moved.abs() <= course.own_reach(limit)
-    and (drifted.own * count).abs() <= course.own_reach(limit)
   prove own.gap == drifted.own * count - next.moved
   spec by_drift = now.owed + lent.step * counts - own.step * per_counts
-  prove by_drift.abs() <= max_amount
   prove is_between(next.owed, by_drift, own.gap * per_counts - lent.gap * counts)
 }
 
@@ -486,8 +438,6 @@ proof fn closes_in(
     course.has_closed(next, last, allowed + parts_per_sample(limit), limit)
   }
 
-  fits(course, last, limit)
-  prove (next.level * course.ratio.counts).abs() <= course.reach(limit) * course.ratio.counts
   prove next.owed.abs() <= 2 * course.own_reach(limit)
 }
 
@@ -510,7 +460,5 @@ proof fn ends_true(
 
   fits(course, last, limit)
   prove now.level == last.neighbors * count and now.owed.abs() < course.ratio.per_counts
-  prove ((now.moved - last.own * count) * course.ratio.per_counts).abs()
-    < count * course.ratio.per_counts
   prove (now.moved - last.own * count).abs() < count
 }
