@@ -258,40 +258,49 @@ whole count.
 - Otherwise, unless it's re-zeroed, it stays where it is if no neighbor lends.
 
 **Borrowing**
-- In each sample, a neighbor lends, is held back and has its empty level moved or started afresh
-  just as "Small loads next door" says.
+
+The rules below that hold *from the start* need the first sample to zero every channel while it's
+empty. They aren't proved once you call `rezero`, on any channel, so they don't cover weighing after a
+tare. That borrowed drift is the lenders' average is only tested.
+- In each sample, a neighbor lends, is held back and has its empty level started afresh just as
+  "Small loads next door" says. Its empty level moves as that says too, except that with `:everyone`,
+  one that isn't lending moves with the lenders, and stays put if there are none.
 - With no ratio, a borrowed move lies between the least and the greatest of the steps that the
-  lenders' empty levels take, except at the ends of the range of readings. That it's their average is
-  only tested.
-- With no drift or noise, loads beyond the margin never move the baseline of an empty or loaded
-  channel next door, however often they come. Each has to go within a timeout of when its sensor was
-  last empty and at rest, or in use. While it's in use, it may read anything. That's from the first
-  sample on, for as long as the channel isn't at rest with a load of its own, and each re-zeroing
-  only gives another channel its true baseline back.
-- A neighbor that has been at rest since it was zeroed, with drift within the limit and noise within
-  `noise`, is never held back. It lends just what its own zero point moves.
-- If noiseless sensors all drift alike, a loaded channel with no ratio moves exactly as it would with
-  no load, whenever a neighbor lends. That's for any lists of neighbors, and any loads that reach the
-  threshold, are on a channel in use or are held back next door. It holds from the first sample until
-  any channel is next re-zeroed, or a timeout starts an empty level afresh. With `:everyone`, it also
-  ends if the channel is at rest but is held back, and nobody lends.
+  lenders' empty levels take, except at the ends of the range of readings.
+- From the start, with no drift or noise, loads beyond the margin never move the baseline of a channel
+  next door, however often they come. Each has to go within a timeout of when its sensor was last
+  empty and at rest, or in use. A neighbor in use may read anything. The rule ends if the channel is
+  re-zeroed or is at rest with a load of its own, or if another is re-zeroed to a wrong baseline.
+- A neighbor that was given its true baseline, and has been empty and at rest ever since, is never
+  held back, if its drift is within the limit and its noise within `noise`. It lends just what its own
+  zero point moves.
+- From the start, if noiseless sensors all drift alike, a loaded channel with no ratio moves exactly
+  as it would with no load, whenever a neighbor lends. Each load has to reach the threshold at once,
+  be on a channel in use, or be held back next door. The rule ends when any channel is re-zeroed, or a
+  timeout starts an empty level afresh.
+- **With `:everyone`, that rule also ends** if the channel is at rest but held back, and nobody lends.
+  Its later loads can then weigh wrong, as bug 1 in REVIEWS.md shows.
 - If all channels borrow from `:everyone`, and none has been held back before, a borrowed move goes
   the way that a lender's own zero point did, and no further. It lies between the least and the
   greatest of theirs, except at the ends of the range of readings.
 
 **Ratios**
 - A ratio of n for n, or any ratio with `:everyone`, gives just the same reports as no ratio.
-- In each sample that it borrows in, a channel is due n/d of a drift that lies between its lenders'
-  least and greatest steps, and whatever it was owed. It takes as much of that as the limit allows,
-  and is owed the rest. At a ratio below 1, it waits rather than move against its lenders. That's
-  except at the ends of the range of readings, or where more than 2^40 counts are owed.
-- If a noiseless sensor drifts at its ratio to neighbors that drift alike and lend throughout, its
-  load has its true weight, to within a count, once the readings have been still for long enough.
-  Drift may outrun the limit, loads and marks may come and go, and its readings may be rounded in any
-  one way. That's from the first sample until the sensor is next re-zeroed, for a load that keeps it
-  from being at rest. If the neighbors stay within x counts of where they began, "long enough" is at
-  most 1 + `drift_time`(2x + 2x × n/d + 2) samples. The proof needs x to be at most 2^40, and the
-  first baselines to be within ±2^61.
+- In each sample that it borrows in, a channel is due whatever it was owed, plus n/d of a drift that
+  lies between its lenders' least and greatest steps. It takes as much of that as the limit allows,
+  and is owed the rest. At a ratio below 1, it waits rather than move against its lenders. This
+  doesn't hold at the ends of the range of readings, or where more than 2^40 counts are owed.
+- From the start, if a noiseless sensor drifts at its ratio, its load has its true weight, to within a
+  count, once the readings have been still for long enough. Drift may outrun the limit, loads and
+  marks may come and go, and its readings may be rounded, if that's always done the same way.
+  - Its neighbors have to drift alike, and lend in every sample. Neighbors that drift differently, or
+    that take turns being loaded, are only tested.
+  - Each load has to reach the threshold at once, or be marked. One that builds up loses what the
+    baseline followed on the way.
+  - The rule ends when the sensor is re-zeroed.
+  - If the neighbors stay within x counts of where they began, "long enough" is at most
+    1 + `drift_time`(2x + 2x × n/d + 2) samples. The proof needs x to be at most 2^40, and the first
+    baselines to be within ±2^61.
 
 **Recovery**, for a channel that isn't in use
 - A sensor with no drift and no neighbors, whose settings suit it, recovers from any state in the
@@ -312,6 +321,7 @@ whole count.
 - Random runs check that a load has its true weight again, exactly, once its neighbors are left
   alone after any noise within the margin, and any loads that didn't re-zero them.
 - Random runs check a load's weight at a ratio to the average of neighbors that drift differently.
+  They leave out n for n, where it can be wrong if a neighbor outruns the limit (bug 2 in REVIEWS.md).
 - Random runs check that loads which come and go next door don't move a loaded channel's baseline,
   whatever re-zeroings they cause.
 - Random runs check the whole of a recovery, and its time, for noisy sensors that drift or have
