@@ -69,3 +69,66 @@ Channel 0's load is 500 unless I say otherwise. With a ratio, it lists channel 1
   `rezero(1, 5)`, and give `[550, 5] × 1,000`. It reads 548.
 - **Hum can keep a wrong start.** At a limit of 1 in 2, a timeout of 1,000 and `settle` 5, `[-53, 3]`
   and `[-47, -3]` in turn still read -53 after 100,000 samples.
+
+## 2027-01-08, second review, at b47a22b
+I called the package from a separate project, and looked where the first review didn't: at errors that
+build up over many rounds, noise together with re-zeroing, and what a borrower does while its neighbor
+is loaded. I found two more bugs, numbered on from those above. The settings and notation are the same.
+
+These showed nothing but the gaps below and above: 15,900 known-answer runs with debounces, mixed
+directions, marks, ratios and lists that repeat or name their own channel; 1,500 wrong starts beside
+busy neighbors; and 4,000 noisy turns at being loaded. Shifting the readings, reordering the channels,
+repeating a list and scaling a ratio's terms changed no corrected value. Marking, taring and freeing
+200,000 channels took under a second.
+
+### Bugs
+**3. If a neighbor is noisy, its re-zeroings wear my load away, round after round.** This is
+case 1 of the ticket "A small load next door wears my load away", with noise added and no drift, marks
+or tares. A round is `[500, 40] × 300`, `[500, 80] × 300` and `[500, 0] × 300`, in which channel 1 is
+re-zeroed once, as `:wrong_side`. In every tenth sample, channel 1 reads 6 lower, which is within its
+`noise`. After the last round, give `[500, 0] × 300` with no noise.
+
+It should read 500 to within the noise, since nothing drifted. NOTES.md says that a neighbor's
+re-zeroing is never borrowed, and only the drift of its readings is. **It reads 483 after 6 rounds,
+416 after 30 and 220 after 100,** all within the timeout. **A load of 100 reads 0 after 30 rounds, and
+is reported as resting,** with no log entry of its own.
+- It's the same with `:only([1])`, or with channel 0 marked. At 4 for 1, it reads 164 after 30 rounds.
+- The noise needn't be large or lopsided. Adding 0 or 1 at random leaves about 450 after 100 rounds.
+- It reads 500 with no noise, and with 40 in place of 80, which causes no re-zeroing.
+
+Rule 5 leaves out re-zeroings, but no limit in README.md warns of this, and it's the harm that the
+ticket was about.
+
+**4. A neighbor's load changes what mine reads, if my own zero point moved while it was there.** There's
+no drift or noise, and no re-zeroing after the first sample.
+- Give `[20, 0] × 300`, a small item that channel 0 follows, and then `[20, 500] × 10`.
+- Give `[0, 500] × 300`. The item has gone, and channel 0 reads 0.
+- Give `[500, 500] × 10`. It reads 500. Then give `[500, 0] × 1,000`.
+
+It should still read 500, by rule 8, as it does if channel 1 is never loaded. That load arrived at once
+on an empty, lending neighbor, and left at once within the timeout. **It reads 480,** and stays there,
+with `:everyone` or with `:only([1])`.
+
+With `:only([1])` the error can exceed the margin, and a wrong start is enough. Make the first sample
+`[-45, 0]`, and give `[0, 500] × 300`, after which channel 0 has recovered and reads 0. Then give
+`[500, 500] × 10` and `[500, 0] × 1,000`. It should read 500, and **reads 545.** With an item of 40 in
+the first input, the empty neighbor is held back instead, and after 100 counts of shared drift **it
+reads 600.** Both of these read 500 with `:everyone`.
+
+README.md leaves this case out of what's proved, but rule 8 makes no exception for it. It agrees with
+the ticket's definition of an empty level, so the owner may prefer to narrow the rule.
+
+### Known gaps, for the owner to decide
+Each gives a wrong weight for a load of 500, with no warning. The first three build up round by round.
+- **A neighbor's re-zeroing drops all the drift that was missed while it was loaded.** Give 10 of bug
+  3's rounds with no noise, and add t / 100 to both channels in sample t. After `[590, 90] × 300` it
+  reads 568, so 68 of 90 counts were lost. With 40 in place of 80 it reads 500.
+- **Taring a neighbor to a noisy reading lends that noise for good.** With random noise of ±3 on an
+  empty channel 1, tare it to its latest reading every 100 samples. After 300 tares, eight runs read
+  from 455 to 528.
+- **A container next door that's put on gradually, tared and lifted leaves an error.** Raise channel 1
+  to 300 by 10 a sample, hold it for 30, and call `rezero(1, 300)`. Lower it to 0 likewise, and hold it
+  for 100. After 100 rounds it reads 540.
+- **A sensor with a ratio may list itself, and then weighs wrong.** That's tempting, since a ratio
+  needs a list in place of `:everyone`. At 4 for 1 with `:only([0, 1])`, give `[20, 5] × 50` and
+  `[520, 5] × 1,000`. It reads 510, and 500 with `:only([1])`.
