@@ -10,6 +10,27 @@ pub const timing = Timing {
   settle: 5,
 }
 
+// With this drift limit, a pad's margin is 20.
+pub const slow = Timing {
+  drift_limit: DriftLimit { counts: 1, per_samples: 5 },
+  stuck_timeout: 100_000,
+  settle: 20,
+}
+
+// Two pads that borrow from `:everyone`. With a list, the first lists the second, which lists
+// nobody.
+pub fn two_pads(has_list: Bool) -> List<Sensor> {
+  if not has_list { return [pad, pad] }
+  [Sensor { ..pad, neighbors: :only([1]) }, Sensor { ..pad, neighbors: :only([]) }]
+}
+
+// A tracker whose baselines all start at 0.
+pub fn at_zero(sensors: [Sensor], with_timing: Timing = slow) -> Tracker {
+  var tracker = Tracker.new(sensors, with_timing)
+  _ = tracker.update(sensors.map(_ => 0))
+  tracker
+}
+
 // A tracker with one such sensor for each of its first readings.
 pub fn started(readings: [Int], sensor: Sensor = pad, with_timing: Timing = timing) -> Tracker {
   var tracker = Tracker.new(List.filled(readings.size, sensor), with_timing)
@@ -29,4 +50,9 @@ pub fn hold(edit tracker: Tracker, readings: [Int], samples: Int) -> Report {
   }
 
   whole
+}
+
+// Repeats a sample, and returns what channel 0 then reads.
+pub fn weigh(edit tracker: Tracker, readings: [Int], samples: Int) -> Int {
+  hold(edit tracker, readings, samples).measurements[0].corrected
 }

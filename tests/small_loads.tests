@@ -4,13 +4,7 @@
 import baseline { Direction, DriftLimit, Rezeroing, Sensor, Timing, Tracker }
 import random
 import ./drawn { random_neighbors, random_ratio, random_tracker, with_ratios }
-import ./helpers { hold, pad }
-
-const slow = Timing {
-  drift_limit: DriftLimit { counts: 1, per_samples: 5 },
-  stuck_timeout: 100_000,
-  settle: 20,
-}
+import ./helpers { hold, pad, slow, weigh }
 
 // Every baseline starts at 0. A pad's margin is 20.
 fn scales(size: Size, sensor: Sensor = pad, timing: Timing = slow) -> Tracker {
@@ -24,11 +18,6 @@ fn scales(size: Size, sensor: Sensor = pad, timing: Timing = slow) -> Tracker {
   var tracker = Tracker.new(sensors, timing)
   _ = tracker.update(List.filled(size, 0))
   tracker
-}
-
-// Repeats a sample, and returns what channel 0 then reads.
-fn weigh(edit tracker: Tracker, readings: [Int], samples: Int) -> Int {
-  hold(edit tracker, readings, samples).measurements[0].corrected
 }
 
 // Repeats a sample, in which channel 0 has to be active and read true every time. Returns the log.

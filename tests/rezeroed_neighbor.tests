@@ -1,0 +1,36 @@
+// What a neighbor's re-zeroing does to a load next door.
+
+import baseline { Tracker }
+import ./helpers { at_zero, hold, two_pads, weigh }
+
+// In each round of 900 samples, a neighbor gets one item and then another, and both are taken off.
+fn items_in(sample: Int) -> Int { [40, 80, 0][(sample - 1) / 300 % 3] }
+
+test "a noisy neighbor's re-zeroings don't wear a load away" {
+  load = each(500, 100)
+  var tracker = at_zero(two_pads(each(true, false))), rezeroings = 0
+  for t in 1..=30 * 900 {
+    noise = if t % 10 == 0 { -6 } else { 0 }
+    rezeroings += tracker.update([load, items_in(t) + noise]).rezeroings.size
+    if t % 900 == 0 { expect rezeroings == t / 900 }
+  }
+
+  expect weigh(edit tracker, [load, 0], 300) == load and tracker.activity(0) == :active
+}
+
+test "a neighbor's re-zeroing keeps the drift that was missed while it was loaded" {
+  var tracker = at_zero(two_pads(each(true, false)))
+  for t in 1..=10 * 900 { _ = tracker.update([500 + t / 100, items_in(t) + t / 100]) }
+  expect weigh(edit tracker, [590, 90], 300) == 500
+}
+
+test "only a re-zeroing beyond the margin starts an empty level afresh, on either side" {
+  (baseline, weight) = each((20, 500), (21, 521), (-20, 500), (-21, 479))
+  var tracker = at_zero(two_pads(each(true, false)))
+  _ = hold(edit tracker, [500, 0], 10)
+  _ = tracker.rezero(1, baseline)
+
+  // From below, the reading has to come back in two steps, or it would be held back.
+  if baseline < 0 { _ = hold(edit tracker, [500, -10], 100) }
+  expect weigh(edit tracker, [500, 0], 300) == weight
+}
