@@ -1,7 +1,8 @@
 // What a neighbor's re-zeroing does to a load next door.
 
-import baseline { Tracker }
-import ./helpers { at_zero, hold, two_pads, weigh }
+import baseline { DriftRatio, Sensor, Timing }
+import random
+import ./helpers { at_zero, hold, pad, timing, two_pads, weigh }
 
 // In each round of 900 samples, a neighbor gets one item and then another, and both are taken off.
 fn items_in(sample: Int) -> Int { [40, 80, 0][(sample - 1) / 300 % 3] }
@@ -33,4 +34,36 @@ test "only a re-zeroing beyond the margin starts an empty level afresh, on eithe
   // From below, the reading has to come back in two steps, or it would be held back.
   if baseline < 0 { _ = hold(edit tracker, [500, -10], 100) }
   expect weigh(edit tracker, [500, 0], 300) == weight
+}
+
+// No round lets a neighbor's empty level get 10 counts from its true zero, so every new baseline is
+// within the margin of it.
+test "however often empty neighbors are re-zeroed, a load keeps its weight" (seed: Int) {
+  var rng = random.new(seed)
+  others = List.filled_by(rng.between(1, 3), at => at + 1)
+  has_list = each(true, false)
+  counts = if has_list { rng.between(1, 3) } else { 1 }
+  own = Sensor {
+    ..pad,
+    neighbors: if has_list { :only(others) } else { :everyone },
+    drift_ratio: DriftRatio { counts, per_counts: 1 },
+  }
+
+  var tracker = at_zero([own] + others.map(_ => pad), Timing { ..timing, stuck_timeout: 100_000 })
+  var drift = 0
+  for _ in 0..8 {
+    used = rng.between(1, others.size)
+    for items in [40, 80, 0] {
+      drift += rng.between(-1, 1)
+      for _ in 0..90 {
+        readings = others.map(at => drift + rng.between(-3, 3) + if at == used { items } else { 0 })
+        _ = tracker.update([500 + counts * drift] + readings)
+        if items == 0 and rng.chance(0.05) {
+          _ = tracker.rezero(used, drift + rng.between(-10, 10))
+        }
+      }
+    }
+  }
+
+  expect weigh(edit tracker, [500 + counts * drift] + others.map(_ => drift), 300) == 500
 }
