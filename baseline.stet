@@ -24,11 +24,11 @@ part proofs/ratio
 part proofs/even_ratio
 
 import ./core/activity { Detector }
-import ./core/borrowing { Pools, neighbors_exist }
+import ./core/borrowing { Place, Pools, find_places, neighbors_exist }
 import ./core/channel { Channel, Outcome, rezeroed }
-import ./core/drift { Parts, Zero, parts_per_count, parts_per_sample, parts_spent }
+import ./core/drift { Parts, Zero, in_parts, parts_per_count, parts_per_sample, parts_spent }
 import ./core/mark { Mark }
-import ./core/pool { Offer, Pool, Shadow }
+import ./core/pool { Ending, Offer, Pool, Reset, Shadow }
 import ./core/ratio { Assumed, Ledger, Progress, max_amount }
 import ./core/report
 import ./core/settings
@@ -76,6 +76,7 @@ pub type Tracker {
   channels: List<Channel?>,
   marks: List<Mark>,
   pools: Pools,
+  places: List<List<Place>>,
 } where channels.size == sensors.size and marks.size == sensors.size
   claim neighbors_exist(@sensors) and @pools.suit(@sensors)
   claim every channel in @channels {
@@ -108,6 +109,7 @@ pub fn Tracker.new(sensors: [Sensor], timing: Timing) -> Tracker fails NoSuchCha
     channels: List.filled(sensors.size, none),
     marks: List.filled(sensors.size, :unmarked),
     pools: Pools(sensors),
+    places: find_places(sensors),
   }
 }
 
@@ -252,6 +254,7 @@ pub fn Tracker.update(edit self, readings: [Int]) -> Report fails BadSample {
     ran_out: list_ran_out(@marks),
   }
 
+  if not reported.rezeroings.is_empty() { @pools.end_sample(@endings(offers, outcomes)) }
   @channels = outcomes.map(outcome => some(outcome.channel))
   @marks = @marks.map(mark => mark.after())
   reported
@@ -284,16 +287,22 @@ pub fn Tracker.rezero(edit self, channel: Int, baseline: Reading) -> Tare fails 
     other == channel or @channels[other] == (old @channels)[other]
   }
 
-  // It moves no empty level itself, and leaves the next sample to start them afresh.
-  claim @pools == old @pools and if succeeds { @is_fresh(channel) }
-
   before = @activity(channel) else fail NoSuchChannel { channel }
   tare = Tare {
     rezeroing: Rezeroing { channel, from: @baseline(channel), to: baseline, reason: :requested },
     change: if before == :resting { none } else { Change { channel, from: before, to: :resting } },
   }
 
+  @pools.tare(channel, @places[channel], @reset(channel, baseline))
   @channels[channel] = Channel(baseline)
+  if edit @pools.listed[channel] is some(own) {
+    for edit shadow in own.shadows {
+      other = @channels[shadow.channel] else continue
+      if other.was_at_rest { continue }
+      shadow = Shadow(shadow.channel, other.zero.in_parts(@timing.drift_limit))
+    }
+  }
+
   tare
 }
 
@@ -343,8 +352,7 @@ fn Tracker.offers(self, sample: [Reading]) -> List<Offer> {
 
   List.filled_by(sample.size, at => {
     is_in_use = @marks[at].is_set()
-    channel = @channels[at]
-      else return Offer { zero: 0, is_fresh: true, was_at_rest: false, is_in_use, rest: none }
+    channel = @channels[at] else return Offer { zero: 0, is_in_use, rest: none }
     channel.offer(sample[at], is_in_use, @sensors[at], @timing.drift_limit)
   })
 }
@@ -352,8 +360,6 @@ fn Tracker.offers(self, sample: [Reading]) -> List<Offer> {
 spec fn Tracker.is_offer(self, offer: Offer, channel: Int, raw: Int) -> Bool {
   count = parts_per_count(@timing.drift_limit)
   offer.zero == @position(channel)
-    and offer.is_fresh == @is_fresh(channel)
-    and offer.was_at_rest == @was_at_rest(channel)
     and offer.is_in_use == @is_in_use(channel)
     and (offer.rest is not none) == @is_at_rest(channel, raw)
     and if offer.rest is some(rest) {
@@ -386,6 +392,26 @@ fn Tracker.outcomes(self, sample: [Reading], drifts: [Parts]) -> List<Outcome> {
     channel = @channels[at] else return rezeroed(sample[at], :first_reading)
     channel.after(sample[at], @marks[at].is_set(), drifts[at], @sensors[at], @timing)
   })
+}
+
+fn Tracker.endings(self, offers: [Offer], outcomes: [Outcome]) -> List<Ending> {
+  require offers.size == outcomes.size == @sensors.size
+
+  List.filled_by(outcomes.size, at => {
+    zero = outcomes[at].channel.zero
+    Ending {
+      zero: zero.in_parts(@timing.drift_limit),
+      was_at_rest: offers[at].rest is not none,
+      reset: outcomes[at].reason.map(_ => @reset(at, zero.baseline)),
+    }
+  })
+}
+
+// Describes a re-zeroing that the channel has yet to take.
+fn Tracker.reset(self, channel: Size, baseline: Reading) -> Reset {
+  require channel < @sensors.size
+
+  Reset { zero: in_parts(baseline, @timing.drift_limit) }
 }
 
 fn measure(raw: Reading, channel: Channel, mark: Mark) -> Measurement {

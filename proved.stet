@@ -117,8 +117,6 @@ spec fn are_in_step(first: Tracker, second: Tracker, channel: Size) -> Bool {
     and first.pools == second.pools
     and channel < first.sensors.size
     and first.channels[channel]?.zero == second.channels[channel]?.zero
-    and first.is_fresh(channel) == second.is_fresh(channel)
-    and first.was_at_rest(channel) == second.was_at_rest(channel)
     and every at, state in first.channels { at == channel or state == second.channels[at] }
 }
 

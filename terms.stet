@@ -110,57 +110,37 @@ spec fn Tracker.ratio(self, channel: Int) -> DriftRatio? {
   borrowing.uneven_ratio(try @sensors.get(channel))
 }
 
-spec fn Tracker.is_fresh(self, channel: Int) -> Bool {
-  (@channels.get(channel) else none)?.is_fresh else true
-}
-
-// Whether the latest sample found a channel at rest, and it hasn't been re-zeroed since.
-spec fn Tracker.was_at_rest(self, channel: Int) -> Bool {
-  (@channels.get(channel) else none)?.was_at_rest else false
-}
-
+// Whether every channel has just been zeroed, and every empty level started from there.
 spec fn Tracker.is_just_zeroed(self) -> Bool {
   every at in 0..@sensors.size {
-    @baseline(at) is some(baseline) and @channels[at] == Channel(baseline)
+    @baseline(at) is some(baseline)
+      and @channels[at] == Channel(baseline)
+      and @owed(at) == 0
+      and every shadow in @pool_of(at).shadows { is_afresh(shadow, @position(shadow.channel)) }
   }
 }
 
-// Whether a re-zeroing has just started one of a channel's shadows afresh.
-spec fn Tracker.is_restarted(self, channel: Int, shadow: Shadow) -> Bool {
-  has_own_pool = (@pools.listed.get(channel) else none) is not none
-  @is_fresh(shadow.channel)
-    or (has_own_pool and @is_fresh(channel) and not @was_at_rest(shadow.channel))
-}
-
-// A neighbor's empty level, between samples.
-spec fn Tracker.shadow_zero(self, channel: Int, shadow: Shadow) -> Int {
-  if @is_restarted(channel, shadow) { @position(shadow.channel) } else { shadow.zero }
-}
-
-spec fn Tracker.idle_for(self, channel: Int, shadow: Shadow) -> Int {
-  if @is_restarted(channel, shadow) { 0 } else { shadow.idle_for }
+// Whether an empty level has just started afresh from a zero point, along with its timeout.
+spec fn is_afresh(shadow: Shadow, zero: Int) -> Bool {
+  shadow.zero == zero and shadow.idle_for == 0
 }
 
 // Whether a neighbor's reading is held back after a whole timeout in which it couldn't lend.
-spec fn Tracker.is_overdue(self, channel: Int, shadow: Shadow, raw: Int) -> Bool {
-  @idle_for(channel, shadow) >= @timing.stuck_timeout
+spec fn Tracker.is_overdue(self, shadow: Shadow, raw: Int) -> Bool {
+  shadow.idle_for >= @timing.stuck_timeout
     and @is_at_rest(shadow.channel, raw)
-    and @is_beyond_margin(@shadow_zero(channel, shadow), shadow.channel, raw)
+    and @is_beyond_margin(shadow.zero, shadow.channel, raw)
 }
 
 // The empty level that a neighbor's reading is judged from.
-spec fn Tracker.empty_level(self, channel: Int, shadow: Shadow, raw: Int) -> Int {
-  if @is_overdue(channel, shadow, raw) {
-    @position(shadow.channel)
-  } else {
-    @shadow_zero(channel, shadow)
-  }
+spec fn Tracker.empty_level(self, shadow: Shadow, raw: Int) -> Int {
+  if @is_overdue(shadow, raw) { @position(shadow.channel) } else { shadow.zero }
 }
 
 // What a neighbor lends in a sample. It's none unless that neighbor is at rest and isn't held back.
-spec fn Tracker.lent(self, channel: Int, shadow: Shadow, readings: [Int]) -> Int? {
+spec fn Tracker.lent(self, shadow: Shadow, readings: [Int]) -> Int? {
   raw = try readings.get(shadow.channel)
-  level = @empty_level(channel, shadow, raw)
+  level = @empty_level(shadow, raw)
   if @is_beyond_margin(level, shadow.channel, raw) {
     none
   } else {
@@ -169,13 +149,11 @@ spec fn Tracker.lent(self, channel: Int, shadow: Shadow, readings: [Int]) -> Int
 }
 
 spec fn Tracker.has_lender(self, channel: Int, readings: [Int]) -> Bool {
-  any shadow in @pool_of(channel).shadows { @lent(channel, shadow, readings) is not none }
+  any shadow in @pool_of(channel).shadows { @lent(shadow, readings) is not none }
 }
 
-// What a channel is owed, between samples, in its ledger's shares.
-spec fn Tracker.owed(self, channel: Int) -> Int {
-  if @is_fresh(channel) { 0 } else { @pool_of(channel).ledger?.owed else 0 }
-}
+// What a channel is owed, in its ledger's shares.
+spec fn Tracker.owed(self, channel: Int) -> Int { @pool_of(channel).ledger?.owed else 0 }
 
 // Whether a zero point's step toward a channel's reading makes just this progress.
 spec fn Tracker.makes(self, progress: Progress, zero: Int, channel: Int, raw: Int) -> Bool {
@@ -187,9 +165,8 @@ spec fn Tracker.makes(self, progress: Progress, zero: Int, channel: Int, raw: In
 spec fn Tracker.lends_alike(self, lent: Progress, channel: Int, readings: [Int]) -> Bool {
   (@has_lender(channel, readings) or lent == Progress { step: 0, gap: 0 })
     and every shadow in @pool_of(channel).shadows {
-      if @lent(channel, shadow, readings) is not none
-          and readings.get(shadow.channel) is some(raw) {
-        @makes(lent, @empty_level(channel, shadow, raw), shadow.channel, raw)
+      if @lent(shadow, readings) is not none and readings.get(shadow.channel) is some(raw) {
+        @makes(lent, @empty_level(shadow, raw), shadow.channel, raw)
       }
     }
 }

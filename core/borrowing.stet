@@ -1,7 +1,7 @@
 // Works out the drift of a channel that can't see its own, from that of its resting neighbors.
 
 import ./drift { Parts }
-import ./pool { Offer, Pool }
+import ./pool { Ending, Offer, Pool, Reset }
 import ./ratio { DriftRatio, ledger_for }
 import ./settings { Sensor, Timing }
 
@@ -39,6 +39,46 @@ pub fn Pools.after(self, offers: [Offer], timing: Timing) -> Pools {
     overall: @overall.after(offers, none, timing),
     listed: List.filled_by(offers.size, at => (try @listed[at]).after(offers, offers[at], timing)),
   }
+}
+
+// Takes in a sample's re-zeroings.
+pub fn Pools.end_sample(edit self, endings: [Ending]) {
+  proved require @fit(endings.size)
+
+  @overall.end_sample(endings, false)
+  for at, edit pool in @listed {
+    if edit pool is some(own) { own.end_sample(endings, endings[at].reset is not none) }
+  }
+}
+
+// Takes in a re-zeroing that the caller asked for. `places` are those of the channel.
+pub fn Pools.tare(edit self, channel: Size, places: [Place], reset: Reset) {
+  @overall.shadows[channel] = @overall.shadows[channel].after_reset(reset)
+  for Place { borrower, at } in places {
+    if edit @listed[borrower] is some(pool) {
+      pool.shadows[at] = pool.shadows[at].after_reset(reset)
+    }
+  }
+
+  if edit @listed[channel] is some(own) {
+    own.ledger = own.ledger.map(last => Frozen.of(last.cleared()))
+  }
+}
+
+// Where a channel comes on a borrower's list.
+pub data Place { borrower: Size, at: Size }
+
+// Finds each channel's places, so that a tare needn't search every list.
+pub fn find_places(sensors: [Sensor]) -> List<List<Place>> {
+  proved require neighbors_exist(sensors)
+
+  var places = List.filled(sensors.size, List<Place>())
+  for borrower, sensor in sensors {
+    :only(listed) = sensor.neighbors else continue
+    for at, channel in listed { places[channel].push(Place { borrower, at }) }
+  }
+
+  places
 }
 
 // Returns a drift for every channel, once the pools have taken these offers.

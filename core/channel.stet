@@ -13,15 +13,11 @@ pub data Channel {
   detector: Detector = Detector {},
   // It has a run only while its baseline is in doubt.
   run: SteadyRun? = none,
-  // Whether it has had no sample since it was re-zeroed.
-  is_fresh: Bool = false,
   // Whether its latest sample found it at rest.
   was_at_rest: Bool = false,
 }
 
-pub fn Channel.new(baseline: Reading) -> Channel {
-  Channel { zero: Zero { baseline }, is_fresh: true }
-}
+pub fn Channel.new(baseline: Reading) -> Channel { Channel { zero: Zero { baseline } } }
 
 // A channel after a reading, and the reason if it was re-zeroed.
 pub data Outcome { channel: Channel, reason: Reason? = none }
@@ -56,9 +52,7 @@ pub fn Channel.offer(
   limit: DriftLimit,
 ) -> Offer {
   Offer {
-    zero: in_parts(@zero.baseline, limit) + @zero.pending,
-    is_fresh: @is_fresh,
-    was_at_rest: @was_at_rest,
+    zero: @zero.in_parts(limit),
     is_in_use,
     rest: @own_drift(reading, is_in_use, sensor, limit).map(drift => Rest {
       reading: in_parts(reading, limit),

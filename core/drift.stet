@@ -44,6 +44,8 @@ pub fn limited(gap: i128, limit: DriftLimit) -> Parts {
 // the nearest count instead would let noise flip the baseline back and forth on every sample.
 pub data Zero { baseline: Reading, pending: Parts = 0 }
 
+pub fn Zero.in_parts(self, limit: DriftLimit) -> Position { in_parts(@baseline, limit) + @pending }
+
 // Returns as much of the way to a reading as the limit allows in one sample.
 pub fn Zero.step_toward(self, reading: Reading, limit: DriftLimit) -> Parts {
   spec whole_way = (reading - @baseline) * parts_per_count(limit) - @pending

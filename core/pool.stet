@@ -12,9 +12,14 @@ import ./ratio { Amount, Assumed, Ledger, Progress, capped, mean_gap }
 import ./settings { Direction, Timing }
 import ./units { Elapsed, count_up, max_reading }
 
-// What borrowing may know of a channel in one sample. It has no `rest` unless it's at rest, and
-// it's fresh if it has just been re-zeroed. `was_at_rest` is about the sample before.
-pub data Offer { zero: Position, is_fresh: Bool, was_at_rest: Bool, is_in_use: Bool, rest: Rest? }
+// What borrowing may know of a channel in one sample. It has no `rest` unless it's at rest.
+pub data Offer { zero: Position, is_in_use: Bool, rest: Rest? }
+
+// What it may know of a re-zeroing.
+pub data Reset { zero: Position }
+
+// How a sample left a channel. It has a `reset` if that sample re-zeroed it.
+pub data Ending { zero: Position, was_at_rest: Bool, reset: Reset? }
 
 // `least_load` is the shortest distance that's beyond the sensor's margin, in parts.
 pub data Rest { reading: Position, drift: Parts, direction: Direction, least_load: i128 }
@@ -31,41 +36,42 @@ pub fn Rest.progress(self, zero: Position) -> Progress {
 // A sample in use starts that count afresh.
 pub data Shadow { channel: Size, zero: Position, idle_for: Elapsed = 0 }
 
-// A shadow starts again from the real zero point when its channel is re-zeroed, and when its
-// borrower is, unless the channel was at rest and so may have been following a small load. It also
-// does if it's held back after a whole timeout, or a load that stayed would stop it for good.
-pub fn Shadow.start(self, offer: Offer, borrower: Offer?, timing: Timing) -> Shadow {
-  if offer.is_fresh or ((borrower?.is_fresh else false) and not offer.was_at_rest) {
-    return Shadow { channel: @channel, zero: offer.zero }
-  }
+pub fn Shadow.new(channel: Size, zero: Position) -> Shadow { Shadow { channel, zero } }
 
+// A shadow starts again from the real zero point when its channel is re-zeroed.
+pub fn Shadow.after_reset(self, reset: Reset) -> Shadow { Shadow(@channel, reset.zero) }
+
+// It also does when a sample re-zeroes its borrower, unless the channel was at rest and so may have
+// been following a small load.
+pub fn Shadow.after_ending(self, ending: Ending, is_borrower_reset: Bool) -> Shadow {
+  if is_borrower_reset and not ending.was_at_rest { return Shadow(@channel, ending.zero) }
+  if ending.reset is some(reset) { @after_reset(reset) } else { self }
+}
+
+// What a reading is judged from. A shadow that's held back after a whole timeout starts again, or a
+// load that stayed would stop it for good.
+pub fn Shadow.start(self, offer: Offer, timing: Timing) -> Shadow {
   is_overdue =
     @idle_for >= timing.stuck_timeout and offer.rest is some(rest) and rest.is_held_back(@zero)
   if is_overdue { Shadow { ..self, zero: offer.zero } } else { self }
 }
 
 // Its step toward its channel's reading, if that channel lends.
-pub fn Shadow.step(self, offer: Offer, borrower: Offer?, timing: Timing) -> Parts? {
+pub fn Shadow.step(self, offer: Offer, timing: Timing) -> Parts? {
   rest = try offer.rest
-  zero = @start(offer, borrower, timing).zero
+  zero = @start(offer, timing).zero
   if rest.is_held_back(zero) { none } else { limited(rest.reading - zero, timing.drift_limit) }
 }
 
 // How far that step leaves it short of the reading.
-pub fn Shadow.gap(self, offer: Offer, borrower: Offer?, timing: Timing) -> Amount? {
-  step = try @step(offer, borrower, timing)
-  capped((try offer.rest).reading - @start(offer, borrower, timing).zero - step)
+pub fn Shadow.gap(self, offer: Offer, timing: Timing) -> Amount? {
+  step = try @step(offer, timing)
+  capped((try offer.rest).reading - @start(offer, timing).zero - step)
 }
 
-pub fn Shadow.after(
-  self,
-  offer: Offer,
-  borrower: Offer?,
-  assumed: Assumed,
-  timing: Timing,
-) -> Shadow {
-  start = @start(offer, borrower, timing)
-  step = @step(offer, borrower, timing)
+pub fn Shadow.after(self, offer: Offer, assumed: Assumed, timing: Timing) -> Shadow {
+  start = @start(offer, timing)
+  step = @step(offer, timing)
   furthest = in_parts(max_reading, timing.drift_limit)
   is_idle = step is none and not offer.is_in_use
   Shadow {
@@ -91,7 +97,7 @@ pub fn Pool.new(channels: [Int], ledger: Ledger? = none) -> Pool {
   claim result.has_channels(channels) and result.ledger?.ratio == ledger?.ratio
 
   Pool {
-    shadows: channels.map(channel => Shadow { channel, zero: 0 }),
+    shadows: channels.map(channel => Shadow(channel, 0)),
     ledger: ledger.map(first => Frozen.of(first)),
   }
 }
@@ -104,10 +110,7 @@ pub fn Pool.after(self, offers: [Offer], borrower: Offer?, timing: Timing) -> Po
   (mean, remainder) = if borrower?.rest is some(rest) and @ledger is none {
     (rest.drift, @remainder)
   } else {
-    mean_drift(
-      @shadows.map(shadow => shadow.step(offers[shadow.channel], borrower, timing)),
-      @remainder,
-    )
+    mean_drift(@shadows.map(shadow => shadow.step(offers[shadow.channel], timing)), @remainder)
   }
 
   ledger = if @ledger is some(last) and borrower is some(own) {
@@ -118,19 +121,29 @@ pub fn Pool.after(self, offers: [Offer], borrower: Offer?, timing: Timing) -> Po
 
   assumed = ledger?.assumed else mean
   Pool {
-    shadows: @shadows.map(
-      shadow => shadow.after(offers[shadow.channel], borrower, assumed, timing)
-    ),
+    shadows: @shadows.map(shadow => shadow.after(offers[shadow.channel], assumed, timing)),
     drift: ledger?.drift else mean,
     remainder,
     ledger,
   }
 }
 
+// Takes in a sample's re-zeroings.
+pub fn Pool.end_sample(edit self, endings: [Ending], is_borrower_reset: Bool) {
+  proved require every shadow in @shadows { shadow.channel < endings.size }
+  claim (old self).ends_as(self, endings, is_borrower_reset)
+
+  for edit shadow in @shadows {
+    shadow = shadow.after_ending(endings[shadow.channel], is_borrower_reset)
+  }
+
+  if is_borrower_reset { @ledger = @ledger.map(last => Frozen.of(last.cleared())) }
+}
+
 // `mean` is the lenders' average step.
 fn Pool.next_ledger(
   self,
-  last: Ledger,
+  ledger: Ledger,
   mean: Parts,
   offers: [Offer],
   own: Offer,
@@ -138,16 +151,15 @@ fn Pool.next_ledger(
 ) -> Ledger {
   proved require every shadow in @shadows { shadow.channel < offers.size }
 
-  ledger = last.start(own.is_fresh)
   if own.rest is some(rest) {
-    gaps = @shadows.map(shadow => shadow.gap(offers[shadow.channel], own, timing))
+    gaps = @shadows.map(shadow => shadow.gap(offers[shadow.channel], timing))
     return ledger.after_resting(rest.progress(own.zero), Progress {
       step: mean,
       gap: mean_gap(gaps),
     })
   }
 
-  has_lender = @shadows.any(shadow => shadow.step(offers[shadow.channel], own, timing) is not none)
+  has_lender = @shadows.any(shadow => shadow.step(offers[shadow.channel], timing) is not none)
   ledger.after_borrowing(if has_lender { mean } else { none }, timing.drift_limit)
 }
 
@@ -206,25 +218,31 @@ pub spec fn Pool.leads_to(
 ) -> Bool {
   next.shadows.size == @shadows.size
     and (every at, shadow in @shadows {
-      next.shadows[at] == shadow.after(offers[shadow.channel], borrower, next.assumed(), timing)
+      next.shadows[at] == shadow.after(offers[shadow.channel], next.assumed(), timing)
     })
     and @ledger_leads_to(next, offers, borrower, timing)
     and if borrower?.rest is some(rest) {
       next.drift == rest.drift
-    } else if any shadow in @shadows {
-      shadow.step(offers[shadow.channel], borrower, timing) is not none
-    } {
+    } else if any shadow in @shadows { shadow.step(offers[shadow.channel], timing) is not none } {
       (any shadow in @shadows {
-        shadow.step(offers[shadow.channel], borrower, timing) is some(least)
-          and least <= next.assumed()
+        shadow.step(offers[shadow.channel], timing) is some(least) and least <= next.assumed()
       })
         and any shadow in @shadows {
-          shadow.step(offers[shadow.channel], borrower, timing) is some(most)
-            and next.assumed() <= most
+          shadow.step(offers[shadow.channel], timing) is some(most) and next.assumed() <= most
         }
     } else {
       next.drift == 0 and next.assumed() == 0
     }
+}
+
+pub spec fn Pool.ends_as(self, next: Pool, endings: [Ending], is_borrower_reset: Bool) -> Bool {
+  next.shadows.size == @shadows.size
+    and (every at, shadow in @shadows {
+      next.shadows[at] == shadow.after_ending(endings[shadow.channel], is_borrower_reset)
+    })
+    and next.drift == @drift
+    and next.ledger?.ratio == @ledger?.ratio
+    and (is_borrower_reset or next.ledger == @ledger)
 }
 
 // Whether a ledger is kept by its rules, if there is one. At rest, this only says what's owed where
@@ -239,7 +257,7 @@ spec fn Pool.ledger_leads_to(
   last = @ledger else return next.ledger is none
   own = borrower else return next.ledger is none
   ledger = next.ledger else return false
-  next.drift == ledger.drift and @keeps(last.start(own.is_fresh), ledger, offers, own, timing)
+  next.drift == ledger.drift and @keeps(last, ledger, offers, own, timing)
 }
 
 spec fn Pool.keeps(
@@ -250,9 +268,7 @@ spec fn Pool.keeps(
   own: Offer,
   timing: Timing,
 ) -> Bool {
-  has_lender = any shadow in @shadows {
-    shadow.step(offers[shadow.channel], own, timing) is not none
-  }
+  has_lender = any shadow in @shadows { shadow.step(offers[shadow.channel], timing) is not none }
 
   rest = own.rest else return start.borrows(
     ledger,
@@ -260,23 +276,16 @@ spec fn Pool.keeps(
     timing.drift_limit,
   )
   start.rests(ledger, rest.drift) and every lent: Progress {
-    if (has_lender or lent == Progress { step: 0, gap: 0 })
-        and @lends_alike(lent, offers, own, timing) {
+    if (has_lender or lent == Progress { step: 0, gap: 0 }) and @lends_alike(lent, offers, timing) {
       ledger.owed == start.owed_at_rest(rest.progress(own.zero), lent)
     }
   }
 }
 
-pub spec fn Pool.lends_alike(
-  self,
-  lent: Progress,
-  offers: [Offer],
-  own: Offer,
-  timing: Timing,
-) -> Bool {
+pub spec fn Pool.lends_alike(self, lent: Progress, offers: [Offer], timing: Timing) -> Bool {
   every shadow in @shadows {
-    if shadow.step(offers[shadow.channel], own, timing) is some(step) {
-      step == lent.step and shadow.gap(offers[shadow.channel], own, timing) == lent.gap
+    if shadow.step(offers[shadow.channel], timing) is some(step) {
+      step == lent.step and shadow.gap(offers[shadow.channel], timing) == lent.gap
     }
   }
 }

@@ -86,9 +86,7 @@ pub fn Ledger.after_resting(self, own: Progress, lent: Progress) -> Ledger {
 }
 
 // A re-zeroing makes up whatever was owed.
-pub fn Ledger.start(self, is_fresh: Bool) -> Ledger {
-  if is_fresh { Ledger { ..self, owed: 0 } } else { self }
-}
+pub fn Ledger.cleared(self) -> Ledger { Ledger { ..self, owed: 0 } }
 
 fn Ledger.due(self, lent: Parts) -> i128 { @owed + i128(lent) * @ratio.counts }
 

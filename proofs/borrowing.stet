@@ -58,8 +58,8 @@ spec fn drift_alike(
     })
     and every shadow in now.pool_of(channel).shadows {
       readings.get(shadow.channel) is some(raw)
-        and not now.is_overdue(channel, shadow, raw)
-        and if now.lent(channel, shadow, readings) is not none {
+        and not now.is_overdue(shadow, raw)
+        and if now.lent(shadow, readings) is not none {
           raw * count == start.unloaded(shadow.channel, drift)
         }
     }
@@ -106,7 +106,7 @@ fn update_alike(
   // Every shadow lags by the same amount, so it makes no difference which of them lend.
   prove if is_alike {
     every shadow in before.pool_of(channel).shadows {
-      if before.lent(channel, shadow, readings) is some(step) { step == expected }
+      if before.lent(shadow, readings) is some(step) { step == expected }
     }
   }
 
@@ -117,7 +117,7 @@ fn update_alike(
 
   prove if is_alike {
     every at, shadow in before.pool_of(channel).shadows {
-      tracker.pool_of(channel).shadows[at].zero == before.shadow_zero(channel, shadow) + expected
+      tracker.pool_of(channel).shadows[at].zero == shadow.zero + expected
     }
   }
 
@@ -127,9 +127,8 @@ fn update_alike(
 // Whether each of a channel's shadows has come just as far as the channel has.
 spec fn shadows_keep_pace(start: Tracker, now: Tracker, channel: Int) -> Bool {
   every shadow in now.pool_of(channel).shadows {
-    now.shadow_zero(channel, shadow).abs() <= max_reading * parts_per_count(now.timing.drift_limit)
-      and now.shadow_zero(channel, shadow) - start.position(shadow.channel)
-        == move_of(start, now, channel)
+    shadow.zero.abs() <= max_reading * parts_per_count(now.timing.drift_limit)
+      and shadow.zero - start.position(shadow.channel) == move_of(start, now, channel)
   }
 }
 
@@ -140,13 +139,6 @@ fn update_pool(edit tracker: Tracker, channel: Size, readings: [Int]) -> Trace {
   require channel < tracker.sensors.size
   claim tracker.sensors == before.sensors and tracker.timing == before.timing
   claim if succeeds { is_trace_of(result, before, tracker, readings) }
-  claim if succeeds {
-    every at in 0..readings.size {
-      tracker.is_fresh(at) == is_logged(result.reported, at)
-        and tracker.was_at_rest(at) == before.is_at_rest(at, readings[at])
-    }
-  }
-
   claim if succeeds and not is_logged(result.reported, channel) {
     own = before.step(before.position(channel), channel, readings[channel])
     tracker.position(channel)
@@ -157,7 +149,7 @@ fn update_pool(edit tracker: Tracker, channel: Size, readings: [Int]) -> Trace {
     next = tracker.pool_of(channel)
     next.shadows.size == before.pool_of(channel).shadows.size
       and every at, shadow in before.pool_of(channel).shadows {
-        before.shadow_leads_to(channel, shadow, next.shadows[at], readings, next.assumed())
+        before.shadow_leads_to(shadow, next.shadows[at], readings, next.assumed())
       }
   }
 
@@ -170,10 +162,10 @@ fn update_pool(edit tracker: Tracker, channel: Size, readings: [Int]) -> Trace {
       drift == own
     } else if before.has_lender(channel, readings) {
       (any shadow in shadows {
-        before.lent(channel, shadow, readings) is some(least) and least <= assumed
+        before.lent(shadow, readings) is some(least) and least <= assumed
       })
         and any shadow in shadows {
-          before.lent(channel, shadow, readings) is some(most) and assumed <= most
+          before.lent(shadow, readings) is some(most) and assumed <= most
         }
     } else {
       drift == 0 and assumed == 0
@@ -201,22 +193,20 @@ fn update_pool(edit tracker: Tracker, channel: Size, readings: [Int]) -> Trace {
   spec borrower: Offer? = if before.pools.listed[channel] is none { none } else { offers[channel] }
   prove before.pool_of(channel).leads_to(tracker.pool_of(channel), offers, borrower, before.timing)
   prove every shadow in before.pool_of(channel).shadows {
-    shadow.step(offers[shadow.channel], borrower, before.timing)
-      == before.lent(channel, shadow, readings)
+    shadow.step(offers[shadow.channel], before.timing) == before.lent(shadow, readings)
   } by {
-    shadow_keeps_the_rule(before, channel, shadow, readings, offers[shadow.channel], borrower, 0)
+    shadow_keeps_the_rule(before, shadow, readings, offers[shadow.channel], 0)
   }
 
   spec next = tracker.pool_of(channel)
   prove every at, shadow in before.pool_of(channel).shadows {
-    before.shadow_leads_to(channel, shadow, next.shadows[at], readings, next.assumed())
+    before.shadow_leads_to(shadow, next.shadows[at], readings, next.assumed())
   }
 
   // This keeps the search for the ledger's claim short.
   prove every lent: Progress {
     if before.lends_alike(lent, channel, readings) {
-      before.pool_of(channel).lends_alike(lent, offers, offers[channel], before.timing)
-        or borrower is none
+      before.pool_of(channel).lends_alike(lent, offers, before.timing)
     }
   }
 
@@ -233,27 +223,24 @@ fn update_pool(edit tracker: Tracker, channel: Size, readings: [Int]) -> Trace {
 // the borrower, for one more sample toward the timeout. A sample in use starts that afresh.
 spec fn Tracker.shadow_leads_to(
   self,
-  channel: Int,
   shadow: Shadow,
   next: Shadow,
   readings: [Int],
   drift: Int,
 ) -> Bool {
   raw = readings.get(shadow.channel) else return false
-  lent = @lent(channel, shadow, readings)
+  lent = @lent(shadow, readings)
   is_idle = lent is none and not @is_in_use(shadow.channel)
   next.channel == shadow.channel
-    and next.zero == @moved(@empty_level(channel, shadow, raw), lent else drift)
-    and next.idle_for
-      == if is_idle { min(@idle_for(channel, shadow) + 1, @timing.stuck_timeout) } else { 0 }
+    and next.zero == @moved(@empty_level(shadow, raw), lent else drift)
+    and next.idle_for == if is_idle { min(shadow.idle_for + 1, @timing.stuck_timeout) } else { 0 }
 }
 
 // A channel with a ratio borrows by its ledger's rules, and keeps it up to date at rest.
 spec fn Tracker.ledger_leads_to(self, channel: Int, next: Pool, readings: [Int]) -> Bool {
-  last = @pool_of(channel).ledger else return next.ledger is none
+  start = @pool_of(channel).ledger else return next.ledger is none
   ledger = next.ledger else return false
   raw = readings.get(channel) else return false
-  start = last.start(@is_fresh(channel))
   next.drift == ledger.drift
     and if @step(@position(channel), channel, raw) is some(step) {
       start.rests(ledger, step) and every own: Progress {
@@ -272,21 +259,17 @@ spec fn Tracker.ledger_leads_to(self, channel: Int, next: Pool, readings: [Int])
 
 proof fn shadow_keeps_the_rule(
   tracker: Tracker,
-  channel: Size,
   shadow: Shadow,
   readings: [Int],
   offer: Offer,
-  borrower: Offer?,
   drift: Assumed,
 ) {
   require shadow.channel < readings.size == tracker.sensors.size
   require tracker.is_offer(offer, shadow.channel, readings[shadow.channel])
-  require tracker.is_restarted(channel, shadow)
-    == (offer.is_fresh or ((borrower?.is_fresh else false) and not offer.was_at_rest))
 
-  spec next = shadow.after(offer, borrower, drift, tracker.timing)
-  claim shadow.step(offer, borrower, tracker.timing) == tracker.lent(channel, shadow, readings)
-  claim tracker.shadow_leads_to(channel, shadow, next, readings, drift)
+  spec next = shadow.after(offer, drift, tracker.timing)
+  claim shadow.step(offer, tracker.timing) == tracker.lent(shadow, readings)
+  claim tracker.shadow_leads_to(shadow, next, readings, drift)
 }
 
 proof fn is_in_range(zero: Zero, limit: DriftLimit) {

@@ -17,6 +17,8 @@ fn lends_while_empty(
   require band.speed <= parts_per_sample(tracker.timing.drift_limit)
   proved require at < tracker.pool_of(channel).shadows.size
   proved require tracker.starts_in(band, tracker.neighbor(channel, at))
+  proved require tracker.pool_of(channel).shadows[at].zero
+    == tracker.position(tracker.neighbor(channel, at))
   claim if succeeds { result }
 
   spec limit = tracker.timing.drift_limit
@@ -29,8 +31,7 @@ fn lends_while_empty(
     invariant if stayed_empty {
       lent_all
         and tracker.lag(other, low, band.width) == 0
-        and tracker.shadow_zero(channel, tracker.pool_of(channel).shadows[at])
-          == tracker.position(other)
+        and tracker.pool_of(channel).shadows[at].zero == tracker.position(other)
     }
 
     apply_all(edit tracker, markings)
@@ -48,8 +49,7 @@ fn lends_while_empty(
     }
 
     update_lender(edit tracker, channel, at, readings)
-    spec lent_all =
-      lent_all and before.lent(channel, shadow, readings) == move_of(before, tracker, other)
+    spec lent_all = lent_all and before.lent(shadow, readings) == move_of(before, tracker, other)
   }
 
   proof_only(if stayed_empty { lent_all })
@@ -62,7 +62,7 @@ spec fn Tracker.neighbor(self, channel: Int, at: Int) -> Int {
 spec fn Tracker.starts_in(self, band: MovingBand, channel: Int) -> Bool {
   @sensors.get(channel) is some(sensor)
     and band.width < (sensor.noise + 1) * parts_per_count(@timing.drift_limit)
-    and @is_fresh(channel)
+    and @baseline(channel) is not none
     and @lag(channel, band.start, band.width) == 0
 }
 
@@ -82,13 +82,11 @@ fn update_lender(edit tracker: Tracker, channel: Size, at: Size, readings: [Int]
 
   claim if succeeds
       and before.lends(other, readings)
-      and before.shadow_zero(channel, before.pool_of(channel).shadows[at])
-        == before.position(other) {
+      and before.pool_of(channel).shadows[at].zero == before.position(other) {
     move = move_of(before, tracker, other)
     before.step(before.position(other), other, readings[other]) == move
-      and before.lent(channel, before.pool_of(channel).shadows[at], readings) == move
-      and tracker.shadow_zero(channel, tracker.pool_of(channel).shadows[at])
-        == tracker.position(other)
+      and before.lent(before.pool_of(channel).shadows[at], readings) == move
+      and tracker.pool_of(channel).shadows[at].zero == tracker.position(other)
   }
 
   traced = update_pool(edit tracker, channel, readings)

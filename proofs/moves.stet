@@ -86,7 +86,7 @@ fn follows_its_neighbors(edit tracker: Tracker, channel: Size, readings: [Int]) 
 
   prove every other, shadow in before.pool_of(channel).shadows {
     shadow.channel == other
-      and before.lent(channel, shadow, readings)
+      and before.lent(shadow, readings)
         == if before.lends(other, readings) { shown[other] } else { none }
   }
 
@@ -102,7 +102,7 @@ fn follows_its_neighbors(edit tracker: Tracker, channel: Size, readings: [Int]) 
 // Whether all borrow from everyone, and each shadow is at its channel's real zero point.
 spec fn Tracker.has_true_shadows(self) -> Bool {
   every at, shadow in @pools.overall.shadows {
-    @sensors[at].neighbors == :everyone and (@is_fresh(at) or shadow.zero == @position(at))
+    @sensors[at].neighbors == :everyone and (@baseline(at) is none or shadow.zero == @position(at))
   }
 }
 
@@ -154,12 +154,14 @@ fn update_true_shadows(edit tracker: Tracker, readings: [Int]) {
   spec offers = before.offers(traced.sample)
   spec next = tracker.pools.overall
   prove every at, shadow in before.pools.overall.shadows {
-    if before.has_true_shadows() and before.holds_none_back(readings) and not tracker.is_fresh(at) {
+    if before.has_true_shadows()
+        and before.holds_none_back(readings)
+        and not is_logged(traced.reported, at) {
       next.shadows[at].zero == tracker.position(at)
     }
   } by {
-    shadow_keeps_the_rule(before, at, shadow, readings, offers[at], none, next.drift)
-    prove before.shadow_leads_to(at, shadow, next.shadows[at], readings, next.drift)
+    shadow_keeps_the_rule(before, shadow, readings, offers[at], next.drift)
+    prove before.shadow_leads_to(shadow, next.shadows[at], readings, next.drift)
   }
 }
 

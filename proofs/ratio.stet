@@ -114,7 +114,7 @@ spec fn shows_drift(
   own = readings.get(channel) else return false
   (if now.is_at_rest(channel, own) { own * count == start.unloaded(channel, drifted.own) })
     and every shadow in now.pool_of(channel).shadows {
-      now.lent(channel, shadow, readings) is not none
+      now.lent(shadow, readings) is not none
         and readings.get(shadow.channel) is some(raw)
         and raw * count == start.unloaded(shadow.channel, drifted.neighbors)
     }
@@ -145,7 +145,7 @@ spec data Standing { level: Int, moved: Int, owed: Int }
 spec fn standing(start: Tracker, now: Tracker, channel: Int) -> Standing {
   Standing {
     level: if now.pool_of(channel).shadows.first() is some(shadow) {
-      level_move(start, now, channel, shadow)
+      level_move(start, shadow)
     } else {
       0
     },
@@ -154,16 +154,15 @@ spec fn standing(start: Tracker, now: Tracker, channel: Int) -> Standing {
   }
 }
 
-spec fn level_move(start: Tracker, now: Tracker, channel: Int, shadow: Shadow) -> Int {
-  now.shadow_zero(channel, shadow) - start.position(shadow.channel)
+spec fn level_move(start: Tracker, shadow: Shadow) -> Int {
+  shadow.zero - start.position(shadow.channel)
 }
 
 spec fn is_on_course(start: Tracker, now: Tracker, channel: Int, course: Course) -> Bool {
   course.holds(standing(start, now, channel), now.timing.drift_limit)
     and now.pool_of(channel).shadows.size > 0
     and every shadow in now.pool_of(channel).shadows {
-      level_move(start, now, channel, shadow) == standing(start, now, channel).level
-        and now.idle_for(channel, shadow) == 0
+      level_move(start, shadow) == standing(start, now, channel).level and shadow.idle_for == 0
     }
 }
 
@@ -250,9 +249,9 @@ fn update_at_ratio(
   // Every empty level takes the same step, and none starts afresh.
   prove every shadow in before.pool_of(channel).shadows {
     if is_kept {
-      before.empty_level(channel, shadow, readings[shadow.channel])
+      before.empty_level(shadow, readings[shadow.channel])
           == start.position(shadow.channel) + now.level
-        and before.lent(channel, shadow, readings) == step
+        and before.lent(shadow, readings) == step
     }
   }
 
@@ -264,9 +263,8 @@ fn update_at_ratio(
     if is_kept { before.is_at_rest(shadow.channel, readings[shadow.channel]) }
   }
 
-  prove if is_kept { not tracker.is_fresh(channel) }
   prove every other, raw in readings {
-    if before.is_at_rest(other, raw) { not tracker.is_fresh(other) }
+    if before.is_at_rest(other, raw) { not is_logged(reported, other) }
   }
 
   prove every shadow in before.pool_of(channel).shadows {
@@ -279,13 +277,12 @@ fn update_at_ratio(
   }
 
   prove every at, shadow in before.pool_of(channel).shadows {
-    before.shadow_leads_to(channel, shadow, next.shadows[at], readings, next.assumed())
+    before.shadow_leads_to(shadow, next.shadows[at], readings, next.assumed())
   }
 
   prove every at, shadow in before.pool_of(channel).shadows {
     if is_kept {
-      level_move(start, tracker, channel, next.shadows[at]) == now.level + step
-        and tracker.idle_for(channel, next.shadows[at]) == 0
+      level_move(start, next.shadows[at]) == now.level + step and next.shadows[at].idle_for == 0
     }
   } by {
     has_room(start, channel, course, shadow.channel, now.level + step)
@@ -304,8 +301,7 @@ fn update_at_ratio(
       and (before.is_at_rest(channel, readings[channel])
         or course.closes(now, after, drifted, limit))
   } by {
-    if before.pool_of(channel).ledger is some(last) and next.ledger is some(ledger) {
-      spec first = last.start(before.is_fresh(channel))
+    if before.pool_of(channel).ledger is some(first) and next.ledger is some(ledger) {
       if before.is_at_rest(channel, readings[channel]) {
         spec own = progress_to(drifted.own, now.moved, limit)
         spec lent = progress_to(drifted.neighbors, now.level, limit)

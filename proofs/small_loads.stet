@@ -118,8 +118,8 @@ fn update_next_door(
     if is_plain {
       raw = readings[shadow.channel]
       is_empty = is_unused(start, before, shadow.channel, raw)
-      before.empty_level(channel, shadow, raw) == start.position(shadow.channel)
-        and before.lent(channel, shadow, readings) == if is_empty { some(0) } else { none }
+      before.empty_level(shadow, raw) == start.position(shadow.channel)
+        and before.lent(shadow, readings) == if is_empty { some(0) } else { none }
     }
   } by {
     judges_in_counts(start, before, shadow.channel, readings[shadow.channel])
@@ -140,12 +140,12 @@ fn update_next_door(
   prove every at, shadow in shadows {
     if is_kept {
       next.shadows[at].channel == shadow.channel
-        and tracker.shadow_zero(channel, next.shadows[at]) == start.position(shadow.channel)
-        and tracker.idle_for(channel, next.shadows[at]) <= next_usage.at(shadow.channel)
+        and next.shadows[at].zero == start.position(shadow.channel)
+        and next.shadows[at].idle_for <= next_usage.at(shadow.channel)
     }
   } by {
     judges_in_counts(start, before, shadow.channel, readings[shadow.channel])
-    prove if tracker.is_fresh(shadow.channel) {
+    prove if is_logged(reported, shadow.channel) {
       tracker.baseline(shadow.channel) == start.baseline(shadow.channel)
     }
   }
@@ -173,7 +173,6 @@ spec fn is_unmoved(start: Tracker, now: Tracker, channel: Int, usage: Usage) -> 
     and now.position(channel) == start.position(channel)
     and now.owed(channel) == 0
     and every shadow in now.pool_of(channel).shadows {
-      now.shadow_zero(channel, shadow) == start.position(shadow.channel)
-        and now.idle_for(channel, shadow) <= usage.at(shadow.channel)
+      shadow.zero == start.position(shadow.channel) and shadow.idle_for <= usage.at(shadow.channel)
     }
 }
