@@ -40,6 +40,8 @@
 12. If a noiseless sensor drifts at just its ratio to neighbors that lend throughout, its load has its
     true weight, to within a count, once the readings have been still for long enough.
 13. A ratio of n for n gives just the same answers as no ratio.
+14. Re-zeroing an empty neighbor to within its margin of its empty level leaves no lasting error in my
+    load, however often it happens.
 
 ## Other rules
 - Time is counted in samples, and the caller is expected to sample at a steady rate.
@@ -75,7 +77,10 @@
 - A borrower's re-zeroing, for any reason, leaves alone the empty level and timeout of each listed
   neighbor that was at rest in the latest sample, whether it lent or was held back. It starts the
   others afresh, including one that was in use.
-- A re-zeroing that starts an empty level afresh also starts its timeout afresh.
+- A re-zeroing that starts an empty level afresh also starts its timeout afresh. Any other leaves the
+  timeout running.
+- A channel's first baseline always starts its empty level. Each later one is judged as it's given,
+  even if there has been no sample since the last.
 - The timeout doesn't begin again for a neighbor that's still held back from its new empty level. That
   level starts afresh in each sample, until the neighbor's own zero point is within the margin of its
   reading, and the rest of the way is lent.

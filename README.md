@@ -166,11 +166,13 @@ A load below the threshold leaves its channel resting, and that channel's own ba
 But to those who borrow from it, a neighbor with a small load is like an active one.
 - A neighbor's *empty level* is its zero point as its borrowers have followed it. It follows the
   neighbor's readings, within the drift limit, while the neighbor lends, and otherwise moves with the
-  borrowers, in its own counts. It starts afresh from the neighbor's own zero point when the neighbor
-  is re-zeroed, and when a borrower that lists its neighbors is, unless the neighbor was at rest in
-  the latest sample.
+  borrowers, in its own counts.
 - Its *margin* is the larger of its `release`, and its `noise` plus one sample's drift limit, rounded
   up.
+- A neighbor's re-zeroing, for any reason, leaves its empty level alone if the new baseline is within
+  its margin of that level, on either side. Any other starts the level afresh from its own zero point.
+- So does the re-zeroing of a borrower that lists it, unless the neighbor was at rest in the latest
+  sample.
 - A neighbor at rest is *held back* in any sample where its reading is more than its margin from its
   empty level, in whole counts rounded down, in the direction of a load. For an `:either` sensor
   that's both directions. Otherwise it *lends*.

@@ -25,7 +25,7 @@ part proofs/even_ratio
 
 import ./core/activity { Detector }
 import ./core/borrowing { Place, Pools, find_places, neighbors_exist }
-import ./core/channel { Channel, Outcome, rezeroed }
+import ./core/channel { Channel, Outcome, least_load, rezeroed }
 import ./core/drift { Parts, Zero, in_parts, parts_per_count, parts_per_sample, parts_spent }
 import ./core/mark { Mark }
 import ./core/pool { Ending, Offer, Pool, Reset, Shadow }
@@ -294,7 +294,8 @@ pub fn Tracker.rezero(edit self, channel: Int, baseline: Reading) -> Tare fails 
   }
 
   @pools.tare(channel, @places[channel], @reset(channel, baseline))
-  @channels[channel] = Channel(baseline)
+  was_at_rest = @channels[channel]?.was_at_rest else false
+  @channels[channel] = Channel { ..Channel(baseline), was_at_rest }
   if edit @pools.listed[channel] is some(own) {
     for edit shadow in own.shadows {
       other = @channels[shadow.channel] else continue
@@ -411,7 +412,11 @@ fn Tracker.endings(self, offers: [Offer], outcomes: [Outcome]) -> List<Ending> {
 fn Tracker.reset(self, channel: Size, baseline: Reading) -> Reset {
   require channel < @sensors.size
 
-  Reset { zero: in_parts(baseline, @timing.drift_limit) }
+  Reset {
+    zero: in_parts(baseline, @timing.drift_limit),
+    least_load: least_load(@sensors[channel], @timing.drift_limit),
+    is_first: @channels[channel] is none,
+  }
 }
 
 fn measure(raw: Reading, channel: Channel, mark: Mark) -> Measurement {

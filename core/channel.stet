@@ -58,9 +58,14 @@ pub fn Channel.offer(
       reading: in_parts(reading, limit),
       drift,
       direction: sensor.direction,
-      least_load: (margin(sensor, limit) + 1) * parts_per_count(limit),
+      least_load: least_load(sensor, limit),
     }),
   }
+}
+
+// The shortest distance that's beyond a sensor's margin, in parts.
+pub fn least_load(sensor: Sensor, limit: DriftLimit) -> i128 {
+  (margin(sensor, limit) + 1) * parts_per_count(limit)
 }
 
 // The most that an empty sensor is taken to show, in whole counts.

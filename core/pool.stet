@@ -15,8 +15,8 @@ import ./units { Elapsed, count_up, max_reading }
 // What borrowing may know of a channel in one sample. It has no `rest` unless it's at rest.
 pub data Offer { zero: Position, is_in_use: Bool, rest: Rest? }
 
-// What it may know of a re-zeroing.
-pub data Reset { zero: Position }
+// What it may know of a re-zeroing. Before its first, a channel has no empty level.
+pub data Reset { zero: Position, least_load: i128, is_first: Bool }
 
 // How a sample left a channel. It has a `reset` if that sample re-zeroed it.
 pub data Ending { zero: Position, was_at_rest: Bool, reset: Reset? }
@@ -38,11 +38,16 @@ pub data Shadow { channel: Size, zero: Position, idle_for: Elapsed = 0 }
 
 pub fn Shadow.new(channel: Size, zero: Position) -> Shadow { Shadow { channel, zero } }
 
-// A shadow starts again from the real zero point when its channel is re-zeroed.
-pub fn Shadow.after_reset(self, reset: Reset) -> Shadow { Shadow(@channel, reset.zero) }
+// A shadow starts again from the real zero point when its channel is re-zeroed beyond its margin.
+// Within it, the gap may be noise or drift that's still to be lent, and dropping that would add an
+// error each time.
+pub fn Shadow.after_reset(self, reset: Reset) -> Shadow {
+  is_near = not reset.is_first and (reset.zero - @zero).abs() < reset.least_load
+  if is_near { self } else { Shadow(@channel, reset.zero) }
+}
 
-// It also does when a sample re-zeroes its borrower, unless the channel was at rest and so may have
-// been following a small load.
+// It also starts again when a sample re-zeroes its borrower, unless the channel was at rest and so
+// may have been following a small load.
 pub fn Shadow.after_ending(self, ending: Ending, is_borrower_reset: Bool) -> Shadow {
   if is_borrower_reset and not ending.was_at_rest { return Shadow(@channel, ending.zero) }
   if ending.reset is some(reset) { @after_reset(reset) } else { self }

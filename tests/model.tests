@@ -260,13 +260,17 @@ fn ModelPool.follow(
   drift
 }
 
-fn Model.restart_pools(edit self, rezeroed: Int, limit: DriftLimit) {
+fn Model.restart_pools(edit self, entry: Rezeroing, sensors: [Sensor], limit: DriftLimit) {
+  both_sides = Sensor { ..sensors[entry.channel], direction: :either }
   for edit pool in @pools {
-    if pool.owner == rezeroed { pool.earned = pool.taken }
+    is_owner = pool.owner == entry.channel
+    if is_owner { pool.earned = pool.taken }
     for at, channel in @channels {
       state = channel else continue
-      if at == rezeroed or (pool.owner == rezeroed and not @at_rest[at]) {
-        pool.zeros[at] = i128(state.baseline) * limit.per_samples * 65_536 + state.pending
+      zero = i128(state.baseline) * limit.per_samples * 65_536 + state.pending
+      is_far = entry.from is none or is_beyond_margin(zero - pool.zeros[at], both_sides, limit)
+      if (at == entry.channel and is_far) or (is_owner and not @at_rest[at]) {
+        pool.zeros[at] = zero
         pool.has_lent[at].clear()
       }
     }
@@ -334,16 +338,23 @@ fn update_model(edit model: Model, readings: [Int], sensors: [Sensor], timing: T
     }
   }
 
-  for entry in report.rezeroings { model.restart_pools(entry.channel, timing.drift_limit) }
+  for entry in report.rezeroings { model.restart_pools(entry, sensors, timing.drift_limit) }
   report
 }
 
-fn rezero_model(edit model: Model, channel: Size, baseline: Int, limit: DriftLimit) -> Tare {
+fn rezero_model(
+  edit model: Model,
+  channel: Size,
+  baseline: Int,
+  sensors: [Sensor],
+  limit: DriftLimit,
+) -> Tare {
   before = replace(edit model.channels[channel], ModelChannel { baseline })
-  model.restart_pools(channel, limit)
+  rezeroing = Rezeroing { channel, from: before?.baseline, to: baseline, reason: :requested }
+  model.restart_pools(rezeroing, sensors, limit)
   from = before?.activity else :resting
   Tare {
-    rezeroing: Rezeroing { channel, from: before?.baseline, to: baseline, reason: :requested },
+    rezeroing,
     change: if from == :resting { none } else { Change { channel, from, to: :resting } },
   }
 }
@@ -384,7 +395,7 @@ fn expect_to_match(
       if not rng.chance(if done == 0 { 0.4 } else { 0.01 }) { continue }
       baseline = if rng.chance(0.5) { raw } else { samples[rng.below(samples.size)][channel] }
       expect tracker.rezero(channel, baseline)
-        == rezero_model(edit model, channel, baseline, tracker.timing.drift_limit)
+        == rezero_model(edit model, channel, baseline, tracker.sensors, tracker.timing.drift_limit)
     }
 
     expect tracker.update(readings)

@@ -1,8 +1,8 @@
 // What a neighbor's re-zeroing does to a load next door.
 
-import baseline { DriftRatio, Sensor, Timing }
+import baseline { DriftRatio, Sensor, Timing, Tracker }
 import random
-import ./helpers { at_zero, hold, pad, timing, two_pads, weigh }
+import ./helpers { at_zero, hold, pad, slow, timing, two_pads, weigh }
 
 // In each round of 900 samples, a neighbor gets one item and then another, and both are taken off.
 fn items_in(sample: Int) -> Int { [40, 80, 0][(sample - 1) / 300 % 3] }
@@ -34,6 +34,37 @@ test "only a re-zeroing beyond the margin starts an empty level afresh, on eithe
   // From below, the reading has to come back in two steps, or it would be held back.
   if baseline < 0 { _ = hold(edit tracker, [500, -10], 100) }
   expect weigh(edit tracker, [500, 0], 300) == weight
+}
+
+test "a first baseline starts an empty level, however near to 0 it is" {
+  var tracker = Tracker.new(two_pads(each(true, false)), slow)
+  if each(true, false) { _ = tracker.rezero(1, 10) }
+  _ = tracker.update([0, 10])
+  expect weigh(edit tracker, [500, 10], 300) == 500
+}
+
+test "re-zeroings between two samples are judged in turn" {
+  (first, second, level) = each((10, 20, 0), (20, 40, 40), (30, 15, 30), (500, 10, 10))
+  var tracker = at_zero(two_pads(each(true, false)))
+  for baseline in [first, second] { _ = tracker.rezero(1, baseline) }
+  expect weigh(edit tracker, [500, level], 300) == 500
+}
+
+test "taring both scales leaves an empty level alone, in either order" {
+  var tracker = at_zero(two_pads(each(true, false)))
+  _ = tracker.update([0, 0])
+  first = each(0, 1)
+  for channel in [first, 1 - first] { _ = tracker.rezero(channel, 5 * channel) }
+  expect weigh(edit tracker, [500, 0], 300) == 500
+}
+
+test "a re-zeroing that leaves an empty level alone leaves its timeout running" {
+  (wait, weight) = each((48, 501), (50, 500))
+  var tracker = at_zero(two_pads(each(true, false)), Timing { ..timing, stuck_timeout: 200 })
+  _ = hold(edit tracker, [0, 30], 150)
+  _ = tracker.rezero(1, 20)
+  _ = hold(edit tracker, [0, 30], wait)
+  expect weigh(edit tracker, [501, 31], 2) == weight
 }
 
 // No round lets a neighbor's empty level get 10 counts from its true zero, so every new baseline is
