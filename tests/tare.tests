@@ -1,5 +1,5 @@
-import baseline { Change, NoSuchChannel, Rezeroing, Tare, Tracker }
-import ./helpers { hold, pad, started, timing }
+import baseline { Change, DriftRatio, NoSuchChannel, Rezeroing, Tare, Tracker }
+import ./helpers { at_zero, hold, pad, started, timing, two_pads, weigh }
 
 test "a tare is logged, and gives the next load its whole timeout" {
   var tracker = started([100])
@@ -24,4 +24,29 @@ test "a restored baseline keeps a load that's there from the start" {
 test "only a channel that exists can be re-zeroed" {
   var tracker = started([100])
   expect tracker.rezero(each(-1, 1), 0) fails NoSuchChannel { .. }
+}
+
+// Channel 0 lists channel 1 at this ratio.
+fn pair(counts: Int, per_counts: Int) -> Tracker {
+  var sensors = two_pads(true)
+  sensors[0].drift_ratio = DriftRatio { counts, per_counts }
+  at_zero(sensors)
+}
+
+test "a tare doesn't get drift that I've followed lent to me again" {
+  container = each(0, 300)
+  var tracker = pair(2, 1)
+  for k in 1..=15 { _ = hold(edit tracker, [2 * k, 500 + k], 20) }
+  if container > 0 { _ = hold(edit tracker, [30 + container, 515], 10) }
+  _ = tracker.rezero(0, 30 + container)
+  _ = hold(edit tracker, [530 + container, 515], 10)
+  expect weigh(edit tracker, [530 + container, 15], 1000) == 500
+}
+
+test "nor does one that comes while I'm ahead of my lenders" {
+  var tracker = pair(1, 4)
+  for k in 1..=20 { _ = hold(edit tracker, [500 + k / 4, 500 + k], 10) }
+  expect weigh(edit tracker, [5, 20], 26) == 0
+  _ = tracker.rezero(0, 5)
+  expect weigh(edit tracker, [505, 20], 1000) == 500
 }
