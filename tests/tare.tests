@@ -1,4 +1,6 @@
-import baseline { Change, DriftRatio, NoSuchChannel, Rezeroing, Tare, Tracker }
+import baseline { Change, DriftRatio, NoSuchChannel, Rezeroing, Sensor, Tare, Tracker }
+import random
+import ./drawn { random_samples, random_tracker }
 import ./helpers { at_zero, hold, pad, started, timing, two_pads, weigh }
 
 test "a tare is logged, and gives the next load its whole timeout" {
@@ -49,4 +51,29 @@ test "nor does one that comes while I'm ahead of my lenders" {
   expect weigh(edit tracker, [5, 20], 26) == 0
   _ = tracker.rezero(0, 5)
   expect weigh(edit tracker, [505, 20], 1000) == 500
+}
+
+// Channel 0 lists the others, which list nobody. Its ratio is at most 1, so there's nothing owed
+// for a tare to cancel, and the limit is in whole counts, so there's no fraction of one to drop.
+test "a tare that changes no zero point changes no later report" (seed: Int) {
+  var rng = random.new(seed)
+  drawn = random_tracker(edit rng, 1)
+  var sensors = drawn.sensors.map(sensor => Sensor { ..sensor, neighbors: :only([]) })
+  sensors[0].neighbors = :only(List.filled_by(sensors.size - 1, at => at + 1))
+  sensors[0].drift_ratio.per_counts = each(1, 4)
+  var whole = copy drawn.timing
+  whole.drift_limit.per_samples = 1
+
+  var tracker = at_zero(sensors, whole), twin = at_zero(sensors, whole)
+  for readings in random_samples(edit rng, sensors.size) {
+    var is_settled = true
+    for _ in 0..2 {
+      report = tracker.update(readings)
+      expect report == twin.update(readings)
+      own = report.measurements[0]
+      is_settled = is_settled and own.activity == :resting and own.corrected == 0
+    }
+
+    if is_settled { _ = tracker.rezero(0, readings[0]) }
+  }
 }
