@@ -74,9 +74,10 @@
 - At rest, a borrower with a ratio stays owed only as much as both its lenders' drift and its own
   reading bear out. One that drifts less than its neighbors can get ahead of their empty levels there,
   and then waits for them, so that it doesn't take the same drift again.
-- A borrower's re-zeroing, for any reason, leaves alone the empty level and timeout of each listed
-  neighbor that was at rest in the latest sample, whether it lent or was held back. It starts the
-  others afresh, including one that was in use.
+- A borrower's tare leaves alone the empty level and timeout of every neighbor, and one that's ahead of
+  its lenders stays ahead. Its other re-zeroings leave alone each listed neighbor that was at rest in
+  that sample, whether it lent or was held back. They start the others afresh, including one that was
+  in use, or that the same sample re-zeroed within its margin.
 - A re-zeroing that starts an empty level afresh also starts its timeout afresh. Any other leaves the
   timeout running.
 - A channel's first baseline always starts its empty level. Each later one is judged as it's given,

@@ -171,8 +171,8 @@ But to those who borrow from it, a neighbor with a small load is like an active 
   up.
 - A neighbor's re-zeroing, for any reason, leaves its empty level alone if the new baseline is within
   its margin of that level, on either side. Any other starts the level afresh from its own zero point.
-- So does the re-zeroing of a borrower that lists it, unless the neighbor was at rest in the latest
-  sample.
+- It also starts afresh when `update` re-zeroes a borrower that lists it, unless the neighbor was at
+  rest in that sample. A borrower's tare leaves alone the empty level and timeout of every neighbor.
 - A neighbor at rest is *held back* in any sample where its reading is more than its margin from its
   empty level, in whole counts rounded down, in the direction of a load. For an `:either` sensor
   that's both directions. Otherwise it *lends*.

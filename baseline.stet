@@ -294,16 +294,7 @@ pub fn Tracker.rezero(edit self, channel: Int, baseline: Reading) -> Tare fails 
   }
 
   @pools.tare(channel, @places[channel], @reset(channel, baseline))
-  was_at_rest = @channels[channel]?.was_at_rest else false
-  @channels[channel] = Channel { ..Channel(baseline), was_at_rest }
-  if edit @pools.listed[channel] is some(own) {
-    for edit shadow in own.shadows {
-      other = @channels[shadow.channel] else continue
-      if other.was_at_rest { continue }
-      shadow = Shadow(shadow.channel, other.zero.in_parts(@timing.drift_limit))
-    }
-  }
-
+  @channels[channel] = Channel(baseline)
   tare
 }
 

@@ -61,7 +61,7 @@ pub fn Pools.tare(edit self, channel: Size, places: [Place], reset: Reset) {
   }
 
   if edit @listed[channel] is some(own) {
-    own.ledger = own.ledger.map(last => Frozen.of(last.cleared()))
+    own.ledger = own.ledger.map(last => Frozen.of(last.after_tare()))
   }
 }
 

@@ -13,8 +13,6 @@ pub data Channel {
   detector: Detector = Detector {},
   // It has a run only while its baseline is in doubt.
   run: SteadyRun? = none,
-  // Whether its latest sample found it at rest.
-  was_at_rest: Bool = false,
 }
 
 pub fn Channel.new(baseline: Reading) -> Channel { Channel { zero: Zero { baseline } } }
@@ -87,7 +85,6 @@ pub fn Channel.after(
   next = Channel {
     zero: @zero.moved(drift, timing.drift_limit),
     detector: @detector.after(level, is_in_use, timing),
-    was_at_rest: @is_at_rest(level, is_in_use),
   }
 
   // The baseline of a channel in use is never in doubt, so any run ends here.

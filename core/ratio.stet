@@ -88,6 +88,12 @@ pub fn Ledger.after_resting(self, own: Progress, lent: Progress) -> Ledger {
 // A re-zeroing makes up whatever was owed.
 pub fn Ledger.cleared(self) -> Ledger { Ledger { ..self, owed: 0 } }
 
+// One that drifts less than its lenders never falls behind them, but may be ahead. A tare leaves
+// that alone, or it would take the same drift again.
+pub fn Ledger.after_tare(self) -> Ledger {
+  if @ratio.counts < @ratio.per_counts { self } else { @cleared() }
+}
+
 fn Ledger.due(self, lent: Parts) -> i128 { @owed + i128(lent) * @ratio.counts }
 
 // The average of some gaps, rounded down, or 0 if there are none. Their sum might not fit an i128.

@@ -264,12 +264,14 @@ fn Model.restart_pools(edit self, entry: Rezeroing, sensors: [Sensor], limit: Dr
   both_sides = Sensor { ..sensors[entry.channel], direction: :either }
   for edit pool in @pools {
     is_owner = pool.owner == entry.channel
-    if is_owner { pool.earned = pool.taken }
+    is_tare = entry.reason == :requested
+    DriftRatio { counts, per_counts } = sensors[entry.channel].drift_ratio
+    if is_owner and not (is_tare and counts < per_counts) { pool.earned = pool.taken }
     for at, channel in @channels {
       state = channel else continue
       zero = i128(state.baseline) * limit.per_samples * 65_536 + state.pending
       is_far = entry.from is none or is_beyond_margin(zero - pool.zeros[at], both_sides, limit)
-      if (at == entry.channel and is_far) or (is_owner and not @at_rest[at]) {
+      if (at == entry.channel and is_far) or (is_owner and not is_tare and not @at_rest[at]) {
         pool.zeros[at] = zero
         pool.has_lent[at].clear()
       }

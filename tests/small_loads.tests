@@ -185,21 +185,30 @@ test "so does a re-zeroing that I didn't ask for" {
   expect weigh(edit tracker, [400, 0], 300) == 500
 }
 
-test "my own tare leaves a held-back neighbor's timeout running" {
+test "my own tare leaves a neighbor's timeout running, whether it's held back or active" {
   var tracker = scales(2, pad, brief)
   (wait, weight) = each((49, 501), (50, 500))
-  _ = hold(edit tracker, [0, 40], 50)
+  _ = hold(edit tracker, [0, 40], 48)
+  _ = hold(edit tracker, [0, each(40, 500)], 2)
   _ = tracker.rezero(0, 0)
   _ = hold(edit tracker, [0, 40], wait)
   expect weigh(edit tracker, [501, 41], 1) == weight
 }
 
-test "my own tare starts afresh a listed neighbor that wasn't at rest" {
+test "my own tare leaves alone a neighbor that wasn't at rest" {
   var tracker = scales(2)
   _ = hold(edit tracker, [0, 40], 300)
   _ = tracker.update([0, 500])
   _ = tracker.rezero(0, 0)
-  expect weigh(edit tracker, [500, 0], 300)
+  expect weigh(edit tracker, [500, 0], 300) == 500
+}
+
+test "a re-zeroing that I didn't ask for starts afresh a listed neighbor that wasn't at rest" {
+  var tracker = scales(2)
+  _ = hold(edit tracker, [0, 40], 300)
+  expect hold(edit tracker, [-100, 500], 20).rezeroings.size == 1
+  if each(false, true) { _ = tracker.rezero(0, -100) }
+  expect weigh(edit tracker, [400, 0], 300)
     == if tracker.sensors[0].neighbors == :everyone { 500 } else { 540 }
 }
 
