@@ -1,0 +1,35 @@
+// What a scale follows at rest while its neighbor is loaded may be its own signal, and not drift.
+
+import baseline { DriftLimit, DriftRatio, Timing, Tracker }
+import ./helpers { at_zero, hold, slow, two_pads, weigh }
+
+test "my own noise doesn't get an empty neighbor held back" {
+  var sensors = two_pads(true)
+  sensors[0].drift_ratio = DriftRatio { counts: 1, per_counts: 4 }
+  fast = Timing { ..slow, drift_limit: DriftLimit { counts: 10, per_samples: 1 } }
+  var tracker = at_zero(sensors, fast)
+  _ = hold(edit tracker, [0, 500], 5)
+  _ = tracker.update([-6, 500])
+  _ = hold(edit tracker, [500, 500], 5)
+  _ = hold(edit tracker, [500, 0], 5)
+  for k in 1..=100 { expect weigh(edit tracker, [500 + k, 4 * k], 100) == 506 }
+}
+
+test "an item that I've taken off doesn't spoil my next weighing" {
+  (item, has_list) = each((40, true), (40, false), (20, true))
+  var tracker = at_zero(two_pads(has_list))
+  _ = hold(edit tracker, [item, 0], 300)
+  _ = hold(edit tracker, [item, 500], 10)
+  _ = hold(edit tracker, [0, 500], 300)
+  _ = hold(edit tracker, [500, 500], 1000)
+  _ = hold(edit tracker, [500, 0], 1000)
+  for k in 1..=100 { expect weigh(edit tracker, [500 + k, k], 10) == 500 }
+}
+
+test "nor does a wrong start" {
+  var tracker = Tracker.new(two_pads(each(true, false)), slow)
+  _ = tracker.update([-45, 0])
+  _ = hold(edit tracker, [0, 500], 300)
+  _ = hold(edit tracker, [500, 500], 1000)
+  expect weigh(edit tracker, [500, 0], 1000) == 500
+}
