@@ -1,6 +1,8 @@
 // What a scale follows at rest while its neighbor is loaded may be its own signal, and not drift.
 
 import baseline { DriftLimit, DriftRatio, Timing, Tracker }
+import random
+import ./drawn { random_ratio, random_samples, random_tracker }
 import ./helpers { at_zero, hold, slow, two_pads, weigh }
 
 test "my own noise doesn't get an empty neighbor held back" {
@@ -32,4 +34,29 @@ test "nor does a wrong start" {
   _ = hold(edit tracker, [0, 500], 300)
   _ = hold(edit tracker, [500, 500], 1000)
   expect weigh(edit tracker, [500, 0], 1000) == 500
+}
+
+// Channel 0 reads anything at all, and nothing has time to be re-zeroed.
+test "if no listed neighbor drifts, my baseline only ever moves at rest" (seed: Int) {
+  var rng = random.new(seed)
+  drawn = random_tracker(edit rng, 1)
+  var sensors = copy drawn.sensors
+  sensors[0].neighbors = :only(List.filled_by(sensors.size - 1, at => at + 1))
+  if each(false, true) { sensors[0].drift_ratio = random_ratio(edit rng) }
+
+  var tracker = at_zero(sensors, Timing { ..drawn.timing, settle: 1000 })
+  var readings = sensors.map(_ => 0), baseline = 0
+  for own in random_samples(edit rng, 1) {
+    readings[0] = own[0]
+    for at in 1..sensors.size {
+      load = if sensors[at].direction == :down { -500 } else { 500 }
+      if rng.chance(0.05) { readings[at] = load - readings[at] }
+    }
+
+    is_at_rest =
+      tracker.activity(0) == :resting and (own[0] - baseline).abs() < sensors[0].threshold
+    next = tracker.update(readings).measurements[0].baseline
+    expect is_at_rest or next == baseline
+    baseline = next
+  }
 }
