@@ -29,6 +29,9 @@
 8. With no drift or noise, a load beyond the margin that arrives at once on an empty, lending
    neighbor, and leaves at once within the timeout, never changes what my load reads, however often
    it comes. That needs no re-zeroing to start its empty level afresh while its zero point is off.
+   There are two exceptions, both after I've followed a signal of my own at rest. With `:everyone`, as
+   much of it as I lent may be lent back. With a list, it may bring the empty level within the margin of
+   a load that leaves the neighbor at rest, which is then taken to have drifted.
 9. A neighbor that has always been empty, with drift within the limit and noise within `noise`, is
    never held back. A wrong baseline that's given to `rezero` can look like a small load, though. One
    that has been in use doesn't count as always empty: if it drifts past its margin while it's marked
@@ -68,6 +71,10 @@
 - What's borrowed is the drift of a neighbor's readings, and not the moves of its baseline. A neighbor
   that doesn't lend is taken to drift d/n as far as the borrower, and that's put right once it lends
   again. Its empty level and margin stay in its own counts.
+- What I followed at rest is borne out as far as the neighbor's reading shows it, on top of any drift
+  that I borrowed from others meanwhile. That's judged before the timeout is. If an empty level has
+  started afresh since it last lent, that start stands for where it last lent.
+- Distances from an empty level are in whole counts, rounded down, for `noise` as for the margin.
 - Rule 3 outranks a ratio. What the limit doesn't let a borrower take at once is owed to it, and is
   taken in later samples in which a neighbor lends. The borrower's re-zeroing cancels it. Drift that's
   owed already counts in how far a neighbor that doesn't lend is taken to have drifted.

@@ -182,7 +182,22 @@ But to those who borrow from it, a neighbor with a small load is like an active 
   wasn't in use, its empty level starts afresh from its own zero point, and that sample is judged from
   there. The gap is never lent, and nothing is logged.
 
-Readings can't always tell a load from drift, so there are limits:
+## Your own signal, while a neighbor is loaded
+At rest, a channel follows its own noise, small items and wrong start, as well as drift.
+
+**With a list,** all of that moves the empty level of a neighbor that isn't lending. Say that the
+neighbor is then at rest within its `noise` of the empty level at which it last lent. Then what the
+borrower followed at rest meanwhile was its own signal, except as far as that reading bears it out. It's
+taken off the level, so it isn't lent back, and doesn't get the neighbor held back. Otherwise it counts
+as drift.
+
+## Limits
+Readings can't always tell a load from drift. Each of these can give a wrong weight, with no warning:
+- A neighbor that has drifted further than its `noise` can't show that a signal was the borrower's own.
+  Nor can one whose load goes gradually, or whose small load that signal has brought within the margin.
+- Real drift that was followed at rest, and goes back while both are loaded, can be mistaken for the
+  borrower's own signal.
+- With `:everyone`, a channel's own signal within its margin may still be lent back to it.
 - A signal that builds up slowly, or in steps within the margin, is still lent, unless its channel
   is in use.
 - Once a disturbance has been lent, its sudden end can look like a small load, and then its error

@@ -57,6 +57,7 @@ pub fn Channel.offer(
       drift,
       direction: sensor.direction,
       least_load: least_load(sensor, limit),
+      least_drift: (i128(sensor.noise) + 1) * parts_per_count(limit),
     }),
   }
 }

@@ -34,6 +34,17 @@ pub fn in_parts(reading: Reading, limit: DriftLimit) -> Position {
   i128(reading) * parts_per_count(limit)
 }
 
+// Stops a position at the largest or smallest possible reading.
+pub fn in_range(position: i128, limit: DriftLimit) -> Position {
+  furthest = in_parts(max_reading, limit)
+  max(-furthest, min(position, furthest))
+}
+
+// The nearest number to `value` that lies between two others, which may be in either order.
+pub fn between(value: i128, one: i128, other: i128) -> i128 {
+  value.clamp(min(one, other), max(one, other))
+}
+
 // Returns as much of a gap as the limit allows in one sample.
 pub fn limited(gap: i128, limit: DriftLimit) -> Parts {
   most = parts_per_sample(limit)

@@ -7,10 +7,10 @@
 // the channel's empty level. A small load still shows against it once the real zero point has
 // caught up.
 
-import ./drift { Parts, Position, in_parts, limited }
+import ./drift { Parts, Position, between, in_range, limited }
 import ./ratio { Amount, Assumed, Ledger, Progress, capped, mean_gap }
 import ./settings { Direction, Timing }
-import ./units { Elapsed, count_up, max_reading }
+import ./units { Elapsed, count_up }
 
 // What borrowing may know of a channel in one sample. It has no `rest` unless it's at rest.
 pub data Offer { zero: Position, is_in_use: Bool, rest: Rest? }
@@ -21,8 +21,15 @@ pub data Reset { zero: Position, least_load: i128, is_first: Bool }
 // How a sample left a channel. It has a `reset` if that sample re-zeroed it.
 pub data Ending { zero: Position, was_at_rest: Bool, reset: Reset? }
 
-// `least_load` is the shortest distance that's beyond the sensor's margin, in parts.
-pub data Rest { reading: Position, drift: Parts, direction: Direction, least_load: i128 }
+// `least_load` and `least_drift` are the shortest distances that are beyond the sensor's margin and
+// its noise, in parts.
+pub data Rest {
+  reading: Position,
+  drift: Parts,
+  direction: Direction,
+  least_load: i128,
+  least_drift: i128,
+}
 
 fn Rest.is_held_back(self, empty_level: Position) -> Bool {
   @direction.signal(@reading - empty_level) >= @least_load
@@ -32,11 +39,21 @@ pub fn Rest.progress(self, zero: Position) -> Progress {
   Progress { step: @drift, gap: capped(@reading - zero - @drift) }
 }
 
-// `idle_for` is how many samples in a row its channel couldn't lend in, up to the stuck timeout.
-// A sample in use starts that count afresh.
-pub data Shadow { channel: Size, zero: Position, idle_for: Elapsed = 0 }
+pub data Shadow {
+  channel: Size,
+  zero: Position,
+  // Where it was when its channel last lent, or when it last started again.
+  last_lent: Position,
+  // Where it would be without what its borrower has followed at rest since then.
+  unfollowed: Position,
+  // How many samples in a row its channel couldn't lend in, up to the stuck timeout. A sample in
+  // use starts that count afresh.
+  idle_for: Elapsed,
+}
 
-pub fn Shadow.new(channel: Size, zero: Position) -> Shadow { Shadow { channel, zero } }
+pub fn Shadow.new(channel: Size, zero: Position, idle_for: Elapsed = 0) -> Shadow {
+  Shadow { channel, zero, last_lent: zero, unfollowed: zero, idle_for }
+}
 
 // A shadow starts again from the real zero point when its channel is re-zeroed beyond its margin.
 // Within it, the gap may be noise or drift that's still to be lent, and dropping that would add an
@@ -53,12 +70,19 @@ pub fn Shadow.after_ending(self, ending: Ending, is_borrower_reset: Bool) -> Sha
   if ending.reset is some(reset) { @after_reset(reset) } else { self }
 }
 
-// What a reading is judged from. A shadow that's held back after a whole timeout starts again, or a
-// load that stayed would stop it for good.
+// Whether a reading shows no drift since its channel last lent.
+fn Shadow.is_unmoved(self, rest: Rest) -> Bool {
+  (rest.reading - @last_lent).abs() < rest.least_drift
+}
+
+// What a reading is judged from. If it shows no drift, then what the borrower followed at rest was
+// its own signal, except as far as the reading bears it out. A shadow that's still held back after
+// a whole timeout starts again, or a load that stayed would stop it for good.
 pub fn Shadow.start(self, offer: Offer, timing: Timing) -> Shadow {
-  is_overdue =
-    @idle_for >= timing.stuck_timeout and offer.rest is some(rest) and rest.is_held_back(@zero)
-  if is_overdue { Shadow { ..self, zero: offer.zero } } else { self }
+  rest = offer.rest else return self
+  zero = if @is_unmoved(rest) { between(rest.reading, @unfollowed, @zero) } else { @zero }
+  is_overdue = @idle_for >= timing.stuck_timeout and rest.is_held_back(zero)
+  if is_overdue { Shadow(@channel, offer.zero, @idle_for) } else { Shadow { ..self, zero } }
 }
 
 // Its step toward its channel's reading, if that channel lends.
@@ -74,15 +98,29 @@ pub fn Shadow.gap(self, offer: Offer, timing: Timing) -> Amount? {
   capped((try offer.rest).reading - @start(offer, timing).zero - step)
 }
 
-pub fn Shadow.after(self, offer: Offer, assumed: Assumed, timing: Timing) -> Shadow {
+// `is_followed` says that the borrower is at rest, so that `assumed` comes from its own readings.
+pub fn Shadow.after(
+  self,
+  offer: Offer,
+  assumed: Assumed,
+  is_followed: Bool,
+  timing: Timing,
+) -> Shadow {
+  limit = timing.drift_limit
   start = @start(offer, timing)
-  step = @step(offer, timing)
-  furthest = in_parts(max_reading, timing.drift_limit)
-  is_idle = step is none and not offer.is_in_use
+  if @step(offer, timing) is some(step) {
+    return Shadow(@channel, in_range(start.zero + step, limit))
+  }
+
   Shadow {
-    channel: @channel,
-    zero: max(-furthest, min(start.zero + (step else assumed), furthest)),
-    idle_for: if is_idle { count_up(start.idle_for, timing.stuck_timeout) } else { 0 },
+    ..start,
+    zero: in_range(start.zero + assumed, limit),
+    unfollowed: if is_followed {
+      start.unfollowed
+    } else {
+      in_range(start.unfollowed + assumed, limit)
+    },
+    idle_for: if offer.is_in_use { 0 } else { count_up(start.idle_for, timing.stuck_timeout) },
   }
 }
 
@@ -126,7 +164,9 @@ pub fn Pool.after(self, offers: [Offer], borrower: Offer?, timing: Timing) -> Po
 
   assumed = ledger?.assumed else mean
   Pool {
-    shadows: @shadows.map(shadow => shadow.after(offers[shadow.channel], assumed, timing)),
+    shadows: @shadows.map(
+      shadow => shadow.after(offers[shadow.channel], assumed, borrower?.rest is not none, timing)
+    ),
     drift: ledger?.drift else mean,
     remainder,
     ledger,
@@ -223,7 +263,8 @@ pub spec fn Pool.leads_to(
 ) -> Bool {
   next.shadows.size == @shadows.size
     and (every at, shadow in @shadows {
-      next.shadows[at] == shadow.after(offers[shadow.channel], next.assumed(), timing)
+      next.shadows[at]
+        == shadow.after(offers[shadow.channel], next.assumed(), borrower?.rest is not none, timing)
     })
     and @ledger_leads_to(next, offers, borrower, timing)
     and if borrower?.rest is some(rest) {

@@ -4,7 +4,7 @@
 // back. A borrower that drifts further than they do can't always keep up within that same limit, so
 // a ledger keeps what it's still owed.
 
-import ./drift { DriftLimit, Parts, limited, parts_per_sample }
+import ./drift { DriftLimit, Parts, between, limited, parts_per_sample }
 
 const max_term = 1000
 
@@ -72,7 +72,7 @@ pub fn Ledger.after_resting(self, own: Progress, lent: Progress) -> Ledger {
   taken = i128(own.step) * @ratio.per_counts
   by_drift = capped(@due(lent.step) - taken)
   by_gaps = own.gap * @ratio.per_counts - lent.gap * @ratio.counts
-  owed = by_drift.clamp(min(by_gaps, 0), max(by_gaps, 0))
+  owed = between(by_drift, 0, by_gaps)
 
   // The empty levels have already moved by what it was owed.
   shares = taken + owed - @owed + @remainder

@@ -195,7 +195,7 @@ fn update_pool(edit tracker: Tracker, channel: Size, readings: [Int]) -> Trace {
   prove every shadow in before.pool_of(channel).shadows {
     shadow.step(offers[shadow.channel], before.timing) == before.lent(shadow, readings)
   } by {
-    shadow_keeps_the_rule(before, shadow, readings, offers[shadow.channel], 0)
+    shadow_keeps_the_rule(before, shadow, readings, offers[shadow.channel], 0, false)
   }
 
   spec next = tracker.pool_of(channel)
@@ -263,11 +263,12 @@ proof fn shadow_keeps_the_rule(
   readings: [Int],
   offer: Offer,
   drift: Assumed,
+  is_followed: Bool,
 ) {
   require shadow.channel < readings.size == tracker.sensors.size
   require tracker.is_offer(offer, shadow.channel, readings[shadow.channel])
 
-  spec next = shadow.after(offer, drift, tracker.timing)
+  spec next = shadow.after(offer, drift, is_followed, tracker.timing)
   claim shadow.step(offer, tracker.timing) == tracker.lent(shadow, readings)
   claim tracker.shadow_leads_to(shadow, next, readings, drift)
 }

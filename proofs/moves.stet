@@ -160,7 +160,7 @@ fn update_true_shadows(edit tracker: Tracker, readings: [Int]) {
       next.shadows[at].zero == tracker.position(at)
     }
   } by {
-    shadow_keeps_the_rule(before, shadow, readings, offers[at], next.drift)
+    shadow_keeps_the_rule(before, shadow, readings, offers[at], next.drift, false)
     prove before.shadow_leads_to(shadow, next.shadows[at], readings, next.drift)
   }
 }

@@ -41,6 +41,33 @@ fn move_some_loads(edit loads: List<Int>, edit rng: random.Rng) {
   }
 }
 
+// How far a scale that lists its neighbors has followed the drift, in counts times `per_samples`.
+// For each channel, it has where that was when the channel last lent, and how much came at rest
+// since.
+data Followed {
+  level: Int = 0,
+  last_lent: List<Int>,
+  at_rest: List<Int>,
+  is_mistaken: Bool = false,
+}
+
+// Drift that has gone back is mistaken for a signal, if a neighbor returns just where it last lent.
+fn Followed.advance(edit self, drift: Int, is_at_rest: Bool, lenders: [Int], limit: DriftLimit) {
+  target = drift * limit.per_samples
+  @is_mistaken = @is_mistaken or lenders.any(other => {
+    (target - @last_lent[other]).abs() < limit.per_samples
+      and @at_rest[other] * (target - @level) < 0
+  })
+
+  step = (target - @level).clamp(-limit.counts, limit.counts)
+  @level += step
+  if is_at_rest { @at_rest = @at_rest.map(so_far => so_far + step) }
+  for other in lenders {
+    @last_lent[other] = @level
+    @at_rest[other] = 0
+  }
+}
+
 // Each scale has a twin that's never loaded, and that skips the samples in which drift can't be
 // seen.
 test "where all drift alike, a baseline moves as it would with no load" (seed: Int) {
@@ -48,16 +75,21 @@ test "where all drift alike, a baseline moves as it would with no load" (seed: I
   var tracker = random_scales(edit rng)
   var twins = tracker.sensors.map(_ => started([0], scale, tracker.timing))
   var loads = tracker.sensors.map(_ => 0), drift = 0
+  var followed = loads.map(_ => Followed { last_lent: loads, at_rest: loads })
   for _ in 0..busy_samples {
     drift += rng.between(-1, 1)
     move_some_loads(edit loads, edit rng)
     at_rest = List.filled_by(loads.size, at => loads[at] == 0 and tracker.activity(at) == :resting)
     for at, measured in tracker.update(loads.map(weight => weight + drift)).measurements {
-      if at_rest[at] or neighbors_of(tracker, at).any(other => at_rest[other]) {
+      lenders = neighbors_of(tracker, at).filter(other => at_rest[other])
+      if at_rest[at] or not lenders.is_empty() {
         _ = twins[at].update([drift])
+        if tracker.sensors[at].neighbors is :only(_) {
+          followed[at].advance(drift, at_rest[at], lenders, tracker.timing.drift_limit)
+        }
       }
 
-      expect measured.baseline == twins[at].baseline(0)
+      expect followed[at].is_mistaken or measured.baseline == twins[at].baseline(0)
     }
   }
 }

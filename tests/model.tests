@@ -108,6 +108,10 @@ data ModelPool {
   owner: Int?,
   members: List<Int>,
   zeros: List<i128>,
+  // Where each was when it last lent or started afresh, and would be but for the owner's rests
+  // since.
+  last_lent: List<i128>,
+  unfollowed: List<i128>,
   // Whether each channel lent, in every sample since it was in use, or a re-zeroing started its
   // zero point here.
   has_lent: List<List<Bool>>,
@@ -140,11 +144,18 @@ fn Model.new(sensors: [Sensor]) -> Model {
   zeros = sensors.map(_ => i128(0))
   has_lent = sensors.map(_ => List<Bool>())
   var pools: List<ModelPool> = [
-    ModelPool { owner: none, members: List.filled_by(sensors.size, at => at), zeros, has_lent },
+    ModelPool {
+      owner: none,
+      members: List.filled_by(sensors.size, at => at),
+      zeros,
+      last_lent: zeros,
+      unfollowed: zeros,
+      has_lent,
+    },
   ]
   for owner, sensor in sensors {
     if sensor.neighbors is :only(members) {
-      pools.push(ModelPool { owner, members, zeros, has_lent })
+      pools.push(ModelPool { owner, members, zeros, last_lent: zeros, unfollowed: zeros, has_lent })
     }
   }
 
@@ -154,6 +165,17 @@ fn Model.new(sensors: [Sensor]) -> Model {
     at_rest: sensors.map(_ => false),
     marks: List.filled(sensors.size, none),
   }
+}
+
+fn ModelPool.put(edit self, at: Int, zero: i128) {
+  @zeros[at] = zero
+  @last_lent[at] = zero
+  @unfollowed[at] = zero
+}
+
+// As much of an amount as some evidence bears out.
+fn borne_out(amount: i128, evidence: i128) -> i128 {
+  if (amount < 0) != (evidence < 0) { 0 } else { limited(amount, evidence.abs()) }
 }
 
 fn ModelPool.average(edit self, lent: [i128]) -> i128 {
@@ -219,13 +241,18 @@ fn ModelPool.follow(
   var steps = List<i128?>()
   for at, sensor in sensors {
     reading = count * readings[at]
+    if shown[at] is not none and (reading - @last_lent[at]).abs() / count <= sensor.noise {
+      @zeros[at] =
+        @unfollowed[at] + borne_out(@zeros[at] - @unfollowed[at], reading - @unfollowed[at])
+    }
+
     latest = @has_lent[at].last_items(min(timing.stuck_timeout, @has_lent[at].size))
     if latest.size == timing.stuck_timeout
         and not latest.has(true)
         and shown[at] is not none
         and is_beyond_margin(reading - @zeros[at], sensor, limit)
         and channels[at] is some(state) {
-      @zeros[at] = count * state.baseline + state.pending
+      @put(at, count * state.baseline + state.pending)
     }
 
     gap = reading - @zeros[at]
@@ -255,6 +282,11 @@ fn ModelPool.follow(
 
   for at, step in steps {
     @zeros[at] = limited(@zeros[at] + (step else assumed), count * max_reading)
+    if own is none {
+      @unfollowed[at] = limited(@unfollowed[at] + assumed, count * max_reading)
+    }
+
+    if step is not none { @put(at, @zeros[at]) }
   }
 
   drift
@@ -272,7 +304,7 @@ fn Model.restart_pools(edit self, entry: Rezeroing, sensors: [Sensor], limit: Dr
       zero = i128(state.baseline) * limit.per_samples * 65_536 + state.pending
       is_far = entry.from is none or is_beyond_margin(zero - pool.zeros[at], both_sides, limit)
       if (at == entry.channel and is_far) or (is_owner and not is_tare and not @at_rest[at]) {
-        pool.zeros[at] = zero
+        pool.put(at, zero)
         pool.has_lent[at].clear()
       }
     }

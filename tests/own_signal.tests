@@ -1,9 +1,9 @@
 // What a scale follows at rest while its neighbor is loaded may be its own signal, and not drift.
 
-import baseline { DriftLimit, DriftRatio, Timing, Tracker }
+import baseline { DriftLimit, DriftRatio, Sensor, Timing, Tracker }
 import random
 import ./drawn { random_ratio, random_samples, random_tracker }
-import ./helpers { at_zero, hold, slow, two_pads, weigh }
+import ./helpers { at_zero, hold, pad, slow, two_pads, weigh }
 
 test "my own noise doesn't get an empty neighbor held back" {
   var sensors = two_pads(true)
@@ -34,6 +34,46 @@ test "nor does a wrong start" {
   _ = hold(edit tracker, [0, 500], 300)
   _ = hold(edit tracker, [500, 500], 1000)
   expect weigh(edit tracker, [500, 0], 1000) == 500
+}
+
+// Channel 0 lists channel 1, which has been loaded while channel 0 followed this far. Now both are.
+fn having_followed(signal: Int) -> Tracker {
+  var tracker = at_zero(two_pads(true))
+  expect weigh(edit tracker, [signal, 500], 300) == 0
+  _ = tracker.update([500 + signal, 500])
+  tracker
+}
+
+test "drift within a neighbor's noise is counted once, whether I followed it or not" {
+  sign = each(1, -1)
+  var tracker = having_followed(sign * 15)
+  expect weigh(edit tracker, [500 + sign * 15, sign * 6], 300) == 500
+  tracker = having_followed(sign * 15)
+  expect weigh(edit tracker, [500 + sign * 9, -sign * 6], 300) == 500
+}
+
+test "a neighbor that has drifted further than its noise can't show that a signal was mine" {
+  var tracker = having_followed(15)
+  expect weigh(edit tracker, [515, 7], 300) == 508
+}
+
+test "drift that goes back while both are loaded is mistaken for my own signal" {
+  var tracker = having_followed(15)
+  expect weigh(edit tracker, [500, 0], 300) == 485
+}
+
+test "my own signal can hide a small load next door, which is then taken for drift" {
+  (item, weight) = each((19, 500), (20, 540))
+  var tracker = at_zero(two_pads(true))
+  _ = hold(edit tracker, [item, 40], 300)
+  expect weigh(edit tracker, [500 + item, 0], 300) == weight
+}
+
+test "drift that I borrowed from a third scale meanwhile still counts" {
+  var tracker = at_zero([Sensor { ..pad, neighbors: :only([1, 2]) }, pad, pad])
+  expect weigh(edit tracker, [510, 500, 10], 100) == 500
+  expect weigh(edit tracker, [0, 500, 0], 100) == 0
+  for _ in 0..100 { expect weigh(edit tracker, [500, 0, 0], 1) == 500 }
 }
 
 // Channel 0 reads anything at all, and nothing has time to be re-zeroed.
