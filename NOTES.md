@@ -45,6 +45,8 @@
 13. A ratio of n for n gives just the same answers as no ratio.
 14. Re-zeroing an empty neighbor to within its margin of its empty level leaves no lasting error in my
     load, however often it happens.
+15. With `:everyone` as with a list, drift within the limit that I've followed at rest is never lent to
+    me again, unless an empty level has been started afresh.
 
 ## Other rules
 - Time is counted in samples, and the caller is expected to sample at a steady rate.
@@ -75,6 +77,9 @@
   that I borrowed from others meanwhile. That's judged before the timeout is. If an empty level has
   started afresh since it last lent, that start stands for where it last lent.
 - Distances from an empty level are in whole counts, rounded down, for `noise` as for the margin.
+- With `:everyone`, a channel's readings jump when one is beyond its margin, on either side, from a level
+  that has followed them within the limit since it came to rest. Drift in that same sample is taken to be
+  part of the jump.
 - Rule 3 outranks a ratio. What the limit doesn't let a borrower take at once is owed to it, and is
   taken in later samples in which a neighbor lends. The borrower's re-zeroing cancels it. Drift that's
   owed already counts in how far a neighbor that doesn't lend is taken to have drifted.

@@ -191,6 +191,14 @@ borrower followed at rest meanwhile was its own signal, except as far as that re
 taken off the level, so it isn't lent back, and doesn't get the neighbor held back. Otherwise it counts
 as drift.
 
+**With `:everyone`,** the empty levels are shared, and stay put while nobody lends. A channel that's at
+rest but held back then gets ahead of them, by the drift that it follows. That *lead* comes off what it's
+lent later, so it waits for the lenders, and goes back if their readings show that the drift has.
+- A jump in its readings that's beyond its margin is its own signal, and is no part of its lead.
+- After one, or if a lender is within its `noise` of where it last lent, it keeps only as much new lead
+  as the lenders' readings bear out.
+- Its tare leaves its lead alone, and its other re-zeroings end it.
+
 ## Limits
 Readings can't always tell a load from drift. Each of these can give a wrong weight, with no warning:
 - A neighbor that has drifted further than its `noise` can't show that a signal was the borrower's own.

@@ -1,13 +1,14 @@
 // Works out the drift of a channel that can't see its own, from that of its resting neighbors.
 
 import ./drift { Parts }
-import ./pool { Ending, Offer, Pool, Reset }
+import ./lead { Lead }
+import ./pool { Ending, Lending, Offer, Pool, Reset }
 import ./ratio { DriftRatio, ledger_for }
 import ./settings { Sensor, Timing }
 
 // A channel that lists its neighbors has a pool of its own. Those that borrow from everyone share
-// one, so that a sample's cost doesn't grow with the square of its size.
-pub data Pools { overall: Pool, listed: List<Pool?> }
+// one, so that a sample's cost doesn't grow with the square of its size, and each has a lead.
+pub data Pools { overall: Pool, listed: List<Pool?>, leads: List<Lead?> }
 
 pub fn Pools.new(sensors: [Sensor]) -> Pools {
   proved require neighbors_exist(sensors)
@@ -20,6 +21,7 @@ pub fn Pools.new(sensors: [Sensor]) -> Pools {
     } else {
       none
     }),
+    leads: sensors.map(sensor => if sensor.neighbors is :everyone { some(Lead {}) } else { none }),
   }
 }
 
@@ -35,10 +37,25 @@ pub fn Pools.after(self, offers: [Offer], timing: Timing) -> Pools {
     }
   }
 
+  overall = @overall.after(offers, none, timing)
+  lending = @lending(overall.drift, offers, timing)
   Pools {
-    overall: @overall.after(offers, none, timing),
+    overall,
     listed: List.filled_by(offers.size, at => (try @listed[at]).after(offers, offers[at], timing)),
+    leads: List.filled_by(
+      offers.size,
+      at => (try @leads[at]).after(offers[at], lending, timing.drift_limit),
+    ),
   }
+}
+
+// What the shared pool lends. Its gap is slow to average, and a lead that's level doesn't need it.
+fn Pools.lending(self, step: Parts, offers: [Offer], timing: Timing) -> Lending? {
+  proved require @fit(offers.size)
+
+  if not @overall.has_lender(offers, timing) { return none }
+  if @leads.all(lead => lead?.is_level() else true) { return Lending { step } }
+  @overall.lending(step, offers, timing)
 }
 
 // Takes in a sample's re-zeroings.
@@ -48,6 +65,10 @@ pub fn Pools.end_sample(edit self, endings: [Ending]) {
   @overall.end_sample(endings, false)
   for at, edit pool in @listed {
     if edit pool is some(own) { own.end_sample(endings, endings[at].reset is not none) }
+  }
+
+  for at, edit lead in @leads {
+    if lead is not none and endings[at].reset is some(reset) { lead = Lead(reset.zero) }
   }
 }
 
@@ -63,6 +84,8 @@ pub fn Pools.tare(edit self, channel: Size, places: [Place], reset: Reset) {
   if edit @listed[channel] is some(own) {
     own.ledger = own.ledger.map(last => Frozen.of(last.after_tare()))
   }
+
+  if reset.is_first and @leads[channel] is not none { @leads[channel] = Lead(reset.zero) }
 }
 
 // Where a channel comes on a borrower's list.
@@ -83,16 +106,20 @@ pub fn find_places(sensors: [Sensor]) -> List<List<Place>> {
 
 // Returns a drift for every channel, once the pools have taken these offers.
 pub fn Pools.drifts(self, offers: [Offer]) -> List<Parts> {
-  proved require offers.size == @listed.size
+  proved require offers.size == @listed.size == @leads.size
 
-  List.filled_by(
-    offers.size,
-    at => offers[at].rest?.drift else @listed[at]?.drift else @overall.drift,
-  )
+  List.filled_by(offers.size, at => offers[at].rest?.drift else @borrowed(at))
+}
+
+// What a channel was lent in the latest sample.
+pub fn Pools.borrowed(self, channel: Size) -> Parts {
+  proved require channel < @listed.size == @leads.size
+
+  @leads[channel]?.drift else @listed[channel]?.drift else @overall.drift
 }
 
 spec fn Pools.fit(self, channel_count: Int) -> Bool {
-  @listed.size == channel_count
+  @listed.size == @leads.size == channel_count
     and (every shadow in @overall.shadows { shadow.channel < channel_count })
     and every pool in @listed {
       if pool is some(own) {
@@ -103,13 +130,14 @@ spec fn Pools.fit(self, channel_count: Int) -> Bool {
 
 // Whether each channel's pool holds just its neighbors, and has its ratio unless that's 1 for 1.
 pub spec fn Pools.suit(self, sensors: [Sensor]) -> Bool {
-  @listed.size == @overall.shadows.size == sensors.size
+  @listed.size == @leads.size == @overall.shadows.size == sensors.size
     and @overall.ledger is none
     and (every at, shadow in @overall.shadows { shadow.channel == at })
     and every at, pool in @listed {
       match sensors[at].neighbors {
-        :everyone => pool is none
-        :only(listed) => pool is some(own)
+        :everyone => pool is none and @leads[at] is not none
+        :only(listed) => @leads[at] is none
+          and pool is some(own)
           and own.has_channels(listed)
           and own.ledger?.ratio == uneven_ratio(sensors[at])
       }

@@ -7,7 +7,7 @@
 // the channel's empty level. A small load still shows against it once the real zero point has
 // caught up.
 
-import ./drift { Parts, Position, between, in_range, limited }
+import ./drift { DriftLimit, Parts, Position, between, in_range, limited }
 import ./ratio { Amount, Assumed, Ledger, Progress, capped, mean_gap }
 import ./settings { Direction, Timing }
 import ./units { Elapsed, count_up }
@@ -33,6 +33,10 @@ pub data Rest {
 
 fn Rest.is_held_back(self, empty_level: Position) -> Bool {
   @direction.signal(@reading - empty_level) >= @least_load
+}
+
+fn Rest.lent(self, empty_level: Position, limit: DriftLimit) -> Parts? {
+  if @is_held_back(empty_level) { none } else { limited(@reading - empty_level, limit) }
 }
 
 pub fn Rest.progress(self, zero: Position) -> Progress {
@@ -87,9 +91,7 @@ pub fn Shadow.start(self, offer: Offer, timing: Timing) -> Shadow {
 
 // Its step toward its channel's reading, if that channel lends.
 pub fn Shadow.step(self, offer: Offer, timing: Timing) -> Parts? {
-  rest = try offer.rest
-  zero = @start(offer, timing).zero
-  if rest.is_held_back(zero) { none } else { limited(rest.reading - zero, timing.drift_limit) }
+  (try offer.rest).lent(@start(offer, timing).zero, timing.drift_limit)
 }
 
 // How far that step leaves it short of the reading.
@@ -108,7 +110,7 @@ pub fn Shadow.after(
 ) -> Shadow {
   limit = timing.drift_limit
   start = @start(offer, timing)
-  if @step(offer, timing) is some(step) {
+  if offer.rest is some(rest) and rest.lent(start.zero, limit) is some(step) {
     return Shadow(@channel, in_range(start.zero + step, limit))
   }
 
@@ -173,6 +175,36 @@ pub fn Pool.after(self, offers: [Offer], borrower: Offer?, timing: Timing) -> Po
   }
 }
 
+// The lenders' average step, and how far that leaves them short of their readings. `is_unmoved`
+// says that one of them shows no drift since it last lent.
+pub data Lending { step: Parts, gap: Amount = 0, is_unmoved: Bool = false }
+
+// `step` is the drift that these offers gave the pool.
+pub fn Pool.lending(self, step: Parts, offers: [Offer], timing: Timing) -> Lending {
+  proved require every shadow in @shadows { shadow.channel < offers.size }
+
+  is_unmoved = @shadows.any(shadow => {
+    offer = offers[shadow.channel]
+    start = shadow.start(offer, timing)
+    offer.rest is some(rest) and start.is_unmoved(rest) and not rest.is_held_back(start.zero)
+  })
+
+  Lending { step, gap: @gap(offers, timing), is_unmoved }
+}
+
+pub fn Pool.has_lender(self, offers: [Offer], timing: Timing) -> Bool {
+  proved require every shadow in @shadows { shadow.channel < offers.size }
+
+  @shadows.any(shadow => shadow.step(offers[shadow.channel], timing) is not none)
+}
+
+// The lenders' average gap.
+fn Pool.gap(self, offers: [Offer], timing: Timing) -> Amount {
+  proved require every shadow in @shadows { shadow.channel < offers.size }
+
+  mean_gap(@shadows.map(shadow => shadow.gap(offers[shadow.channel], timing)))
+}
+
 // Takes in a sample's re-zeroings.
 pub fn Pool.end_sample(edit self, endings: [Ending], is_borrower_reset: Bool) {
   proved require every shadow in @shadows { shadow.channel < endings.size }
@@ -197,15 +229,11 @@ fn Pool.next_ledger(
   proved require every shadow in @shadows { shadow.channel < offers.size }
 
   if own.rest is some(rest) {
-    gaps = @shadows.map(shadow => shadow.gap(offers[shadow.channel], timing))
-    return ledger.after_resting(rest.progress(own.zero), Progress {
-      step: mean,
-      gap: mean_gap(gaps),
-    })
+    lent = Progress { step: mean, gap: @gap(offers, timing) }
+    return ledger.after_resting(rest.progress(own.zero), lent)
   }
 
-  has_lender = @shadows.any(shadow => shadow.step(offers[shadow.channel], timing) is not none)
-  ledger.after_borrowing(if has_lender { mean } else { none }, timing.drift_limit)
+  ledger.after_borrowing(if @has_lender(offers, timing) { mean } else { none }, timing.drift_limit)
 }
 
 // The average of the drifts that are known, and the new remainder. A median wouldn't do: sensors

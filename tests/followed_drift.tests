@@ -33,6 +33,39 @@ test "so is drift that's followed after a mark" {
   for _ in 0..1000 { expect weigh(edit tracker, [530, 30], 1) == 500 }
 }
 
+test "a load that arrives part of the way through is lent just the rest, tared or not" {
+  var tracker = just_freed()
+  expect weigh(edit tracker, [30, 530], 50) == 20
+  if each(false, true) { _ = tracker.rezero(0, 10) }
+  _ = hold(edit tracker, [30, 530], 50)
+  expect weigh(edit tracker, [530, 530], 10) == 510
+  expect weigh(edit tracker, [530, 30], 1000) == 500
+}
+
+test "with everyone, drift under a small container is counted once, and the container isn't" {
+  (followed, missed) = (each(-10, 0, 10), each(-10, 0, 10))
+  var tracker = at_zero(two_pads(false))
+  for t in 0..400 { _ = tracker.update([40 + followed * min(t, 100) / 100, 500]) }
+  drift = followed + missed
+  _ = hold(edit tracker, [540 + drift, 500], 100)
+
+  // Drift that has gone back is mistaken for a signal.
+  expect weigh(edit tracker, [540 + drift, drift], 300)
+    == if drift == 0 { 500 + missed } else { 500 }
+}
+
+test "a neighbor that hasn't drifted shows that a slow fill was mine" {
+  var tracker = just_freed()
+  _ = hold(edit tracker, [30, 530], 200)
+  for _ in 0..300 { expect weigh(edit tracker, [530, 0], 1) == 500 }
+}
+
+test "with everyone, my own signal within the margin is still lent back" {
+  var tracker = at_zero(two_pads(false))
+  _ = hold(edit tracker, [20, 500], 300)
+  expect weigh(edit tracker, [520, 0], 300) == 520
+}
+
 // Channel 1 lends whenever it's at rest, but the others are often held back.
 test "drift within the limit is counted once, whatever was loaded, marked or held back" (
   seed: Int,
@@ -63,6 +96,7 @@ test "drift within the limit is counted once, whatever was loaded, marked or hel
     expect 0 <= sign * baseline <= sign * drift
   }
 
+  // A mark may have 80 samples left, and the whole drift takes 200.
   quiet = List.filled_by(sensors.size, at => if at == 0 { 5000 + drift } else { drift })
-  expect weigh(edit tracker, quiet, 200) == 5000
+  expect weigh(edit tracker, quiet, 280) == 5000
 }

@@ -121,11 +121,27 @@ data ModelPool {
   earned: i128 = 0,
   // How far a neighbor that never lent would be taken to have drifted, times the ratio's n.
   assumed: i128 = 0,
+  // How far each of the latest sample's lenders still had to go, and whether any was within its
+  // noise of where it had last lent.
+  gaps: List<i128> = [],
+  is_unmoved: Bool = false,
+}
+
+// How far a channel that borrows from everyone has followed drift that the shared pool hasn't.
+data ModelLead {
+  settled: i128 = 0,
+  // Its step of drift, and its jump, in each sample at rest since anybody lent.
+  followed: List<(i128, i128)> = [],
+  // While it's at rest, where a reading is expected, and how far its zero point's drift is behind
+  // that.
+  expected: i128? = none,
+  behind: i128 = 0,
 }
 
 data Model {
   channels: List<ModelChannel?>,
   pools: List<ModelPool>,
+  leads: List<ModelLead>,
   // Whether each channel was at rest in the latest sample.
   at_rest: List<Bool>,
   marks: List<ModelMark?>,
@@ -162,6 +178,7 @@ fn Model.new(sensors: [Sensor]) -> Model {
   Model {
     channels: List.filled(sensors.size, none),
     pools,
+    leads: sensors.map(_ => ModelLead {}),
     at_rest: sensors.map(_ => false),
     marks: List.filled(sensors.size, none),
   }
@@ -186,15 +203,17 @@ fn ModelPool.average(edit self, lent: [i128]) -> i128 {
   average
 }
 
-// The gaps are how far the owner's zero point, and each lender's, are from their readings after
-// their steps. Returns the owner's drift, and how far a neighbor that doesn't lend is taken to
-// drift.
+fn ModelPool.mean_gap(self) -> i128 {
+  @gaps.sum(each => limited(each, widest_gap)).floor_div(max(@gaps.size, 1))
+}
+
+// `own_gap` is how far the owner's zero point is from its reading after its step. Returns the
+// owner's drift, and how far a neighbor that doesn't lend is taken to drift.
 fn ModelPool.at_ratio(
   edit self,
   own: i128?,
   own_gap: i128,
   lent: [i128],
-  gaps: [i128],
   ratio: DriftRatio,
   limit: DriftLimit,
 ) -> (i128, i128) {
@@ -208,8 +227,7 @@ fn ModelPool.at_ratio(
     own else limited(borrowed, if n < d and would_go_back { 0 } else { limit.counts * 65_536 })
   @taken += d * drift
   if own is not none {
-    gap = gaps.sum(each => limited(each, widest_gap)).floor_div(max(gaps.size, 1))
-    lead = d * limited(own_gap, widest_gap) - n * gap
+    lead = d * limited(own_gap, widest_gap) - n * @mean_gap()
     @earned = [@taken, @earned, @taken + lead].sorted()[1]
   }
 
@@ -262,16 +280,20 @@ fn ModelPool.follow(
   }
 
   lent = @members.filter_map(member => steps[member])
+  @gaps = @members.filter_map(at => count * readings[at] - @zeros[at] - (try steps[at]))
+  @is_unmoved = @members.any(at => {
+    steps[at] is not none
+      and (count * readings[at] - @last_lent[at]).abs() / count <= sensors[at].noise
+  })
+
   own = if @owner is some(owner) { shown[owner] } else { none }
   (drift, assumed) = if @owner is some(owner)
       and sensors[owner].drift_ratio.counts != sensors[owner].drift_ratio.per_counts {
     zero = channels[owner].map(state => count * state.baseline + state.pending) else 0
-    gaps = @members.filter_map(at => count * readings[at] - @zeros[at] - (try steps[at]))
     @at_ratio(
       own,
       count * readings[owner] - zero - (own else 0),
       lent,
-      gaps,
       sensors[owner].drift_ratio,
       limit,
     )
@@ -292,7 +314,50 @@ fn ModelPool.follow(
   drift
 }
 
+// Returns a resting channel's step of drift, and how far its reading jumped.
+fn ModelLead.rest(
+  edit self,
+  raw: Int,
+  channel: ModelChannel,
+  sensor: Sensor,
+  limit: DriftLimit,
+) -> (i128, i128) {
+  count = i128(limit.per_samples) * 65_536
+  reading = count * raw
+  if @expected is none {
+    @behind = reading - count * channel.baseline - channel.pending
+  }
+
+  surprise = reading - (@expected else reading)
+  is_jump = is_beyond_margin(surprise, Sensor { ..sensor, direction: :either }, limit)
+  drift = if is_jump { 0 } else { surprise }
+  step = limited(@behind + drift, limit.counts * 65_536)
+  expected = reading - drift + limited(drift, limit.counts * 65_536)
+  @behind = expected - limited(reading - drift - @behind + step, count * max_reading)
+  @expected = expected
+  (step, surprise - drift)
+}
+
+// Returns what the channel is lent, when the shared pool has moved by `step`.
+fn ModelLead.borrow(edit self, step: i128, pool: ModelPool, limit: DriftLimit) -> i128 {
+  if pool.gaps.is_empty() { return 0 }
+  var followed = @followed.sum(each => each.0)
+  if pool.is_unmoved or @followed.any(each => each.1 != 0) {
+    followed = borne_out(followed, step + pool.mean_gap() - @settled)
+  }
+
+  ahead = @settled + followed
+  drift = limited(step - ahead + borne_out(ahead, pool.mean_gap()), limit.counts * 65_536)
+  @settled = ahead + drift - step
+  @followed.clear()
+  drift
+}
+
 fn Model.restart_pools(edit self, entry: Rezeroing, sensors: [Sensor], limit: DriftLimit) {
+  if entry.reason != :requested or entry.from is none {
+    @leads[entry.channel] = ModelLead { expected: i128(entry.to) * limit.per_samples * 65_536 }
+  }
+
   both_sides = Sensor { ..sensors[entry.channel], direction: :either }
   for edit pool in @pools {
     is_owner = pool.owner == entry.channel
@@ -327,7 +392,16 @@ fn update_model(edit model: Model, readings: [Int], sensors: [Sensor], timing: T
     if pool.owner is some(owner) {
       borrowed[owner] = drift
     } else {
-      borrowed = readings.map(_ => drift)
+      for at, edit lead in model.leads {
+        if shown[at] is not none and model.channels[at] is some(state) {
+          moves = lead.rest(readings[at], state, sensors[at], timing.drift_limit)
+          if pool.gaps.is_empty() { lead.followed.push(moves) }
+        } else {
+          lead.expected = none
+        }
+
+        borrowed[at] = lead.borrow(drift, pool, timing.drift_limit)
+      }
     }
   }
 

@@ -1,0 +1,66 @@
+// Keeps a channel that borrows from everyone from taking the same drift twice.
+//
+// Such channels share their empty levels, which stay put while nobody lends. One that's at rest but
+// held back goes on following its drift, and so gets ahead of them. Its lead is how far, and comes
+// off what it's lent afterwards.
+
+import ./drift { DriftLimit, Parts, Position, between, in_range, limited }
+import ./pool { Lending, Offer, Rest }
+import ./ratio { Amount, capped }
+
+pub data Lead {
+  ahead: Amount = 0,
+  // How far ahead it was when anybody last lent, and whether its readings have jumped since.
+  settled: Amount = 0,
+  has_jumped: Bool = false,
+  // It has a trail while it's at rest.
+  trail: Trail? = none,
+  // What it was lent in the latest sample.
+  drift: Parts = 0,
+}
+
+// Tells a resting channel's drift from its own small loads. Both positions follow its readings
+// within the limit, and jump with any that's beyond the margin from `level`. That starts at a
+// reading, and `zero` at the zero point, so `zero`'s steps are those that the channel would take
+// with no load.
+pub data Trail { level: Position, zero: Position, step: Parts = 0, has_jumped: Bool = false }
+
+fn Trail.after(self, rest: Rest, limit: DriftLimit) -> Trail {
+  gap = rest.reading - @level
+  has_jumped = gap.abs() >= rest.least_load
+  zero = if has_jumped { @zero + gap } else { @zero }
+  step = limited(rest.reading - zero, limit)
+  Trail {
+    level: if has_jumped { rest.reading } else { @level + limited(gap, limit) },
+    zero: in_range(zero + step, limit),
+    step,
+    has_jumped,
+  }
+}
+
+// For a channel that has just been zeroed.
+pub fn Lead.new(zero: Position) -> Lead { Lead { trail: Trail { level: zero, zero } } }
+
+// `lending` is none if nobody lends.
+pub fn Lead.after(self, own: Offer, lending: Lending?, limit: DriftLimit) -> Lead {
+  trail = own.rest.map(
+    rest => (@trail else Trail { level: rest.reading, zero: own.zero }).after(rest, limit)
+  )
+  Lending { step, gap, is_unmoved } = lending else return Lead {
+    ahead: capped(@ahead + (trail?.step else 0)),
+    settled: @settled,
+    has_jumped: @has_jumped or (trail?.has_jumped else false),
+    trail,
+  }
+
+  // With cause to think that it followed a signal, it keeps only what the lenders bear out.
+  ahead = if is_unmoved or @has_jumped { between(gap + step, @settled, @ahead) } else { @ahead }
+
+  // It waits for the lenders to catch up, and only goes back by what they aren't going to.
+  drift = limited(step - ahead + between(gap, 0, ahead), limit)
+  left = capped(ahead + drift - step)
+  Lead { ahead: left, settled: left, trail, drift }
+}
+
+// If it's level, it's lent just the lenders' step, whatever else is known of them.
+pub fn Lead.is_level(self) -> Bool { @ahead == 0 and @settled == 0 }
