@@ -242,7 +242,7 @@ pub fn Tracker.update(edit self, readings: [Int]) -> Report fails BadSample {
 
   sample = checked_sample(readings, @sensors.size)
   offers = @offers(sample)
-  @pools = @pools.after(offers, @timing)
+  @pools.follow(offers, @timing)
   outcomes = @outcomes(sample, @pools.drifts(offers))
   reported = Report {
     measurements: List.filled_by(

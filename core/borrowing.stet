@@ -2,7 +2,7 @@
 
 import ./drift { Parts }
 import ./lead { Lead }
-import ./pool { Ending, Lending, Offer, Pool, Reset }
+import ./pool { Ending, Lenders, Offer, Pool, Reset }
 import ./ratio { DriftRatio, ledger_for }
 import ./settings { Sensor, Timing }
 
@@ -25,37 +25,41 @@ pub fn Pools.new(sensors: [Sensor]) -> Pools {
   }
 }
 
-pub fn Pools.after(self, offers: [Offer], timing: Timing) -> Pools {
+// Takes one sample's offers.
+pub fn Pools.follow(edit self, offers: [Offer], timing: Timing) {
   proved require @fit(offers.size)
-  claim @overall.leads_to(result.overall, offers, none, timing)
-  claim result.listed.size == @listed.size
-  claim every at, pool in @listed {
+  claim (old @overall).leads_to(@overall, offers, none, timing)
+  claim @listed.size == (old @listed).size
+  claim every at, pool in old @listed {
     if pool is some(own) {
-      result.listed[at] is some(next) and own.leads_to(next, offers, offers[at], timing)
+      @listed[at] is some(next) and own.leads_to(next, offers, offers[at], timing)
     } else {
-      result.listed[at] is none
+      @listed[at] is none
     }
   }
 
-  overall = @overall.after(offers, none, timing)
-  lending = @lending(overall.drift, offers, timing)
-  Pools {
-    overall,
-    listed: List.filled_by(offers.size, at => (try @listed[at]).after(offers, offers[at], timing)),
-    leads: List.filled_by(
-      offers.size,
-      at => (try @leads[at]).after(offers[at], lending, timing.drift_limit),
-    ),
+  lenders = @lenders(offers, timing)
+  @overall.follow(offers, none, timing)
+  for at, edit pool in @listed {
+    if edit pool is some(own) { own.follow(offers, offers[at], timing) }
+  }
+
+  step = @overall.drift
+  for at, edit lead in @leads {
+    if edit lead is some(own) {
+      own = own.after(offers[at], step, lenders, timing.drift_limit)
+    }
   }
 }
 
-// What the shared pool lends. Its gap is slow to average, and a lead that's level doesn't need it.
-fn Pools.lending(self, step: Parts, offers: [Offer], timing: Timing) -> Lending? {
+// The shared pool's lenders. Their gaps are slow to average, and a lead that's level doesn't need
+// them.
+fn Pools.lenders(self, offers: [Offer], timing: Timing) -> Lenders? {
   proved require @fit(offers.size)
 
   if not @overall.has_lender(offers, timing) { return none }
-  if @leads.all(lead => lead?.is_level() else true) { return Lending { step } }
-  @overall.lending(step, offers, timing)
+  if @leads.all(lead => lead?.is_level() else true) { return Lenders {} }
+  @overall.lenders(offers, timing)
 }
 
 // Takes in a sample's re-zeroings.
@@ -118,7 +122,7 @@ pub fn Pools.borrowed(self, channel: Size) -> Parts {
   @leads[channel]?.drift else @listed[channel]?.drift else @overall.drift
 }
 
-spec fn Pools.fit(self, channel_count: Int) -> Bool {
+pub spec fn Pools.fit(self, channel_count: Int) -> Bool {
   @listed.size == @leads.size == channel_count
     and (every shadow in @overall.shadows { shadow.channel < channel_count })
     and every pool in @listed {

@@ -5,7 +5,7 @@
 // off what it's lent afterwards.
 
 import ./drift { DriftLimit, Parts, Position, between, in_range, limited }
-import ./pool { Lending, Offer, Rest }
+import ./pool { Lenders, Offer, Rest }
 import ./ratio { Amount, capped }
 
 pub data Lead {
@@ -41,12 +41,12 @@ fn Trail.after(self, rest: Rest, limit: DriftLimit) -> Trail {
 // For a channel that has just been zeroed.
 pub fn Lead.new(zero: Position) -> Lead { Lead { trail: Trail { level: zero, zero } } }
 
-// `lending` is none if nobody lends.
-pub fn Lead.after(self, own: Offer, lending: Lending?, limit: DriftLimit) -> Lead {
+// `step` is the average step of the lenders, if there are any.
+pub fn Lead.after(self, own: Offer, step: Parts, lenders: Lenders?, limit: DriftLimit) -> Lead {
   trail = own.rest.map(
     rest => (@trail else Trail { level: rest.reading, zero: own.zero }).after(rest, limit)
   )
-  Lending { step, gap, is_unmoved } = lending else return Lead {
+  Lenders { gap, is_unmoved } = lenders else return Lead {
     ahead: capped(@ahead + (trail?.step else 0)),
     settled: @settled,
     has_jumped: @has_jumped or (trail?.has_jumped else false),

@@ -148,9 +148,9 @@ pub fn Pool.new(channels: [Int], ledger: Ledger? = none) -> Pool {
 }
 
 // `borrower` is none for the pool of all the channels, which has no one borrower.
-pub fn Pool.after(self, offers: [Offer], borrower: Offer?, timing: Timing) -> Pool {
+pub fn Pool.follow(edit self, offers: [Offer], borrower: Offer?, timing: Timing) {
   proved require every shadow in @shadows { shadow.channel < offers.size }
-  claim @leads_to(result, offers, borrower, timing)
+  claim (old self).leads_to(self, offers, borrower, timing)
 
   (mean, remainder) = if borrower?.rest is some(rest) and @ledger is none {
     (rest.drift, @remainder)
@@ -165,22 +165,21 @@ pub fn Pool.after(self, offers: [Offer], borrower: Offer?, timing: Timing) -> Po
   }
 
   assumed = ledger?.assumed else mean
-  Pool {
-    shadows: @shadows.map(
-      shadow => shadow.after(offers[shadow.channel], assumed, borrower?.rest is not none, timing)
-    ),
-    drift: ledger?.drift else mean,
-    remainder,
-    ledger,
+  is_followed = borrower?.rest is not none
+  for edit shadow in @shadows {
+    shadow = shadow.after(offers[shadow.channel], assumed, is_followed, timing)
   }
+
+  @drift = ledger?.drift else mean
+  @remainder = remainder
+  @ledger = ledger
 }
 
-// The lenders' average step, and how far that leaves them short of their readings. `is_unmoved`
-// says that one of them shows no drift since it last lent.
-pub data Lending { step: Parts, gap: Amount = 0, is_unmoved: Bool = false }
+// How far a sample's steps leave the lenders short of their readings, on average, and whether one
+// of them shows no drift since it last lent.
+pub data Lenders { gap: Amount = 0, is_unmoved: Bool = false }
 
-// `step` is the drift that these offers gave the pool.
-pub fn Pool.lending(self, step: Parts, offers: [Offer], timing: Timing) -> Lending {
+pub fn Pool.lenders(self, offers: [Offer], timing: Timing) -> Lenders {
   proved require every shadow in @shadows { shadow.channel < offers.size }
 
   is_unmoved = @shadows.any(shadow => {
@@ -189,7 +188,7 @@ pub fn Pool.lending(self, step: Parts, offers: [Offer], timing: Timing) -> Lendi
     offer.rest is some(rest) and start.is_unmoved(rest) and not rest.is_held_back(start.zero)
   })
 
-  Lending { step, gap: @gap(offers, timing), is_unmoved }
+  Lenders { gap: @gap(offers, timing), is_unmoved }
 }
 
 pub fn Pool.has_lender(self, offers: [Offer], timing: Timing) -> Bool {

@@ -57,7 +57,7 @@ fn update_twins(edit first: Tracker, edit second: Tracker, readings: [Int]) -> (
   sample = checked_sample(readings, first.sensors.size)
   offers = first.offers(sample)
   prove offers == second.offers(sample)
-  drifts = first.pools.after(offers, first.timing).drifts(offers)
+  drifts = followed(first.pools, offers, first.timing).drifts(offers)
   prove first.outcomes(sample, drifts) == second.outcomes(sample, drifts)
   (first.update(readings), second.update(readings))
 }

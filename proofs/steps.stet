@@ -38,8 +38,16 @@ fn apply_all(edit tracker: Tracker, markings: [Marking]) {
   for marking in markings { marking.apply(edit tracker) }
 }
 
-// What `update` reported, and what it gave to each channel.
-data Trace { reported: Report, sample: List<Reading>, drifts: List<Parts> }
+// What `update` reported, and what it gave to each channel. `pools` are from before they took in
+// the sample's re-zeroings.
+data Trace { reported: Report, sample: List<Reading>, drifts: List<Parts>, pools: Pools }
+
+fn followed(take pools: Pools, offers: [Offer], timing: Timing) -> Pools {
+  proved require pools.fit(offers.size)
+
+  pools.follow(offers, timing)
+  pools
+}
 
 fn traced_update(edit tracker: Tracker, readings: [Int]) -> Trace {
   spec before = old tracker
@@ -47,14 +55,15 @@ fn traced_update(edit tracker: Tracker, readings: [Int]) -> Trace {
   claim tracker.sensors == before.sensors and tracker.timing == before.timing
   claim if succeeds { is_trace_of(result, before, tracker, readings) }
   claim if succeeds {
-    tracker.pools == before.pools.after(before.offers(result.sample), before.timing)
+    result.pools == followed(before.pools, before.offers(result.sample), before.timing)
       and tracker.marks == before.marks.map(mark => mark.after())
   }
 
   sample = checked_sample(readings, tracker.sensors.size)
   offers = tracker.offers(sample)
+  pools = followed(tracker.pools, offers, tracker.timing)
   reported = tracker.update(readings)
-  Trace { reported, sample, drifts: tracker.pools.drifts(offers) }
+  Trace { reported, sample, drifts: pools.drifts(offers), pools }
 }
 
 spec fn is_trace_of(traced: Trace, before: Tracker, after: Tracker, readings: [Int]) -> Bool {
