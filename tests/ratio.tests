@@ -62,6 +62,19 @@ test "it borrows count for count with no ratio, with 3 for 3, and from everyone"
   }
 }
 
+fn is_accepted(sensors: [Sensor]) -> Bool {
+  _ = Tracker.new(sensors, slow) catch _ { return false }
+  true
+}
+
+test "a ratio is refused with everyone, or a list that has its own channel, unless it's n for n" {
+  expect not is_accepted([Sensor { ..borrower([], 2, 1), neighbors: :everyone }, alone])
+  expect not is_accepted([borrower([0, 1], 4, 1), alone])
+  expect is_accepted([Sensor { ..borrower([], 3, 3), neighbors: :everyone }, alone])
+  expect is_accepted([borrower([0, 1], 3, 3), alone])
+  expect is_accepted([borrower([], 2, 1), alone])
+}
+
 test "fractions of a count add up, in either direction" {
   sign = each(1, -1)
   var tracker = pair(2, 3), weight = 0
