@@ -2,7 +2,7 @@
 
 import baseline { DriftLimit, DriftRatio, Sensor, Timing, Tracker }
 import random
-import ./drawn { random_samples, random_tracker }
+import ./drawn { random_neighbors, random_samples, random_tracker }
 import ./helpers { hold, pad }
 
 const fast = Timing {
@@ -73,6 +73,19 @@ test "a ratio is refused with everyone, or a list that has its own channel, unle
   expect is_accepted([Sensor { ..borrower([], 3, 3), neighbors: :everyone }, alone])
   expect is_accepted([borrower([0, 1], 3, 3), alone])
   expect is_accepted([borrower([], 2, 1), alone])
+}
+
+test "any ratio that's accepted weighs true, if there's a neighbor to borrow from" (seed: Int) {
+  var rng = random.new(seed)
+  (counts, per_counts) = (rng.between(1, 4), rng.between(1, 4))
+  own = Sensor { ..borrower([], counts, per_counts), neighbors: random_neighbors(edit rng, 2) }
+  if not is_accepted([own, alone]) or (own.neighbors is :only(listed) and not listed.has(1)) {
+    return
+  }
+
+  var tracker = zeroed([own, alone], slow)
+  _ = weigh(edit tracker, [5 * counts, 5 * per_counts], rng.between(1, 100))
+  expect weigh(edit tracker, [500 + 5 * counts, 5 * per_counts], 300) == 500
 }
 
 test "fractions of a count add up, in either direction" {
