@@ -1,12 +1,7 @@
 # Notes
 
 ## Open questions
-- **Should a drift ratio on a sensor that borrows from `:everyone` be refused?** I read "as it always
-  is with `:everyone`" to mean that it has no effect there. So if you give a ratio and forget the
-  list, nothing tells you. Refusing it would add a check to every program that sets `neighbors`.
-- **Does any program of yours take a `Sensor` apart with a pattern that names every field?** The ratio
-  is a field with a default, so programs that build or read sensors still compile. Such a pattern
-  needs `..` added. The only way to avoid that is to give ratios apart from their sensors.
+None.
 
 ## Rules that must always hold
 1. A corrected value is exactly the raw reading minus the baseline that's reported with it.

@@ -31,7 +31,7 @@ demo/main.stet is a longer example, with a wrong start and a stuck scale.
 ## Calls
 | Call | What it does |
 |-|-|
-| `Tracker.new(sensors, timing)` | Makes a channel for each sensor, numbered from 0. Fails if a listed neighbor doesn't exist. |
+| `Tracker.new(sensors, timing)` | Makes a channel for each sensor, numbered from 0. Fails with `NoSuchChannel` if a listed neighbor doesn't exist, or else with `UnusableRatio` if a ratio can't work. |
 | `update(readings)` | Takes one sample: a reading for each channel, within ±(2^62 − 1) so that differences fit in an Int. Returns its `measurements`, `changes` of activity, `rezeroings` and the channels whose marks `ran_out`. The tracker keeps no history, so save the log entries that you want. |
 | `rezero(channel, baseline)` | Tares a channel, or restores a saved baseline before the first sample. Returns the log entry, and any change of activity. |
 | `mark(channel)`, `mark(channel, samples)` | Says that a channel is in use, until it's freed or for that many samples. It replaces any earlier mark. |
@@ -48,7 +48,7 @@ Distances are in counts of the raw reading. Times are in samples, so call `updat
 | `release` | It rests again at this distance or less. It has to be from 0 to `threshold - 1`. |
 | `noise` | How far apart the lowest and highest readings of a steady sensor can be. |
 | `neighbors` | Whose drift it borrows: `:everyone` (the default), `:only([1, 3])`, or nobody's with `:only([])`. Choose channels that drift by the same number of counts, or give a ratio. |
-| `drift_ratio` | It drifts by `counts` for every `per_counts` that the neighbors on its list do. The default is 1 for 1. **It needs a list:** with `:everyone`, it's always 1 for 1. |
+| `drift_ratio` | It drifts by `counts` for every `per_counts` that the neighbors on its list do. The default is 1 for 1. Unless it's n for n, it's refused with `:everyone`, or with a list that has the sensor itself. |
 
 | `Timing`, for all channels | |
 |-|-|

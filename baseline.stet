@@ -57,6 +57,14 @@ NoSuchChannel is Shown {
   fn text(self) -> Text { "there's no channel {@channel}" }
 }
 
+pub data UnusableRatio { channel: Size }
+
+UnusableRatio is Shown {
+  fn text(self) -> Text {
+    "channel {@channel} has a drift ratio, so it needs a list of neighbors that leaves itself out"
+  }
+}
+
 pub type BadSample = wrong_size(expected: Size, given: Size) | out_of_range(channel: Size)
 
 BadSample is Shown {
@@ -84,9 +92,15 @@ pub type Tracker {
   }
 
 // Makes a tracker with one channel for each sensor. Each starts from its first reading. Fails if
-// a sensor lists a neighbor that doesn't exist.
-pub fn Tracker.new(sensors: [Sensor], timing: Timing) -> Tracker fails NoSuchChannel {
-  claim succeeds == neighbors_exist(sensors)
+// a sensor lists a neighbor that doesn't exist, or else if one has a ratio that can't work.
+pub fn Tracker.new(sensors: [Sensor], timing: Timing) -> Tracker
+    fails NoSuchChannel | UnusableRatio {
+  claim succeeds
+    == (neighbors_exist(sensors) and every channel, sensor in sensors {
+      sensor.drift_ratio.counts == sensor.drift_ratio.per_counts
+        or not borrowing.is_neighbor(sensor, channel)
+    })
+
   claim if succeeds { result.sensors == sensors and result.timing == timing }
   claim if succeeds {
     every channel in 0..sensors.size {
@@ -101,6 +115,10 @@ pub fn Tracker.new(sensors: [Sensor], timing: Timing) -> Tracker fails NoSuchCha
     for channel in listed {
       if not (0 <= channel < sensors.size) { fail NoSuchChannel { channel } }
     }
+  }
+
+  for channel, sensor in sensors {
+    if not settings.can_use_ratio(sensor, channel) { fail UnusableRatio { channel } }
   }
 
   Tracker {

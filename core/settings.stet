@@ -33,10 +33,16 @@ pub data Sensor {
   // The most that readings differ, from lowest to highest, while the sensor is holding steady.
   noise: Int where it >= 0,
   neighbors: Neighbors = :everyone,
-  // How far it drifts, compared with the neighbors that it lists. It has no effect with
-  // `:everyone`.
+  // How far it drifts, compared with the neighbors that it lists. Unless it's n for n, it needs a
+  // list that leaves out its own channel.
   drift_ratio: DriftRatio = DriftRatio { counts: 1, per_counts: 1 },
 } where 0 <= release < threshold
+
+// A sensor can't drift at a ratio to itself, so it mustn't be among its own neighbors.
+pub fn can_use_ratio(sensor: Sensor, channel: Int) -> Bool {
+  DriftRatio { counts, per_counts } = sensor.drift_ratio
+  counts == per_counts or (sensor.neighbors is :only(listed) and not listed.has(channel))
+}
 
 // What all of a tracker's channels share.
 pub data Timing {

@@ -34,9 +34,22 @@ pub fn random_neighbors(edit rng: random.Rng, size: Size) -> Neighbors {
   }
 }
 
-// A new tracker like this one, in which most sensors have a ratio.
+// Takes a channel off a list, if there is one.
+pub fn without(channel: Int, neighbors: Neighbors) -> Neighbors {
+  :only(listed) = neighbors else return :everyone
+  :only(listed.filter(other => other != channel))
+}
+
+// A new tracker like this one, in which most sensors with lists have a ratio, and leave themselves
+// out.
 pub fn with_ratios(tracker: Tracker, edit rng: random.Rng) -> Tracker {
-  sensors = tracker.sensors.map(sensor => Sensor { ..sensor, drift_ratio: random_ratio(edit rng) })
+  var sensors = copy tracker.sensors
+  for channel, edit sensor in sensors {
+    if sensor.neighbors is :everyone { continue }
+    sensor.neighbors = without(channel, sensor.neighbors)
+    sensor.drift_ratio = random_ratio(edit rng)
+  }
+
   Tracker.new(sensors, tracker.timing)
 }
 

@@ -3,7 +3,7 @@
 
 import baseline { Direction, DriftLimit, DriftRatio, Sensor, Timing, Tracker }
 import random
-import ./drawn { random_neighbors, random_samples }
+import ./drawn { random_neighbors, random_samples, without }
 import ./helpers { pad, timing }
 
 // Readings lie in a band that's `width` counts wide, and drifts at `quarters` / 4 of the limit.
@@ -44,9 +44,10 @@ fn used_tracker(conditions: Conditions, edit rng: random.Rng) -> Tracker {
   )
   spread = conditions.width + drift
   size = rng.between(1, 4)
-  sensors = List.filled_by(size, _ => {
+  sensors = List.filled_by(size, channel => {
     release = rng.below(5)
-    neighbors = random_neighbors(edit rng, size)
+    drawn = random_neighbors(edit rng, size)
+    neighbors = if conditions.have_ratios { without(channel, drawn) } else { drawn }
     drift_ratio = if conditions.have_ratios and neighbors is :only(_) {
       DriftRatio { counts: rng.between(1, 5), per_counts: rng.between(1, 5) }
     } else {

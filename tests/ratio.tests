@@ -1,6 +1,6 @@
 // A sensor that lists its neighbors can drift at a ratio to them.
 
-import baseline { DriftLimit, DriftRatio, Sensor, Timing, Tracker }
+import baseline { DriftLimit, DriftRatio, NoSuchChannel, Sensor, Timing, Tracker, UnusableRatio }
 import random
 import ./drawn { random_neighbors, random_samples, random_tracker }
 import ./helpers { hold, pad }
@@ -50,9 +50,9 @@ test "a sensor that drifts twice as far as its neighbor keeps its load's weight"
   expect tracker.baseline(0) == 200
 }
 
-test "it borrows count for count with no ratio, with 3 for 3, and from everyone" {
+test "it borrows count for count with no ratio, and with 3 for 3, even from everyone" {
   sensor = each(Sensor { ..pad, neighbors: :only([1]) }, borrower([1], 3, 3), Sensor {
-    ..borrower([1], 2, 1),
+    ..borrower([1], 3, 3),
     neighbors: :everyone,
   })
 
@@ -73,6 +73,13 @@ test "a ratio is refused with everyone, or a list that has its own channel, unle
   expect is_accepted([Sensor { ..borrower([], 3, 3), neighbors: :everyone }, alone])
   expect is_accepted([borrower([0, 1], 3, 3), alone])
   expect is_accepted([borrower([], 2, 1), alone])
+}
+
+test "a refused ratio's channel is named, but a missing neighbor comes first" {
+  expect Tracker.new([alone, borrower([1], 1, 2)], slow) fails UnusableRatio { channel: 1 }
+  expect Tracker.new([borrower([0], 1, 2), borrower([2], 1, 1)], slow) fails NoSuchChannel {
+    channel: 2,
+  }
 }
 
 test "any ratio that's accepted weighs true, if there's a neighbor to borrow from" (seed: Int) {

@@ -3,7 +3,7 @@
 
 import baseline { Direction, DriftLimit, Rezeroing, Sensor, Timing, Tracker }
 import random
-import ./drawn { random_neighbors, random_ratio, random_tracker, with_ratios }
+import ./drawn { random_neighbors, random_tracker, with_ratios }
 import ./helpers { hold, pad, slow, weigh }
 
 // Every baseline starts at 0. A pad's margin is 20.
@@ -274,17 +274,17 @@ test "neighbors that have always been empty are never held back" (seed: Int) {
   limit = DriftLimit { counts: rng.between(1, 7), per_samples: rng.between(1, 5) }
   timing = Timing { ..slow, drift_limit: limit }
   size = rng.between(2, 4)
-  have_ratios = each(false, true)
-  sensors = List.filled_by(size, _ => Sensor {
+  drawn = List.filled_by(size, _ => Sensor {
     direction: Direction.all[rng.below(3)],
     threshold: 50,
     release: 0,
     noise: rng.below(4),
     neighbors: random_neighbors(edit rng, size),
-    drift_ratio: if have_ratios { random_ratio(edit rng) } else { pad.drift_ratio },
   })
 
-  var tracker = Tracker.new(sensors, timing)
+  var tracker = Tracker.new(drawn, timing)
+  if each(false, true) { tracker = with_ratios(tracker, edit rng) }
+  sensors = copy tracker.sensors
   var twin = Tracker.new(sensors.map(sensor => Sensor { ..sensor, noise: 1000 }), timing)
   var steps = 0, heading = 1
   for sample in 0..300 {
