@@ -13,7 +13,9 @@ part proved
 part proofs/steps
 part proofs/moves
 part proofs/borrowing
+part proofs/lead
 part proofs/small_loads
+part proofs/own_signal
 part proofs/activity
 part proofs/settling
 part proofs/recovery
@@ -24,11 +26,12 @@ part proofs/ratio
 part proofs/even_ratio
 
 import ./core/activity { Detector }
-import ./core/borrowing { Place, Pools, find_places, neighbors_exist }
+import ./core/borrowing { Place, Pools, are_places, find_places, neighbors_exist }
 import ./core/channel { Channel, Outcome, least_load, rezeroed }
 import ./core/drift { Parts, Zero, in_parts, parts_per_count, parts_per_sample, parts_spent }
+import ./core/lead { Lead }
 import ./core/mark { Mark }
-import ./core/pool { Ending, Offer, Pool, Reset, Shadow }
+import ./core/pool { Ending, Lenders, Offer, Pool, Reset, Shadow }
 import ./core/ratio { Assumed, Ledger, Progress, max_amount }
 import ./core/report
 import ./core/settings
@@ -86,7 +89,7 @@ pub type Tracker {
   pools: Pools,
   places: List<List<Place>>,
 } where channels.size == sensors.size and marks.size == sensors.size
-  claim neighbors_exist(@sensors) and @pools.suit(@sensors)
+  claim neighbors_exist(@sensors) and @pools.suit(@sensors) and are_places(@places, @sensors)
   claim every channel in @channels {
     if channel is some(state) { state.zero.is_valid(@timing.drift_limit) }
   }
@@ -305,6 +308,21 @@ pub fn Tracker.rezero(edit self, channel: Int, baseline: Reading) -> Tare fails 
     other == channel or @channels[other] == (old @channels)[other]
   }
 
+  // It leaves every empty level and its timeout alone, except its own if that's beyond the margin.
+  claim if succeeds {
+    every borrower in 0..@sensors.size {
+      shadows = (old self).pool_of(borrower).shadows
+      @pool_of(borrower).shadows.size == shadows.size and every at, shadow in shadows {
+        next = @pool_of(borrower).shadows[at]
+        if shadow.channel == channel and not (old self).is_near(shadow, baseline) {
+          next.channel == channel and is_afresh(next, @position(channel))
+        } else {
+          next == shadow
+        }
+      }
+    }
+  }
+
   before = @activity(channel) else fail NoSuchChannel { channel }
   tare = Tare {
     rezeroing: Rezeroing { channel, from: @baseline(channel), to: baseline, reason: :requested },
@@ -341,6 +359,8 @@ fn Tracker.set_mark(edit self, channel: Int, mark: Mark) fails NoSuchChannel {
 }
 
 fn checked_sample(readings: [Int], channel_count: Size) -> List<Reading> fails BadSample {
+  claim succeeds
+    == (readings.size == channel_count and every raw in readings { raw.abs() < 1 << 62 })
   claim if succeeds {
     result.size == readings.size == channel_count
       and every at, raw in readings { result[at] == raw }
@@ -377,6 +397,7 @@ spec fn Tracker.is_offer(self, offer: Offer, channel: Int, raw: Int) -> Bool {
         and rest.drift == @step(@position(channel), channel, raw)
         and rest.direction == @sensors[channel].direction
         and rest.least_load == (@margin(channel) + 1) * count
+        and rest.least_drift == (@sensors[channel].noise + 1) * count
     }
 }
 
@@ -392,20 +413,26 @@ fn Tracker.outcomes(self, sample: [Reading], drifts: [Parts]) -> List<Outcome> {
       }
   }
 
-  // `Channel.after` needs this, and the closure's proof doesn't always find it in the type's
-  // claims.
-  prove every channel in @channels {
-    if channel is some(state) { state.zero.is_valid(@timing.drift_limit) }
-  }
+  List.filled_by(sample.size, at => @outcome(at, sample[at], drifts[at]))
+}
 
-  List.filled_by(sample.size, at => {
-    channel = @channels[at] else return rezeroed(sample[at], :first_reading)
-    channel.after(sample[at], @marks[at].is_set(), drifts[at], @sensors[at], @timing)
-  })
+fn Tracker.outcome(self, at: Size, reading: Reading, drift: Parts) -> Outcome {
+  require at < @sensors.size
+
+  channel = @channels[at] else return rezeroed(reading, :first_reading)
+  channel.after(reading, @marks[at].is_set(), drift, @sensors[at], @timing)
 }
 
 fn Tracker.endings(self, offers: [Offer], outcomes: [Outcome]) -> List<Ending> {
   require offers.size == outcomes.size == @sensors.size
+  claim result.size == outcomes.size
+  claim every at, ending in result {
+    zero = outcomes[at].channel.zero
+    ending.zero == zero.position(@timing.drift_limit)
+      and ending.was_at_rest == (offers[at].rest is not none)
+      and ending.reset
+        == if outcomes[at].reason is none { none } else { some(@reset(at, zero.baseline)) }
+  }
 
   List.filled_by(outcomes.size, at => {
     zero = outcomes[at].channel.zero

@@ -104,6 +104,15 @@ fn update_both(
     first.pools == second.pools
   } by {
     prove first_before.offers(traced.sample) == second_before.offers(other.sample)
+    prove traced.pools == other.pools
+    prove traced.drifts == other.drifts
+    prove every at in 0..readings.size {
+      is_logged(traced.reported, at) == is_logged(other.reported, at)
+    }
+
+    prove every at in 0..readings.size { first.channels[at]?.zero == second.channels[at]?.zero }
+    prove every at, ending in traced.endings { ending == other.endings[at] }
+    prove traced.endings == other.endings
   }
 
   proof_only(are_held)
@@ -131,7 +140,7 @@ fn waits_for_timeout(edit tracker: Tracker, channel: Size, samples: [Step]) {
     }
 
     apply_all(edit tracker, markings)
-    _ = tracker.update(readings)
+    _ = traced_update(edit tracker, readings)
   }
 }
 
@@ -157,6 +166,6 @@ fn freezes_when_alone(edit tracker: Tracker, channel: Size, readings: [Int]) {
       and tracker.baseline(channel) != before.baseline(channel) {
     any shadow in before.pool_of(channel).shadows { offers[shadow.channel].rest is not none }
   } by {
-    prove offers[channel].rest is none and tracker.pool_of(channel).drift != 0
+    prove offers[channel].rest is none and traced.drifts[channel] != 0
   }
 }

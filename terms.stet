@@ -100,9 +100,12 @@ spec fn Tracker.step(self, zero: Int, channel: Int, raw: Int) -> Int? {
   }
 }
 
-// It has a shadow for each of the channel's neighbors.
-spec fn Tracker.pool_of(self, channel: Int) -> Pool {
-  (@pools.listed.get(channel) else none) else @pools.overall
+spec fn Tracker.pool_of(self, channel: Int) -> Pool { @pools.pool_of(channel) }
+
+spec fn Tracker.lead_of(self, channel: Int) -> Lead { @pools.lead_of(channel) }
+
+spec fn Tracker.has_lead(self, channel: Int) -> Bool {
+  @lead_of(channel).ahead != 0 or @lead_of(channel).settled != 0
 }
 
 // It's none for a channel that borrows count for count.
@@ -116,25 +119,57 @@ spec fn Tracker.is_just_zeroed(self) -> Bool {
     @baseline(at) is some(baseline)
       and @channels[at] == Channel(baseline)
       and @owed(at) == 0
+      and (if @pools.leads[at] is some(lead) {
+        lead == Lead(in_parts(baseline, @timing.drift_limit))
+      })
       and every shadow in @pool_of(at).shadows { is_afresh(shadow, @position(shadow.channel)) }
   }
 }
 
 // Whether an empty level has just started afresh from a zero point, along with its timeout.
 spec fn is_afresh(shadow: Shadow, zero: Int) -> Bool {
-  shadow.zero == zero and shadow.idle_for == 0
+  shadow.zero == shadow.last_lent == shadow.unfollowed == zero and shadow.idle_for == 0
+}
+
+// Whether a reading is at most this many whole counts from a level, on either side.
+spec fn Tracker.is_within(self, counts: Int, level: Int, raw: Int) -> Bool {
+  count = parts_per_count(@timing.drift_limit)
+  (raw * count - level).abs() < (counts + 1) * count
+}
+
+// Whether a neighbor has an empty level, and a new baseline would be within its margin of it.
+spec fn Tracker.is_near(self, shadow: Shadow, baseline: Int) -> Bool {
+  @baseline(shadow.channel) is not none
+    and @is_within(@margin(shadow.channel), shadow.zero, baseline)
+}
+
+// Whether a neighbor is at rest within its noise of the empty level at which it last lent.
+spec fn Tracker.shows_no_drift(self, shadow: Shadow, raw: Int) -> Bool {
+  @is_at_rest(shadow.channel, raw)
+    and @is_within(@sensors[shadow.channel].noise, shadow.last_lent, raw)
+}
+
+// An empty level, without whatever the neighbor's reading shows to have been the borrower's signal.
+spec fn Tracker.without_signal(self, shadow: Shadow, raw: Int) -> Int {
+  if not @shows_no_drift(shadow, raw) { return shadow.zero }
+  shown = raw * parts_per_count(@timing.drift_limit) - shadow.unfollowed
+  shadow.unfollowed + borne_out(shadow.zero - shadow.unfollowed, shown)
+}
+
+spec fn borne_out(amount: Int, shown: Int) -> Int {
+  max(min(amount, shown), 0) + min(max(amount, shown), 0)
 }
 
 // Whether a neighbor's reading is held back after a whole timeout in which it couldn't lend.
 spec fn Tracker.is_overdue(self, shadow: Shadow, raw: Int) -> Bool {
   shadow.idle_for >= @timing.stuck_timeout
     and @is_at_rest(shadow.channel, raw)
-    and @is_beyond_margin(shadow.zero, shadow.channel, raw)
+    and @is_beyond_margin(@without_signal(shadow, raw), shadow.channel, raw)
 }
 
 // The empty level that a neighbor's reading is judged from.
 spec fn Tracker.empty_level(self, shadow: Shadow, raw: Int) -> Int {
-  if @is_overdue(shadow, raw) { @position(shadow.channel) } else { shadow.zero }
+  if @is_overdue(shadow, raw) { @position(shadow.channel) } else { @without_signal(shadow, raw) }
 }
 
 // What a neighbor lends in a sample. It's none unless that neighbor is at rest and isn't held back.

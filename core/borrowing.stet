@@ -38,6 +38,16 @@ pub fn Pools.follow(edit self, offers: [Offer], timing: Timing) {
     }
   }
 
+  claim @leads.size == (old @leads).size
+  claim every at, lead in old @leads {
+    @leads[at] == lead?.after(
+      offers[at],
+      @overall.drift,
+      (old self).lenders(offers, timing),
+      timing.drift_limit,
+    )
+  }
+
   lenders = @lenders(offers, timing)
   @overall.follow(offers, none, timing)
   for at, edit pool in @listed {
@@ -54,7 +64,7 @@ pub fn Pools.follow(edit self, offers: [Offer], timing: Timing) {
 
 // The shared pool's lenders. Their gaps are slow to average, and a lead that's level doesn't need
 // them.
-fn Pools.lenders(self, offers: [Offer], timing: Timing) -> Lenders? {
+pub fn Pools.lenders(self, offers: [Offer], timing: Timing) -> Lenders? {
   proved require @fit(offers.size)
 
   if not @overall.has_lender(offers, timing) { return none }
@@ -65,6 +75,24 @@ fn Pools.lenders(self, offers: [Offer], timing: Timing) -> Lenders? {
 // Takes in a sample's re-zeroings.
 pub fn Pools.end_sample(edit self, endings: [Ending]) {
   proved require @fit(endings.size)
+  claim (old @overall).ends_as(@overall, endings, false)
+  claim @listed.size == @leads.size == endings.size
+  claim every at, pool in old @listed {
+    if pool is some(own) {
+      @listed[at] is some(next) and own.ends_as(next, endings, endings[at].reset is not none)
+    } else {
+      @listed[at] is none
+    }
+  }
+
+  claim every at, lead in old @leads {
+    @leads[at]
+      == if lead is not none and endings[at].reset is some(reset) {
+        some(Lead(reset.zero))
+      } else {
+        lead
+      }
+  }
 
   @overall.end_sample(endings, false)
   for at, edit pool in @listed {
@@ -78,8 +106,49 @@ pub fn Pools.end_sample(edit self, endings: [Ending]) {
 
 // Takes in a re-zeroing that the caller asked for. `places` are those of the channel.
 pub fn Pools.tare(edit self, channel: Size, places: [Place], reset: Reset) {
+  proved require channel < @listed.size and @listed.size == @leads.size == @overall.shadows.size
+  proved require every at, shadow in @overall.shadows { shadow.channel == at }
+  proved require every place: Place { places.has(place) == (@channel_at(place) == channel) }
+  claim (old @overall).tares_as(@overall, channel, reset, false)
+  claim @listed.size == (old @listed).size and @leads.size == (old @leads).size
+  claim every at, pool in old @listed {
+    if pool is some(own) {
+      @listed[at] is some(next) and own.tares_as(next, channel, reset, at == channel)
+    } else {
+      @listed[at] is none
+    }
+  }
+
+  claim every at, lead in old @leads {
+    @leads[at]
+      == if lead is not none and at == channel and reset.is_first {
+        some(Lead(reset.zero))
+      } else {
+        lead
+      }
+  }
+
   @overall.shadows[channel] = @overall.shadows[channel].after_reset(reset)
-  for Place { borrower, at } in places {
+  for done, Place { borrower, at } in places {
+    invariant @listed.size == (old @listed).size
+    invariant every owner, pool in old @listed {
+      if pool is some(own) {
+        @listed[owner] is some(next)
+          and next == Pool { ..own, shadows: next.shadows }
+          and next.shadows.size == own.shadows.size
+          and every index, shadow in own.shadows {
+            next.shadows[index]
+              == if places[..done].has(Place { borrower: owner, at: index }) {
+                shadow.after_reset(reset)
+              } else {
+                shadow
+              }
+          }
+      } else {
+        @listed[owner] is none
+      }
+    }
+
     if edit @listed[borrower] is some(pool) {
       pool.shadows[at] = pool.shadows[at].after_reset(reset)
     }
@@ -98,11 +167,18 @@ pub data Place { borrower: Size, at: Size }
 // Finds each channel's places, so that a tare needn't search every list.
 pub fn find_places(sensors: [Sensor]) -> List<List<Place>> {
   proved require neighbors_exist(sensors)
+  claim are_places(result, sensors)
 
   var places = List.filled(sensors.size, List<Place>())
   for borrower, sensor in sensors {
+    invariant are_places_before(places, sensors, borrower, 0)
+
     :only(listed) = sensor.neighbors else continue
-    for at, channel in listed { places[channel].push(Place { borrower, at }) }
+    for at, channel in listed {
+      invariant are_places_before(places, sensors, borrower, at)
+
+      places[channel].push(Place { borrower, at })
+    }
   }
 
   places
@@ -111,6 +187,7 @@ pub fn find_places(sensors: [Sensor]) -> List<List<Place>> {
 // Returns a drift for every channel, once the pools have taken these offers.
 pub fn Pools.drifts(self, offers: [Offer]) -> List<Parts> {
   proved require offers.size == @listed.size == @leads.size
+  claim result.size == offers.size
 
   List.filled_by(offers.size, at => offers[at].rest?.drift else @borrowed(at))
 }
@@ -120,6 +197,45 @@ pub fn Pools.borrowed(self, channel: Size) -> Parts {
   proved require channel < @listed.size == @leads.size
 
   @leads[channel]?.drift else @listed[channel]?.drift else @overall.drift
+}
+
+pub spec fn are_places(places: [List<Place>], sensors: [Sensor]) -> Bool {
+  are_places_before(places, sensors, sensors.size, 0)
+}
+
+// Whether each channel has just those of its places that come before this one.
+spec fn are_places_before(
+  places: [List<Place>],
+  sensors: [Sensor],
+  borrower: Int,
+  at: Int,
+) -> Bool {
+  places.size == sensors.size and every channel, own in places {
+    every place: Place {
+      is_before = place.borrower < borrower or (place.borrower == borrower and place.at < at)
+      own.has(place) == (is_before and listed_at(sensors, place) == channel)
+    }
+  }
+}
+
+spec fn listed_at(sensors: [Sensor], place: Place) -> Int? {
+  :only(listed) = (try sensors.get(place.borrower)).neighbors else return none
+  listed.get(place.at)
+}
+
+spec fn Pools.channel_at(self, place: Place) -> Int? {
+  pool = try (@listed.get(place.borrower) else none)
+  (try pool.shadows.get(place.at)).channel
+}
+
+// It has a shadow for each of the channel's neighbors.
+pub spec fn Pools.pool_of(self, channel: Int) -> Pool {
+  (@listed.get(channel) else none) else @overall
+}
+
+// It's always level for a channel that lists its neighbors.
+pub spec fn Pools.lead_of(self, channel: Int) -> Lead {
+  (@leads.get(channel) else none) else Lead {}
 }
 
 pub spec fn Pools.fit(self, channel_count: Int) -> Bool {

@@ -181,6 +181,9 @@ pub data Lenders { gap: Amount = 0, is_unmoved: Bool = false }
 
 pub fn Pool.lenders(self, offers: [Offer], timing: Timing) -> Lenders {
   proved require every shadow in @shadows { shadow.channel < offers.size }
+  claim every lent: Progress {
+    if @has_lender(offers, timing) and @lends_alike(lent, offers, timing) { result.gap == lent.gap }
+  }
 
   is_unmoved = @shadows.any(shadow => {
     offer = offers[shadow.channel]
@@ -314,8 +317,20 @@ pub spec fn Pool.ends_as(self, next: Pool, endings: [Ending], is_borrower_reset:
       next.shadows[at] == shadow.after_ending(endings[shadow.channel], is_borrower_reset)
     })
     and next.drift == @drift
-    and next.ledger?.ratio == @ledger?.ratio
-    and (is_borrower_reset or next.ledger == @ledger)
+    and next.remainder == @remainder
+    and next.ledger
+      == if is_borrower_reset { @ledger.map(last => Frozen.of(last.cleared())) } else { @ledger }
+}
+
+pub spec fn Pool.tares_as(self, next: Pool, channel: Int, reset: Reset, is_borrower: Bool) -> Bool {
+  next.shadows.size == @shadows.size
+    and (every at, shadow in @shadows {
+      next.shadows[at] == if shadow.channel == channel { shadow.after_reset(reset) } else { shadow }
+    })
+    and next.drift == @drift
+    and next.remainder == @remainder
+    and next.ledger
+      == if is_borrower { @ledger.map(last => Frozen.of(last.after_tare())) } else { @ledger }
 }
 
 // Whether a ledger is kept by its rules, if there is one. At rest, this only says what's owed where

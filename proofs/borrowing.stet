@@ -2,11 +2,38 @@
 
 part of baseline
 
+// The rules that hold from the start can all begin after the first sample.
+fn starts_just_zeroed(sensors: [Sensor], timing: Timing, first: Step) -> Tracker {
+  claim if succeeds { result.is_just_zeroed() }
+
+  var tracker = Tracker.new(sensors, timing)
+  apply_all(edit tracker, first.markings)
+  spec before = tracker
+  traced = traced_update(edit tracker, first.readings)
+  prove every at, reading in traced.sample {
+    before.baseline(at) is none
+      and tracker.channels[at] == Channel(reading)
+      and is_logged(traced.reported, at)
+  }
+
+  prove every at in 0..sensors.size {
+    tracker.owed(at) == 0
+      and not tracker.has_lead(at)
+      and every shadow in tracker.pool_of(at).shadows {
+        is_afresh(shadow, tracker.position(shadow.channel))
+      }
+  } by {
+    rezeroings_keep_the_rule(traced, before, tracker, at)
+  }
+
+  tracker
+}
+
 // Take a tracker whose channels have all just been zeroed, as they have after its first sample.
 // Each later sample comes with how far they've drifted since, and any of them may be loaded or
-// marked at any time. Until the next re-zeroing or fresh empty level, a channel with no ratio moves
-// exactly as it would with no load, except that it's frozen while it isn't at rest and no neighbor
-// lends.
+// marked at any time. Until it's re-zeroed or an empty level starts afresh, a channel with no ratio
+// moves exactly as it would with no load, except that it's frozen while it isn't at rest and no
+// neighbor lends.
 fn borrows_the_true_drift(
   edit tracker: Tracker,
   channel: Size,
@@ -19,14 +46,18 @@ fn borrows_the_true_drift(
   start = copy tracker
   spec var drifted_alike = true
   spec var was_exact = true
+  spec var was_gradual = true
   for (Step { markings, readings }, drift) in samples {
     invariant if drifted_alike { was_exact and shadows_keep_pace(start, tracker, channel) }
+    invariant if drifted_alike and was_gradual { trail_keeps_pace(start, tracker, channel) }
 
     apply_all(edit tracker, markings)
     spec before = tracker
-    reported = update_alike(edit tracker, start, channel, readings, drift)
+    traced = update_alike(edit tracker, start, channel, readings, drift)
+    spec was_gradual = was_gradual and is_gradual(before, channel, readings, drift)
     spec drifted_alike = drifted_alike
-      and reported.rezeroings.is_empty()
+      and starts_nothing_afresh(traced, before, tracker, channel)
+      and (was_gradual or not needs_lead(before, channel, readings))
       and drift_alike(start, before, channel, readings, drift)
     spec was_exact = was_exact
       and move_of(before, tracker, channel) == true_move(start, before, channel, readings, drift)
@@ -40,8 +71,37 @@ spec fn Tracker.unloaded(self, channel: Int, drift: Int) -> Int {
   @position(channel) + drift * parts_per_count(@timing.drift_limit)
 }
 
+// Whether a sample re-zeroed only other channels, and no neighbor beyond its margin.
+spec fn starts_nothing_afresh(
+  traced: Trace,
+  before: Tracker,
+  after: Tracker,
+  channel: Int,
+) -> Bool {
+  not is_logged(traced.reported, channel)
+    and every shadow in traced.pools.pool_of(channel).shadows {
+      if is_logged(traced.reported, shadow.channel) {
+        before.is_near(shadow, after.baseline(shadow.channel) else 0)
+      }
+    }
+}
+
+// Whether a channel has a lead, or is about to get one.
+spec fn needs_lead(now: Tracker, channel: Int, readings: [Int]) -> Bool {
+  now.has_lead(channel)
+    or (readings.get(channel) is some(own)
+      and now.is_at_rest(channel, own)
+      and now.sensors[channel].neighbors is :everyone
+      and not now.has_lender(channel, readings))
+}
+
+// A lead leaves out jumps, and is capped, so it's only exact for such drift as this.
+spec fn is_gradual(now: Tracker, channel: Int, readings: [Int], drift: Int) -> Bool {
+  drift.abs() <= 1 << 40 and readings.get(channel) is some(own) and not now.jumps(channel, own)
+}
+
 // Whether the channel shows that drift if it's at rest, and so do the neighbors that lend. No empty
-// level may start afresh, or be left behind because even the channel's own drift is held back.
+// level may time out, and no drift that has gone back may be mistaken for the channel's own signal.
 spec fn drift_alike(
   start: Tracker,
   now: Tracker,
@@ -52,13 +112,13 @@ spec fn drift_alike(
   count = parts_per_count(now.timing.drift_limit)
   own = readings.get(channel) else return false
   (every at in 0..readings.size { start.unloaded(at, drift).abs() <= max_reading * count })
-    and (if now.is_at_rest(channel, own) {
-      own * count == start.unloaded(channel, drift)
-        and (now.sensors[channel].neighbors is :only(_) or now.has_lender(channel, readings))
-    })
+    and (if now.is_at_rest(channel, own) { own * count == start.unloaded(channel, drift) })
+    and now.is_lead_borne_out(channel, readings)
     and every shadow in now.pool_of(channel).shadows {
       readings.get(shadow.channel) is some(raw)
         and not now.is_overdue(shadow, raw)
+        and (now.sensors.get(channel)?.neighbors == :everyone
+          or now.without_signal(shadow, raw) == shadow.zero)
         and if now.lent(shadow, readings) is not none {
           raw * count == start.unloaded(shadow.channel, drift)
         }
@@ -82,17 +142,22 @@ fn update_alike(
   channel: Size,
   readings: [Int],
   drift: Int,
-) -> Report {
+) -> Trace {
   spec before = old tracker
+  spec is_smooth =
+    trail_keeps_pace(start, before, channel) and is_gradual(before, channel, readings, drift)
   spec is_alike = shadows_keep_pace(start, before, channel)
     and drift_alike(start, before, channel, readings, drift)
+    and (is_smooth or not needs_lead(before, channel, readings))
   spec expected = true_move(start, before, channel, readings, drift)
 
   require channel < tracker.sensors.size
-  proved require tracker.ratio(channel) is none
-  claim tracker.sensors == before.sensors
-  claim if succeeds and is_alike and result.rezeroings.is_empty() {
-    move_of(before, tracker, channel) == expected and shadows_keep_pace(start, tracker, channel)
+  proved require tracker.ratio(channel) is none and start.timing == tracker.timing
+  claim tracker.sensors == before.sensors and tracker.timing == before.timing
+  claim if succeeds and is_alike and starts_nothing_afresh(result, before, tracker, channel) {
+    move_of(before, tracker, channel) == expected
+      and shadows_keep_pace(start, tracker, channel)
+      and if is_smooth { trail_keeps_pace(start, tracker, channel) }
   }
 
   proof {
@@ -101,35 +166,89 @@ fn update_alike(
     }
   }
 
-  reported = update_pool(edit tracker, channel, readings).reported
+  traced = update_pool(edit tracker, channel, readings)
+  spec next = traced.pools.pool_of(channel)
+  spec ahead = before.lead_of(channel).ahead
+  spec lent = progress_to(drift, move_of(start, before, channel) - ahead, before.timing.drift_limit)
+  spec step = if before.has_lender(channel, readings) or before.is_followed(channel, readings) {
+    lent.step
+  } else {
+    0
+  }
+
+  spec is_kept = is_alike and starts_nothing_afresh(traced, before, tracker, channel)
 
   // Every shadow lags by the same amount, so it makes no difference which of them lend.
-  prove if is_alike {
-    every shadow in before.pool_of(channel).shadows {
-      if before.lent(shadow, readings) is some(step) { step == expected }
+  prove every shadow in before.pool_of(channel).shadows {
+    if is_alike {
+      before.empty_level(shadow, readings[shadow.channel]) == shadow.zero
     }
   }
 
-  prove if is_alike { tracker.pool_of(channel).drift == expected }
+  spec count = parts_per_count(before.timing.drift_limit)
+  prove every shadow in before.pool_of(channel).shadows {
+    if is_alike and before.lent(shadow, readings) is not none {
+      readings[shadow.channel] * count - shadow.zero
+        == drift * count - move_of(start, before, channel) + ahead
+    }
+  }
+
+  prove every shadow in before.pool_of(channel).shadows {
+    if is_alike and before.lent(shadow, readings) is some(own) {
+      own == lent.step and before.makes(lent, shadow.zero, shadow.channel, readings[shadow.channel])
+    }
+  }
+
+  prove if is_alike and before.has_lender(channel, readings) {
+    before.lends_alike(lent, channel, readings)
+  }
+
+  prove if is_alike { next.drift == step }
   prove if is_alike {
     before.moved(before.position(channel), expected) == before.position(channel) + expected
   }
 
-  prove if is_alike {
-    every at, shadow in before.pool_of(channel).shadows {
-      tracker.pool_of(channel).shadows[at].zero == shadow.zero + expected
+  prove if is_kept { move_of(before, tracker, channel) == expected }
+  prove if is_kept { tracker.lead_of(channel).ahead == ahead + expected - step }
+  prove every shadow in before.pool_of(channel).shadows {
+    if is_alike { before.moved(shadow.zero, step) == shadow.zero + step }
+  }
+
+  prove every at, shadow in before.pool_of(channel).shadows {
+    if is_kept {
+      tracker.pool_of(channel).shadows[at] == next.shadows[at]
+        and next.shadows[at].channel == shadow.channel
+        and next.shadows[at].zero == shadow.zero + step
+        and if before.sensors[channel].neighbors is :everyone {
+          next.shadows[at].unfollowed == shadow.zero + step
+        }
     }
   }
 
-  reported
+  prove if is_smooth { (drift * count).abs() <= (1 << 40) * count }
+  prove if is_kept and is_smooth { tracker.has_true_trail(channel) } by {
+    cases before.sensors[channel].neighbors is :everyone
+  }
+
+  traced
 }
 
-// Whether each of a channel's shadows has come just as far as the channel has.
+// Whether each of a channel's shadows has come just as far as the channel has, but for its lead.
 spec fn shadows_keep_pace(start: Tracker, now: Tracker, channel: Int) -> Bool {
-  every shadow in now.pool_of(channel).shadows {
+  not now.lead_of(channel).has_jumped and every shadow in now.pool_of(channel).shadows {
     shadow.zero.abs() <= max_reading * parts_per_count(now.timing.drift_limit)
-      and shadow.zero - start.position(shadow.channel) == move_of(start, now, channel)
+      and level_move(start, shadow) + now.lead_of(channel).ahead == move_of(start, now, channel)
+      and if now.sensors.get(channel)?.neighbors == :everyone { shadow.unfollowed == shadow.zero }
   }
+}
+
+// Whether a channel's trail is at its zero point, and nothing is large enough to be capped.
+spec fn trail_keeps_pace(start: Tracker, now: Tracker, channel: Int) -> Bool {
+  furthest = (1 << 40) * parts_per_count(now.timing.drift_limit)
+  moved = move_of(start, now, channel)
+  now.has_true_trail(channel)
+    and moved.abs() <= furthest
+    and (moved - now.lead_of(channel).ahead).abs() <= furthest
 }
 
 // What one call of `update` does to a channel and its pool.
@@ -139,23 +258,30 @@ fn update_pool(edit tracker: Tracker, channel: Size, readings: [Int]) -> Trace {
   require channel < tracker.sensors.size
   claim tracker.sensors == before.sensors and tracker.timing == before.timing
   claim if succeeds { is_trace_of(result, before, tracker, readings) }
+  claim if succeeds { takes_rezeroings(result, before, tracker, channel) }
   claim if succeeds and not is_logged(result.reported, channel) {
     own = before.step(before.position(channel), channel, readings[channel])
     tracker.position(channel)
-      == before.moved(before.position(channel), own else tracker.pool_of(channel).drift)
+      == before.moved(before.position(channel), own else result.pools.borrowed(channel))
   }
 
   claim if succeeds {
-    next = tracker.pool_of(channel)
+    next = result.pools.pool_of(channel)
     next.shadows.size == before.pool_of(channel).shadows.size
       and every at, shadow in before.pool_of(channel).shadows {
-        before.shadow_leads_to(shadow, next.shadows[at], readings, next.assumed())
+        before.shadow_leads_to(
+          shadow,
+          next.shadows[at],
+          readings,
+          next.assumed(),
+          before.is_followed(channel, readings),
+        )
       }
   }
 
   claim if succeeds {
-    drift = tracker.pool_of(channel).drift
-    assumed = tracker.pool_of(channel).assumed()
+    drift = result.pools.pool_of(channel).drift
+    assumed = result.pools.pool_of(channel).assumed()
     shadows = before.pool_of(channel).shadows
     if before.sensors[channel].neighbors is :only(_)
         and before.step(before.position(channel), channel, readings[channel]) is some(own) {
@@ -173,11 +299,22 @@ fn update_pool(edit tracker: Tracker, channel: Size, readings: [Int]) -> Trace {
   }
 
   claim if succeeds {
-    before.ledger_leads_to(channel, tracker.pool_of(channel), readings)
+    before.ledger_leads_to(channel, result.pools.pool_of(channel), readings)
   }
 
-  claim if before.ratio(channel) is none {
-    tracker.pool_of(channel).assumed() == tracker.pool_of(channel).drift
+  claim if succeeds and before.ratio(channel) is none {
+    result.pools.pool_of(channel).assumed() == result.pools.pool_of(channel).drift
+  }
+
+  // Only a lead makes a channel borrow anything but its pool's drift, and only if somebody lends.
+  claim if succeeds and not (before.has_lead(channel) and before.has_lender(channel, readings)) {
+    result.pools.borrowed(channel) == result.pools.pool_of(channel).drift
+  }
+
+  claim if succeeds and before.sensors[channel].neighbors is :everyone {
+    lead = result.pools.lead_of(channel)
+    result.pools.borrowed(channel) == lead.drift
+      and before.lead_leads_to(channel, lead, readings, result.pools.pool_of(channel).drift)
   }
 
   // The baseline that's reported goes the way of the zero point, if it moves at all.
@@ -189,24 +326,47 @@ fn update_pool(edit tracker: Tracker, channel: Size, readings: [Int]) -> Trace {
 
   proof shadows_are_neighbors(tracker, channel)
   traced = traced_update(edit tracker, readings)
+  proof rezeroings_keep_the_rule(traced, before, tracker, channel)
   spec offers = before.offers(traced.sample)
+  spec next = traced.pools.pool_of(channel)
   spec borrower: Offer? = if before.pools.listed[channel] is none { none } else { offers[channel] }
-  prove before.pool_of(channel).leads_to(tracker.pool_of(channel), offers, borrower, before.timing)
+  prove (borrower?.rest is not none) == before.is_followed(channel, readings)
+  prove before.pool_of(channel).leads_to(next, offers, borrower, before.timing)
   prove every shadow in before.pool_of(channel).shadows {
     shadow.step(offers[shadow.channel], before.timing) == before.lent(shadow, readings)
   } by {
     shadow_keeps_the_rule(before, shadow, readings, offers[shadow.channel], 0, false)
   }
 
-  spec next = tracker.pool_of(channel)
   prove every at, shadow in before.pool_of(channel).shadows {
-    before.shadow_leads_to(shadow, next.shadows[at], readings, next.assumed())
+    before.shadow_leads_to(
+      shadow,
+      next.shadows[at],
+      readings,
+      next.assumed(),
+      before.is_followed(channel, readings),
+    )
+  } by {
+    shadow_keeps_the_rule(
+      before,
+      shadow,
+      readings,
+      offers[shadow.channel],
+      next.assumed(),
+      borrower?.rest is not none,
+    )
   }
 
   // This keeps the search for the ledger's claim short.
   prove every lent: Progress {
     if before.lends_alike(lent, channel, readings) {
       before.pool_of(channel).lends_alike(lent, offers, before.timing)
+    }
+  }
+
+  proof {
+    if before.sensors[channel].neighbors is :everyone {
+      lead_keeps_the_rule(before, channel, readings, offers, next.drift)
     }
   }
 
@@ -227,6 +387,7 @@ spec fn Tracker.shadow_leads_to(
   next: Shadow,
   readings: [Int],
   drift: Int,
+  is_followed: Bool,
 ) -> Bool {
   raw = readings.get(shadow.channel) else return false
   lent = @lent(shadow, readings)
@@ -234,6 +395,21 @@ spec fn Tracker.shadow_leads_to(
   next.channel == shadow.channel
     and next.zero == @moved(@empty_level(shadow, raw), lent else drift)
     and next.idle_for == if is_idle { min(shadow.idle_for + 1, @timing.stuck_timeout) } else { 0 }
+    and if lent is not none {
+      next.last_lent == next.unfollowed == next.zero
+    } else {
+      fresh: Int? = if @is_overdue(shadow, raw) { @position(shadow.channel) } else { none }
+      unfollowed = fresh else shadow.unfollowed
+      next.last_lent == (fresh else shadow.last_lent)
+        and next.unfollowed == if is_followed { unfollowed } else { @moved(unfollowed, drift) }
+    }
+}
+
+// Whether a channel lists its neighbors and is at rest, so that their empty levels move as it does.
+spec fn Tracker.is_followed(self, channel: Int, readings: [Int]) -> Bool {
+  readings.get(channel) is some(raw)
+    and @is_at_rest(channel, raw)
+    and @sensors[channel].neighbors is :only(_)
 }
 
 // A channel with a ratio borrows by its ledger's rules, and keeps it up to date at rest.
@@ -270,7 +446,9 @@ proof fn shadow_keeps_the_rule(
 
   spec next = shadow.after(offer, drift, is_followed, tracker.timing)
   claim shadow.step(offer, tracker.timing) == tracker.lent(shadow, readings)
-  claim tracker.shadow_leads_to(shadow, next, readings, drift)
+  claim shadow.start(offer, tracker.timing).zero
+    == tracker.empty_level(shadow, readings[shadow.channel])
+  claim tracker.shadow_leads_to(shadow, next, readings, drift, is_followed)
 }
 
 proof fn is_in_range(zero: Zero, limit: DriftLimit) {

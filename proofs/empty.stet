@@ -2,9 +2,9 @@
 
 part of baseline
 
-// Take a neighbor that has just been zeroed inside a band, which is no wider than `noise` in whole
-// counts, and drifts within the limit. Each sample comes with how far the band has moved. For as
-// long as that neighbor is at rest in the band, it lends in every sample, just what its own zero
+// Take a neighbor whose empty level has just started in a band, which is no wider than `noise` in
+// whole counts, and drifts within the limit. Each sample comes with how far the band has moved. For
+// as long as that neighbor is at rest in the band, it lends in every sample, just what its own zero
 // point moves, whatever the other channels do. `at` is its place among the channel's neighbors.
 fn lends_while_empty(
   edit tracker: Tracker,
@@ -17,8 +17,7 @@ fn lends_while_empty(
   require band.speed <= parts_per_sample(tracker.timing.drift_limit)
   proved require at < tracker.pool_of(channel).shadows.size
   proved require tracker.starts_in(band, tracker.neighbor(channel, at))
-  proved require tracker.pool_of(channel).shadows[at].zero
-    == tracker.position(tracker.neighbor(channel, at))
+  proved require tracker.is_true_shadow(channel, at)
   claim if succeeds { result }
 
   spec limit = tracker.timing.drift_limit
@@ -29,9 +28,7 @@ fn lends_while_empty(
   for (Step { markings, readings }, drift) in samples {
     invariant at < tracker.pool_of(channel).shadows.size and tracker.neighbor(channel, at) == other
     invariant if stayed_empty {
-      lent_all
-        and tracker.lag(other, low, band.width) == 0
-        and tracker.pool_of(channel).shadows[at].zero == tracker.position(other)
+      lent_all and tracker.lag(other, low, band.width) == 0 and tracker.is_true_shadow(channel, at)
     }
 
     apply_all(edit tracker, markings)
@@ -59,6 +56,12 @@ spec fn Tracker.neighbor(self, channel: Int, at: Int) -> Int {
   @pool_of(channel).shadows.get(at)?.channel else 0
 }
 
+// Whether a neighbor's empty level is its own zero point, as it is when it starts afresh.
+spec fn Tracker.is_true_shadow(self, channel: Int, at: Int) -> Bool {
+  @pool_of(channel).shadows.get(at) is some(shadow)
+    and shadow.zero == shadow.unfollowed == @position(shadow.channel)
+}
+
 spec fn Tracker.starts_in(self, band: MovingBand, channel: Int) -> Bool {
   @sensors.get(channel) is some(sensor)
     and band.width < (sensor.noise + 1) * parts_per_count(@timing.drift_limit)
@@ -80,13 +83,11 @@ fn update_lender(edit tracker: Tracker, channel: Size, at: Size, readings: [Int]
       and tracker.neighbor(channel, at) == other
   }
 
-  claim if succeeds
-      and before.lends(other, readings)
-      and before.pool_of(channel).shadows[at].zero == before.position(other) {
+  claim if succeeds and before.lends(other, readings) and before.is_true_shadow(channel, at) {
     move = move_of(before, tracker, other)
     before.step(before.position(other), other, readings[other]) == move
       and before.lent(before.pool_of(channel).shadows[at], readings) == move
-      and tracker.pool_of(channel).shadows[at].zero == tracker.position(other)
+      and tracker.is_true_shadow(channel, at)
   }
 
   traced = update_pool(edit tracker, channel, readings)

@@ -2,8 +2,8 @@
 
 part of baseline
 
-// Make two trackers whose sensors differ only in ratios that are n for n, or that go with
-// `:everyone`. Whatever calls are made on both, they give the same answers.
+// Make two trackers whose sensors differ only in ratios that are n for n.
+// Whatever calls are made on both, they give the same answers.
 fn ignores_even_ratios(
   sensors: [Sensor],
   others: [Sensor],
@@ -24,7 +24,7 @@ fn ignores_even_ratios(
         spec agreed = agreed and one == other
       }
       :tare(channel, baseline) => {
-        (one, other) = (first.rezero(channel, baseline), second.rezero(channel, baseline))
+        (one, other) = tare_twins(edit first, edit second, channel, baseline)
         spec agreed = agreed and one == other
       }
       :marking(marking) => apply_to_both(edit first, edit second, [marking])
@@ -59,5 +59,23 @@ fn update_twins(edit first: Tracker, edit second: Tracker, readings: [Int]) -> (
   prove offers == second.offers(sample)
   drifts = followed(first.pools, offers, first.timing).drifts(offers)
   prove first.outcomes(sample, drifts) == second.outcomes(sample, drifts)
+  outcomes = first.outcomes(sample, drifts)
+  prove first.endings(offers, outcomes) == second.endings(offers, outcomes)
   (first.update(readings), second.update(readings))
+}
+
+fn tare_twins(
+  edit first: Tracker,
+  edit second: Tracker,
+  channel: Int,
+  baseline: Reading,
+) -> (Tare, Tare) {
+  proved require are_twins(first, second)
+  claim if succeeds { result.0 == result.1 and are_twins(first, second) }
+
+  prove if 0 <= channel < first.sensors.size {
+    first.reset(channel, baseline) == second.reset(channel, baseline)
+  }
+
+  (first.rezero(channel, baseline), second.rezero(channel, baseline))
 }

@@ -35,7 +35,7 @@ fn follows_its_reading(edit tracker: Tracker, channel: Size, readings: [Int]) ->
 
 // Where all borrow from everyone, any other channel that isn't in the log moves only as those that
 // lend do. `keeps_true_shadows` shows that such a tracker meets the second requirement until one of
-// its channels is held back.
+// its channels is held back, or is re-zeroed and its empty level is left behind.
 fn follows_its_neighbors(edit tracker: Tracker, channel: Size, readings: [Int]) -> Report {
   spec before = old tracker
 
@@ -99,10 +99,26 @@ fn follows_its_neighbors(edit tracker: Tracker, channel: Size, readings: [Int]) 
   traced.reported
 }
 
-// Whether all borrow from everyone, and each shadow is at its channel's real zero point.
+// Whether all borrow from everyone with no lead, and each shadow is at its channel's real zero
+// point.
 spec fn Tracker.has_true_shadows(self) -> Bool {
   every at, shadow in @pools.overall.shadows {
-    @sensors[at].neighbors == :everyone and (@baseline(at) is none or shadow.zero == @position(at))
+    @sensors[at].neighbors == :everyone
+      and not @has_lead(at)
+      and (@baseline(at) is none or shadow.zero == shadow.unfollowed == @position(at))
+  }
+}
+
+// Whether a channel's zero point is within its margin of a shadow, but not at it. If it has just
+// been re-zeroed, that leaves the shadow behind.
+spec fn is_left_behind(shadow: Shadow, before: Tracker, after: Tracker) -> Bool {
+  before.is_near(shadow, after.baseline(shadow.channel) else 0)
+    and shadow.zero != after.position(shadow.channel)
+}
+
+spec fn leaves_none_behind(traced: Trace, before: Tracker, after: Tracker) -> Bool {
+  every at, shadow in traced.pools.overall.shadows {
+    not (is_logged(traced.reported, at) and is_left_behind(shadow, before, after))
   }
 }
 
@@ -124,45 +140,66 @@ fn keeps_true_shadows(sensors: [Sensor], timing: Timing, calls: [Call]) -> Proof
   claim if succeeds { result }
 
   var tracker = Tracker.new(sensors, timing)
-  spec var held_none_back = true
+  spec var kept_together = true
   for call in calls {
-    // A channel that's held back follows its own readings, and leaves its shadow behind.
-    invariant if held_none_back { tracker.has_true_shadows() }
+    // A channel that's held back follows its own readings, and leaves its shadow behind too.
+    invariant if kept_together { tracker.has_true_shadows() }
 
+    spec before = tracker
     match call {
       :sample(readings) => {
-        spec held_none_back = held_none_back and tracker.holds_none_back(readings)
-        update_true_shadows(edit tracker, readings)
+        traced = update_true_shadows(edit tracker, readings)
+        spec kept_together = kept_together
+          and before.holds_none_back(readings)
+          and leaves_none_behind(traced, before, tracker)
       }
-      :tare(channel, baseline) => _ = tracker.rezero(channel, baseline)
+      :tare(channel, baseline) => {
+        _ = tracker.rezero(channel, baseline)
+        spec kept_together = kept_together
+          and not is_left_behind(before.pools.overall.shadows[channel], before, tracker)
+      }
       :marking(marking) => marking.apply(edit tracker)
     }
   }
 
-  proof_only(if held_none_back { tracker.has_true_shadows() })
+  proof_only(if kept_together { tracker.has_true_shadows() })
 }
 
-fn update_true_shadows(edit tracker: Tracker, readings: [Int]) {
-  claim if succeeds
-      and (old tracker).has_true_shadows()
-      and (old tracker).holds_none_back(readings) {
+fn update_true_shadows(edit tracker: Tracker, readings: [Int]) -> Trace {
+  spec before = old tracker
+  spec is_plain = before.has_true_shadows() and before.holds_none_back(readings)
+
+  claim if succeeds and is_plain and leaves_none_behind(result, before, tracker) {
     tracker.has_true_shadows()
   }
 
-  spec before = tracker
   traced = traced_update(edit tracker, readings)
   spec offers = before.offers(traced.sample)
-  spec next = tracker.pools.overall
+  spec next = traced.pools.overall
   prove every at, shadow in before.pools.overall.shadows {
-    if before.has_true_shadows()
-        and before.holds_none_back(readings)
-        and not is_logged(traced.reported, at) {
-      next.shadows[at].zero == tracker.position(at)
+    if is_plain and before.baseline(at) is not none {
+      next.shadows[at].zero == next.shadows[at].unfollowed
+        and (is_logged(traced.reported, at) or next.shadows[at].zero == tracker.position(at))
+        and not tracker.has_lead(at)
     }
   } by {
     shadow_keeps_the_rule(before, shadow, readings, offers[at], next.drift, false)
-    prove before.shadow_leads_to(shadow, next.shadows[at], readings, next.drift)
+    lead_keeps_the_rule(before, at, readings, offers, next.drift)
+    prove before.shadow_leads_to(shadow, next.shadows[at], readings, next.drift, false)
+    prove if before.is_at_rest(at, readings[at]) { before.has_lender(at, readings) }
+    rezeroings_keep_the_rule(traced, before, tracker, at)
   }
+
+  prove every at, shadow in tracker.pools.overall.shadows {
+    if is_plain and leaves_none_behind(traced, before, tracker) {
+      not tracker.has_lead(at) and shadow.zero == shadow.unfollowed == tracker.position(at)
+    }
+  } by {
+    rezeroings_keep_the_rule(traced, before, tracker, at)
+    prove traced.pools.pool_of(at) == next and next.shadows[at].channel == at
+  }
+
+  traced
 }
 
 proof fn moves_by_own_drift(

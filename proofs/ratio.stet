@@ -162,7 +162,9 @@ spec fn is_on_course(start: Tracker, now: Tracker, channel: Int, course: Course)
   course.holds(standing(start, now, channel), now.timing.drift_limit)
     and now.pool_of(channel).shadows.size > 0
     and every shadow in now.pool_of(channel).shadows {
-      level_move(start, shadow) == standing(start, now, channel).level and shadow.idle_for == 0
+      level_move(start, shadow) == standing(start, now, channel).level
+        and shadow.unfollowed == shadow.zero
+        and shadow.idle_for == 0
     }
 }
 
@@ -240,9 +242,10 @@ fn update_at_ratio(
   }
 
   prove before.pool_of(channel).ledger?.ratio == course.ratio
-  reported = update_pool(edit tracker, channel, readings).reported
+  traced = update_pool(edit tracker, channel, readings)
+  reported = traced.reported
   spec now = standing(start, before, channel)
-  spec next = tracker.pool_of(channel)
+  spec next = traced.pools.pool_of(channel)
   spec step = step_to(drifted.neighbors, now.level, limit)
   spec is_kept = keeps_to_ratio and not is_logged(reported, channel)
 
@@ -277,12 +280,21 @@ fn update_at_ratio(
   }
 
   prove every at, shadow in before.pool_of(channel).shadows {
-    before.shadow_leads_to(shadow, next.shadows[at], readings, next.assumed())
+    before.shadow_leads_to(
+      shadow,
+      next.shadows[at],
+      readings,
+      next.assumed(),
+      before.is_followed(channel, readings),
+    )
   }
 
   prove every at, shadow in before.pool_of(channel).shadows {
     if is_kept {
-      level_move(start, next.shadows[at]) == now.level + step and next.shadows[at].idle_for == 0
+      level_move(start, next.shadows[at]) == now.level + step
+        and tracker.pool_of(channel).shadows[at] == next.shadows[at]
+        and next.shadows[at].unfollowed == next.shadows[at].zero
+        and next.shadows[at].idle_for == 0
     }
   } by {
     has_room(start, channel, course, shadow.channel, now.level + step)

@@ -107,9 +107,10 @@ fn update_next_door(
   }
 
   proof shadows_are_neighbors(tracker, channel)
-  reported = update_pool(edit tracker, channel, readings).reported
+  traced = update_pool(edit tracker, channel, readings)
+  reported = traced.reported
   spec shadows = before.pool_of(channel).shadows
-  spec next = tracker.pool_of(channel)
+  spec next = traced.pools.pool_of(channel)
   spec is_kept = is_plain and only_restores_neighbors(start, channel, reported)
   spec next_usage = usage.after(start, before, readings)
 
@@ -125,32 +126,82 @@ fn update_next_door(
     judges_in_counts(start, before, shadow.channel, readings[shadow.channel])
   }
 
-  // So nothing comes to be owed, at any ratio.
   prove if is_plain {
-    next.drift == 0 and next.assumed() == 0 and tracker.owed(channel) == 0
-  } by {
-    spec still = Progress { step: 0, gap: 0 }
-    judges_in_counts(start, before, channel, readings[channel])
-    prove before.lends_alike(still, channel, readings)
-    prove if before.is_at_rest(channel, readings[channel]) {
-      before.makes(still, before.position(channel), channel, readings[channel])
-    }
+    before.lends_alike(Progress { step: 0, gap: 0 }, channel, readings)
   }
 
+  // So nothing comes to be owed, at any ratio.
+  spec own = before.step(before.position(channel), channel, readings[channel])
+  prove if is_plain { (own else 0) == 0 } by {
+    judges_in_counts(start, before, channel, readings[channel])
+  }
+
+  prove if is_plain and not before.is_followed(channel, readings) { next.assumed() == 0 }
+  prove if is_plain { (next.ledger?.owed else 0) == 0 } by {
+    owes_nothing(before, channel, next, readings)
+  }
+
+  prove if is_plain { next.drift == 0 }
+  prove if is_plain and own is not none and before.pool_of(channel).ledger is some(first) {
+    next.ledger is some(ledger) and first.rests(ledger, 0) and ledger.assumed == 0
+  }
+
+  prove if is_plain { next.assumed() == 0 }
+
+  // At rest it's among its own lenders, if it borrows from everyone, so it gets no lead.
+  prove if is_plain { not needs_lead(before, channel, readings) }
   prove every at, shadow in shadows {
-    if is_kept {
+    if is_plain {
       next.shadows[at].channel == shadow.channel
-        and next.shadows[at].zero == start.position(shadow.channel)
+        and next.shadows[at].zero == next.shadows[at].unfollowed == start.position(shadow.channel)
         and next.shadows[at].idle_for <= next_usage.at(shadow.channel)
     }
   } by {
     judges_in_counts(start, before, shadow.channel, readings[shadow.channel])
-    prove if is_logged(reported, shadow.channel) {
-      tracker.baseline(shadow.channel) == start.baseline(shadow.channel)
+    prove before.shadow_leads_to(
+      shadow,
+      next.shadows[at],
+      readings,
+      next.assumed(),
+      before.is_followed(channel, readings),
+    )
+  }
+
+  prove every other in 0..readings.size {
+    if is_kept and is_logged(reported, other) { tracker.position(other) == start.position(other) }
+  } by {
+    prove tracker.baseline(other) == start.baseline(other)
+  }
+
+  prove every at, shadow in shadows {
+    if is_kept {
+      after = tracker.pool_of(channel).shadows[at]
+      after.channel == shadow.channel
+        and after.zero == after.unfollowed == start.position(shadow.channel)
+        and after.idle_for <= next_usage.at(shadow.channel)
     }
   }
 
   reported
+}
+
+// Lenders that don't move leave nothing owed, whatever the channel itself reads.
+proof fn owes_nothing(tracker: Tracker, channel: Size, next: Pool, readings: [Int]) {
+  spec still = Progress { step: 0, gap: 0 }
+
+  require channel < readings.size == tracker.sensors.size
+  require tracker.owed(channel) == 0 and tracker.lends_alike(still, channel, readings)
+  require tracker.ledger_leads_to(channel, next, readings)
+  require tracker.is_at_rest(channel, readings[channel]) or next.assumed() == 0
+
+  claim (next.ledger?.owed else 0) == 0
+
+  spec own = progress_to(readings[channel], tracker.position(channel), tracker.timing.drift_limit)
+  if tracker.is_at_rest(channel, readings[channel])
+      and tracker.pool_of(channel).ledger is some(first) {
+    prove tracker.makes(own, tracker.position(channel), channel, readings[channel])
+    prove next.ledger?.owed == first.owed_at_rest(own, still)
+  }
 }
 
 proof fn judges_in_counts(start: Tracker, now: Tracker, channel: Size, raw: Int) {
@@ -172,7 +223,9 @@ spec fn is_unmoved(start: Tracker, now: Tracker, channel: Int, usage: Usage) -> 
   now.baseline(channel) == start.baseline(channel)
     and now.position(channel) == start.position(channel)
     and now.owed(channel) == 0
+    and not now.has_lead(channel)
     and every shadow in now.pool_of(channel).shadows {
-      shadow.zero == start.position(shadow.channel) and shadow.idle_for <= usage.at(shadow.channel)
+      shadow.zero == shadow.unfollowed == start.position(shadow.channel)
+        and shadow.idle_for <= usage.at(shadow.channel)
     }
 }

@@ -40,7 +40,13 @@ fn apply_all(edit tracker: Tracker, markings: [Marking]) {
 
 // What `update` reported, and what it gave to each channel. `pools` are from before they took in
 // the sample's re-zeroings.
-data Trace { reported: Report, sample: List<Reading>, drifts: List<Parts>, pools: Pools }
+data Trace {
+  reported: Report,
+  sample: List<Reading>,
+  drifts: List<Parts>,
+  pools: Pools,
+  endings: List<Ending>,
+}
 
 fn followed(take pools: Pools, offers: [Offer], timing: Timing) -> Pools {
   proved require pools.fit(offers.size)
@@ -49,26 +55,61 @@ fn followed(take pools: Pools, offers: [Offer], timing: Timing) -> Pools {
   pools
 }
 
+fn has_reset(endings: [Ending]) -> Bool { endings.any(ending => ending.reset is not none) }
+
+fn ended(take pools: Pools, endings: [Ending]) -> Pools {
+  proved require pools.fit(endings.size)
+
+  if has_reset(endings) { pools.end_sample(endings) }
+  pools
+}
+
 fn traced_update(edit tracker: Tracker, readings: [Int]) -> Trace {
   spec before = old tracker
 
   claim tracker.sensors == before.sensors and tracker.timing == before.timing
+  claim if succeeds { readings.size == before.sensors.size }
   claim if succeeds { is_trace_of(result, before, tracker, readings) }
   claim if succeeds {
     result.pools == followed(before.pools, before.offers(result.sample), before.timing)
       and tracker.marks == before.marks.map(mark => mark.after())
   }
 
+  claim if succeeds { has_endings(result, before, tracker) }
+  claim if succeeds { tracker.pools == ended(result.pools, result.endings) }
+
   sample = checked_sample(readings, tracker.sensors.size)
   offers = tracker.offers(sample)
   pools = followed(tracker.pools, offers, tracker.timing)
+  prove pools.suit(tracker.sensors)
+  prove pools.fit(sample.size)
+  drifts = pools.drifts(offers)
+  outcomes = tracker.outcomes(sample, drifts)
+  endings = tracker.endings(offers, outcomes)
   reported = tracker.update(readings)
-  Trace { reported, sample, drifts: pools.drifts(offers), pools }
+  prove tracker.channels == outcomes.map(outcome => some(outcome.channel))
+  prove reported.rezeroings == list_rezeroings(before.channels, outcomes)
+  prove every at, outcome in outcomes {
+    tracker.channels[at] == outcome.channel
+      and is_logged(reported, at) == (outcome.reason is not none)
+  }
+
+  prove every at, drift in drifts { drift == (offers[at].rest?.drift else pools.borrowed(at)) }
+  prove if reported.rezeroings.first() is some(entry) { endings[entry.channel].reset is not none }
+  prove every outcome in outcomes {
+    if outcome.reason is not none { outcome.channel.zero.pending == 0 }
+  }
+
+  prove reported.rezeroings.is_empty() == not has_reset(endings)
+  prove tracker.pools == ended(pools, endings) by { cases has_reset(endings) }
+  Trace { reported, sample, drifts, pools, endings }
 }
 
 spec fn is_trace_of(traced: Trace, before: Tracker, after: Tracker, readings: [Int]) -> Bool {
   traced.sample.size
       == traced.drifts.size
+      == traced.pools.listed.size
+      == traced.pools.leads.size
       == readings.size
       == before.sensors.size
       == after.sensors.size
@@ -80,10 +121,64 @@ spec fn is_trace_of(traced: Trace, before: Tracker, after: Tracker, readings: [I
           state.after(reading, is_in_use, traced.drifts[at], before.sensors[at], before.timing)
         own = state.own_drift(reading, is_in_use, before.sensors[at], before.timing.drift_limit)
         after.channels[at] == outcome.channel
-          and traced.drifts[at] == (own else after.pool_of(at).drift)
+          and traced.drifts[at] == (own else traced.pools.borrowed(at))
           and is_logged(traced.reported, at) == (outcome.reason is not none)
       } else {
         after.channels[at] == Channel(reading) and is_logged(traced.reported, at)
       }
     }
+}
+
+// Whether the pools were told truly how the sample left each channel, if it re-zeroed any.
+spec fn has_endings(traced: Trace, before: Tracker, after: Tracker) -> Bool {
+  traced.endings.size == traced.sample.size == before.sensors.size
+    and traced.pools.suit(before.sensors)
+    and (every at, ending in traced.endings {
+      ending.zero == after.position(at)
+        and ending.was_at_rest == before.is_at_rest(at, traced.sample[at])
+        and (ending.reset is not none) == is_logged(traced.reported, at)
+        and if ending.reset is some(reset) {
+          after.baseline(at) is some(baseline)
+            and reset == before.reset(at, baseline)
+            and reset.zero == ending.zero
+        }
+    })
+}
+
+// An empty level starts afresh if its neighbor is re-zeroed beyond the margin, or if a borrower
+// that lists it is re-zeroed while it isn't at rest. The borrower is then owed nothing, and has no
+// lead.
+spec fn takes_rezeroings(traced: Trace, before: Tracker, after: Tracker, channel: Int) -> Bool {
+  sensor = before.sensors.get(channel) else return false
+  pool = traced.pools.pool_of(channel)
+  next = after.pool_of(channel)
+  is_rezeroed = is_logged(traced.reported, channel)
+  next.shadows.size == pool.shadows.size
+    and (every at, shadow in pool.shadows {
+      other = shadow.channel
+      is_far = is_logged(traced.reported, other)
+        and not before.is_near(shadow, after.baseline(other) else 0)
+      was_busy = not before.is_at_rest(other, traced.sample.get(other) else 0)
+      if is_far or (is_rezeroed and sensor.neighbors is :only(_) and was_busy) {
+        next.shadows[at].channel == other and is_afresh(next.shadows[at], after.position(other))
+      } else {
+        next.shadows[at] == shadow
+      }
+    })
+    and if is_rezeroed {
+      after.owed(channel) == 0 and not after.has_lead(channel)
+    } else {
+      next.ledger == pool.ledger and after.lead_of(channel) == traced.pools.lead_of(channel)
+    }
+}
+
+proof fn rezeroings_keep_the_rule(traced: Trace, before: Tracker, after: Tracker, channel: Size) {
+  require after.sensors == before.sensors and after.timing == before.timing
+  require channel < before.sensors.size and has_endings(traced, before, after)
+  require after.pools == ended(traced.pools, traced.endings)
+  claim takes_rezeroings(traced, before, after, channel)
+
+  spec is_reset =
+    is_logged(traced.reported, channel) and before.sensors[channel].neighbors is :only(_)
+  prove traced.pools.pool_of(channel).ends_as(after.pool_of(channel), traced.endings, is_reset)
 }

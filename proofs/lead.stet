@@ -1,0 +1,131 @@
+// How a sample changes the lead of a channel that borrows from everyone.
+
+part of baseline
+
+// Whether a channel that was at rest still is, but is now beyond its margin from its trail.
+spec fn Tracker.jumps(self, channel: Int, raw: Int) -> Bool {
+  @is_at_rest(channel, raw)
+    and @lead_of(channel).trail is some(trail)
+    and not @is_within(@margin(channel), trail.level, raw)
+}
+
+// It does unless the channel has a jump still to catch up with.
+spec fn Tracker.has_true_trail(self, channel: Int) -> Bool {
+  if @lead_of(channel).trail is some(trail) { trail.zero == @position(channel) }
+}
+
+// Whether each neighbor that shows no drift still bears out all of a channel's new lead.
+spec fn Tracker.is_lead_borne_out(self, channel: Int, readings: [Int]) -> Bool {
+  Lead { ahead, settled, .. } = @lead_of(channel)
+  every shadow in @pool_of(channel).shadows {
+    if readings.get(shadow.channel) is some(raw) and @shows_no_drift(shadow, raw) {
+      shown = raw * parts_per_count(@timing.drift_limit) - @without_signal(shadow, raw)
+      borne_out(ahead - settled, shown - settled) == ahead - settled
+    }
+  }
+}
+
+// With no jumps, a lead grows by the channel's own step while nobody lends. Otherwise, if the
+// lenders are alike and bear it out, it comes off what they have left to lend. `step` is their
+// average.
+spec fn Tracker.lead_leads_to(self, channel: Int, next: Lead, readings: [Int], step: Int) -> Bool {
+  raw = readings.get(channel) else return false
+  lead = @lead_of(channel)
+  own = @step(@position(channel), channel, raw)
+  is_smooth = own is none or (@has_true_trail(channel) and not @jumps(channel, raw))
+  (if is_smooth and next.trail is some(trail) {
+    own is some(move) and trail.zero == @position(channel) + move
+  })
+    and if not @has_lender(channel, readings) {
+      next.drift == 0
+        and next.settled == lead.settled
+        and if is_smooth {
+          next.ahead == (lead.ahead + (own else 0)).clamp(-max_amount, max_amount)
+            and next.has_jumped == lead.has_jumped
+        }
+    } else {
+      not next.has_jumped
+        and next.settled == next.ahead
+        and if not @has_lead(channel) {
+          next.drift == step and next.ahead == 0
+        } else {
+          every lent: Progress {
+            if @keeps_lead(channel, readings)
+                and @lends_alike(lent, channel, readings)
+                and lent.step == step {
+              next.drift == @limit(step + lent.gap - lead.ahead)
+                and next.ahead == lead.ahead + next.drift - step
+            }
+          }
+        }
+    }
+}
+
+spec fn Tracker.keeps_lead(self, channel: Int, readings: [Int]) -> Bool {
+  not @lead_of(channel).has_jumped
+    and @is_lead_borne_out(channel, readings)
+    and every shadow in @pool_of(channel).shadows {
+      readings.get(shadow.channel) is some(raw) and not @is_overdue(shadow, raw)
+    }
+}
+
+proof fn lead_keeps_the_rule(
+  tracker: Tracker,
+  channel: Size,
+  readings: [Int],
+  offers: [Offer],
+  step: Parts,
+) {
+  require channel < readings.size and readings.size == offers.size == tracker.sensors.size
+  require tracker.sensors[channel].neighbors is :everyone
+  require readings[channel].abs() <= max_reading
+  require step.abs() <= parts_per_sample(tracker.timing.drift_limit)
+  require every at, offer in offers { tracker.is_offer(offer, at, readings[at]) }
+
+  spec lenders = tracker.pools.lenders(offers, tracker.timing)
+  spec next =
+    tracker.lead_of(channel).after(offers[channel], step, lenders, tracker.timing.drift_limit)
+  claim tracker.lead_leads_to(channel, next, readings, step)
+
+  if tracker.channels[channel] is some(state) {
+    is_in_range(state.zero, tracker.timing.drift_limit)
+  }
+
+  prove every shadow in tracker.pools.overall.shadows {
+    shadow.step(offers[shadow.channel], tracker.timing) == tracker.lent(shadow, readings)
+  } by {
+    shadow_keeps_the_rule(tracker, shadow, readings, offers[shadow.channel], 0, false)
+  }
+
+  prove (lenders is not none) == tracker.has_lender(channel, readings)
+  spec lead = tracker.lead_of(channel)
+  spec own = tracker.step(tracker.position(channel), channel, readings[channel])
+  prove if own is some(move)
+      and tracker.has_true_trail(channel)
+      and not tracker.jumps(channel, readings[channel]) {
+    next.trail is some(trail)
+      and trail.zero == tracker.position(channel) + move
+      and trail.step == move
+      and not trail.has_jumped
+  }
+
+  prove every lent: Progress {
+    if tracker.has_lead(channel)
+        and tracker.keeps_lead(channel, readings)
+        and tracker.lends_alike(lent, channel, readings)
+        and lent.step == step
+        and lenders is not none {
+      next.drift == tracker.limit(step + lent.gap - lead.ahead)
+        and next.ahead == lead.ahead + next.drift - step
+    }
+  } by {
+    prove tracker.pools.overall.lends_alike(lent, offers, tracker.timing)
+    prove lenders == tracker.pools.overall.lenders(offers, tracker.timing)
+    prove lenders?.gap == lent.gap
+    prove step == tracker.limit(step + lent.gap)
+    prove if lenders?.is_unmoved == true {
+      borne_out(lead.ahead - lead.settled, step + lent.gap - lead.settled)
+        == lead.ahead - lead.settled
+    }
+  }
+}
