@@ -1,7 +1,12 @@
 # Notes
 
 ## Open questions
-None.
+- **Should my own signal be able to hide a small load next door?** With a list, an item of 20 on my
+  scale moves the empty level of a neighbor that holds 40 to within its margin. That neighbor isn't
+  within its `noise` of where it last lent, so by your rule it counts as drift. When its 40 goes, my
+  load of 500 reads 540. I kept that, and made it an exception to rule 8.
+- **Does any program of yours name `NoSuchChannel` as all that making a tracker can fail with?** A
+  refused ratio is an `UnusableRatio`, so that its message is true. Such a program needs that added.
 
 ## Rules that must always hold
 1. A corrected value is exactly the raw reading minus the baseline that's reported with it.
@@ -10,11 +15,11 @@ None.
 3. Outside a logged re-zeroing, a baseline moves no faster than the drift limit. Over any run of
    samples, its moves add up to no more than the limit allows for that run, rounded up to a count.
 4. I'm told of every change of activity and every re-zeroing, and of none that didn't happen.
-5. A channel that's active or in use drifts only as the neighbors that lend do, at its drift ratio,
-   and is frozen if none lends. A neighbor lends while it's at rest and isn't held back. Drift is never
-   counted twice, and a disturbance that has passed leaves no error in a load that stayed active. Both
-   need there to have been no re-zeroing meanwhile. The second also needs the neighbor not to be held
-   back once it's empty, and no timeout to have started its empty level afresh.
+5. A channel that's active or in use drifts only as the neighbors that lend do, at its drift ratio and
+   less any lead, and is frozen if none lends. A neighbor lends while it's at rest and isn't held
+   back. Drift is never counted twice, and a disturbance that has passed leaves no error in a load
+   that stayed active. Both need the channel not to have been re-zeroed meanwhile, and no empty level
+   to have started afresh. The second also needs the neighbor not to be held back once it's empty.
 6. A wrong start doesn't last: a sensor that's left alone ends up resting, and reading zero to
    within its noise. That needs a drift limit above its drift, and readings that spread no wider than
    `noise`, and less than `threshold - release`. README.md has the details, and how long it takes.
@@ -22,11 +27,11 @@ None.
    A channel that's in use isn't left alone, so its wrong zero point lasts as long as the mark.
 7. A call that's refused changes nothing.
 8. With no drift or noise, a load beyond the margin that arrives at once on an empty, lending
-   neighbor, and leaves at once within the timeout, never changes what my load reads, however often
-   it comes. That needs no re-zeroing to start its empty level afresh while its zero point is off.
-   There are two exceptions, both after I've followed a signal of my own at rest. With `:everyone`, as
-   much of it as I lent may be lent back. With a list, it may bring the empty level within the margin of
-   a load that leaves the neighbor at rest, which is then taken to have drifted.
+   neighbor, and leaves at once within the timeout, never changes what my load reads, however often it
+   comes. That needs no re-zeroing to start its empty level afresh while its zero point is off. There
+   are two exceptions, both after I've followed a signal of my own at rest. With `:everyone`, it may
+   be lent back if it has been within my margin. With a list, it may bring the empty level within the
+   margin of a load that leaves the neighbor at rest, which is then taken to have drifted.
 9. A neighbor that has always been empty, with drift within the limit and noise within `noise`, is
    never held back. A wrong baseline that's given to `rezero` can look like a small load, though. One
    that has been in use doesn't count as always empty: if it drifts past its margin while it's marked
@@ -36,7 +41,8 @@ None.
 11. A mark for n samples covers exactly n, unless I free or replace it, and I'm told once when it runs
     out. A mark that covers no sample changes nothing. Rules 1, 3 and 4 hold, marked or not.
 12. If a noiseless sensor drifts at just its ratio to neighbors that lend throughout, its load has its
-    true weight, to within a count, once the readings have been still for long enough.
+    true weight, to within a count, once the readings have been still for long enough. At n for n, the
+    lenders' drift has to be within the limit.
 13. A ratio of n for n gives just the same answers as no ratio.
 14. Re-zeroing an empty neighbor to within its margin of its empty level leaves no lasting error in my
     load, however often it happens.
@@ -72,9 +78,9 @@ None.
   that I borrowed from others meanwhile. That's judged before the timeout is. If an empty level has
   started afresh since it last lent, that start stands for where it last lent.
 - Distances from an empty level are in whole counts, rounded down, for `noise` as for the margin.
-- With `:everyone`, a channel's readings jump when one is beyond its margin, on either side, from a level
-  that has followed them within the limit since it came to rest. Drift in that same sample is taken to be
-  part of the jump.
+- With `:everyone`, a channel's readings jump when one is beyond its margin, on either side, from a
+  level that has followed them within the limit since it came to rest. Drift in that same sample is
+  taken to be part of the jump.
 - Rule 3 outranks a ratio. What the limit doesn't let a borrower take at once is owed to it, and is
   taken in later samples in which a neighbor lends. The borrower's re-zeroing cancels it. Drift that's
   owed already counts in how far a neighbor that doesn't lend is taken to have drifted.

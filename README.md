@@ -191,9 +191,10 @@ borrower followed at rest meanwhile was its own signal, except as far as that re
 taken off the level, so it isn't lent back, and doesn't get the neighbor held back. Otherwise it counts
 as drift.
 
-**With `:everyone`,** the empty levels are shared, and stay put while nobody lends. A channel that's at
-rest but held back then gets ahead of them, by the drift that it follows. That *lead* comes off what it's
-lent later, so it waits for the lenders, and goes back if their readings show that the drift has.
+**With `:everyone`,** the empty levels are shared, and stay put while nobody lends. A channel that's
+at rest but held back then gets ahead of them, by the drift that it follows. That *lead* comes off
+what it's lent later, so it waits for the lenders, and goes back if their readings show that the drift
+has.
 - A jump in its readings that's beyond its margin is its own signal, and is no part of its lead.
 - After one, or if a lender is within its `noise` of where it last lent, it keeps only as much new lead
   as the lenders' readings bear out.
@@ -210,10 +211,19 @@ Readings can't always tell a load from drift. Each of these can give a wrong wei
   is in use.
 - Once a disturbance has been lent, its sudden end can look like a small load, and then its error
   stays. An example is a long dip against the sensor's direction.
-- Real drift can be held back too, if it outruns the limit or went unseen while nobody lent.
+- Real drift can be held back too, if it outruns the limit or went unseen while nobody lent. So can an
+  empty neighbor that was given a wrong baseline. That may last a whole timeout, and isn't reported.
 - If an empty level starts afresh while a small load is there, by a re-zeroing or the timeout, that
   load's going is lent as a dip, and the error stays.
 - Drift that a borrower missed is still lent later, even if it has been tared away meanwhile.
+- A neighbor's re-zeroing beyond its margin drops the drift that it had yet to lend, and keeps any
+  signal that it had lent. So a container next door that's put on gradually, tared and lifted leaves a
+  little error each time.
+- Once an empty level starts afresh, drift that a borrower followed can be lent again, or be taken off
+  twice. With `:everyone` that includes its own level, as when it's tared while it's held back.
+- A load that arrives over several samples loses what the baseline followed on the way.
+- At a large ratio, a signal within a neighbor's margin can erase a light load.
+- At n for n, a load can weigh wrong if it arrives while a lender that outran the limit is catching up.
 
 ## Recovering from a wrong start
 A sensor that's left alone and isn't marked ends up resting, and reading zero to within its noise, if
@@ -252,6 +262,8 @@ whole count.
 - A re-zeroing by `update` never makes up a load: its sample shows no more of one than `noise` or
   `release`, whichever is larger.
 - Every sample of the right size and range is accepted, and a refused call changes nothing.
+- A tracker is made if and only if its listed neighbors exist, and no sensor with a ratio other than n
+  for n is among its own neighbors, as it is with `:everyone`.
 - No arithmetic overflows, and no index is out of range.
 
 **Activity**
@@ -287,30 +299,37 @@ whole count.
 The rules below that hold *from the start* need the first sample to zero every channel while it's
 empty. They aren't proved once you call `rezero`, on any channel, so they don't cover weighing after a
 tare. That borrowed drift is the lenders' average is only tested.
-- In each sample, a neighbor lends, is held back and has its empty level started afresh just as
-  "Small loads next door" says. Its empty level moves as that says too, except that with `:everyone`,
-  one that isn't lending moves with the lenders, and stays put if there are none.
-- With no ratio, a borrowed move lies between the least and the greatest of the steps that the
-  lenders' empty levels take, except at the ends of the range of readings.
+- In each sample, a neighbor lends, is held back and has its empty level started afresh just as "Small
+  loads next door" says. Its empty level moves as that says too, except that with `:everyone`, one
+  that isn't lending moves with the lenders, and stays put if there are none. With a list, the
+  borrower's own signal is taken off it just as "Your own signal" says.
+- `rezero` changes no empty level or its timeout, except that it starts afresh those of its own
+  channel that are beyond the margin from the new baseline, or all of them for a first baseline.
+- With no ratio and no lead, a borrowed move lies between the least and the greatest of the steps that
+  the lenders' empty levels take, except at the ends of the range of readings.
 - From the start, with no drift or noise, loads beyond the margin never move the baseline of a channel
   next door, however often they come. Each has to go within a timeout of when its sensor was last
   empty and at rest, or in use. A neighbor in use may read anything. The rule ends if the channel is
   re-zeroed or is at rest with a load of its own, or if another is re-zeroed to a wrong baseline.
-- A neighbor that was given its true baseline, and has been empty and at rest ever since, is never
-  held back, if its drift is within the limit and its noise within `noise`. It lends just what its own
-  zero point moves.
+- From the start, a channel with a list may read anything, at any ratio. If its neighbors read just
+  their first baselines whenever they're at rest, its baseline only ever moves at rest. The rule ends
+  if it's re-zeroed, or if another channel is re-zeroed to a wrong baseline.
+- A neighbor whose empty level started from its true baseline, and that has been empty and at rest
+  ever since, is never held back, if its drift is within the limit and its noise within `noise`. It
+  lends just what its own zero point moves.
 - From the start, if noiseless sensors all drift alike, a loaded channel with no ratio moves exactly
   as it would with no load, whenever a neighbor lends. Each load has to reach the threshold at once,
-  be on a channel in use, or be held back next door. The rule ends when any channel is re-zeroed, or a
-  timeout starts an empty level afresh.
-- **With `:everyone`, that rule also ends** if the channel is at rest but held back, and nobody lends.
-  Its later loads can then weigh wrong, as bug 1 in REVIEWS.md shows.
-- If all channels borrow from `:everyone`, and none has been held back before, a borrowed move goes
-  the way that a lender's own zero point did, and no further. It lies between the least and the
-  greatest of theirs, except at the ends of the range of readings.
+  be on a channel in use, or be held back next door. The rule ends when:
+  - the channel is re-zeroed, or a neighbor's empty level starts afresh;
+  - drift that it followed at rest has gone back, and a neighbor is at rest within its `noise` of
+    where it last lent; or
+  - it has or gets a lead, and its readings at rest have ever jumped, or drifted more than 2^40 counts.
+- If all channels borrow from `:everyone`, and none has been held back before, or re-zeroed to beside
+  its empty level, a borrowed move goes the way that a lender's own zero point did, and no further. It
+  lies between the least and the greatest of theirs, except at the ends of the range of readings.
 
 **Ratios**
-- A ratio of n for n, or any ratio with `:everyone`, gives just the same reports as no ratio.
+- A ratio of n for n gives just the same reports as no ratio.
 - In each sample that it borrows in, a channel is due whatever it was owed, plus n/d of a drift that
   lies between its lenders' least and greatest steps. It takes as much of that as the limit allows,
   and is owed the rest. At a ratio below 1, it waits rather than move against its lenders. This
@@ -349,6 +368,12 @@ tare. That borrowed drift is the lenders' average is only tested.
   They leave out n for n, where it can be wrong if a neighbor outruns the limit (bug 2 in REVIEWS.md).
 - Random runs check that loads which come and go next door don't move a loaded channel's baseline,
   whatever re-zeroings they cause.
+- Random runs check that a load keeps its weight however often noisy, drifting neighbors are re-zeroed
+  within the margin, and that a borrower's tare that changes no zero point changes no later report,
+  with a list and a ratio of at most 1.
+- Random runs check that drift in one direction, within the limit, is counted once, whoever was
+  loaded, marked or held back. Examples and the model check how a lead leaves out a channel's own
+  signal.
 - Random runs check the whole of a recovery, and its time, for noisy sensors that drift or have
   neighbors. Those with ratios don't drift. Time spent with readings on both sides of the threshold
   isn't counted, and is only bounded loosely, for random noise. Examples show each condition and the

@@ -42,6 +42,15 @@ test "a load that arrives part of the way through is lent just the rest, tared o
   expect weigh(edit tracker, [530, 30], 1000) == 500
 }
 
+test "with everyone, a tare that starts my own empty level afresh can get drift lent again" {
+  var tracker = just_freed()
+  _ = hold(edit tracker, [30, 530], 200)
+  _ = tracker.rezero(0, 30)
+  _ = tracker.update([30, 530])
+  expect weigh(edit tracker, [530, 30], 1000)
+    == if tracker.sensors[0].neighbors == :everyone { 470 } else { 500 }
+}
+
 test "with everyone, drift under a small container is counted once, and the container isn't" {
   (followed, missed) = (each(-10, 0, 10), each(-10, 0, 10))
   var tracker = at_zero(two_pads(false))
