@@ -321,8 +321,8 @@ tare. That borrowed drift is the lenders' average is only tested.
   as it would with no load, whenever a neighbor lends. Each load has to reach the threshold at once,
   be on a channel in use, or be held back next door. The rule ends when:
   - the channel is re-zeroed, or a neighbor's empty level starts afresh;
-  - drift that it followed at rest has gone back, and a neighbor is at rest within its `noise` of
-    where it last lent; or
+  - a neighbor is at rest within its `noise` of where it last lent, and doesn't bear out all the drift
+    that the channel followed, as when that has gone back; or
   - it has or gets a lead, and its readings at rest have ever jumped, or drifted more than 2^40 counts.
 - If all channels borrow from `:everyone`, and none has been held back before, or re-zeroed to beside
   its empty level, a borrowed move goes the way that a lender's own zero point did, and no further. It

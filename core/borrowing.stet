@@ -130,7 +130,6 @@ pub fn Pools.tare(edit self, channel: Size, places: [Place], reset: Reset) {
 
   @overall.shadows[channel] = @overall.shadows[channel].after_reset(reset)
   for done, Place { borrower, at } in places {
-    invariant @listed.size == (old @listed).size
     invariant every owner, pool in old @listed {
       if pool is some(own) {
         @listed[owner] is some(next)

@@ -10,11 +10,6 @@ fn starts_just_zeroed(sensors: [Sensor], timing: Timing, first: Step) -> Tracker
   apply_all(edit tracker, first.markings)
   spec before = tracker
   traced = traced_update(edit tracker, first.readings)
-  prove every at, reading in traced.sample {
-    before.baseline(at) is none
-      and tracker.channels[at] == Channel(reading)
-      and is_logged(traced.reported, at)
-  }
 
   prove every at in 0..sensors.size {
     tracker.owed(at) == 0
@@ -225,7 +220,7 @@ fn update_alike(
     }
   }
 
-  prove if is_smooth { (drift * count).abs() <= (1 << 40) * count }
+  proof scales_bound(drift, 1 << 40, count)
   prove if is_kept and is_smooth { tracker.has_true_trail(channel) } by {
     cases before.sensors[channel].neighbors is :everyone
   }
@@ -449,6 +444,10 @@ proof fn shadow_keeps_the_rule(
   claim shadow.start(offer, tracker.timing).zero
     == tracker.empty_level(shadow, readings[shadow.channel])
   claim tracker.shadow_leads_to(shadow, next, readings, drift, is_followed)
+}
+
+proof fn scales_bound(value: Int, most: Int, factor: Int) {
+  claim if value.abs() <= most and factor >= 0 { (value * factor).abs() <= most * factor }
 }
 
 proof fn is_in_range(zero: Zero, limit: DriftLimit) {

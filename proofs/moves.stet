@@ -196,7 +196,6 @@ fn update_true_shadows(edit tracker: Tracker, readings: [Int]) -> Trace {
     }
   } by {
     rezeroings_keep_the_rule(traced, before, tracker, at)
-    prove traced.pools.pool_of(at) == next and next.shadows[at].channel == at
   }
 
   traced

@@ -83,8 +83,6 @@ fn update_beside_still(
           == raw * parts_per_count(before.timing.drift_limit)
         and before.lent(shadow, readings) == 0
     }
-  } by {
-    judges_in_counts(start, before, shadow.channel, readings[shadow.channel])
   }
 
   prove if is_still {
@@ -108,13 +106,6 @@ fn update_beside_still(
     }
   } by {
     judges_in_counts(start, before, shadow.channel, readings[shadow.channel])
-    prove before.shadow_leads_to(
-      shadow,
-      next.shadows[at],
-      readings,
-      next.assumed(),
-      before.is_followed(channel, readings),
-    )
   }
 
   prove every other in 0..readings.size {

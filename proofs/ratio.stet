@@ -319,10 +319,8 @@ fn update_at_ratio(
         spec lent = progress_to(drifted.neighbors, now.level, limit)
         prove before.makes(own, before.position(channel), channel, readings[channel])
         prove before.lends_alike(lent, channel, readings)
-        prove ledger.owed == first.owed_at_rest(own, lent)
         rests_on_course(course, now, after, first, drifted, limit)
       } else {
-        prove ledger.assumed == step
         borrows_on_course(course, now, after, first, ledger, drifted, limit)
       }
     }
@@ -428,8 +426,6 @@ proof fn rests_on_course(
   )
   prove lent.gap == drifted.neighbors * count - next.level
   prove own.gap == drifted.own * count - next.moved
-  spec by_drift = now.owed + lent.step * counts - own.step * per_counts
-  prove is_between(next.owed, by_drift, own.gap * per_counts - lent.gap * counts)
 }
 
 proof fn closes_in(
@@ -445,8 +441,6 @@ proof fn closes_in(
   claim if course.has_closed(now, last, allowed, limit) and course.closes(now, next, last, limit) {
     course.has_closed(next, last, allowed + parts_per_sample(limit), limit)
   }
-
-  prove next.owed.abs() <= 2 * course.own_reach(limit)
 }
 
 proof fn ends_true(

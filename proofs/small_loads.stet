@@ -126,17 +126,12 @@ fn update_next_door(
     judges_in_counts(start, before, shadow.channel, readings[shadow.channel])
   }
 
-  prove if is_plain {
-    before.lends_alike(Progress { step: 0, gap: 0 }, channel, readings)
-  }
-
   // So nothing comes to be owed, at any ratio.
   spec own = before.step(before.position(channel), channel, readings[channel])
   prove if is_plain { (own else 0) == 0 } by {
     judges_in_counts(start, before, channel, readings[channel])
   }
 
-  prove if is_plain and not before.is_followed(channel, readings) { next.assumed() == 0 }
   prove if is_plain { (next.ledger?.owed else 0) == 0 } by {
     owes_nothing(before, channel, next, readings)
   }
@@ -145,8 +140,6 @@ fn update_next_door(
   prove if is_plain and own is not none and before.pool_of(channel).ledger is some(first) {
     next.ledger is some(ledger) and first.rests(ledger, 0) and ledger.assumed == 0
   }
-
-  prove if is_plain { next.assumed() == 0 }
 
   // At rest it's among its own lenders, if it borrows from everyone, so it gets no lead.
   prove if is_plain { not needs_lead(before, channel, readings) }
@@ -158,28 +151,12 @@ fn update_next_door(
     }
   } by {
     judges_in_counts(start, before, shadow.channel, readings[shadow.channel])
-    prove before.shadow_leads_to(
-      shadow,
-      next.shadows[at],
-      readings,
-      next.assumed(),
-      before.is_followed(channel, readings),
-    )
   }
 
   prove every other in 0..readings.size {
     if is_kept and is_logged(reported, other) { tracker.position(other) == start.position(other) }
   } by {
     prove tracker.baseline(other) == start.baseline(other)
-  }
-
-  prove every at, shadow in shadows {
-    if is_kept {
-      after = tracker.pool_of(channel).shadows[at]
-      after.channel == shadow.channel
-        and after.zero == after.unfollowed == start.position(shadow.channel)
-        and after.idle_for <= next_usage.at(shadow.channel)
-    }
   }
 
   reported

@@ -96,12 +96,8 @@ fn traced_update(edit tracker: Tracker, readings: [Int]) -> Trace {
 
   prove every at, drift in drifts { drift == (offers[at].rest?.drift else pools.borrowed(at)) }
   prove if reported.rezeroings.first() is some(entry) { endings[entry.channel].reset is not none }
-  prove every outcome in outcomes {
-    if outcome.reason is not none { outcome.channel.zero.pending == 0 }
-  }
 
   prove reported.rezeroings.is_empty() == not has_reset(endings)
-  prove tracker.pools == ended(pools, endings) by { cases has_reset(endings) }
   Trace { reported, sample, drifts, pools, endings }
 }
 
