@@ -1,13 +1,5 @@
 # Notes
 
-## Open questions
-- **Should my own signal be able to hide a small load next door?** With a list, an item of 20 on my
-  scale moves the empty level of a neighbor that holds 40 to within its margin. That neighbor isn't
-  within its `noise` of where it last lent, so by your rule it counts as drift. When its 40 goes, my
-  load of 500 reads 540. I kept that, and made it an exception to rule 8.
-- **Does any program of yours name `NoSuchChannel` as all that making a tracker can fail with?** A
-  refused ratio is an `UnusableRatio`, so that its message is true. Such a program needs that added.
-
 ## Rules that must always hold
 1. A corrected value is exactly the raw reading minus the baseline that's reported with it.
 2. What I'm measuring isn't erased: an active channel's own readings never move its baseline before
@@ -17,9 +9,12 @@
 4. I'm told of every change of activity and every re-zeroing, and of none that didn't happen.
 5. A channel that's active or in use drifts only as the neighbors that lend do, at its drift ratio and
    less any lead, and is frozen if none lends. A neighbor lends while it's at rest and isn't held
-   back. Drift is never counted twice, and a disturbance that has passed leaves no error in a load
-   that stayed active. Both need the channel not to have been re-zeroed meanwhile, and no empty level
-   to have started afresh. The second also needs the neighbor not to be held back once it's empty.
+   back. Unless an empty level has started afresh, borrowing adds no error of its own:
+   - Drift within the limit that I've followed at rest is never lent to me again, with `:everyone` as
+     with a list. No other drift is counted twice either, unless I've been re-zeroed meanwhile.
+   - A disturbance that has passed leaves no error in a load that stayed active, if the neighbor isn't
+     held back once it's empty. Re-zeroing an empty neighbor to within its margin of its empty level
+     starts nothing afresh, and leaves no lasting error, however often it happens.
 6. A wrong start doesn't last: a sensor that's left alone ends up resting, and reading zero to
    within its noise. That needs a drift limit above its drift, and readings that spread no wider than
    `noise`, and less than `threshold - release`. README.md has the details, and how long it takes.
@@ -39,67 +34,46 @@
 10. While a channel that has a baseline is in use, its readings move no baseline, its own or
     another's, and only I can re-zero it. It's never at rest, and never stuck.
 11. A mark for n samples covers exactly n, unless I free or replace it, and I'm told once when it runs
-    out. A mark that covers no sample changes nothing. Rules 1, 3 and 4 hold, marked or not.
+    out. A mark that covers no sample changes nothing.
 12. If a noiseless sensor drifts at just its ratio to neighbors that lend throughout, its load has its
     true weight, to within a count, once the readings have been still for long enough. At n for n, the
     lenders' drift has to be within the limit.
 13. A ratio of n for n gives just the same answers as no ratio.
-14. Re-zeroing an empty neighbor to within its margin of its empty level leaves no lasting error in my
-    load, however often it happens.
-15. With `:everyone` as with a list, drift within the limit that I've followed at rest is never lent to
-    me again, unless an empty level has been started afresh.
 
 ## Other rules
-- Time is counted in samples, and the caller is expected to sample at a steady rate.
-- At the stuck timeout a channel is reported as stuck, and it's re-zeroed once its readings hold
-  steady, even if they're a real load. Readings that keep moving leave it stuck until it's tared. No
-  second timeout forces a re-zeroing.
-- Readings that keep crossing the threshold aren't re-zeroed, on either side.
 - A reading is judged against the baseline from before its sample, and corrected by the one after.
+- A debounce carries on when a mark begins or ends.
 - Outside a mark, a channel is reported as active for at most `stuck_timeout` samples in a row. Only
   the readings after the first report of stuck count toward settling. Those at or below the release
   level count too, while a release is being debounced, but the channel is only re-zeroed at one that's
   above it.
-- A channel in use becomes active and rests again by its threshold, release and debounce. A debounce
-  carries on when a mark begins or ends. One that was stuck is judged as an active one.
-- When a mark ends, the channel keeps its baseline and activity. Its settling starts afresh, and so do
-  its timeouts for being active, on the wrong side and held back. Its neighbors' timeouts don't.
+- Readings that keep crossing the threshold aren't re-zeroed, on either side.
+- A channel on the wrong side is reported as resting, and its corrected value shows the error.
 - A settled channel's new baseline is halfway between its lowest and highest steady readings, rounded
-  down. Every re-zeroing leaves the channel resting.
-- If readings on the wrong side never held steady, the baseline stops short of halfway where one of
-  them would otherwise show a load of more than both `noise` and `release`.
-- A channel with a ratio of n for d borrows n/d of the average drift of the neighbors that lend. It
-  also borrows, and doesn't lend, while it's stuck, being debounced or on the wrong side. A neighbor's
-  re-zeroing is never borrowed.
-- What's borrowed is the drift of a neighbor's readings, and not the moves of its baseline. A neighbor
-  that doesn't lend is taken to drift d/n as far as the borrower, and that's put right once it lends
-  again. Its empty level and margin stay in its own counts.
-- What I followed at rest is borne out as far as the neighbor's reading shows it, on top of any drift
-  that I borrowed from others meanwhile. That's judged before the timeout is. If an empty level has
-  started afresh since it last lent, that start stands for where it last lent.
+  down. If readings on the wrong side never held steady, it stops short of halfway where one of them
+  would otherwise show a load of more than both `noise` and `release`.
+- With a drift limit of 0, an error below the threshold stays.
+- What's borrowed is the drift of a neighbor's readings. The moves of its baseline, such as its
+  re-zeroings, never are.
 - Distances from an empty level are in whole counts, rounded down, for `noise` as for the margin.
+- README.md lists when an empty level starts afresh, and these are the finer points:
+  - Each re-zeroing is judged as it's given, even if there has been no sample since the last.
+  - When `update` re-zeroes a borrower, the neighbors that weren't at rest include one that was in use,
+    or that the same sample re-zeroed within its margin.
+  - A re-zeroing that starts the level afresh also starts its timeout afresh. Any other leaves the
+    timeout running.
+  - The timeout doesn't begin again for a neighbor that's still held back from its new level. That
+    level starts afresh in each sample, until the neighbor's own zero point is within the margin of its
+    reading, and the rest of the way is lent.
+  - Until the neighbor next lends, a fresh start stands for where it last lent.
+- What I followed at rest is borne out as far as the neighbor's reading shows it, on top of any drift
+  that I borrowed from others meanwhile. That's judged before the timeout is.
 - With `:everyone`, a channel's readings jump when one is beyond its margin, on either side, from a
-  level that has followed them within the limit since it came to rest. Drift in that same sample is
+  value that has followed them within the limit since it came to rest. Drift in that same sample is
   taken to be part of the jump.
-- Rule 3 outranks a ratio. What the limit doesn't let a borrower take at once is owed to it, and is
-  taken in later samples in which a neighbor lends. The borrower's re-zeroing cancels it. Drift that's
-  owed already counts in how far a neighbor that doesn't lend is taken to have drifted.
 - At rest, a borrower with a ratio stays owed only as much as both its lenders' drift and its own
   reading bear out. One that drifts less than its neighbors can get ahead of their empty levels there,
-  and then waits for them, so that it doesn't take the same drift again.
-- A borrower's tare leaves alone the empty level and timeout of every neighbor, and one that's ahead of
-  its lenders stays ahead. Its other re-zeroings leave alone each listed neighbor that was at rest in
-  that sample, whether it lent or was held back. They start the others afresh, including one that was
-  in use, or that the same sample re-zeroed within its margin.
-- A re-zeroing that starts an empty level afresh also starts its timeout afresh. Any other leaves the
-  timeout running.
-- A channel's first baseline always starts its empty level. Each later one is judged as it's given,
-  even if there has been no sample since the last.
-- The timeout doesn't begin again for a neighbor that's still held back from its new empty level. That
-  level starts afresh in each sample, until the neighbor's own zero point is within the margin of its
-  reading, and the rest of the way is lent.
-- A channel on the wrong side is reported as resting, and its corrected value shows the error.
-- With a drift limit of 0, an error below the threshold stays.
+  and then waits for them, so that it doesn't take the same drift again. A tare leaves it ahead.
 - Borrowed drift stops at the largest or smallest possible reading. What's owed, and the gaps that bear
   it out, are counted up to a cap that's more than 2^40 counts at any settings.
 - A tracker may have no channels, and then its reports are empty.

@@ -203,7 +203,11 @@ has.
 ## Limits
 Readings can't always tell a load from drift. Each of these can give a wrong weight, with no warning:
 - A neighbor that has drifted further than its `noise` can't show that a signal was the borrower's own.
-  Nor can one whose load goes gradually, or whose small load that signal has brought within the margin.
+  Nor can one whose load goes gradually.
+- With a list, the borrower's own signal can bring a neighbor's empty level within the margin of a small
+  load, which is then taken for drift. An item of 20 hides a load of 40 next door, and once that goes, a
+  load of 500 reads 540. Such an error can keep an emptied scale active, so that its timeout runs on
+  into the next load, unless it's marked.
 - Real drift that was followed at rest, and goes back while both are loaded, can be mistaken for the
   borrower's own signal.
 - With `:everyone`, a channel's own signal within its margin may still be lent back to it.
@@ -365,7 +369,7 @@ tare. That borrowed drift is the lenders' average is only tested.
 - Random runs check that a load has its true weight again, exactly, once its neighbors are left
   alone after any noise within the margin, and any loads that didn't re-zero them.
 - Random runs check a load's weight at a ratio to the average of neighbors that drift differently.
-  They leave out n for n, where it can be wrong if a neighbor outruns the limit (bug 2 in REVIEWS.md).
+  They leave out n for n, where it can be wrong if a neighbor outruns the limit.
 - Random runs check that loads which come and go next door don't move a loaded channel's baseline,
   whatever re-zeroings they cause.
 - Random runs check that a load keeps its weight however often noisy, drifting neighbors are re-zeroed
