@@ -1,5 +1,5 @@
-import baseline { DriftLimit, NoSuchChannel, Sensor, Timing, Tracker }
-import ./helpers { hold, pad, started, timing }
+import baseline { DriftLimit, DriftRatio, NoSuchChannel, Sensor, Timing, Tracker }
+import ./helpers { at_zero, hold, pad, started, timing, weigh }
 
 test "a load keeps its weight while every sensor drifts" {
   sign = each(1, -1)
@@ -102,4 +102,30 @@ test "a neighbor has to exist" {
     [pad, Sensor { ..pad, neighbors: :only([0, missing]) }],
     timing,
   ) fails NoSuchChannel { .. }
+}
+
+test "one tracker can borrow from everyone, from a list and at a ratio" {
+  listing = Sensor { ..pad, neighbors: :only([3]) }
+  doubling = Sensor { ..listing, drift_ratio: DriftRatio { counts: 2, per_counts: 1 } }
+  var tracker = at_zero([pad, listing, doubling, Sensor { ..pad, neighbors: :only([]) }])
+  var weights = List<Int>()
+  for k in 1..=20 {
+    report = hold(edit tracker, [500 + k, 500 + k, 500 + 2 * k, k], 20)
+    weights = report.measurements.map(each => each.corrected)
+  }
+
+  expect weights == [500, 500, 500, 0]
+
+  _ = tracker.rezero(3, 320)
+  last = hold(edit tracker, [530, 530, 560, 330], 300).measurements
+  expect last.map(each => each.corrected) == [500, 500, 500, 0]
+  expect last.map(each => each.baseline) == [30, 30, 60, 330]
+}
+
+test "a neighbor that's listed twice counts twice, before and after its tare" {
+  lists: List<List<Int>> = [[1, 1, 2], [], []]
+  var tracker = at_zero(lists.map(listed => Sensor { ..pad, neighbors: :only(listed) }))
+  expect weigh(edit tracker, [500, 9, 0], 300) == 494
+  _ = tracker.rezero(1, 100)
+  expect weigh(edit tracker, [500, 103, 0], 300) == 492
 }

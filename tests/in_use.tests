@@ -4,7 +4,7 @@
 import baseline { Change, DriftLimit, NoSuchChannel, Report, Rezeroing, Sensor, Timing, Tracker }
 import random
 import ./drawn { random_samples, random_tracker }
-import ./helpers { hold, max_reading, pad }
+import ./helpers { at_zero, hold, max_reading, pad, slow, two_pads, weigh }
 
 const usual = Timing {
   drift_limit: DriftLimit { counts: 1, per_samples: 5 },
@@ -119,6 +119,15 @@ test "a slow fill is weighed only if its channel is marked" {
   }
 
   expect tracker.baseline(0) == if is_marked { 50 } else { 550 }
+}
+
+test "a load that arrives over several samples loses its start, unless its channel is marked" {
+  (is_marked, weight) = each((false, 470), (true, 500))
+  limit = DriftLimit { counts: 10, per_samples: 1 }
+  var tracker = at_zero(two_pads(true), Timing { ..slow, drift_limit: limit })
+  if is_marked { tracker.mark(0) }
+  for k in 1..=25 { _ = tracker.update([20 * k, 0]) }
+  expect weigh(edit tracker, [500, 0], 100) == weight
 }
 
 test "stock that lies still is kept, and gets a whole timeout once it's freed" {

@@ -1,6 +1,6 @@
 // What a scale follows at rest while its neighbor is loaded may be its own signal, and not drift.
 
-import baseline { DriftLimit, DriftRatio, Sensor, Timing, Tracker }
+import baseline { Change, DriftLimit, DriftRatio, Rezeroing, Sensor, Timing, Tracker }
 import random
 import ./drawn { random_ratio, random_samples, random_tracker }
 import ./helpers { at_zero, hold, pad, slow, two_pads, weigh }
@@ -26,6 +26,18 @@ test "an item that I've taken off doesn't spoil my next weighing" {
   _ = hold(edit tracker, [500, 500], 1000)
   _ = hold(edit tracker, [500, 0], 1000)
   for k in 1..=100 { expect weigh(edit tracker, [500 + k, k], 10) == 500 }
+}
+
+test "an item that I've taken off doesn't spoil my next weighing on sensors that read down" {
+  sensors = two_pads(each(true, false)).map(sensor => Sensor { ..sensor, direction: :down })
+  var tracker = at_zero(sensors), weight = 0
+  _ = hold(edit tracker, [-40, 0], 300)
+  _ = hold(edit tracker, [-40, -500], 10)
+  _ = hold(edit tracker, [0, -500], 300)
+  _ = hold(edit tracker, [-500, -500], 10)
+  _ = hold(edit tracker, [-500, 0], 300)
+  for k in 1..=20 { weight = weigh(edit tracker, [-500 + k, k], 10) }
+  expect weight == -500 and tracker.baseline(0) == 20
 }
 
 test "nor does a wrong start" {
@@ -67,6 +79,32 @@ test "my own signal can hide a small load next door, which is then taken for dri
   var tracker = at_zero(two_pads(true))
   _ = hold(edit tracker, [item, 40], 300)
   expect weigh(edit tracker, [500 + item, 0], 300) == weight
+}
+
+// Channel 0 is empty again, but an error of 40 has kept it active for 900 samples of its timeout.
+fn emptied_but_active() -> Tracker {
+  var tracker = at_zero(two_pads(true), Timing { ..slow, stuck_timeout: 1000 })
+  _ = hold(edit tracker, [20, 40], 300)
+  expect weigh(edit tracker, [520, 0], 300) == 540
+  expect weigh(edit tracker, [20, 0], 600) == 40 and tracker.activity(0) == :active
+  tracker
+}
+
+test "an error that keeps an emptied scale active lets its timeout run on into the next load" {
+  var tracker = emptied_but_active()
+  expect hold(edit tracker, [520, 0], 100).changes.is_empty()
+  expect tracker.update([520, 0]).changes == [Change { channel: 0, from: :active, to: :stuck }]
+  expect hold(edit tracker, [520, 0], 19).rezeroings.is_empty()
+  expect tracker.update([520, 0]).rezeroings
+    == [Rezeroing { channel: 0, from: -20, to: 520, reason: :stuck }]
+}
+
+test "a mark saves the next load on a scale that an error has kept active" {
+  var tracker = emptied_but_active()
+  tracker.mark(0)
+  report = hold(edit tracker, [520, 0], 121)
+  expect report.changes.is_empty() and report.rezeroings.is_empty()
+  expect report.measurements[0].corrected == 540 and tracker.activity(0) == :active
 }
 
 test "drift that I borrowed from a third scale meanwhile still counts" {

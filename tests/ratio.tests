@@ -181,6 +181,13 @@ test "a borrower keeps to the drift limit, and takes the rest later" {
   }
 }
 
+test "with a drift limit of 0, nothing is borrowed at a ratio" {
+  var tracker = pair(2, 1, Timing { ..slow, drift_limit: DriftLimit { counts: 0, per_samples: 1 } })
+  for k in 1..=9 { _ = weigh(edit tracker, [500 + 2 * k, k], 10) }
+  expect weights(edit tracker, [520, 10], 10) == [520, 10]
+  expect tracker.baseline(0) == 0 and tracker.baseline(1) == 0
+}
+
 test "a neighbor that drifts at the limit doesn't outrun it, if the others bring the average down" {
   var tracker = zeroed([borrower([1, 2], 2, 1), alone, alone])
   for t in 1..=100 { expect weigh(edit tracker, [500 + 10 * t, 10 * t, 0]) == 500 }
@@ -228,6 +235,13 @@ test "one that arrives once it has caught up doesn't borrow that drift again, ev
   for _ in 0..100 {
     expect weigh(edit tracker, [500 + sign * 5, sign * 20]) == 500
   }
+}
+
+test "a load that arrives while a lender is catching up only weighs true with a ratio" {
+  (counts, per_counts, weight) = each((1, 1, 492), (999, 1000, 500))
+  var tracker = zeroed([borrower([1, 2], counts, per_counts), alone, alone], slow)
+  for k in 1..=16 { _ = weigh(edit tracker, [k, 0, 2 * k], 5) }
+  expect weigh(edit tracker, [516, 0, 32], 1000) == weight
 }
 
 test "a neighbor's drift that I didn't share at rest isn't owed to my next load" {

@@ -1,5 +1,5 @@
-import baseline { Change, Measurement, Rezeroing, Sensor, Timing, Tracker }
-import ./helpers { hold, max_reading, pad, started, timing }
+import baseline { Change, Measurement, NoSuchChannel, Report, Rezeroing, Sensor, Timing, Tracker }
+import ./helpers { hold, max_reading, pad, slow, started, timing }
 
 test "the first readings become the baselines, and that's logged" {
   var tracker = Tracker.new([pad, pad], timing)
@@ -51,4 +51,12 @@ test "a bad sample is refused whole" {
   expect tracker.update([1, 2, 3]) fails :wrong_size(2, 3)
   expect tracker.update([1, each(max_reading + 1, -max_reading - 1)]) fails :out_of_range(1)
   expect tracker.baseline(0) is none
+}
+
+test "a tracker with no channels gives empty reports, and has none to tare or mark" {
+  var tracker = Tracker.new([], slow)
+  expect tracker.update([]) == Report { measurements: [], changes: [], rezeroings: [], ran_out: [] }
+  expect tracker.update([0]) fails :wrong_size(0, 1)
+  expect tracker.rezero(0, 0) fails NoSuchChannel { channel: 0 }
+  expect tracker.mark(0) fails NoSuchChannel { channel: 0 }
 }
