@@ -31,7 +31,7 @@ import ./core/channel { Channel, Outcome, least_load, rezeroed }
 import ./core/drift { Parts, Zero, in_parts, parts_per_count, parts_per_sample, parts_spent }
 import ./core/lead { Lead }
 import ./core/mark { Mark }
-import ./core/pool { Ending, Lenders, Offer, Pool, Reset, Shadow }
+import ./core/pool { Ending, Lenders, Offer, Pool, Reset, EmptyLevel }
 import ./core/ratio { Assumed, Ledger, Progress, max_amount }
 import ./core/report
 import ./core/settings
@@ -311,13 +311,13 @@ pub fn Tracker.rezero(edit self, channel: Int, baseline: Reading) -> Tare fails 
   // It leaves every empty level and its timeout alone, except its own if that's beyond the margin.
   claim if succeeds {
     every borrower in 0..@sensors.size {
-      shadows = (old self).pool_of(borrower).shadows
-      @pool_of(borrower).shadows.size == shadows.size and every at, shadow in shadows {
-        next = @pool_of(borrower).shadows[at]
-        if shadow.channel == channel and not (old self).is_near(shadow, baseline) {
+      levels = (old self).pool_of(borrower).levels
+      @pool_of(borrower).levels.size == levels.size and every at, level in levels {
+        next = @pool_of(borrower).levels[at]
+        if level.channel == channel and not (old self).is_near(level, baseline) {
           next.channel == channel and is_afresh(next, @position(channel))
         } else {
-          next == shadow
+          next == level
         }
       }
     }

@@ -164,7 +164,7 @@ fn freezes_when_alone(edit tracker: Tracker, channel: Size, readings: [Int]) {
   // These steps keep the search short.
   prove if tracker.activity(channel) == :active
       and tracker.baseline(channel) != before.baseline(channel) {
-    any shadow in before.pool_of(channel).shadows { offers[shadow.channel].rest is not none }
+    any level in before.pool_of(channel).levels { offers[level.channel].rest is not none }
   } by {
     prove offers[channel].rest is none and traced.drifts[channel] != 0
   }

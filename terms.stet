@@ -80,11 +80,11 @@ spec fn Tracker.margin(self, channel: Int) -> Int {
   max(sensor.release, sensor.noise + limit.counts.ceil_div(limit.per_samples))
 }
 
-// Whether a reading is more than the margin from a level, in whole counts, toward a load.
-spec fn Tracker.is_beyond_margin(self, level: Int, channel: Int, raw: Int) -> Bool {
+// Whether a reading is more than the margin from a position, in whole counts, toward a load.
+spec fn Tracker.is_beyond_margin(self, position: Int, channel: Int, raw: Int) -> Bool {
   count = parts_per_count(@timing.drift_limit)
   @sensors.get(channel) is some(sensor)
-    and signal_of(raw * count - level, sensor) >= (@margin(channel) + 1) * count
+    and signal_of(raw * count - position, sensor) >= (@margin(channel) + 1) * count
 }
 
 spec fn Tracker.limit(self, gap: Int) -> Int {
@@ -105,7 +105,7 @@ spec fn Tracker.pool_of(self, channel: Int) -> Pool { @pools.pool_of(channel) }
 spec fn Tracker.lead_of(self, channel: Int) -> Lead { @pools.lead_of(channel) }
 
 spec fn Tracker.has_lead(self, channel: Int) -> Bool {
-  @lead_of(channel).ahead != 0 or @lead_of(channel).settled != 0
+  @lead_of(channel).ahead != 0 or @lead_of(channel).ahead_when_lent != 0
 }
 
 // It's none for a channel that borrows count for count.
@@ -122,38 +122,38 @@ spec fn Tracker.is_just_zeroed(self) -> Bool {
       and (if @pools.leads[at] is some(lead) {
         lead == Lead(in_parts(baseline, @timing.drift_limit))
       })
-      and every shadow in @pool_of(at).shadows { is_afresh(shadow, @position(shadow.channel)) }
+      and every level in @pool_of(at).levels { is_afresh(level, @position(level.channel)) }
   }
 }
 
 // Whether an empty level has just started afresh from a zero point, along with its timeout.
-spec fn is_afresh(shadow: Shadow, zero: Int) -> Bool {
-  shadow.zero == shadow.last_lent == shadow.unfollowed == zero and shadow.idle_for == 0
+spec fn is_afresh(level: EmptyLevel, zero: Int) -> Bool {
+  level.position == level.last_lent == level.unfollowed == zero and level.idle_for == 0
 }
 
-// Whether a reading is at most this many whole counts from a level, on either side.
-spec fn Tracker.is_within(self, counts: Int, level: Int, raw: Int) -> Bool {
+// Whether a reading is at most this many whole counts from a position, on either side.
+spec fn Tracker.is_within(self, counts: Int, position: Int, raw: Int) -> Bool {
   count = parts_per_count(@timing.drift_limit)
-  (raw * count - level).abs() < (counts + 1) * count
+  (raw * count - position).abs() < (counts + 1) * count
 }
 
 // Whether a neighbor has an empty level, and a new baseline would be within its margin of it.
-spec fn Tracker.is_near(self, shadow: Shadow, baseline: Int) -> Bool {
-  @baseline(shadow.channel) is not none
-    and @is_within(@margin(shadow.channel), shadow.zero, baseline)
+spec fn Tracker.is_near(self, level: EmptyLevel, baseline: Int) -> Bool {
+  @baseline(level.channel) is not none
+    and @is_within(@margin(level.channel), level.position, baseline)
 }
 
 // Whether a neighbor is at rest within its noise of the empty level at which it last lent.
-spec fn Tracker.shows_no_drift(self, shadow: Shadow, raw: Int) -> Bool {
-  @is_at_rest(shadow.channel, raw)
-    and @is_within(@sensors[shadow.channel].noise, shadow.last_lent, raw)
+spec fn Tracker.shows_no_drift(self, level: EmptyLevel, raw: Int) -> Bool {
+  @is_at_rest(level.channel, raw)
+    and @is_within(@sensors[level.channel].noise, level.last_lent, raw)
 }
 
 // An empty level, without whatever the neighbor's reading shows to have been the borrower's signal.
-spec fn Tracker.without_signal(self, shadow: Shadow, raw: Int) -> Int {
-  if not @shows_no_drift(shadow, raw) { return shadow.zero }
-  shown = raw * parts_per_count(@timing.drift_limit) - shadow.unfollowed
-  shadow.unfollowed + borne_out(shadow.zero - shadow.unfollowed, shown)
+spec fn Tracker.without_signal(self, level: EmptyLevel, raw: Int) -> Int {
+  if not @shows_no_drift(level, raw) { return level.position }
+  shown = raw * parts_per_count(@timing.drift_limit) - level.unfollowed
+  level.unfollowed + borne_out(level.position - level.unfollowed, shown)
 }
 
 spec fn borne_out(amount: Int, shown: Int) -> Int {
@@ -161,30 +161,30 @@ spec fn borne_out(amount: Int, shown: Int) -> Int {
 }
 
 // Whether a neighbor's reading is held back after a whole timeout in which it couldn't lend.
-spec fn Tracker.is_overdue(self, shadow: Shadow, raw: Int) -> Bool {
-  shadow.idle_for >= @timing.stuck_timeout
-    and @is_at_rest(shadow.channel, raw)
-    and @is_beyond_margin(@without_signal(shadow, raw), shadow.channel, raw)
+spec fn Tracker.is_overdue(self, level: EmptyLevel, raw: Int) -> Bool {
+  level.idle_for >= @timing.stuck_timeout
+    and @is_at_rest(level.channel, raw)
+    and @is_beyond_margin(@without_signal(level, raw), level.channel, raw)
 }
 
 // The empty level that a neighbor's reading is judged from.
-spec fn Tracker.empty_level(self, shadow: Shadow, raw: Int) -> Int {
-  if @is_overdue(shadow, raw) { @position(shadow.channel) } else { @without_signal(shadow, raw) }
+spec fn Tracker.judged_from(self, level: EmptyLevel, raw: Int) -> Int {
+  if @is_overdue(level, raw) { @position(level.channel) } else { @without_signal(level, raw) }
 }
 
 // What a neighbor lends in a sample. It's none unless that neighbor is at rest and isn't held back.
-spec fn Tracker.lent(self, shadow: Shadow, readings: [Int]) -> Int? {
-  raw = try readings.get(shadow.channel)
-  level = @empty_level(shadow, raw)
-  if @is_beyond_margin(level, shadow.channel, raw) {
+spec fn Tracker.lent(self, level: EmptyLevel, readings: [Int]) -> Int? {
+  raw = try readings.get(level.channel)
+  position = @judged_from(level, raw)
+  if @is_beyond_margin(position, level.channel, raw) {
     none
   } else {
-    @step(level, shadow.channel, raw)
+    @step(position, level.channel, raw)
   }
 }
 
 spec fn Tracker.has_lender(self, channel: Int, readings: [Int]) -> Bool {
-  any shadow in @pool_of(channel).shadows { @lent(shadow, readings) is not none }
+  any level in @pool_of(channel).levels { @lent(level, readings) is not none }
 }
 
 // What a channel is owed, in its ledger's shares.
@@ -199,9 +199,9 @@ spec fn Tracker.makes(self, progress: Progress, zero: Int, channel: Int, raw: In
 // Whether all of a channel's lenders make this progress. If none lends, it has to be none.
 spec fn Tracker.lends_alike(self, lent: Progress, channel: Int, readings: [Int]) -> Bool {
   (@has_lender(channel, readings) or lent == Progress { step: 0, gap: 0 })
-    and every shadow in @pool_of(channel).shadows {
-      if @lent(shadow, readings) is not none and readings.get(shadow.channel) is some(raw) {
-        @makes(lent, @empty_level(shadow, raw), shadow.channel, raw)
+    and every level in @pool_of(channel).levels {
+      if @lent(level, readings) is not none and readings.get(level.channel) is some(raw) {
+        @makes(lent, @judged_from(level, raw), level.channel, raw)
       }
     }
 }

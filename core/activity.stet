@@ -5,12 +5,12 @@ import ./settings { Sensor, Timing }
 // A stuck channel is one that has been active for longer than the stuck timeout.
 pub type Activity = resting | active | stuck
 
-// What one reading suggests. A marginal one is between the release level and the threshold. One on
+// Where one reading lies. A marginal one is between the release level and the threshold. One on
 // the wrong side is at least as far away as the threshold, but against the sensor's direction.
-pub type Level = wrong_side | absent | marginal | present
+pub type Zone = wrong_side | absent | marginal | present
 
 // `deviation` is a reading minus the baseline.
-pub fn level_of(deviation: Int, sensor: Sensor) -> Level {
+pub fn zone_of(deviation: Int, sensor: Sensor) -> Zone {
   signal = sensor.direction.signal(deviation)
   if signal >= sensor.threshold { return :present }
   if signal <= -sensor.threshold { return :wrong_side }
@@ -25,15 +25,15 @@ pub data Detector {
   contradicted_for: Int where it >= 0 = 0,
 }
 
-table contradicts(activity: Activity, level: Level) -> Bool {
+table contradicts(activity: Activity, zone: Zone) -> Bool {
   :resting          | :present               => true
   :active or :stuck | :absent or :wrong_side => true
   _                 | _                      => false
 }
 
 // A sample in use doesn't count toward the timeout, and starts it afresh.
-pub fn Detector.after(self, level: Level, is_in_use: Bool, timing: Timing) -> Detector {
-  is_contradicted = contradicts(@activity, level)
+pub fn Detector.after(self, zone: Zone, is_in_use: Bool, timing: Timing) -> Detector {
+  is_contradicted = contradicts(@activity, zone)
   if is_contradicted and @contradicted_for >= timing.debounce - 1 {
     return if @activity == :resting {
       Detector { activity: :active, active_for: if is_in_use { 0 } else { 1 } }

@@ -1,8 +1,8 @@
 import ./drift { DriftLimit }
 import ./settings { Direction }
 
-fn levels(deviations: [Int], direction: Direction) -> List<Level> {
-  deviations.map(deviation => level_of(deviation, Sensor {
+fn zones(deviations: [Int], direction: Direction) -> List<Zone> {
+  deviations.map(deviation => zone_of(deviation, Sensor {
     direction,
     threshold: 10,
     release: 4,
@@ -10,15 +10,15 @@ fn levels(deviations: [Int], direction: Direction) -> List<Level> {
   }))
 }
 
-test "a level depends on how far a reading is in the sensor's direction" {
-  expected: List<Level> = [:absent, :marginal, :marginal, :present]
-  expect levels([4, 5, 9, 10], each(:up, :either)) == expected
-  expect levels([-4, -5, -9, -10], each(:down, :either)) == expected
-  expect levels([-9], :up) == [:absent] and levels([9], :down) == [:absent]
-  expect levels([-10], :up) == [:wrong_side] and levels([10], :down) == [:wrong_side]
+test "a zone depends on how far a reading is in the sensor's direction" {
+  expected: List<Zone> = [:absent, :marginal, :marginal, :present]
+  expect zones([4, 5, 9, 10], each(:up, :either)) == expected
+  expect zones([-4, -5, -9, -10], each(:down, :either)) == expected
+  expect zones([-9], :up) == [:absent] and zones([9], :down) == [:absent]
+  expect zones([-10], :up) == [:wrong_side] and zones([10], :down) == [:wrong_side]
 }
 
-// Each character is a level: # is present, ~ is marginal and . is absent. The result has the first
+// Each character is a zone: # is present, ~ is marginal and . is absent. The result has the first
 // letter of the activity after each.
 fn detect(signal: Str, debounce: Int, stuck_timeout: Int) -> Text {
   timing = Timing {
@@ -30,13 +30,13 @@ fn detect(signal: Str, debounce: Int, stuck_timeout: Int) -> Text {
 
   var detector = Detector {}, letters = ""
   for mark in signal.bytes {
-    level: Level = match mark {
+    zone: Zone = match mark {
       '#' => :present
       '~' => :marginal
       else => :absent
     }
 
-    detector = detector.after(level, is_in_use: false, timing)
+    detector = detector.after(zone, is_in_use: false, timing)
     letters.add(detector.activity.name[..1])
   }
 

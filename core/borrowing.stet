@@ -106,8 +106,8 @@ pub fn Pools.end_sample(edit self, endings: [Ending]) {
 
 // Takes in a re-zeroing that the caller asked for. `places` are those of the channel.
 pub fn Pools.tare(edit self, channel: Size, places: [Place], reset: Reset) {
-  proved require channel < @listed.size and @listed.size == @leads.size == @overall.shadows.size
-  proved require every at, shadow in @overall.shadows { shadow.channel == at }
+  proved require channel < @listed.size and @listed.size == @leads.size == @overall.levels.size
+  proved require every at, level in @overall.levels { level.channel == at }
   proved require every place: Place { places.has(place) == (@channel_at(place) == channel) }
   claim (old @overall).tares_as(@overall, channel, reset, false)
   claim @listed.size == (old @listed).size and @leads.size == (old @leads).size
@@ -128,19 +128,19 @@ pub fn Pools.tare(edit self, channel: Size, places: [Place], reset: Reset) {
       }
   }
 
-  @overall.shadows[channel] = @overall.shadows[channel].after_reset(reset)
+  @overall.levels[channel] = @overall.levels[channel].after_reset(reset)
   for done, Place { borrower, at } in places {
     invariant every owner, pool in old @listed {
       if pool is some(own) {
         @listed[owner] is some(next)
-          and next == Pool { ..own, shadows: next.shadows }
-          and next.shadows.size == own.shadows.size
-          and every index, shadow in own.shadows {
-            next.shadows[index]
+          and next == Pool { ..own, levels: next.levels }
+          and next.levels.size == own.levels.size
+          and every index, level in own.levels {
+            next.levels[index]
               == if places[..done].has(Place { borrower: owner, at: index }) {
-                shadow.after_reset(reset)
+                level.after_reset(reset)
               } else {
-                shadow
+                level
               }
           }
       } else {
@@ -148,9 +148,7 @@ pub fn Pools.tare(edit self, channel: Size, places: [Place], reset: Reset) {
       }
     }
 
-    if edit @listed[borrower] is some(pool) {
-      pool.shadows[at] = pool.shadows[at].after_reset(reset)
-    }
+    if edit @listed[borrower] is some(pool) { pool.levels[at] = pool.levels[at].after_reset(reset) }
   }
 
   if edit @listed[channel] is some(own) {
@@ -224,10 +222,10 @@ spec fn listed_at(sensors: [Sensor], place: Place) -> Int? {
 
 spec fn Pools.channel_at(self, place: Place) -> Int? {
   pool = try (@listed.get(place.borrower) else none)
-  (try pool.shadows.get(place.at)).channel
+  (try pool.levels.get(place.at)).channel
 }
 
-// It has a shadow for each of the channel's neighbors.
+// It has an empty level for each of the channel's neighbors.
 pub spec fn Pools.pool_of(self, channel: Int) -> Pool {
   (@listed.get(channel) else none) else @overall
 }
@@ -239,19 +237,19 @@ pub spec fn Pools.lead_of(self, channel: Int) -> Lead {
 
 pub spec fn Pools.fit(self, channel_count: Int) -> Bool {
   @listed.size == @leads.size == channel_count
-    and (every shadow in @overall.shadows { shadow.channel < channel_count })
+    and (every level in @overall.levels { level.channel < channel_count })
     and every pool in @listed {
       if pool is some(own) {
-        every shadow in own.shadows { shadow.channel < channel_count }
+        every level in own.levels { level.channel < channel_count }
       }
     }
 }
 
 // Whether each channel's pool holds just its neighbors, and has its ratio unless that's 1 for 1.
 pub spec fn Pools.suit(self, sensors: [Sensor]) -> Bool {
-  @listed.size == @leads.size == @overall.shadows.size == sensors.size
+  @listed.size == @leads.size == @overall.levels.size == sensors.size
     and @overall.ledger is none
-    and (every at, shadow in @overall.shadows { shadow.channel == at })
+    and (every at, level in @overall.levels { level.channel == at })
     and every at, pool in @listed {
       match sensors[at].neighbors {
         :everyone => pool is none and @leads[at] is not none

@@ -1,6 +1,6 @@
 // What one reading does to one channel.
 
-import ./activity { Activity, Detector, Level, level_of }
+import ./activity { Activity, Detector, Zone, zone_of }
 import ./drift { DriftLimit, Parts, Zero, in_parts, parts_per_count }
 import ./pool { Offer, Rest }
 import ./recovery { SteadyRun }
@@ -26,8 +26,8 @@ pub fn rezeroed(baseline: Reading, reason: Reason) -> Outcome {
 
 // The first reading past the threshold already ends a rest, so that nothing is erased while it's
 // being debounced.
-fn Channel.is_at_rest(self, level: Level, is_in_use: Bool) -> Bool {
-  not is_in_use and @detector.activity == :resting and level is :absent | :marginal
+fn Channel.is_at_rest(self, zone: Zone, is_in_use: Bool) -> Bool {
+  not is_in_use and @detector.activity == :resting and zone is :absent | :marginal
 }
 
 // The drift that a reading shows, or none if the channel isn't at rest.
@@ -38,8 +38,8 @@ pub fn Channel.own_drift(
   sensor: Sensor,
   limit: DriftLimit,
 ) -> Parts? {
-  level = level_of(reading - @zero.baseline, sensor)
-  if @is_at_rest(level, is_in_use) { @zero.step_toward(reading, limit) } else { none }
+  zone = zone_of(reading - @zero.baseline, sensor)
+  if @is_at_rest(zone, is_in_use) { @zero.step_toward(reading, limit) } else { none }
 }
 
 pub fn Channel.offer(
@@ -82,16 +82,16 @@ pub fn Channel.after(
 ) -> Outcome {
   proved require @zero.is_valid(timing.drift_limit)
 
-  level = level_of(reading - @zero.baseline, sensor)
+  zone = zone_of(reading - @zero.baseline, sensor)
   next = Channel {
     zero: @zero.moved(drift, timing.drift_limit),
-    detector: @detector.after(level, is_in_use, timing),
+    detector: @detector.after(zone, is_in_use, timing),
   }
 
   // The baseline of a channel in use is never in doubt, so any run ends here.
   if is_in_use { return Outcome { channel: next } }
 
-  reason = reason_to_doubt(@detector.activity, next.detector.activity, level)
+  reason = reason_to_doubt(@detector.activity, next.detector.activity, zone)
     else return Outcome { channel: next }
   run = @run.map(last => last.after(reading, tolerance(last, reason, sensor, timing), timing))
     else SteadyRun(reading)
@@ -107,7 +107,7 @@ pub fn Channel.after(
 
 // Why the baseline is in doubt, if it is. Every reading that leaves a channel stuck counts, or else
 // noise around the release level could keep it from ever resting or settling.
-table reason_to_doubt(before: Activity, after: Activity, level: Level) -> Reason? {
+table reason_to_doubt(before: Activity, after: Activity, zone: Zone) -> Reason? {
   :stuck   | :stuck | _           => :stuck
   :resting | _      | :wrong_side => :wrong_side
   _        | _      | _           => none

@@ -11,7 +11,7 @@ import ./ratio { Amount, capped }
 pub data Lead {
   ahead: Amount = 0,
   // How far ahead it was when anybody last lent, and whether its readings have jumped since.
-  settled: Amount = 0,
+  ahead_when_lent: Amount = 0,
   has_jumped: Bool = false,
   // It has a trail while it's at rest.
   trail: Trail? = none,
@@ -20,47 +20,60 @@ pub data Lead {
 }
 
 // Tells a resting channel's drift from its own small loads. Both positions follow its readings
-// within the limit, and jump with any that's beyond the margin from `level`. That starts at a
-// reading, and `zero` at the zero point, so `zero`'s steps are those that the channel would take
-// with no load.
-pub data Trail { level: Position, zero: Position, step: Parts = 0, has_jumped: Bool = false }
+// within the limit, and jump with any that's beyond the margin from `expected`. That starts at a
+// reading, and `zero_after_jumps` at the zero point, so the latter's steps are those that the
+// channel would take with no load.
+pub data Trail {
+  expected: Position,
+  zero_after_jumps: Position,
+  step: Parts = 0,
+  has_jumped: Bool = false,
+}
 
 fn Trail.after(self, rest: Rest, limit: DriftLimit) -> Trail {
-  gap = rest.reading - @level
+  gap = rest.reading - @expected
   has_jumped = gap.abs() >= rest.least_load
-  zero = if has_jumped { @zero + gap } else { @zero }
+  zero = if has_jumped { @zero_after_jumps + gap } else { @zero_after_jumps }
   step = limited(rest.reading - zero, limit)
   Trail {
-    level: if has_jumped { rest.reading } else { @level + limited(gap, limit) },
-    zero: in_range(zero + step, limit),
+    expected: if has_jumped { rest.reading } else { @expected + limited(gap, limit) },
+    zero_after_jumps: in_range(zero + step, limit),
     step,
     has_jumped,
   }
 }
 
 // For a channel that has just been zeroed.
-pub fn Lead.new(zero: Position) -> Lead { Lead { trail: Trail { level: zero, zero } } }
+pub fn Lead.new(zero: Position) -> Lead {
+  Lead { trail: Trail { expected: zero, zero_after_jumps: zero } }
+}
 
 // `step` is the average step of the lenders, if there are any.
 pub fn Lead.after(self, own: Offer, step: Parts, lenders: Lenders?, limit: DriftLimit) -> Lead {
   trail = own.rest.map(
-    rest => (@trail else Trail { level: rest.reading, zero: own.zero }).after(rest, limit)
+    rest => (@trail else Trail { expected: rest.reading, zero_after_jumps: own.zero }).after(
+      rest, limit,
+    )
   )
   Lenders { gap, is_unmoved } = lenders else return Lead {
     ahead: capped(@ahead + (trail?.step else 0)),
-    settled: @settled,
+    ahead_when_lent: @ahead_when_lent,
     has_jumped: @has_jumped or (trail?.has_jumped else false),
     trail,
   }
 
   // With cause to think that it followed a signal, it keeps only what the lenders bear out.
-  ahead = if is_unmoved or @has_jumped { between(gap + step, @settled, @ahead) } else { @ahead }
+  ahead = if is_unmoved or @has_jumped {
+    between(gap + step, @ahead_when_lent, @ahead)
+  } else {
+    @ahead
+  }
 
   // It waits for the lenders to catch up, and only goes back by what they aren't going to.
   drift = limited(step - ahead + between(gap, 0, ahead), limit)
   left = capped(ahead + drift - step)
-  Lead { ahead: left, settled: left, trail, drift }
+  Lead { ahead: left, ahead_when_lent: left, trail, drift }
 }
 
 // If it's level, it's lent just the lenders' step, whatever else is known of them.
-pub fn Lead.is_level(self) -> Bool { @ahead == 0 and @settled == 0 }
+pub fn Lead.is_level(self) -> Bool { @ahead == 0 and @ahead_when_lent == 0 }

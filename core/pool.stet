@@ -2,10 +2,9 @@
 //
 // It wouldn't do to borrow the moves of their own zero points. One that has just come to rest is
 // still correcting whatever it missed or borrowed while it was active, and passing that on would
-// add an error with every touch. So a pool keeps a shadow of each zero point, which follows that
-// channel's readings while it lends, and otherwise moves with the borrower. README.md calls that
-// the channel's empty level. A small load still shows against it once the real zero point has
-// caught up.
+// add an error with every touch. So a pool keeps an empty level for each channel, which follows
+// that channel's readings while it lends, and otherwise moves with the borrower. A small load still
+// shows against it once the real zero point has caught up.
 
 import ./drift { DriftLimit, Parts, Position, between, in_range, limited }
 import ./ratio { Amount, Assumed, Ledger, Progress, capped, mean_gap }
@@ -31,21 +30,21 @@ pub data Rest {
   least_drift: i128,
 }
 
-fn Rest.is_held_back(self, empty_level: Position) -> Bool {
-  @direction.signal(@reading - empty_level) >= @least_load
+fn Rest.is_held_back(self, position: Position) -> Bool {
+  @direction.signal(@reading - position) >= @least_load
 }
 
-fn Rest.lent(self, empty_level: Position, limit: DriftLimit) -> Parts? {
-  if @is_held_back(empty_level) { none } else { limited(@reading - empty_level, limit) }
+fn Rest.lent(self, position: Position, limit: DriftLimit) -> Parts? {
+  if @is_held_back(position) { none } else { limited(@reading - position, limit) }
 }
 
 pub fn Rest.progress(self, zero: Position) -> Progress {
   Progress { step: @drift, gap: capped(@reading - zero - @drift) }
 }
 
-pub data Shadow {
+pub data EmptyLevel {
   channel: Size,
-  zero: Position,
+  position: Position,
   // Where it was when its channel last lent, or when it last started again.
   last_lent: Position,
   // Where it would be without what its borrower has followed at rest since then.
@@ -55,68 +54,74 @@ pub data Shadow {
   idle_for: Elapsed,
 }
 
-pub fn Shadow.new(channel: Size, zero: Position, idle_for: Elapsed = 0) -> Shadow {
-  Shadow { channel, zero, last_lent: zero, unfollowed: zero, idle_for }
+pub fn EmptyLevel.new(channel: Size, zero: Position, idle_for: Elapsed = 0) -> EmptyLevel {
+  EmptyLevel { channel, position: zero, last_lent: zero, unfollowed: zero, idle_for }
 }
 
-// A shadow starts again from the real zero point when its channel is re-zeroed beyond its margin.
-// Within it, the gap may be noise or drift that's still to be lent, and dropping that would add an
-// error each time.
-pub fn Shadow.after_reset(self, reset: Reset) -> Shadow {
-  is_near = not reset.is_first and (reset.zero - @zero).abs() < reset.least_load
-  if is_near { self } else { Shadow(@channel, reset.zero) }
+// An empty level starts again from the real zero point when its channel is re-zeroed beyond its
+// margin. Within it, the gap may be noise or drift that's still to be lent, and dropping that would
+// add an error each time.
+pub fn EmptyLevel.after_reset(self, reset: Reset) -> EmptyLevel {
+  is_near = not reset.is_first and (reset.zero - @position).abs() < reset.least_load
+  if is_near { self } else { EmptyLevel(@channel, reset.zero) }
 }
 
 // It also starts again when a sample re-zeroes its borrower, unless the channel was at rest and so
 // may have been following a small load.
-pub fn Shadow.after_ending(self, ending: Ending, is_borrower_reset: Bool) -> Shadow {
-  if is_borrower_reset and not ending.was_at_rest { return Shadow(@channel, ending.zero) }
+pub fn EmptyLevel.after_ending(self, ending: Ending, is_borrower_reset: Bool) -> EmptyLevel {
+  if is_borrower_reset and not ending.was_at_rest { return EmptyLevel(@channel, ending.zero) }
   if ending.reset is some(reset) { @after_reset(reset) } else { self }
 }
 
 // Whether a reading shows no drift since its channel last lent.
-fn Shadow.is_unmoved(self, rest: Rest) -> Bool {
+fn EmptyLevel.is_unmoved(self, rest: Rest) -> Bool {
   (rest.reading - @last_lent).abs() < rest.least_drift
 }
 
 // What a reading is judged from. If it shows no drift, then what the borrower followed at rest was
-// its own signal, except as far as the reading bears it out. A shadow that's still held back after
-// a whole timeout starts again, or a load that stayed would stop it for good.
-pub fn Shadow.start(self, offer: Offer, timing: Timing) -> Shadow {
+// its own signal, except as far as the reading bears it out. An empty level that's still held back
+// after a whole timeout starts again, or a load that stayed would stop it for good.
+pub fn EmptyLevel.start(self, offer: Offer, timing: Timing) -> EmptyLevel {
   rest = offer.rest else return self
-  zero = if @is_unmoved(rest) { between(rest.reading, @unfollowed, @zero) } else { @zero }
-  is_overdue = @idle_for >= timing.stuck_timeout and rest.is_held_back(zero)
-  if is_overdue { Shadow(@channel, offer.zero, @idle_for) } else { Shadow { ..self, zero } }
+  position = if @is_unmoved(rest) {
+    between(rest.reading, @unfollowed, @position)
+  } else {
+    @position
+  }
+
+  is_overdue = @idle_for >= timing.stuck_timeout and rest.is_held_back(position)
+  if is_overdue { return EmptyLevel(@channel, offer.zero, @idle_for) }
+  EmptyLevel { ..self, position }
 }
 
 // Its step toward its channel's reading, if that channel lends.
-pub fn Shadow.step(self, offer: Offer, timing: Timing) -> Parts? {
-  (try offer.rest).lent(@start(offer, timing).zero, timing.drift_limit)
+pub fn EmptyLevel.step(self, offer: Offer, timing: Timing) -> Parts? {
+  (try offer.rest).lent(@start(offer, timing).position, timing.drift_limit)
 }
 
 // How far that step leaves it short of the reading.
-pub fn Shadow.gap(self, offer: Offer, timing: Timing) -> Amount? {
+pub fn EmptyLevel.gap(self, offer: Offer, timing: Timing) -> Amount? {
   step = try @step(offer, timing)
-  capped((try offer.rest).reading - @start(offer, timing).zero - step)
+  capped((try offer.rest).reading - @start(offer, timing).position - step)
 }
 
 // `is_followed` says that the borrower is at rest, so that `assumed` comes from its own readings.
-pub fn Shadow.after(
+pub fn EmptyLevel.after(
   self,
   offer: Offer,
   assumed: Assumed,
   is_followed: Bool,
   timing: Timing,
-) -> Shadow {
+) -> EmptyLevel {
   limit = timing.drift_limit
   start = @start(offer, timing)
-  if offer.rest is some(rest) and rest.lent(start.zero, limit) is some(step) {
-    return Shadow(@channel, in_range(start.zero + step, limit))
+  if offer.rest is some(rest) and rest.lent(start.position, limit) is some(step) {
+    return EmptyLevel(@channel, in_range(start.position + step, limit))
   }
 
-  Shadow {
+  EmptyLevel {
     ..start,
-    zero: in_range(start.zero + assumed, limit),
+    position: in_range(start.position + assumed, limit),
     unfollowed: if is_followed {
       start.unfollowed
     } else {
@@ -130,32 +135,32 @@ pub fn Shadow.after(
 // of the averages so far, and goes into the next one. It has a ledger if the borrower has a drift
 // ratio. That's behind a pointer, since larger pools would slow down the channels that have none.
 pub data Pool {
-  shadows: List<Shadow>,
+  levels: List<EmptyLevel>,
   drift: Parts = 0,
   remainder: Size = 0,
   ledger: Frozen<Ledger>?,
 }
 
-// Every channel is re-zeroed before it's first at rest, and that starts its shadows.
+// Every channel is re-zeroed before it's first at rest, and that starts its empty levels.
 pub fn Pool.new(channels: [Int], ledger: Ledger? = none) -> Pool {
   proved require every channel in channels { Size.of(channel) is not none }
   claim result.has_channels(channels) and result.ledger?.ratio == ledger?.ratio
 
   Pool {
-    shadows: channels.map(channel => Shadow(channel, 0)),
+    levels: channels.map(channel => EmptyLevel(channel, 0)),
     ledger: ledger.map(first => Frozen.of(first)),
   }
 }
 
 // `borrower` is none for the pool of all the channels, which has no one borrower.
 pub fn Pool.follow(edit self, offers: [Offer], borrower: Offer?, timing: Timing) {
-  proved require every shadow in @shadows { shadow.channel < offers.size }
+  proved require every level in @levels { level.channel < offers.size }
   claim (old self).leads_to(self, offers, borrower, timing)
 
   (mean, remainder) = if borrower?.rest is some(rest) and @ledger is none {
     (rest.drift, @remainder)
   } else {
-    mean_drift(@shadows.map(shadow => shadow.step(offers[shadow.channel], timing)), @remainder)
+    mean_drift(@levels.map(level => level.step(offers[level.channel], timing)), @remainder)
   }
 
   ledger = if @ledger is some(last) and borrower is some(own) {
@@ -166,8 +171,8 @@ pub fn Pool.follow(edit self, offers: [Offer], borrower: Offer?, timing: Timing)
 
   assumed = ledger?.assumed else mean
   is_followed = borrower?.rest is not none
-  for edit shadow in @shadows {
-    shadow = shadow.after(offers[shadow.channel], assumed, is_followed, timing)
+  for edit level in @levels {
+    level = level.after(offers[level.channel], assumed, is_followed, timing)
   }
 
   @drift = ledger?.drift else mean
@@ -180,40 +185,40 @@ pub fn Pool.follow(edit self, offers: [Offer], borrower: Offer?, timing: Timing)
 pub data Lenders { gap: Amount = 0, is_unmoved: Bool = false }
 
 pub fn Pool.lenders(self, offers: [Offer], timing: Timing) -> Lenders {
-  proved require every shadow in @shadows { shadow.channel < offers.size }
+  proved require every level in @levels { level.channel < offers.size }
   claim every lent: Progress {
     if @has_lender(offers, timing) and @lends_alike(lent, offers, timing) { result.gap == lent.gap }
   }
 
-  is_unmoved = @shadows.any(shadow => {
-    offer = offers[shadow.channel]
-    start = shadow.start(offer, timing)
-    offer.rest is some(rest) and start.is_unmoved(rest) and not rest.is_held_back(start.zero)
+  is_unmoved = @levels.any(level => {
+    offer = offers[level.channel]
+    start = level.start(offer, timing)
+    offer.rest is some(rest) and start.is_unmoved(rest) and not rest.is_held_back(start.position)
   })
 
   Lenders { gap: @gap(offers, timing), is_unmoved }
 }
 
 pub fn Pool.has_lender(self, offers: [Offer], timing: Timing) -> Bool {
-  proved require every shadow in @shadows { shadow.channel < offers.size }
+  proved require every level in @levels { level.channel < offers.size }
 
-  @shadows.any(shadow => shadow.step(offers[shadow.channel], timing) is not none)
+  @levels.any(level => level.step(offers[level.channel], timing) is not none)
 }
 
 // The lenders' average gap.
 fn Pool.gap(self, offers: [Offer], timing: Timing) -> Amount {
-  proved require every shadow in @shadows { shadow.channel < offers.size }
+  proved require every level in @levels { level.channel < offers.size }
 
-  mean_gap(@shadows.map(shadow => shadow.gap(offers[shadow.channel], timing)))
+  mean_gap(@levels.map(level => level.gap(offers[level.channel], timing)))
 }
 
 // Takes in a sample's re-zeroings.
 pub fn Pool.end_sample(edit self, endings: [Ending], is_borrower_reset: Bool) {
-  proved require every shadow in @shadows { shadow.channel < endings.size }
+  proved require every level in @levels { level.channel < endings.size }
   claim (old self).ends_as(self, endings, is_borrower_reset)
 
-  for edit shadow in @shadows {
-    shadow = shadow.after_ending(endings[shadow.channel], is_borrower_reset)
+  for edit level in @levels {
+    level = level.after_ending(endings[level.channel], is_borrower_reset)
   }
 
   if is_borrower_reset { @ledger = @ledger.map(last => Frozen.of(last.cleared())) }
@@ -228,7 +233,7 @@ fn Pool.next_ledger(
   own: Offer,
   timing: Timing,
 ) -> Ledger {
-  proved require every shadow in @shadows { shadow.channel < offers.size }
+  proved require every level in @levels { level.channel < offers.size }
 
   if own.rest is some(rest) {
     lent = Progress { step: mean, gap: @gap(offers, timing) }
@@ -275,15 +280,15 @@ fn mean_drift(drifts: [Parts?], remainder: Size) -> (Parts, Size) {
 }
 
 pub spec fn Pool.has_channels(self, channels: [Int]) -> Bool {
-  @shadows.size == channels.size and every at, shadow in @shadows { shadow.channel == channels[at] }
+  @levels.size == channels.size and every at, level in @levels { level.channel == channels[at] }
 }
 
 // How far a neighbor that didn't lend was taken to drift in the latest sample.
 pub spec fn Pool.assumed(self) -> Assumed { @ledger?.assumed else @drift }
 
-// Whether `next` has each shadow's move, and a drift that's the borrower's own if it's at rest.
-// Otherwise the neighbors are taken to drift between the least and the greatest of the steps, and
-// with none, nothing moves.
+// Whether `next` has each empty level's move, and a drift that's the borrower's own if it's at
+// rest. Otherwise the neighbors are taken to drift between the least and the greatest of the steps,
+// and with none, nothing moves.
 pub spec fn Pool.leads_to(
   self,
   next: Pool,
@@ -291,20 +296,20 @@ pub spec fn Pool.leads_to(
   borrower: Offer?,
   timing: Timing,
 ) -> Bool {
-  next.shadows.size == @shadows.size
-    and (every at, shadow in @shadows {
-      next.shadows[at]
-        == shadow.after(offers[shadow.channel], next.assumed(), borrower?.rest is not none, timing)
+  next.levels.size == @levels.size
+    and (every at, level in @levels {
+      next.levels[at]
+        == level.after(offers[level.channel], next.assumed(), borrower?.rest is not none, timing)
     })
     and @ledger_leads_to(next, offers, borrower, timing)
     and if borrower?.rest is some(rest) {
       next.drift == rest.drift
-    } else if any shadow in @shadows { shadow.step(offers[shadow.channel], timing) is not none } {
-      (any shadow in @shadows {
-        shadow.step(offers[shadow.channel], timing) is some(least) and least <= next.assumed()
+    } else if any level in @levels { level.step(offers[level.channel], timing) is not none } {
+      (any level in @levels {
+        level.step(offers[level.channel], timing) is some(least) and least <= next.assumed()
       })
-        and any shadow in @shadows {
-          shadow.step(offers[shadow.channel], timing) is some(most) and next.assumed() <= most
+        and any level in @levels {
+          level.step(offers[level.channel], timing) is some(most) and next.assumed() <= most
         }
     } else {
       next.drift == 0 and next.assumed() == 0
@@ -312,9 +317,9 @@ pub spec fn Pool.leads_to(
 }
 
 pub spec fn Pool.ends_as(self, next: Pool, endings: [Ending], is_borrower_reset: Bool) -> Bool {
-  next.shadows.size == @shadows.size
-    and (every at, shadow in @shadows {
-      next.shadows[at] == shadow.after_ending(endings[shadow.channel], is_borrower_reset)
+  next.levels.size == @levels.size
+    and (every at, level in @levels {
+      next.levels[at] == level.after_ending(endings[level.channel], is_borrower_reset)
     })
     and next.drift == @drift
     and next.remainder == @remainder
@@ -323,9 +328,9 @@ pub spec fn Pool.ends_as(self, next: Pool, endings: [Ending], is_borrower_reset:
 }
 
 pub spec fn Pool.tares_as(self, next: Pool, channel: Int, reset: Reset, is_borrower: Bool) -> Bool {
-  next.shadows.size == @shadows.size
-    and (every at, shadow in @shadows {
-      next.shadows[at] == if shadow.channel == channel { shadow.after_reset(reset) } else { shadow }
+  next.levels.size == @levels.size
+    and (every at, level in @levels {
+      next.levels[at] == if level.channel == channel { level.after_reset(reset) } else { level }
     })
     and next.drift == @drift
     and next.remainder == @remainder
@@ -356,7 +361,7 @@ spec fn Pool.keeps(
   own: Offer,
   timing: Timing,
 ) -> Bool {
-  has_lender = any shadow in @shadows { shadow.step(offers[shadow.channel], timing) is not none }
+  has_lender = any level in @levels { level.step(offers[level.channel], timing) is not none }
 
   rest = own.rest else return start.borrows(
     ledger,
@@ -371,9 +376,9 @@ spec fn Pool.keeps(
 }
 
 pub spec fn Pool.lends_alike(self, lent: Progress, offers: [Offer], timing: Timing) -> Bool {
-  every shadow in @shadows {
-    if shadow.step(offers[shadow.channel], timing) is some(step) {
-      step == lent.step and shadow.gap(offers[shadow.channel], timing) == lent.gap
+  every level in @levels {
+    if level.step(offers[level.channel], timing) is some(step) {
+      step == lent.step and level.gap(offers[level.channel], timing) == lent.gap
     }
   }
 }

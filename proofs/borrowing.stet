@@ -14,8 +14,8 @@ fn starts_just_zeroed(sensors: [Sensor], timing: Timing, first: Step) -> Tracker
   prove every at in 0..sensors.size {
     tracker.owed(at) == 0
       and not tracker.has_lead(at)
-      and every shadow in tracker.pool_of(at).shadows {
-        is_afresh(shadow, tracker.position(shadow.channel))
+      and every level in tracker.pool_of(at).levels {
+        is_afresh(level, tracker.position(level.channel))
       }
   } by {
     rezeroings_keep_the_rule(traced, before, tracker, at)
@@ -43,7 +43,7 @@ fn borrows_the_true_drift(
   spec var was_exact = true
   spec var was_gradual = true
   for (Step { markings, readings }, drift) in samples {
-    invariant if drifted_alike { was_exact and shadows_keep_pace(start, tracker, channel) }
+    invariant if drifted_alike { was_exact and levels_keep_pace(start, tracker, channel) }
     invariant if drifted_alike and was_gradual { trail_keeps_pace(start, tracker, channel) }
 
     apply_all(edit tracker, markings)
@@ -73,12 +73,11 @@ spec fn starts_nothing_afresh(
   after: Tracker,
   channel: Int,
 ) -> Bool {
-  not is_logged(traced.reported, channel)
-    and every shadow in traced.pools.pool_of(channel).shadows {
-      if is_logged(traced.reported, shadow.channel) {
-        before.is_near(shadow, after.baseline(shadow.channel) else 0)
-      }
+  not is_logged(traced.reported, channel) and every level in traced.pools.pool_of(channel).levels {
+    if is_logged(traced.reported, level.channel) {
+      before.is_near(level, after.baseline(level.channel) else 0)
     }
+  }
 }
 
 // Whether a channel has a lead, or is about to get one.
@@ -109,13 +108,13 @@ spec fn drift_alike(
   (every at in 0..readings.size { start.unloaded(at, drift).abs() <= max_reading * count })
     and (if now.is_at_rest(channel, own) { own * count == start.unloaded(channel, drift) })
     and now.is_lead_borne_out(channel, readings)
-    and every shadow in now.pool_of(channel).shadows {
-      readings.get(shadow.channel) is some(raw)
-        and not now.is_overdue(shadow, raw)
+    and every level in now.pool_of(channel).levels {
+      readings.get(level.channel) is some(raw)
+        and not now.is_overdue(level, raw)
         and (now.sensors.get(channel)?.neighbors == :everyone
-          or now.without_signal(shadow, raw) == shadow.zero)
-        and if now.lent(shadow, readings) is not none {
-          raw * count == start.unloaded(shadow.channel, drift)
+          or now.without_signal(level, raw) == level.position)
+        and if now.lent(level, readings) is not none {
+          raw * count == start.unloaded(level.channel, drift)
         }
     }
 }
@@ -141,7 +140,7 @@ fn update_alike(
   spec before = old tracker
   spec is_smooth =
     trail_keeps_pace(start, before, channel) and is_gradual(before, channel, readings, drift)
-  spec is_alike = shadows_keep_pace(start, before, channel)
+  spec is_alike = levels_keep_pace(start, before, channel)
     and drift_alike(start, before, channel, readings, drift)
     and (is_smooth or not needs_lead(before, channel, readings))
   spec expected = true_move(start, before, channel, readings, drift)
@@ -151,7 +150,7 @@ fn update_alike(
   claim tracker.sensors == before.sensors and tracker.timing == before.timing
   claim if succeeds and is_alike and starts_nothing_afresh(result, before, tracker, channel) {
     move_of(before, tracker, channel) == expected
-      and shadows_keep_pace(start, tracker, channel)
+      and levels_keep_pace(start, tracker, channel)
       and if is_smooth { trail_keeps_pace(start, tracker, channel) }
   }
 
@@ -173,24 +172,25 @@ fn update_alike(
 
   spec is_kept = is_alike and starts_nothing_afresh(traced, before, tracker, channel)
 
-  // Every shadow lags by the same amount, so it makes no difference which of them lend.
-  prove every shadow in before.pool_of(channel).shadows {
+  // Every empty level lags by the same amount, so it makes no difference which of them lend.
+  prove every level in before.pool_of(channel).levels {
     if is_alike {
-      before.empty_level(shadow, readings[shadow.channel]) == shadow.zero
+      before.judged_from(level, readings[level.channel]) == level.position
     }
   }
 
   spec count = parts_per_count(before.timing.drift_limit)
-  prove every shadow in before.pool_of(channel).shadows {
-    if is_alike and before.lent(shadow, readings) is not none {
-      readings[shadow.channel] * count - shadow.zero
+  prove every level in before.pool_of(channel).levels {
+    if is_alike and before.lent(level, readings) is not none {
+      readings[level.channel] * count - level.position
         == drift * count - move_of(start, before, channel) + ahead
     }
   }
 
-  prove every shadow in before.pool_of(channel).shadows {
-    if is_alike and before.lent(shadow, readings) is some(own) {
-      own == lent.step and before.makes(lent, shadow.zero, shadow.channel, readings[shadow.channel])
+  prove every level in before.pool_of(channel).levels {
+    if is_alike and before.lent(level, readings) is some(own) {
+      own == lent.step
+        and before.makes(lent, level.position, level.channel, readings[level.channel])
     }
   }
 
@@ -205,17 +205,17 @@ fn update_alike(
 
   prove if is_kept { move_of(before, tracker, channel) == expected }
   prove if is_kept { tracker.lead_of(channel).ahead == ahead + expected - step }
-  prove every shadow in before.pool_of(channel).shadows {
-    if is_alike { before.moved(shadow.zero, step) == shadow.zero + step }
+  prove every level in before.pool_of(channel).levels {
+    if is_alike { before.moved(level.position, step) == level.position + step }
   }
 
-  prove every at, shadow in before.pool_of(channel).shadows {
+  prove every at, level in before.pool_of(channel).levels {
     if is_kept {
-      tracker.pool_of(channel).shadows[at] == next.shadows[at]
-        and next.shadows[at].channel == shadow.channel
-        and next.shadows[at].zero == shadow.zero + step
+      tracker.pool_of(channel).levels[at] == next.levels[at]
+        and next.levels[at].channel == level.channel
+        and next.levels[at].position == level.position + step
         and if before.sensors[channel].neighbors is :everyone {
-          next.shadows[at].unfollowed == shadow.zero + step
+          next.levels[at].unfollowed == level.position + step
         }
     }
   }
@@ -228,12 +228,13 @@ fn update_alike(
   traced
 }
 
-// Whether each of a channel's shadows has come just as far as the channel has, but for its lead.
-spec fn shadows_keep_pace(start: Tracker, now: Tracker, channel: Int) -> Bool {
-  not now.lead_of(channel).has_jumped and every shadow in now.pool_of(channel).shadows {
-    shadow.zero.abs() <= max_reading * parts_per_count(now.timing.drift_limit)
-      and level_move(start, shadow) + now.lead_of(channel).ahead == move_of(start, now, channel)
-      and if now.sensors.get(channel)?.neighbors == :everyone { shadow.unfollowed == shadow.zero }
+// Whether each of a channel's empty levels has come just as far as the channel has, but for its
+// lead.
+spec fn levels_keep_pace(start: Tracker, now: Tracker, channel: Int) -> Bool {
+  not now.lead_of(channel).has_jumped and every level in now.pool_of(channel).levels {
+    level.position.abs() <= max_reading * parts_per_count(now.timing.drift_limit)
+      and level_move(start, level) + now.lead_of(channel).ahead == move_of(start, now, channel)
+      and if now.sensors.get(channel)?.neighbors == :everyone { level.unfollowed == level.position }
   }
 }
 
@@ -262,11 +263,11 @@ fn update_pool(edit tracker: Tracker, channel: Size, readings: [Int]) -> Trace {
 
   claim if succeeds {
     next = result.pools.pool_of(channel)
-    next.shadows.size == before.pool_of(channel).shadows.size
-      and every at, shadow in before.pool_of(channel).shadows {
-        before.shadow_leads_to(
-          shadow,
-          next.shadows[at],
+    next.levels.size == before.pool_of(channel).levels.size
+      and every at, level in before.pool_of(channel).levels {
+        before.level_leads_to(
+          level,
+          next.levels[at],
           readings,
           next.assumed(),
           before.is_followed(channel, readings),
@@ -277,16 +278,16 @@ fn update_pool(edit tracker: Tracker, channel: Size, readings: [Int]) -> Trace {
   claim if succeeds {
     drift = result.pools.pool_of(channel).drift
     assumed = result.pools.pool_of(channel).assumed()
-    shadows = before.pool_of(channel).shadows
+    levels = before.pool_of(channel).levels
     if before.sensors[channel].neighbors is :only(_)
         and before.step(before.position(channel), channel, readings[channel]) is some(own) {
       drift == own
     } else if before.has_lender(channel, readings) {
-      (any shadow in shadows {
-        before.lent(shadow, readings) is some(least) and least <= assumed
+      (any level in levels {
+        before.lent(level, readings) is some(least) and least <= assumed
       })
-        and any shadow in shadows {
-          before.lent(shadow, readings) is some(most) and assumed <= most
+        and any level in levels {
+          before.lent(level, readings) is some(most) and assumed <= most
         }
     } else {
       drift == 0 and assumed == 0
@@ -319,7 +320,7 @@ fn update_pool(edit tracker: Tracker, channel: Size, readings: [Int]) -> Trace {
       and (to == from or (to - from).sign() == move_of(before, tracker, channel).sign())
   }
 
-  proof shadows_are_neighbors(tracker, channel)
+  proof levels_are_neighbors(tracker, channel)
   traced = traced_update(edit tracker, readings)
   proof rezeroings_keep_the_rule(traced, before, tracker, channel)
   spec offers = before.offers(traced.sample)
@@ -327,26 +328,26 @@ fn update_pool(edit tracker: Tracker, channel: Size, readings: [Int]) -> Trace {
   spec borrower: Offer? = if before.pools.listed[channel] is none { none } else { offers[channel] }
   prove (borrower?.rest is not none) == before.is_followed(channel, readings)
   prove before.pool_of(channel).leads_to(next, offers, borrower, before.timing)
-  prove every shadow in before.pool_of(channel).shadows {
-    shadow.step(offers[shadow.channel], before.timing) == before.lent(shadow, readings)
+  prove every level in before.pool_of(channel).levels {
+    level.step(offers[level.channel], before.timing) == before.lent(level, readings)
   } by {
-    shadow_keeps_the_rule(before, shadow, readings, offers[shadow.channel], 0, false)
+    level_keeps_the_rule(before, level, readings, offers[level.channel], 0, false)
   }
 
-  prove every at, shadow in before.pool_of(channel).shadows {
-    before.shadow_leads_to(
-      shadow,
-      next.shadows[at],
+  prove every at, level in before.pool_of(channel).levels {
+    before.level_leads_to(
+      level,
+      next.levels[at],
       readings,
       next.assumed(),
       before.is_followed(channel, readings),
     )
   } by {
-    shadow_keeps_the_rule(
+    level_keeps_the_rule(
       before,
-      shadow,
+      level,
       readings,
-      offers[shadow.channel],
+      offers[level.channel],
       next.assumed(),
       borrower?.rest is not none,
     )
@@ -376,26 +377,26 @@ fn update_pool(edit tracker: Tracker, channel: Size, readings: [Int]) -> Trace {
 
 // An empty level follows its neighbor's reading if that neighbor lends, and otherwise moves with
 // the borrower, for one more sample toward the timeout. A sample in use starts that afresh.
-spec fn Tracker.shadow_leads_to(
+spec fn Tracker.level_leads_to(
   self,
-  shadow: Shadow,
-  next: Shadow,
+  level: EmptyLevel,
+  next: EmptyLevel,
   readings: [Int],
   drift: Int,
   is_followed: Bool,
 ) -> Bool {
-  raw = readings.get(shadow.channel) else return false
-  lent = @lent(shadow, readings)
-  is_idle = lent is none and not @is_in_use(shadow.channel)
-  next.channel == shadow.channel
-    and next.zero == @moved(@empty_level(shadow, raw), lent else drift)
-    and next.idle_for == if is_idle { min(shadow.idle_for + 1, @timing.stuck_timeout) } else { 0 }
+  raw = readings.get(level.channel) else return false
+  lent = @lent(level, readings)
+  is_idle = lent is none and not @is_in_use(level.channel)
+  next.channel == level.channel
+    and next.position == @moved(@judged_from(level, raw), lent else drift)
+    and next.idle_for == if is_idle { min(level.idle_for + 1, @timing.stuck_timeout) } else { 0 }
     and if lent is not none {
-      next.last_lent == next.unfollowed == next.zero
+      next.last_lent == next.unfollowed == next.position
     } else {
-      fresh: Int? = if @is_overdue(shadow, raw) { @position(shadow.channel) } else { none }
-      unfollowed = fresh else shadow.unfollowed
-      next.last_lent == (fresh else shadow.last_lent)
+      fresh: Int? = if @is_overdue(level, raw) { @position(level.channel) } else { none }
+      unfollowed = fresh else level.unfollowed
+      next.last_lent == (fresh else level.last_lent)
         and next.unfollowed == if is_followed { unfollowed } else { @moved(unfollowed, drift) }
     }
 }
@@ -428,22 +429,22 @@ spec fn Tracker.ledger_leads_to(self, channel: Int, next: Pool, readings: [Int])
     }
 }
 
-proof fn shadow_keeps_the_rule(
+proof fn level_keeps_the_rule(
   tracker: Tracker,
-  shadow: Shadow,
+  level: EmptyLevel,
   readings: [Int],
   offer: Offer,
   drift: Assumed,
   is_followed: Bool,
 ) {
-  require shadow.channel < readings.size == tracker.sensors.size
-  require tracker.is_offer(offer, shadow.channel, readings[shadow.channel])
+  require level.channel < readings.size == tracker.sensors.size
+  require tracker.is_offer(offer, level.channel, readings[level.channel])
 
-  spec next = shadow.after(offer, drift, is_followed, tracker.timing)
-  claim shadow.step(offer, tracker.timing) == tracker.lent(shadow, readings)
-  claim shadow.start(offer, tracker.timing).zero
-    == tracker.empty_level(shadow, readings[shadow.channel])
-  claim tracker.shadow_leads_to(shadow, next, readings, drift, is_followed)
+  spec next = level.after(offer, drift, is_followed, tracker.timing)
+  claim level.step(offer, tracker.timing) == tracker.lent(level, readings)
+  claim level.start(offer, tracker.timing).position
+    == tracker.judged_from(level, readings[level.channel])
+  claim tracker.level_leads_to(level, next, readings, drift, is_followed)
 }
 
 proof fn scales_bound(value: Int, most: Int, factor: Int) {
@@ -455,16 +456,16 @@ proof fn is_in_range(zero: Zero, limit: DriftLimit) {
   claim zero.position(limit).abs() <= max_reading * parts_per_count(limit)
 }
 
-proof fn shadows_are_neighbors(tracker: Tracker, channel: Size) {
+proof fn levels_are_neighbors(tracker: Tracker, channel: Size) {
   require channel < tracker.sensors.size
-  claim every shadow in tracker.pool_of(channel).shadows {
-    shadow.channel < tracker.sensors.size
-      and borrowing.is_neighbor(tracker.sensors[channel], shadow.channel)
+  claim every level in tracker.pool_of(channel).levels {
+    level.channel < tracker.sensors.size
+      and borrowing.is_neighbor(tracker.sensors[channel], level.channel)
   }
 
   claim every other in 0..tracker.sensors.size {
     if borrowing.is_neighbor(tracker.sensors[channel], other) {
-      any shadow in tracker.pool_of(channel).shadows { shadow.channel == other }
+      any level in tracker.pool_of(channel).levels { level.channel == other }
     }
   }
 }

@@ -15,9 +15,9 @@ fn lends_while_empty(
 ) -> ProofOnly<Bool> {
   require channel < tracker.sensors.size
   require band.speed <= parts_per_sample(tracker.timing.drift_limit)
-  proved require at < tracker.pool_of(channel).shadows.size
+  proved require at < tracker.pool_of(channel).levels.size
   proved require tracker.starts_in(band, tracker.neighbor(channel, at))
-  proved require tracker.is_true_shadow(channel, at)
+  proved require tracker.is_true_level(channel, at)
   claim if succeeds { result }
 
   spec limit = tracker.timing.drift_limit
@@ -26,14 +26,14 @@ fn lends_while_empty(
   spec var stayed_empty = true
   spec var lent_all = true
   for (Step { markings, readings }, drift) in samples {
-    invariant at < tracker.pool_of(channel).shadows.size and tracker.neighbor(channel, at) == other
+    invariant at < tracker.pool_of(channel).levels.size and tracker.neighbor(channel, at) == other
     invariant if stayed_empty {
-      lent_all and tracker.lag(other, low, band.width) == 0 and tracker.is_true_shadow(channel, at)
+      lent_all and tracker.lag(other, low, band.width) == 0 and tracker.is_true_level(channel, at)
     }
 
     apply_all(edit tracker, markings)
     spec before = tracker
-    spec shadow = before.pool_of(channel).shadows[at]
+    spec level = before.pool_of(channel).levels[at]
     spec low += drift
     spec raw = readings.get(other) else 0
     spec stayed_empty = stayed_empty
@@ -46,20 +46,20 @@ fn lends_while_empty(
     }
 
     update_lender(edit tracker, channel, at, readings)
-    spec lent_all = lent_all and before.lent(shadow, readings) == move_of(before, tracker, other)
+    spec lent_all = lent_all and before.lent(level, readings) == move_of(before, tracker, other)
   }
 
   proof_only(if stayed_empty { lent_all })
 }
 
 spec fn Tracker.neighbor(self, channel: Int, at: Int) -> Int {
-  @pool_of(channel).shadows.get(at)?.channel else 0
+  @pool_of(channel).levels.get(at)?.channel else 0
 }
 
 // Whether a neighbor's empty level is its own zero point, as it is when it starts afresh.
-spec fn Tracker.is_true_shadow(self, channel: Int, at: Int) -> Bool {
-  @pool_of(channel).shadows.get(at) is some(shadow)
-    and shadow.zero == shadow.unfollowed == @position(shadow.channel)
+spec fn Tracker.is_true_level(self, channel: Int, at: Int) -> Bool {
+  @pool_of(channel).levels.get(at) is some(level)
+    and level.position == level.unfollowed == @position(level.channel)
 }
 
 spec fn Tracker.starts_in(self, band: MovingBand, channel: Int) -> Bool {
@@ -75,19 +75,19 @@ fn update_lender(edit tracker: Tracker, channel: Size, at: Size, readings: [Int]
   spec other = before.neighbor(channel, at)
 
   require channel < tracker.sensors.size
-  proved require at < tracker.pool_of(channel).shadows.size
+  proved require at < tracker.pool_of(channel).levels.size
   claim tracker.sensors == before.sensors and tracker.timing == before.timing
   claim if succeeds {
     other < readings.size
-      and at < tracker.pool_of(channel).shadows.size
+      and at < tracker.pool_of(channel).levels.size
       and tracker.neighbor(channel, at) == other
   }
 
-  claim if succeeds and before.lends(other, readings) and before.is_true_shadow(channel, at) {
+  claim if succeeds and before.lends(other, readings) and before.is_true_level(channel, at) {
     move = move_of(before, tracker, other)
     before.step(before.position(other), other, readings[other]) == move
-      and before.lent(before.pool_of(channel).shadows[at], readings) == move
-      and tracker.is_true_shadow(channel, at)
+      and before.lent(before.pool_of(channel).levels[at], readings) == move
+      and tracker.is_true_level(channel, at)
   }
 
   traced = update_pool(edit tracker, channel, readings)

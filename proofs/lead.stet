@@ -6,20 +6,20 @@ part of baseline
 spec fn Tracker.jumps(self, channel: Int, raw: Int) -> Bool {
   @is_at_rest(channel, raw)
     and @lead_of(channel).trail is some(trail)
-    and not @is_within(@margin(channel), trail.level, raw)
+    and not @is_within(@margin(channel), trail.expected, raw)
 }
 
 // It does unless the channel has a jump still to catch up with.
 spec fn Tracker.has_true_trail(self, channel: Int) -> Bool {
-  if @lead_of(channel).trail is some(trail) { trail.zero == @position(channel) }
+  if @lead_of(channel).trail is some(trail) { trail.zero_after_jumps == @position(channel) }
 }
 
 // Whether each neighbor that shows no drift still bears out all of a channel's new lead.
 spec fn Tracker.is_lead_borne_out(self, channel: Int, readings: [Int]) -> Bool {
-  Lead { ahead, settled, .. } = @lead_of(channel)
-  every shadow in @pool_of(channel).shadows {
-    if readings.get(shadow.channel) is some(raw) and @shows_no_drift(shadow, raw) {
-      shown = raw * parts_per_count(@timing.drift_limit) - @without_signal(shadow, raw)
+  Lead { ahead, ahead_when_lent: settled, .. } = @lead_of(channel)
+  every level in @pool_of(channel).levels {
+    if readings.get(level.channel) is some(raw) and @shows_no_drift(level, raw) {
+      shown = raw * parts_per_count(@timing.drift_limit) - @without_signal(level, raw)
       borne_out(ahead - settled, shown - settled) == ahead - settled
     }
   }
@@ -34,18 +34,18 @@ spec fn Tracker.lead_leads_to(self, channel: Int, next: Lead, readings: [Int], s
   own = @step(@position(channel), channel, raw)
   is_smooth = own is none or (@has_true_trail(channel) and not @jumps(channel, raw))
   (if is_smooth and next.trail is some(trail) {
-    own is some(move) and trail.zero == @position(channel) + move
+    own is some(move) and trail.zero_after_jumps == @position(channel) + move
   })
     and if not @has_lender(channel, readings) {
       next.drift == 0
-        and next.settled == lead.settled
+        and next.ahead_when_lent == lead.ahead_when_lent
         and if is_smooth {
           next.ahead == (lead.ahead + (own else 0)).clamp(-max_amount, max_amount)
             and next.has_jumped == lead.has_jumped
         }
     } else {
       not next.has_jumped
-        and next.settled == next.ahead
+        and next.ahead_when_lent == next.ahead
         and if not @has_lead(channel) {
           next.drift == step and next.ahead == 0
         } else {
@@ -64,8 +64,8 @@ spec fn Tracker.lead_leads_to(self, channel: Int, next: Lead, readings: [Int], s
 spec fn Tracker.keeps_lead(self, channel: Int, readings: [Int]) -> Bool {
   not @lead_of(channel).has_jumped
     and @is_lead_borne_out(channel, readings)
-    and every shadow in @pool_of(channel).shadows {
-      readings.get(shadow.channel) is some(raw) and not @is_overdue(shadow, raw)
+    and every level in @pool_of(channel).levels {
+      readings.get(level.channel) is some(raw) and not @is_overdue(level, raw)
     }
 }
 
@@ -91,10 +91,10 @@ proof fn lead_keeps_the_rule(
     is_in_range(state.zero, tracker.timing.drift_limit)
   }
 
-  prove every shadow in tracker.pools.overall.shadows {
-    shadow.step(offers[shadow.channel], tracker.timing) == tracker.lent(shadow, readings)
+  prove every level in tracker.pools.overall.levels {
+    level.step(offers[level.channel], tracker.timing) == tracker.lent(level, readings)
   } by {
-    shadow_keeps_the_rule(tracker, shadow, readings, offers[shadow.channel], 0, false)
+    level_keeps_the_rule(tracker, level, readings, offers[level.channel], 0, false)
   }
 
   prove (lenders is not none) == tracker.has_lender(channel, readings)
@@ -104,7 +104,7 @@ proof fn lead_keeps_the_rule(
       and tracker.has_true_trail(channel)
       and not tracker.jumps(channel, readings[channel]) {
     next.trail is some(trail)
-      and trail.zero == tracker.position(channel) + move
+      and trail.zero_after_jumps == tracker.position(channel) + move
       and trail.step == move
       and not trail.has_jumped
   }
@@ -124,8 +124,8 @@ proof fn lead_keeps_the_rule(
     prove lenders?.gap == lent.gap
     prove step == tracker.limit(step + lent.gap)
     prove if lenders?.is_unmoved == true {
-      borne_out(lead.ahead - lead.settled, step + lent.gap - lead.settled)
-        == lead.ahead - lead.settled
+      borne_out(lead.ahead - lead.ahead_when_lent, step + lent.gap - lead.ahead_when_lent)
+        == lead.ahead - lead.ahead_when_lent
     }
   }
 }

@@ -34,14 +34,14 @@ fn follows_its_reading(edit tracker: Tracker, channel: Size, readings: [Int]) ->
 }
 
 // Where all borrow from everyone, any other channel that isn't in the log moves only as those that
-// lend do. `keeps_true_shadows` shows that such a tracker meets the second requirement until one of
+// lend do. `keeps_true_levels` shows that such a tracker meets the second requirement until one of
 // its channels is held back, or is re-zeroed and its empty level is left behind.
 fn follows_its_neighbors(edit tracker: Tracker, channel: Size, readings: [Int]) -> Report {
   spec before = old tracker
 
   proved require channel < readings.size == tracker.sensors.size
     and not tracker.is_at_rest(channel, readings[channel])
-  proved require tracker.has_true_shadows()
+  proved require tracker.has_true_levels()
 
   // It goes the way that one of them went, and no further, so with none it stays where it is.
   claim if succeeds and not is_logged(result, channel) {
@@ -84,9 +84,9 @@ fn follows_its_neighbors(edit tracker: Tracker, channel: Size, readings: [Int]) 
     }
   }
 
-  prove every other, shadow in before.pool_of(channel).shadows {
-    shadow.channel == other
-      and before.lent(shadow, readings)
+  prove every other, level in before.pool_of(channel).levels {
+    level.channel == other
+      and before.lent(level, readings)
         == if before.lends(other, readings) { shown[other] } else { none }
   }
 
@@ -99,26 +99,26 @@ fn follows_its_neighbors(edit tracker: Tracker, channel: Size, readings: [Int]) 
   traced.reported
 }
 
-// Whether all borrow from everyone with no lead, and each shadow is at its channel's real zero
+// Whether all borrow from everyone with no lead, and each empty level is at its channel's real zero
 // point.
-spec fn Tracker.has_true_shadows(self) -> Bool {
-  every at, shadow in @pools.overall.shadows {
+spec fn Tracker.has_true_levels(self) -> Bool {
+  every at, level in @pools.overall.levels {
     @sensors[at].neighbors == :everyone
       and not @has_lead(at)
-      and (@baseline(at) is none or shadow.zero == shadow.unfollowed == @position(at))
+      and (@baseline(at) is none or level.position == level.unfollowed == @position(at))
   }
 }
 
-// Whether a channel's zero point is within its margin of a shadow, but not at it. If it has just
-// been re-zeroed, that leaves the shadow behind.
-spec fn is_left_behind(shadow: Shadow, before: Tracker, after: Tracker) -> Bool {
-  before.is_near(shadow, after.baseline(shadow.channel) else 0)
-    and shadow.zero != after.position(shadow.channel)
+// Whether a channel's zero point is within its margin of an empty level, but not at it. If it has
+// just been re-zeroed, that leaves the empty level behind.
+spec fn is_left_behind(level: EmptyLevel, before: Tracker, after: Tracker) -> Bool {
+  before.is_near(level, after.baseline(level.channel) else 0)
+    and level.position != after.position(level.channel)
 }
 
 spec fn leaves_none_behind(traced: Trace, before: Tracker, after: Tracker) -> Bool {
-  every at, shadow in traced.pools.overall.shadows {
-    not (is_logged(traced.reported, at) and is_left_behind(shadow, before, after))
+  every at, level in traced.pools.overall.levels {
+    not (is_logged(traced.reported, at) and is_left_behind(level, before, after))
   }
 }
 
@@ -135,20 +135,20 @@ spec fn Tracker.holds_none_back(self, readings: [Int]) -> Bool {
   }
 }
 
-fn keeps_true_shadows(sensors: [Sensor], timing: Timing, calls: [Call]) -> ProofOnly<Bool> {
+fn keeps_true_levels(sensors: [Sensor], timing: Timing, calls: [Call]) -> ProofOnly<Bool> {
   proved require every sensor in sensors { sensor.neighbors == :everyone }
   claim if succeeds { result }
 
   var tracker = Tracker.new(sensors, timing)
   spec var kept_together = true
   for call in calls {
-    // A channel that's held back follows its own readings, and leaves its shadow behind too.
-    invariant if kept_together { tracker.has_true_shadows() }
+    // A channel that's held back follows its own readings, and leaves its empty level behind too.
+    invariant if kept_together { tracker.has_true_levels() }
 
     spec before = tracker
     match call {
       :sample(readings) => {
-        traced = update_true_shadows(edit tracker, readings)
+        traced = update_true_levels(edit tracker, readings)
         spec kept_together = kept_together
           and before.holds_none_back(readings)
           and leaves_none_behind(traced, before, tracker)
@@ -156,43 +156,43 @@ fn keeps_true_shadows(sensors: [Sensor], timing: Timing, calls: [Call]) -> Proof
       :tare(channel, baseline) => {
         _ = tracker.rezero(channel, baseline)
         spec kept_together = kept_together
-          and not is_left_behind(before.pools.overall.shadows[channel], before, tracker)
+          and not is_left_behind(before.pools.overall.levels[channel], before, tracker)
       }
       :marking(marking) => marking.apply(edit tracker)
     }
   }
 
-  proof_only(if kept_together { tracker.has_true_shadows() })
+  proof_only(if kept_together { tracker.has_true_levels() })
 }
 
-fn update_true_shadows(edit tracker: Tracker, readings: [Int]) -> Trace {
+fn update_true_levels(edit tracker: Tracker, readings: [Int]) -> Trace {
   spec before = old tracker
-  spec is_plain = before.has_true_shadows() and before.holds_none_back(readings)
+  spec is_plain = before.has_true_levels() and before.holds_none_back(readings)
 
   claim if succeeds and is_plain and leaves_none_behind(result, before, tracker) {
-    tracker.has_true_shadows()
+    tracker.has_true_levels()
   }
 
   traced = traced_update(edit tracker, readings)
   spec offers = before.offers(traced.sample)
   spec next = traced.pools.overall
-  prove every at, shadow in before.pools.overall.shadows {
+  prove every at, level in before.pools.overall.levels {
     if is_plain and before.baseline(at) is not none {
-      next.shadows[at].zero == next.shadows[at].unfollowed
-        and (is_logged(traced.reported, at) or next.shadows[at].zero == tracker.position(at))
+      next.levels[at].position == next.levels[at].unfollowed
+        and (is_logged(traced.reported, at) or next.levels[at].position == tracker.position(at))
         and not tracker.has_lead(at)
     }
   } by {
-    shadow_keeps_the_rule(before, shadow, readings, offers[at], next.drift, false)
+    level_keeps_the_rule(before, level, readings, offers[at], next.drift, false)
     lead_keeps_the_rule(before, at, readings, offers, next.drift)
-    prove before.shadow_leads_to(shadow, next.shadows[at], readings, next.drift, false)
+    prove before.level_leads_to(level, next.levels[at], readings, next.drift, false)
     prove if before.is_at_rest(at, readings[at]) { before.has_lender(at, readings) }
     rezeroings_keep_the_rule(traced, before, tracker, at)
   }
 
-  prove every at, shadow in tracker.pools.overall.shadows {
+  prove every at, level in tracker.pools.overall.levels {
     if is_plain and leaves_none_behind(traced, before, tracker) {
-      not tracker.has_lead(at) and shadow.zero == shadow.unfollowed == tracker.position(at)
+      not tracker.has_lead(at) and level.position == level.unfollowed == tracker.position(at)
     }
   } by {
     rezeroings_keep_the_rule(traced, before, tracker, at)

@@ -41,8 +41,8 @@ spec fn are_still(start: Tracker, now: Tracker, channel: Int, readings: [Int]) -
 
 // The rest is the proof.
 spec fn last_lent_at_start(start: Tracker, now: Tracker, channel: Int) -> Bool {
-  now.owed(channel) == 0 and every shadow in now.pool_of(channel).shadows {
-    shadow.last_lent == shadow.unfollowed == start.position(shadow.channel)
+  now.owed(channel) == 0 and every level in now.pool_of(channel).levels {
+    level.last_lent == level.unfollowed == start.position(level.channel)
   }
 }
 
@@ -67,21 +67,21 @@ fn update_beside_still(
         or tracker.baseline(channel) == before.baseline(channel))
   }
 
-  proof shadows_are_neighbors(tracker, channel)
+  proof levels_are_neighbors(tracker, channel)
   traced = update_pool(edit tracker, channel, readings)
-  spec shadows = before.pool_of(channel).shadows
+  spec levels = before.pool_of(channel).levels
   spec next = traced.pools.pool_of(channel)
   spec is_kept = is_still and only_restores_neighbors(start, channel, traced.reported)
 
   // Wherever the channel has taken an empty level, a reading at rest puts it back, and lends no
   // move.
-  prove every shadow in shadows {
-    raw = readings[shadow.channel]
-    if is_still and before.is_at_rest(shadow.channel, raw) {
-      before.empty_level(shadow, raw)
-          == start.position(shadow.channel)
+  prove every level in levels {
+    raw = readings[level.channel]
+    if is_still and before.is_at_rest(level.channel, raw) {
+      before.judged_from(level, raw)
+          == start.position(level.channel)
           == raw * parts_per_count(before.timing.drift_limit)
-        and before.lent(shadow, readings) == 0
+        and before.lent(level, readings) == 0
     }
   }
 
@@ -97,15 +97,13 @@ fn update_beside_still(
     owes_nothing(before, channel, next, readings)
   }
 
-  prove every at, shadow in shadows {
+  prove every at, level in levels {
     if is_still {
-      next.shadows[at].channel == shadow.channel
-        and next.shadows[at].last_lent
-          == next.shadows[at].unfollowed
-          == start.position(shadow.channel)
+      next.levels[at].channel == level.channel
+        and next.levels[at].last_lent == next.levels[at].unfollowed == start.position(level.channel)
     }
   } by {
-    judges_in_counts(start, before, shadow.channel, readings[shadow.channel])
+    judges_in_counts(start, before, level.channel, readings[level.channel])
   }
 
   prove every other in 0..readings.size {

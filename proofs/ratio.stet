@@ -97,7 +97,7 @@ fn weighs_true_at_ratio(
 // No such drift can take a baseline to the end of the range of readings.
 spec fn Tracker.can_take(self, course: Course, channel: Int) -> Bool {
   @ratio(channel) == course.ratio
-    and @pool_of(channel).shadows.size > 0
+    and @pool_of(channel).levels.size > 0
     and @is_just_zeroed()
     and every at in 0..@sensors.size { (@baseline(at) else 0).abs() <= 1 << 61 }
 }
@@ -113,10 +113,10 @@ spec fn shows_drift(
   count = parts_per_count(now.timing.drift_limit)
   own = readings.get(channel) else return false
   (if now.is_at_rest(channel, own) { own * count == start.unloaded(channel, drifted.own) })
-    and every shadow in now.pool_of(channel).shadows {
-      now.lent(shadow, readings) is not none
-        and readings.get(shadow.channel) is some(raw)
-        and raw * count == start.unloaded(shadow.channel, drifted.neighbors)
+    and every level in now.pool_of(channel).levels {
+      now.lent(level, readings) is not none
+        and readings.get(level.channel) is some(raw)
+        and raw * count == start.unloaded(level.channel, drifted.neighbors)
     }
 }
 
@@ -144,8 +144,8 @@ spec data Standing { level: Int, moved: Int, owed: Int }
 
 spec fn standing(start: Tracker, now: Tracker, channel: Int) -> Standing {
   Standing {
-    level: if now.pool_of(channel).shadows.first() is some(shadow) {
-      level_move(start, shadow)
+    level: if now.pool_of(channel).levels.first() is some(level) {
+      level_move(start, level)
     } else {
       0
     },
@@ -154,17 +154,17 @@ spec fn standing(start: Tracker, now: Tracker, channel: Int) -> Standing {
   }
 }
 
-spec fn level_move(start: Tracker, shadow: Shadow) -> Int {
-  shadow.zero - start.position(shadow.channel)
+spec fn level_move(start: Tracker, level: EmptyLevel) -> Int {
+  level.position - start.position(level.channel)
 }
 
 spec fn is_on_course(start: Tracker, now: Tracker, channel: Int, course: Course) -> Bool {
   course.holds(standing(start, now, channel), now.timing.drift_limit)
-    and now.pool_of(channel).shadows.size > 0
-    and every shadow in now.pool_of(channel).shadows {
-      level_move(start, shadow) == standing(start, now, channel).level
-        and shadow.unfollowed == shadow.zero
-        and shadow.idle_for == 0
+    and now.pool_of(channel).levels.size > 0
+    and every level in now.pool_of(channel).levels {
+      level_move(start, level) == standing(start, now, channel).level
+        and level.unfollowed == level.position
+        and level.idle_for == 0
     }
 }
 
@@ -250,11 +250,11 @@ fn update_at_ratio(
   spec is_kept = keeps_to_ratio and not is_logged(reported, channel)
 
   // Every empty level takes the same step, and none starts afresh.
-  prove every shadow in before.pool_of(channel).shadows {
+  prove every level in before.pool_of(channel).levels {
     if is_kept {
-      before.empty_level(shadow, readings[shadow.channel])
-          == start.position(shadow.channel) + now.level
-        and before.lent(shadow, readings) == step
+      before.judged_from(level, readings[level.channel])
+          == start.position(level.channel) + now.level
+        and before.lent(level, readings) == step
     }
   }
 
@@ -262,42 +262,42 @@ fn update_at_ratio(
     fits(course, drifted, limit)
   }
 
-  prove every shadow in before.pool_of(channel).shadows {
-    if is_kept { before.is_at_rest(shadow.channel, readings[shadow.channel]) }
+  prove every level in before.pool_of(channel).levels {
+    if is_kept { before.is_at_rest(level.channel, readings[level.channel]) }
   }
 
   prove every other, raw in readings {
     if before.is_at_rest(other, raw) { not is_logged(reported, other) }
   }
 
-  prove every shadow in before.pool_of(channel).shadows {
+  prove every level in before.pool_of(channel).levels {
     if is_kept {
-      start.moved(start.position(shadow.channel), now.level + step)
-        == start.position(shadow.channel) + (now.level + step)
+      start.moved(start.position(level.channel), now.level + step)
+        == start.position(level.channel) + (now.level + step)
     }
   } by {
-    has_room(start, channel, course, shadow.channel, now.level + step)
+    has_room(start, channel, course, level.channel, now.level + step)
   }
 
-  prove every at, shadow in before.pool_of(channel).shadows {
-    before.shadow_leads_to(
-      shadow,
-      next.shadows[at],
+  prove every at, level in before.pool_of(channel).levels {
+    before.level_leads_to(
+      level,
+      next.levels[at],
       readings,
       next.assumed(),
       before.is_followed(channel, readings),
     )
   }
 
-  prove every at, shadow in before.pool_of(channel).shadows {
+  prove every at, level in before.pool_of(channel).levels {
     if is_kept {
-      level_move(start, next.shadows[at]) == now.level + step
-        and tracker.pool_of(channel).shadows[at] == next.shadows[at]
-        and next.shadows[at].unfollowed == next.shadows[at].zero
-        and next.shadows[at].idle_for == 0
+      level_move(start, next.levels[at]) == now.level + step
+        and tracker.pool_of(channel).levels[at] == next.levels[at]
+        and next.levels[at].unfollowed == next.levels[at].position
+        and next.levels[at].idle_for == 0
     }
   } by {
-    has_room(start, channel, course, shadow.channel, now.level + step)
+    has_room(start, channel, course, level.channel, now.level + step)
   }
 
   spec after = Standing {

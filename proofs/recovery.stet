@@ -170,7 +170,7 @@ fn update_alone(edit tracker: Tracker, channel: Size, band: Band, readings: [Int
 
   spec sensor = before.sensors[channel]
   spec timing = before.timing
-  proof shadows_are_neighbors(tracker, channel)
+  proof levels_are_neighbors(tracker, channel)
   traced = update_pool(edit tracker, channel, readings)
   prove if not before.is_at_rest(channel, readings[channel]) { traced.drifts[channel] == 0 } by {
     prove not before.has_lender(channel, readings)

@@ -106,24 +106,24 @@ fn update_next_door(
     is_unmoved(start, tracker, channel, usage.after(start, before, readings))
   }
 
-  proof shadows_are_neighbors(tracker, channel)
+  proof levels_are_neighbors(tracker, channel)
   traced = update_pool(edit tracker, channel, readings)
   reported = traced.reported
-  spec shadows = before.pool_of(channel).shadows
+  spec levels = before.pool_of(channel).levels
   spec next = traced.pools.pool_of(channel)
   spec is_kept = is_plain and only_restores_neighbors(start, channel, reported)
   spec next_usage = usage.after(start, before, readings)
 
   // An empty neighbor lends no move, and a loaded one doesn't lend.
-  prove every shadow in shadows {
+  prove every level in levels {
     if is_plain {
-      raw = readings[shadow.channel]
-      is_empty = is_unused(start, before, shadow.channel, raw)
-      before.empty_level(shadow, raw) == start.position(shadow.channel)
-        and before.lent(shadow, readings) == if is_empty { some(0) } else { none }
+      raw = readings[level.channel]
+      is_empty = is_unused(start, before, level.channel, raw)
+      before.judged_from(level, raw) == start.position(level.channel)
+        and before.lent(level, readings) == if is_empty { some(0) } else { none }
     }
   } by {
-    judges_in_counts(start, before, shadow.channel, readings[shadow.channel])
+    judges_in_counts(start, before, level.channel, readings[level.channel])
   }
 
   // So nothing comes to be owed, at any ratio.
@@ -143,14 +143,14 @@ fn update_next_door(
 
   // At rest it's among its own lenders, if it borrows from everyone, so it gets no lead.
   prove if is_plain { not needs_lead(before, channel, readings) }
-  prove every at, shadow in shadows {
+  prove every at, level in levels {
     if is_plain {
-      next.shadows[at].channel == shadow.channel
-        and next.shadows[at].zero == next.shadows[at].unfollowed == start.position(shadow.channel)
-        and next.shadows[at].idle_for <= next_usage.at(shadow.channel)
+      next.levels[at].channel == level.channel
+        and next.levels[at].position == next.levels[at].unfollowed == start.position(level.channel)
+        and next.levels[at].idle_for <= next_usage.at(level.channel)
     }
   } by {
-    judges_in_counts(start, before, shadow.channel, readings[shadow.channel])
+    judges_in_counts(start, before, level.channel, readings[level.channel])
   }
 
   prove every other in 0..readings.size {
@@ -185,13 +185,13 @@ proof fn judges_in_counts(start: Tracker, now: Tracker, channel: Size, raw: Int)
   require start.sensors == now.sensors and start.timing == now.timing
   require channel < start.sensors.size and start.is_just_zeroed()
 
-  spec level = start.position(channel)
-  claim now.moved(level, 0) == level
-  claim now.is_beyond_margin(level, channel, raw)
+  spec position = start.position(channel)
+  claim now.moved(position, 0) == position
+  claim now.is_beyond_margin(position, channel, raw)
     == (start.signal(channel, raw) > now.margin(channel))
   claim if start.baseline(channel) == raw {
-    raw * parts_per_count(now.timing.drift_limit) == level
-      and not now.is_beyond_margin(level, channel, raw)
+    raw * parts_per_count(now.timing.drift_limit) == position
+      and not now.is_beyond_margin(position, channel, raw)
   }
 }
 
@@ -201,8 +201,8 @@ spec fn is_unmoved(start: Tracker, now: Tracker, channel: Int, usage: Usage) -> 
     and now.position(channel) == start.position(channel)
     and now.owed(channel) == 0
     and not now.has_lead(channel)
-    and every shadow in now.pool_of(channel).shadows {
-      shadow.zero == shadow.unfollowed == start.position(shadow.channel)
-        and shadow.idle_for <= usage.at(shadow.channel)
+    and every level in now.pool_of(channel).levels {
+      level.position == level.unfollowed == start.position(level.channel)
+        and level.idle_for <= usage.at(level.channel)
     }
 }

@@ -149,16 +149,16 @@ spec fn takes_rezeroings(traced: Trace, before: Tracker, after: Tracker, channel
   pool = traced.pools.pool_of(channel)
   next = after.pool_of(channel)
   is_rezeroed = is_logged(traced.reported, channel)
-  next.shadows.size == pool.shadows.size
-    and (every at, shadow in pool.shadows {
-      other = shadow.channel
+  next.levels.size == pool.levels.size
+    and (every at, level in pool.levels {
+      other = level.channel
       is_far = is_logged(traced.reported, other)
-        and not before.is_near(shadow, after.baseline(other) else 0)
+        and not before.is_near(level, after.baseline(other) else 0)
       was_busy = not before.is_at_rest(other, traced.sample.get(other) else 0)
       if is_far or (is_rezeroed and sensor.neighbors is :only(_) and was_busy) {
-        next.shadows[at].channel == other and is_afresh(next.shadows[at], after.position(other))
+        next.levels[at].channel == other and is_afresh(next.levels[at], after.position(other))
       } else {
-        next.shadows[at] == shadow
+        next.levels[at] == level
       }
     })
     and if is_rezeroed {

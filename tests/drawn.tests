@@ -61,15 +61,15 @@ fn random_term(edit rng: random.Rng) -> Int {
   if rng.chance(0.2) { rng.between(997, 1000) } else { rng.between(1, 5) }
 }
 
-// Noisy readings around levels that jump now and then.
+// Noisy readings around centers that jump now and then.
 pub fn random_samples(edit rng: random.Rng, size: Size) -> List<List<Int>> {
-  var levels = List.filled(size, 0)
+  var centers = List.filled(size, 0)
   List.filled_by(300, _ => {
-    for edit level in levels {
-      if rng.chance(0.08) { level = rng.below(31) - 15 }
+    for edit center in centers {
+      if rng.chance(0.08) { center = rng.below(31) - 15 }
     }
 
-    levels.map(level => level + rng.below(3))
+    centers.map(center => center + rng.below(3))
   })
 }
 

@@ -45,7 +45,7 @@ fn move_some_loads(edit loads: List<Int>, edit rng: random.Rng) {
 // For each channel, it has where that was when the channel last lent, and how much came at rest
 // since.
 data Followed {
-  level: Int = 0,
+  position: Int = 0,
   last_lent: List<Int>,
   at_rest: List<Int>,
   is_mistaken: Bool = false,
@@ -56,14 +56,14 @@ fn Followed.advance(edit self, drift: Int, is_at_rest: Bool, lenders: [Int], lim
   target = drift * limit.per_samples
   @is_mistaken = @is_mistaken or lenders.any(other => {
     (target - @last_lent[other]).abs() < limit.per_samples
-      and @at_rest[other] * (target - @level) < 0
+      and @at_rest[other] * (target - @position) < 0
   })
 
-  step = (target - @level).clamp(-limit.counts, limit.counts)
-  @level += step
+  step = (target - @position).clamp(-limit.counts, limit.counts)
+  @position += step
   if is_at_rest { @at_rest = @at_rest.map(so_far => so_far + step) }
   for other in lenders {
-    @last_lent[other] = @level
+    @last_lent[other] = @position
     @at_rest[other] = 0
   }
 }

@@ -102,18 +102,18 @@ fn ModelChannel.detect(edit self, reading: Int, is_in_use: Bool, sensor: Sensor,
   }
 }
 
-// The exact zero points that a borrower keeps for its neighbors. Those that borrow from everyone
+// The empty levels that a borrower keeps for its neighbors. Those that borrow from everyone
 // share the pool that has no owner.
 data ModelPool {
   owner: Int?,
   members: List<Int>,
-  zeros: List<i128>,
+  levels: List<i128>,
   // Where each was when it last lent or started afresh, and would be but for the owner's rests
   // since.
   last_lent: List<i128>,
   unfollowed: List<i128>,
   // Whether each channel lent, in every sample since it was in use, or a re-zeroing started its
-  // zero point here.
+  // empty level afresh.
   has_lent: List<List<Bool>>,
   owed: i128 = 0,
   // The owner's drift so far, and what it would be with no limit, both times its ratio's d.
@@ -157,21 +157,28 @@ fn Model.is_marked(self, channel: Int) -> Bool {
 }
 
 fn Model.new(sensors: [Sensor]) -> Model {
-  zeros = sensors.map(_ => i128(0))
+  levels = sensors.map(_ => i128(0))
   has_lent = sensors.map(_ => List<Bool>())
   var pools: List<ModelPool> = [
     ModelPool {
       owner: none,
       members: List.filled_by(sensors.size, at => at),
-      zeros,
-      last_lent: zeros,
-      unfollowed: zeros,
+      levels,
+      last_lent: levels,
+      unfollowed: levels,
       has_lent,
     },
   ]
   for owner, sensor in sensors {
     if sensor.neighbors is :only(members) {
-      pools.push(ModelPool { owner, members, zeros, last_lent: zeros, unfollowed: zeros, has_lent })
+      pools.push(ModelPool {
+        owner,
+        members,
+        levels,
+        last_lent: levels,
+        unfollowed: levels,
+        has_lent,
+      })
     }
   }
 
@@ -184,10 +191,10 @@ fn Model.new(sensors: [Sensor]) -> Model {
   }
 }
 
-fn ModelPool.put(edit self, at: Int, zero: i128) {
-  @zeros[at] = zero
-  @last_lent[at] = zero
-  @unfollowed[at] = zero
+fn ModelPool.put(edit self, at: Int, level: i128) {
+  @levels[at] = level
+  @last_lent[at] = level
+  @unfollowed[at] = level
 }
 
 // As much of an amount as some evidence bears out.
@@ -260,27 +267,27 @@ fn ModelPool.follow(
   for at, sensor in sensors {
     reading = count * readings[at]
     if shown[at] is not none and (reading - @last_lent[at]).abs() / count <= sensor.noise {
-      @zeros[at] =
-        @unfollowed[at] + borne_out(@zeros[at] - @unfollowed[at], reading - @unfollowed[at])
+      @levels[at] =
+        @unfollowed[at] + borne_out(@levels[at] - @unfollowed[at], reading - @unfollowed[at])
     }
 
     latest = @has_lent[at].last_items(min(timing.stuck_timeout, @has_lent[at].size))
     if latest.size == timing.stuck_timeout
         and not latest.has(true)
         and shown[at] is not none
-        and is_beyond_margin(reading - @zeros[at], sensor, limit)
+        and is_beyond_margin(reading - @levels[at], sensor, limit)
         and channels[at] is some(state) {
       @put(at, count * state.baseline + state.pending)
     }
 
-    gap = reading - @zeros[at]
+    gap = reading - @levels[at]
     lends = shown[at] is not none and not is_beyond_margin(gap, sensor, limit)
     if in_use[at] { @has_lent[at].clear() } else { @has_lent[at].push(lends) }
     steps.push(if lends { some(limited(gap, limit.counts * 65_536)) } else { none })
   }
 
   lent = @members.filter_map(member => steps[member])
-  @gaps = @members.filter_map(at => count * readings[at] - @zeros[at] - (try steps[at]))
+  @gaps = @members.filter_map(at => count * readings[at] - @levels[at] - (try steps[at]))
   @is_unmoved = @members.any(at => {
     steps[at] is not none
       and (count * readings[at] - @last_lent[at]).abs() / count <= sensors[at].noise
@@ -303,12 +310,12 @@ fn ModelPool.follow(
   }
 
   for at, step in steps {
-    @zeros[at] = limited(@zeros[at] + (step else assumed), count * max_reading)
+    @levels[at] = limited(@levels[at] + (step else assumed), count * max_reading)
     if own is none {
       @unfollowed[at] = limited(@unfollowed[at] + assumed, count * max_reading)
     }
 
-    if step is not none { @put(at, @zeros[at]) }
+    if step is not none { @put(at, @levels[at]) }
   }
 
   drift
@@ -367,7 +374,7 @@ fn Model.restart_pools(edit self, entry: Rezeroing, sensors: [Sensor], limit: Dr
     for at, channel in @channels {
       state = channel else continue
       zero = i128(state.baseline) * limit.per_samples * 65_536 + state.pending
-      is_far = entry.from is none or is_beyond_margin(zero - pool.zeros[at], both_sides, limit)
+      is_far = entry.from is none or is_beyond_margin(zero - pool.levels[at], both_sides, limit)
       if (at == entry.channel and is_far) or (is_owner and not is_tare and not @at_rest[at]) {
         pool.put(at, zero)
         pool.has_lent[at].clear()
