@@ -314,7 +314,7 @@ pub fn Tracker.rezero(edit self, channel: Int, baseline: Reading) -> Tare fails 
       levels = (old self).pool_of(borrower).levels
       @pool_of(borrower).levels.size == levels.size and every at, level in levels {
         next = @pool_of(borrower).levels[at]
-        if level.channel == channel and not (old self).is_near(level, baseline) {
+        if level.channel == channel and not (old self).keeps_level(level, baseline) {
           next.channel == channel and is_afresh(next, @position(channel))
         } else {
           next == level

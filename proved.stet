@@ -26,7 +26,7 @@ fn keeps_to_drift_limit(edit tracker: Tracker, channel: Size, samples: [Step]) -
 }
 
 // Give two copies of a tracker the same samples, but replace one channel's readings in the second.
-// For as long as both hold that channel, they agree on its baseline.
+// For as long as that channel stays busy in both, they agree on its baseline.
 fn ignores_own_readings(
   tracker: Tracker,
   channel: Size,
@@ -36,22 +36,28 @@ fn ignores_own_readings(
   claim if succeeds { result }
 
   var first = copy tracker, second = copy tracker
-  spec var were_held = true
+  spec var were_busy = true
   for (Step { markings, readings }, replacement) in samples {
     // The other channels agree too, so the readings can't come back by way of a neighbor.
-    invariant if were_held { are_in_step(first, second, channel) }
+    invariant if were_busy { are_in_step(first, second, channel) }
 
     apply_to_both(edit first, edit second, markings)
-    are_held = update_both(edit first, edit second, channel, readings, replacement)
-    spec were_held = were_held and are_held
+    are_busy = update_both(edit first, edit second, channel, readings, replacement)
+    spec were_busy = were_busy and are_busy
   }
 
-  proof_only(if were_held { first.baseline(channel) == second.baseline(channel) })
+  proof_only(if were_busy { first.baseline(channel) == second.baseline(channel) })
 }
 
 // Whether a sample left a channel active, or else neither found it at rest nor re-zeroed it. That
 // covers one that's stuck or on the wrong side, and a touch or a release that's being debounced.
-spec fn is_held(before: Tracker, after: Tracker, channel: Int, raw: Int, reported: Report) -> Bool {
+spec fn keeps_busy(
+  before: Tracker,
+  after: Tracker,
+  channel: Int,
+  raw: Int,
+  reported: Report,
+) -> Bool {
   after.activity(channel) == :active
     or not (before.is_at_rest(channel, raw) or is_logged(reported, channel))
 }
@@ -66,7 +72,7 @@ fn apply_to_both(edit first: Tracker, edit second: Tracker, markings: [Marking])
   }
 }
 
-// Returns whether both trackers held the channel.
+// Returns whether the channel stayed busy in both trackers.
 fn update_both(
   edit first: Tracker,
   edit second: Tracker,
@@ -81,7 +87,7 @@ fn update_both(
     are_in_step(first, second, channel)
   }
 
-  // A channel in use is always held, once it has a baseline.
+  // A channel in use is always busy, once it has a baseline.
   claim if succeeds
       and (old first).is_in_use(channel)
       and (old first).baseline(channel) is not none
@@ -96,11 +102,11 @@ fn update_both(
   replaced[channel] = replacement
   other = traced_update(edit second, replaced)
 
-  spec are_held = is_held(first_before, first, channel, readings[channel], traced.reported)
-    and is_held(second_before, second, channel, replacement, other.reported)
+  spec are_busy = keeps_busy(first_before, first, channel, readings[channel], traced.reported)
+    and keeps_busy(second_before, second, channel, replacement, other.reported)
 
   // Unless the channel is at rest, its reading makes no difference to any drift.
-  prove if are_held and are_in_step(first_before, second_before, channel) {
+  prove if are_busy and are_in_step(first_before, second_before, channel) {
     first.pools == second.pools
   } by {
     prove first_before.offers(traced.sample) == second_before.offers(other.sample)
@@ -115,7 +121,7 @@ fn update_both(
     prove traced.endings == other.endings
   }
 
-  proof_only(are_held)
+  proof_only(are_busy)
 }
 
 // Whether two trackers differ only in one channel, and agree even on that one's zero point.

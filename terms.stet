@@ -138,7 +138,7 @@ spec fn Tracker.is_within(self, counts: Int, position: Int, raw: Int) -> Bool {
 }
 
 // Whether a neighbor has an empty level, and a new baseline would be within its margin of it.
-spec fn Tracker.is_near(self, level: EmptyLevel, baseline: Int) -> Bool {
+spec fn Tracker.keeps_level(self, level: EmptyLevel, baseline: Int) -> Bool {
   @baseline(level.channel) is not none
     and @is_within(@margin(level.channel), level.position, baseline)
 }

@@ -62,13 +62,13 @@ pub fn Pools.follow(edit self, offers: [Offer], timing: Timing) {
   }
 }
 
-// The shared pool's lenders. Their gaps are slow to average, and a lead that's level doesn't need
+// The shared pool's lenders. Their gaps are slow to average, and a lead of zero doesn't need
 // them.
 pub fn Pools.lenders(self, offers: [Offer], timing: Timing) -> Lenders? {
   proved require @fit(offers.size)
 
   if not @overall.has_lender(offers, timing) { return none }
-  if @leads.all(lead => lead?.is_level() else true) { return Lenders {} }
+  if @leads.all(lead => lead?.is_zero() else true) { return Lenders {} }
   @overall.lenders(offers, timing)
 }
 
@@ -230,7 +230,7 @@ pub spec fn Pools.pool_of(self, channel: Int) -> Pool {
   (@listed.get(channel) else none) else @overall
 }
 
-// It's always level for a channel that lists its neighbors.
+// It's always zero for a channel that lists its neighbors.
 pub spec fn Pools.lead_of(self, channel: Int) -> Lead {
   (@leads.get(channel) else none) else Lead {}
 }

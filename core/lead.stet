@@ -55,7 +55,7 @@ pub fn Lead.after(self, own: Offer, step: Parts, lenders: Lenders?, limit: Drift
       rest, limit,
     )
   )
-  Lenders { gap, is_unmoved } = lenders else return Lead {
+  Lenders { gap, any_shows_no_drift } = lenders else return Lead {
     ahead: capped(@ahead + (trail?.step else 0)),
     ahead_when_lent: @ahead_when_lent,
     has_jumped: @has_jumped or (trail?.has_jumped else false),
@@ -63,7 +63,7 @@ pub fn Lead.after(self, own: Offer, step: Parts, lenders: Lenders?, limit: Drift
   }
 
   // With cause to think that it followed a signal, it keeps only what the lenders bear out.
-  ahead = if is_unmoved or @has_jumped {
+  ahead = if any_shows_no_drift or @has_jumped {
     between(gap + step, @ahead_when_lent, @ahead)
   } else {
     @ahead
@@ -75,5 +75,5 @@ pub fn Lead.after(self, own: Offer, step: Parts, lenders: Lenders?, limit: Drift
   Lead { ahead: left, ahead_when_lent: left, trail, drift }
 }
 
-// If it's level, it's lent just the lenders' step, whatever else is known of them.
-pub fn Lead.is_level(self) -> Bool { @ahead == 0 and @ahead_when_lent == 0 }
+// If it's zero, the channel is lent just the lenders' step, whatever else is known of them.
+pub fn Lead.is_zero(self) -> Bool { @ahead == 0 and @ahead_when_lent == 0 }

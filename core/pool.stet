@@ -62,8 +62,8 @@ pub fn EmptyLevel.new(channel: Size, zero: Position, idle_for: Elapsed = 0) -> E
 // margin. Within it, the gap may be noise or drift that's still to be lent, and dropping that would
 // add an error each time.
 pub fn EmptyLevel.after_reset(self, reset: Reset) -> EmptyLevel {
-  is_near = not reset.is_first and (reset.zero - @position).abs() < reset.least_load
-  if is_near { self } else { EmptyLevel(@channel, reset.zero) }
+  is_within_margin = not reset.is_first and (reset.zero - @position).abs() < reset.least_load
+  if is_within_margin { self } else { EmptyLevel(@channel, reset.zero) }
 }
 
 // It also starts again when a sample re-zeroes its borrower, unless the channel was at rest and so
@@ -74,7 +74,7 @@ pub fn EmptyLevel.after_ending(self, ending: Ending, is_borrower_reset: Bool) ->
 }
 
 // Whether a reading shows no drift since its channel last lent.
-fn EmptyLevel.is_unmoved(self, rest: Rest) -> Bool {
+fn EmptyLevel.shows_no_drift(self, rest: Rest) -> Bool {
   (rest.reading - @last_lent).abs() < rest.least_drift
 }
 
@@ -83,7 +83,7 @@ fn EmptyLevel.is_unmoved(self, rest: Rest) -> Bool {
 // after a whole timeout starts again, or a load that stayed would stop it for good.
 pub fn EmptyLevel.start(self, offer: Offer, timing: Timing) -> EmptyLevel {
   rest = offer.rest else return self
-  position = if @is_unmoved(rest) {
+  position = if @shows_no_drift(rest) {
     between(rest.reading, @unfollowed, @position)
   } else {
     @position
@@ -182,7 +182,7 @@ pub fn Pool.follow(edit self, offers: [Offer], borrower: Offer?, timing: Timing)
 
 // How far a sample's steps leave the lenders short of their readings, on average, and whether one
 // of them shows no drift since it last lent.
-pub data Lenders { gap: Amount = 0, is_unmoved: Bool = false }
+pub data Lenders { gap: Amount = 0, any_shows_no_drift: Bool = false }
 
 pub fn Pool.lenders(self, offers: [Offer], timing: Timing) -> Lenders {
   proved require every level in @levels { level.channel < offers.size }
@@ -190,13 +190,15 @@ pub fn Pool.lenders(self, offers: [Offer], timing: Timing) -> Lenders {
     if @has_lender(offers, timing) and @lends_alike(lent, offers, timing) { result.gap == lent.gap }
   }
 
-  is_unmoved = @levels.any(level => {
+  any_shows_no_drift = @levels.any(level => {
     offer = offers[level.channel]
     start = level.start(offer, timing)
-    offer.rest is some(rest) and start.is_unmoved(rest) and not rest.is_held_back(start.position)
+    offer.rest is some(rest)
+      and start.shows_no_drift(rest)
+      and not rest.is_held_back(start.position)
   })
 
-  Lenders { gap: @gap(offers, timing), is_unmoved }
+  Lenders { gap: @gap(offers, timing), any_shows_no_drift }
 }
 
 pub fn Pool.has_lender(self, offers: [Offer], timing: Timing) -> Bool {

@@ -25,10 +25,10 @@ pub fn SteadyRun.after(self, reading: Reading, tolerance: Int?, timing: Timing) 
 // stops short of where any of its readings would look like a load.
 pub fn SteadyRun.new_baseline(self, sensor: Sensor) -> Reading {
   middle = @low + (@high - @low) / 2
-  margin = max(sensor.noise, sensor.release)
+  largest_load_shown = max(sensor.noise, sensor.release)
   match sensor.direction {
-    :up => @high - min(@high - middle, margin)
-    :down => @low + min(middle - @low, margin)
+    :up => @high - min(@high - middle, largest_load_shown)
+    :down => @low + min(middle - @low, largest_load_shown)
     :either => middle
   }
 }

@@ -75,7 +75,7 @@ spec fn starts_nothing_afresh(
 ) -> Bool {
   not is_logged(traced.reported, channel) and every level in traced.pools.pool_of(channel).levels {
     if is_logged(traced.reported, level.channel) {
-      before.is_near(level, after.baseline(level.channel) else 0)
+      before.keeps_level(level, after.baseline(level.channel) else 0)
     }
   }
 }

@@ -123,7 +123,7 @@ proof fn lead_keeps_the_rule(
     prove lenders == tracker.pools.overall.lenders(offers, tracker.timing)
     prove lenders?.gap == lent.gap
     prove step == tracker.limit(step + lent.gap)
-    prove if lenders?.is_unmoved == true {
+    prove if lenders?.any_shows_no_drift == true {
       borne_out(lead.ahead - lead.ahead_when_lent, step + lent.gap - lead.ahead_when_lent)
         == lead.ahead - lead.ahead_when_lent
     }

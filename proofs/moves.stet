@@ -112,7 +112,7 @@ spec fn Tracker.has_true_levels(self) -> Bool {
 // Whether a channel's zero point is within its margin of an empty level, but not at it. If it has
 // just been re-zeroed, that leaves the empty level behind.
 spec fn is_left_behind(level: EmptyLevel, before: Tracker, after: Tracker) -> Bool {
-  before.is_near(level, after.baseline(level.channel) else 0)
+  before.keeps_level(level, after.baseline(level.channel) else 0)
     and level.position != after.position(level.channel)
 }
 

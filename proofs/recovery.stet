@@ -79,7 +79,7 @@ spec fn steps_to_cover(distance: Int, step: Int) -> Int {
 
 // The rest is the proof. It gives each state a countdown, which every sample lowers.
 spec fn time_left(state: Channel, band: Band, sensor: Sensor, timing: Timing) -> Int {
-  if state.detector.activity == :resting and is_near(state.zero, band, sensor) {
+  if state.detector.activity == :resting and is_within_threshold(state.zero, band, sensor) {
     return time_to_reach(state.zero, band, timing.drift_limit)
   }
 
@@ -112,7 +112,7 @@ spec fn time_to_rest_near(state: Channel, band: Band, sensor: Sensor, timing: Ti
 spec fn longest_activity(timing: Timing) -> Int { timing.stuck_timeout + longest_run(timing) }
 
 // Whether the whole band is less than a threshold from the baseline.
-spec fn is_near(zero: Zero, band: Band, sensor: Sensor) -> Bool {
+spec fn is_within_threshold(zero: Zero, band: Band, sensor: Sensor) -> Bool {
   band.high - sensor.threshold < zero.baseline < band.low + sensor.threshold
 }
 
@@ -217,7 +217,7 @@ proof fn times_are_bounded(zero: Zero, band: Band, sensor: Sensor, timing: Timin
   claim reaching >= 0 and time_to_drift(sensor.threshold, limit) >= 0
   claim if reaching == 0 { band.low <= zero.baseline <= band.high }
   claim 0 <= crossing <= longest_crossing(band, timing)
-  claim if is_near(zero, band, sensor) {
+  claim if is_within_threshold(zero, band, sensor) {
     reaching <= time_to_drift(sensor.threshold, limit)
   } else {
     crossing >= max(timing.settle, timing.debounce)
@@ -230,7 +230,7 @@ proof fn times_are_bounded(zero: Zero, band: Band, sensor: Sensor, timing: Timin
     1,
     limit,
   )
-  if is_near(zero, band, sensor) {
+  if is_within_threshold(zero, band, sensor) {
     fewer_parts_are_sooner(parts_outside(zero, band.low, band.high, limit), sensor.threshold, limit)
   }
 }
@@ -263,7 +263,7 @@ proof fn following_saves_time(
   spec next = zero.moved(zero.step_toward(reading, limit), limit)
   claim is_between(next.baseline, zero.baseline, reading)
   claim time_to_reach(next, band, limit) <= max(time_to_reach(zero, band, limit) - 1, 0)
-  claim is_near(zero, band, sensor)
+  claim is_within_threshold(zero, band, sensor)
     or time_to_cross(next, band, sensor, timing)
       <= time_to_cross(zero, band, sensor, timing) - max(timing.settle, timing.debounce)
 

@@ -20,7 +20,7 @@ fn ignores_loads_next_door(
   spec var usage = Usage { samples: [] }
   spec var were_plain = true
   for Step { markings, readings } in samples {
-    invariant if were_plain { is_unmoved(start, tracker, channel, usage) }
+    invariant if were_plain { is_where_it_began(start, tracker, channel, usage) }
 
     apply_all(edit tracker, markings)
     spec before = tracker
@@ -95,7 +95,7 @@ fn update_next_door(
   usage: ProofOnly<Usage>,
 ) -> Report {
   spec before = old tracker
-  spec is_plain = is_unmoved(start, before, channel, usage)
+  spec is_plain = is_where_it_began(start, before, channel, usage)
     and are_plain_loads(start, before, channel, readings, usage)
 
   require channel < tracker.sensors.size
@@ -103,7 +103,7 @@ fn update_next_door(
   proved require start.is_just_zeroed()
   claim tracker.sensors == before.sensors and tracker.timing == before.timing
   claim if succeeds and is_plain and only_restores_neighbors(start, channel, result) {
-    is_unmoved(start, tracker, channel, usage.after(start, before, readings))
+    is_where_it_began(start, tracker, channel, usage.after(start, before, readings))
   }
 
   proof levels_are_neighbors(tracker, channel)
@@ -196,7 +196,7 @@ proof fn judges_in_counts(start: Tracker, now: Tracker, channel: Size, raw: Int)
 }
 
 // Whether the channel and its neighbors' empty levels are all where they began.
-spec fn is_unmoved(start: Tracker, now: Tracker, channel: Int, usage: Usage) -> Bool {
+spec fn is_where_it_began(start: Tracker, now: Tracker, channel: Int, usage: Usage) -> Bool {
   now.baseline(channel) == start.baseline(channel)
     and now.position(channel) == start.position(channel)
     and now.owed(channel) == 0

@@ -153,7 +153,7 @@ spec fn takes_rezeroings(traced: Trace, before: Tracker, after: Tracker, channel
     and (every at, level in pool.levels {
       other = level.channel
       is_far = is_logged(traced.reported, other)
-        and not before.is_near(level, after.baseline(other) else 0)
+        and not before.keeps_level(level, after.baseline(other) else 0)
       was_busy = not before.is_at_rest(other, traced.sample.get(other) else 0)
       if is_far or (is_rezeroed and sensor.neighbors is :only(_) and was_busy) {
         next.levels[at].channel == other and is_afresh(next.levels[at], after.position(other))

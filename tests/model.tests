@@ -115,7 +115,8 @@ data ModelPool {
   // Whether each channel lent, in every sample since it was in use, or a re-zeroing started its
   // empty level afresh.
   has_lent: List<List<Bool>>,
-  owed: i128 = 0,
+  // What rounding has left out of the averages so far.
+  remainder: i128 = 0,
   // The owner's drift so far, and what it would be with no limit, both times its ratio's d.
   taken: i128 = 0,
   earned: i128 = 0,
@@ -124,12 +125,12 @@ data ModelPool {
   // How far each of the latest sample's lenders still had to go, and whether any was within its
   // noise of where it had last lent.
   gaps: List<i128> = [],
-  is_unmoved: Bool = false,
+  any_shows_no_drift: Bool = false,
 }
 
 // How far a channel that borrows from everyone has followed drift that the shared pool hasn't.
 data ModelLead {
-  settled: i128 = 0,
+  ahead_when_lent: i128 = 0,
   // Its step of drift, and its jump, in each sample at rest since anybody lent.
   followed: List<(i128, i128)> = [],
   // While it's at rest, where a reading is expected, and how far its zero point's drift is behind
@@ -204,9 +205,9 @@ fn borne_out(amount: i128, evidence: i128) -> i128 {
 
 fn ModelPool.average(edit self, lent: [i128]) -> i128 {
   greatest = lent.max() else return 0
-  @owed += lent.sum()
-  average = min(@owed.floor_div(lent.size), greatest)
-  @owed -= average * lent.size
+  @remainder += lent.sum()
+  average = min(@remainder.floor_div(lent.size), greatest)
+  @remainder -= average * lent.size
   average
 }
 
@@ -234,8 +235,8 @@ fn ModelPool.at_ratio(
     own else limited(borrowed, if n < d and would_go_back { 0 } else { limit.counts * 65_536 })
   @taken += d * drift
   if own is not none {
-    lead = d * limited(own_gap, widest_gap) - n * @mean_gap()
-    @earned = [@taken, @earned, @taken + lead].sorted()[1]
+    by_gaps = d * limited(own_gap, widest_gap) - n * @mean_gap()
+    @earned = [@taken, @earned, @taken + by_gaps].sorted()[1]
   }
 
   assumed_before = @assumed.floor_div(n)
@@ -288,7 +289,7 @@ fn ModelPool.follow(
 
   lent = @members.filter_map(member => steps[member])
   @gaps = @members.filter_map(at => count * readings[at] - @levels[at] - (try steps[at]))
-  @is_unmoved = @members.any(at => {
+  @any_shows_no_drift = @members.any(at => {
     steps[at] is not none
       and (count * readings[at] - @last_lent[at]).abs() / count <= sensors[at].noise
   })
@@ -349,13 +350,13 @@ fn ModelLead.rest(
 fn ModelLead.borrow(edit self, step: i128, pool: ModelPool, limit: DriftLimit) -> i128 {
   if pool.gaps.is_empty() { return 0 }
   var followed = @followed.sum(each => each.0)
-  if pool.is_unmoved or @followed.any(each => each.1 != 0) {
-    followed = borne_out(followed, step + pool.mean_gap() - @settled)
+  if pool.any_shows_no_drift or @followed.any(each => each.1 != 0) {
+    followed = borne_out(followed, step + pool.mean_gap() - @ahead_when_lent)
   }
 
-  ahead = @settled + followed
+  ahead = @ahead_when_lent + followed
   drift = limited(step - ahead + borne_out(ahead, pool.mean_gap()), limit.counts * 65_536)
-  @settled = ahead + drift - step
+  @ahead_when_lent = ahead + drift - step
   @followed.clear()
   drift
 }

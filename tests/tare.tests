@@ -66,14 +66,14 @@ test "a tare that changes no zero point changes no later report" (seed: Int) {
 
   var tracker = at_zero(sensors, whole), twin = at_zero(sensors, whole)
   for readings in random_samples(edit rng, sensors.size) {
-    var is_settled = true
+    var reads_zero = true
     for _ in 0..2 {
       report = tracker.update(readings)
       expect report == twin.update(readings)
       own = report.measurements[0]
-      is_settled = is_settled and own.activity == :resting and own.corrected == 0
+      reads_zero = reads_zero and own.activity == :resting and own.corrected == 0
     }
 
-    if is_settled { _ = tracker.rezero(0, readings[0]) }
+    if reads_zero { _ = tracker.rezero(0, readings[0]) }
   }
 }
