@@ -29,9 +29,11 @@ import ./core/activity { Detector }
 import ./core/borrowing { Place, Pools, are_places, find_places, neighbors_exist }
 import ./core/channel { Channel, Outcome, least_load, rezeroed }
 import ./core/drift { Parts, Zero, in_parts, parts_per_count, parts_per_sample, parts_spent }
+import ./core/empty_level { EmptyLevel }
 import ./core/lead { Lead }
 import ./core/mark { Mark }
-import ./core/pool { Ending, Lenders, Offer, Pool, Reset, EmptyLevel }
+import ./core/offer { Ending, Offer, Reset }
+import ./core/pool { Pool }
 import ./core/ratio { Assumed, Ledger, Progress, max_amount }
 import ./core/report
 import ./core/settings

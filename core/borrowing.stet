@@ -2,7 +2,8 @@
 
 import ./drift { Parts }
 import ./lead { Lead }
-import ./pool { Ending, Lenders, Offer, Pool, Reset }
+import ./offer { Ending, Offer, Reset }
+import ./pool { Lenders, Pool }
 import ./ratio { DriftRatio, ledger_for }
 import ./settings { Sensor, Timing }
 

@@ -2,7 +2,7 @@
 
 import ./activity { Activity, Detector, Zone, zone_of }
 import ./drift { DriftLimit, Parts, Zero, in_parts, parts_per_count }
-import ./pool { Offer, Rest }
+import ./offer { Offer, Rest }
 import ./recovery { SteadyRun }
 import ./report { Reason }
 import ./settings { Sensor, Timing }

@@ -5,7 +5,8 @@
 // off what it's lent afterwards.
 
 import ./drift { DriftLimit, Parts, Position, between, in_range, limited }
-import ./pool { Lenders, Offer, Rest }
+import ./offer { Offer, Rest }
+import ./pool { Lenders }
 import ./ratio { Amount, capped }
 
 pub data Lead {

@@ -96,29 +96,6 @@ pub fn Ledger.after_tare(self) -> Ledger {
 
 fn Ledger.due(self, lent: Parts) -> i128 { @owed + i128(lent) * @ratio.counts }
 
-// The average of some gaps, rounded down, or 0 if there are none. Their sum might not fit an i128.
-pub fn mean_gap(gaps: [Amount?]) -> Amount {
-  claim if every gap in gaps { gap is none } { result == 0 }
-  claim every shared in gaps {
-    if shared is not none and every gap in gaps { gap is none or gap == shared } {
-      result == shared
-    }
-  }
-
-  var mean: Amount = 0, remainder = i128(0), count = 0
-  for at, gap in gaps {
-    invariant 0 <= count <= at and 0 <= remainder < max(count, 1)
-    invariant (count == 0) == every seen in gaps[..at] { seen is none }
-
-    excess = (gap else continue) - mean + remainder
-    count += 1
-    mean += excess.floor_div(count)
-    remainder = excess.floor_mod(count)
-  }
-
-  mean
-}
-
 // Whether the borrower takes what it's due at its ratio, in whole parts and within the limit, and
 // is owed the rest. It may only wait if it's ahead of its lenders, and with none it's frozen.
 pub spec fn Ledger.borrows(self, next: Ledger, lent: Int?, limit: DriftLimit) -> Bool {
