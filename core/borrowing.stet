@@ -1,9 +1,9 @@
 // Works out the drift of a channel that can't see its own, from that of its resting neighbors.
 
 import ./drift { Parts }
-import ./lead { Lead }
+import ./lead { Lead, Loan }
 import ./offer { Ending, Offer, Reset }
-import ./pool { Lenders, Pool }
+import ./pool { Evidence, Pool }
 import ./ratio { DriftRatio, ledger_for }
 import ./settings { Sensor, Timing }
 
@@ -41,36 +41,34 @@ pub fn Pools.follow(edit self, offers: [Offer], timing: Timing) {
 
   claim @leads.size == (old @leads).size
   claim every at, lead in old @leads {
-    @leads[at] == lead?.after(
-      offers[at],
-      @overall.drift,
-      (old self).lenders(offers, timing),
-      timing.drift_limit,
-    )
+    loan = (old self).loan(@overall.drift, offers, timing)
+    @leads[at] == lead?.after(offers[at], loan, timing.drift_limit)
   }
 
-  lenders = @lenders(offers, timing)
+  has_lender = @overall.has_lender(offers, timing)
+  evidence = @evidence(offers, timing)
   @overall.follow(offers, none, timing)
   for at, edit pool in @listed {
     if edit pool is some(own) { own.follow(offers, offers[at], timing) }
   }
 
-  step = @overall.drift
+  loan = if has_lender { some(Loan { step: @overall.drift, evidence }) } else { none }
   for at, edit lead in @leads {
-    if edit lead is some(own) {
-      own = own.after(offers[at], step, lenders, timing.drift_limit)
-    }
+    if edit lead is some(own) { own = own.after(offers[at], loan, timing.drift_limit) }
   }
 }
 
-// The shared pool's lenders. Their gaps are slow to average, and a lead of zero doesn't need
-// them.
-pub fn Pools.lenders(self, offers: [Offer], timing: Timing) -> Lenders? {
+// The shared pool's evidence is slow to gather, so it's none unless somebody lends and some channel
+// has a lead.
+pub fn Pools.evidence(self, offers: [Offer], timing: Timing) -> Evidence? {
   proved require @fit(offers.size)
 
-  if not @overall.has_lender(offers, timing) { return none }
-  if @leads.all(lead => lead?.is_zero() else true) { return Lenders {} }
-  @overall.lenders(offers, timing)
+  has_lead = @leads.any(lead => lead?.is_zero() == false)
+  if has_lead and @overall.has_lender(offers, timing) {
+    @overall.evidence(offers, timing)
+  } else {
+    none
+  }
 }
 
 // Takes in a sample's re-zeroings.
@@ -195,6 +193,12 @@ pub fn Pools.borrowed(self, channel: Size) -> Parts {
   proved require channel < @listed.size == @leads.size
 
   @leads[channel]?.drift else @listed[channel]?.drift else @overall.drift
+}
+
+// What the shared pool lends in a sample, if its lenders' average step is this.
+pub spec fn Pools.loan(self, step: Parts, offers: [Offer], timing: Timing) -> Loan? {
+  if not (@fit(offers.size) and @overall.has_lender(offers, timing)) { return none }
+  Loan { step, evidence: @evidence(offers, timing) }
 }
 
 pub spec fn are_places(places: [List<Place>], sensors: [Sensor]) -> Bool {

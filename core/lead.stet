@@ -6,7 +6,7 @@
 
 import ./drift { DriftLimit, Parts, Position, between, in_range, limited }
 import ./offer { Offer, Rest }
-import ./pool { Lenders }
+import ./pool { Evidence }
 import ./ratio { Amount, capped }
 
 pub data Lead {
@@ -49,26 +49,44 @@ pub fn Lead.new(zero: Position) -> Lead {
   Lead { trail: Trail { expected: zero, zero_after_jumps: zero } }
 }
 
-// `step` is the average step of the lenders, if there are any.
-pub fn Lead.after(self, own: Offer, step: Parts, lenders: Lenders?, limit: DriftLimit) -> Lead {
-  trail = own.rest.map(
-    rest => (@trail else Trail { expected: rest.reading, zero_after_jumps: own.zero }).after(
-      rest, limit,
-    )
-  )
-  Lenders { gap, any_shows_no_drift } = lenders else return Lead {
+// What the shared pool lends in one sample. `step` is its lenders' average. Only a channel with a
+// lead needs their evidence.
+pub data Loan { step: Parts, evidence: Evidence? }
+
+// `loan` is none if nobody lends.
+pub fn Lead.after(self, own: Offer, loan: Loan?, limit: DriftLimit) -> Lead {
+  proved require @can_take(loan)
+
+  trail = own.rest.map(rest => {
+    last = @trail else Trail { expected: rest.reading, zero_after_jumps: own.zero }
+    last.after(rest, limit)
+  })
+
+  Loan { step, evidence } = loan else return @grown(trail)
+  if evidence is some(shown) {
+    @repaid(step, shown, trail, limit)
+  } else {
+    Lead { trail, drift: step }
+  }
+}
+
+// While nobody lends, a channel at rest gets ahead by the drift that it follows.
+fn Lead.grown(self, trail: Trail?) -> Lead {
+  Lead {
     ahead: capped(@ahead + (trail?.step else 0)),
     ahead_when_lent: @ahead_when_lent,
     has_jumped: @has_jumped or (trail?.has_jumped else false),
     trail,
   }
+}
+
+// Once somebody lends, the lead comes off their step.
+fn Lead.repaid(self, step: Parts, evidence: Evidence, trail: Trail?, limit: DriftLimit) -> Lead {
+  Evidence { gap, any_shows_no_drift } = evidence
 
   // With cause to think that it followed a signal, it keeps only what the lenders bear out.
-  ahead = if any_shows_no_drift or @has_jumped {
-    between(gap + step, @ahead_when_lent, @ahead)
-  } else {
-    @ahead
-  }
+  may_be_signal = any_shows_no_drift or @has_jumped
+  ahead = if may_be_signal { between(gap + step, @ahead_when_lent, @ahead) } else { @ahead }
 
   // It waits for the lenders to catch up, and only goes back by what they aren't going to.
   drift = limited(step - ahead + between(gap, 0, ahead), limit)
@@ -76,5 +94,9 @@ pub fn Lead.after(self, own: Offer, step: Parts, lenders: Lenders?, limit: Drift
   Lead { ahead: left, ahead_when_lent: left, trail, drift }
 }
 
-// If it's zero, the channel is lent just the lenders' step, whatever else is known of them.
+// If it's zero, the channel is lent just the lenders' step, whatever their evidence.
 pub fn Lead.is_zero(self) -> Bool { @ahead == 0 and @ahead_when_lent == 0 }
+
+pub spec fn Lead.can_take(self, loan: Loan?) -> Bool {
+  loan is none or loan?.evidence is not none or @is_zero()
+}

@@ -56,11 +56,15 @@ pub fn Pool.follow(edit self, offers: [Offer], borrower: Offer?, timing: Timing)
   @ledger = ledger
 }
 
-// How far a sample's steps leave the lenders short of their readings, on average, and whether one
-// of them shows no drift since it last lent.
-pub data Lenders { gap: Amount = 0, any_shows_no_drift: Bool = false }
+// What a sample's lenders show of the drift that a borrower has followed without them.
+pub data Evidence {
+  // How far their steps leave them short of their readings, on average.
+  gap: Amount,
+  // Whether one of them reads within its noise of where it last lent.
+  any_shows_no_drift: Bool,
+}
 
-pub fn Pool.lenders(self, offers: [Offer], timing: Timing) -> Lenders {
+pub fn Pool.evidence(self, offers: [Offer], timing: Timing) -> Evidence {
   proved require every level in @levels { level.channel < offers.size }
   claim every lent: Progress {
     if @has_lender(offers, timing) and @lends_alike(lent, offers, timing) { result.gap == lent.gap }
@@ -74,7 +78,7 @@ pub fn Pool.lenders(self, offers: [Offer], timing: Timing) -> Lenders {
       and not rest.is_held_back(start.position)
   })
 
-  Lenders { gap: @gap(offers, timing), any_shows_no_drift }
+  Evidence { gap: @gap(offers, timing), any_shows_no_drift }
 }
 
 pub fn Pool.has_lender(self, offers: [Offer], timing: Timing) -> Bool {

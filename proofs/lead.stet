@@ -82,9 +82,8 @@ proof fn lead_keeps_the_rule(
   require step.abs() <= parts_per_sample(tracker.timing.drift_limit)
   require every at, offer in offers { tracker.is_offer(offer, at, readings[at]) }
 
-  spec lenders = tracker.pools.lenders(offers, tracker.timing)
-  spec next =
-    tracker.lead_of(channel).after(offers[channel], step, lenders, tracker.timing.drift_limit)
+  spec loan = tracker.pools.loan(step, offers, tracker.timing)
+  spec next = tracker.lead_of(channel).after(offers[channel], loan, tracker.timing.drift_limit)
   claim tracker.lead_leads_to(channel, next, readings, step)
 
   if tracker.channels[channel] is some(state) {
@@ -97,7 +96,7 @@ proof fn lead_keeps_the_rule(
     level_keeps_the_rule(tracker, level, readings, offers[level.channel], 0, false)
   }
 
-  prove (lenders is not none) == tracker.has_lender(channel, readings)
+  prove (loan is not none) == tracker.has_lender(channel, readings)
   spec lead = tracker.lead_of(channel)
   spec own = tracker.step(tracker.position(channel), channel, readings[channel])
   prove if own is some(move)
@@ -114,16 +113,17 @@ proof fn lead_keeps_the_rule(
         and tracker.keeps_lead(channel, readings)
         and tracker.lends_alike(lent, channel, readings)
         and lent.step == step
-        and lenders is not none {
+        and loan is not none {
       next.drift == tracker.limit(step + lent.gap - lead.ahead)
         and next.ahead == lead.ahead + next.drift - step
     }
   } by {
     prove tracker.pools.overall.lends_alike(lent, offers, tracker.timing)
-    prove lenders == tracker.pools.overall.lenders(offers, tracker.timing)
-    prove lenders?.gap == lent.gap
+    spec evidence = tracker.pools.overall.evidence(offers, tracker.timing)
+    prove loan?.evidence == evidence
+    prove evidence.gap == lent.gap
     prove step == tracker.limit(step + lent.gap)
-    prove if lenders?.any_shows_no_drift == true {
+    prove if evidence.any_shows_no_drift {
       borne_out(lead.ahead - lead.ahead_when_lent, step + lent.gap - lead.ahead_when_lent)
         == lead.ahead - lead.ahead_when_lent
     }
