@@ -26,6 +26,7 @@ part proofs/ratio
 part proofs/even_ratio
 
 import ./core/activity { Detector }
+import ./core/borrower { uneven_ratio }
 import ./core/borrowing { Place, Pools, are_places, find_places, neighbors_exist }
 import ./core/channel { Channel, Outcome, least_load, rezeroed }
 import ./core/drift { Parts, Zero, in_parts, parts_per_count, parts_per_sample, parts_spent }
@@ -265,8 +266,8 @@ pub fn Tracker.update(edit self, readings: [Int]) -> Report fails BadSample {
 
   sample = checked_sample(readings, @sensors.size)
   offers = @offers(sample)
-  @pools.follow(offers, @timing)
-  outcomes = @outcomes(sample, @pools.drifts(offers))
+  drifts = @pools.follow(offers, @timing)
+  outcomes = @outcomes(sample, drifts)
   reported = Report {
     measurements: List.filled_by(
       sample.size,

@@ -104,14 +104,14 @@ spec fn Tracker.pool_of(self, channel: Int) -> Pool { @pools.pool_of(channel) }
 
 spec fn Tracker.lead_of(self, channel: Int) -> Lead { @pools.lead_of(channel) }
 
+spec fn Tracker.ledger_of(self, channel: Int) -> Ledger? { @pools.ledger_of(channel) }
+
 spec fn Tracker.has_lead(self, channel: Int) -> Bool {
   @lead_of(channel).ahead != 0 or @lead_of(channel).ahead_when_lent != 0
 }
 
 // It's none for a channel that borrows count for count.
-spec fn Tracker.ratio(self, channel: Int) -> DriftRatio? {
-  borrowing.uneven_ratio(try @sensors.get(channel))
-}
+spec fn Tracker.ratio(self, channel: Int) -> DriftRatio? { uneven_ratio(try @sensors.get(channel)) }
 
 // Whether every channel has just been zeroed, and every empty level started from there.
 spec fn Tracker.is_just_zeroed(self) -> Bool {
@@ -119,7 +119,7 @@ spec fn Tracker.is_just_zeroed(self) -> Bool {
     @baseline(at) is some(baseline)
       and @channels[at] == Channel(baseline)
       and @owed(at) == 0
-      and (if @pools.leads[at] is some(lead) {
+      and (if @pools.borrowers[at] is :from_everyone(lead) {
         lead == Lead(in_parts(baseline, @timing.drift_limit))
       })
       and every level in @pool_of(at).levels { is_afresh(level, @position(level.channel)) }
@@ -188,7 +188,7 @@ spec fn Tracker.has_lender(self, channel: Int, readings: [Int]) -> Bool {
 }
 
 // What a channel is owed, in its ledger's shares.
-spec fn Tracker.owed(self, channel: Int) -> Int { @pool_of(channel).ledger?.owed else 0 }
+spec fn Tracker.owed(self, channel: Int) -> Int { @ledger_of(channel)?.owed else 0 }
 
 // Whether a zero point's step toward a channel's reading makes just this progress.
 spec fn Tracker.makes(self, progress: Progress, zero: Int, channel: Int, raw: Int) -> Bool {

@@ -3,14 +3,14 @@
 import ./drift { Parts }
 import ./ratio { Amount }
 
-// The average of the drifts that are known, and the new remainder. A median wouldn't do: sensors
-// that drift slowly tick over on different samples, so on any one sample most of them show no
-// drift.
-pub fn mean_drift(drifts: [Parts?], remainder: Size) -> (Parts, Size) {
-  claim result.0 == 0 or any drift in drifts { drift is not none }
-  claim if any drift in drifts { drift is not none } {
-    (any drift in drifts { drift is some(least) and least <= result.0 })
-      and any drift in drifts { drift is some(most) and result.0 <= most }
+// The average of the drifts that are known, if any is, and the new remainder. A median wouldn't do:
+// sensors that drift slowly tick over on different samples, so on any one sample most of them show
+// no drift.
+pub fn mean_drift(drifts: [Parts?], remainder: Size) -> (Parts, Size)? {
+  claim (result is not none) == any drift in drifts { drift is not none }
+  claim if result is some((mean, _)) {
+    (any drift in drifts { drift is some(least) and least <= mean })
+      and any drift in drifts { drift is some(most) and mean <= most }
   }
 
   var total = i128(0), count = 0, highest: Parts = 0
@@ -31,7 +31,7 @@ pub fn mean_drift(drifts: [Parts?], remainder: Size) -> (Parts, Size) {
     count += 1
   }
 
-  if count == 0 { return (0, remainder) }
+  if count == 0 { return none }
 
   // A remainder that was left by many mustn't take the average of a few past the drift limit.
   due = total + remainder

@@ -1,15 +1,16 @@
 // Works out the drift of a channel that can't see its own, from that of its resting neighbors.
 
+import ./borrower { Borrower }
 import ./drift { Parts }
 import ./lead { Lead, Loan }
 import ./offer { Ending, Offer, Reset }
 import ./pool { Evidence, Pool }
-import ./ratio { DriftRatio, ledger_for }
+import ./ratio { Ledger }
 import ./settings { Sensor, Timing }
 
-// A channel that lists its neighbors has a pool of its own. Those that borrow from everyone share
-// one, so that a sample's cost doesn't grow with the square of its size, and each has a lead.
-pub data Pools { overall: Pool, listed: List<Pool?>, leads: List<Lead?> }
+// Those that borrow from everyone share the `overall` pool, so that a sample's cost doesn't grow
+// with the square of its size.
+pub data Pools { overall: Pool, borrowers: List<Borrower> }
 
 pub fn Pools.new(sensors: [Sensor]) -> Pools {
   proved require neighbors_exist(sensors)
@@ -17,144 +18,95 @@ pub fn Pools.new(sensors: [Sensor]) -> Pools {
 
   Pools {
     overall: Pool(List.filled_by(sensors.size, channel => channel)),
-    listed: sensors.map(sensor => if sensor.neighbors is :only(listed) {
-      some(Pool(listed, ledger_for(sensor.drift_ratio)))
-    } else {
-      none
-    }),
-    leads: sensors.map(sensor => if sensor.neighbors is :everyone { some(Lead {}) } else { none }),
+    borrowers: sensors.map(sensor => Borrower(sensor)),
   }
 }
 
-// Takes one sample's offers.
-pub fn Pools.follow(edit self, offers: [Offer], timing: Timing) {
+// Takes one sample's offers, and returns how far each channel drifts in it.
+pub fn Pools.follow(edit self, offers: [Offer], timing: Timing) -> List<Parts> {
   proved require @fit(offers.size)
-  claim (old @overall).leads_to(@overall, offers, none, timing)
-  claim @listed.size == (old @listed).size
-  claim every at, pool in old @listed {
-    if pool is some(own) {
-      @listed[at] is some(next) and own.leads_to(next, offers, offers[at], timing)
-    } else {
-      @listed[at] is none
-    }
-  }
+  claim (old self).lead_to(self, result, offers, timing)
 
-  claim @leads.size == (old @leads).size
-  claim every at, lead in old @leads {
-    loan = (old self).loan(@overall.drift, offers, timing)
-    @leads[at] == lead?.after(offers[at], loan, timing.drift_limit)
-  }
-
-  has_lender = @overall.has_lender(offers, timing)
   evidence = @evidence(offers, timing)
-  @overall.follow(offers, none, timing)
-  for at, edit pool in @listed {
-    if edit pool is some(own) { own.follow(offers, offers[at], timing) }
+  lent = @overall.lend(offers, timing)
+  @overall.advance(offers, lent else 0, is_followed: false, timing)
+
+  loan = lent.map(step => Loan { step, evidence })
+  var drifts = List.filled(offers.size, Parts(0))
+  for at, edit borrower in @borrowers {
+    drifts[at] = borrower.follow(offers[at], offers, loan, timing)
   }
 
-  loan = if has_lender { some(Loan { step: @overall.drift, evidence }) } else { none }
-  for at, edit lead in @leads {
-    if edit lead is some(own) { own = own.after(offers[at], loan, timing.drift_limit) }
-  }
+  drifts
 }
 
 // The shared pool's evidence is slow to gather, so it's none unless somebody lends and some channel
 // has a lead.
-pub fn Pools.evidence(self, offers: [Offer], timing: Timing) -> Evidence? {
+fn Pools.evidence(self, offers: [Offer], timing: Timing) -> Evidence? {
   proved require @fit(offers.size)
 
-  has_lead = @leads.any(lead => lead?.is_zero() == false)
-  if has_lead and @overall.has_lender(offers, timing) {
-    @overall.evidence(offers, timing)
-  } else {
-    none
-  }
+  is_needed =
+    @borrowers.any(borrower => borrower.has_lead()) and @overall.has_lender(offers, timing)
+  if is_needed { @overall.evidence(offers, timing) } else { none }
 }
 
 // Takes in a sample's re-zeroings.
 pub fn Pools.end_sample(edit self, endings: [Ending]) {
   proved require @fit(endings.size)
   claim (old @overall).ends_as(@overall, endings, false)
-  claim @listed.size == @leads.size == endings.size
-  claim every at, pool in old @listed {
-    if pool is some(own) {
-      @listed[at] is some(next) and own.ends_as(next, endings, endings[at].reset is not none)
-    } else {
-      @listed[at] is none
+  claim @borrowers.size == endings.size
+  claim every at, borrower in old @borrowers {
+    reset = endings[at].reset
+    match borrower {
+      :from_everyone(lead) =>
+        @borrowers[at] == :from_everyone(reset.map(own => Lead(own.zero)) else lead)
+      :from_list(pool) =>
+        @borrowers[at] is :from_list(next) and pool.ends_as(next, endings, reset is not none)
+      :at_ratio(pool, ledger) => @borrowers[at] is :at_ratio(next, kept)
+        and pool.ends_as(next, endings, reset is not none)
+        and kept == if reset is none { ledger } else { ledger.cleared() }
     }
   }
 
-  claim every at, lead in old @leads {
-    @leads[at]
-      == if lead is not none and endings[at].reset is some(reset) {
-        some(Lead(reset.zero))
-      } else {
-        lead
-      }
-  }
-
   @overall.end_sample(endings, false)
-  for at, edit pool in @listed {
-    if edit pool is some(own) { own.end_sample(endings, endings[at].reset is not none) }
-  }
-
-  for at, edit lead in @leads {
-    if lead is not none and endings[at].reset is some(reset) { lead = Lead(reset.zero) }
+  for at, edit borrower in @borrowers {
+    reset = endings[at].reset
+    if edit borrower.own_pool() is some(pool) { pool.end_sample(endings, reset is not none) }
+    if reset is some(own) and edit borrower is :from_everyone(lead) { lead = Lead(own.zero) }
+    if reset is not none and edit borrower is :at_ratio(_, ledger) { ledger = ledger.cleared() }
   }
 }
 
 // Takes in a re-zeroing that the caller asked for. `places` are those of the channel.
 pub fn Pools.tare(edit self, channel: Size, places: [Place], reset: Reset) {
-  proved require channel < @listed.size and @listed.size == @leads.size == @overall.levels.size
+  proved require channel < @borrowers.size and @borrowers.size == @overall.levels.size
   proved require every at, level in @overall.levels { level.channel == at }
   proved require every place: Place { places.has(place) == (@channel_at(place) == channel) }
-  claim (old @overall).tares_as(@overall, channel, reset, false)
-  claim @listed.size == (old @listed).size and @leads.size == (old @leads).size
-  claim every at, pool in old @listed {
-    if pool is some(own) {
-      @listed[at] is some(next) and own.tares_as(next, channel, reset, at == channel)
-    } else {
-      @listed[at] is none
+  claim (old @overall).tares_as(@overall, channel, reset)
+  claim @borrowers.size == (old @borrowers).size
+  claim every at, borrower in old @borrowers {
+    match borrower {
+      :from_everyone(lead) => @borrowers[at]
+        == :from_everyone(if at == channel and reset.is_first { Lead(reset.zero) } else { lead })
+      :from_list(pool) => @borrowers[at] is :from_list(next) and pool.tares_as(next, channel, reset)
+      :at_ratio(pool, ledger) => @borrowers[at] is :at_ratio(next, kept)
+        and pool.tares_as(next, channel, reset)
+        and kept == if at == channel { ledger.after_tare() } else { ledger }
     }
-  }
-
-  claim every at, lead in old @leads {
-    @leads[at]
-      == if lead is not none and at == channel and reset.is_first {
-        some(Lead(reset.zero))
-      } else {
-        lead
-      }
   }
 
   @overall.levels[channel] = @overall.levels[channel].after_reset(reset)
-  for done, Place { borrower, at } in places {
-    invariant every owner, pool in old @listed {
-      if pool is some(own) {
-        @listed[owner] is some(next)
-          and next == Pool { ..own, levels: next.levels }
-          and next.levels.size == own.levels.size
-          and every index, level in own.levels {
-            next.levels[index]
-              == if places[..done].has(Place { borrower: owner, at: index }) {
-                level.after_reset(reset)
-              } else {
-                level
-              }
-          }
-      } else {
-        @listed[owner] is none
-      }
+  for Place { borrower, at } in places {
+    if edit @borrowers[borrower].own_pool() is some(pool) {
+      pool.levels[at] = pool.levels[at].after_reset(reset)
     }
-
-    if edit @listed[borrower] is some(pool) { pool.levels[at] = pool.levels[at].after_reset(reset) }
   }
 
-  if edit @listed[channel] is some(own) {
-    own.ledger = own.ledger.map(last => Frozen.of(last.after_tare()))
+  match edit @borrowers[channel] {
+    :from_everyone(lead) => if reset.is_first { lead = Lead(reset.zero) }
+    :from_list(_) => {}
+    :at_ratio(_, ledger) => ledger = ledger.after_tare()
   }
-
-  if reset.is_first and @leads[channel] is not none { @leads[channel] = Lead(reset.zero) }
 }
 
 // Where a channel comes on a borrower's list.
@@ -180,19 +132,21 @@ pub fn find_places(sensors: [Sensor]) -> List<List<Place>> {
   places
 }
 
-// Returns a drift for every channel, once the pools have taken these offers.
-pub fn Pools.drifts(self, offers: [Offer]) -> List<Parts> {
-  proved require offers.size == @listed.size == @leads.size
-  claim result.size == offers.size
-
-  List.filled_by(offers.size, at => offers[at].rest?.drift else @borrowed(at))
-}
-
-// What a channel was lent in the latest sample.
-pub fn Pools.borrowed(self, channel: Size) -> Parts {
-  proved require channel < @listed.size == @leads.size
-
-  @leads[channel]?.drift else @listed[channel]?.drift else @overall.drift
+pub spec fn Pools.lead_to(
+  self,
+  next: Pools,
+  drifts: [Parts],
+  offers: [Offer],
+  timing: Timing,
+) -> Bool {
+  step = Parts.of(next.overall.assumed) else return false
+  loan = @loan(step, offers, timing)
+  @overall.may_lend(step, offers, timing)
+    and @overall.advances_to(next.overall, offers, false, timing)
+    and next.borrowers.size == drifts.size == @borrowers.size
+    and every at, borrower in @borrowers {
+      borrower.leads_to(next.borrowers[at], drifts[at], offers[at], offers, loan, timing)
+    }
 }
 
 // What the shared pool lends in a sample, if its lenders' average step is this.
@@ -226,50 +180,35 @@ spec fn listed_at(sensors: [Sensor], place: Place) -> Int? {
 }
 
 spec fn Pools.channel_at(self, place: Place) -> Int? {
-  pool = try (@listed.get(place.borrower) else none)
+  pool = try (try @borrowers.get(place.borrower)).own_pool()
   (try pool.levels.get(place.at)).channel
 }
 
 // It has an empty level for each of the channel's neighbors.
 pub spec fn Pools.pool_of(self, channel: Int) -> Pool {
-  (@listed.get(channel) else none) else @overall
+  borrower = @borrowers.get(channel) else return @overall
+  borrower.own_pool() else @overall
 }
 
-// It's always zero for a channel that lists its neighbors.
 pub spec fn Pools.lead_of(self, channel: Int) -> Lead {
-  (@leads.get(channel) else none) else Lead {}
+  @borrowers.get(channel)?.lead() else Lead {}
+}
+
+pub spec fn Pools.ledger_of(self, channel: Int) -> Ledger? {
+  (try @borrowers.get(channel)).ledger()
 }
 
 pub spec fn Pools.fit(self, channel_count: Int) -> Bool {
-  @listed.size == @leads.size == channel_count
-    and (every level in @overall.levels { level.channel < channel_count })
-    and every pool in @listed {
-      if pool is some(own) {
-        every level in own.levels { level.channel < channel_count }
-      }
-    }
+  @borrowers.size == channel_count
+    and @overall.fits(channel_count)
+    and every borrower in @borrowers { borrower.fits(channel_count) }
 }
 
-// Whether each channel's pool holds just its neighbors, and has its ratio unless that's 1 for 1.
+// Whether the shared pool holds every channel, and each borrows as its sensor says.
 pub spec fn Pools.suit(self, sensors: [Sensor]) -> Bool {
-  @listed.size == @leads.size == @overall.levels.size == sensors.size
-    and @overall.ledger is none
+  @borrowers.size == @overall.levels.size == sensors.size
     and (every at, level in @overall.levels { level.channel == at })
-    and every at, pool in @listed {
-      match sensors[at].neighbors {
-        :everyone => pool is none and @leads[at] is not none
-        :only(listed) => @leads[at] is none
-          and pool is some(own)
-          and own.has_channels(listed)
-          and own.ledger?.ratio == uneven_ratio(sensors[at])
-      }
-    }
-}
-
-// It's none for a sensor that borrows count for count.
-pub spec fn uneven_ratio(sensor: Sensor) -> DriftRatio? {
-  ratio = sensor.drift_ratio
-  if sensor.neighbors is :only(_) and ratio.counts != ratio.per_counts { ratio } else { none }
+    and every at, borrower in @borrowers { borrower.suits(sensors[at]) }
 }
 
 pub spec fn neighbors_exist(sensors: [Sensor]) -> Bool {

@@ -16,8 +16,6 @@ pub data Lead {
   has_jumped: Bool = false,
   // It has a trail while it's at rest.
   trail: Trail? = none,
-  // What it was lent in the latest sample.
-  drift: Parts = 0,
 }
 
 // Tells a resting channel's drift from its own small loads. Both positions follow its readings
@@ -53,8 +51,8 @@ pub fn Lead.new(zero: Position) -> Lead {
 // lead needs their evidence.
 pub data Loan { step: Parts, evidence: Evidence? }
 
-// `loan` is none if nobody lends.
-pub fn Lead.after(self, own: Offer, loan: Loan?, limit: DriftLimit) -> Lead {
+// Returns the new lead, and what the channel is lent. `loan` is none if nobody lends.
+pub fn Lead.after(self, own: Offer, loan: Loan?, limit: DriftLimit) -> (Lead, Parts) {
   proved require @can_take(loan)
 
   trail = own.rest.map(rest => {
@@ -62,12 +60,9 @@ pub fn Lead.after(self, own: Offer, loan: Loan?, limit: DriftLimit) -> Lead {
     last.after(rest, limit)
   })
 
-  Loan { step, evidence } = loan else return @grown(trail)
-  if evidence is some(shown) {
-    @repaid(step, shown, trail, limit)
-  } else {
-    Lead { trail, drift: step }
-  }
+  Loan { step, evidence } = loan else return (@grown(trail), 0)
+  shown = evidence else return (Lead { trail }, step)
+  @repaid(step, shown, trail, limit)
 }
 
 // While nobody lends, a channel at rest gets ahead by the drift that it follows.
@@ -81,7 +76,13 @@ fn Lead.grown(self, trail: Trail?) -> Lead {
 }
 
 // Once somebody lends, the lead comes off their step.
-fn Lead.repaid(self, step: Parts, evidence: Evidence, trail: Trail?, limit: DriftLimit) -> Lead {
+fn Lead.repaid(
+  self,
+  step: Parts,
+  evidence: Evidence,
+  trail: Trail?,
+  limit: DriftLimit,
+) -> (Lead, Parts) {
   Evidence { gap, any_shows_no_drift } = evidence
 
   // With cause to think that it followed a signal, it keeps only what the lenders bear out.
@@ -91,7 +92,7 @@ fn Lead.repaid(self, step: Parts, evidence: Evidence, trail: Trail?, limit: Drif
   // It waits for the lenders to catch up, and only goes back by what they aren't going to.
   drift = limited(step - ahead + between(gap, 0, ahead), limit)
   left = capped(ahead + drift - step)
-  Lead { ahead: left, ahead_when_lent: left, trail, drift }
+  (Lead { ahead: left, ahead_when_lent: left, trail }, drift)
 }
 
 // If it's zero, the channel is lent just the lenders' step, whatever their evidence.

@@ -30,24 +30,16 @@ pub data Ledger {
   ratio: DriftRatio,
   // What the borrower has yet to take of its neighbors' drift.
   owed: Amount = 0,
-  // What rounding has left out of `assumed` so far.
+  // What rounding has left out of how far its neighbors are taken to have drifted.
   remainder: Size = 0,
-  // How far the borrower drifted in the latest sample, and how far its neighbors are taken to have.
-  drift: Parts = 0,
-  assumed: Assumed = 0,
 } where remainder < ratio.counts
 
-// A sensor that drifts count for count needs no ledger.
-pub fn ledger_for(ratio: DriftRatio) -> Ledger? {
-  if ratio.counts == ratio.per_counts { none } else { Ledger { ratio } }
-}
-
 // For a sample in which the borrower isn't at rest. `lent` is its lenders' average step, if any
-// lend.
-pub fn Ledger.after_borrowing(self, lent: Parts?, limit: DriftLimit) -> Ledger {
-  claim @borrows(result, lent, limit)
+// lend. Returns how far the borrower drifts.
+pub fn Ledger.borrow(edit self, lent: Parts?, limit: DriftLimit) -> Parts {
+  claim (old self).borrows(self, result, lent, limit)
 
-  step = lent else return Ledger { ..self, drift: 0, assumed: 0 }
+  step = lent else return 0
   due = @due(step)
   most = limited(due / @ratio.per_counts, limit)
 
@@ -55,19 +47,21 @@ pub fn Ledger.after_borrowing(self, lent: Parts?, limit: DriftLimit) -> Ledger {
   // up, and doesn't go back to meet them.
   is_ahead = @ratio.counts < @ratio.per_counts and most.sign() * step.sign() < 0
   drift: Parts = if is_ahead { 0 } else { most }
-  Ledger { ..self, owed: capped(due - i128(drift) * @ratio.per_counts), drift, assumed: step }
+  @owed = capped(due - i128(drift) * @ratio.per_counts)
+  drift
 }
 
 // A zero point's step toward its reading, and how far it's then still short of it.
 pub data Progress { step: Parts, gap: Amount }
 
-// For a sample in which the borrower is at rest. `lent` is its lenders' average progress.
+// For a sample in which the borrower is at rest. `lent` is its lenders' average progress. Returns
+// how far a neighbor that doesn't lend is taken to drift.
 //
 // It and they catch up at the same limit but have different ways to go, and a load may arrive
 // before they're done. So it stays owed, or ahead, by as much as the drift so far and the gaps that
 // are left both bear out. With no gaps, that's nothing.
-pub fn Ledger.after_resting(self, own: Progress, lent: Progress) -> Ledger {
-  claim @rests(result, own.step) and result.owed == @owed_at_rest(own, lent)
+pub fn Ledger.rest(edit self, own: Progress, lent: Progress) -> Assumed {
+  claim (old self).rests(self, own.step, result) and @owed == (old self).owed_at_rest(own, lent)
 
   taken = i128(own.step) * @ratio.per_counts
   by_drift = capped(@due(lent.step) - taken)
@@ -76,13 +70,9 @@ pub fn Ledger.after_resting(self, own: Progress, lent: Progress) -> Ledger {
 
   // The empty levels have already moved by what it was owed.
   shares = taken + owed - @owed + @remainder
-  Ledger {
-    ..self,
-    owed,
-    remainder: Int(shares.floor_mod(@ratio.counts)),
-    drift: own.step,
-    assumed: shares.floor_div(@ratio.counts),
-  }
+  @owed = owed
+  @remainder = Int(shares.floor_mod(@ratio.counts))
+  shares.floor_div(@ratio.counts)
 }
 
 // A re-zeroing makes up whatever was owed.
@@ -98,24 +88,22 @@ fn Ledger.due(self, lent: Parts) -> i128 { @owed + i128(lent) * @ratio.counts }
 
 // Whether the borrower takes what it's due at its ratio, in whole parts and within the limit, and
 // is owed the rest. It may only wait if it's ahead of its lenders, and with none it's frozen.
-pub spec fn Ledger.borrows(self, next: Ledger, lent: Int?, limit: DriftLimit) -> Bool {
-  step = lent else return next == Ledger { ..self, drift: 0, assumed: 0 }
+pub spec fn Ledger.borrows(self, next: Ledger, drift: Int, lent: Int?, limit: DriftLimit) -> Bool {
+  step = lent else return next == self and drift == 0
   DriftRatio { counts, per_counts } = @ratio
   due = @owed + step * counts
   most = (due / per_counts).clamp(-parts_per_sample(limit), parts_per_sample(limit))
   is_ahead = counts < per_counts and (due < 0 < step or step < 0 < due)
   next.ratio == @ratio
-    and next.assumed == step
-    and next.drift == (if is_ahead { 0 } else { most })
-    and next.owed == (due - next.drift * per_counts).clamp(-max_amount, max_amount)
+    and drift == (if is_ahead { 0 } else { most })
+    and next.owed == (due - drift * per_counts).clamp(-max_amount, max_amount)
 }
 
-// Whether the borrower takes its own step, and its neighbors are taken to drift at the inverse
-// ratio to that step and any change in what it's owed, with no fraction lost.
-pub spec fn Ledger.rests(self, next: Ledger, step: Int) -> Bool {
+// Whether its neighbors are taken to drift at the inverse ratio to the borrower's own step and any
+// change in what it's owed, with no fraction lost.
+pub spec fn Ledger.rests(self, next: Ledger, step: Int, assumed: Int) -> Bool {
   next.ratio == @ratio
-    and next.drift == step
-    and next.assumed * @ratio.counts + next.remainder - @remainder
+    and assumed * @ratio.counts + next.remainder - @remainder
       == step * @ratio.per_counts + next.owed - @owed
 }
 

@@ -198,7 +198,7 @@ fn update_alike(
     before.lends_alike(lent, channel, readings)
   }
 
-  prove if is_alike { next.drift == step }
+  prove if is_alike { next.assumed == step }
   prove if is_alike {
     before.moved(before.position(channel), expected) == before.position(channel) + expected
   }
@@ -258,7 +258,7 @@ fn update_pool(edit tracker: Tracker, channel: Size, readings: [Int]) -> Trace {
   claim if succeeds and not is_logged(result.reported, channel) {
     own = before.step(before.position(channel), channel, readings[channel])
     tracker.position(channel)
-      == before.moved(before.position(channel), own else result.pools.borrowed(channel))
+      == before.moved(before.position(channel), own else result.drifts[channel])
   }
 
   claim if succeeds {
@@ -269,15 +269,15 @@ fn update_pool(edit tracker: Tracker, channel: Size, readings: [Int]) -> Trace {
           level,
           next.levels[at],
           readings,
-          next.assumed(),
+          next.assumed,
           before.is_followed(channel, readings),
         )
       }
   }
 
   claim if succeeds {
-    drift = result.pools.pool_of(channel).drift
-    assumed = result.pools.pool_of(channel).assumed()
+    drift = result.drifts[channel]
+    assumed = result.pools.pool_of(channel).assumed
     levels = before.pool_of(channel).levels
     if before.sensors[channel].neighbors is :only(_)
         and before.step(before.position(channel), channel, readings[channel]) is some(own) {
@@ -290,27 +290,26 @@ fn update_pool(edit tracker: Tracker, channel: Size, readings: [Int]) -> Trace {
           before.lent(level, readings) is some(most) and assumed <= most
         }
     } else {
-      drift == 0 and assumed == 0
+      assumed == 0 and (drift == 0 or before.is_at_rest(channel, readings[channel]))
     }
   }
 
-  claim if succeeds {
-    before.ledger_leads_to(channel, result.pools.pool_of(channel), readings)
-  }
+  claim if succeeds { before.ledger_leads_to(channel, result, readings) }
 
-  claim if succeeds and before.ratio(channel) is none {
-    result.pools.pool_of(channel).assumed() == result.pools.pool_of(channel).drift
-  }
-
-  // Only a lead makes a channel borrow anything but its pool's drift, and only if somebody lends.
-  claim if succeeds and not (before.has_lead(channel) and before.has_lender(channel, readings)) {
-    result.pools.borrowed(channel) == result.pools.pool_of(channel).drift
+  // Only a ratio or a lead makes a channel drift by anything but what its neighbors are taken to. A
+  // lead only does if somebody lends.
+  claim if succeeds
+      and before.ratio(channel) is none
+      and (before.sensors[channel].neighbors is :only(_)
+        or not before.is_at_rest(channel, readings[channel]))
+      and not (before.has_lead(channel) and before.has_lender(channel, readings)) {
+    result.drifts[channel] == result.pools.pool_of(channel).assumed
   }
 
   claim if succeeds and before.sensors[channel].neighbors is :everyone {
     lead = result.pools.lead_of(channel)
-    result.pools.borrowed(channel) == lead.drift
-      and before.lead_leads_to(channel, lead, readings, result.pools.pool_of(channel).drift)
+    step = result.pools.pool_of(channel).assumed
+    before.lead_leads_to(channel, lead, result.drifts[channel], readings, step)
   }
 
   // The baseline that's reported goes the way of the zero point, if it moves at all.
@@ -325,9 +324,9 @@ fn update_pool(edit tracker: Tracker, channel: Size, readings: [Int]) -> Trace {
   proof rezeroings_keep_the_rule(traced, before, tracker, channel)
   spec offers = before.offers(traced.sample)
   spec next = traced.pools.pool_of(channel)
-  spec borrower: Offer? = if before.pools.listed[channel] is none { none } else { offers[channel] }
-  prove (borrower?.rest is not none) == before.is_followed(channel, readings)
-  prove before.pool_of(channel).leads_to(next, offers, borrower, before.timing)
+  spec is_followed = before.is_followed(channel, readings)
+  prove before.pools.lead_to(traced.pools, traced.drifts, offers, before.timing)
+  prove before.pool_of(channel).advances_to(next, offers, is_followed, before.timing)
   prove every level in before.pool_of(channel).levels {
     level.step(offers[level.channel], before.timing) == before.lent(level, readings)
   } by {
@@ -335,22 +334,9 @@ fn update_pool(edit tracker: Tracker, channel: Size, readings: [Int]) -> Trace {
   }
 
   prove every at, level in before.pool_of(channel).levels {
-    before.level_leads_to(
-      level,
-      next.levels[at],
-      readings,
-      next.assumed(),
-      before.is_followed(channel, readings),
-    )
+    before.level_leads_to(level, next.levels[at], readings, next.assumed, is_followed)
   } by {
-    level_keeps_the_rule(
-      before,
-      level,
-      readings,
-      offers[level.channel],
-      next.assumed(),
-      borrower?.rest is not none,
-    )
+    level_keeps_the_rule(before, level, readings, offers[level.channel], next.assumed, is_followed)
   }
 
   // This keeps the search for the ledger's claim short.
@@ -362,7 +348,7 @@ fn update_pool(edit tracker: Tracker, channel: Size, readings: [Int]) -> Trace {
 
   proof {
     if before.sensors[channel].neighbors is :everyone {
-      lead_keeps_the_rule(before, channel, readings, offers, next.drift)
+      lead_keeps_the_rule(before, channel, readings, offers, Parts(next.assumed))
     }
   }
 
@@ -409,24 +395,24 @@ spec fn Tracker.is_followed(self, channel: Int, readings: [Int]) -> Bool {
 }
 
 // A channel with a ratio borrows by its ledger's rules, and keeps it up to date at rest.
-spec fn Tracker.ledger_leads_to(self, channel: Int, next: Pool, readings: [Int]) -> Bool {
-  start = @pool_of(channel).ledger else return next.ledger is none
-  ledger = next.ledger else return false
+spec fn Tracker.ledger_leads_to(self, channel: Int, traced: Trace, readings: [Int]) -> Bool {
+  start = @ledger_of(channel) else return traced.pools.ledger_of(channel) is none
+  ledger = traced.pools.ledger_of(channel) else return false
+  drift = traced.drifts.get(channel) else return false
   raw = readings.get(channel) else return false
-  next.drift == ledger.drift
-    and if @step(@position(channel), channel, raw) is some(step) {
-      start.rests(ledger, step) and every own: Progress {
-        every lent: Progress {
-          if @makes(own, @position(channel), channel, raw)
-              and @lends_alike(lent, channel, readings) {
-            ledger.owed == start.owed_at_rest(own, lent)
-          }
+  assumed: Int = traced.pools.pool_of(channel).assumed
+  if @step(@position(channel), channel, raw) is some(step) {
+    drift == step and start.rests(ledger, step, assumed) and every own: Progress {
+      every lent: Progress {
+        if @makes(own, @position(channel), channel, raw) and @lends_alike(lent, channel, readings) {
+          ledger.owed == start.owed_at_rest(own, lent)
         }
       }
-    } else {
-      lent: Int? = if @has_lender(channel, readings) { ledger.assumed } else { none }
-      start.borrows(ledger, lent, @timing.drift_limit)
     }
+  } else {
+    lent: Int? = if @has_lender(channel, readings) { assumed } else { none }
+    start.borrows(ledger, drift, lent, @timing.drift_limit)
+  }
 }
 
 proof fn level_keeps_the_rule(

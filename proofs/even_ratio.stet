@@ -37,7 +37,7 @@ fn ignores_even_ratios(
 spec fn differ_in_even_ratios(sensors: [Sensor], others: [Sensor]) -> Bool {
   sensors.size == others.size and every at, sensor in sensors {
     others[at] == Sensor { ..sensor, drift_ratio: others[at].drift_ratio }
-      and borrowing.uneven_ratio(others[at]) == borrowing.uneven_ratio(sensor)
+      and uneven_ratio(others[at]) == uneven_ratio(sensor)
   }
 }
 
@@ -57,7 +57,7 @@ fn update_twins(edit first: Tracker, edit second: Tracker, readings: [Int]) -> (
   sample = checked_sample(readings, first.sensors.size)
   offers = first.offers(sample)
   prove offers == second.offers(sample)
-  drifts = followed(first.pools, offers, first.timing).drifts(offers)
+  drifts = followed(first.pools, offers, first.timing).1
   prove first.outcomes(sample, drifts) == second.outcomes(sample, drifts)
   outcomes = first.outcomes(sample, drifts)
   prove first.endings(offers, outcomes) == second.endings(offers, outcomes)

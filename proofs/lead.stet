@@ -27,8 +27,15 @@ spec fn Tracker.is_lead_borne_out(self, channel: Int, readings: [Int]) -> Bool {
 
 // With no jumps, a lead grows by the channel's own step while nobody lends. Otherwise, if the
 // lenders are alike and bear it out, it comes off what they have left to lend. `step` is their
-// average.
-spec fn Tracker.lead_leads_to(self, channel: Int, next: Lead, readings: [Int], step: Int) -> Bool {
+// average, and `drift` is what the channel borrows if it isn't at rest.
+spec fn Tracker.lead_leads_to(
+  self,
+  channel: Int,
+  next: Lead,
+  drift: Int,
+  readings: [Int],
+  step: Int,
+) -> Bool {
   raw = readings.get(channel) else return false
   lead = @lead_of(channel)
   own = @step(@position(channel), channel, raw)
@@ -37,7 +44,7 @@ spec fn Tracker.lead_leads_to(self, channel: Int, next: Lead, readings: [Int], s
     own is some(move) and trail.zero_after_jumps == @position(channel) + move
   })
     and if not @has_lender(channel, readings) {
-      next.drift == 0
+      (own is not none or drift == 0)
         and next.ahead_when_lent == lead.ahead_when_lent
         and if is_smooth {
           next.ahead == (lead.ahead + (own else 0)).clamp(-max_amount, max_amount)
@@ -47,14 +54,14 @@ spec fn Tracker.lead_leads_to(self, channel: Int, next: Lead, readings: [Int], s
       not next.has_jumped
         and next.ahead_when_lent == next.ahead
         and if not @has_lead(channel) {
-          next.drift == step and next.ahead == 0
+          (own is not none or drift == step) and next.ahead == 0
         } else {
           every lent: Progress {
             if @keeps_lead(channel, readings)
                 and @lends_alike(lent, channel, readings)
                 and lent.step == step {
-              next.drift == @limit(step + lent.gap - lead.ahead)
-                and next.ahead == lead.ahead + next.drift - step
+              due = @limit(step + lent.gap - lead.ahead)
+              (own is not none or drift == due) and next.ahead == lead.ahead + due - step
             }
           }
         }
@@ -83,8 +90,9 @@ proof fn lead_keeps_the_rule(
   require every at, offer in offers { tracker.is_offer(offer, at, readings[at]) }
 
   spec loan = tracker.pools.loan(step, offers, tracker.timing)
-  spec next = tracker.lead_of(channel).after(offers[channel], loan, tracker.timing.drift_limit)
-  claim tracker.lead_leads_to(channel, next, readings, step)
+  spec outcome = tracker.lead_of(channel).after(offers[channel], loan, tracker.timing.drift_limit)
+  spec next = outcome.0
+  claim tracker.lead_leads_to(channel, next, outcome.1, readings, step)
 
   if tracker.channels[channel] is some(state) {
     is_in_range(state.zero, tracker.timing.drift_limit)
@@ -114,8 +122,8 @@ proof fn lead_keeps_the_rule(
         and tracker.lends_alike(lent, channel, readings)
         and lent.step == step
         and loan is not none {
-      next.drift == tracker.limit(step + lent.gap - lead.ahead)
-        and next.ahead == lead.ahead + next.drift - step
+      outcome.1 == tracker.limit(step + lent.gap - lead.ahead)
+        and next.ahead == lead.ahead + outcome.1 - step
     }
   } by {
     prove tracker.pools.overall.lends_alike(lent, offers, tracker.timing)

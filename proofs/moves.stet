@@ -183,9 +183,9 @@ fn update_true_levels(edit tracker: Tracker, readings: [Int]) -> Trace {
         and not tracker.has_lead(at)
     }
   } by {
-    level_keeps_the_rule(before, level, readings, offers[at], next.drift, false)
-    lead_keeps_the_rule(before, at, readings, offers, next.drift)
-    prove before.level_leads_to(level, next.levels[at], readings, next.drift, false)
+    level_keeps_the_rule(before, level, readings, offers[at], next.assumed, false)
+    lead_keeps_the_rule(before, at, readings, offers, Parts(next.assumed))
+    prove before.level_leads_to(level, next.levels[at], readings, next.assumed, false)
     prove if before.is_at_rest(at, readings[at]) { before.has_lender(at, readings) }
     rezeroings_keep_the_rule(traced, before, tracker, at)
   }

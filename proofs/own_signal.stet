@@ -90,11 +90,11 @@ fn update_beside_still(
   }
 
   prove if is_still and not before.is_at_rest(channel, readings[channel]) {
-    next.assumed() == 0 and next.drift == 0
+    next.assumed == 0 and traced.drifts[channel] == 0
   }
 
-  prove if is_still { (next.ledger?.owed else 0) == 0 } by {
-    owes_nothing(before, channel, next, readings)
+  prove if is_still { (traced.pools.ledger_of(channel)?.owed else 0) == 0 } by {
+    owes_nothing(before, channel, traced, readings)
   }
 
   prove every at, level in levels {

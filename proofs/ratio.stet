@@ -241,7 +241,7 @@ fn update_at_ratio(
         ))
   }
 
-  prove before.pool_of(channel).ledger?.ratio == course.ratio
+  prove before.ledger_of(channel)?.ratio == course.ratio
   traced = update_pool(edit tracker, channel, readings)
   reported = traced.reported
   spec now = standing(start, before, channel)
@@ -284,7 +284,7 @@ fn update_at_ratio(
       level,
       next.levels[at],
       readings,
-      next.assumed(),
+      next.assumed,
       before.is_followed(channel, readings),
     )
   }
@@ -302,7 +302,7 @@ fn update_at_ratio(
 
   spec after = Standing {
     level: now.level + step,
-    moved: now.moved + next.drift,
+    moved: now.moved + traced.drifts[channel],
     owed: tracker.owed(channel),
   }
 
@@ -313,7 +313,8 @@ fn update_at_ratio(
       and (before.is_at_rest(channel, readings[channel])
         or course.closes(now, after, drifted, limit))
   } by {
-    if before.pool_of(channel).ledger is some(first) and next.ledger is some(ledger) {
+    if before.ledger_of(channel) is some(first)
+        and traced.pools.ledger_of(channel) is some(ledger) {
       if before.is_at_rest(channel, readings[channel]) {
         spec own = progress_to(drifted.own, now.moved, limit)
         spec lent = progress_to(drifted.neighbors, now.level, limit)
@@ -321,7 +322,7 @@ fn update_at_ratio(
         prove before.lends_alike(lent, channel, readings)
         rests_on_course(course, now, after, first, drifted, limit)
       } else {
-        borrows_on_course(course, now, after, first, ledger, drifted, limit)
+        borrows_on_course(course, now, after, first, ledger, traced.drifts[channel], drifted, limit)
       }
     }
   }
@@ -374,6 +375,7 @@ proof fn borrows_on_course(
   next: Standing,
   first: Ledger,
   ledger: Ledger,
+  drift: Int,
   drifted: Drifted,
   limit: DriftLimit,
 ) {
@@ -382,16 +384,15 @@ proof fn borrows_on_course(
   require course.holds(now, limit) and course.allows(drifted)
   require first.ratio == course.ratio
     and first.owed == now.owed
-    and first.borrows(ledger, step, limit)
-  require next
-    == Standing { level: now.level + step, moved: now.moved + ledger.drift, owed: ledger.owed }
+    and first.borrows(ledger, drift, step, limit)
+  require next == Standing { level: now.level + step, moved: now.moved + drift, owed: ledger.owed }
 
   claim course.holds(next, limit) and course.closes(now, next, drifted, limit)
 
   fits(course, drifted, limit)
   spec due = now.owed + step * course.ratio.counts
   prove (next.level * course.ratio.counts).abs() <= course.reach(limit) * course.ratio.counts
-  prove is_between(ledger.drift * course.ratio.per_counts, 0, due)
+  prove is_between(drift * course.ratio.per_counts, 0, due)
 }
 
 proof fn rests_on_course(

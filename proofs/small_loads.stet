@@ -132,13 +132,15 @@ fn update_next_door(
     judges_in_counts(start, before, channel, readings[channel])
   }
 
-  prove if is_plain { (next.ledger?.owed else 0) == 0 } by {
-    owes_nothing(before, channel, next, readings)
+  prove if is_plain { (traced.pools.ledger_of(channel)?.owed else 0) == 0 } by {
+    owes_nothing(before, channel, traced, readings)
   }
 
-  prove if is_plain { next.drift == 0 }
-  prove if is_plain and own is not none and before.pool_of(channel).ledger is some(first) {
-    next.ledger is some(ledger) and first.rests(ledger, 0) and ledger.assumed == 0
+  prove if is_plain { traced.drifts[channel] == 0 }
+  prove if is_plain and own is not none and before.ledger_of(channel) is some(first) {
+    traced.pools.ledger_of(channel) is some(ledger)
+      and first.rests(ledger, 0, next.assumed)
+      and next.assumed == 0
   }
 
   // At rest it's among its own lenders, if it borrows from everyone, so it gets no lead.
@@ -163,21 +165,21 @@ fn update_next_door(
 }
 
 // Lenders that don't move leave nothing owed, whatever the channel itself reads.
-proof fn owes_nothing(tracker: Tracker, channel: Size, next: Pool, readings: [Int]) {
+proof fn owes_nothing(tracker: Tracker, channel: Size, traced: Trace, readings: [Int]) {
   spec still = Progress { step: 0, gap: 0 }
 
   require channel < readings.size == tracker.sensors.size
   require tracker.owed(channel) == 0 and tracker.lends_alike(still, channel, readings)
-  require tracker.ledger_leads_to(channel, next, readings)
-  require tracker.is_at_rest(channel, readings[channel]) or next.assumed() == 0
+  require tracker.ledger_leads_to(channel, traced, readings)
+  require tracker.is_at_rest(channel, readings[channel])
+    or traced.pools.pool_of(channel).assumed == 0
 
-  claim (next.ledger?.owed else 0) == 0
+  claim (traced.pools.ledger_of(channel)?.owed else 0) == 0
 
   spec own = progress_to(readings[channel], tracker.position(channel), tracker.timing.drift_limit)
-  if tracker.is_at_rest(channel, readings[channel])
-      and tracker.pool_of(channel).ledger is some(first) {
+  if tracker.is_at_rest(channel, readings[channel]) and tracker.ledger_of(channel) is some(first) {
     prove tracker.makes(own, tracker.position(channel), channel, readings[channel])
-    prove next.ledger?.owed == first.owed_at_rest(own, still)
+    prove traced.pools.ledger_of(channel)?.owed == first.owed_at_rest(own, still)
   }
 }
 

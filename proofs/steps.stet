@@ -48,11 +48,11 @@ data Trace {
   endings: List<Ending>,
 }
 
-fn followed(take pools: Pools, offers: [Offer], timing: Timing) -> Pools {
+fn followed(take pools: Pools, offers: [Offer], timing: Timing) -> (Pools, List<Parts>) {
   proved require pools.fit(offers.size)
 
-  pools.follow(offers, timing)
-  pools
+  drifts = pools.follow(offers, timing)
+  (pools, drifts)
 }
 
 fn has_reset(endings: [Ending]) -> Bool { endings.any(ending => ending.reset is not none) }
@@ -71,7 +71,8 @@ fn traced_update(edit tracker: Tracker, readings: [Int]) -> Trace {
   claim if succeeds { readings.size == before.sensors.size }
   claim if succeeds { is_trace_of(result, before, tracker, readings) }
   claim if succeeds {
-    result.pools == followed(before.pools, before.offers(result.sample), before.timing)
+    (result.pools, result.drifts)
+        == followed(before.pools, before.offers(result.sample), before.timing)
       and tracker.marks == before.marks.map(mark => mark.after())
   }
 
@@ -80,10 +81,9 @@ fn traced_update(edit tracker: Tracker, readings: [Int]) -> Trace {
 
   sample = checked_sample(readings, tracker.sensors.size)
   offers = tracker.offers(sample)
-  pools = followed(tracker.pools, offers, tracker.timing)
+  (pools, drifts) = followed(tracker.pools, offers, tracker.timing)
   prove pools.suit(tracker.sensors)
   prove pools.fit(sample.size)
-  drifts = pools.drifts(offers)
   outcomes = tracker.outcomes(sample, drifts)
   endings = tracker.endings(offers, outcomes)
   reported = tracker.update(readings)
@@ -94,7 +94,6 @@ fn traced_update(edit tracker: Tracker, readings: [Int]) -> Trace {
       and is_logged(reported, at) == (outcome.reason is not none)
   }
 
-  prove every at, drift in drifts { drift == (offers[at].rest?.drift else pools.borrowed(at)) }
   prove if reported.rezeroings.first() is some(entry) { endings[entry.channel].reset is not none }
 
   prove reported.rezeroings.is_empty() == not has_reset(endings)
@@ -104,8 +103,7 @@ fn traced_update(edit tracker: Tracker, readings: [Int]) -> Trace {
 spec fn is_trace_of(traced: Trace, before: Tracker, after: Tracker, readings: [Int]) -> Bool {
   traced.sample.size
       == traced.drifts.size
-      == traced.pools.listed.size
-      == traced.pools.leads.size
+      == traced.pools.borrowers.size
       == readings.size
       == before.sensors.size
       == after.sensors.size
@@ -117,7 +115,7 @@ spec fn is_trace_of(traced: Trace, before: Tracker, after: Tracker, readings: [I
           state.after(reading, is_in_use, traced.drifts[at], before.sensors[at], before.timing)
         own = state.own_drift(reading, is_in_use, before.sensors[at], before.timing.drift_limit)
         after.channels[at] == outcome.channel
-          and traced.drifts[at] == (own else traced.pools.borrowed(at))
+          and (own is none or traced.drifts[at] == own)
           and is_logged(traced.reported, at) == (outcome.reason is not none)
       } else {
         after.channels[at] == Channel(reading) and is_logged(traced.reported, at)
@@ -164,7 +162,8 @@ spec fn takes_rezeroings(traced: Trace, before: Tracker, after: Tracker, channel
     and if is_rezeroed {
       after.owed(channel) == 0 and not after.has_lead(channel)
     } else {
-      next.ledger == pool.ledger and after.lead_of(channel) == traced.pools.lead_of(channel)
+      after.ledger_of(channel) == traced.pools.ledger_of(channel)
+        and after.lead_of(channel) == traced.pools.lead_of(channel)
     }
 }
 

@@ -1,0 +1,172 @@
+// The three ways in which a channel can borrow drift.
+
+import ./drift { DriftLimit, Parts }
+import ./lead { Lead, Loan }
+import ./offer { Offer }
+import ./pool { Pool }
+import ./ratio { DriftRatio, Ledger, Progress }
+import ./settings { Sensor, Timing }
+
+pub type Borrower =
+  // It shares a pool of all the channels, and may have got ahead of that.
+  | from_everyone(Lead)
+  // It has a pool of the neighbors that it lists, and drifts count for count with them.
+  | from_list(Pool)
+  // It has such a pool too, but drifts at a ratio to them.
+  | at_ratio(Pool, Ledger)
+
+pub fn Borrower.new(sensor: Sensor) -> Borrower {
+  proved require if sensor.neighbors is :only(listed) {
+    every channel in listed { Size.of(channel) is not none }
+  }
+
+  claim result.suits(sensor)
+
+  :only(listed) = sensor.neighbors else return :from_everyone(Lead {})
+  ratio = sensor.drift_ratio
+  if ratio.counts == ratio.per_counts { return :from_list(Pool(listed)) }
+  :at_ratio(Pool(listed), Ledger { ratio })
+}
+
+pub fn Borrower.own_pool(self) -> edit Pool? {
+  match edit self {
+    :from_everyone(_) => none
+    :from_list(pool) | :at_ratio(pool, _) => pool
+  }
+}
+
+pub fn Borrower.has_lead(self) -> Bool { self is :from_everyone(lead) and not lead.is_zero() }
+
+// Takes one sample, and returns how far the channel drifts in it. `own` is its own offer, and
+// `loan` is what the shared pool lends.
+pub fn Borrower.follow(
+  edit self,
+  own: Offer,
+  offers: [Offer],
+  loan: Loan?,
+  timing: Timing,
+) -> Parts {
+  proved require @fits(offers.size) and @lead().can_take(loan)
+  claim (old self).leads_to(self, result, own, offers, loan, timing)
+
+  match edit self {
+    :from_everyone(lead) => follow_everyone(edit lead, own, loan, timing.drift_limit)
+    :from_list(pool) => follow_list(edit pool, own, offers, timing)
+    :at_ratio(pool, ledger) => follow_at_ratio(edit pool, edit ledger, own, offers, timing)
+  }
+}
+
+fn follow_everyone(edit lead: Lead, own: Offer, loan: Loan?, limit: DriftLimit) -> Parts {
+  proved require lead.can_take(loan)
+
+  (next, lent) = lead.after(own, loan, limit)
+  lead = next
+  own.rest?.drift else lent
+}
+
+fn follow_list(edit pool: Pool, own: Offer, offers: [Offer], timing: Timing) -> Parts {
+  proved require pool.fits(offers.size)
+
+  drift = own.rest?.drift else pool.lend(offers, timing) else 0
+  pool.advance(offers, drift, is_followed: own.rest is not none, timing)
+  drift
+}
+
+fn follow_at_ratio(
+  edit pool: Pool,
+  edit ledger: Ledger,
+  own: Offer,
+  offers: [Offer],
+  timing: Timing,
+) -> Parts {
+  proved require pool.fits(offers.size)
+
+  lent = pool.lend(offers, timing)
+  if own.rest is some(rest) {
+    progress = Progress { step: lent else 0, gap: pool.gap(offers, timing) }
+    pool.advance(offers, ledger.rest(rest.progress(own.zero), progress), is_followed: true, timing)
+    return rest.drift
+  }
+
+  pool.advance(offers, lent else 0, is_followed: false, timing)
+  ledger.borrow(lent, timing.drift_limit)
+}
+
+// It's always zero for a channel that lists its neighbors.
+pub spec fn Borrower.lead(self) -> Lead {
+  if self is :from_everyone(lead) { lead } else { Lead {} }
+}
+
+pub spec fn Borrower.ledger(self) -> Ledger? {
+  if self is :at_ratio(_, ledger) { ledger } else { none }
+}
+
+pub spec fn Borrower.fits(self, channel_count: Int) -> Bool {
+  if @own_pool() is some(pool) { pool.fits(channel_count) }
+}
+
+// Whether it borrows from just a sensor's neighbors, and has its ratio unless that's n for n.
+pub spec fn Borrower.suits(self, sensor: Sensor) -> Bool {
+  @ledger()?.ratio == uneven_ratio(sensor) and match sensor.neighbors {
+    :everyone => self is :from_everyone(_)
+    :only(listed) => @own_pool() is some(pool) and pool.has_channels(listed)
+  }
+}
+
+// It's none for a sensor that borrows count for count.
+pub spec fn uneven_ratio(sensor: Sensor) -> DriftRatio? {
+  ratio = sensor.drift_ratio
+  if sensor.neighbors is :only(_) and ratio.counts != ratio.per_counts { ratio } else { none }
+}
+
+// Whether a sample leaves it as `next`, with this drift. That's its own if it's at rest. Otherwise,
+// with a list, its neighbors are taken to drift as far as its lenders' average.
+pub spec fn Borrower.leads_to(
+  self,
+  next: Borrower,
+  drift: Int,
+  own: Offer,
+  offers: [Offer],
+  loan: Loan?,
+  timing: Timing,
+) -> Bool {
+  (if own.rest is some(rest) { drift == rest.drift }) and match self {
+    :from_everyone(lead) => lead.can_take(loan)
+      and next == :from_everyone(lead.after(own, loan, timing.drift_limit).0)
+      and (own.rest is not none or drift == lead.after(own, loan, timing.drift_limit).1)
+    :from_list(pool) => next is :from_list(moved)
+      and list_leads_to(pool, moved, own, offers, timing)
+      and drift == moved.assumed
+    :at_ratio(pool, ledger) => next is :at_ratio(moved, kept)
+      and list_leads_to(pool, moved, own, offers, timing)
+      and keeps_ledger(pool, ledger, kept, drift, moved.assumed, own, offers, timing)
+  }
+}
+
+spec fn list_leads_to(pool: Pool, next: Pool, own: Offer, offers: [Offer], timing: Timing) -> Bool {
+  pool.advances_to(next, offers, own.rest is not none, timing)
+    and (own.rest is not none or pool.may_lend(next.assumed, offers, timing))
+}
+
+// Whether a ledger is kept by its rules. At rest, this only says what's owed where the lenders are
+// all alike.
+spec fn keeps_ledger(
+  pool: Pool,
+  start: Ledger,
+  next: Ledger,
+  drift: Int,
+  assumed: Int,
+  own: Offer,
+  offers: [Offer],
+  timing: Timing,
+) -> Bool {
+  has_lender = any level in pool.levels { level.step(offers[level.channel], timing) is not none }
+  lent_step: Int? = if has_lender { assumed } else { none }
+  rest = own.rest else return start.borrows(next, drift, lent_step, timing.drift_limit)
+  start.rests(next, rest.drift, assumed) and every lent: Progress {
+    if (has_lender or lent == Progress { step: 0, gap: 0 })
+        and pool.lends_alike(lent, offers, timing) {
+      next.owed == start.owed_at_rest(rest.progress(own.zero), lent)
+    }
+  }
+}
