@@ -27,7 +27,7 @@ part proofs/even_ratio
 
 import ./core/activity { Detector }
 import ./core/borrower { uneven_ratio }
-import ./core/borrowing { Place, Pools, are_places, find_places, neighbors_exist }
+import ./core/borrowing { Pools, neighbors_exist }
 import ./core/channel { Channel, Outcome, least_load, rezeroed }
 import ./core/drift { Parts, Zero, in_parts, parts_per_count, parts_per_sample, parts_spent }
 import ./core/empty_level { EmptyLevel }
@@ -90,9 +90,8 @@ pub type Tracker {
   channels: List<Channel?>,
   marks: List<Mark>,
   pools: Pools,
-  places: List<List<Place>>,
 } where channels.size == sensors.size and marks.size == sensors.size
-  claim neighbors_exist(@sensors) and @pools.suit(@sensors) and are_places(@places, @sensors)
+  claim neighbors_exist(@sensors) and @pools.suit(@sensors)
   claim every channel in @channels {
     if channel is some(state) { state.zero.is_valid(@timing.drift_limit) }
   }
@@ -133,7 +132,6 @@ pub fn Tracker.new(sensors: [Sensor], timing: Timing) -> Tracker
     channels: List.filled(sensors.size, none),
     marks: List.filled(sensors.size, :unmarked),
     pools: Pools(sensors),
-    places: find_places(sensors),
   }
 }
 
@@ -332,7 +330,7 @@ pub fn Tracker.rezero(edit self, channel: Int, baseline: Reading) -> Tare fails 
     change: if before == :resting { none } else { Change { channel, from: before, to: :resting } },
   }
 
-  @pools.tare(channel, @places[channel], @reset(channel, baseline))
+  @pools.tare(channel, @reset(channel, baseline))
   @channels[channel] = Channel(baseline)
   tare
 }

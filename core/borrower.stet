@@ -2,7 +2,7 @@
 
 import ./drift { DriftLimit, Parts }
 import ./lead { Lead, Loan }
-import ./offer { Offer }
+import ./offer { Ending, Offer, Reset }
 import ./pool { Pool }
 import ./ratio { DriftRatio, Ledger, Progress }
 import ./settings { Sensor, Timing }
@@ -92,6 +92,34 @@ fn follow_at_ratio(
   ledger.borrow(lent, timing.drift_limit)
 }
 
+// A channel is re-zeroed by the caller, or by a sample that left all the channels like this.
+pub type Cause = tare | sample([Ending])
+
+// Takes in the channel's own re-zeroing. This is the only place where its cause matters.
+pub inline fn Borrower.rezero(edit self, reset: Reset, cause: Cause) {
+  proved require if cause is :sample(endings) { @fits(endings.size) }
+
+  match cause {
+    // The old baseline was wrong, so the channel starts over.
+    :sample(endings) => match edit self {
+      :from_everyone(lead) => lead = Lead(reset.zero)
+      :from_list(pool) => pool.restart_busy(endings)
+      :at_ratio(pool, ledger) => {
+        pool.restart_busy(endings)
+        ledger.owed = 0
+      }
+    }
+
+    // A tare says nothing about drift, so the channel keeps its neighbors' empty levels. It also
+    // stays as far ahead of them as it was, or it would take the same drift again.
+    :tare => match edit self {
+      :from_everyone(lead) => if reset.is_first { lead = Lead(reset.zero) }
+      :from_list(_) => {}
+      :at_ratio(_, ledger) => if ledger.can_fall_behind() { ledger.owed = 0 }
+    }
+  }
+}
+
 // It's always zero for a channel that lists its neighbors.
 pub spec fn Borrower.lead(self) -> Lead {
   if self is :from_everyone(lead) { lead } else { Lead {} }
@@ -167,6 +195,39 @@ spec fn keeps_ledger(
     if (has_lender or lent == Progress { step: 0, gap: 0 })
         and pool.lends_alike(lent, offers, timing) {
       next.owed == start.owed_at_rest(rest.progress(own.zero), lent)
+    }
+  }
+}
+
+// Whether a sample's re-zeroings leave it as `next`. `own` is its own, if it had one.
+pub spec fn Borrower.ends_as(self, next: Borrower, own: Reset?, endings: [Ending]) -> Bool {
+  match self {
+    :from_everyone(lead) =>
+      next == :from_everyone(if own is some(reset) { Lead(reset.zero) } else { lead })
+    :from_list(pool) => next is :from_list(ended) and pool.ends_as(ended, endings, own is not none)
+    :at_ratio(pool, ledger) => next is :at_ratio(ended, kept)
+      and pool.ends_as(ended, endings, own is not none)
+      and kept == if own is none { ledger } else { Ledger { ..ledger, owed: 0 } }
+  }
+}
+
+// Whether a channel's tare leaves it as `next`. `is_own` says that it's that channel's borrower.
+pub spec fn Borrower.tares_as(
+  self,
+  next: Borrower,
+  channel: Int,
+  reset: Reset,
+  is_own: Bool,
+) -> Bool {
+  match self {
+    :from_everyone(lead) =>
+      next == :from_everyone(if is_own and reset.is_first { Lead(reset.zero) } else { lead })
+    :from_list(pool) => next is :from_list(tared) and pool.tares_as(tared, channel, reset)
+    :at_ratio(pool, ledger) => {
+      is_cleared = is_own and ledger.ratio.counts >= ledger.ratio.per_counts
+      next is :at_ratio(tared, kept)
+        and pool.tares_as(tared, channel, reset)
+        and kept == if is_cleared { Ledger { ..ledger, owed: 0 } } else { ledger }
     }
   }
 }

@@ -4,22 +4,22 @@ import ./borrower { Borrower }
 import ./drift { Parts }
 import ./lead { Lead, Loan }
 import ./offer { Ending, Offer, Reset }
+import ./places { Place, are_places, find_places }
 import ./pool { Evidence, Pool }
 import ./ratio { Ledger }
 import ./settings { Sensor, Timing }
 
 // Those that borrow from everyone share the `overall` pool, so that a sample's cost doesn't grow
 // with the square of its size.
-pub data Pools { overall: Pool, borrowers: List<Borrower> }
+pub data Pools { overall: Pool, borrowers: List<Borrower>, places: List<List<Place>> }
 
 pub fn Pools.new(sensors: [Sensor]) -> Pools {
   proved require neighbors_exist(sensors)
   claim result.suit(sensors)
 
-  Pools {
-    overall: Pool(List.filled_by(sensors.size, channel => channel)),
-    borrowers: sensors.map(sensor => Borrower(sensor)),
-  }
+  borrowers = sensors.map(sensor => Borrower(sensor))
+  places = find_places(borrowers)
+  Pools { overall: Pool(List.filled_by(sensors.size, channel => channel)), borrowers, places }
 }
 
 // Takes one sample's offers, and returns how far each channel drifts in it.
@@ -50,86 +50,35 @@ fn Pools.evidence(self, offers: [Offer], timing: Timing) -> Evidence? {
   if is_needed { @overall.evidence(offers, timing) } else { none }
 }
 
-// Takes in a sample's re-zeroings.
+// A re-zeroing is told to the channel's empty levels, and to its borrower, which is where a tare
+// differs. A sample may have any number of them, so it goes through the pools in order.
 pub fn Pools.end_sample(edit self, endings: [Ending]) {
   proved require @fit(endings.size)
-  claim (old @overall).ends_as(@overall, endings, false)
-  claim @borrowers.size == endings.size
-  claim every at, borrower in old @borrowers {
-    reset = endings[at].reset
-    match borrower {
-      :from_everyone(lead) =>
-        @borrowers[at] == :from_everyone(reset.map(own => Lead(own.zero)) else lead)
-      :from_list(pool) =>
-        @borrowers[at] is :from_list(next) and pool.ends_as(next, endings, reset is not none)
-      :at_ratio(pool, ledger) => @borrowers[at] is :at_ratio(next, kept)
-        and pool.ends_as(next, endings, reset is not none)
-        and kept == if reset is none { ledger } else { ledger.cleared() }
-    }
-  }
+  proved require every ending in endings { ending.reset is none or not ending.was_at_rest }
+  claim (old self).ends_as(self, endings)
 
-  @overall.end_sample(endings, false)
+  @overall.rezero_levels(endings)
   for at, edit borrower in @borrowers {
-    reset = endings[at].reset
-    if edit borrower.own_pool() is some(pool) { pool.end_sample(endings, reset is not none) }
-    if reset is some(own) and edit borrower is :from_everyone(lead) { lead = Lead(own.zero) }
-    if reset is not none and edit borrower is :at_ratio(_, ledger) { ledger = ledger.cleared() }
+    if endings[at].reset is some(reset) {
+      // This starts afresh each neighbor that was re-zeroed too, since none of those was at rest.
+      borrower.rezero(reset, :sample(endings))
+    } else if edit borrower.own_pool() is some(pool) {
+      pool.rezero_levels(endings)
+    }
   }
 }
 
-// Takes in a re-zeroing that the caller asked for. `places` are those of the channel.
-pub fn Pools.tare(edit self, channel: Size, places: [Place], reset: Reset) {
-  proved require channel < @borrowers.size and @borrowers.size == @overall.levels.size
-  proved require every at, level in @overall.levels { level.channel == at }
-  proved require every place: Place { places.has(place) == (@channel_at(place) == channel) }
-  claim (old @overall).tares_as(@overall, channel, reset)
-  claim @borrowers.size == (old @borrowers).size
-  claim every at, borrower in old @borrowers {
-    match borrower {
-      :from_everyone(lead) => @borrowers[at]
-        == :from_everyone(if at == channel and reset.is_first { Lead(reset.zero) } else { lead })
-      :from_list(pool) => @borrowers[at] is :from_list(next) and pool.tares_as(next, channel, reset)
-      :at_ratio(pool, ledger) => @borrowers[at] is :at_ratio(next, kept)
-        and pool.tares_as(next, channel, reset)
-        and kept == if at == channel { ledger.after_tare() } else { ledger }
-    }
+// A tare has just one, so it looks up that channel's places.
+pub fn Pools.tare(edit self, channel: Size, reset: Reset) {
+  proved require channel < @borrowers.size and @is_indexed()
+  claim (old self).tares_as(self, channel, reset)
+
+  @overall.rezero_level(channel, reset)
+  for Place { borrower, at } in @places[channel] {
+    if edit @borrowers[borrower].own_pool() is some(pool) { pool.rezero_level(at, reset) }
   }
 
-  @overall.levels[channel] = @overall.levels[channel].after_reset(reset)
-  for Place { borrower, at } in places {
-    if edit @borrowers[borrower].own_pool() is some(pool) {
-      pool.levels[at] = pool.levels[at].after_reset(reset)
-    }
-  }
-
-  match edit @borrowers[channel] {
-    :from_everyone(lead) => if reset.is_first { lead = Lead(reset.zero) }
-    :from_list(_) => {}
-    :at_ratio(_, ledger) => ledger = ledger.after_tare()
-  }
-}
-
-// Where a channel comes on a borrower's list.
-pub data Place { borrower: Size, at: Size }
-
-// Finds each channel's places, so that a tare needn't search every list.
-pub fn find_places(sensors: [Sensor]) -> List<List<Place>> {
-  proved require neighbors_exist(sensors)
-  claim are_places(result, sensors)
-
-  var places = List.filled(sensors.size, List<Place>())
-  for borrower, sensor in sensors {
-    invariant are_places_before(places, sensors, borrower, 0)
-
-    :only(listed) = sensor.neighbors else continue
-    for at, channel in listed {
-      invariant are_places_before(places, sensors, borrower, at)
-
-      places[channel].push(Place { borrower, at })
-    }
-  }
-
-  places
+  @borrowers[channel].rezero(reset, :tare)
 }
 
 pub spec fn Pools.lead_to(
@@ -141,7 +90,8 @@ pub spec fn Pools.lead_to(
 ) -> Bool {
   step = Parts.of(next.overall.assumed) else return false
   loan = @loan(step, offers, timing)
-  @overall.may_lend(step, offers, timing)
+  next.places == @places
+    and @overall.may_lend(step, offers, timing)
     and @overall.advances_to(next.overall, offers, false, timing)
     and next.borrowers.size == drifts.size == @borrowers.size
     and every at, borrower in @borrowers {
@@ -149,39 +99,28 @@ pub spec fn Pools.lead_to(
     }
 }
 
+pub spec fn Pools.ends_as(self, next: Pools, endings: [Ending]) -> Bool {
+  next.places == @places
+    and @overall.ends_as(next.overall, endings, false)
+    and next.borrowers.size == @borrowers.size
+    and every at, borrower in @borrowers {
+      borrower.ends_as(next.borrowers[at], endings[at].reset, endings)
+    }
+}
+
+pub spec fn Pools.tares_as(self, next: Pools, channel: Int, reset: Reset) -> Bool {
+  next.places == @places
+    and @overall.tares_as(next.overall, channel, reset)
+    and next.borrowers.size == @borrowers.size
+    and every at, borrower in @borrowers {
+      borrower.tares_as(next.borrowers[at], channel, reset, at == channel)
+    }
+}
+
 // What the shared pool lends in a sample, if its lenders' average step is this.
 pub spec fn Pools.loan(self, step: Parts, offers: [Offer], timing: Timing) -> Loan? {
   if not (@fit(offers.size) and @overall.has_lender(offers, timing)) { return none }
   Loan { step, evidence: @evidence(offers, timing) }
-}
-
-pub spec fn are_places(places: [List<Place>], sensors: [Sensor]) -> Bool {
-  are_places_before(places, sensors, sensors.size, 0)
-}
-
-// Whether each channel has just those of its places that come before this one.
-spec fn are_places_before(
-  places: [List<Place>],
-  sensors: [Sensor],
-  borrower: Int,
-  at: Int,
-) -> Bool {
-  places.size == sensors.size and every channel, own in places {
-    every place: Place {
-      is_before = place.borrower < borrower or (place.borrower == borrower and place.at < at)
-      own.has(place) == (is_before and listed_at(sensors, place) == channel)
-    }
-  }
-}
-
-spec fn listed_at(sensors: [Sensor], place: Place) -> Int? {
-  :only(listed) = (try sensors.get(place.borrower)).neighbors else return none
-  listed.get(place.at)
-}
-
-spec fn Pools.channel_at(self, place: Place) -> Int? {
-  pool = try (try @borrowers.get(place.borrower)).own_pool()
-  (try pool.levels.get(place.at)).channel
 }
 
 // It has an empty level for each of the channel's neighbors.
@@ -204,11 +143,18 @@ pub spec fn Pools.fit(self, channel_count: Int) -> Bool {
     and every borrower in @borrowers { borrower.fits(channel_count) }
 }
 
-// Whether the shared pool holds every channel, and each borrows as its sensor says.
+// Whether each channel borrows as its sensor says.
 pub spec fn Pools.suit(self, sensors: [Sensor]) -> Bool {
-  @borrowers.size == @overall.levels.size == sensors.size
-    and (every at, level in @overall.levels { level.channel == at })
+  @borrowers.size == sensors.size
+    and @is_indexed()
     and every at, borrower in @borrowers { borrower.suits(sensors[at]) }
+}
+
+// Whether each channel is at its own number in the shared pool, and at its places in the others.
+pub spec fn Pools.is_indexed(self) -> Bool {
+  @overall.levels.size == @borrowers.size
+    and (every at, level in @overall.levels { level.channel == at })
+    and are_places(@places, @borrowers)
 }
 
 pub spec fn neighbors_exist(sensors: [Sensor]) -> Bool {

@@ -7,7 +7,7 @@
 // shows against it once the real zero point has caught up.
 
 import ./drift { Parts, Position, between, in_range }
-import ./offer { Ending, Offer, Reset, Rest }
+import ./offer { Offer, Reset, Rest }
 import ./ratio { Amount, Assumed, capped }
 import ./settings { Timing }
 import ./units { Elapsed, count_up }
@@ -34,13 +34,6 @@ pub fn EmptyLevel.new(channel: Size, zero: Position, idle_for: Elapsed = 0) -> E
 pub fn EmptyLevel.after_reset(self, reset: Reset) -> EmptyLevel {
   is_within_margin = not reset.is_first and (reset.zero - @position).abs() < reset.least_load
   if is_within_margin { self } else { EmptyLevel(@channel, reset.zero) }
-}
-
-// It also starts again when a sample re-zeroes its borrower, unless the channel was at rest and so
-// may have been following a small load.
-pub fn EmptyLevel.after_ending(self, ending: Ending, is_borrower_reset: Bool) -> EmptyLevel {
-  if is_borrower_reset and not ending.was_at_rest { return EmptyLevel(@channel, ending.zero) }
-  if ending.reset is some(reset) { @after_reset(reset) } else { self }
 }
 
 // Whether a reading shows no drift since its channel last lent.

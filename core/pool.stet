@@ -92,13 +92,31 @@ pub fn Pool.gap(self, offers: [Offer], timing: Timing) -> Amount {
   mean_gap(@levels.map(level => level.gap(offers[level.channel], timing)))
 }
 
-// Takes in a sample's re-zeroings.
-pub fn Pool.end_sample(edit self, endings: [Ending], is_borrower_reset: Bool) {
+// Takes in the re-zeroing of the channel that's at this place in the pool.
+pub fn Pool.rezero_level(edit self, at: Size, reset: Reset) {
+  proved require at < @levels.size
+
+  @levels[at] = @levels[at].after_reset(reset)
+}
+
+// Takes in those of all the channels that a sample re-zeroed.
+pub fn Pool.rezero_levels(edit self, endings: [Ending]) {
   proved require @fits(endings.size)
-  claim (old self).ends_as(self, endings, is_borrower_reset)
+  claim (old self).ends_as(self, endings, false)
 
   for edit level in @levels {
-    level = level.after_ending(endings[level.channel], is_borrower_reset)
+    if endings[level.channel].reset is some(reset) { level = level.after_reset(reset) }
+  }
+}
+
+// Starts afresh each channel that a sample didn't find at rest. One that it did may have been
+// following a small load, so its zero point can't stand for empty.
+pub fn Pool.restart_busy(edit self, endings: [Ending]) {
+  proved require @fits(endings.size)
+
+  for edit level in @levels {
+    ending = endings[level.channel]
+    if not ending.was_at_rest { level = EmptyLevel(level.channel, ending.zero) }
   }
 }
 
@@ -147,7 +165,15 @@ pub spec fn Pool.advances_to(
 
 pub spec fn Pool.ends_as(self, next: Pool, endings: [Ending], is_borrower_reset: Bool) -> Bool {
   next.levels.size == @levels.size and next.remainder == @remainder and every at, level in @levels {
-    next.levels[at] == level.after_ending(endings[level.channel], is_borrower_reset)
+    ending = endings[level.channel]
+    next.levels[at]
+      == if is_borrower_reset and not ending.was_at_rest {
+        EmptyLevel(level.channel, ending.zero)
+      } else if ending.reset is some(reset) {
+        level.after_reset(reset)
+      } else {
+        level
+      }
   }
 }
 

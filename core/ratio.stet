@@ -45,7 +45,7 @@ pub fn Ledger.borrow(edit self, lent: Parts?, limit: DriftLimit) -> Parts {
 
   // One that drifts less than its lenders can get ahead of them at rest. It waits for them to catch
   // up, and doesn't go back to meet them.
-  is_ahead = @ratio.counts < @ratio.per_counts and most.sign() * step.sign() < 0
+  is_ahead = not @can_fall_behind() and most.sign() * step.sign() < 0
   drift: Parts = if is_ahead { 0 } else { most }
   @owed = capped(due - i128(drift) * @ratio.per_counts)
   drift
@@ -75,14 +75,8 @@ pub fn Ledger.rest(edit self, own: Progress, lent: Progress) -> Assumed {
   shares.floor_div(@ratio.counts)
 }
 
-// A re-zeroing makes up whatever was owed.
-pub fn Ledger.cleared(self) -> Ledger { Ledger { ..self, owed: 0 } }
-
-// One that drifts less than its lenders never falls behind them, but may be ahead. A tare leaves
-// that alone, or it would take the same drift again.
-pub fn Ledger.after_tare(self) -> Ledger {
-  if @ratio.counts < @ratio.per_counts { self } else { @cleared() }
-}
+// One that drifts less than its lenders never falls behind them, but may be ahead.
+pub fn Ledger.can_fall_behind(self) -> Bool { @ratio.counts >= @ratio.per_counts }
 
 fn Ledger.due(self, lent: Parts) -> i128 { @owed + i128(lent) * @ratio.counts }
 
