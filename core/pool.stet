@@ -37,7 +37,8 @@ pub fn Pool.lend(edit self, offers: [Offer], timing: Timing) -> Parts? {
 }
 
 // Takes the empty levels through a sample. Those that don't lend are `assumed` to drift this far.
-pub fn Pool.advance(
+// It's inline because a call for each channel's short list is measurably slower.
+pub inline fn Pool.advance(
   edit self,
   offers: [Offer],
   assumed: Assumed,
