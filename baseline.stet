@@ -31,10 +31,10 @@ import ./core/borrowing { Pools, neighbors_exist }
 import ./core/channel { Channel, Outcome, least_load, rezeroed }
 import ./core/drift { Parts, Zero, in_parts, parts_per_count, parts_per_sample, parts_spent }
 import ./core/empty_level { EmptyLevel }
-import ./core/lead { Lead }
+import ./core/lead { Lead, Loan }
 import ./core/mark { Mark }
 import ./core/offer { Ending, Offer, Reset }
-import ./core/pool { Pool }
+import ./core/pool { Evidence, Pool }
 import ./core/ratio { Assumed, Ledger, Progress, max_amount }
 import ./core/report
 import ./core/settings

@@ -188,6 +188,7 @@ spec fn keeps_ledger(
   offers: [Offer],
   timing: Timing,
 ) -> Bool {
+  if not pool.fits(offers.size) { return false }
   has_lender = any level in pool.levels { level.step(offers[level.channel], timing) is not none }
   lent_step: Int? = if has_lender { assumed } else { none }
   rest = own.rest else return start.borrows(next, drift, lent_step, timing.drift_limit)
@@ -229,5 +230,14 @@ pub spec fn Borrower.tares_as(
         and pool.tares_as(tared, channel, reset)
         and kept == if is_cleared { Ledger { ..ledger, owed: 0 } } else { ledger }
     }
+  }
+}
+
+pub spec fn Borrower.differs_in_levels(self, next: Borrower) -> Bool {
+  match self {
+    :from_everyone(_) => next == self
+    :from_list(pool) => next is :from_list(other) and pool.differs_in_levels(other)
+    :at_ratio(pool, ledger) =>
+      next is :at_ratio(other, kept) and pool.differs_in_levels(other) and kept == ledger
   }
 }

@@ -74,7 +74,17 @@ pub fn Pools.tare(edit self, channel: Size, reset: Reset) {
   claim (old self).tares_as(self, channel, reset)
 
   @overall.rezero_level(channel, reset)
-  for Place { borrower, at } in @places[channel] {
+  for done, Place { borrower, at } in @places[channel] {
+    invariant every owner, before in old @borrowers {
+      before.differs_in_levels(@borrowers[owner])
+        and if before.own_pool() is some(pool) and @borrowers[owner].own_pool() is some(next) {
+          every index, level in pool.levels {
+            is_done = @places[channel][..done].has(Place { borrower: owner, at: index })
+            next.levels[index] == if is_done { level.after_reset(reset) } else { level }
+          }
+        }
+    }
+
     if edit @borrowers[borrower].own_pool() is some(pool) { pool.rezero_level(at, reset) }
   }
 
@@ -90,7 +100,8 @@ pub spec fn Pools.lead_to(
 ) -> Bool {
   step = Parts.of(next.overall.assumed) else return false
   loan = @loan(step, offers, timing)
-  next.places == @places
+  @fit(offers.size)
+    and next.places == @places
     and @overall.may_lend(step, offers, timing)
     and @overall.advances_to(next.overall, offers, false, timing)
     and next.borrowers.size == drifts.size == @borrowers.size
@@ -100,7 +111,8 @@ pub spec fn Pools.lead_to(
 }
 
 pub spec fn Pools.ends_as(self, next: Pools, endings: [Ending]) -> Bool {
-  next.places == @places
+  @fit(endings.size)
+    and next.places == @places
     and @overall.ends_as(next.overall, endings, false)
     and next.borrowers.size == @borrowers.size
     and every at, borrower in @borrowers {

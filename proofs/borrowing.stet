@@ -255,61 +255,19 @@ fn update_pool(edit tracker: Tracker, channel: Size, readings: [Int]) -> Trace {
   claim tracker.sensors == before.sensors and tracker.timing == before.timing
   claim if succeeds { is_trace_of(result, before, tracker, readings) }
   claim if succeeds { takes_rezeroings(result, before, tracker, channel) }
-  claim if succeeds and not is_logged(result.reported, channel) {
-    own = before.step(before.position(channel), channel, readings[channel])
-    tracker.position(channel)
-      == before.moved(before.position(channel), own else result.drifts[channel])
-  }
-
-  claim if succeeds {
-    next = result.pools.pool_of(channel)
-    next.levels.size == before.pool_of(channel).levels.size
-      and every at, level in before.pool_of(channel).levels {
-        before.level_leads_to(
-          level,
-          next.levels[at],
-          readings,
-          next.assumed,
-          before.is_followed(channel, readings),
-        )
-      }
-  }
-
-  claim if succeeds {
-    drift = result.drifts[channel]
-    assumed = result.pools.pool_of(channel).assumed
-    levels = before.pool_of(channel).levels
-    if before.sensors[channel].neighbors is :only(_)
-        and before.step(before.position(channel), channel, readings[channel]) is some(own) {
-      drift == own
-    } else if before.has_lender(channel, readings) {
-      (any level in levels {
-        before.lent(level, readings) is some(least) and least <= assumed
-      })
-        and any level in levels {
-          before.lent(level, readings) is some(most) and assumed <= most
-        }
-    } else {
-      assumed == 0 and (drift == 0 or before.is_at_rest(channel, readings[channel]))
-    }
-  }
-
+  claim if succeeds { before.levels_lead_to(channel, result, readings) }
+  claim if succeeds { before.takes_lenders_steps(channel, result, readings) }
   claim if succeeds { before.ledger_leads_to(channel, result, readings) }
-
-  // Only a ratio or a lead makes a channel drift by anything but what its neighbors are taken to. A
-  // lead only does if somebody lends.
-  claim if succeeds
-      and before.ratio(channel) is none
-      and (before.sensors[channel].neighbors is :only(_)
-        or not before.is_at_rest(channel, readings[channel]))
-      and not (before.has_lead(channel) and before.has_lender(channel, readings)) {
-    result.drifts[channel] == result.pools.pool_of(channel).assumed
-  }
-
   claim if succeeds and before.sensors[channel].neighbors is :everyone {
     lead = result.pools.lead_of(channel)
     step = result.pools.pool_of(channel).assumed
     before.lead_leads_to(channel, lead, result.drifts[channel], readings, step)
+  }
+
+  claim if succeeds and not is_logged(result.reported, channel) {
+    own = before.step(before.position(channel), channel, readings[channel])
+    tracker.position(channel)
+      == before.moved(before.position(channel), own else result.drifts[channel])
   }
 
   // The baseline that's reported goes the way of the zero point, if it moves at all.
@@ -319,36 +277,16 @@ fn update_pool(edit tracker: Tracker, channel: Size, readings: [Int]) -> Trace {
       and (to == from or (to - from).sign() == move_of(before, tracker, channel).sign())
   }
 
-  proof levels_are_neighbors(tracker, channel)
   traced = traced_update(edit tracker, readings)
-  proof rezeroings_keep_the_rule(traced, before, tracker, channel)
   spec offers = before.offers(traced.sample)
-  spec next = traced.pools.pool_of(channel)
-  spec is_followed = before.is_followed(channel, readings)
-  prove before.pools.lead_to(traced.pools, traced.drifts, offers, before.timing)
-  prove before.pool_of(channel).advances_to(next, offers, is_followed, before.timing)
-  prove every level in before.pool_of(channel).levels {
-    level.step(offers[level.channel], before.timing) == before.lent(level, readings)
-  } by {
-    level_keeps_the_rule(before, level, readings, offers[level.channel], 0, false)
-  }
-
-  prove every at, level in before.pool_of(channel).levels {
-    before.level_leads_to(level, next.levels[at], readings, next.assumed, is_followed)
-  } by {
-    level_keeps_the_rule(before, level, readings, offers[level.channel], next.assumed, is_followed)
-  }
-
-  // This keeps the search for the ledger's claim short.
-  prove every lent: Progress {
-    if before.lends_alike(lent, channel, readings) {
-      before.pool_of(channel).lends_alike(lent, offers, before.timing)
-    }
-  }
-
+  proof rezeroings_keep_the_rule(traced, before, tracker, channel)
+  prove before.is_followed_by(traced, offers, readings)
+  proof levels_keep_the_rule(before, channel, traced, offers, readings)
+  proof steps_keep_the_rule(before, channel, traced, offers, readings)
+  proof ledger_keeps_the_rule(before, channel, traced, offers, readings)
   proof {
     if before.sensors[channel].neighbors is :everyone {
-      lead_keeps_the_rule(before, channel, readings, offers, Parts(next.assumed))
+      lead_keeps_the_rule(before, channel, traced, offers, readings)
     }
   }
 
@@ -359,6 +297,142 @@ fn update_pool(edit tracker: Tracker, channel: Size, readings: [Int]) -> Trace {
   }
 
   traced
+}
+
+// Whether a trace's pools and drifts are what these offers lead to, and they're the true offers.
+spec fn Tracker.is_followed_by(self, traced: Trace, offers: [Offer], readings: [Int]) -> Bool {
+  readings.size == offers.size == @sensors.size
+    and (every raw in readings { raw.abs() <= max_reading })
+    and (every at, offer in offers { @is_offer(offer, at, readings[at]) })
+    and @pools.lead_to(traced.pools, traced.drifts, offers, @timing)
+}
+
+proof fn levels_keep_the_rule(
+  tracker: Tracker,
+  channel: Size,
+  traced: Trace,
+  offers: [Offer],
+  readings: [Int],
+) {
+  require channel < tracker.sensors.size and tracker.is_followed_by(traced, offers, readings)
+  claim tracker.levels_lead_to(channel, traced, readings)
+
+  levels_are_neighbors(tracker, channel)
+  spec next = traced.pools.pool_of(channel)
+  spec is_followed = tracker.is_followed(channel, readings)
+  prove tracker.pool_of(channel).advances_to(next, offers, is_followed, tracker.timing) by {
+    cases tracker.pools.borrowers[channel]
+  }
+
+  prove every at, level in tracker.pool_of(channel).levels {
+    tracker.level_leads_to(level, next.levels[at], readings, next.assumed, is_followed)
+  } by {
+    level_keeps_the_rule(tracker, level, readings, offers[level.channel], next.assumed, is_followed)
+  }
+}
+
+// The code and the terms agree on who lends, and how much.
+proof fn lenders_agree(tracker: Tracker, channel: Size, offers: [Offer], readings: [Int]) {
+  spec pool = tracker.pool_of(channel)
+
+  require channel < readings.size and readings.size == offers.size == tracker.sensors.size
+  require every at, offer in offers { tracker.is_offer(offer, at, readings[at]) }
+
+  claim pool.fits(offers.size)
+  claim every level in pool.levels {
+    level.step(offers[level.channel], tracker.timing) == tracker.lent(level, readings)
+  }
+
+  claim every lent: Progress {
+    if tracker.lends_alike(lent, channel, readings) {
+      pool.lends_alike(lent, offers, tracker.timing)
+    }
+  }
+
+  levels_are_neighbors(tracker, channel)
+  prove every level in pool.levels {
+    level.step(offers[level.channel], tracker.timing) == tracker.lent(level, readings)
+      and level.start(offers[level.channel], tracker.timing).position
+        == tracker.judged_from(level, readings[level.channel])
+  } by {
+    level_keeps_the_rule(tracker, level, readings, offers[level.channel], 0, false)
+  }
+}
+
+proof fn steps_keep_the_rule(
+  tracker: Tracker,
+  channel: Size,
+  traced: Trace,
+  offers: [Offer],
+  readings: [Int],
+) {
+  require channel < tracker.sensors.size and tracker.is_followed_by(traced, offers, readings)
+  claim tracker.takes_lenders_steps(channel, traced, readings) by {
+    cases tracker.pools.borrowers[channel]
+  }
+
+  lenders_agree(tracker, channel, offers, readings)
+  spec assumed: Int = traced.pools.pool_of(channel).assumed
+  prove tracker.is_followed(channel, readings)
+      or tracker.pool_of(channel).may_lend(assumed, offers, tracker.timing) by {
+    cases tracker.pools.borrowers[channel]
+  }
+
+  if tracker.sensors[channel].neighbors is :everyone {
+    lead_keeps_the_rule(tracker, channel, traced, offers, readings)
+  }
+}
+
+proof fn ledger_keeps_the_rule(
+  tracker: Tracker,
+  channel: Size,
+  traced: Trace,
+  offers: [Offer],
+  readings: [Int],
+) {
+  require channel < tracker.sensors.size and tracker.is_followed_by(traced, offers, readings)
+  claim tracker.ledger_leads_to(channel, traced, readings) by {
+    cases tracker.pools.borrowers[channel]
+  }
+
+  lenders_agree(tracker, channel, offers, readings)
+}
+
+spec fn Tracker.levels_lead_to(self, channel: Int, traced: Trace, readings: [Int]) -> Bool {
+  next = traced.pools.pool_of(channel)
+  next.levels.size == @pool_of(channel).levels.size
+    and every at, level in @pool_of(channel).levels {
+      @level_leads_to(
+        level,
+        next.levels[at],
+        readings,
+        next.assumed,
+        @is_followed(channel, readings),
+      )
+    }
+}
+
+// At rest, a channel with a list drifts by its own step. Otherwise its neighbors are taken to drift
+// between the least and the greatest of the lenders' steps, and with no lender nothing is borrowed.
+// Only a ratio or a lead makes it drift by anything but what its neighbors are taken to.
+spec fn Tracker.takes_lenders_steps(self, channel: Int, traced: Trace, readings: [Int]) -> Bool {
+  raw = readings.get(channel) else return false
+  drift = traced.drifts.get(channel) else return false
+  assumed: Int = traced.pools.pool_of(channel).assumed
+  levels = @pool_of(channel).levels
+  if @is_followed(channel, readings) {
+    drift == @step(@position(channel), channel, raw)
+      and (@ratio(channel) is not none or assumed == drift)
+  } else if @has_lender(channel, readings) {
+    (any level in levels { @lent(level, readings) is some(least) and least <= assumed })
+      and (any level in levels { @lent(level, readings) is some(most) and assumed <= most })
+      and (@is_at_rest(channel, raw)
+        or @ratio(channel) is not none
+        or @has_lead(channel)
+        or drift == assumed)
+  } else {
+    assumed == 0 and (@is_at_rest(channel, raw) or drift == 0)
+  }
 }
 
 // An empty level follows its neighbor's reading if that neighbor lends, and otherwise moves with

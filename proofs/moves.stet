@@ -176,6 +176,7 @@ fn update_true_levels(edit tracker: Tracker, readings: [Int]) -> Trace {
   traced = traced_update(edit tracker, readings)
   spec offers = before.offers(traced.sample)
   spec next = traced.pools.overall
+  prove before.is_followed_by(traced, offers, readings)
   prove every at, level in before.pools.overall.levels {
     if is_plain and before.baseline(at) is not none {
       next.levels[at].position == next.levels[at].unfollowed
@@ -184,7 +185,7 @@ fn update_true_levels(edit tracker: Tracker, readings: [Int]) -> Trace {
     }
   } by {
     level_keeps_the_rule(before, level, readings, offers[at], next.assumed, false)
-    lead_keeps_the_rule(before, at, readings, offers, Parts(next.assumed))
+    lead_keeps_the_rule(before, at, traced, offers, readings)
     prove before.level_leads_to(level, next.levels[at], readings, next.assumed, false)
     prove if before.is_at_rest(at, readings[at]) { before.has_lender(at, readings) }
     rezeroings_keep_the_rule(traced, before, tracker, at)

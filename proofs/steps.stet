@@ -59,6 +59,7 @@ fn has_reset(endings: [Ending]) -> Bool { endings.any(ending => ending.reset is 
 
 fn ended(take pools: Pools, endings: [Ending]) -> Pools {
   proved require pools.fit(endings.size)
+  proved require every ending in endings { ending.reset is none or not ending.was_at_rest }
 
   if has_reset(endings) { pools.end_sample(endings) }
   pools
@@ -130,6 +131,7 @@ spec fn has_endings(traced: Trace, before: Tracker, after: Tracker) -> Bool {
     and (every at, ending in traced.endings {
       ending.zero == after.position(at)
         and ending.was_at_rest == before.is_at_rest(at, traced.sample[at])
+        and (ending.reset is none or not ending.was_at_rest)
         and (ending.reset is not none) == is_logged(traced.reported, at)
         and if ending.reset is some(reset) {
           after.baseline(at) is some(baseline)
@@ -175,5 +177,12 @@ proof fn rezeroings_keep_the_rule(traced: Trace, before: Tracker, after: Tracker
 
   spec is_reset =
     is_logged(traced.reported, channel) and before.sensors[channel].neighbors is :only(_)
-  prove traced.pools.pool_of(channel).ends_as(after.pool_of(channel), traced.endings, is_reset)
+  spec borrower = traced.pools.borrowers[channel]
+  spec own = traced.endings[channel].reset
+  prove traced.pools.fit(traced.endings.size)
+  prove traced.pools.ends_as(after.pools, traced.endings)
+  prove borrower.ends_as(after.pools.borrowers[channel], own, traced.endings)
+  prove traced.pools.pool_of(channel).ends_as(after.pool_of(channel), traced.endings, is_reset) by {
+    cases borrower
+  }
 }
