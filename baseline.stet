@@ -10,10 +10,16 @@ must only panic explicitly
 
 part terms
 part proved
-part proofs/steps
+part proofs/shared/calls
+part proofs/shared/trace
+part proofs/shared/two_trackers
+part proofs/shared/moves
+part proofs/shared/no_drift
+part proofs/shared/update_pool
+part proofs/shared/lead
+part proofs/each_sample
 part proofs/moves
 part proofs/borrowing
-part proofs/lead
 part proofs/small_loads
 part proofs/own_signal
 part proofs/activity

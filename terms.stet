@@ -217,3 +217,70 @@ spec fn is_between(value: Int, from: Int, to: Int) -> Bool {
 spec fn distance_outside(value: Int, low: Int, high: Int) -> Int {
   max(max(low - value, value - high), 0)
 }
+
+spec fn move_of(before: Tracker, after: Tracker, channel: Int) -> Int {
+  after.position(channel) - before.position(channel)
+}
+
+spec fn Tracker.moved(self, zero: Int, step: Int) -> Int {
+  furthest = max_reading * parts_per_count(@timing.drift_limit)
+  (zero + step).clamp(-furthest, furthest)
+}
+
+// What a channel would read with no load, in parts, once it has drifted by this many counts.
+spec fn Tracker.unloaded(self, channel: Int, drift: Int) -> Int {
+  @position(channel) + drift * parts_per_count(@timing.drift_limit)
+}
+
+// Whether a channel lists its neighbors and is at rest, so that their empty levels move as it does.
+spec fn Tracker.is_followed(self, channel: Int, readings: [Int]) -> Bool {
+  readings.get(channel) is some(raw)
+    and @is_at_rest(channel, raw)
+    and @sensors[channel].neighbors is :only(_)
+}
+
+// Whether a channel lends, where its empty level is its real zero point.
+spec fn Tracker.lends(self, channel: Int, readings: [Int]) -> Bool {
+  readings.get(channel) is some(raw)
+    and @is_at_rest(channel, raw)
+    and not @is_beyond_margin(@position(channel), channel, raw)
+}
+
+// Whether a channel that was at rest still is, but is now beyond its margin from its trail.
+spec fn Tracker.jumps(self, channel: Int, raw: Int) -> Bool {
+  @is_at_rest(channel, raw)
+    and @lead_of(channel).trail is some(trail)
+    and not @is_within(@margin(channel), trail.expected, raw)
+}
+
+// It does unless the channel has a jump still to catch up with.
+spec fn Tracker.has_true_trail(self, channel: Int) -> Bool {
+  if @lead_of(channel).trail is some(trail) { trail.zero_after_jumps == @position(channel) }
+}
+
+// Whether each neighbor that shows no drift still bears out all of a channel's new lead.
+spec fn Tracker.is_lead_borne_out(self, channel: Int, readings: [Int]) -> Bool {
+  Lead { ahead, ahead_when_lent: settled, .. } = @lead_of(channel)
+  every level in @pool_of(channel).levels {
+    if readings.get(level.channel) is some(raw) and @shows_no_drift(level, raw) {
+      shown = raw * parts_per_count(@timing.drift_limit) - @without_signal(level, raw)
+      borne_out(ahead - settled, shown - settled) == ahead - settled
+    }
+  }
+}
+
+// Whether a channel has a lead, or is about to get one.
+spec fn needs_lead(now: Tracker, channel: Int, readings: [Int]) -> Bool {
+  now.has_lead(channel)
+    or (readings.get(channel) is some(own)
+      and now.is_at_rest(channel, own)
+      and now.sensors[channel].neighbors is :everyone
+      and not now.has_lender(channel, readings))
+}
+
+// Whether each re-zeroing gave another channel its true baseline back, as on the wrong side.
+spec fn only_restores_neighbors(start: Tracker, channel: Int, reported: Report) -> Bool {
+  every entry in reported.rezeroings {
+    entry.channel != channel and start.baseline(entry.channel) == entry.to
+  }
+}

@@ -2,10 +2,6 @@
 
 part of baseline
 
-// The range that a drifting sensor's readings stay in, in parts of a count. Its lower edge begins
-// at `start`, and moves by at most `speed` in each sample, in either direction.
-data MovingBand { start: i128, width: i128 where it >= 0, speed: Int where it >= 0 }
-
 // Each sample comes with how far the band has moved. If a resting channel starts near enough to the
 // band, and isn't in use, it stays resting and isn't re-zeroed, whatever its neighbors do. It gains
 // on the band by all that the drift leaves of the limit, and then stays inside.
@@ -58,9 +54,4 @@ fn keeps_up_with_drift(
         and tracker.lag(channel, low, band.width) <= max(first_lag - samples.size * gain, 0)
     }
   )
-}
-
-// How far a channel's zero point is outside a band, in parts of a count.
-spec fn Tracker.lag(self, channel: Int, low: Int, width: Int) -> Int {
-  distance_outside(@position(channel), low, low + width)
 }

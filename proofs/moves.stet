@@ -122,13 +122,6 @@ spec fn leaves_none_behind(traced: Trace, before: Tracker, after: Tracker) -> Bo
   }
 }
 
-// Whether a channel lends, where its empty level is its real zero point.
-spec fn Tracker.lends(self, channel: Int, readings: [Int]) -> Bool {
-  readings.get(channel) is some(raw)
-    and @is_at_rest(channel, raw)
-    and not @is_beyond_margin(@position(channel), channel, raw)
-}
-
 spec fn Tracker.holds_none_back(self, readings: [Int]) -> Bool {
   every at, raw in readings {
     if @is_at_rest(at, raw) { @lends(at, readings) }
@@ -202,39 +195,9 @@ fn update_true_levels(edit tracker: Tracker, readings: [Int]) -> Trace {
   traced
 }
 
-proof fn moves_by_own_drift(
-  state: Channel,
-  reading: Reading,
-  is_in_use: Bool,
-  drift: Parts,
-  sensor: Sensor,
-  timing: Timing,
-) {
-  spec limit = timing.drift_limit
-
-  require state.zero.is_valid(limit) and state.own_drift(reading, is_in_use, sensor, limit) == drift
-
-  claim state.after(reading, is_in_use, drift, sensor, timing).channel.zero.position(limit)
-    == state.zero.position(limit) + drift
-}
-
 proof fn stops_at_reading(zero: Zero, reading: Reading, limit: DriftLimit) {
   require zero.is_valid(limit)
 
   spec next = zero.moved(zero.step_toward(reading, limit), limit)
   claim is_between(next.baseline, zero.baseline, reading)
-}
-
-proof fn moves_by_step(zero: Zero, step: Parts, limit: DriftLimit) {
-  require zero.is_valid(limit)
-
-  spec next = zero.moved(step, limit)
-  spec move = next.position(limit) - zero.position(limit)
-  claim is_between(move, 0, step)
-  claim move == step or next.baseline.abs() == max_reading
-  claim next.baseline == zero.baseline or (next.baseline - zero.baseline).sign() == move.sign()
-}
-
-spec fn move_of(before: Tracker, after: Tracker, channel: Int) -> Int {
-  after.position(channel) - before.position(channel)
 }

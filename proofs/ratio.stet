@@ -154,10 +154,6 @@ spec fn standing(start: Tracker, now: Tracker, channel: Int) -> Standing {
   }
 }
 
-spec fn level_move(start: Tracker, level: EmptyLevel) -> Int {
-  level.position - start.position(level.channel)
-}
-
 spec fn is_on_course(start: Tracker, now: Tracker, channel: Int, course: Course) -> Bool {
   course.holds(standing(start, now, channel), now.timing.drift_limit)
     and now.pool_of(channel).levels.size > 0
@@ -188,10 +184,6 @@ spec fn Course.has_closed(
 ) -> Bool {
   (last.neighbors * parts_per_count(limit) - now.level).abs() <= max(2 * @reach(limit) - allowed, 0)
     and now.owed.abs() <= max(@left_to_take(allowed, limit), @ratio.per_counts - 1)
-}
-
-spec fn step_to(drift: Int, from: Int, limit: DriftLimit) -> Int {
-  (drift * parts_per_count(limit) - from).clamp(-parts_per_sample(limit), parts_per_sample(limit))
 }
 
 // What a sample in which the channel borrows does to close the gaps.
@@ -332,14 +324,6 @@ fn update_at_ratio(
   }
 
   reported
-}
-
-spec fn progress_to(drift: Int, from: Int, limit: DriftLimit) -> Progress {
-  step = step_to(drift, from, limit)
-  Progress {
-    step,
-    gap: (drift * parts_per_count(limit) - from - step).clamp(-max_amount, max_amount),
-  }
 }
 
 // Nothing on the course is large enough to be capped.

@@ -1,80 +1,6 @@
-// How a sample changes the lead of a channel that borrows from everyone.
+// The part of `update_pool`'s proof that's about a channel's lead.
 
 part of baseline
-
-// Whether a channel that was at rest still is, but is now beyond its margin from its trail.
-spec fn Tracker.jumps(self, channel: Int, raw: Int) -> Bool {
-  @is_at_rest(channel, raw)
-    and @lead_of(channel).trail is some(trail)
-    and not @is_within(@margin(channel), trail.expected, raw)
-}
-
-// It does unless the channel has a jump still to catch up with.
-spec fn Tracker.has_true_trail(self, channel: Int) -> Bool {
-  if @lead_of(channel).trail is some(trail) { trail.zero_after_jumps == @position(channel) }
-}
-
-// Whether each neighbor that shows no drift still bears out all of a channel's new lead.
-spec fn Tracker.is_lead_borne_out(self, channel: Int, readings: [Int]) -> Bool {
-  Lead { ahead, ahead_when_lent: settled, .. } = @lead_of(channel)
-  every level in @pool_of(channel).levels {
-    if readings.get(level.channel) is some(raw) and @shows_no_drift(level, raw) {
-      shown = raw * parts_per_count(@timing.drift_limit) - @without_signal(level, raw)
-      borne_out(ahead - settled, shown - settled) == ahead - settled
-    }
-  }
-}
-
-// With no jumps, a lead grows by the channel's own step while nobody lends. Otherwise, if the
-// lenders are alike and bear it out, it comes off what they have left to lend. `step` is their
-// average, and `drift` is what the channel borrows if it isn't at rest.
-spec fn Tracker.lead_leads_to(
-  self,
-  channel: Int,
-  next: Lead,
-  drift: Int,
-  readings: [Int],
-  step: Int,
-) -> Bool {
-  raw = readings.get(channel) else return false
-  lead = @lead_of(channel)
-  own = @step(@position(channel), channel, raw)
-  is_smooth = own is none or (@has_true_trail(channel) and not @jumps(channel, raw))
-  (if is_smooth and next.trail is some(trail) {
-    own is some(move) and trail.zero_after_jumps == @position(channel) + move
-  })
-    and if not @has_lender(channel, readings) {
-      (own is not none or drift == 0)
-        and next.ahead_when_lent == lead.ahead_when_lent
-        and if is_smooth {
-          next.ahead == (lead.ahead + (own else 0)).clamp(-max_amount, max_amount)
-            and next.has_jumped == lead.has_jumped
-        }
-    } else {
-      not next.has_jumped
-        and next.ahead_when_lent == next.ahead
-        and if not @has_lead(channel) {
-          (own is not none or drift == step) and next.ahead == 0
-        } else {
-          every lent: Progress {
-            if @keeps_lead(channel, readings)
-                and @lends_alike(lent, channel, readings)
-                and lent.step == step {
-              due = @limit(step + lent.gap - lead.ahead)
-              (own is not none or drift == due) and next.ahead == lead.ahead + due - step
-            }
-          }
-        }
-    }
-}
-
-spec fn Tracker.keeps_lead(self, channel: Int, readings: [Int]) -> Bool {
-  not @lead_of(channel).has_jumped
-    and @is_lead_borne_out(channel, readings)
-    and every level in @pool_of(channel).levels {
-      readings.get(level.channel) is some(raw) and not @is_overdue(level, raw)
-    }
-}
 
 proof fn lead_keeps_the_rule(
   tracker: Tracker,

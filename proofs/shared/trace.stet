@@ -3,41 +3,6 @@
 
 part of baseline
 
-type Call = sample(List<Int>) | tare(channel: Int, baseline: Reading) | marking(Marking)
-
-type Marking = mark(channel: Int, samples: Samples?) | free(channel: Int)
-
-spec fn Marking.channel(self) -> Int {
-  match self {
-    :mark(channel, _) | :free(channel) => channel
-  }
-}
-
-fn Marking.apply(self, edit tracker: Tracker) {
-  match self {
-    :mark(channel, samples) => tracker.mark(channel, samples)
-    :free(channel) => tracker.free(channel)
-  }
-}
-
-// A sample, and the calls that mark or free any channels just before it.
-data Step { markings: List<Marking>, readings: List<Int> }
-
-spec fn leave_alone(markings: [Marking], channel: Int) -> Bool {
-  every marking in markings { marking.channel() != channel }
-}
-
-fn apply_all(edit tracker: Tracker, markings: [Marking]) {
-  claim differ_in_marks(old tracker, tracker)
-  claim every channel in 0..tracker.sensors.size {
-    if leave_alone(markings, channel) {
-      tracker.marked_for(channel) == (old tracker).marked_for(channel)
-    }
-  }
-
-  for marking in markings { marking.apply(edit tracker) }
-}
-
 // What `update` reported, and what it gave to each channel. `pools` are from before they took in
 // the sample's re-zeroings.
 data Trace {
@@ -139,50 +104,4 @@ spec fn has_endings(traced: Trace, before: Tracker, after: Tracker) -> Bool {
             and reset.zero == ending.zero
         }
     })
-}
-
-// An empty level starts afresh if its neighbor is re-zeroed beyond the margin, or if a borrower
-// that lists it is re-zeroed while it isn't at rest. The borrower is then owed nothing, and has no
-// lead.
-spec fn takes_rezeroings(traced: Trace, before: Tracker, after: Tracker, channel: Int) -> Bool {
-  sensor = before.sensors.get(channel) else return false
-  pool = traced.pools.pool_of(channel)
-  next = after.pool_of(channel)
-  is_rezeroed = is_logged(traced.reported, channel)
-  next.levels.size == pool.levels.size
-    and (every at, level in pool.levels {
-      other = level.channel
-      is_far = is_logged(traced.reported, other)
-        and not before.keeps_level(level, after.baseline(other) else 0)
-      was_busy = not before.is_at_rest(other, traced.sample.get(other) else 0)
-      if is_far or (is_rezeroed and sensor.neighbors is :only(_) and was_busy) {
-        next.levels[at].channel == other and is_afresh(next.levels[at], after.position(other))
-      } else {
-        next.levels[at] == level
-      }
-    })
-    and if is_rezeroed {
-      after.owed(channel) == 0 and not after.has_lead(channel)
-    } else {
-      after.ledger_of(channel) == traced.pools.ledger_of(channel)
-        and after.lead_of(channel) == traced.pools.lead_of(channel)
-    }
-}
-
-proof fn rezeroings_keep_the_rule(traced: Trace, before: Tracker, after: Tracker, channel: Size) {
-  require after.sensors == before.sensors and after.timing == before.timing
-  require channel < before.sensors.size and has_endings(traced, before, after)
-  require after.pools == ended(traced.pools, traced.endings)
-  claim takes_rezeroings(traced, before, after, channel)
-
-  spec is_reset =
-    is_logged(traced.reported, channel) and before.sensors[channel].neighbors is :only(_)
-  spec borrower = traced.pools.borrowers[channel]
-  spec own = traced.endings[channel].reset
-  prove traced.pools.fit(traced.endings.size)
-  prove traced.pools.ends_as(after.pools, traced.endings)
-  prove borrower.ends_as(after.pools.borrowers[channel], own, traced.endings)
-  prove traced.pools.pool_of(channel).ends_as(after.pool_of(channel), traced.endings, is_reset) by {
-    cases borrower
-  }
 }

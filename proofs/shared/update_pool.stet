@@ -1,0 +1,205 @@
+// Shows that a sample keeps each rule of borrowing. Most proofs about borrowing take a sample by
+// `update_pool`, which gives them all of those rules at once.
+
+part of baseline
+
+// What one call of `update` does to a channel and its pool.
+fn update_pool(edit tracker: Tracker, channel: Size, readings: [Int]) -> Trace {
+  spec before = old tracker
+
+  require channel < tracker.sensors.size
+  claim tracker.sensors == before.sensors and tracker.timing == before.timing
+  claim if succeeds { is_trace_of(result, before, tracker, readings) }
+  claim if succeeds { takes_rezeroings(result, before, tracker, channel) }
+  claim if succeeds { before.levels_lead_to(channel, result, readings) }
+  claim if succeeds { before.takes_lenders_steps(channel, result, readings) }
+  claim if succeeds { before.ledger_leads_to(channel, result, readings) }
+  claim if succeeds and before.sensors[channel].neighbors is :everyone {
+    lead = result.pools.lead_of(channel)
+    step = result.pools.pool_of(channel).assumed
+    before.lead_leads_to(channel, lead, result.drifts[channel], readings, step)
+  }
+
+  claim if succeeds and not is_logged(result.reported, channel) {
+    own = before.step(before.position(channel), channel, readings[channel])
+    tracker.position(channel)
+      == before.moved(before.position(channel), own else result.drifts[channel])
+  }
+
+  // The baseline that's reported goes the way of the zero point, if it moves at all.
+  claim if succeeds and not is_logged(result.reported, channel) {
+    before.baseline(channel) is some(from)
+      and tracker.baseline(channel) is some(to)
+      and (to == from or (to - from).sign() == move_of(before, tracker, channel).sign())
+  }
+
+  traced = traced_update(edit tracker, readings)
+  spec offers = before.offers(traced.sample)
+  proof rezeroings_keep_the_rule(traced, before, tracker, channel)
+  prove before.is_followed_by(traced, offers, readings)
+  proof levels_keep_the_rule(before, channel, traced, offers, readings)
+  proof steps_keep_the_rule(before, channel, traced, offers, readings)
+  proof ledger_keeps_the_rule(before, channel, traced, offers, readings)
+  proof {
+    if before.sensors[channel].neighbors is :everyone {
+      lead_keeps_the_rule(before, channel, traced, offers, readings)
+    }
+  }
+
+  proof {
+    if before.channels[channel] is some(state) {
+      moves_by_step(state.zero, traced.drifts[channel], before.timing.drift_limit)
+    }
+  }
+
+  traced
+}
+
+// Whether a trace's pools and drifts are what these offers lead to, and they're the true offers.
+spec fn Tracker.is_followed_by(self, traced: Trace, offers: [Offer], readings: [Int]) -> Bool {
+  readings.size == offers.size == @sensors.size
+    and (every raw in readings { raw.abs() <= max_reading })
+    and (every at, offer in offers { @is_offer(offer, at, readings[at]) })
+    and @pools.lead_to(traced.pools, traced.drifts, offers, @timing)
+}
+
+proof fn levels_keep_the_rule(
+  tracker: Tracker,
+  channel: Size,
+  traced: Trace,
+  offers: [Offer],
+  readings: [Int],
+) {
+  require channel < tracker.sensors.size and tracker.is_followed_by(traced, offers, readings)
+  claim tracker.levels_lead_to(channel, traced, readings)
+
+  levels_are_neighbors(tracker, channel)
+  spec next = traced.pools.pool_of(channel)
+  spec is_followed = tracker.is_followed(channel, readings)
+  prove tracker.pool_of(channel).advances_to(next, offers, is_followed, tracker.timing) by {
+    cases tracker.pools.borrowers[channel]
+  }
+
+  prove every at, level in tracker.pool_of(channel).levels {
+    tracker.level_leads_to(level, next.levels[at], readings, next.assumed, is_followed)
+  } by {
+    level_keeps_the_rule(tracker, level, readings, offers[level.channel], next.assumed, is_followed)
+  }
+}
+
+proof fn level_keeps_the_rule(
+  tracker: Tracker,
+  level: EmptyLevel,
+  readings: [Int],
+  offer: Offer,
+  drift: Assumed,
+  is_followed: Bool,
+) {
+  require level.channel < readings.size == tracker.sensors.size
+  require tracker.is_offer(offer, level.channel, readings[level.channel])
+
+  spec next = level.after(offer, drift, is_followed, tracker.timing)
+  claim level.step(offer, tracker.timing) == tracker.lent(level, readings)
+  claim level.start(offer, tracker.timing).position
+    == tracker.judged_from(level, readings[level.channel])
+  claim tracker.level_leads_to(level, next, readings, drift, is_followed)
+}
+
+proof fn steps_keep_the_rule(
+  tracker: Tracker,
+  channel: Size,
+  traced: Trace,
+  offers: [Offer],
+  readings: [Int],
+) {
+  require channel < tracker.sensors.size and tracker.is_followed_by(traced, offers, readings)
+  claim tracker.takes_lenders_steps(channel, traced, readings) by {
+    cases tracker.pools.borrowers[channel]
+  }
+
+  lenders_agree(tracker, channel, offers, readings)
+  spec assumed: Int = traced.pools.pool_of(channel).assumed
+  prove tracker.is_followed(channel, readings)
+      or tracker.pool_of(channel).may_lend(assumed, offers, tracker.timing) by {
+    cases tracker.pools.borrowers[channel]
+  }
+
+  if tracker.sensors[channel].neighbors is :everyone {
+    lead_keeps_the_rule(tracker, channel, traced, offers, readings)
+  }
+}
+
+proof fn ledger_keeps_the_rule(
+  tracker: Tracker,
+  channel: Size,
+  traced: Trace,
+  offers: [Offer],
+  readings: [Int],
+) {
+  require channel < tracker.sensors.size and tracker.is_followed_by(traced, offers, readings)
+  claim tracker.ledger_leads_to(channel, traced, readings) by {
+    cases tracker.pools.borrowers[channel]
+  }
+
+  lenders_agree(tracker, channel, offers, readings)
+}
+
+proof fn rezeroings_keep_the_rule(traced: Trace, before: Tracker, after: Tracker, channel: Size) {
+  require after.sensors == before.sensors and after.timing == before.timing
+  require channel < before.sensors.size and has_endings(traced, before, after)
+  require after.pools == ended(traced.pools, traced.endings)
+  claim takes_rezeroings(traced, before, after, channel)
+
+  spec is_reset =
+    is_logged(traced.reported, channel) and before.sensors[channel].neighbors is :only(_)
+  spec borrower = traced.pools.borrowers[channel]
+  spec own = traced.endings[channel].reset
+  prove traced.pools.fit(traced.endings.size)
+  prove traced.pools.ends_as(after.pools, traced.endings)
+  prove borrower.ends_as(after.pools.borrowers[channel], own, traced.endings)
+  prove traced.pools.pool_of(channel).ends_as(after.pool_of(channel), traced.endings, is_reset) by {
+    cases borrower
+  }
+}
+
+// The code and the terms agree on who lends, and how much.
+proof fn lenders_agree(tracker: Tracker, channel: Size, offers: [Offer], readings: [Int]) {
+  spec pool = tracker.pool_of(channel)
+
+  require channel < readings.size and readings.size == offers.size == tracker.sensors.size
+  require every at, offer in offers { tracker.is_offer(offer, at, readings[at]) }
+
+  claim pool.fits(offers.size)
+  claim every level in pool.levels {
+    level.step(offers[level.channel], tracker.timing) == tracker.lent(level, readings)
+  }
+
+  claim every lent: Progress {
+    if tracker.lends_alike(lent, channel, readings) {
+      pool.lends_alike(lent, offers, tracker.timing)
+    }
+  }
+
+  levels_are_neighbors(tracker, channel)
+  prove every level in pool.levels {
+    level.step(offers[level.channel], tracker.timing) == tracker.lent(level, readings)
+      and level.start(offers[level.channel], tracker.timing).position
+        == tracker.judged_from(level, readings[level.channel])
+  } by {
+    level_keeps_the_rule(tracker, level, readings, offers[level.channel], 0, false)
+  }
+}
+
+proof fn levels_are_neighbors(tracker: Tracker, channel: Size) {
+  require channel < tracker.sensors.size
+  claim every level in tracker.pool_of(channel).levels {
+    level.channel < tracker.sensors.size
+      and borrowing.is_neighbor(tracker.sensors[channel], level.channel)
+  }
+
+  claim every other in 0..tracker.sensors.size {
+    if borrowing.is_neighbor(tracker.sensors[channel], other) {
+      any level in tracker.pool_of(channel).levels { level.channel == other }
+    }
+  }
+}
