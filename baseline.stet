@@ -9,7 +9,35 @@ pub module
 must only panic explicitly
 
 part terms
-part proved
+
+// The promised rules that aren't claimed below. Each is a function that makes the calls that it's
+// about, and is only there for its proof.
+part proofs/rules/activity
+part proofs/rules/in_use
+part proofs/rules/drift
+part proofs/rules/each_sample
+part proofs/rules/small_loads
+part proofs/rules/own_signal
+part proofs/rules/empty
+part proofs/rules/true_drift
+part proofs/rules/everyone
+part proofs/rules/even_ratio
+part proofs/rules/ratio
+part proofs/rules/recovery
+
+// The steps that prove just the rules of the same name.
+part proofs/steps/activity
+part proofs/steps/drift
+part proofs/steps/small_loads
+part proofs/steps/own_signal
+part proofs/steps/empty
+part proofs/steps/true_drift
+part proofs/steps/everyone
+part proofs/steps/even_ratio
+part proofs/steps/ratio
+part proofs/steps/recovery
+
+// The steps that several of those proofs share.
 part proofs/shared/calls
 part proofs/shared/trace
 part proofs/shared/two_trackers
@@ -17,19 +45,6 @@ part proofs/shared/moves
 part proofs/shared/no_drift
 part proofs/shared/update_pool
 part proofs/shared/lead
-part proofs/each_sample
-part proofs/moves
-part proofs/borrowing
-part proofs/small_loads
-part proofs/own_signal
-part proofs/activity
-part proofs/settling
-part proofs/recovery
-part proofs/drifting
-part proofs/empty
-part proofs/in_use
-part proofs/ratio
-part proofs/even_ratio
 
 import ./core/activity { Detector }
 import ./core/borrower { uneven_ratio }

@@ -10,16 +10,7 @@ fn update_pool(edit tracker: Tracker, channel: Size, readings: [Int]) -> Trace {
   require channel < tracker.sensors.size
   claim tracker.sensors == before.sensors and tracker.timing == before.timing
   claim if succeeds { is_trace_of(result, before, tracker, readings) }
-  claim if succeeds { takes_rezeroings(result, before, tracker, channel) }
-  claim if succeeds { before.levels_lead_to(channel, result, readings) }
-  claim if succeeds { before.takes_lenders_steps(channel, result, readings) }
-  claim if succeeds { before.ledger_leads_to(channel, result, readings) }
-  claim if succeeds and before.sensors[channel].neighbors is :everyone {
-    lead = result.pools.lead_of(channel)
-    step = result.pools.pool_of(channel).assumed
-    before.lead_leads_to(channel, lead, result.drifts[channel], readings, step)
-  }
-
+  claim if succeeds { before.keeps_each_rule(channel, result, tracker, readings) }
   claim if succeeds and not is_logged(result.reported, channel) {
     own = before.step(before.position(channel), channel, readings[channel])
     tracker.position(channel)

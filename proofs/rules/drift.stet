@@ -1,5 +1,4 @@
-// Rules that span several calls. Each is a function that makes those calls, and is only here for
-// its proof.
+// How far and how fast a baseline moves.
 
 part of baseline
 
@@ -25,56 +24,35 @@ fn keeps_to_drift_limit(edit tracker: Tracker, channel: Size, samples: [Step]) -
   proof_only(traveled <= (samples.size * limit.counts).ceil_div(limit.per_samples))
 }
 
-// Give two copies of a tracker the same samples, but replace one channel's readings in the second.
-// For as long as that channel stays busy in both, they agree on its baseline.
-fn ignores_own_readings(
-  tracker: Tracker,
-  channel: Size,
-  samples: [(Step, Int)],
-) -> ProofOnly<Bool> {
-  require tracker.baseline(channel) is not none
-  claim if succeeds { result }
+// A channel that's at rest goes toward its reading as far as the limit allows, and doesn't pass it.
+fn follows_its_reading(edit tracker: Tracker, channel: Size, readings: [Int]) -> Report {
+  spec most = parts_per_sample((old tracker).timing.drift_limit)
+  spec count = parts_per_count((old tracker).timing.drift_limit)
+  spec from = (old tracker).position(channel)
+  spec is_at_rest = readings.get(channel) is some(raw) and (old tracker).is_at_rest(channel, raw)
 
-  var first = copy tracker, second = copy tracker
-  spec var were_busy = true
-  for (Step { markings, readings }, replacement) in samples {
-    // The other channels agree too, so the readings can't come back by way of a neighbor.
-    invariant if were_busy { are_in_step(first, second, channel) }
-
-    apply_to_both(edit first, edit second, markings)
-    are_busy = update_both(edit first, edit second, channel, readings, replacement)
-    spec were_busy = were_busy and are_busy
+  claim tracker.sensors == (old tracker).sensors and tracker.timing == (old tracker).timing
+  claim if succeeds and is_at_rest {
+    tracker.activity(channel) == :resting
+      and not is_logged(result, channel)
+      and tracker.position(channel) == (readings[channel] * count).clamp(from - most, from + most)
   }
 
-  proof_only(if were_busy { first.baseline(channel) == second.baseline(channel) })
-}
+  claim if succeeds and is_at_rest {
+    (old tracker).baseline(channel) is some(before)
+      and tracker.baseline(channel) is some(after)
+      and is_between(after, before, readings[channel])
+  }
 
-// Whether a sample left a channel active, or else neither found it at rest nor re-zeroed it. That
-// covers one that's stuck or on the wrong side, and a touch or a release that's being debounced.
-spec fn keeps_busy(
-  before: Tracker,
-  after: Tracker,
-  channel: Int,
-  raw: Int,
-  reported: Report,
-) -> Bool {
-  after.activity(channel) == :active
-    or not (before.is_at_rest(channel, raw) or is_logged(reported, channel))
-}
-
-// A resting channel can't be stuck until a whole timeout has gone by.
-fn waits_for_timeout(edit tracker: Tracker, channel: Size, samples: [Step]) {
-  require tracker.activity(channel) == :resting and samples.size <= tracker.timing.stuck_timeout
-  claim tracker.activity(channel) != :stuck
-
-  for done, Step { markings, readings } in samples {
-    invariant if tracker.channels[channel] is some(state) and state.detector.activity != :resting {
-      state.detector.activity == :active and state.detector.active_for <= done
+  proof {
+    if is_at_rest
+        and tracker.channels[channel] is some(state)
+        and Reading.of(readings[channel]) is some(reading) {
+      stops_at_reading(state.zero, reading, tracker.timing.drift_limit)
     }
-
-    apply_all(edit tracker, markings)
-    _ = traced_update(edit tracker, readings)
   }
+
+  traced_update(edit tracker, readings).reported
 }
 
 // A channel that's reported as active keeps its baseline, unless a neighbor is reported as resting.

@@ -2,6 +2,38 @@
 
 part of baseline
 
+// Every sample keeps all the rules below, for every channel.
+fn borrows_by_the_rules(edit tracker: Tracker, channel: Size, readings: [Int]) -> Trace {
+  spec before = old tracker
+
+  require channel < tracker.sensors.size
+  claim if succeeds {
+    is_trace_of(result, before, tracker, readings)
+      and before.keeps_each_rule(channel, result, tracker, readings)
+  }
+
+  update_pool(edit tracker, channel, readings)
+}
+
+spec fn Tracker.keeps_each_rule(
+  self,
+  channel: Int,
+  traced: Trace,
+  after: Tracker,
+  readings: [Int],
+) -> Bool {
+  sensor = @sensors.get(channel) else return false
+  drift = traced.drifts.get(channel) else return false
+  lead = traced.pools.lead_of(channel)
+  @levels_lead_to(channel, traced, readings)
+    and @takes_lenders_steps(channel, traced, readings)
+    and @ledger_leads_to(channel, traced, readings)
+    and takes_rezeroings(traced, self, after, channel)
+    and if sensor.neighbors is :everyone {
+      @lead_leads_to(channel, lead, drift, readings, traced.pools.pool_of(channel).assumed)
+    }
+}
+
 spec fn Tracker.levels_lead_to(self, channel: Int, traced: Trace, readings: [Int]) -> Bool {
   next = traced.pools.pool_of(channel)
   next.levels.size == @pool_of(channel).levels.size
@@ -163,4 +195,26 @@ spec fn takes_rezeroings(traced: Trace, before: Tracker, after: Tracker, channel
       after.ledger_of(channel) == traced.pools.ledger_of(channel)
         and after.lead_of(channel) == traced.pools.lead_of(channel)
     }
+}
+
+// The rules that hold from the start can all begin after the first sample.
+fn starts_just_zeroed(sensors: [Sensor], timing: Timing, first: Step) -> Tracker {
+  claim if succeeds { result.is_just_zeroed() }
+
+  var tracker = Tracker.new(sensors, timing)
+  apply_all(edit tracker, first.markings)
+  spec before = tracker
+  traced = traced_update(edit tracker, first.readings)
+
+  prove every at in 0..sensors.size {
+    tracker.owed(at) == 0
+      and not tracker.has_lead(at)
+      and every level in tracker.pool_of(at).levels {
+        is_afresh(level, tracker.position(level.channel))
+      }
+  } by {
+    rezeroings_keep_the_rule(traced, before, tracker, at)
+  }
+
+  tracker
 }

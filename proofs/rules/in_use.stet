@@ -1,4 +1,4 @@
-// What a mark does, over any number of calls. Each function is only here for its proof.
+// What a mark does, over any number of calls.
 
 part of baseline
 

@@ -1,83 +1,26 @@
-// How soon a sensor that's left alone reads zero again. This is only here for its proof.
+// The steps that prove rules/recovery.stet.
 
 part of baseline
 
-// Take an unmarked channel in any state, with no neighbor but itself. If its readings stay in a
-// band that's within its `noise`, and narrower than the gap from its release level to its
-// threshold, then after `recovery_time` samples or any more, it's resting and its baseline is in
-// that band.
-fn recovers(edit tracker: Tracker, channel: Size, band: Band, samples: [Step]) {
-  require channel < tracker.sensors.size
-  proved require can_recover(band, tracker.sensors[channel], tracker.timing)
-  proved require every other in 0..tracker.sensors.size {
-    other == channel or not borrowing.is_neighbor(tracker.sensors[channel], other)
-  }
-
-  proved require not tracker.is_in_use(channel)
-  proved require every step in samples { leave_alone(step.markings, channel) }
-  proved require stays_in(band, channel, samples)
-  proved require samples.size >= recovery_time(band, tracker.sensors[channel], tracker.timing)
-  claim if succeeds {
-    tracker.activity(channel) == :resting
-      and tracker.baseline(channel) is some(baseline)
-      and band.low <= baseline <= band.high
-  }
-
-  spec sensor = tracker.sensors[channel]
-  spec timing = tracker.timing
-  spec allowed = recovery_time(band, sensor, timing)
-  proof {
-    if tracker.channels[channel] is some(state) {
-      time_left_is_bounded(state, band, sensor, timing)
-    }
-  }
-
-  for done, Step { markings, readings } in samples {
-    invariant if tracker.channels[channel] is some(state) {
-      time_left(state, band, sensor, timing) <= max(allowed - done, 0)
-    } else {
-      done == 0
-    }
-
-    apply_all(edit tracker, markings)
-    update_alone(edit tracker, channel, band, readings)
-  }
-
-  proof {
-    if tracker.channels[channel] is some(state) {
-      time_left_is_bounded(state, band, sensor, timing)
-    }
-  }
+// A run that began before the sensor was left alone may break just as it's about to end.
+spec fn time_to_settle(state: Channel, band: Band, timing: Timing) -> Int {
+  time_to_end_run(state, timing) + if has_old_run(state, band) { longest_run(timing) } else { 0 }
 }
 
-spec fn can_recover(band: Band, sensor: Sensor, timing: Timing) -> Bool {
-  timing.drift_limit.counts > 0
-    and band.high - band.low <= sensor.noise
-    and band.high - band.low < sensor.threshold - sensor.release
+spec fn has_old_run(state: Channel, band: Band) -> Bool {
+  state.run is some(run) and not (band.low <= run.low and run.high <= band.high)
 }
 
-spec fn recovery_time(band: Band, sensor: Sensor, timing: Timing) -> Int {
-  timing.stuck_timeout
-    + 2 * (timing.settle + timing.debounce)
-    + longest_crossing(band, timing)
-    + time_to_drift(sensor.threshold, timing.drift_limit)
+spec fn longest_run(timing: Timing) -> Int { timing.settle + timing.debounce }
+
+// A run that's long enough may still wait for a release to be debounced.
+spec fn time_to_end_run(state: Channel, timing: Timing) -> Int {
+  missing = timing.settle - (state.run?.length else 0)
+  if missing > 0 { return missing + timing.debounce - 1 }
+  max(timing.debounce - state.detector.contradicted_for, 1)
 }
 
-// While a band straddles the threshold, as few as one reading in `settle`, or in `debounce`, may
-// move the baseline.
-spec fn longest_crossing(band: Band, timing: Timing) -> Int {
-  max(timing.settle, timing.debounce) * time_to_drift(band.high - band.low + 1, timing.drift_limit)
-}
-
-spec fn time_to_drift(counts: Int, limit: DriftLimit) -> Int {
-  steps_to_cover(counts * limit.per_samples, limit.counts)
-}
-
-spec fn steps_to_cover(distance: Int, step: Int) -> Int {
-  if distance > 0 and step > 0 { distance.ceil_div(step) } else { 0 }
-}
-
-// The rest is the proof. It gives each state a countdown, which every sample lowers.
+// Gives each state a countdown, which every sample lowers.
 spec fn time_left(state: Channel, band: Band, sensor: Sensor, timing: Timing) -> Int {
   if state.detector.activity == :resting and is_within_threshold(state.zero, band, sensor) {
     return time_to_reach(state.zero, band, timing.drift_limit)
