@@ -10,21 +10,25 @@ import ./pool { Evidence }
 import ./ratio { Amount, capped }
 
 pub data Lead {
+  // How much more drift the channel has taken than the shared empty levels have, in parts.
   ahead: Amount = 0,
-  // How far ahead it was when anybody last lent, and whether its readings have jumped since.
+  // How much of that it had when anybody last lent. The rest is new, and may be its own signal.
   ahead_when_lent: Amount = 0,
+  // Whether its readings have jumped since then.
   has_jumped: Bool = false,
   // It has a trail while it's at rest.
   trail: Trail? = none,
 }
 
-// Tells a resting channel's drift from its own small loads. Both positions follow its readings
-// within the limit, and jump with any that's beyond the margin from `expected`. That starts at a
-// reading, and `zero_after_jumps` at the zero point, so the latter's steps are those that the
-// channel would take with no load.
+// Tells a resting channel's drift from its own small loads. A reading jumps if it's beyond the
+// margin from `expected`. Both positions take a jump at once, and otherwise follow within the
+// limit.
 pub data Trail {
+  // This starts at the first reading at rest.
   expected: Position,
+  // This starts at the zero point, so its steps are those that the channel would take with no load.
   zero_after_jumps: Position,
+  // The latest of those steps, and whether that sample's reading jumped.
   step: Parts = 0,
   has_jumped: Bool = false,
 }

@@ -1,5 +1,7 @@
 // Keeps the empty levels of a group of channels, for those who borrow from them.
 
+part terms/pool
+
 import ./average { mean_drift, mean_gap }
 import ./drift { Parts }
 import ./empty_level { EmptyLevel }
@@ -100,7 +102,7 @@ pub fn Pool.rezero_level(edit self, at: Size, reset: Reset) {
   @levels[at] = @levels[at].after_reset(reset)
 }
 
-// Takes in those of all the channels that a sample re-zeroed.
+// Takes in all of a sample's re-zeroings.
 pub fn Pool.rezero_levels(edit self, endings: [Ending]) {
   proved require @fits(endings.size)
   claim (old self).ends_as(self, endings, false)
@@ -119,72 +121,4 @@ pub fn Pool.restart_busy(edit self, endings: [Ending]) {
     ending = endings[level.channel]
     if not ending.was_at_rest { level = EmptyLevel(level.channel, ending.zero) }
   }
-}
-
-pub spec fn Pool.fits(self, channel_count: Int) -> Bool {
-  every level in @levels { level.channel < channel_count }
-}
-
-pub spec fn Pool.has_channels(self, channels: [Int]) -> Bool {
-  @levels.size == channels.size and every at, level in @levels { level.channel == channels[at] }
-}
-
-// Whether a step lies between the least and the greatest of the lenders', or is 0 if there are
-// none.
-pub spec fn Pool.may_lend(self, step: Int, offers: [Offer], timing: Timing) -> Bool {
-  @fits(offers.size)
-    and if any level in @levels { level.step(offers[level.channel], timing) is not none } {
-      (any level in @levels {
-        level.step(offers[level.channel], timing) is some(least) and least <= step
-      })
-        and any level in @levels {
-          level.step(offers[level.channel], timing) is some(most) and step <= most
-        }
-    } else {
-      step == 0
-    }
-}
-
-pub spec fn Pool.lends_alike(self, lent: Progress, offers: [Offer], timing: Timing) -> Bool {
-  every level in @levels {
-    if level.step(offers[level.channel], timing) is some(step) {
-      step == lent.step and level.gap(offers[level.channel], timing) == lent.gap
-    }
-  }
-}
-
-pub spec fn Pool.advances_to(
-  self,
-  next: Pool,
-  offers: [Offer],
-  is_followed: Bool,
-  timing: Timing,
-) -> Bool {
-  @fits(offers.size) and next.levels.size == @levels.size and every at, level in @levels {
-    next.levels[at] == level.after(offers[level.channel], next.assumed, is_followed, timing)
-  }
-}
-
-pub spec fn Pool.ends_as(self, next: Pool, endings: [Ending], is_borrower_reset: Bool) -> Bool {
-  @fits(endings.size) and @differs_in_levels(next) and every at, level in @levels {
-    ending = endings[level.channel]
-    next.levels[at]
-      == if is_borrower_reset and not ending.was_at_rest {
-        EmptyLevel(level.channel, ending.zero)
-      } else if ending.reset is some(reset) {
-        level.after_reset(reset)
-      } else {
-        level
-      }
-  }
-}
-
-pub spec fn Pool.tares_as(self, next: Pool, channel: Int, reset: Reset) -> Bool {
-  @differs_in_levels(next) and every at, level in @levels {
-    next.levels[at] == if level.channel == channel { level.after_reset(reset) } else { level }
-  }
-}
-
-pub spec fn Pool.differs_in_levels(self, next: Pool) -> Bool {
-  next.levels.size == @levels.size and next.remainder == @remainder
 }

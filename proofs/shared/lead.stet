@@ -12,7 +12,7 @@ proof fn lead_keeps_the_rule(
   spec step = Int(traced.pools.overall.assumed)
   spec next = traced.pools.lead_of(channel)
 
-  require channel < tracker.sensors.size and tracker.is_followed_by(traced, offers, readings)
+  require channel < tracker.sensors.size and tracker.advances_to(traced, offers, readings)
   require tracker.sensors[channel].neighbors is :everyone
 
   claim tracker.lead_leads_to(channel, next, traced.drifts[channel], readings, step)

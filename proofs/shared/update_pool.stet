@@ -27,7 +27,7 @@ fn update_pool(edit tracker: Tracker, channel: Size, readings: [Int]) -> Trace {
   traced = traced_update(edit tracker, readings)
   spec offers = before.offers(traced.sample)
   proof rezeroings_keep_the_rule(traced, before, tracker, channel)
-  prove before.is_followed_by(traced, offers, readings)
+  prove before.advances_to(traced, offers, readings)
   proof levels_keep_the_rule(before, channel, traced, offers, readings)
   proof steps_keep_the_rule(before, channel, traced, offers, readings)
   proof ledger_keeps_the_rule(before, channel, traced, offers, readings)
@@ -47,11 +47,11 @@ fn update_pool(edit tracker: Tracker, channel: Size, readings: [Int]) -> Trace {
 }
 
 // Whether a trace's pools and drifts are what these offers lead to, and they're the true offers.
-spec fn Tracker.is_followed_by(self, traced: Trace, offers: [Offer], readings: [Int]) -> Bool {
+spec fn Tracker.advances_to(self, traced: Trace, offers: [Offer], readings: [Int]) -> Bool {
   readings.size == offers.size == @sensors.size
     and (every raw in readings { raw.abs() <= max_reading })
     and (every at, offer in offers { @is_offer(offer, at, readings[at]) })
-    and @pools.lead_to(traced.pools, traced.drifts, offers, @timing)
+    and @pools.advance_to(traced.pools, traced.drifts, offers, @timing)
 }
 
 proof fn levels_keep_the_rule(
@@ -61,7 +61,7 @@ proof fn levels_keep_the_rule(
   offers: [Offer],
   readings: [Int],
 ) {
-  require channel < tracker.sensors.size and tracker.is_followed_by(traced, offers, readings)
+  require channel < tracker.sensors.size and tracker.advances_to(traced, offers, readings)
   claim tracker.levels_lead_to(channel, traced, readings)
 
   levels_are_neighbors(tracker, channel)
@@ -103,7 +103,7 @@ proof fn steps_keep_the_rule(
   offers: [Offer],
   readings: [Int],
 ) {
-  require channel < tracker.sensors.size and tracker.is_followed_by(traced, offers, readings)
+  require channel < tracker.sensors.size and tracker.advances_to(traced, offers, readings)
   claim tracker.takes_lenders_steps(channel, traced, readings) by {
     cases tracker.pools.borrowers[channel]
   }
@@ -127,7 +127,7 @@ proof fn ledger_keeps_the_rule(
   offers: [Offer],
   readings: [Int],
 ) {
-  require channel < tracker.sensors.size and tracker.is_followed_by(traced, offers, readings)
+  require channel < tracker.sensors.size and tracker.advances_to(traced, offers, readings)
   claim tracker.ledger_leads_to(channel, traced, readings) by {
     cases tracker.pools.borrowers[channel]
   }

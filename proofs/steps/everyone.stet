@@ -13,7 +13,7 @@ fn update_true_levels(edit tracker: Tracker, readings: [Int]) -> Trace {
   traced = traced_update(edit tracker, readings)
   spec offers = before.offers(traced.sample)
   spec next = traced.pools.overall
-  prove before.is_followed_by(traced, offers, readings)
+  prove before.advances_to(traced, offers, readings)
   prove every at, level in before.pools.overall.levels {
     if is_plain and before.baseline(at) is not none {
       next.levels[at].position == next.levels[at].unfollowed
