@@ -1,5 +1,7 @@
-import baseline { DriftLimit, DriftRatio, NoSuchChannel, Sensor, Timing, Tracker }
-import ./helpers { at_zero, hold, pad, started, timing, weigh }
+import baseline { NoSuchChannel, Sensor, Timing, Tracker }
+import ./helpers {
+  alone, at_zero, borrower, hold, pad, started, timing, weigh, weights, with_limit,
+}
 
 test "a load keeps its weight while every sensor drifts" {
   sign = each(1, -1)
@@ -14,11 +16,7 @@ test "a load keeps its weight while every sensor drifts" {
 }
 
 test "slow drift is borrowed even if neighbors tick over on different samples" {
-  var tracker = started([0, 0, 0, 0, 0], pad, Timing {
-    ..timing,
-    drift_limit: DriftLimit { counts: 1, per_samples: 1 },
-  })
-
+  var tracker = started([0, 0, 0, 0, 0], pad, with_limit(timing, 1, 1))
   for sample in 0..=800 {
     _ = tracker.update([500, sample / 8, (sample + 2) / 8, (sample + 4) / 8, (sample + 6) / 8])
   }
@@ -28,11 +26,7 @@ test "slow drift is borrowed even if neighbors tick over on different samples" {
 
 test "no drift is lost when it doesn't divide evenly among the neighbors" {
   neighbors = each(3, 7)
-  var tracker = started(List.filled(1 + neighbors, 0), pad, Timing {
-    ..timing,
-    drift_limit: DriftLimit { counts: 1, per_samples: 1 },
-  })
-
+  var tracker = started(List.filled(1 + neighbors, 0), pad, with_limit(timing, 1, 1))
   for sample in 0..=800 {
     _ = tracker.update(List.filled_by(1 + neighbors, at => if at == 0 {
       500
@@ -56,22 +50,17 @@ test "with no neighbor at rest, baselines are frozen" {
 }
 
 test "a channel borrows only from the neighbors that it lists" {
-  lists: List<List<Int>> = [[3], [], [2, 4], [], []]
-  var tracker = Tracker.new(lists.map(listed => Sensor { ..pad, neighbors: :only(listed) }), timing)
-  _ = tracker.update([0; 5])
+  var tracker = at_zero([borrower([3]), alone, borrower([2, 4]), alone, alone], timing)
   expect hold(edit tracker, [500, 500, 500, 20, -10], 100).measurements.map(each => each.baseline)
     == [20, 0, -10, 20, -10]
 }
 
 // Three pads in a row, which each borrow from those beside them, and start at 0.
 fn started_row() -> Tracker {
-  lists: List<List<Int>> = [[1], [0, 2], [1]]
-  var tracker = Tracker.new(
-    lists.map(listed => Sensor { ..pad, neighbors: :only(listed) }),
-    Timing { ..timing, stuck_timeout: 100_000 },
-  )
-  _ = tracker.update([0; 3])
-  tracker
+  at_zero([borrower([1]), borrower([0, 2]), borrower([1])], Timing {
+    ..timing,
+    stuck_timeout: 100_000,
+  })
 }
 
 test "drift isn't borrowed again from a neighbor that's catching up with it" {
@@ -105,16 +94,12 @@ test "a neighbor has to exist" {
 }
 
 test "one tracker can borrow from everyone, from a list and at a ratio" {
-  listing = Sensor { ..pad, neighbors: :only([3]) }
-  doubling = Sensor { ..listing, drift_ratio: DriftRatio { counts: 2, per_counts: 1 } }
-  var tracker = at_zero([pad, listing, doubling, Sensor { ..pad, neighbors: :only([]) }])
-  var weights = List<Int>()
-  for k in 1..=20 {
-    report = hold(edit tracker, [500 + k, 500 + k, 500 + 2 * k, k], 20)
-    weights = report.measurements.map(each => each.corrected)
+  var tracker = at_zero([pad, borrower([3]), borrower([3], 2, 1), alone])
+  for k in 1..=19 {
+    _ = hold(edit tracker, [500 + k, 500 + k, 500 + 2 * k, k], 20)
   }
 
-  expect weights == [500, 500, 500, 0]
+  expect weights(edit tracker, [520, 520, 540, 20], 20) == [500, 500, 500, 0]
 
   _ = tracker.rezero(3, 320)
   last = hold(edit tracker, [530, 530, 560, 330], 300).measurements
@@ -123,8 +108,7 @@ test "one tracker can borrow from everyone, from a list and at a ratio" {
 }
 
 test "a neighbor that's listed twice counts twice, before and after its tare" {
-  lists: List<List<Int>> = [[1, 1, 2], [], []]
-  var tracker = at_zero(lists.map(listed => Sensor { ..pad, neighbors: :only(listed) }))
+  var tracker = at_zero([borrower([1, 1, 2]), alone, alone])
   expect weigh(edit tracker, [500, 9, 0], 300) == 494
   _ = tracker.rezero(1, 100)
   expect weigh(edit tracker, [500, 103, 0], 300) == 492

@@ -1,4 +1,4 @@
-import baseline { DriftLimit, Report, Sensor, Timing, Tracker }
+import baseline { DriftLimit, DriftRatio, Report, Sensor, Timing, Tracker }
 
 pub const max_reading = (1 << 62) - 1
 
@@ -17,11 +17,37 @@ pub const slow = Timing {
   settle: 20,
 }
 
+pub const fast = with_limit(slow, 10, 1)
+
+// With this drift limit, a pad's margin is still 20.
+pub const brief = Timing { ..with_limit(slow, 1, 1), stuck_timeout: 100 }
+
+pub fn with_limit(base: Timing, counts: Int, per_samples: Int) -> Timing {
+  Timing { ..base, drift_limit: DriftLimit { counts, per_samples } }
+}
+
+pub const alone = Sensor { ..pad, neighbors: :only([]) }
+
+// A pad that lists these neighbors, and drifts at this ratio to them.
+pub fn borrower(listed: [Int], counts: Int = 1, per_counts: Int = 1) -> Sensor {
+  Sensor { ..pad, neighbors: :only(listed), drift_ratio: DriftRatio { counts, per_counts } }
+}
+
 // Two pads that borrow from `:everyone`. With a list, the first lists the second, which lists
 // nobody.
 pub fn two_pads(has_list: Bool) -> List<Sensor> {
-  if not has_list { return [pad, pad] }
-  [Sensor { ..pad, neighbors: :only([1]) }, Sensor { ..pad, neighbors: :only([]) }]
+  if has_list { [borrower([1]), alone] } else { [pad, pad] }
+}
+
+// Sensors that all borrow from each other. The test runs with `:everyone`, and again with each one
+// listing all the others.
+pub fn mutual(size: Size, sensor: Sensor = pad) -> List<Sensor> {
+  are_listed = each(false, true)
+  channels = List.filled_by(size, at => at)
+  channels.map(at => Sensor {
+    ..sensor,
+    neighbors: if are_listed { :only(channels.filter(other => other != at)) } else { :everyone },
+  })
 }
 
 // A tracker whose baselines all start at 0.
@@ -29,6 +55,16 @@ pub fn at_zero(sensors: [Sensor], with_timing: Timing = slow) -> Tracker {
   var tracker = Tracker.new(sensors, with_timing)
   _ = tracker.update(sensors.map(_ => 0))
   tracker
+}
+
+// Such a tracker of pads that all borrow from each other.
+pub fn scales(size: Size, with_timing: Timing = slow) -> Tracker {
+  at_zero(mutual(size), with_timing)
+}
+
+// Such a tracker in which channel 0 borrows from channel 1 at this ratio.
+pub fn pair(counts: Int, per_counts: Int, with_timing: Timing = slow) -> Tracker {
+  at_zero([borrower([1], counts, per_counts), alone], with_timing)
 }
 
 // A tracker with one such sensor for each of its first readings.
@@ -52,7 +88,14 @@ pub fn hold(edit tracker: Tracker, readings: [Int], samples: Int) -> Report {
   whole
 }
 
-// Repeats a sample, and returns what channel 0 then reads.
-pub fn weigh(edit tracker: Tracker, readings: [Int], samples: Int) -> Int {
-  hold(edit tracker, readings, samples).measurements[0].corrected
+// Repeats a sample, which must log nothing, and returns the last corrected values.
+pub fn weights(edit tracker: Tracker, readings: [Int], samples: Int = 1) -> List<Int> {
+  report = hold(edit tracker, readings, samples)
+  expect report.rezeroings.is_empty()
+  report.measurements.map(each => each.corrected)
+}
+
+// The same, for just channel 0.
+pub fn weigh(edit tracker: Tracker, readings: [Int], samples: Int = 1) -> Int {
+  weights(edit tracker, readings, samples)[0]
 }

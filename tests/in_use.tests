@@ -1,34 +1,12 @@
 // The caller can say that a channel is in use. Each example runs with `:everyone`, and again with
 // each channel listing the other.
 
-import baseline { Change, DriftLimit, NoSuchChannel, Report, Rezeroing, Sensor, Timing, Tracker }
+import baseline { Change, NoSuchChannel, Report, Rezeroing, Timing, Tracker }
 import random
 import ./drawn { random_samples, random_tracker }
-import ./helpers { at_zero, hold, max_reading, pad, slow, two_pads, weigh }
+import ./helpers { at_zero, brief, fast, hold, max_reading, mutual, scales, slow, two_pads, weigh }
 
-const usual = Timing {
-  drift_limit: DriftLimit { counts: 1, per_samples: 5 },
-  stuck_timeout: 100,
-  settle: 20,
-}
-
-// Two scales that have no baselines yet.
-fn new_scales(timing: Timing = usual) -> Tracker {
-  are_listed = each(false, true)
-  sensors = List.filled_by(2, at => Sensor {
-    ..pad,
-    neighbors: if are_listed { :only([1 - at]) } else { :everyone },
-  })
-
-  Tracker.new(sensors, timing)
-}
-
-// Both baselines start at 0.
-fn scales(timing: Timing = usual) -> Tracker {
-  var tracker = new_scales(timing)
-  _ = tracker.update([0, 0])
-  tracker
-}
+const usual = Timing { ..slow, stuck_timeout: 100 }
 
 fn in_use(report: Report) -> List<Bool> { report.measurements.map(each => each.is_in_use) }
 
@@ -48,7 +26,7 @@ const gets_stuck = Change { channel: 0, from: :active, to: :stuck }
 const loses_its_stock = Rezeroing { channel: 0, from: 0, to: 500, reason: :stuck }
 
 test "a mark with no number lasts until it's freed, and never runs out" {
-  var tracker = scales()
+  var tracker = scales(2, usual)
   tracker.mark(1)
   marked = hold(edit tracker, [0, 0], 1000)
   expect in_use(marked) == [false, true] and marked.ran_out.is_empty()
@@ -61,7 +39,7 @@ test "a mark with no number lasts until it's freed, and never runs out" {
 }
 
 test "marks that run out together are listed in the order of the channels" {
-  var tracker = scales()
+  var tracker = scales(2, usual)
   tracker.mark(1, 2)
   expect tracker.update([0, 0]).ran_out.is_empty()
   tracker.mark(0, 1)
@@ -72,7 +50,7 @@ test "marks that run out together are listed in the order of the channels" {
 }
 
 test "a counted mark that's freed or replaced doesn't run out" {
-  var tracker = scales()
+  var tracker = scales(2, usual)
   for channel in 0..2 { tracker.mark(channel, 1) }
   tracker.free(0)
   tracker.mark(1, each<Int?>(none, Int.max_value()))
@@ -81,7 +59,7 @@ test "a counted mark that's freed or replaced doesn't run out" {
 }
 
 test "a refused sample uses up none of a mark" {
-  var tracker = scales()
+  var tracker = scales(2, usual)
   tracker.mark(0, 1)
   expect tracker.update([0]) fails :wrong_size(2, 1)
   expect tracker.update([0, max_reading + 1]) fails :out_of_range(1)
@@ -89,7 +67,7 @@ test "a refused sample uses up none of a mark" {
 }
 
 test "only a channel that exists can be marked or freed" {
-  var tracker = scales()
+  var tracker = scales(2, usual)
   tracker.mark(1)
   channel = each(-1, 2)
   expect tracker.mark(channel) fails NoSuchChannel { .. }
@@ -101,7 +79,7 @@ test "only a channel that exists can be marked or freed" {
 
 test "a slow fill is weighed only if its channel is marked" {
   is_marked = each(true, false)
-  var tracker = scales()
+  var tracker = scales(2, usual)
   if is_marked { tracker.mark(0) }
   for t in 1..=5020 {
     report = tracker.update(if t <= 5000 { [t / 10 + t / 100, t / 100] } else { [550, 50] })
@@ -123,15 +101,14 @@ test "a slow fill is weighed only if its channel is marked" {
 
 test "a load that arrives over several samples loses its start, unless its channel is marked" {
   (is_marked, weight) = each((false, 470), (true, 500))
-  limit = DriftLimit { counts: 10, per_samples: 1 }
-  var tracker = at_zero(two_pads(true), Timing { ..slow, drift_limit: limit })
+  var tracker = at_zero(two_pads(true), fast)
   if is_marked { tracker.mark(0) }
   for k in 1..=25 { _ = tracker.update([20 * k, 0]) }
   expect weigh(edit tracker, [500, 0], 100) == weight
 }
 
 test "stock that lies still is kept, and gets a whole timeout once it's freed" {
-  var tracker = scales()
+  var tracker = scales(2, usual)
   tracker.mark(0)
   for _ in 0..1000 {
     report = tracker.update([500, 0])
@@ -147,7 +124,7 @@ test "stock that lies still is kept, and gets a whole timeout once it's freed" {
 }
 
 test "what's dispensed isn't erased, and settling starts afresh when the mark ends" {
-  var tracker = scales()
+  var tracker = scales(2, usual)
   _ = tracker.rezero(0, 800)
   for sample in 1..=319 {
     if sample == 20 { tracker.mark(0) }
@@ -161,7 +138,7 @@ test "what's dispensed isn't erased, and settling starts afresh when the mark en
 }
 
 test "a slow fill next door isn't borrowed, and is held back once it's freed" {
-  var tracker = scales()
+  var tracker = scales(2, usual)
   for channel in 0..2 { tracker.mark(channel) }
   for t in 1..=400 {
     expect tracker.update([500, t / 10]).measurements.map(each => each.corrected) == [500, t / 10]
@@ -173,7 +150,7 @@ test "a slow fill next door isn't borrowed, and is held back once it's freed" {
 }
 
 test "drift that was missed while both were in use is put right once one is freed" {
-  var tracker = scales()
+  var tracker = scales(2, usual)
   for channel in 0..2 { tracker.mark(channel) }
   for t in 1..=100 {
     expect tracker.update([500 + t / 10, t / 10]).measurements[0].corrected == 500 + t / 10
@@ -185,7 +162,7 @@ test "drift that was missed while both were in use is put right once one is free
 
 // Returns a tracker after sample 110, whose channel 0 got stuck in sample 101.
 fn stuck_scales() -> Tracker {
-  var tracker = scales()
+  var tracker = scales(2, usual)
   _ = tracker.update([500, 0])
   expect wait_for(edit tracker, [500, 0], 100).changes == [gets_stuck]
   _ = hold(edit tracker, [500, 0], 9)
@@ -210,7 +187,7 @@ test "a mark that covers no sample changes nothing, and nor does freeing an unma
 }
 
 test "a new mark replaces the old one, and a tare leaves it as it was" {
-  var tracker = scales()
+  var tracker = scales(2, usual)
   tracker.mark(0, 10)
   for sample in 1..=7 {
     if sample == 5 { tracker.mark(0, 3) }
@@ -231,7 +208,7 @@ test "a new mark replaces the old one, and a tare leaves it as it was" {
 }
 
 test "a channel that's marked before its first reading still takes it" {
-  var tracker = new_scales()
+  var tracker = Tracker.new(mutual(2), usual)
   tracker.mark(0, 3)
   first = tracker.update([700, 0])
   expect in_use(first) == [true, false]
@@ -249,7 +226,7 @@ test "a channel that's marked before its first reading still takes it" {
 }
 
 test "a debounce carries on when a mark begins or ends" {
-  var tracker = scales(Timing { ..usual, debounce: 4 })
+  var tracker = scales(2, Timing { ..usual, debounce: 4 })
   _ = hold(edit tracker, [500, 0], 2)
   tracker.mark(0, 3)
   expect wait_for(edit tracker, [500, 0], 2).changes
@@ -260,7 +237,7 @@ test "a debounce carries on when a mark begins or ends" {
 }
 
 test "a stuck channel's release carries on in its first sample in use" {
-  var tracker = scales(Timing { ..usual, debounce: 2 })
+  var tracker = scales(2, Timing { ..usual, debounce: 2 })
   _ = hold(edit tracker, [500, 0], 105)
   released_for = each(0, 1)
   _ = hold(edit tracker, [0, 0], released_for)
@@ -272,7 +249,7 @@ test "a stuck channel's release carries on in its first sample in use" {
 }
 
 test "the timeout on the wrong side starts afresh when a mark ends" {
-  var tracker = scales()
+  var tracker = scales(2, usual)
   for sample in 1..=200 {
     if sample == 100 { tracker.mark(0, 1) }
     expect tracker.update([-500 - sample % 2 * 100, 0]).rezeroings.is_empty()
@@ -282,7 +259,7 @@ test "the timeout on the wrong side starts afresh when a mark ends" {
 }
 
 test "the timeout for being held back starts afresh when a mark ends" {
-  var tracker = scales(Timing { ..usual, drift_limit: DriftLimit { counts: 1, per_samples: 1 } })
+  var tracker = scales(2, brief)
   (wait, weight) = each((99, 501), (100, 500))
   _ = hold(edit tracker, [0, 40], 90)
   tracker.mark(1, 1)
@@ -292,7 +269,7 @@ test "the timeout for being held back starts afresh when a mark ends" {
 
 // This is why rule 9 in NOTES.md leaves out a neighbor that has been in use.
 test "an empty neighbor that drifts past its margin while it's marked is then held back" {
-  var tracker = scales()
+  var tracker = scales(2, usual)
   for channel in 0..2 { tracker.mark(channel) }
   for t in 1..=400 { _ = tracker.update([500 + t / 10, t / 10]) }
   tracker.free(1)

@@ -4,7 +4,7 @@
 import baseline { Direction, DriftLimit, DriftRatio, Sensor, Timing, Tracker }
 import random
 import ./drawn { random_neighbors, random_samples, without }
-import ./helpers { pad, timing }
+import ./helpers { alone, at_zero, pad, timing, with_limit }
 
 // Readings lie in a band that's `width` counts wide, and drifts at `quarters` / 4 of the limit.
 data Conditions { width: Int, quarters: Int, timing: Timing, have_ratios: Bool = false }
@@ -148,8 +148,7 @@ test "so do those that borrow each other's noise at a ratio" (seed: Int, noise: 
 
 // Starts every channel at 0, and returns the least error that channel 0 shows after that.
 fn least_error(sensors: [Sensor], with_timing: Timing, read: fn(Int) -> List<Int>) -> Int {
-  var tracker = Tracker.new(sensors, with_timing), least = Int.max_value()
-  _ = tracker.update(sensors.map(_ => 0))
+  var tracker = at_zero(sensors, with_timing), least = Int.max_value()
   for sample in 0..5000 {
     least = min(least, tracker.update(read(sample)).measurements[0].corrected.abs())
   }
@@ -174,15 +173,14 @@ test "noise that spans from the release level to the threshold looks like tappin
 }
 
 test "so does less noise, if a neighbor's is borrowed on top of it" {
-  fast = Timing { ..timing, drift_limit: DriftLimit { counts: 1, per_samples: 1 } }
+  count_a_sample = with_limit(timing, 1, 1)
   release = each(42, 43)
   sensors = [Sensor { ..pad, release }, pad]
-  expect least_error(sensors, fast, sample => [50 - sample % 2 * 6, 1 - sample % 2])
+  expect least_error(sensors, count_a_sample, sample => [50 - sample % 2 * 6, 1 - sample % 2])
     == if release == 42 { 2 } else { 44 }
 }
 
 test "a neighbor's opposite noise can hold an error across the threshold" {
-  alone = Sensor { ..pad, neighbors: :only([]) }
   expect least_error([alone, pad], timing, sample => [-53 + sample % 2 * 6, 3 - sample % 2 * 6])
     == 0
   expect least_error([pad, pad], timing, sample => [-53 + sample % 2 * 6, 3 - sample % 2 * 6]) == 47

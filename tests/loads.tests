@@ -4,7 +4,7 @@
 import baseline { DriftLimit, DriftRatio, Sensor, Timing, Tracker }
 import random
 import ./drawn { random_neighbors }
-import ./helpers { hold, started }
+import ./helpers { at_zero, hold, started }
 
 const load = 100_000
 const busy_samples = 300
@@ -17,15 +17,12 @@ fn random_scales(edit rng: random.Rng) -> Tracker {
   size = rng.between(2, 7)
   sensors =
     List.filled_by(size, _ => Sensor { ..scale, neighbors: random_neighbors(edit rng, size) })
-  var tracker = Tracker.new(sensors, Timing {
+  at_zero(sensors, Timing {
     drift_limit: DriftLimit { counts: rng.between(1, 4), per_samples: rng.between(1, 5) },
     stuck_timeout: 10_000,
     settle: 5,
     debounce: rng.between(1, 3),
   })
-
-  _ = tracker.update(List.filled(size, 0))
-  tracker
 }
 
 fn neighbors_of(tracker: Tracker, channel: Int) -> List<Int> {
@@ -123,9 +120,7 @@ fn scales_at_ratio(edit rng: random.Rng) -> Tracker {
     drift_ratio: DriftRatio { counts: rng.between(1, 5), per_counts: rng.between(1, 5) },
   }
 
-  var tracker = Tracker.new(sensors, drawn.timing)
-  _ = tracker.update(sensors.map(_ => 0))
-  tracker
+  at_zero(sensors, drawn.timing)
 }
 
 // The load comes and goes, and drift often outruns the limit. Neighbors may each drift their own

@@ -1,15 +1,12 @@
 // What a scale follows at rest while its neighbor is loaded may be its own signal, and not drift.
 
-import baseline { Change, DriftLimit, DriftRatio, Rezeroing, Sensor, Timing, Tracker }
+import baseline { Change, Rezeroing, Sensor, Timing, Tracker }
 import random
 import ./drawn { random_ratio, random_samples, random_tracker }
-import ./helpers { at_zero, hold, pad, slow, two_pads, weigh }
+import ./helpers { at_zero, borrower, fast, hold, pad, pair, slow, two_pads, weigh }
 
 test "my own noise doesn't get an empty neighbor held back" {
-  var sensors = two_pads(true)
-  sensors[0].drift_ratio = DriftRatio { counts: 1, per_counts: 4 }
-  fast = Timing { ..slow, drift_limit: DriftLimit { counts: 10, per_samples: 1 } }
-  var tracker = at_zero(sensors, fast)
+  var tracker = pair(1, 4, fast)
   _ = hold(edit tracker, [0, 500], 5)
   _ = tracker.update([-6, 500])
   _ = hold(edit tracker, [500, 500], 5)
@@ -108,7 +105,7 @@ test "a mark saves the next load on a scale that an error has kept active" {
 }
 
 test "drift that I borrowed from a third scale meanwhile still counts" {
-  var tracker = at_zero([Sensor { ..pad, neighbors: :only([1, 2]) }, pad, pad])
+  var tracker = at_zero([borrower([1, 2]), pad, pad])
   expect weigh(edit tracker, [510, 500, 10], 100) == 500
   expect weigh(edit tracker, [0, 500, 0], 100) == 0
   for _ in 0..100 { expect weigh(edit tracker, [500, 0, 0], 1) == 500 }

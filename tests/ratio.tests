@@ -1,48 +1,12 @@
 // A sensor that lists its neighbors can drift at a ratio to them.
 
-import baseline { DriftLimit, DriftRatio, NoSuchChannel, Sensor, Timing, Tracker, UnusableRatio }
+import baseline { DriftRatio, NoSuchChannel, Sensor, Tracker, UnusableRatio }
 import random
 import ./drawn { random_neighbors, random_samples, random_tracker }
-import ./helpers { hold, pad }
-
-const fast = Timing {
-  drift_limit: DriftLimit { counts: 10, per_samples: 1 },
-  stuck_timeout: 100_000,
-  settle: 20,
-}
-
-const slow = Timing { ..fast, drift_limit: DriftLimit { counts: 1, per_samples: 5 } }
-
-const alone = Sensor { ..pad, neighbors: :only([]) }
-
-fn borrower(listed: [Int], counts: Int, per_counts: Int) -> Sensor {
-  Sensor { ..pad, neighbors: :only(listed), drift_ratio: DriftRatio { counts, per_counts } }
-}
-
-fn zeroed(sensors: [Sensor], timing: Timing = fast) -> Tracker {
-  var tracker = Tracker.new(sensors, timing)
-  _ = tracker.update(sensors.map(_ => 0))
-  tracker
-}
-
-// Channel 0 borrows from channel 1 at this ratio.
-fn pair(counts: Int, per_counts: Int, timing: Timing = fast) -> Tracker {
-  zeroed([borrower([1], counts, per_counts), alone], timing)
-}
-
-// Repeats a sample, which must log nothing, and returns the last corrected values.
-fn weights(edit tracker: Tracker, readings: [Int], samples: Int = 1) -> List<Int> {
-  report = hold(edit tracker, readings, samples)
-  expect report.rezeroings.is_empty()
-  report.measurements.map(each => each.corrected)
-}
-
-fn weigh(edit tracker: Tracker, readings: [Int], samples: Int = 1) -> Int {
-  weights(edit tracker, readings, samples)[0]
-}
+import ./helpers { alone, at_zero, borrower, fast, pad, pair, slow, weigh, weights, with_limit }
 
 test "a sensor that drifts twice as far as its neighbor keeps its load's weight" {
-  var tracker = pair(2, 1)
+  var tracker = pair(2, 1, fast)
   for t in 1..=10_000 {
     expect weigh(edit tracker, [500 + 2 * (t / 100), t / 100]) == 500
   }
@@ -56,7 +20,7 @@ test "it borrows count for count with no ratio, and with 3 for 3, even from ever
     neighbors: :everyone,
   })
 
-  var tracker = zeroed([sensor, alone])
+  var tracker = at_zero([sensor, alone], fast)
   for t in 1..=10_000 {
     expect weigh(edit tracker, [500 + 2 * (t / 100), t / 100]) == 500 + t / 100
   }
@@ -90,14 +54,14 @@ test "any ratio that's accepted weighs true, if there's a neighbor to borrow fro
     return
   }
 
-  var tracker = zeroed([own, alone], slow)
+  var tracker = at_zero([own, alone])
   _ = weigh(edit tracker, [5 * counts, 5 * per_counts], rng.between(1, 100))
   expect weigh(edit tracker, [500 + 5 * counts, 5 * per_counts], 300) == 500
 }
 
 test "fractions of a count add up, in either direction" {
   sign = each(1, -1)
-  var tracker = pair(2, 3), weight = 0
+  var tracker = pair(2, 3, fast), weight = 0
   for t in 1..=3000 {
     k = t / 10
     weight = weigh(edit tracker, [500 + sign * (2 * k / 3), sign * k])
@@ -107,7 +71,7 @@ test "fractions of a count add up, in either direction" {
 }
 
 test "a slow fill borrows at its ratio" {
-  var tracker = pair(2, 1)
+  var tracker = pair(2, 1, fast)
   tracker.mark(0)
   for t in 1..=5000 {
     expect weigh(edit tracker, [t / 10 + 2 * (t / 100), t / 100]) == t / 10
@@ -117,7 +81,7 @@ test "a slow fill borrows at its ratio" {
 }
 
 test "the ratio is to the lenders' average" {
-  var tracker = zeroed([borrower([1, 2], 3, 2), alone, alone])
+  var tracker = at_zero([borrower([1, 2], 3, 2), alone, alone], fast)
   for t in 1..=1000 {
     k = t / 100
     expect weigh(edit tracker, [500 + 3 * k, k, 3 * k]) == 500
@@ -127,7 +91,7 @@ test "the ratio is to the lenders' average" {
 }
 
 test "a neighbor that isn't lending is taken to drift at the inverse ratio" {
-  var tracker = zeroed([borrower([1], 2, 1), borrower([0], 1, 2)])
+  var tracker = at_zero([borrower([1], 2, 1), borrower([0], 1, 2)], fast)
   for t in 1..=1000 {
     expect weights(edit tracker, [2 * (t / 100), 500 + t / 100]) == [0, 500]
   }
@@ -137,7 +101,7 @@ test "a neighbor that isn't lending is taken to drift at the inverse ratio" {
 
 test "the fractions that it's taken to drift add up too" {
   sign = each(1, -1)
-  var tracker = pair(1000, 1, slow)
+  var tracker = pair(1000, 1)
   for t in 1..=10_000 { _ = weigh(edit tracker, [sign * (t / 5), 500]) }
   expect weigh(edit tracker, [sign * 2000, 500], 5) == 0
   for _ in 0..100 {
@@ -146,7 +110,7 @@ test "the fractions that it's taken to drift add up too" {
 }
 
 test "missed drift is put right at the ratio" {
-  var tracker = pair(1, 2), weight = 0
+  var tracker = pair(1, 2, fast), weight = 0
   for channel in 0..2 { tracker.mark(channel) }
   for t in 1..=100 { weight = weigh(edit tracker, [500 + t / 20, t / 10]) }
   expect weight == 505
@@ -156,16 +120,16 @@ test "missed drift is put right at the ratio" {
 }
 
 test "a neighbor's margin stays in its own counts" {
-  var tracker = pair(1, 4)
+  var tracker = pair(1, 4, fast)
   for _ in 0..100 { expect weigh(edit tracker, [500, 40]) == 500 }
   for _ in 0..300 { expect weigh(edit tracker, [500, 0]) == 500 }
 
-  var magnified = pair(4, 1)
+  var magnified = pair(4, 1, fast)
   expect weigh(edit magnified, [500, 20], 100) == 420
 }
 
 test "a sensor with a ratio lends its own drift unchanged" {
-  var tracker = zeroed([borrower([1], 2, 1), Sensor { ..pad, neighbors: :only([0]) }])
+  var tracker = at_zero([borrower([1], 2, 1), borrower([0])], fast)
   for t in 1..=1000 {
     expect weights(edit tracker, [2 * (t / 100), 500 + t / 100]) == [0, 500 - t / 100]
   }
@@ -173,7 +137,7 @@ test "a sensor with a ratio lends its own drift unchanged" {
 
 test "a borrower keeps to the drift limit, and takes the rest later" {
   sign = each(1, -1)
-  var tracker = pair(3, 1)
+  var tracker = pair(3, 1, fast)
   for t in 1..=150 {
     drift = sign * 10 * min(t, 40)
     _ = weigh(edit tracker, [5000 + 3 * drift, drift])
@@ -182,20 +146,20 @@ test "a borrower keeps to the drift limit, and takes the rest later" {
 }
 
 test "with a drift limit of 0, nothing is borrowed at a ratio" {
-  var tracker = pair(2, 1, Timing { ..slow, drift_limit: DriftLimit { counts: 0, per_samples: 1 } })
+  var tracker = pair(2, 1, with_limit(slow, 0, 1))
   for k in 1..=9 { _ = weigh(edit tracker, [500 + 2 * k, k], 10) }
   expect weights(edit tracker, [520, 10], 10) == [520, 10]
   expect tracker.baseline(0) == 0 and tracker.baseline(1) == 0
 }
 
 test "a neighbor that drifts at the limit doesn't outrun it, if the others bring the average down" {
-  var tracker = zeroed([borrower([1, 2], 2, 1), alone, alone])
+  var tracker = at_zero([borrower([1, 2], 2, 1), alone, alone], fast)
   for t in 1..=100 { expect weigh(edit tracker, [500 + 10 * t, 10 * t, 0]) == 500 }
 }
 
 // Its neighbor has drifted by 10, and it has only taken 10 of the 40 that go with that.
 fn owed_thirty() -> Tracker {
-  var tracker = pair(4, 1)
+  var tracker = pair(4, 1, fast)
   expect weigh(edit tracker, [540, 10]) == 530
   tracker
 }
@@ -213,7 +177,7 @@ test "a tare cancels drift that's owed" {
 }
 
 test "drift that was owed isn't taken again once it has been followed at rest" {
-  var tracker = pair(2, 1)
+  var tracker = pair(2, 1, fast)
   expect weigh(edit tracker, [520, 10]) == 510
   neighbor = each(10, 500)
   _ = weigh(edit tracker, [20, 500])
@@ -223,14 +187,14 @@ test "drift that was owed isn't taken again once it has been followed at rest" {
 
 test "a load that arrives while its baseline is still catching up gets the rest" {
   sign = each(1, -1)
-  var tracker = pair(10, 1, slow)
+  var tracker = pair(10, 1)
   expect weigh(edit tracker, [sign * 20, sign * 2], 25) == sign * 15
   expect weigh(edit tracker, [500 + sign * 20, sign * 2], 100) == 500
 }
 
 test "one that arrives once it has caught up doesn't borrow that drift again, even for a while" {
   sign = each(1, -1)
-  var tracker = pair(1, 4, slow)
+  var tracker = pair(1, 4)
   expect weights(edit tracker, [sign * 5, sign * 20], 25) == [0, sign * 15]
   for _ in 0..100 {
     expect weigh(edit tracker, [500 + sign * 5, sign * 20]) == 500
@@ -239,21 +203,21 @@ test "one that arrives once it has caught up doesn't borrow that drift again, ev
 
 test "a load that arrives while a lender is catching up only weighs true with a ratio" {
   (counts, per_counts, weight) = each((1, 1, 492), (999, 1000, 500))
-  var tracker = zeroed([borrower([1, 2], counts, per_counts), alone, alone], slow)
+  var tracker = at_zero([borrower([1, 2], counts, per_counts), alone, alone])
   for k in 1..=16 { _ = weigh(edit tracker, [k, 0, 2 * k], 5) }
   expect weigh(edit tracker, [516, 0, 32], 1000) == weight
 }
 
 test "a neighbor's drift that I didn't share at rest isn't owed to my next load" {
   (counts, per_counts) = each((4, 1), (1, 4))
-  var tracker = pair(counts, per_counts, slow)
+  var tracker = pair(counts, per_counts)
   _ = weigh(edit tracker, [0, 20], 100)
   for _ in 0..100 { expect weigh(edit tracker, [500, 20]) == 500 }
 }
 
 test "the start of my own load isn't owed to it" {
   (counts, per_counts) = each((4, 1), (1, 4))
-  var tracker = pair(counts, per_counts, slow)
+  var tracker = pair(counts, per_counts)
   expect weigh(edit tracker, [45, 0], 5) == 44
   for _ in 0..300 { expect weigh(edit tracker, [500, 0]) == 499 }
 }

@@ -1,5 +1,5 @@
-import baseline { Change, DriftLimit, Measurement, Rezeroing, Sensor, Timing }
-import ./helpers { hold, pad, started, timing }
+import baseline { Change, Measurement, Rezeroing, Sensor, Timing }
+import ./helpers { hold, pad, started, timing, with_limit }
 
 test "a stuck channel is re-zeroed to the middle of its steady readings" {
   var tracker = started([100])
@@ -103,13 +103,7 @@ test "a glitch among unsteady readings doesn't become part of the new baseline" 
 }
 
 test "nor does it if borrowed drift has carried the old baseline in among those readings" {
-  fast = Timing {
-    ..timing,
-    drift_limit: DriftLimit { counts: 40, per_samples: 1 },
-    stuck_timeout: 1,
-  }
-
-  var tracker = started([0, 0], pad, fast)
+  var tracker = started([0, 0], pad, Timing { ..with_limit(timing, 40, 1), stuck_timeout: 1 })
   for readings in [[-60, 0], [-900, -40], [-900, -80], [-900, -120]] {
     _ = tracker.update(readings)
   }

@@ -4,21 +4,7 @@
 import baseline { Direction, DriftLimit, Rezeroing, Sensor, Timing, Tracker }
 import random
 import ./drawn { random_neighbors, random_tracker, with_ratios }
-import ./helpers { hold, pad, slow, weigh }
-
-// Every baseline starts at 0. A pad's margin is 20.
-fn scales(size: Size, sensor: Sensor = pad, timing: Timing = slow) -> Tracker {
-  are_listed = each(false, true)
-  channels = List.filled_by(size, at => at)
-  sensors = channels.map(at => Sensor {
-    ..sensor,
-    neighbors: if are_listed { :only(channels.filter(other => other != at)) } else { :everyone },
-  })
-
-  var tracker = Tracker.new(sensors, timing)
-  _ = tracker.update(List.filled(size, 0))
-  tracker
-}
+import ./helpers { at_zero, brief, hold, mutual, pad, scales, slow, weigh }
 
 // Repeats a sample, in which channel 0 has to be active and read true every time. Returns the log.
 fn hold_true(edit tracker: Tracker, readings: [Int], samples: Int) -> List<Rezeroing> {
@@ -85,7 +71,7 @@ test "a signal at the margin is lent, and given back when it goes" {
 
 test "a small load is held back in each of a sensor's directions" {
   (direction, item) = each((Direction.down, -40), (Direction.either, -40), (Direction.either, 40))
-  var tracker = scales(2, Sensor { ..pad, direction })
+  var tracker = at_zero(mutual(2, Sensor { ..pad, direction }))
   expect weigh(edit tracker, [-500, item], 300) == -500
 }
 
@@ -110,7 +96,7 @@ test "drift that was missed is put right once the small load goes" {
 
 test "a small load that stays for a whole timeout becomes the empty level, and is never lent" {
   (wait, weight) = each((1100, 500), (300, 530))
-  var tracker = scales(2, pad, Timing { ..slow, stuck_timeout: 1000 })
+  var tracker = scales(2, Timing { ..slow, stuck_timeout: 1000 })
   var log = hold(edit tracker, [0, 40], wait).rezeroings
   log += hold_true(edit tracker, [500, 40], 100)
   log += warm_up(edit tracker, [500, 40], 300)
@@ -119,22 +105,15 @@ test "a small load that stays for a whole timeout becomes the empty level, and i
   expect log.is_empty() and last.rezeroings.is_empty()
 }
 
-// With this drift limit, a pad's margin is still 20.
-const brief = Timing {
-  drift_limit: DriftLimit { counts: 1, per_samples: 1 },
-  stuck_timeout: 100,
-  settle: 20,
-}
-
 test "a neighbor lends again in the first sample after the timeout" {
-  var tracker = scales(2, pad, brief)
+  var tracker = scales(2, brief)
   (wait, weight) = each((99, 501), (100, 500))
   _ = hold(edit tracker, [0, 40], wait)
   expect weigh(edit tracker, [501, 41], 1) == weight
 }
 
 test "time that a neighbor spends active counts toward the timeout" {
-  var tracker = scales(2, pad, brief)
+  var tracker = scales(2, brief)
   _ = hold(edit tracker, [0, 40], 50)
   _ = hold(edit tracker, [0, 500], 49)
   expect weigh(edit tracker, [500, 40], 2) == 500
@@ -142,7 +121,7 @@ test "time that a neighbor spends active counts toward the timeout" {
 }
 
 test "after the timeout, what a neighbor's own zero point hasn't caught up with can be lent" {
-  var tracker = scales(2, pad, brief)
+  var tracker = scales(2, brief)
   _ = hold(edit tracker, [0, 500], 99)
   _ = tracker.update([0, 0])
   expect weigh(edit tracker, [500, 40], 20) == 500
@@ -150,14 +129,14 @@ test "after the timeout, what a neighbor's own zero point hasn't caught up with 
 }
 
 test "a re-zeroing starts the timeout afresh" {
-  var tracker = scales(2, pad, brief)
+  var tracker = scales(2, brief)
   _ = hold(edit tracker, [0, 500], 100)
   _ = tracker.rezero(1, 500)
   _ = hold_true(edit tracker, [500, 540], 100)
 }
 
 test "a small load that outlasts the timeout looks like a dip when it goes" {
-  var tracker = scales(2, pad, brief)
+  var tracker = scales(2, brief)
   _ = hold(edit tracker, [0, 40], 101)
   expect weigh(edit tracker, [500, 0], 50) == 540
 }
@@ -186,7 +165,7 @@ test "so does a re-zeroing that I didn't ask for" {
 }
 
 test "my own tare leaves a neighbor's timeout running, whether it's held back or active" {
-  var tracker = scales(2, pad, brief)
+  var tracker = scales(2, brief)
   (wait, weight) = each((49, 501), (50, 500))
   _ = hold(edit tracker, [0, 40], 48)
   _ = hold(edit tracker, [0, each(40, 500)], 2)

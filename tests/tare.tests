@@ -1,7 +1,7 @@
-import baseline { Change, DriftRatio, NoSuchChannel, Rezeroing, Sensor, Tare, Tracker }
+import baseline { Change, NoSuchChannel, Rezeroing, Sensor, Tare, Tracker }
 import random
 import ./drawn { random_samples, random_tracker }
-import ./helpers { at_zero, hold, pad, started, timing, two_pads, weigh }
+import ./helpers { at_zero, hold, pad, pair, started, timing, weigh }
 
 test "a tare is logged, and gives the next load its whole timeout" {
   var tracker = started([100])
@@ -26,13 +26,6 @@ test "a restored baseline keeps a load that's there from the start" {
 test "only a channel that exists can be re-zeroed" {
   var tracker = started([100])
   expect tracker.rezero(each(-1, 1), 0) fails NoSuchChannel { .. }
-}
-
-// Channel 0 lists channel 1 at this ratio.
-fn pair(counts: Int, per_counts: Int) -> Tracker {
-  var sensors = two_pads(true)
-  sensors[0].drift_ratio = DriftRatio { counts, per_counts }
-  at_zero(sensors)
 }
 
 test "a tare doesn't get drift that I've followed lent to me again" {
