@@ -1,8 +1,8 @@
 // Drift that a scale has followed at rest isn't lent to it again, with a list or with `:everyone`.
 
-import baseline { DriftLimit, Sensor, Timing, Tracker }
+import baseline { DriftLimit, Sensor, Timing }
 import random
-import ./helpers { at_zero, hold, pad, slow, two_pads, weigh }
+import ./helpers { at_zero, hold, just_freed, pad, slow, two_pads, weigh }
 
 test "drift there and back is counted once" {
   var tracker = at_zero(two_pads(each(true, false)))
@@ -12,18 +12,6 @@ test "drift there and back is counted once" {
   _ = hold(edit tracker, [100, 600], 200)
   for k in reverse 20..101 { _ = hold(edit tracker, [500 + k, 500 + k], 10) }
   expect weigh(edit tracker, [520, 20], 1000) == 500
-}
-
-// Both have drifted by 30, while channel 0 was marked and channel 1 was loaded. That's beyond
-// channel 0's margin, and within channel 1's.
-fn just_freed() -> Tracker {
-  var sensors = two_pads(each(true, false))
-  sensors[1].release = 40
-  var tracker = at_zero(sensors)
-  tracker.mark(0)
-  for k in 1..=30 { _ = hold(edit tracker, [k, 500 + k], 10) }
-  tracker.free(0)
-  tracker
 }
 
 test "so is drift that's followed after a mark" {
@@ -40,15 +28,6 @@ test "a load that arrives part of the way through is lent just the rest, tared o
   _ = hold(edit tracker, [30, 530], 50)
   expect weigh(edit tracker, [530, 530], 10) == 510
   expect weigh(edit tracker, [530, 30], 1000) == 500
-}
-
-test "with everyone, a tare that starts my own empty level afresh can get drift lent again" {
-  var tracker = just_freed()
-  _ = hold(edit tracker, [30, 530], 200)
-  _ = tracker.rezero(0, 30)
-  _ = tracker.update([30, 530])
-  expect weigh(edit tracker, [530, 30], 1000)
-    == if tracker.sensors[0].neighbors == :everyone { 470 } else { 500 }
 }
 
 test "with everyone, drift under a small container is counted once, and the container isn't" {

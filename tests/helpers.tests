@@ -1,4 +1,4 @@
-import baseline { DriftLimit, DriftRatio, Report, Sensor, Timing, Tracker }
+import baseline { DriftLimit, DriftRatio, Report, Rezeroing, Sensor, Timing, Tracker }
 
 pub const max_reading = (1 << 62) - 1
 
@@ -98,4 +98,46 @@ pub fn weights(edit tracker: Tracker, readings: [Int], samples: Int = 1) -> List
 // The same, for just channel 0.
 pub fn weigh(edit tracker: Tracker, readings: [Int], samples: Int = 1) -> Int {
   weights(edit tracker, readings, samples)[0]
+}
+
+// Repeats a sample, in which channel 0 has to be active and read true every time. Returns the log.
+pub fn hold_true(edit tracker: Tracker, readings: [Int], samples: Int) -> List<Rezeroing> {
+  var log = List<Rezeroing>()
+  for _ in 0..samples {
+    report = tracker.update(readings)
+    expect report.measurements[0].corrected == readings[0]
+    expect report.measurements[0].activity == :active
+    log += report.rezeroings
+  }
+
+  log
+}
+
+// Adds a count to every reading in each 10 samples. Returns the log.
+pub fn warm_up(edit tracker: Tracker, readings: [Int], samples: Int) -> List<Rezeroing> {
+  var log = List<Rezeroing>()
+  for sample in 1..=samples {
+    log += tracker.update(readings.map(raw => raw + sample / 10)).rezeroings
+  }
+
+  log
+}
+
+// Two pads have drifted by 30, while channel 0 was marked and channel 1 was loaded. That's beyond
+// channel 0's margin, and within channel 1's.
+pub fn just_freed() -> Tracker {
+  var sensors = two_pads(each(true, false))
+  sensors[1].release = 40
+  var tracker = at_zero(sensors)
+  tracker.mark(0)
+  for k in 1..=30 { _ = hold(edit tracker, [k, 500 + k], 10) }
+  tracker.free(0)
+  tracker
+}
+
+// Channel 0's neighbor has drifted by 10, and it has only taken 10 of the 40 that go with that.
+pub fn owed_thirty() -> Tracker {
+  var tracker = pair(4, 1, fast)
+  expect weigh(edit tracker, [540, 10]) == 530
+  tracker
 }

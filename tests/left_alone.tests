@@ -3,8 +3,8 @@
 
 import baseline { Direction, DriftLimit, DriftRatio, Sensor, Timing, Tracker }
 import random
-import ./drawn { random_neighbors, random_samples, without }
-import ./helpers { alone, at_zero, pad, timing, with_limit }
+import ./drawn { random_neighbors, random_samples, random_tracker, with_ratios, without }
+import ./helpers { alone, at_zero, hold, pad, timing, with_limit }
 
 // Readings lie in a band that's `width` counts wide, and drifts at `quarters` / 4 of the limit.
 data Conditions { width: Int, quarters: Int, timing: Timing, have_ratios: Bool = false }
@@ -144,6 +144,19 @@ test "so do those that borrow each other's noise at a ratio" (seed: Int, noise: 
   var rng = random.new(seed)
   conditions = Conditions { ..random_conditions(edit rng), quarters: 0, have_ratios: true }
   expect_to_recover(conditions, noise, edit rng)
+}
+
+// A limit of 0 would rightly leave an error that's below the threshold, so this allows some drift.
+test "whatever came before, sensors that are left alone end up resting at zero" (seed: Int) {
+  var rng = random.new(seed)
+  var tracker = random_tracker(edit rng, 1)
+  if each(false, true) { tracker = with_ratios(tracker, edit rng) }
+  for readings in random_samples(edit rng, tracker.sensors.size) { _ = tracker.update(readings) }
+
+  quiet = tracker.sensors.map(_ => rng.below(61) - 30)
+  for measurement in hold(edit tracker, quiet, 200).measurements {
+    expect measurement.activity == :resting and measurement.corrected == 0
+  }
 }
 
 // Starts every channel at 0, and returns the least error that channel 0 shows after that.

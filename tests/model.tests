@@ -8,7 +8,7 @@ import random
 import ./drawn {
   large_samples, large_tracker, or_largest, random_samples, random_tracker, with_ratios,
 }
-import ./helpers { hold, max_reading }
+import ./helpers { max_reading }
 
 const widest_gap = i128(1) << 114
 
@@ -551,17 +551,4 @@ test "reports match the model's for large readings and settings too" (seed: Int)
   tracker = if each(false, true) { with_ratios(drawn, edit rng) } else { drawn }
   samples = large_samples(edit rng, tracker.sensors.size, unit)
   expect_to_match(tracker, samples, each(0.0, 0.05), edit rng)
-}
-
-// A limit of 0 would rightly leave an error that's below the threshold, so this allows some drift.
-test "whatever came before, sensors that are left alone end up resting at zero" (seed: Int) {
-  var rng = random.new(seed)
-  var tracker = random_tracker(edit rng, 1)
-  if each(false, true) { tracker = with_ratios(tracker, edit rng) }
-  for readings in random_samples(edit rng, tracker.sensors.size) { _ = tracker.update(readings) }
-
-  quiet = tracker.sensors.map(_ => rng.below(61) - 30)
-  for measurement in hold(edit tracker, quiet, 200).measurements {
-    expect measurement.activity == :resting and measurement.corrected == 0
-  }
 }

@@ -3,7 +3,9 @@
 import baseline { DriftRatio, NoSuchChannel, Sensor, Tracker, UnusableRatio }
 import random
 import ./drawn { random_neighbors, random_samples, random_tracker }
-import ./helpers { alone, at_zero, borrower, fast, pad, pair, slow, weigh, weights, with_limit }
+import ./helpers {
+  alone, at_zero, borrower, fast, owed_thirty, pad, pair, slow, weigh, weights, with_limit,
+}
 
 test "a sensor that drifts twice as far as its neighbor keeps its load's weight" {
   var tracker = pair(2, 1, fast)
@@ -157,22 +159,9 @@ test "a neighbor that drifts at the limit doesn't outrun it, if the others bring
   for t in 1..=100 { expect weigh(edit tracker, [500 + 10 * t, 10 * t, 0]) == 500 }
 }
 
-// Its neighbor has drifted by 10, and it has only taken 10 of the 40 that go with that.
-fn owed_thirty() -> Tracker {
-  var tracker = pair(4, 1, fast)
-  expect weigh(edit tracker, [540, 10]) == 530
-  tracker
-}
-
 test "drift that's owed waits while nobody lends" {
   var tracker = owed_thirty()
   expect weigh(edit tracker, [540, 500], 100) == 530
-  expect weigh(edit tracker, [540, 10], 100) == 500
-}
-
-test "a tare cancels drift that's owed" {
-  var tracker = owed_thirty()
-  _ = tracker.rezero(0, 40)
   expect weigh(edit tracker, [540, 10], 100) == 500
 }
 

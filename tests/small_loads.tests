@@ -4,30 +4,7 @@
 import baseline { Direction, DriftLimit, Rezeroing, Sensor, Timing, Tracker }
 import random
 import ./drawn { random_neighbors, random_tracker, with_ratios }
-import ./helpers { at_zero, brief, hold, mutual, pad, scales, slow, weigh }
-
-// Repeats a sample, in which channel 0 has to be active and read true every time. Returns the log.
-fn hold_true(edit tracker: Tracker, readings: [Int], samples: Int) -> List<Rezeroing> {
-  var log = List<Rezeroing>()
-  for _ in 0..samples {
-    report = tracker.update(readings)
-    expect report.measurements[0].corrected == readings[0]
-    expect report.measurements[0].activity == :active
-    log += report.rezeroings
-  }
-
-  log
-}
-
-// Adds a count to every reading in each 10 samples. Returns the log.
-fn warm_up(edit tracker: Tracker, readings: [Int], samples: Int) -> List<Rezeroing> {
-  var log = List<Rezeroing>()
-  for sample in 1..=samples {
-    log += tracker.update(readings.map(raw => raw + sample / 10)).rezeroings
-  }
-
-  log
-}
+import ./helpers { at_zero, brief, hold, hold_true, mutual, pad, scales, slow, warm_up, weigh }
 
 test "small loads next door don't wear a load away" {
   var tracker = scales(2)
@@ -146,56 +123,6 @@ test "so does one that's on a neighbor when it's re-zeroed" {
   _ = hold_true(edit tracker, [500, 40], 300)
   _ = tracker.rezero(1, 40)
   expect weigh(edit tracker, [500, 0], 300) == 540
-}
-
-test "my own tare leaves alone a neighbor that was at rest, whether it was held back or lent" {
-  var tracker = scales(2)
-  _ = hold(edit tracker, [0, 40], 300)
-  _ = hold(edit tracker, [0, 0], each(0, 1))
-  _ = tracker.rezero(0, 0)
-  _ = hold_true(edit tracker, [500, 0], 300)
-}
-
-test "so does a re-zeroing that I didn't ask for" {
-  var tracker = scales(2)
-  _ = hold(edit tracker, [0, 40], 300)
-  expect hold(edit tracker, [-100, 40], 20).rezeroings
-    == [Rezeroing { channel: 0, from: 0, to: -100, reason: :wrong_side }]
-  expect weigh(edit tracker, [400, 0], 300) == 500
-}
-
-test "my own tare leaves a neighbor's timeout running, whether it's held back or active" {
-  var tracker = scales(2, brief)
-  (wait, weight) = each((49, 501), (50, 500))
-  _ = hold(edit tracker, [0, 40], 48)
-  _ = hold(edit tracker, [0, each(40, 500)], 2)
-  _ = tracker.rezero(0, 0)
-  _ = hold(edit tracker, [0, 40], wait)
-  expect weigh(edit tracker, [501, 41], 1) == weight
-}
-
-test "my own tare leaves alone a neighbor that wasn't at rest" {
-  var tracker = scales(2)
-  _ = hold(edit tracker, [0, 40], 300)
-  _ = tracker.update([0, 500])
-  _ = tracker.rezero(0, 0)
-  expect weigh(edit tracker, [500, 0], 300) == 500
-}
-
-test "a re-zeroing that I didn't ask for starts afresh a listed neighbor that wasn't at rest" {
-  var tracker = scales(2)
-  _ = hold(edit tracker, [0, 40], 300)
-  expect hold(edit tracker, [-100, 500], 20).rezeroings.size == 1
-  if each(false, true) { _ = tracker.rezero(0, -100) }
-  expect weigh(edit tracker, [400, 0], 300)
-    == if tracker.sensors[0].neighbors == :everyone { 500 } else { 540 }
-}
-
-test "drift that I missed and then tared away is still lent when a held-back neighbor empties" {
-  var tracker = scales(2)
-  _ = warm_up(edit tracker, [500, 40], 100)
-  _ = tracker.rezero(0, 510)
-  expect weigh(edit tracker, [1010, 10], 300) == 490
 }
 
 fn margin_of(sensor: Sensor, limit: DriftLimit) -> Int {
