@@ -14,14 +14,14 @@ test "drift there and back is counted once" {
   expect weigh(edit tracker, [520, 20], 1000) == 500
 }
 
-test "so is drift that's followed after a mark" {
+test "drift that's followed after a mark is counted once" {
   var tracker = just_freed()
   _ = hold(edit tracker, [30, 530], 200)
   _ = hold(edit tracker, [530, 530], 10)
   for _ in 0..1000 { expect weigh(edit tracker, [530, 30], 1) == 500 }
 }
 
-test "a load that arrives part of the way through is lent just the rest, tared or not" {
+test "a load that arrives while I'm following drift is lent just the rest, tared or not" {
   var tracker = just_freed()
   expect weigh(edit tracker, [30, 530], 50) == 20
   if each(false, true) { _ = tracker.rezero(0, 10) }

@@ -140,7 +140,7 @@ test "noisy sensors that drift together recover in time" (seed: Int, noise: Nois
 }
 
 // Sensors that list each other can't all drift at ratios that are drawn at random, so none drifts.
-test "so do those that borrow each other's noise at a ratio" (seed: Int, noise: Noise) {
+test "sensors that borrow each other's noise at a ratio recover in time" (seed: Int, noise: Noise) {
   var rng = random.new(seed)
   conditions = Conditions { ..random_conditions(edit rng), quarters: 0, have_ratios: true }
   expect_to_recover(conditions, noise, edit rng)
@@ -185,7 +185,7 @@ test "noise that spans from the release level to the threshold looks like tappin
   expect least_error([Sensor { ..pad, release: 44 }], timing, sample => [50 - sample % 2 * 6]) == 44
 }
 
-test "so does less noise, if a neighbor's is borrowed on top of it" {
+test "narrower noise looks like tapping if a neighbor's is borrowed on top of it" {
   count_a_sample = with_limit(timing, 1, 1)
   release = each(42, 43)
   sensors = [Sensor { ..pad, release }, pad]
@@ -199,7 +199,7 @@ test "a neighbor's opposite noise can hold an error across the threshold" {
   expect least_error([pad, pad], timing, sample => [-53 + sample % 2 * 6, 3 - sample % 2 * 6]) == 47
 }
 
-test "so can its opposite hum, on either side, even with random noise on top" {
+test "a neighbor's opposite hum can hold an error on either side, even with random noise on top" {
   sign = each(1, -1)
   var rng = random.new(1)
   samples = List.filled_by(5000, sample => {

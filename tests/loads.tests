@@ -124,7 +124,7 @@ fn scales_at_ratio(edit rng: random.Rng) -> Tracker {
 }
 
 // The load comes and goes, and drift often outruns the limit. Neighbors may each drift their own
-// way, except at n for n, whose answers are as they were before there were ratios.
+// way, except at n for n, where a lender that outruns the limit can leave an error.
 test "a sensor that drifts at its ratio has its load's weight once readings are still" (seed: Int) {
   var rng = random.new(seed)
   var tracker = scales_at_ratio(edit rng)

@@ -544,7 +544,7 @@ test "reports match in a rare run, where a baseline drifts in among unsteady rea
 }
 
 // With the largest unit, a channel's readings span the whole range.
-test "reports match the model's for large readings and settings too" (seed: Int) {
+test "reports match the model's for large readings and settings" (seed: Int) {
   var rng = random.new(seed)
   unit = if rng.chance(0.25) { 1 << 59 } else { 1 << rng.below(59) }
   drawn = large_tracker(edit rng, unit)

@@ -37,7 +37,7 @@ test "an item that I've taken off doesn't spoil my next weighing on sensors that
   expect weight == -500 and tracker.baseline(0) == 20
 }
 
-test "nor does a wrong start" {
+test "a wrong start that I've recovered from doesn't spoil my next weighing" {
   var tracker = Tracker.new(two_pads(each(true, false)), slow)
   _ = tracker.update([-45, 0])
   _ = hold(edit tracker, [0, 500], 300)

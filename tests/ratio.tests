@@ -16,7 +16,7 @@ test "a sensor that drifts twice as far as its neighbor keeps its load's weight"
   expect tracker.baseline(0) == 200
 }
 
-test "it borrows count for count with no ratio, and with 3 for 3, even from everyone" {
+test "a sensor borrows count for count with no ratio, and with 3 for 3, even from everyone" {
   sensor = each(Sensor { ..pad, neighbors: :only([1]) }, borrower([1], 3, 3), Sensor {
     ..borrower([1], 3, 3),
     neighbors: :everyone,
@@ -61,7 +61,7 @@ test "any ratio that's accepted weighs true, if there's a neighbor to borrow fro
   expect weigh(edit tracker, [500 + 5 * counts, 5 * per_counts], 300) == 500
 }
 
-test "fractions of a count add up, in either direction" {
+test "fractions of a count that are borrowed at a ratio add up, in either direction" {
   sign = each(1, -1)
   var tracker = pair(2, 3, fast), weight = 0
   for t in 1..=3000 {
@@ -101,7 +101,7 @@ test "a neighbor that isn't lending is taken to drift at the inverse ratio" {
   for _ in 0..100 { expect weigh(edit tracker, [520, 10]) == 500 }
 }
 
-test "the fractions that it's taken to drift add up too" {
+test "the fractions that a neighbor is taken to drift while it isn't lending add up" {
   sign = each(1, -1)
   var tracker = pair(1000, 1)
   for t in 1..=10_000 { _ = weigh(edit tracker, [sign * (t / 5), 500]) }
@@ -181,7 +181,7 @@ test "a load that arrives while its baseline is still catching up gets the rest"
   expect weigh(edit tracker, [500 + sign * 20, sign * 2], 100) == 500
 }
 
-test "one that arrives once it has caught up doesn't borrow that drift again, even for a while" {
+test "a load that arrives once its baseline has caught up never borrows that drift again" {
   sign = each(1, -1)
   var tracker = pair(1, 4)
   expect weights(edit tracker, [sign * 5, sign * 20], 25) == [0, sign * 15]

@@ -102,7 +102,7 @@ test "a glitch among unsteady readings doesn't become part of the new baseline" 
   expect tracker.update([sign * -296]).measurements[0].corrected.abs() <= 4
 }
 
-test "nor does it if borrowed drift has carried the old baseline in among those readings" {
+test "a new baseline makes up no load, even if the old one drifted in among unsteady readings" {
   var tracker = started([0, 0], pad, Timing { ..with_limit(timing, 40, 1), stuck_timeout: 1 })
   for readings in [[-60, 0], [-900, -40], [-900, -80], [-900, -120]] {
     _ = tracker.update(readings)

@@ -17,7 +17,7 @@ test "a tare doesn't get drift that I've followed lent to me again" {
   expect weigh(edit tracker, [530 + container, 15], 1000) == 500
 }
 
-test "nor does one that comes while I'm ahead of my lenders" {
+test "a tare while I'm ahead of my lenders doesn't get their drift lent to me again" {
   var tracker = pair(1, 4)
   for k in 1..=20 { _ = hold(edit tracker, [500 + k / 4, 500 + k], 10) }
   expect weigh(edit tracker, [5, 20], 26) == 0
@@ -73,7 +73,7 @@ test "drift that I missed and then tared away is still lent when a held-back nei
   expect weigh(edit tracker, [1010, 10], 300) == 490
 }
 
-test "so does a re-zeroing that I didn't ask for" {
+test "a re-zeroing that I didn't ask for leaves alone a neighbor that was at rest" {
   var tracker = scales(2)
   _ = hold(edit tracker, [0, 40], 300)
   expect hold(edit tracker, [-100, 40], 20).rezeroings

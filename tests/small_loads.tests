@@ -105,7 +105,7 @@ test "after the timeout, what a neighbor's own zero point hasn't caught up with 
   expect weigh(edit tracker, [500, 40], 50) == 480
 }
 
-test "a re-zeroing starts the timeout afresh" {
+test "a neighbor's re-zeroing beyond its margin starts its timeout afresh" {
   var tracker = scales(2, brief)
   _ = hold(edit tracker, [0, 500], 100)
   _ = tracker.rezero(1, 500)
@@ -118,7 +118,7 @@ test "a small load that outlasts the timeout looks like a dip when it goes" {
   expect weigh(edit tracker, [500, 0], 50) == 540
 }
 
-test "so does one that's on a neighbor when it's re-zeroed" {
+test "a small load that's on a neighbor when it's re-zeroed looks like a dip when it goes" {
   var tracker = scales(2)
   _ = hold_true(edit tracker, [500, 40], 300)
   _ = tracker.rezero(1, 40)
