@@ -1,4 +1,4 @@
-// The caller can say that a channel is in use. Each example runs with `:everyone`, and again with
+// The caller can say that a channel is in use. Most examples run with `:everyone`, and again with
 // each channel listing the other.
 
 import baseline { Change, NoSuchChannel, Report, Rezeroing, Timing, Tracker }
