@@ -3,7 +3,7 @@
 part terms/borrowing
 
 import ./borrower { Borrower }
-import ./drift { Parts }
+import ./drift { Parts, parts_per_sample }
 import ./lead { Lead, Loan }
 import ./offer { Ending, Offer, Reset }
 import ./places { Place, are_places, find_places }
@@ -28,6 +28,11 @@ pub fn Pools.new(sensors: [Sensor]) -> Pools {
 pub fn Pools.follow(edit self, offers: [Offer], timing: Timing) -> List<Parts> {
   proved require @fit(offers.size)
   claim (old self).advance_to(self, result, offers, timing)
+
+  // No channel borrows more than the limit allows.
+  claim every at, offer in offers {
+    offer.rest is not none or result[at].abs() <= parts_per_sample(timing.drift_limit)
+  }
 
   evidence = @evidence(offers, timing)
   lent = @overall.lend(offers, timing)

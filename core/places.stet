@@ -12,8 +12,6 @@ pub fn find_places(borrowers: [Borrower]) -> List<List<Place>> {
 
   var places = List.filled(borrowers.size, List<Place>())
   for borrower, way in borrowers {
-    invariant are_places_before(places, borrowers, borrower, 0)
-
     pool = way.own_pool() else continue
     for at, level in pool.levels {
       invariant are_places_before(places, borrowers, borrower, at)

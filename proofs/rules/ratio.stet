@@ -21,7 +21,6 @@ fn weighs_true_at_ratio(
   spec var kept_to_ratio = true
   spec var still_for = 0
   for (Step { markings, readings }, drifted) in samples {
-    invariant still_for >= 0
     invariant if kept_to_ratio {
       is_on_course(start, tracker, channel, course)
         and course.has_closed(

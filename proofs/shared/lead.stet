@@ -21,7 +21,6 @@ proof fn lead_keeps_the_rule(
   prove step.abs() <= parts_per_sample(tracker.timing.drift_limit)
   spec loan = tracker.pools.loan(Parts(step), offers, tracker.timing)
   prove (loan is not none) == tracker.has_lender(channel, readings)
-  prove tracker.lead_of(channel).can_take(loan)
   spec outcome = tracker.lead_of(channel).after(offers[channel], loan, tracker.timing.drift_limit)
   prove next == outcome.0
     and (offers[channel].rest is not none or traced.drifts[channel] == outcome.1)
@@ -108,11 +107,8 @@ proof fn loan_keeps_the_rule(
   spec furthest = max_reading * parts_per_count(limit)
   spec position = tracker.position(channel)
   spec own = tracker.step(position, channel, readings[channel])
-  prove (readings[channel] * parts_per_count(limit)).abs() <= furthest by {
-    scales_bound(readings[channel], max_reading, parts_per_count(limit))
-  }
+  prove (readings[channel] * parts_per_count(limit)).abs() <= furthest
 
-  prove if own is some(move) { (position + move).abs() <= furthest }
   prove if own is some(move)
       and tracker.has_true_trail(channel)
       and not tracker.jumps(channel, readings[channel]) {

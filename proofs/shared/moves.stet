@@ -57,7 +57,3 @@ proof fn is_in_range(zero: Zero, limit: DriftLimit) {
   require zero.is_valid(limit)
   claim zero.position(limit).abs() <= max_reading * parts_per_count(limit)
 }
-
-proof fn scales_bound(value: Int, most: Int, factor: Int) {
-  claim if value.abs() <= most and factor >= 0 { (value * factor).abs() <= most * factor }
-}

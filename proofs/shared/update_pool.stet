@@ -64,12 +64,9 @@ proof fn levels_keep_the_rule(
   require channel < tracker.sensors.size and tracker.advances_to(traced, offers, readings)
   claim tracker.levels_lead_to(channel, traced, readings)
 
-  levels_are_neighbors(tracker, channel)
   spec next = traced.pools.pool_of(channel)
   spec is_followed = tracker.is_followed(channel, readings)
-  prove tracker.pool_of(channel).advances_to(next, offers, is_followed, tracker.timing) by {
-    cases tracker.pools.borrowers[channel]
-  }
+  prove tracker.pool_of(channel).advances_to(next, offers, is_followed, tracker.timing)
 
   prove every at, level in tracker.pool_of(channel).levels {
     tracker.level_leads_to(level, next.levels[at], readings, next.assumed, is_followed)
@@ -104,16 +101,12 @@ proof fn steps_keep_the_rule(
   readings: [Int],
 ) {
   require channel < tracker.sensors.size and tracker.advances_to(traced, offers, readings)
-  claim tracker.takes_lenders_steps(channel, traced, readings) by {
-    cases tracker.pools.borrowers[channel]
-  }
+  claim tracker.takes_lenders_steps(channel, traced, readings)
 
   lenders_agree(tracker, channel, offers, readings)
   spec assumed: Int = traced.pools.pool_of(channel).assumed
   prove tracker.is_followed(channel, readings)
-      or tracker.pool_of(channel).may_lend(assumed, offers, tracker.timing) by {
-    cases tracker.pools.borrowers[channel]
-  }
+    or tracker.pool_of(channel).may_lend(assumed, offers, tracker.timing)
 
   if tracker.sensors[channel].neighbors is :everyone {
     lead_keeps_the_rule(tracker, channel, traced, offers, readings)
@@ -145,12 +138,8 @@ proof fn rezeroings_keep_the_rule(traced: Trace, before: Tracker, after: Tracker
     is_logged(traced.reported, channel) and before.sensors[channel].neighbors is :only(_)
   spec borrower = traced.pools.borrowers[channel]
   spec own = traced.endings[channel].reset
-  prove traced.pools.fit(traced.endings.size)
-  prove traced.pools.ends_as(after.pools, traced.endings)
   prove borrower.ends_as(after.pools.borrowers[channel], own, traced.endings)
-  prove traced.pools.pool_of(channel).ends_as(after.pool_of(channel), traced.endings, is_reset) by {
-    cases borrower
-  }
+  prove traced.pools.pool_of(channel).ends_as(after.pool_of(channel), traced.endings, is_reset)
 }
 
 // The code and the terms agree on who lends, and how much.
@@ -171,7 +160,6 @@ proof fn lenders_agree(tracker: Tracker, channel: Size, offers: [Offer], reading
     }
   }
 
-  levels_are_neighbors(tracker, channel)
   prove every level in pool.levels {
     level.step(offers[level.channel], tracker.timing) == tracker.lent(level, readings)
       and level.start(offers[level.channel], tracker.timing).position

@@ -93,9 +93,7 @@ fn update_alike(
   }
 
   proof scales_bound(drift, 1 << 40, count)
-  prove if is_kept and is_smooth { tracker.has_true_trail(channel) } by {
-    cases before.sensors[channel].neighbors is :everyone
-  }
+  prove if is_kept and is_smooth { tracker.has_true_trail(channel) }
 
   traced
 }
@@ -117,4 +115,8 @@ spec fn trail_keeps_pace(start: Tracker, now: Tracker, channel: Int) -> Bool {
   now.has_true_trail(channel)
     and moved.abs() <= furthest
     and (moved - now.lead_of(channel).ahead).abs() <= furthest
+}
+
+proof fn scales_bound(value: Int, most: Int, factor: Int) {
+  claim if value.abs() <= most and factor >= 0 { (value * factor).abs() <= most * factor }
 }
