@@ -29,11 +29,24 @@ spec fn Tracker.keeps_each_rule(
     and @takes_lenders_steps(channel, traced, readings)
     and @ledger_leads_to(channel, traced, readings)
     and takes_rezeroings(traced, self, after, channel)
+    and (is_logged(traced.reported, channel) or @moves_by(drift, after, channel, readings))
     and if sensor.neighbors is :everyone {
       @lead_leads_to(channel, lead, drift, readings, traced.pools.pool_of(channel).assumed)
     }
 }
 
+// A zero point takes its own step at rest, and otherwise the drift that it borrowed. The baseline
+// that's reported goes the same way, if it moves at all.
+spec fn Tracker.moves_by(self, drift: Int, after: Tracker, channel: Int, readings: [Int]) -> Bool {
+  raw = readings.get(channel) else return false
+  own = @step(@position(channel), channel, raw)
+  after.position(channel) == @moved(@position(channel), own else drift)
+    and @baseline(channel) is some(from)
+    and after.baseline(channel) is some(to)
+    and (to == from or (to - from).sign() == move_of(self, after, channel).sign())
+}
+
+// Each of its neighbors' empty levels keeps the next rule.
 spec fn Tracker.levels_lead_to(self, channel: Int, traced: Trace, readings: [Int]) -> Bool {
   next = traced.pools.pool_of(channel)
   next.levels.size == @pool_of(channel).levels.size

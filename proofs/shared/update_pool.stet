@@ -11,18 +11,6 @@ fn update_pool(edit tracker: Tracker, channel: Size, readings: [Int]) -> Trace {
   claim tracker.sensors == before.sensors and tracker.timing == before.timing
   claim if succeeds { is_trace_of(result, before, tracker, readings) }
   claim if succeeds { before.keeps_each_rule(channel, result, tracker, readings) }
-  claim if succeeds and not is_logged(result.reported, channel) {
-    own = before.step(before.position(channel), channel, readings[channel])
-    tracker.position(channel)
-      == before.moved(before.position(channel), own else result.drifts[channel])
-  }
-
-  // The baseline that's reported goes the way of the zero point, if it moves at all.
-  claim if succeeds and not is_logged(result.reported, channel) {
-    before.baseline(channel) is some(from)
-      and tracker.baseline(channel) is some(to)
-      and (to == from or (to - from).sign() == move_of(before, tracker, channel).sign())
-  }
 
   traced = traced_update(edit tracker, readings)
   spec offers = before.offers(traced.sample)
